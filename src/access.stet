@@ -1,0 +1,55 @@
+// Who is calling, and which tables they may change. Everyone who is signed in works in the same
+// barn, and may read all of its records. To write a table, a handler needs the right caller.
+
+import json { Json }
+import keys
+import sql { Everyone, Row, Rows, Writable }
+import server/auth
+import server/http { SignedIn, Staff }
+import server/tables
+import server/verbs
+
+// ## Callers
+
+// In order of rank, since the library knows a role by its number.
+pub type Role = robot | worker | nutritionist | manager
+pub Role is Json
+pub Role is Row
+
+pub type Anybody = SignedIn<Text>
+pub type Manager = Staff<Text>
+
+// Each of these also admits the roles above it.
+pub type Worker = verbs.HasRole<Text, 1>
+pub type Nutritionist = verbs.HasRole<Text, 2>
+
+expect Int(Role.worker) == 1 and Int(Role.nutritionist) == 2
+
+data TokenOwner is Row { name: Text, role: Role }
+
+// The admin's token is a setting, and signs in a manager. Every other is stored, as its hash.
+pub fn sign_in(request: http.SignInRequest, admin_token: keys.Key) -> auth.SignIn<Text> {
+  proof = auth.verify_key("ADMIN_TOKEN", request.bearer(), admin_token) catch e {
+    return auth.key_unavailable(e)
+  }
+
+  if proof is not none {
+    return auth.by_proof_lookup(proof, _ => :found("admin", Int(Role.manager)))
+  }
+
+  auth.by_hash(request.bearer(), hash => {
+    owner = Accounts.whole().find_by_token<TokenOwner>("token_hash", hash) else return :unknown
+    :found("account:{owner.name}", Int(owner.role))
+  })
+}
+
+// ## Tables
+
+pub type Accounts {}
+Accounts is tables.Shared { name = "account" }
+pub fn edit_accounts(_: Manager) -> Writable<Accounts, Everyone> { Accounts.rows() }
+
+pub type Ingredients {}
+Ingredients is tables.Shared { name = "ingredient" }
+pub fn ingredients() -> Rows<Ingredients> { Ingredients.rows().read_only() }
+pub fn edit_ingredients(_: Worker) -> Writable<Ingredients, Everyone> { Ingredients.rows() }

@@ -1,0 +1,23 @@
+// The tables. Weights are in kilograms, to the gram.
+import server/db
+
+pub type Migrations {}
+
+// At startup the server runs any of these that it hasn't run before. To change a table, add a step
+// at the end, and never edit one that has run.
+pub Migrations is db.Schema {
+  steps = [
+    // Another app has another id, so neither starts on the other's database.
+    db.app_id("a1c412ec863ae20e"),
+    db.step(
+      "create_account",
+      """
+        create table account (
+          name text primary key,
+          role text not null,
+          token_hash bytea not null unique)
+        """,
+    ),
+    db.step("create_ingredient", "create table ingredient (name text primary key)"),
+  ]
+}
