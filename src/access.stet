@@ -53,3 +53,17 @@ pub type Ingredients {}
 Ingredients is tables.Shared { name = "ingredient" }
 pub fn ingredients() -> Rows<Ingredients> { Ingredients.rows().read_only() }
 pub fn edit_ingredients(_: Worker) -> Writable<Ingredients, Everyone> { Ingredients.rows() }
+
+pub type Piles {}
+Piles is tables.Shared { name = "pile" }
+pub fn piles() -> Rows<Piles> { Piles.rows().read_only() }
+pub fn edit_piles(_: Worker) -> Writable<Piles, Everyone> { Piles.rows() }
+
+pub type MoistureTests {}
+MoistureTests is tables.Shared { name = "moisture_test" }
+pub fn moisture_tests() -> Rows<MoistureTests> { MoistureTests.rows().read_only() }
+pub fn edit_moisture_tests(_: Worker) -> Writable<MoistureTests, Everyone> { MoistureTests.rows() }
+
+pub type StockCounts {}
+StockCounts is tables.Shared { name = "stock_count" }
+pub fn edit_stock_counts(_: Worker) -> Writable<StockCounts, Everyone> { StockCounts.rows() }

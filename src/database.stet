@@ -19,5 +19,24 @@ pub Migrations is db.Schema {
         """,
     ),
     db.step("create_ingredient", "create table ingredient (name text primary key)"),
+    db.step(
+      "create_pile",
+      """
+        create table pile (
+          name text primary key,
+          ingredient text not null references ingredient,
+          opened_on date not null);
+        create table moisture_test (
+          pile text not null references pile,
+          day date not null,
+          moisture_percent numeric(4, 2) not null check (moisture_percent between 0 and 99),
+          primary key (pile, day));
+        create table stock_count (
+          pile text not null references pile,
+          day date not null,
+          kg numeric(18, 3) not null check (kg >= 0),
+          primary key (pile, day))
+        """,
+    ),
   ]
 }

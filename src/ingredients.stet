@@ -1,4 +1,5 @@
 // The kinds of feed, such as corn silage. They're listed so that a misspelled one is refused.
+import error
 import json { Json }
 import sql { Row }
 import server/db { Page, Tx }
@@ -24,4 +25,10 @@ fn add_ingredient(worker: Worker, edit tx: Tx, name: Name) {
     insert into {access.edit_ingredients(worker)} (name) values ({name})
     on conflict (name) do nothing
     """)
+}
+
+pub fn check_known(edit tx: Tx, name: Name) {
+  if tx.one<Name>("select name from {access.ingredients()} where name = {name}") is none {
+    fail error.new(404, "There's no such ingredient.", code: "unknown_ingredient")
+  }
 }

@@ -10,8 +10,10 @@ import server/db { Db }
 import server/http
 import ./access { Role }
 import ./accounts
+import ./calendar
 import ./database
 import ./ingredients
+import ./piles
 
 fn add_routes(edit router: http.Router<Text>) {
   // Each write names the thing that it saves, so a retry needs no key to be safe.
@@ -19,6 +21,7 @@ fn add_routes(edit router: http.Router<Text>) {
 
   accounts.add_routes(edit router)
   ingredients.add_routes(edit router)
+  piles.add_routes(edit router)
   router.health("/healthz", () => true)
 }
 
@@ -32,6 +35,7 @@ fn main() {
     fail config.invalid("ADMIN_TOKEN", "it's under 16 bytes, so it could be guessed")
   }
 
+  barn_zone = calendar.zone_from_settings()
   http_config = http.Config { max_body: 65_536, staff_role: Int(Role.manager) }
 
   // Check the settings first, since a migration can't be undone.
@@ -46,7 +50,7 @@ fn main() {
   // connections. Each has its own copy of anything that's created inside this call
   // (`stet doc SERVICE.cores`).
   cores.each(config.core_count(port), _ => {
-    with Db = opened {
+    with Db = opened, settings.Given = settings.give(barn_zone) {
       http.serve(
         host,
         port,

@@ -1,7 +1,7 @@
 import server/db { Schema }
 import server/scenarios { anonymous }
 import server/test_db
-import ./barn { admin, hire }
+import ./barn { admin, body, hire, open_pile, test_moisture }
 
 with scenarios, Keys, KeyChecks = barn.test_keys()
 
@@ -29,5 +29,43 @@ test "an ingredient is listed once, under one spelling" {
     for _ in 0..2 { expect worker.put("/ingredients/urea", "").status() == 204 }
     expect worker.put("/ingredients/Urea", "").status() == 404
     expect worker.get("/ingredients").json_at("items") == `[{"name":"urea"}]`
+  })
+}
+
+// ## Piles
+
+test "a pile opens with its first moisture test, and a test can be corrected" {
+  with_server(() => {
+    expect open_pile("north", "corn", 1000, 65).status() == 201
+    expect open_pile("north", "grass", 5, 10).text_at("code") == "name_taken"
+    for percent in [7, 70] {
+      expect test_moisture("north", "2027-03-01", percent).status() == 204
+    }
+
+    expect admin().get("/piles/north/moisture").json_at("items")
+      == `[{"day":"2027-03-01","moisture_percent":70.00},{"day":"2027-02-01","moisture_percent":65.00}]`
+  })
+}
+
+test "an impossible measurement is refused" {
+  with_server(() => {
+    _ = open_pile("north", "corn", 1000, 65)
+    for percent in [-1, 100] {
+      expect test_moisture("north", "2027-03-01", percent).status() == 400
+    }
+
+    expect test_moisture("north", "2027-03-02", 60).text_at("code") == "future_day"
+    expect test_moisture("north", "2027-01-31", 60).text_at("code") == "not_open"
+    expect test_moisture("south", "2027-03-01", 60).text_at("code") == "unknown_pile"
+    expect admin().put("/piles/north/stock/2027-03-01", body("'kg':-1")).status() == 400
+    expect admin().put("/piles/north/stock/2027-03-01", body("'kg':1.0001")).status() == 400
+  })
+}
+
+test "today is the barn's, and not UTC's" {
+  test_db.run(main, database.Migrations.steps, settings: ["BARN_ZONE=Pacific/Honolulu"], () => {
+    _ = open_pile("north", "corn", 1000, 65)
+    expect test_moisture("north", "2027-02-28", 60).status() == 204
+    expect test_moisture("north", "2027-03-01", 60).text_at("code") == "future_day"
   })
 }

@@ -12,7 +12,10 @@ pub fn split(amount: Weight, parts: [Weight]) -> List<Weight> {
   claim every i in 0..parts.size {
     is_in_proportion(result[i].units, amount.units, parts[i].units, parts.sum().units)
   }
-  claim if amount <= parts.sum() { every i in 0..parts.size { result[i] <= parts[i] } }
+
+  claim if amount <= parts.sum() {
+    every i in 0..parts.size { result[i] <= parts[i] }
+  }
 
   shares = amount.split_by_weights(parts.map(part => part.units)) else panic("a part is positive")
   shares.map(share => Weight.of(share) else panic("no share is negative"))

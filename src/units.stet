@@ -16,3 +16,8 @@ pub type Weight = Kg where it >= 0
 
 // One reading of the wagon's scale.
 pub type Weighing = Kg where 0 < it <= 100_000
+
+pub type Percent = Decimal(2)
+
+// The share of a feed's weight that's water.
+pub type Moisture = Percent where 0 <= it <= 99
