@@ -67,3 +67,28 @@ pub fn edit_moisture_tests(_: Worker) -> Writable<MoistureTests, Everyone> { Moi
 pub type StockCounts {}
 StockCounts is tables.Shared { name = "stock_count" }
 pub fn edit_stock_counts(_: Worker) -> Writable<StockCounts, Everyone> { StockCounts.rows() }
+
+pub type Groups {}
+Groups is tables.Shared { name = "cow_group" }
+pub fn groups() -> Rows<Groups> { Groups.rows().read_only() }
+pub fn edit_groups(_: Worker) -> Writable<Groups, Everyone> { Groups.rows() }
+
+pub type HeadCounts {}
+HeadCounts is tables.Shared { name = "head_count" }
+pub fn head_counts() -> Rows<HeadCounts> { HeadCounts.rows().read_only() }
+pub fn edit_head_counts(_: Worker) -> Writable<HeadCounts, Everyone> { HeadCounts.rows() }
+
+pub type Rations {}
+Rations is tables.Shared { name = "ration" }
+pub fn rations() -> Rows<Rations> { Rations.rows().read_only() }
+pub fn edit_rations(_: Nutritionist) -> Writable<Rations, Everyone> { Rations.rows() }
+
+pub type RationLines {}
+RationLines is tables.Shared { name = "ration_line" }
+pub fn ration_lines() -> Rows<RationLines> { RationLines.rows().read_only() }
+pub fn edit_ration_lines(_: Nutritionist) -> Writable<RationLines, Everyone> { RationLines.rows() }
+
+pub type Bans {}
+Bans is tables.Shared { name = "ban" }
+pub fn bans() -> Rows<Bans> { Bans.rows().read_only() }
+pub fn edit_bans(_: Nutritionist) -> Writable<Bans, Everyone> { Bans.rows() }

@@ -36,3 +36,34 @@ pub fn open_pile(name: Str, ingredient: Str, kg: Int, moisture: Int) -> Reply {
 pub fn test_moisture(pile: Str, day: Str, percent: Int) -> Reply {
   admin().put("/piles/{pile}/moisture/{day}", body("'moisture_percent':{percent}"))
 }
+
+pub fn count_cows(group: Str, day: Str, cows: Int) {
+  expect admin().put("/groups/{group}/cows/{day}", body("'cows':{cows}")).status() == 204
+}
+
+pub fn ration(lines: [(Str, Int)], daily_limit: Int = 10, leftover_target: Int = 0) -> Text {
+  items = lines.map(((pile, kg)) => body("'pile':'{pile}', 'dry_kg_per_cow':{kg}"))
+  limits = body("""
+    'daily_limit_percent':{daily_limit}, 'appetite_limit_percent':20,
+    'leftover_target_percent':{leftover_target}
+    """)
+  body("'lines':[{items.join(",")}], 'limits':{limits}")
+}
+
+pub fn set_ration(group: Str, day: Str, new: Str) -> Reply {
+  admin().put("/groups/{group}/rations/{day}", new)
+}
+
+// A sheet starts with 3,000 kg from north and 500 kg from soy-bin for the 100 milkers, and 250 kg
+// from north for the 10 heifers, to whom soy is forbidden.
+pub fn set_up_barn() {
+  expect open_pile("north", "corn", 100_000, 60).status() == 201
+  expect open_pile("soy-bin", "soy", 10_000, 20).status() == 201
+  for group in ["milkers", "heifers"] { expect admin().put("/groups/{group}", "").status() == 204 }
+  count_cows("milkers", "2027-02-01", 100)
+  count_cows("heifers", "2027-02-01", 10)
+  expect set_ration("milkers", "2027-02-01", ration([("north", 12), ("soy-bin", 4)])).status()
+    == 204
+  expect set_ration("heifers", "2027-02-01", ration([("north", 10)])).status() == 204
+  expect admin().put("/groups/heifers/forbidden/soy", "").status() == 204
+}

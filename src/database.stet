@@ -38,5 +38,34 @@ pub Migrations is db.Schema {
           primary key (pile, day))
         """,
     ),
+    db.step(
+      "create_group",
+      """
+        create table cow_group (name text primary key);
+        create table head_count (
+          group_name text not null references cow_group,
+          day date not null,
+          cows integer not null check (cows >= 0),
+          primary key (group_name, day));
+        create table ration (
+          group_name text not null references cow_group,
+          day date not null,
+          daily_limit_percent numeric(5, 2) not null,
+          appetite_limit_percent numeric(5, 2) not null,
+          leftover_target_percent numeric(5, 2) not null,
+          primary key (group_name, day));
+        create table ration_line (
+          group_name text not null,
+          day date not null,
+          pile text not null references pile,
+          dry_kg_per_cow numeric(18, 3) not null check (dry_kg_per_cow > 0),
+          primary key (group_name, day, pile),
+          foreign key (group_name, day) references ration on delete cascade);
+        create table ban (
+          group_name text not null references cow_group,
+          ingredient text not null references ingredient,
+          primary key (group_name, ingredient))
+        """,
+    ),
   ]
 }

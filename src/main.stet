@@ -13,6 +13,7 @@ import ./accounts
 import ./calendar
 import ./database
 import ./ingredients
+import ./groups
 import ./piles
 
 fn add_routes(edit router: http.Router<Text>) {
@@ -22,6 +23,7 @@ fn add_routes(edit router: http.Router<Text>) {
   accounts.add_routes(edit router)
   ingredients.add_routes(edit router)
   piles.add_routes(edit router)
+  groups.add_routes(edit router)
   router.health("/healthz", () => true)
 }
 

@@ -21,3 +21,8 @@ pub type Percent = Decimal(2)
 
 // The share of a feed's weight that's water.
 pub type Moisture = Percent where 0 <= it <= 99
+
+// How far a weight may be adjusted, either way.
+pub type Limit = Percent where 0 <= it <= 100
+
+pub type Cows = Int where 0 <= it <= 10_000
