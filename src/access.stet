@@ -1,6 +1,7 @@
 // Who is calling, and which tables they may change. Everyone who is signed in works in the same
 // barn, and may read all of its records. To write a table, a handler needs the right caller.
 
+import error
 import json { Json }
 import keys
 import sql { Everyone, Row, Rows, Writable }
@@ -24,6 +25,17 @@ pub type Worker = verbs.HasRole<Text, 1>
 pub type Nutritionist = verbs.HasRole<Text, 2>
 
 expect Int(Role.worker) == 1 and Int(Role.nutritionist) == 2
+
+// The manager can stand in for the robot, as when a load is mixed by hand.
+pub check Robot {}
+
+pub Robot is verbs.Caller<Text> {
+  checks = ["robot or manager"]
+  fn admit(take by: SignedIn<Text>, _given: (), edit _tx: verbs.NoDatabase) -> Robot {
+    if by.role != Int(Role.robot) and by.role != Int(Role.manager) { fail error.forbidden() }
+    Robot {}
+  }
+}
 
 data TokenOwner is Row { name: Text, role: Role }
 
@@ -92,3 +104,23 @@ pub type Bans {}
 Bans is tables.Shared { name = "ban" }
 pub fn bans() -> Rows<Bans> { Bans.rows().read_only() }
 pub fn edit_bans(_: Nutritionist) -> Writable<Bans, Everyone> { Bans.rows() }
+
+pub type Reports {}
+Reports is tables.Shared { name = "report" }
+pub fn reports() -> Rows<Reports> { Reports.rows().read_only() }
+pub fn edit_reports(_: Robot) -> Writable<Reports, Everyone> { Reports.rows() }
+
+pub type UnloadedLots {}
+UnloadedLots is tables.Shared { name = "unloaded_lot" }
+pub fn unloaded_lots() -> Rows<UnloadedLots> { UnloadedLots.rows().read_only() }
+pub fn edit_unloaded_lots(_: Robot) -> Writable<UnloadedLots, Everyone> { UnloadedLots.rows() }
+
+pub type WagonTotals {}
+WagonTotals is tables.Shared { name = "wagon" }
+pub fn wagon_totals() -> Rows<WagonTotals> { WagonTotals.rows().read_only() }
+pub fn edit_wagon_totals(_: Robot) -> Writable<WagonTotals, Everyone> { WagonTotals.rows() }
+
+pub type WagonLots {}
+WagonLots is tables.Shared { name = "wagon_lot" }
+pub fn wagon_lots() -> Rows<WagonLots> { WagonLots.rows().read_only() }
+pub fn edit_wagon_lots(_: Robot) -> Writable<WagonLots, Everyone> { WagonLots.rows() }

@@ -67,3 +67,21 @@ pub fn set_up_barn() {
   expect set_ration("heifers", "2027-02-01", ration([("north", 10)])).status() == 204
   expect admin().put("/groups/heifers/forbidden/soy", "").status() == 204
 }
+
+pub fn load(day: Str, pile: Str, kg: Int) -> Text {
+  body("'type':'load', 'day':'{day}', 'pile':'{pile}', 'kg':{kg}")
+}
+
+pub fn drop(day: Str, group: Str, kg: Int) -> Text {
+  body("'type':'drop', 'day':'{day}', 'group':'{group}', 'kg':{kg}")
+}
+
+pub fn discard(day: Str, kg: Int) -> Text { body("'type':'discard', 'day':'{day}', 'kg':{kg}") }
+
+// Sends these as the robot's next reports.
+pub fn report(reports: [Text]) {
+  first = admin().get("/wagon").int_at("next_report")
+  for i, each_report in reports {
+    expect admin().put("/reports/{first + i}", each_report).status() == 200
+  }
+}

@@ -1,5 +1,6 @@
 // The tables. Weights are in kilograms, to the gram.
 import server/db
+import server/db_rules
 
 pub type Migrations {}
 
@@ -66,6 +67,49 @@ pub Migrations is db.Schema {
           ingredient text not null references ingredient,
           primary key (group_name, ingredient))
         """,
+    ),
+    db.step(
+      "create_report",
+      """
+        create table report (
+          number bigint primary key,
+          kind text not null check (kind in ('load', 'drop', 'discard')),
+          day date not null,
+          kg numeric(18, 3) not null check (kg > 0),
+          pile text references pile,
+          group_name text references cow_group,
+          check ((pile is not null) = (kind = 'load') and (group_name is not null) = (kind = 'drop')));
+        create index report_by_pile on report (pile, day);
+        create index report_by_group on report (group_name, day);
+        create table unloaded_lot (
+          report bigint not null references report,
+          pile text not null references pile,
+          loaded_on date not null,
+          kg numeric(18, 3) not null check (kg > 0),
+          was_forbidden boolean not null,
+          primary key (report, pile, loaded_on));
+        create table wagon (
+          is_only_row boolean primary key default true check (is_only_row),
+          loaded_kg numeric(18, 3) not null,
+          dropped_kg numeric(18, 3) not null,
+          discarded_kg numeric(18, 3) not null);
+        insert into wagon (loaded_kg, dropped_kg, discarded_kg) values (0, 0, 0);
+        create table wagon_lot (
+          pile text not null references pile,
+          loaded_on date not null,
+          kg numeric(18, 3) not null check (kg > 0),
+          primary key (pile, loaded_on))
+        """,
+    ),
+    db_rules.always(
+      "wagon_adds_up",
+      "wagon",
+      "loaded_kg = dropped_kg + discarded_kg + (select coalesce(sum(kg), 0) from wagon_lot)",
+    ),
+    db_rules.on_insert(
+      "report_adds_up",
+      "report",
+      "new.kind = 'load' or new.kg = (select sum(kg) from unloaded_lot where report = new.number)",
     ),
   ]
 }

@@ -127,6 +127,13 @@ pub fn forbidden_to(edit tx: Tx, group: Name) -> List<Name> {
   )
 }
 
+pub fn piles_forbidden_to(edit tx: Tx, group: Name) -> List<Name> {
+  tx.all<Name>("""
+    select pile.name from {access.bans()} ban join {access.piles()} pile using (ingredient)
+    where ban.group_name = {group}
+    """)
+}
+
 fn forbid(nutritionist: Nutritionist, edit tx: Tx, group: Name, ingredient: Name) {
   check_known(edit tx, group)
   ingredients.check_known(edit tx, ingredient)

@@ -13,6 +13,7 @@ import ./accounts
 import ./calendar
 import ./database
 import ./ingredients
+import ./reports
 import ./groups
 import ./piles
 
@@ -24,6 +25,7 @@ fn add_routes(edit router: http.Router<Text>) {
   ingredients.add_routes(edit router)
   piles.add_routes(edit router)
   groups.add_routes(edit router)
+  reports.add_routes(edit router)
   router.health("/healthz", () => true)
 }
 

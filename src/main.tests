@@ -1,9 +1,16 @@
+import tasks
 import server/db { Schema }
 import server/scenarios { anonymous }
 import server/test_db
-import ./barn { admin, body, count_cows, hire, open_pile, ration, set_ration, test_moisture }
+import ./barn {
+  admin, body, count_cows, discard, drop, hire, load, open_pile, ration, report, set_ration,
+  test_moisture,
+}
 
 with scenarios, Keys, KeyChecks = barn.test_keys()
+
+const yesterday: Str = "2027-02-28"
+const today: Str = "2027-03-01"
 
 fn with_server(scene: fn()) { test_db.run(main, database.Migrations.steps, scene) }
 
@@ -122,6 +129,107 @@ test "only the nutritionist changes a ration or a ban, and the robot enters no m
 
       entered = client.put("/piles/north/moisture/2027-03-01", body("'moisture_percent':61"))
       expect entered.status() == if role == "robot" { 403 } else { 204 }
+    }
+  })
+}
+
+// ## The robot's reports
+
+test "the wagon accounts for every kilogram, and carries its mix overnight" {
+  with_barn(() => {
+    report([load(yesterday, "north", 750), load(yesterday, "soy-bin", 250)])
+    report([drop(yesterday, "milkers", 900), load(today, "north", 400), discard(today, 250)])
+
+    shown = admin().get("/wagon")
+    expect ["loaded", "dropped", "discarded", "aboard"].map(what => shown.json_at("{what}_kg"))
+      == ["1400.000", "900.000", "250.000", "250.000"]
+    expect [0, 1, 2].map(i => shown.json_at("lots.{i}")) == [
+      `{"pile":"north","loaded_on":"2027-02-28","kg":37.500}`,
+      `{"pile":"soy-bin","loaded_on":"2027-02-28","kg":12.500}`,
+      `{"pile":"north","loaded_on":"2027-03-01","kg":200.000}`,
+    ]
+  })
+}
+
+test "a refused report changes nothing, and leaves its number free" {
+  with_barn(() => {
+    report([load(today, "north", 100)])
+    before = admin().get("/wagon").body
+    for (number, sent, code) in [
+      (1, load(today, "north", 101), "number_used"),
+      (0, load(today, "north", 1), "out_of_order"),
+      (3, load(today, "north", 1), "out_of_order"),
+      (2, load(today, "south", 1), "unknown_pile"),
+      (2, load("2027-01-31", "north", 1), "not_open"),
+      (2, load("2027-03-03", "north", 1), "future_day"),
+      (2, drop(today, "goats", 1), "unknown_group"),
+      (2, drop(today, "milkers", 101), "not_enough_aboard"),
+      (2, discard(today, 101), "not_enough_aboard"),
+    ] {
+      expect admin().put("/reports/{number}", sent).text_at("code") == code
+    }
+
+    for kg in [-1, 0, 100_001] {
+      expect admin().put("/reports/2", load(today, "north", kg)).status() == 400
+    }
+
+    for role in ["worker", "nutritionist"] {
+      expect hire(role, role).put("/reports/2", discard(today, 1)).status() == 403
+    }
+
+    expect admin().get("/wagon").body == before
+  })
+}
+
+test "a drop of forbidden feed is recorded, and the robot is told each time that it asks" {
+  with_barn(() => {
+    report([load(today, "soy-bin", 100), drop(today, "milkers", 99), load(today, "north", 250)])
+    robot = hire("robot", "robot")
+    for _ in 0..2 {
+      expect robot.put("/reports/4", drop(today, "heifers", 250)).body
+        == `{"number":4,"forbidden_ingredients":["soy"]}`
+    }
+
+    expect admin().get("/wagon").json_at("aboard_kg") == "1.000"
+  })
+}
+
+test "when reports race for one number, one counts" {
+  with_barn(() => {
+    report([load(today, "north", 100)])
+    sent = [drop(today, "milkers", 60), drop(today, "heifers", 60), discard(today, 60)]
+    statuses = tasks.map_index(3, i => admin().put("/reports/2", sent[i]).status())
+    expect statuses.sorted() == [200, 409, 409]
+
+    twins = tasks.map_index(3, _ => admin().put("/reports/3", discard(today, 10)).status())
+    expect twins == [200, 200, 200]
+    expect admin().get("/wagon").json_at("aboard_kg") == "30.000"
+  })
+}
+
+test "a report that's sent again after any failure counts once" {
+  set_time_limit(5m)
+  with_barn(() => {
+    report([load(today, "north", 100)])
+    sent = drop(today, "milkers", 30)
+    _ = simulate(() => admin().put("/reports/2", sent))
+    expect admin().put("/reports/2", sent).status() == 200
+    expect admin().get("/wagon").json_at("aboard_kg") == "70.000"
+  })
+}
+
+test "the database refuses a write that loses feed" {
+  with_barn(() => {
+    report([load(today, "north", 100)])
+    with db.Pool = db.new_pool(), db.Db = test_db.of_scene() {
+      expect db.transaction(tx => tx.execute("update wagon_lot set kg = 99")) fails _
+      expect db.transaction(tx => {
+        tx.execute(
+          "insert into report (number, kind, day, kg) values (2, 'discard', '2027-03-01', 1)"
+        )
+      }) fails _
+
+      db.transaction(tx => tx.execute("update wagon_lot set kg = 100"))
     }
   })
 }

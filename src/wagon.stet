@@ -1,11 +1,12 @@
 // The mixing wagon. What's aboard is taken to be evenly mixed.
+import json { Json }
 import sql { Row }
 import ./shares
 import ./units { Day, Kg, Name, Weighing, Weight }
 
 // Feed that came from one pile on one day. The wagon keeps the day and not the moisture, so that a
 // test that's entered late still reaches feed that was carried over.
-pub data Lot is Row { pile: Name, loaded_on: Day, kg: Weight }
+pub data Lot is Json, Row { pile: Name, loaded_on: Day, kg: Weight }
 
 // All that has ever gone into the wagon or come out of it.
 pub data Totals is Row { loaded_kg: Kg = 0, dropped_kg: Kg = 0, discarded_kg: Kg = 0 }
