@@ -124,3 +124,8 @@ pub type WagonLots {}
 WagonLots is tables.Shared { name = "wagon_lot" }
 pub fn wagon_lots() -> Rows<WagonLots> { WagonLots.rows().read_only() }
 pub fn edit_wagon_lots(_: Robot) -> Writable<WagonLots, Everyone> { WagonLots.rows() }
+
+pub type Leftovers {}
+Leftovers is tables.Shared { name = "leftover" }
+pub fn leftovers() -> Rows<Leftovers> { Leftovers.rows().read_only() }
+pub fn edit_leftovers(_: Worker) -> Writable<Leftovers, Everyone> { Leftovers.rows() }

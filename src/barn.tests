@@ -85,3 +85,12 @@ pub fn report(reports: [Text]) {
     expect admin().put("/reports/{first + i}", each_report).status() == 200
   }
 }
+
+pub fn leave(group: Str, day: Str, kg: Int) -> Reply {
+  admin().put("/groups/{group}/leftovers/{day}", body("'kg':{kg}"))
+}
+
+// Returns these fields of the reply, or of the object at `path`, with spaces between them.
+pub fn fields(reply: Reply, names: Str, path: Str = "") -> Text {
+  names.words().map(name => reply.json_at("{path}{name}")).join(" ")
+}

@@ -111,5 +111,15 @@ pub Migrations is db.Schema {
       "report",
       "new.kind = 'load' or new.kg = (select sum(kg) from unloaded_lot where report = new.number)",
     ),
+    db.step(
+      "create_leftover",
+      """
+        create table leftover (
+          group_name text not null references cow_group,
+          day date not null,
+          kg numeric(18, 3) not null check (kg >= 0),
+          primary key (group_name, day))
+        """,
+    ),
   ]
 }

@@ -13,6 +13,7 @@ import ./accounts
 import ./calendar
 import ./database
 import ./ingredients
+import ./intake
 import ./reports
 import ./groups
 import ./piles
@@ -26,6 +27,7 @@ fn add_routes(edit router: http.Router<Text>) {
   piles.add_routes(edit router)
   groups.add_routes(edit router)
   reports.add_routes(edit router)
+  intake.add_routes(edit router)
   router.health("/healthz", () => true)
 }
 

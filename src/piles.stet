@@ -73,6 +73,19 @@ fn enter_test(worker: Worker, edit tx: Tx, pile: Name, day: Day, test: NewTest) 
     """)
 }
 
+// Returns the moisture of each pile on the day beside it, on which it has to have been open.
+pub fn moistures(edit tx: Tx, wanted: [(Name, Day)]) -> List<Moisture> {
+  names = wanted.map(((pile, _)) => pile)
+  days = wanted.map(((_, day)) => day)
+  tx.all<Moisture>("""
+    select (
+      select test.moisture_percent from {access.moisture_tests()} test
+      where test.pile = wanted.pile and test.day <= wanted.day order by test.day desc limit 1)
+    from unnest({names}::text[], {days}::date[]) with ordinality as wanted (pile, day, place)
+    order by wanted.place
+    """)
+}
+
 data MoistureTest is Json, Row { day: Day, moisture_percent: Moisture }
 
 fn list_tests(
