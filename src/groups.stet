@@ -7,10 +7,11 @@ import server/http
 import server/row
 import server/verbs { Verbs }
 import ./access { Anybody, Nutritionist, Worker }
+import ./adjustment { Limits }
 import ./calendar
 import ./ingredients
 import ./piles
-import ./units { Cows, Day, Kg, Limit, Name, Percent }
+import ./units { Cows, Day, Kg, Name }
 
 pub fn add_routes(edit router: http.Router<Text>) {
   router.query("GET /groups", list_groups)
@@ -70,15 +71,6 @@ pub data RationLine is Json, Row { pile: Name, dry_kg_per_cow: DryPerCow }
 type RationLines = List<RationLine>
   where 1 <= it.size <= max_ration_lines and Set.of(it.map(line => line.pile)).size == it.size,
     "must have 1 to 40 lines, each for a different pile"
-
-type LeftoverTarget = Percent where 0 <= it <= 50
-type AppetiteLimit = Percent where 0 <= it <= 50
-
-pub data Limits is Json, Row {
-  daily_limit_percent: Limit,               // How far a weight may move from one sheet to the next.
-  appetite_limit_percent: AppetiteLimit,    // How far leftovers may move the plan from the ration.
-  leftover_target_percent: LeftoverTarget,  // How much of the feed should be left uneaten.
-}
 
 pub data Ration is Json { lines: RationLines, limits: Limits }
 

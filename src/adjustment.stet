@@ -1,0 +1,128 @@
+// How a group's loading weights are corrected for leftovers and moisture, within the nutritionist's
+// limits.
+import json { Json }
+import sql { Row }
+import ./dry_matter { whole }
+import ./units { Kg, Limit, Moisture, Name, Percent, Weight }
+
+type LeftoverTarget = Percent where 0 <= it <= 50
+type AppetiteLimit = Percent where 0 <= it <= 50
+
+pub data Limits is Json, Row {
+  daily_limit_percent: Limit,               // How far a weight may move from one sheet to the next.
+  appetite_limit_percent: AppetiteLimit,    // How far leftovers may move the plan from the ration.
+  leftover_target_percent: LeftoverTarget,  // How much of the feed should be left uneaten.
+}
+
+// ## Leftovers
+
+// The dry feed that a group is expected to eat, as a percentage of its ration.
+pub type Appetite = Percent where 50 <= it <= 150
+
+// A day whose leftovers were weighed.
+pub data Meal { dropped_kg: Weight, leftover_kg: Weight, percent_of_ration: Percent }
+
+fn Meal.left_more_than(self, target: Percent) -> Bool {
+  claim result == (@leftover_kg.units * 10_000 > @dropped_kg.units * target.units)
+
+  i128(@leftover_kg.units) * whole > i128(@dropped_kg.units) * target.units
+}
+
+// Cows that left plenty have shown their appetite. Cows that left little have only shown what they
+// were given, which may have been a short load.
+pub fn next_appetite(previous: Appetite, latest: Meal?, limits: Limits) -> Appetite {
+  spec most = 100 + limits.appetite_limit_percent
+  spec least = 100 - limits.appetite_limit_percent
+  claim least <= result <= most
+  claim if latest is none { result == 100 }
+  claim if latest is some(meal) and meal.left_more_than(limits.leftover_target_percent) {
+    result == min(max(meal.percent_of_ration, least), most)
+  }
+
+  // Cows that cleared the trough aren't cut back, or kept under their ration.
+  claim if latest is some(meal) and meal.leftover_kg == 0 {
+    result >= min(previous, most) and result >= 100
+  }
+
+  meal = latest else return 100
+  var appetite = meal.percent_of_ration
+  if not meal.left_more_than(limits.leftover_target_percent) { appetite = max(appetite, previous) }
+  if meal.leftover_kg == 0 { appetite = max(appetite, 100) }
+  appetite.clamp(100 - limits.appetite_limit_percent, 100 + limits.appetite_limit_percent)
+}
+
+// ## Weights
+
+pub type Positive = Kg where it > 0
+
+// What the ration asks of one pile, for the whole group.
+pub data Need is Row { pile: Name, ration_dry_kg: Positive, moisture_percent: Moisture }
+
+// One weight on a sheet. `kg` is as near to `wanted_kg` as the limit lets it go from `baseline_kg`.
+pub data Portion is Row { need: Need, baseline_kg: Positive, wanted_kg: Positive, kg: Positive }
+
+// The wet weight that holds the dry feed for `appetite`, with the target left over.
+fn wet_weight(need: Need, appetite: Appetite, target: LeftoverTarget) -> Positive {
+  spec eaten_share = (10_000 - need.moisture_percent.units) * (10_000 - target.units)
+  claim is_rounded_up(result.units, need.ration_dry_kg.units * appetite.units * 10_000, eaten_share)
+
+  divisor = (whole - need.moisture_percent.units) * (whole - target.units)
+  need.ration_dry_kg.mul_div(appetite.units * whole, divisor, :ceiling)
+    else panic("a weight is at most 300 times its ration")
+}
+
+spec fn is_rounded_up(value: Int, numerator: Int, denominator: Int) -> Bool {
+  (value - 1) * denominator < numerator <= value * denominator
+}
+
+spec fn is_within(limit: Limit, from: Kg, to: Kg) -> Bool {
+  (to.units - from.units) * 10_000 <= from.units * limit.units
+    and (from.units - to.units) * 10_000 <= from.units * limit.units
+}
+
+// `last` is the same pile's portion on the group's last sheet. A change in the ration or in the
+// number of cows is somebody's decision and not an adjustment, so it moves the baseline in full.
+pub fn next_portion(need: Need, last: Portion?, appetite: Appetite, limits: Limits) -> Portion {
+  claim result.need == need
+  claim result.wanted_kg == wet_weight(need, appetite, limits.leftover_target_percent)
+  claim match last {
+    some(before) => is_rounded_up(
+      result.baseline_kg.units,
+      before.kg.units * need.ration_dry_kg.units,
+      before.need.ration_dry_kg.units,
+    )
+    none => result.baseline_kg == wet_weight(need, 100, limits.leftover_target_percent)
+  }
+
+  // The weight is the nearest to the wanted one that the limit allows.
+  claim is_within(limits.daily_limit_percent, result.baseline_kg, result.kg)
+  claim every other: Positive {
+    if is_within(limits.daily_limit_percent, result.baseline_kg, other) {
+      (result.kg.units - result.wanted_kg.units).abs()
+        <= (other.units - result.wanted_kg.units).abs()
+    }
+  }
+
+  // Whatever the tests and the leftovers say, the same cows on the same ration get no sudden
+  // change.
+  claim if last is some(before) and before.need.ration_dry_kg == need.ration_dry_kg {
+    is_within(limits.daily_limit_percent, before.kg, result.kg)
+  }
+
+  wanted_kg = wet_weight(need, appetite, limits.leftover_target_percent)
+  baseline_kg = match last {
+    some(before) => before.kg.mul_div_decimal(
+      need.ration_dry_kg, before.need.ration_dry_kg, :ceiling,
+    ) else panic("a weight is at most 300 times its ration")
+    none => wet_weight(need, 100, limits.leftover_target_percent)
+  }
+
+  step = baseline_kg.mul_div(limits.daily_limit_percent.units, whole, :floor)
+    else panic("a share of a weight fits")
+  Portion {
+    need,
+    baseline_kg,
+    wanted_kg,
+    kg: wanted_kg.clamp(baseline_kg - step, baseline_kg + step),
+  }
+}
