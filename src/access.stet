@@ -129,3 +129,17 @@ pub type Leftovers {}
 Leftovers is tables.Shared { name = "leftover" }
 pub fn leftovers() -> Rows<Leftovers> { Leftovers.rows().read_only() }
 pub fn edit_leftovers(_: Worker) -> Writable<Leftovers, Everyone> { Leftovers.rows() }
+
+// A sheet follows from the other tables, so anybody may have one worked out.
+
+pub type Sheets {}
+Sheets is tables.Shared { name = "sheet" }
+pub fn sheets() -> Writable<Sheets, Everyone> { Sheets.rows() }
+
+pub type SheetEntries {}
+SheetEntries is tables.Shared { name = "sheet_entry" }
+pub fn sheet_entries() -> Writable<SheetEntries, Everyone> { SheetEntries.rows() }
+
+pub type SheetPortions {}
+SheetPortions is tables.Shared { name = "sheet_portion" }
+pub fn sheet_portions() -> Writable<SheetPortions, Everyone> { SheetPortions.rows() }

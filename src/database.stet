@@ -121,5 +121,30 @@ pub Migrations is db.Schema {
           primary key (group_name, day))
         """,
     ),
+    db.step(
+      "create_sheet",
+      """
+        create table sheet (day date primary key);
+        create table sheet_entry (
+          group_name text not null references cow_group,
+          day date not null references sheet,
+          cows integer not null,
+          appetite_percent numeric(5, 2) not null,
+          daily_limit_percent numeric(5, 2) not null,
+          primary key (group_name, day));
+        create index sheet_entry_by_day on sheet_entry (day);
+        create table sheet_portion (
+          group_name text not null,
+          day date not null,
+          pile text not null references pile,
+          ration_dry_kg numeric(18, 3) not null,
+          moisture_percent numeric(4, 2) not null,
+          baseline_kg numeric(18, 3) not null,
+          wanted_kg numeric(18, 3) not null,
+          kg numeric(18, 3) not null check (kg > 0),
+          primary key (group_name, day, pile),
+          foreign key (group_name, day) references sheet_entry on delete cascade)
+        """,
+    ),
   ]
 }

@@ -11,6 +11,7 @@ import ./adjustment { Limits }
 import ./calendar
 import ./ingredients
 import ./piles
+import ./sheets
 import ./units { Cows, Day, Kg, Name }
 
 pub fn add_routes(edit router: http.Router<Text>) {
@@ -61,6 +62,7 @@ fn count_cows(worker: Worker, edit tx: Tx, group: Name, day: Day, count: HeadCou
     values ({group}, {day}, {count.cows})
     on conflict (group_name, day) do update set cows = excluded.cows
     """)
+  sheets.revise(edit tx, group, from: day)
 }
 
 // ## Rations
@@ -92,6 +94,7 @@ fn set_ration(nutritionist: Nutritionist, edit tx: Tx, group: Name, day: Day, ra
     access.edit_ration_lines(nutritionist),
     ration.lines.map(line => RationLineRow { group_name: group, day, line }),
   )
+  sheets.revise(edit tx, group, from: day)
 }
 
 data RationRow is Row { group_name: Name, day: Day, limits: Limits }

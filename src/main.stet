@@ -13,6 +13,7 @@ import ./accounts
 import ./calendar
 import ./database
 import ./ingredients
+import ./sheet_views
 import ./intake
 import ./reports
 import ./groups
@@ -28,6 +29,7 @@ fn add_routes(edit router: http.Router<Text>) {
   groups.add_routes(edit router)
   reports.add_routes(edit router)
   intake.add_routes(edit router)
+  sheet_views.add_routes(edit router)
   router.health("/healthz", () => true)
 }
 

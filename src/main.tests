@@ -1,6 +1,6 @@
 import tasks
 import server/db { Schema }
-import server/scenarios { anonymous }
+import server/scenarios { Reply, anonymous, kill, start, wait }
 import server/test_db
 import ./barn {
   admin, body, count_cows, discard, drop, fields, hire, leave, load, open_pile, ration, report,
@@ -11,6 +11,7 @@ with scenarios, Keys, KeyChecks = barn.test_keys()
 
 const yesterday: Str = "2027-02-28"
 const today: Str = "2027-03-01"
+const tomorrow: Str = "2027-03-02"
 
 fn with_server(scene: fn()) { test_db.run(main, database.Migrations.steps, scene) }
 
@@ -285,5 +286,109 @@ test "a day with no cows, ration or feed has nothing to compare" {
     ate = admin().get("/groups/heifers/intake/2027-01-01")
     expect fields(ate, "eaten_dry_kg eaten_dry_kg_per_cow percent_of_ration lines")
       == "0.000 null null []"
+  })
+}
+
+// ## Sheets
+// Groups are listed by name, so the heifers are the first and the milkers the second.
+
+fn issue(day: Str) -> Reply { admin().put("/sheets/{day}", "") }
+fn sheet(day: Str) -> Reply { admin().get("/sheets/{day}") }
+fn milkers_weights(reply: Reply) -> Text { fields(reply, "0.kg 1.kg", "groups.1.lines.") }
+
+// Time passes quickest while the server is off.
+fn pass_days(days: Int) {
+  kill()
+  wait(24h * days)
+  start([])
+}
+
+test "after rain the silage's weight rises by the limit each day, however often a sheet is issued" {
+  with_barn(() => {
+    expect sheet(today).text_at("code") == "no_sheet"
+    expect milkers_weights(issue(today)) == "3000.000 500.000"
+    _ = test_moisture("north", today, 66)
+    for reply in tasks.map_index(3, _ => issue(tomorrow)) {
+      expect fields(reply, "kg baseline_kg wanted_kg", "groups.1.lines.0.")
+        == "3300.000 3000.000 3529.412"
+    }
+
+    expect issue("2027-03-03").text_at("code") == "future_day"
+    pass_days(1)
+    expect issue(today).text_at("code") == "past_day"
+    expect milkers_weights(issue("2027-03-03")) == "3529.412 500.000"
+    expect milkers_weights(sheet(today)) == "3000.000 500.000"
+  })
+}
+
+test "leftovers lower the next sheet, for a week" {
+  with_barn(() => {
+    report([load(yesterday, "north", 3000), load(yesterday, "soy-bin", 500)])
+    report([drop(yesterday, "milkers", 3500)])
+    _ = leave("milkers", yesterday, 175)
+    _ = leave("milkers", today, 0)  // Nothing was dropped, so this shows nothing.
+    expect milkers_weights(issue(tomorrow)) == "2850.000 475.000"
+
+    pass_days(6)
+    expect milkers_weights(issue("2027-03-07")) == "2850.000 475.000"
+    expect milkers_weights(issue("2027-03-08")) == "3000.000 500.000"
+  })
+}
+
+test "moisture and leftovers share one limit" {
+  with_barn(() => {
+    _ = issue(today)
+    report([load(today, "north", 3000), load(today, "soy-bin", 500), drop(today, "milkers", 3500)])
+    _ = leave("milkers", today, 3000)
+    _ = test_moisture("north", today, 6)
+    expect milkers_weights(issue(tomorrow)) == "2700.000 450.000"
+  })
+}
+
+test "a new ration, limit or head count reaches a sheet that's been issued" {
+  with_barn(() => {
+    _ = issue(today)
+    _ = test_moisture("north", today, 80)
+    expect milkers_weights(issue(tomorrow)) == "3300.000 500.000"
+    _ = set_ration("milkers", tomorrow, ration([("north", 12), ("soy-bin", 2)], daily_limit: 1))
+    expect milkers_weights(sheet(tomorrow)) == "3030.000 250.000"
+    count_cows("milkers", tomorrow, 50)
+    expect milkers_weights(sheet(tomorrow)) == "1515.000 125.000"
+    count_cows("milkers", tomorrow, 0)
+    expect sheet(tomorrow).int_at("groups.size") == 1
+  })
+}
+
+test "tomorrow's sheet follows today's, which stands once a group's feeding has begun" {
+  with_barn(() => {
+    for day in [today, tomorrow] { _ = issue(day) }
+    report([load(today, "north", 100), drop(today, "heifers", 100)])
+    _ = test_moisture("north", today, 80)
+
+    weights = "groups.0.lines.0.kg groups.1.lines.0.kg"
+    expect fields(issue(today), weights) == "250.000 6000.000"
+    expect fields(sheet(tomorrow), weights) == "275.000 6000.000"
+  })
+}
+
+test "today's sheet stands once tomorrow's, which rests on it, is being fed" {
+  with_barn(() => {
+    for day in [today, tomorrow] { _ = issue(day) }
+    report([load(tomorrow, "north", 100), drop(tomorrow, "milkers", 100)])
+    _ = test_moisture("north", today, 80)
+    for day in [today, tomorrow] { expect milkers_weights(issue(day)) == "3000.000 500.000" }
+  })
+}
+
+test "a ban takes an ingredient off a sheet that's been issued" {
+  with_barn(() => {
+    expect fields(issue(today), "groups.0.empty_wagon_first groups.1.empty_wagon_first")
+      == "true false"
+    _ = admin().put("/groups/milkers/forbidden/soy", "")
+    expect fields(sheet(today), "total_kg left_out empty_wagon_first", "groups.1.")
+      == `3000.000 ["soy-bin"] false`
+
+    report([load(today, "soy-bin", 1)])
+    expect sheet(today).json_at("groups.1.empty_wagon_first") == "true"
   })
 }
