@@ -392,3 +392,37 @@ test "a ban takes an ingredient off a sheet that's been issued" {
     expect sheet(today).json_at("groups.1.empty_wagon_first") == "true"
   })
 }
+
+// ## The next load
+
+fn next_load(group: Str, query: Str = "") -> Reply {
+  admin().get("/sheets/{today}/next-load/{group}{query}")
+}
+
+test "the next load is the rest of the day's feed, less what's aboard" {
+  with_barn(() => {
+    expect next_load("milkers").text_at("code") == "no_sheet"
+    _ = issue(today)
+    columns = "due_kg drop_kg load.carried_kg load.add.0.kg load.add.1.kg"
+    expect fields(next_load("milkers", "?max_kg=2100"), columns)
+      == "3500.000 2100.000 0.000 1800.000 300.000"
+
+    report([load(today, "north", 1800), load(today, "soy-bin", 300), drop(today, "milkers", 2030)])
+    expect fields(next_load("milkers"), columns) == "1470.000 1470.000 70.000 1200.000 200.000"
+
+    report([load(today, "north", 1250), load(today, "soy-bin", 200), drop(today, "milkers", 1500)])
+    expect next_load("milkers").body == `{"due_kg":0.000,"drop_kg":0.000,"load":null}`
+  })
+}
+
+test "the wagon is emptied before a group to which some of its mix is forbidden" {
+  with_barn(() => {
+    _ = issue(today)
+    report([load(today, "north", 60), load(today, "soy-bin", 10), drop(today, "milkers", 63)])
+    expect fields(next_load("heifers"), "discard_first_kg carried_kg add", "load.")
+      == `7.000 0.000 [{"pile":"north","ingredient":"corn","kg":250.000}]`
+
+    _ = admin().put("/groups/heifers/forbidden/corn", "")
+    expect next_load("heifers").json_at("load") == "null"
+  })
+}

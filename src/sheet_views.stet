@@ -7,13 +7,15 @@ import server/http
 import server/verbs { Verbs }
 import ./access { Anybody }
 import ./groups
-import ./loading { Feed }
+import ./intake
+import ./loading { Feed, NextLoad }
 import ./sheets { Entry }
-import ./units { Cows, Day, Kg, Moisture, Name, Percent, Weight }
+import ./units { Cows, Day, Kg, Moisture, Name, Percent, Limit, Weighing, Weight }
 
 pub fn add_routes(edit router: http.Router<Text>) {
   router.change("PUT /sheets/:day", issue_sheet)
   router.query("GET /sheets/:day", show_sheet)
+  router.query("GET /sheets/:day/next-load/:group", show_next_load)
 }
 
 data Sheet is Json { day: Day, groups: List<GroupSheet> }
@@ -22,7 +24,7 @@ data GroupSheet {
   group: Name,
   cows: Cows,
   appetite_percent: Percent,
-  daily_limit_percent: Percent,
+  daily_limit_percent: Limit,
   total_kg: Kg,
   lines: List<Line>,
   left_out: List<Name>,  // The ration's piles whose ingredient is forbidden.
@@ -99,4 +101,45 @@ fn feed_aboard(edit tx: Tx) -> List<Feed> {
     from {access.wagon_lots()} lot join {access.piles()} pile on pile.name = lot.pile
     group by lot.pile, pile.ingredient order by lot.pile
     """)
+}
+
+// ## The next load
+// The sheet has a whole day's weights. This is what to do now, with the wagon as it is.
+
+data Batch is http.Query { max_kg: Weighing? = none }
+
+// `load` is none once the group has had its feed for the day.
+data LoadOrder { due_kg: Weight, drop_kg: Weight, load: NextLoad? }
+LoadOrder is Json { writes_null = true }
+
+fn show_next_load(_: Anybody, edit tx: Tx, day: Day, group: Name, batch: Batch) -> LoadOrder {
+  entry = sheets.entry_on(edit tx, group, day)
+    else fail error.new(404, "That group has no sheet for that day.", code: "no_sheet")
+  part = read_group(edit tx, entry)
+  load_order(part, intake.dropped_to(edit tx, group, day), batch.max_kg, feed_aboard(edit tx))
+}
+
+fn load_order(
+  part: GroupSheet,
+  dropped_kg: Weight,
+  max_kg: Weighing?,
+  aboard: [Feed],
+) -> LoadOrder {
+  proved require every line in part.lines { not part.forbidden.has(line.ingredient) }
+
+  // The group gets the rest of its day's feed and no more, and nothing that's forbidden to it.
+  claim result.due_kg == max(part.total_kg - dropped_kg, 0) and result.drop_kg <= result.due_kg
+  claim (result.load is none) == (result.due_kg == 0)
+  claim if result.load is some(load) {
+    not loading.has_forbidden(load.add, part.forbidden)
+      and (load.carried_kg == 0 or not loading.has_forbidden(aboard, part.forbidden))
+  }
+
+  due_kg = max(part.total_kg - dropped_kg, 0)
+  if due_kg == 0 { return LoadOrder { due_kg, drop_kg: 0, load: none } }
+
+  drop_kg = if max_kg is some(most) { min(due_kg, most) } else { due_kg }
+  recipe = part.lines.map(line => line.feed())
+  load = loading.next_load(recipe, part.forbidden, drop_kg, aboard, part.daily_limit_percent)
+  LoadOrder { due_kg, drop_kg, load }
 }

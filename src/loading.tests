@@ -1,0 +1,47 @@
+import ./units { Kg }
+
+fn feed(pile: Name, kg: Weight) -> Feed { Feed { pile, ingredient: pile, kg } }
+
+// Returns what's discarded, and then the corn and the soy that are added, for 1,000 kg of 4 to 1.
+fn plan(aboard: [Feed]) -> List<Kg> {
+  load = next_load([feed("corn", 4000), feed("soy", 1000)], ["urea"], 1000, aboard, 10)
+  var kgs: List<Kg> = [load.discard_first_kg]
+  for added in load.add { kgs.push(added.kg) }
+  kgs
+}
+
+test "each pile that's aboard counts toward its own weight" {
+  expect plan([]) == [0, 800, 200]
+  expect plan([feed("corn", 30), feed("soy", 70)]) == [0, 770, 130]
+  expect plan([feed("corn", 1600), feed("soy", 400)]) == [0, 0, 0]
+}
+
+test "feed that has no place is carried up to the tolerance, and discarded past it" {
+  expect plan([feed("hay", 100)]) == [0, 720, 180]
+  expect plan([feed("hay", 100.001)]) == [100.001, 800, 200]
+  expect plan([feed("soy", 300)]) == [0, 700, 0]
+  expect plan([feed("soy", 301)]) == [301, 800, 200]
+  expect plan([feed("corn", 1000)]) == [1000, 800, 200]
+}
+
+test "a gram of what's forbidden empties the wagon" {
+  expect plan([feed("corn", 50), feed("urea", 0.001)]) == [50.001, 800, 200]
+}
+
+type Amount = Kg where 0 <= it <= 2_000
+
+test "the mix that results is within the tolerance of the recipe" (
+  corn: Amount,
+  soy: Amount,
+  hay: Amount,
+) {
+  [discarded, more_corn, more_soy] = plan([feed("corn", corn), feed("soy", soy), feed("hay", hay)])
+    else panic("the recipe has two piles")
+  var mix = [more_corn.units, more_soy.units, 0]
+  if discarded == 0 { mix = [mix[0] + corn.units, mix[1] + soy.units, hay.units] }
+
+  // In fifths of a gram, since the recipe is in fifths. The targets are rounded to the gram.
+  total = mix.sum()
+  lacking = max(4 * total - 5 * mix[0], 0) + max(total - 5 * mix[1], 0)
+  expect total >= 1_000_000 and (lacking - 5) * 10 <= 5 * total
+}
