@@ -78,6 +78,7 @@ pub fn edit_moisture_tests(_: Worker) -> Writable<MoistureTests, Everyone> { Moi
 
 pub type StockCounts {}
 StockCounts is tables.Shared { name = "stock_count" }
+pub fn stock_counts() -> Rows<StockCounts> { StockCounts.rows().read_only() }
 pub fn edit_stock_counts(_: Worker) -> Writable<StockCounts, Everyone> { StockCounts.rows() }
 
 pub type Groups {}

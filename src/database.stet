@@ -146,5 +146,9 @@ pub Migrations is db.Schema {
           foreign key (group_name, day) references sheet_entry on delete cascade)
         """,
     ),
+    db.step(
+      "index_portion_by_pile",
+      "create index sheet_portion_by_pile on sheet_portion (pile, day)",
+    ),
   ]
 }

@@ -13,6 +13,7 @@ import ./accounts
 import ./calendar
 import ./database
 import ./ingredients
+import ./stock
 import ./sheet_views
 import ./intake
 import ./reports
@@ -30,6 +31,7 @@ fn add_routes(edit router: http.Router<Text>) {
   reports.add_routes(edit router)
   intake.add_routes(edit router)
   sheet_views.add_routes(edit router)
+  stock.add_routes(edit router)
   router.health("/healthz", () => true)
 }
 

@@ -426,3 +426,36 @@ test "the wagon is emptied before a group to which some of its mix is forbidden"
     expect next_load("heifers").json_at("load") == "null"
   })
 }
+
+// ## What's left in the piles
+
+fn stock_of(pile: Str) -> Text {
+  fields(admin().get("/piles/{pile}"), "remaining_dry_kg daily_kg remaining_days")
+}
+
+test "a pile's days come from the latest sheet, and rain doesn't add to them" {
+  with_barn(() => {
+    expect stock_of("north") == "40000.000 0.000 null"
+    _ = issue(today)
+    report([load(yesterday, "north", 5000)])
+    expect stock_of("north") == "38000.000 3250.000 29"
+
+    _ = test_moisture("north", today, 62)
+    _ = issue(tomorrow)
+    expect stock_of("north") == "38000.000 3421.053 29"
+    expect fields(admin().get("/piles"), "0.remaining_days 1.remaining_days", "items.") == "29 20"
+
+    _ = admin().put("/groups/milkers/forbidden/soy", "")
+    expect stock_of("soy-bin") == "8000.000 0.000 null"
+  })
+}
+
+test "a load past the books is recorded, and a new count puts them right" {
+  with_barn(() => {
+    _ = issue(today)
+    report([load(yesterday, "soy-bin", 10_000), load(today, "soy-bin", 500)])
+    expect stock_of("soy-bin") == "-400.000 500.000 0"
+    expect admin().put("/piles/soy-bin/stock/{today}", body("'kg':2000")).status() == 204
+    expect stock_of("soy-bin") == "1200.000 500.000 3"
+  })
+}
