@@ -150,5 +150,9 @@ pub Migrations is db.Schema {
       "index_portion_by_pile",
       "create index sheet_portion_by_pile on sheet_portion (pile, day)",
     ),
+    db.step(
+      "index_lot_by_pile",
+      "create index unloaded_lot_by_pile on unloaded_lot (pile, loaded_on)",
+    ),
   ]
 }

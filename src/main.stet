@@ -13,6 +13,7 @@ import ./accounts
 import ./calendar
 import ./database
 import ./ingredients
+import ./tracing
 import ./stock
 import ./sheet_views
 import ./intake
@@ -32,6 +33,7 @@ fn add_routes(edit router: http.Router<Text>) {
   intake.add_routes(edit router)
   sheet_views.add_routes(edit router)
   stock.add_routes(edit router)
+  tracing.add_routes(edit router)
   router.health("/healthz", () => true)
 }
 

@@ -459,3 +459,18 @@ test "a load past the books is recorded, and a new count puts them right" {
     expect stock_of("soy-bin") == "1200.000 500.000 3"
   })
 }
+
+// ## Tracing
+
+test "one day's feed from a pile is followed into later loads and other groups" {
+  with_barn(() => {
+    report([load(yesterday, "north", 1000), drop(yesterday, "milkers", 900)])
+    report([load(today, "north", 300), drop(today, "heifers", 240), discard(today, 120)])
+
+    traced = admin().get("/piles/north/trace?from={yesterday}&to={yesterday}")
+    expect fields(traced, "loaded_kg discarded_kg aboard_kg") == "1000.000 30.000 10.000"
+    expect fields(traced, "0.group 0.kg 0.first_day 1.group 1.kg", "dropped.")
+      == `"heifers" 60.000 "2027-03-01" "milkers" 900.000`
+    expect admin().get("/piles/north/trace?from={today}&to={yesterday}").status() == 400
+  })
+}
