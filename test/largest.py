@@ -1,0 +1,64 @@
+#!/usr/bin/env python3
+"""Runs the largest barn that the limits allow through the built program."""
+import pathlib
+import sys
+import time
+
+sys.path.insert(0, str(pathlib.Path(__file__).parent / "support"))
+from server import call, day, refusal, running
+
+PILES = [f"pile-{n:035}" for n in range(40)]
+GROUPS = [f"group-{n:034}" for n in range(100)]
+RATION = {
+    "lines": [{"pile": pile, "dry_kg_per_cow": 100} for pile in PILES],
+    "limits": {"daily_limit_percent": 100, "appetite_limit_percent": 50,
+               "leftover_target_percent": 50},
+}
+
+
+def timed(method, path):
+    start = time.monotonic()
+    reply = call(method, path)
+    print(f"{time.monotonic() - start:.2f} s for {method} {path}")
+    return reply
+
+
+def load(pile, offset):
+    return {"type": "load", "day": day(offset), "pile": pile, "kg": 100_000}
+
+
+with running():
+    for pile in PILES:
+        call("PUT", f"/ingredients/{pile}")
+        call("POST", "/piles", {"name": pile, "ingredient": pile, "opened_on": day(-30),
+                                "kg": 100_000_000, "moisture_percent": 99})
+    for group in GROUPS:
+        call("PUT", f"/groups/{group}")
+        call("PUT", f"/groups/{group}/cows/{day(-30)}", {"cows": 10_000})
+        call("PUT", f"/groups/{group}/rations/{day(-30)}", RATION)
+    assert refusal("PUT", "/groups/one-more") == "too_many_groups"
+
+    loads = [load(pile, offset) for offset in range(-25, 0) for pile in PILES]
+    for number, report in enumerate(loads, 1):
+        call("PUT", f"/reports/{number}", report)
+    assert refusal("PUT", "/reports/1001", load(PILES[0], 0)) == "too_many_lots"
+
+    # Each group is given some of each of the 1,000 lots.
+    for number, group in enumerate(GROUPS, 1001):
+        drop = {"type": "drop", "day": day(-1), "group": group, "kg": 100_000}
+        call("PUT", f"/reports/{number}", drop)
+        call("PUT", f"/groups/{group}/leftovers/{day(-1)}", {"kg": 0})
+
+    timed("PUT", f"/sheets/{day(1)}")
+    timed("PUT", f"/sheets/{day(0)}")
+    sheet = timed("GET", f"/sheets/{day(1)}")
+    assert [part["total_kg"] for part in sheet["groups"]] == [40 * 200_000_000] * 100
+
+    order = timed("GET", f"/sheets/{day(1)}/next-load/{GROUPS[0]}")
+    assert order["load"]["carried_kg"] == 90_000_000
+    assert sum(feed["kg"] for feed in order["load"]["add"]) == order["drop_kg"] - 90_000_000
+
+    assert timed("GET", f"/groups/{GROUPS[0]}/intake/{day(-1)}")["eaten_dry_kg"] == 1000
+    assert len(timed("GET", "/wagon")["lots"]) == 1000
+    assert len(timed("GET", "/piles")["items"]) == 40
+    assert len(timed("GET", f"/piles/{PILES[0]}/trace?from={day(-30)}&to={day(0)}")["dropped"]) == 100
