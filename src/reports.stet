@@ -19,7 +19,7 @@ pub fn add_routes(edit router: http.Router<Text>) {
   router.query("GET /wagon", show_wagon)
 }
 
-// Every report reads and writes all the lots. A wagon that's in use holds a few dozen.
+// Every report reads all the lots. A wagon that's in use holds a few dozen.
 const max_lots = 1_000
 
 type Report = load(Load) | drop(Drop) | discard(Discard)
@@ -69,7 +69,8 @@ fn take_report(robot: Robot, edit tx: Tx, number: Int, report: Report) -> Receip
   // The wagon may be loaded in the evening for the next morning.
   calendar.refuse_after(calendar.tomorrow(), sent.day)
 
-  var mixer = read_wagon(edit tx)
+  before = read_wagon(edit tx)
+  var mixer = copy before
   var unloaded = List<Lot>(), forbidden = List<Name>()
   match report {
     :load(load) => {
@@ -93,7 +94,7 @@ fn take_report(robot: Robot, edit tx: Tx, number: Int, report: Report) -> Receip
       was_forbidden: forbidden.has(lot.pile),
     }),
   )
-  save_wagon(robot, edit tx, mixer)
+  save_wagon(robot, edit tx, before, mixer)
   receipt(edit tx, number)
 }
 
@@ -126,14 +127,20 @@ pub fn read_wagon(edit tx: Tx) -> Wagon {
   Wagon.restore(lots, totals) else panic("the database's rule wagon_adds_up holds")
 }
 
-fn save_wagon(robot: Robot, edit tx: Tx, mixer: Wagon) {
-  lots = mixer.lots.filter(lot => lot.kg > 0)
-  if lots.size > max_lots {
+fn save_wagon(robot: Robot, edit tx: Tx, before: Wagon, mixer: Wagon) {
+  if mixer.lots.size > max_lots {
     fail error.conflict("The wagon can hold {max_lots} lots.", code: "too_many_lots")
   }
 
-  tx.execute("delete from {access.edit_wagon_lots(robot)} where true")
-  _ = tx.insert_all(access.edit_wagon_lots(robot), lots)
+  unchanged = Set.of(before.lots)
+  changed = mixer.lots.filter(lot => not unchanged.has(lot))
+  changed_piles = changed.map(lot => lot.pile)
+  changed_days = changed.map(lot => lot.loaded_on)
+  tx.execute("""
+    delete from {access.edit_wagon_lots(robot)}
+    where (pile, loaded_on) in (select * from unnest({changed_piles}::text[], {changed_days}::date[]))
+    """)
+  _ = tx.insert_all(access.edit_wagon_lots(robot), changed.filter(lot => lot.kg > 0))
 
   totals = mixer.totals
   tx.must_change("""
