@@ -109,7 +109,7 @@ fn ration_on(edit tx: Tx, group: Name, day: Day) -> Ration? {
     select * from {access.ration_lines()} where group_name = {group} and day = {latest.day}
     order by pile
     """)
-  Ration { lines, limits: latest.limits }
+  Ration { lines, limits: latest.limits }  // allow(slow-guard): a ration has only a few lines.
 }
 
 // ## Forbidden ingredients

@@ -25,7 +25,11 @@ pub fn Wagon.restore(take lots: List<Lot>, totals: Totals) -> Wagon? {
   Wagon { lots, totals }
 }
 
-pub fn Wagon.aboard(self) -> Kg { @lots.sum(lot => lot.kg) }
+pub fn Wagon.aboard(self) -> Kg {
+  claim result == @totals.loaded_kg - @totals.dropped_kg - @totals.discarded_kg
+
+  @lots.sum(lot => lot.kg)
+}
 
 spec fn kg_of(lots: [Lot], pile: Name, day: Day) -> Kg {
   lots.sum(lot => if lot.pile == pile and lot.loaded_on == day { lot.kg } else { 0 })
