@@ -14,3 +14,29 @@
 5. A report from the robot counts once, however often it's sent.
 6. What a group ate is what it was given less what it left, dried by the moisture test for the day that it was loaded, even if that test was entered late.
 7. Only the nutritionist (or the manager) changes a ration, a limit or what's forbidden.
+
+## Other rules
+Reports
+- A report that's sent again unchanged gets the same reply. One that's refused leaves its number free, and one that's accepted can't be changed.
+- A report's `day` is the day that the feed is for. Feed is dried by the pile's latest test on or before its load's `day`.
+- A drop of forbidden feed, or a load of more than the books say a pile has, has already happened, so it's recorded. The reply and the intake flag the first, and the second makes the pile's remaining feed negative.
+- Reports, rations, head counts and sheets may be dated up to tomorrow. Tests, stock counts and leftovers may be dated up to today.
+- Leftovers can't be more than was dropped to the group that day. Until they're entered, what was eaten is null.
+
+Sheets
+- A wanted weight is the ration's dry feed × cows × appetite ÷ (1 − leftover target) ÷ (1 − moisture), rounded up to the gram.
+- Appetite is the percentage of its ration that the group ate on its latest day with leftovers, among the seven before the sheet's. With no such day it's 100. It doesn't fall if no more than the target was left, and is at least 100 if nothing was.
+- A new ration or head count isn't an adjustment, so it moves a weight in full. A pile that wasn't on the group's last sheet starts from the ration at its present moisture.
+- However many days have passed since the group's last sheet, a weight moves by one limit.
+- A new ration or head count revises today's and tomorrow's sheets by itself. A new test or leftover does so when the sheet is issued again.
+- A group's weights for a day stand once it has had a drop for that day or a later sheet's. A ban still applies at once, and nothing is added in the banned feed's place.
+- A group with no cows or no ration isn't on the sheet.
+
+The next load
+- What's aboard counts toward the load. It's all discarded first if any of it is forbidden, or if the part that has no place in the recipe is more than the daily limit's percentage of the mix.
+
+Piles
+- Remaining days are the dry feed left since the last stock count, divided by the dry feed that the latest sheet takes, rounded down. They're null for a pile that it doesn't use.
+
+Sizes
+- A barn has up to 100 groups of 10,000 cows, and a ration up to 40 piles at 100 kg a cow. A report is up to 100,000 kg, a pile 100,000,000 kg, and moisture 99%. The wagon holds up to 1,000 lots, each from one pile on one day.
