@@ -39,6 +39,17 @@ pub fn next_appetite(previous: Appetite, latest: Meal?, limits: Limits) -> Appet
     result == min(max(meal.percent_of_ration, least), most)
   }
 
+  // Cows that left no more than the target aren't cut back, unless a tighter limit asks for that.
+  claim if latest is some(meal) and not meal.left_more_than(limits.leftover_target_percent) {
+    result >= min(previous, most) and result >= min(meal.percent_of_ration, most)
+  }
+
+  // Nor does it rise further than they ate, except to the ration itself if they left nothing.
+  claim if latest is some(meal) {
+    result
+      <= max(max(previous, meal.percent_of_ration), if meal.leftover_kg == 0 { 100 } else { least })
+  }
+
   // Cows that cleared the trough aren't cut back, or kept under their ration.
   claim if latest is some(meal) and meal.leftover_kg == 0 {
     result >= min(previous, most) and result >= 100
