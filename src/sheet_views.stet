@@ -34,6 +34,10 @@ data GroupSheet {
   empty_wagon_first: Bool = false,
 }
 
+spec fn GroupSheet.obeys_bans(self) -> Bool {
+  every line in @lines { not @forbidden.has(line.ingredient) }
+}
+
 data Line is Row {
   pile: Name,
   ingredient: Name,
@@ -52,6 +56,13 @@ fn issue_sheet(caller: Anybody, edit tx: Tx, day: Day) -> Sheet {
 }
 
 fn show_sheet(_: Anybody, edit tx: Tx, day: Day) -> Sheet {
+  // Each part obeys the bans that this request read for its own group.
+  claim if succeeds {
+    every part in result.groups {
+      part.obeys_bans() and groups.forbidden_to(group: part.group) returned part.forbidden
+    }
+  }
+
   if not sheets.is_issued(edit tx, day) {
     fail error.new(404, "That day's sheet hasn't been issued.", code: "no_sheet")
   }
@@ -59,17 +70,38 @@ fn show_sheet(_: Anybody, edit tx: Tx, day: Day) -> Sheet {
   entries =
     tx.all<Entry>("select * from {access.sheet_entries()} where day = {day} order by group_name")
   var parts = entries.map(entry => read_group(edit tx, entry))
-
-  // Groups may be fed in any order, so any of this may be left in the wagon.
-  in_wagon = feed_aboard(edit tx) + parts.flat_map(part => part.lines.map(line => line.feed()))
-  for edit part in parts {
-    part.empty_wagon_first = loading.has_forbidden(in_wagon, part.forbidden)
-  }
-
+  warn_of_carry_over(edit parts, feed_aboard(edit tx))
   Sheet { day, groups: parts }
 }
 
+// Groups may be fed in any order, so any group's feed may be left in the wagon for any other.
+fn warn_of_carry_over(edit parts: List<GroupSheet>, aboard: [Feed]) {
+  claim parts.size == (old parts).size and every i in 0..parts.size {
+    parts[i] == GroupSheet {
+      ..(old parts)[i],
+      empty_wagon_first: may_meet_forbidden(parts[i].forbidden, old parts, aboard),
+    }
+  }
+
+  in_wagon = aboard + parts.flat_map(part => part.lines.map(line => line.feed()))
+  for edit part in parts {
+    part.empty_wagon_first = loading.has_forbidden(in_wagon, part.forbidden)
+  }
+}
+
+spec fn may_meet_forbidden(forbidden: [Name], parts: [GroupSheet], aboard: [Feed]) -> Bool {
+  (any feed in aboard { feed.kg > 0 and forbidden.has(feed.ingredient) }) or any part in parts {
+    any line in part.lines { line.kg > 0 and forbidden.has(line.ingredient) }
+  }
+}
+
 fn read_group(edit tx: Tx, entry: Entry) -> GroupSheet {
+  claim if succeeds {
+    result.group == entry.group_name
+      and result.obeys_bans()
+      and groups.forbidden_to(group: entry.group_name) returned result.forbidden
+  }
+
   lines = tx.all<Line>("""
     select portion.*, pile.ingredient
     from {access.sheet_portions()} portion join {access.piles()} pile on pile.name = portion.pile
@@ -79,8 +111,15 @@ fn read_group(edit tx: Tx, entry: Entry) -> GroupSheet {
 }
 
 fn group_sheet(entry: Entry, lines: [Line], forbidden: [Name]) -> GroupSheet {
+  claim result.group == entry.group_name and result.forbidden == forbidden
+  claim result.daily_limit_percent == entry.daily_limit_percent
   claim every line in result.lines { not forbidden.has(line.ingredient) and lines.has(line) }
   claim every line in lines { forbidden.has(line.ingredient) or result.lines.has(line) }
+
+  // Nothing is fed in the banned feed's place.
+  claim result.total_kg == result.lines.sum(line => line.kg)
+  claim result.total_kg
+    == lines.sum(line => if forbidden.has(line.ingredient) { 0 } else { line.kg })
 
   allowed = lines.filter(line => not forbidden.has(line.ingredient))
   GroupSheet {
@@ -113,6 +152,19 @@ data LoadOrder { due_kg: Weight, drop_kg: Weight, load: NextLoad? }
 LoadOrder is Json { writes_null = true }
 
 fn show_next_load(_: Anybody, edit tx: Tx, day: Day, group: Name, batch: Batch) -> LoadOrder {
+  // The load is safe by the bans of this group's entry, and the wagon as this request found it.
+  claim before groups.forbidden_to(_, banned) {
+    any sheets.entry_on(_, asked, _) returned found {
+      asked == group and found is some(entry) and entry.group_name == banned
+    }
+  }
+
+  claim if succeeds and result.load is some(load) {
+    any groups.forbidden_to(_, _) returned forbidden {
+      any feed_aboard(_) returned aboard { is_safe(load, forbidden, aboard) }
+    }
+  }
+
   entry = sheets.entry_on(edit tx, group, day)
     else fail error.new(404, "That group has no sheet for that day.", code: "no_sheet")
   part = read_group(edit tx, entry)
@@ -125,15 +177,13 @@ fn load_order(
   max_kg: Weighing?,
   aboard: [Feed],
 ) -> LoadOrder {
-  proved require every line in part.lines { not part.forbidden.has(line.ingredient) }
+  proved require part.obeys_bans()
 
   // The group gets the rest of its day's feed and no more, and nothing that's forbidden to it.
-  claim result.due_kg == max(part.total_kg - dropped_kg, 0) and result.drop_kg <= result.due_kg
+  claim result.due_kg == max(part.total_kg - dropped_kg, 0)
+  claim result.drop_kg == min(result.due_kg, max_kg else result.due_kg)
   claim (result.load is none) == (result.due_kg == 0)
-  claim if result.load is some(load) {
-    not loading.has_forbidden(load.add, part.forbidden)
-      and (load.carried_kg == 0 or not loading.has_forbidden(aboard, part.forbidden))
-  }
+  claim if result.load is some(load) { is_safe(load, part.forbidden, aboard) }
 
   due_kg = max(part.total_kg - dropped_kg, 0)
   if due_kg == 0 { return LoadOrder { due_kg, drop_kg: 0, load: none } }
@@ -142,4 +192,12 @@ fn load_order(
   recipe = part.lines.map(line => line.feed())
   load = loading.next_load(recipe, part.forbidden, drop_kg, aboard, part.daily_limit_percent)
   LoadOrder { due_kg, drop_kg, load }
+}
+
+// Nothing that's forbidden is added, and if any is aboard then all that's aboard is thrown out.
+spec fn is_safe(load: NextLoad, forbidden: [Name], aboard: [Feed]) -> Bool {
+  not loading.has_forbidden(load.add, forbidden)
+    and if loading.has_forbidden(aboard, forbidden) {
+      load.carried_kg == 0 and load.discard_first_kg == aboard.sum(feed => feed.kg)
+    }
 }
