@@ -45,3 +45,48 @@ test "the mix that results is within the tolerance of the recipe" (
   lacking = max(4 * total - 5 * mix[0], 0) + max(total - 5 * mix[1], 0)
   expect total >= 1_000_000 and (lacking - 5) * 10 <= 5 * total
 }
+
+type Source = corn | grass | soy | urea | hay
+type Stock = Kg where 0 < it <= 5_000
+type Mix = List<(Source, Stock)> where it.size <= 6
+
+fn grams_of(mix: [Feed], source: Source) -> i128 {
+  mix.sum(part => if part.pile == source.name { part.kg.units } else { 0 })
+}
+
+// How far `mix` is from the recipe, in grams times the recipe's weight. It has `total` grams once
+// it's full, and feed from any pile counts only as far as it's over that pile's exact share.
+fn surplus(mix: [Feed], total: Int, recipe: [Feed]) -> i128 {
+  recipe_grams = recipe.sum(part => part.kg.units)
+  Source.all.sum(
+    source => max(grams_of(mix, source) * recipe_grams - grams_of(recipe, source) * total, 0)
+  )
+}
+
+test "any recipe, batch and tolerance gets a true mix, and wastes no feed that would fit" (
+  first: (Source, Stock),
+  others: Mix,
+  batch_kg: Stock,
+  left: Mix,
+  tolerance: Limit,
+) {
+  var by_source = Map.of_pairs(others)
+  by_source[first.0] = first.1
+  recipe = by_source.map((source, kg) => feed(source.name, kg))
+  aboard = left.map(((source, kg)) => feed(source.name, kg))
+  load = next_load(recipe, [], batch_kg, aboard, tolerance)
+
+  // Each of the recipe's targets is rounded to the gram.
+  recipe_grams = i128(recipe.sum(part => part.kg.units))
+  rounding = recipe_grams * recipe.size * 10_000
+  mix = if load.discard_first_kg == 0 { aboard + load.add } else { copy load.add }
+  total = mix.sum(part => part.kg.units)
+  expect total >= batch_kg.units
+  expect surplus(mix, total, recipe) * 10_000 < recipe_grams * total * tolerance.units + rounding
+
+  if load.discard_first_kg > 0 {
+    kept = max(batch_kg, load.discard_first_kg).units
+    expect surplus(aboard, kept, recipe) * 10_000 > recipe_grams * kept * tolerance.units - rounding
+    expect surplus(mix, total, recipe) * 10_000 < rounding
+  }
+}

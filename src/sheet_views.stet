@@ -185,6 +185,19 @@ fn load_order(
   claim (result.load is none) == (result.due_kg == 0)
   claim if result.load is some(load) { is_safe(load, part.forbidden, aboard) }
 
+  // The recipe is the group's own sheet, and the tolerance is its daily limit.
+  claim before loading.next_load(recipe, _, _, carried, tolerance) {
+    recipe == part.lines.map(line => Feed {
+      pile: line.pile,
+      ingredient: line.ingredient,
+      kg: line.kg,
+    })
+      and carried == aboard
+      and tolerance == part.daily_limit_percent
+  }
+
+  claim if result.load is some(load) { loading.next_load(batch_kg: result.drop_kg) returned load }
+
   due_kg = max(part.total_kg - dropped_kg, 0)
   if due_kg == 0 { return LoadOrder { due_kg, drop_kg: 0, load: none } }
 
