@@ -154,5 +154,59 @@ pub Migrations is db.Schema {
       "index_lot_by_pile",
       "create index unloaded_lot_by_pile on unloaded_lot (pile, loaded_on)",
     ),
+
+    // Each weight is within the limit of its baseline, which is the same pile's weight on the
+    // group's sheet before, scaled by the ration and rounded up. A write can only break that on its
+    // own day or a later one, so these rules don't go through the past, as `always` would. Nor
+    // do they use joins, which Postgres plans as scans of a group's whole history.
+    db_rules.on_insert(
+      "new_portion_keeps_limit",
+      "sheet_portion",
+      """
+        not exists (
+          select 1 from sheet_portion later
+          where later.group_name = new.group_name and later.pile = new.pile and later.day >= new.day
+            and (abs(later.kg - later.baseline_kg) * 100 > later.baseline_kg * (
+                select entry.daily_limit_percent from sheet_entry entry
+                where entry.group_name = later.group_name and entry.day = later.day)
+              or (
+                select (later.baseline_kg * prior.ration_dry_kg < prior.kg * later.ration_dry_kg
+                  or (later.baseline_kg - 0.001) * prior.ration_dry_kg >= prior.kg * later.ration_dry_kg)
+                from sheet_portion prior
+                where prior.group_name = later.group_name and prior.pile = later.pile and prior.day = (
+                  select max(earlier.day) from sheet_entry earlier
+                  where earlier.group_name = later.group_name and earlier.day < later.day))))
+        """,
+    ).ignorable(),
+    db_rules.on_delete(
+      "removed_entry_keeps_limit",
+      "sheet_entry",
+      """
+        not exists (
+          select 1 from sheet_portion later
+          where later.group_name = old.group_name and later.day > old.day
+            and (abs(later.kg - later.baseline_kg) * 100 > later.baseline_kg * (
+                select entry.daily_limit_percent from sheet_entry entry
+                where entry.group_name = later.group_name and entry.day = later.day)
+              or (
+                select (later.baseline_kg * prior.ration_dry_kg < prior.kg * later.ration_dry_kg
+                  or (later.baseline_kg - 0.001) * prior.ration_dry_kg >= prior.kg * later.ration_dry_kg)
+                from sheet_portion prior
+                where prior.group_name = later.group_name and prior.pile = later.pile and prior.day = (
+                  select max(earlier.day) from sheet_entry earlier
+                  where earlier.group_name = later.group_name and earlier.day < later.day))))
+        """,
+    ).ignorable(),
+    db_rules.on_insert(
+      "entry_has_rations_limit",
+      "sheet_entry",
+      """
+        new.daily_limit_percent = (
+          select daily_limit_percent from ration
+          where group_name = new.group_name and day <= new.day order by day desc limit 1)
+        """,
+    ).ignorable(),
+    db_rules.on_update("entry_is_only_replaced", "sheet_entry", "false").ignorable(),
+    db_rules.on_update("portion_is_only_replaced", "sheet_portion", "false").ignorable(),
   ]
 }

@@ -1,7 +1,9 @@
+import sql { Statement }
 import tasks
 import server/db { Schema }
 import server/scenarios { Reply, anonymous, kill, start, wait }
 import server/test_db
+import ./units { Kg }
 import ./barn {
   admin, body, count_cows, discard, drop, fields, hire, leave, load, open_pile, ration, report,
   set_ration, test_moisture,
@@ -219,6 +221,24 @@ test "a report that's sent again after any failure counts once" {
   })
 }
 
+// Sends these in one transaction, as another program might, and expects `rule` to refuse them.
+fn expect_broken(rule: Str, statements: [Statement]) {
+  write_directly(statements) catch e {
+    expect "{e.detail()}".contains(rule)
+    return
+  }
+
+  panic("{rule} let the write through")
+}
+
+fn write_directly(statements: [Statement]) {
+  with db.Pool = db.new_pool(), db.Db = test_db.of_scene() {
+    db.transaction(tx => {
+      for statement in statements { tx.execute(statement) }
+    })
+  }
+}
+
 test "the database refuses a write that loses feed" {
   with_barn(() => {
     report([load(today, "north", 100)])
@@ -377,6 +397,42 @@ test "today's sheet stands once tomorrow's, which rests on it, is being fed" {
     report([load(tomorrow, "north", 100), drop(tomorrow, "milkers", 100)])
     _ = test_moisture("north", today, 80)
     for day in [today, tomorrow] { expect milkers_weights(issue(day)) == "3000.000 500.000" }
+  })
+}
+
+// Replaces the milkers' weight from north on that day of March.
+fn rewrite_north(day: Int, baseline_kg: Kg, kg: Kg) -> List<Statement> {
+  [
+    "delete from sheet_portion where (group_name, day, pile) = ('milkers', make_date(2027, 3, {day}::int), 'north')",
+    "insert into sheet_portion values ('milkers', make_date(2027, 3, {day}::int), 'north', 1200, 80, {baseline_kg}, 6000, {kg})",
+  ]
+}
+
+test "the database refuses a sheet that's past the limit of the one before" {
+  with_barn(() => {
+    for day in [today, tomorrow] { _ = issue(day) }
+    pass_days(1)
+    _ = test_moisture("north", tomorrow, 80)
+    for day in [tomorrow, "2027-03-03"] { _ = issue(day) }
+    expect milkers_weights(sheet("2027-03-03")) == "3630.000 500.000"
+
+    rule = "new_portion_keeps_limit"
+    for kg in [Kg(2969.999), 3630.001] { expect_broken(rule, rewrite_north(3, 3300, kg)) }
+    for baseline in [Kg(3299.999), 3300.001] {
+      expect_broken(rule, rewrite_north(3, baseline, 3300))
+    }
+
+    expect_broken(rule, rewrite_north(2, 3000, 3000))  // The next day's rests on it.
+    expect_broken("removed_entry_keeps_limit", ["delete from sheet_entry where day = '2027-03-02'"])
+    expect_broken("portion_is_only_replaced", ["update sheet_portion set kg = kg * 2"])
+    expect_broken("entry_is_only_replaced", ["update sheet_entry set daily_limit_percent = 50"])
+    expect_broken("entry_has_rations_limit", [
+      "delete from sheet_entry where day = '2027-03-03'",
+      "insert into sheet_entry values ('milkers', '2027-03-03', 100, 100, 50)",
+    ])
+
+    write_directly(rewrite_north(3, 3300, 2970))
+    expect milkers_weights(sheet("2027-03-03")) == "2970.000 500.000"
   })
 }
 
