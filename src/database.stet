@@ -208,5 +208,79 @@ pub Migrations is db.Schema {
     ).ignorable(),
     db_rules.on_update("entry_is_only_replaced", "sheet_entry", "false").ignorable(),
     db_rules.on_update("portion_is_only_replaced", "sheet_portion", "false").ignorable(),
+
+    // The wagon's totals are the sums of the reports. Adding them all up at each write would slow
+    // with the years, so this step does it once, and fails on a null if they differ. From then on
+    // reports are only added at the end, and the totals move by just the new ones. An older build
+    // doesn't set last_report, so all its reports would be refused.
+    db.step(
+      "add_wagon_last_report",
+      """
+        alter table wagon add column last_report bigint not null default 0;
+        update wagon set last_report = (
+          select count(*) from report
+          having count(*) = coalesce(max(number), 0)
+            and coalesce(sum(kg) filter (where kind = 'load'), 0) = wagon.loaded_kg
+            and coalesce(sum(kg) filter (where kind = 'drop'), 0) = wagon.dropped_kg
+            and coalesce(sum(kg) filter (where kind = 'discard'), 0) = wagon.discarded_kg)
+        """,
+    ).block_rollback(),
+    db_rules.always(
+      "wagon_has_every_report",
+      "wagon",
+      "last_report = (select coalesce(max(number), 0) from report)",
+    ),
+    db_rules.on_update(
+      "wagon_moves_by_reports",
+      "wagon",
+      """
+        new.last_report >= old.last_report and (
+          select coalesce(sum(kg) filter (where kind = 'load'), 0) = new.loaded_kg - old.loaded_kg
+            and coalesce(sum(kg) filter (where kind = 'drop'), 0) = new.dropped_kg - old.dropped_kg
+            and coalesce(sum(kg) filter (where kind = 'discard'), 0)
+              = new.discarded_kg - old.discarded_kg
+          from report where number > old.last_report and number <= new.last_report)
+        """,
+    ),
+    db_rules.on_delete("wagon_is_kept", "wagon", "false"),
+    db_rules.on_insert(
+      "report_is_next",
+      "report",
+      "(new.number = 1 or exists (select 1 from report where number = new.number - 1))",
+    ),
+    db_rules.on_update("report_is_final", "report", "false"),
+    db_rules.on_delete("report_is_kept", "report", "false"),
+
+    // What was loaded from a pile on a day is in a drop, in a discard or still aboard. The first
+    // rule says so of each lot that's aboard, and the second of each lot as its last gram leaves.
+    db_rules.always(
+      "lot_aboard_adds_up",
+      "wagon_lot",
+      """
+        wagon_lot.kg = (
+          select sum(kg) from report where pile = wagon_lot.pile and day = wagon_lot.loaded_on
+        ) - (
+          select coalesce(sum(kg), 0) from unloaded_lot
+          where pile = wagon_lot.pile and loaded_on = wagon_lot.loaded_on)
+        """,
+    ),
+    db_rules.on_insert(
+      "unloaded_lots_add_up",
+      "unloaded_lot",
+      """
+        (select sum(kg) from unloaded_lot where report = new.report)
+          = (select kg from report where number = new.report and kind <> 'load')
+        and not exists (
+          select 1 from unloaded_lot lot
+          where lot.report = new.report and case
+            when exists (select 1 from wagon_lot where pile = lot.pile and loaded_on = lot.loaded_on)
+            then false
+            else (select sum(kg) from unloaded_lot where pile = lot.pile and loaded_on = lot.loaded_on)
+              <> (select coalesce(sum(kg), 0) from report where pile = lot.pile and day = lot.loaded_on)
+            end)
+        """,
+    ),
+    db_rules.on_update("unloaded_lot_is_final", "unloaded_lot", "false"),
+    db_rules.on_delete("unloaded_lot_is_kept", "unloaded_lot", "false"),
   ]
 }

@@ -242,16 +242,108 @@ fn write_directly(statements: [Statement]) {
 test "the database refuses a write that loses feed" {
   with_barn(() => {
     report([load(today, "north", 100)])
-    with db.Pool = db.new_pool(), db.Db = test_db.of_scene() {
-      expect db.transaction(tx => tx.execute("update wagon_lot set kg = 99")) fails _
-      expect db.transaction(tx => {
-        tx.execute(
-          "insert into report (number, kind, day, kg) values (2, 'discard', '2027-03-01', 1)"
-        )
-      }) fails _
+    expect_broken("wagon_adds_up", ["update wagon_lot set kg = 99"])
+    expect_broken("report_adds_up", [
+      "insert into report (number, kind, day, kg) values (2, 'discard', '2027-03-01', 1)",
+    ])
 
-      db.transaction(tx => tx.execute("update wagon_lot set kg = 100"))
-    }
+    write_directly(["update wagon_lot set kg = 100"])
+  })
+}
+
+// Leaves 90 kg from north and 45 kg from soy-bin aboard, after three reports.
+fn with_fed_barn(scene: fn()) {
+  with_barn(() => {
+    report([load(today, "north", 100), load(today, "soy-bin", 50), drop(today, "milkers", 15)])
+    scene()
+  })
+}
+
+test "the database refuses totals that add up but aren't the reports'" {
+  with_fed_barn(() => {
+    expect_broken("wagon_moves_by_reports", ["update wagon set dropped_kg = 0, discarded_kg = 15"])
+    expect_broken("wagon_moves_by_reports", ["update wagon set dropped_kg = 20, loaded_kg = 155"])
+    expect_broken("wagon_moves_by_reports", [
+      "update wagon set last_report = 2",
+      "update wagon set last_report = 3",
+    ])
+    expect_broken("wagon_has_every_report", [
+      "insert into report values (4, 'load', '2027-02-28', 5, 'north', null)",
+    ])
+    expect_broken("wagon_is_kept", ["delete from wagon"])
+
+    expect_broken("report_is_next", load_directly(number: 5))
+    write_directly(load_directly(number: 4))
+    expect fields(admin().get("/wagon"), "next_report aboard_kg") == "5 140.000"
+  })
+}
+
+fn load_directly(number: Int) -> List<Statement> {
+  [
+    "insert into report values ({number}, 'load', '2027-02-28', 5, 'north', null)",
+    "insert into wagon_lot values ('north', '2027-02-28', 5)",
+    "update wagon set loaded_kg = loaded_kg + 5, last_report = {number}",
+  ]
+}
+
+test "the database refuses lots that add up but aren't the reports'" {
+  with_fed_barn(() => {
+    expect_broken("lot_aboard_adds_up", ["update wagon_lot set kg = 135 - kg"])
+    expect_broken("lot_aboard_adds_up", ["update wagon_lot set loaded_on = '2027-02-28'"])
+
+    // The soy leaves the wagon, but the discard names feed that was never loaded.
+    expect_broken("unloaded_lots_add_up", [
+      "insert into report values (4, 'discard', '2027-03-01', 45, null, null)",
+      "insert into unloaded_lot values (4, 'soy-bin', '2027-02-28', 45, false)",
+      "delete from wagon_lot where pile = 'soy-bin'",
+      "update wagon set discarded_kg = 45, last_report = 4",
+    ])
+    expect_broken("unloaded_lots_add_up", [
+      "insert into unloaded_lot values (3, 'north', '2027-02-28', 1, false)",
+    ])
+  })
+}
+
+test "the database keeps each report as it was accepted" {
+  with_fed_barn(() => {
+    expect_broken("report_is_final", ["update report set group_name = 'heifers' where number = 3"])
+    expect_broken("unloaded_lot_is_final", ["update unloaded_lot set was_forbidden = true"])
+
+    report([discard(today, 135), load(today, "north", 1)])
+    expect_broken("unloaded_lot_is_kept", ["delete from unloaded_lot where pile = 'soy-bin'"])
+    expect_broken("report_is_kept", ["delete from report where number = 2"])
+  })
+}
+
+// The server hasn't started, and the database is as it was before the step add_wagon_last_report.
+fn upgrade(dropped_kg: Kg, scene: fn()) {
+  test_db.run(main, database.Migrations.steps[..17], autostart: false, () => {
+    write_directly([
+      "insert into ingredient values ('corn')",
+      "insert into pile values ('north', 'corn', '2027-02-01')",
+      "insert into report values (1, 'load', '2027-02-28', 50, 'north', null)",
+      "insert into report values (2, 'discard', '2027-02-28', 20, null, null)",
+      "insert into unloaded_lot values (2, 'north', '2027-02-28', 20, false)",
+      "insert into wagon_lot values ('north', '2027-02-28', 30)",
+      "update wagon set loaded_kg = 50, dropped_kg = {dropped_kg}, discarded_kg = {20 - dropped_kg}",
+    ])
+    scene()
+  })
+}
+
+test "a database that already has reports goes on from the last one" {
+  upgrade(dropped_kg: 0, () => {
+    start([])
+    expect scenarios.becomes_true(1m, () => anonymous().get("/healthz").end is :status(200))
+    report([discard(today, 10)])
+    expect fields(admin().get("/wagon"), "next_report discarded_kg aboard_kg") == "4 30.000 20.000"
+  })
+}
+
+test "the server won't start on totals that already differ from the reports" {
+  upgrade(dropped_kg: 1, () => {
+    started = scenarios.run_command("")
+    expect started.exit_code == 2 and started.stderr.contains("add_wagon_last_report")
   })
 }
 

@@ -94,7 +94,7 @@ fn take_report(robot: Robot, edit tx: Tx, number: Int, report: Report) -> Receip
       was_forbidden: forbidden.has(lot.pile),
     }),
   )
-  save_wagon(robot, edit tx, before, mixer)
+  save_wagon(robot, edit tx, before, mixer, last_report: number)
   receipt(edit tx, number)
 }
 
@@ -127,7 +127,7 @@ pub fn read_wagon(edit tx: Tx) -> Wagon {
   Wagon.restore(lots, totals) else panic("the database's rule wagon_adds_up holds")
 }
 
-fn save_wagon(robot: Robot, edit tx: Tx, before: Wagon, mixer: Wagon) {
+fn save_wagon(robot: Robot, edit tx: Tx, before: Wagon, mixer: Wagon, last_report: Int) {
   if mixer.lots.size > max_lots {
     fail error.conflict("The wagon can hold {max_lots} lots.", code: "too_many_lots")
   }
@@ -146,7 +146,7 @@ fn save_wagon(robot: Robot, edit tx: Tx, before: Wagon, mixer: Wagon) {
   tx.must_change("""
     update {access.edit_wagon_totals(robot)}
     set loaded_kg = {totals.loaded_kg}, dropped_kg = {totals.dropped_kg},
-      discarded_kg = {totals.discarded_kg}
+      discarded_kg = {totals.discarded_kg}, last_report = {last_report}
     where true
     """)
 }
