@@ -2,7 +2,7 @@
 // 2027-03-01, just after 09:00 UTC.
 import json
 import keys { FakeKeys }
-import server/scenarios { Reply, TestClient, as_user }
+import server/scenarios { Reply, TestClient, as_user, kill, start, wait }
 
 const admin_token: Str = "the admin's token for tests"
 
@@ -88,6 +88,13 @@ pub fn report(reports: [Text]) {
 
 pub fn leave(group: Str, day: Str, kg: Int) -> Reply {
   admin().put("/groups/{group}/leftovers/{day}", body("'kg':{kg}"))
+}
+
+// Time passes quickest while the server is off.
+pub fn pass_days(days: Int) {
+  kill()
+  wait(24h * days)
+  start([])
 }
 
 // Returns these fields of the reply, or of the object at `path`, with spaces between them.

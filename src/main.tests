@@ -1,12 +1,13 @@
 import sql { Statement }
 import tasks
 import server/db { Schema }
-import server/scenarios { Reply, anonymous, kill, start, wait }
+import server/scenarios { Reply, anonymous, start }
 import server/test_db
+import ./drawn_days
 import ./units { Kg }
 import ./barn {
-  admin, body, count_cows, discard, drop, fields, hire, leave, load, open_pile, ration, report,
-  set_ration, test_moisture,
+  admin, body, count_cows, discard, drop, fields, hire, leave, load, open_pile, pass_days, ration,
+  report, set_ration, test_moisture,
 }
 
 with scenarios, Keys, KeyChecks = barn.test_keys()
@@ -408,13 +409,6 @@ fn issue(day: Str) -> Reply { admin().put("/sheets/{day}", "") }
 fn sheet(day: Str) -> Reply { admin().get("/sheets/{day}") }
 fn milkers_weights(reply: Reply) -> Text { fields(reply, "0.kg 1.kg", "groups.1.lines.") }
 
-// Time passes quickest while the server is off.
-fn pass_days(days: Int) {
-  kill()
-  wait(24h * days)
-  start([])
-}
-
 test "after rain the silage's weight rises by the limit each day, however often a sheet is issued" {
   with_barn(() => {
     expect sheet(today).text_at("code") == "no_sheet"
@@ -621,4 +615,11 @@ test "one day's feed from a pile is followed into later loads and other groups" 
       == `"heifers" 60.000 "2027-03-01" "milkers" 900.000`
     expect admin().get("/piles/north/trace?from={today}&to={yesterday}").status() == 400
   })
+}
+
+// ## Runs of days
+
+test "the server agrees with plain books, through any run of days" (seed: u64) {
+  set_time_limit(5m)
+  with_server(() => drawn_days.run(seed, steps: 60))
 }

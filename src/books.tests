@@ -1,0 +1,176 @@
+// The barn's books, kept the slow way from NOTES.md, for drawn_days.tests to compare the server
+// with. It calls none of the server's code. Weights are in grams, percentages are in hundredths,
+// and days count from the first of March.
+
+pub const piles: List<Text> = ["north", "south", "soy-bin"]
+pub const groups: List<Text> = ["heifers", "milkers"]
+
+pub fn ingredient_of(pile: Str) -> Text {
+  if pile == "soy-bin" { "soy" } else { "corn" }
+}
+
+pub data Ration { per_cow: Map<Text, Int>, daily_limit: Int, appetite_limit: Int, target: Int }
+pub data Lot { loaded_on: Int, pile: Text, grams: Int }
+pub data Line { pile: Text, dry: Int, grams: Int }
+pub data Entry { cows: Int, appetite: Int, daily_limit: Int, lines: List<Line> }
+
+// Each key is a pile or a group, and a day.
+pub type ByDay<T> = Map<(Text, Int), T>
+
+pub data Books {
+  today: Int = 0,
+  moistures: ByDay<Int> = Map(),
+  cows: ByDay<Int> = Map(),
+  rations: ByDay<Ration> = Map(),
+  bans: Set<(Text, Text)> = Set(),
+  aboard: List<Lot> = [],
+  given: ByDay<List<Lot>> = Map(),
+  leftovers: ByDay<Int> = Map(),
+  issued: Set<Int> = Set(),
+  entries: ByDay<Entry> = Map(),
+}
+
+// Nothing is dated earlier.
+pub const first_day = -10
+
+pub fn latest<T: Copy>(entries: ByDay<T>, name: Text, day: Int) -> T? {
+  for earlier in reverse first_day..=day {
+    if entries.get((name, earlier)) is some(found) { return copy found }
+  }
+
+  none
+}
+
+fn nearest(numerator: Int, denominator: Int) -> Int {
+  (2 * numerator + denominator) / (2 * denominator)
+}
+
+pub fn Books.forbids(self, group: Text, pile: Str) -> Bool {
+  @bans.has((group, ingredient_of(pile)))
+}
+
+fn Books.moisture(self, pile: Text, day: Int) -> Int {
+  latest(@moistures, pile, day) else panic("a pile opens with a test")
+}
+
+fn Books.dry(self, lot: Lot) -> Int {
+  nearest(lot.grams * (10_000 - @moisture(lot.pile, lot.loaded_on)), 10_000)
+}
+
+// Makes one lot of those from the same pile and day, and puts the oldest first.
+fn merged(lots: [Lot]) -> List<Lot> {
+  var grams = Map<(Int, Text), Int>()
+  for lot in lots {
+    grams.get_or_insert((lot.loaded_on, lot.pile), 0) += lot.grams
+  }
+
+  grams.keys()
+    .sorted()
+    .map(key => Lot { loaded_on: key.0, pile: key.1, grams: grams.get(key) else 0 })
+}
+
+// ## The wagon
+
+pub fn Books.grams_aboard(self) -> Int { @aboard.sum(lot => lot.grams) }
+
+pub fn Books.load(edit self, lot: Lot) { @aboard = merged(@aboard + [lot]) }
+
+// Each lot gives its share rounded down, and the odd grams come from those that lost the most.
+pub fn Books.take_out(edit self, grams: Int) -> List<Lot> {
+  total = @grams_aboard()
+  var taken = @aboard.map(lot => Lot { ..lot, grams: lot.grams * grams / total })
+  order = List.filled_by(taken.size, i => i).sorted_by(i => -(@aboard[i].grams * grams % total))
+  odd_grams = grams - taken.sum(lot => lot.grams)
+  for i in order[..odd_grams] { taken[i].grams += 1 }
+  for i, lot in taken { @aboard[i].grams -= lot.grams }
+  taken
+}
+
+pub fn Books.drop(edit self, group: Text, day: Int, grams: Int) {
+  taken = @take_out(grams)
+  @given[(group, day)] = merged(@lots_given(group, day) + taken)
+}
+
+// ## What was eaten
+
+fn Books.lots_given(self, group: Text, day: Int) -> List<Lot> {
+  copy @given.get((group, day)) else []
+}
+
+pub fn Books.dropped(self, group: Text, day: Int) -> Int {
+  @lots_given(group, day).sum(lot => lot.grams)
+}
+
+pub fn Books.eaten(self, group: Text, day: Int) -> Int? {
+  left = try @leftovers.get((group, day))
+  dropped = @dropped(group, day)
+  if dropped == 0 { return 0 }
+  piles.sum(pile => {
+    dry = @lots_given(group, day).filter(lot => lot.pile == pile).sum(lot => @dry(lot))
+    nearest(dry * (dropped - left), dropped)
+  })
+}
+
+pub fn Books.percent_eaten(self, group: Text, day: Int) -> Int? {
+  ration = try latest(@rations, group, day)
+  dry = ration.per_cow.values().sum() * (try latest(@cows, group, day))
+  if dry == 0 { return none }
+  nearest((try @eaten(group, day)) * 10_000, dry)
+}
+
+// ## Sheets
+
+pub fn Books.revise(edit self, group: Text, from: Int) {
+  for day in max(from, @today)..=@today + 1 {
+    if not @issued.has(day) or @is_being_fed(group, day) or @is_being_fed(group, day + 1) {
+      continue
+    }
+
+    _ = @entries.swap_remove((group, day))
+    if @work_out(group, day) is some(entry) { @entries[(group, day)] = entry }
+  }
+}
+
+fn Books.is_being_fed(self, group: Text, day: Int) -> Bool {
+  @entries.has((group, day)) and @dropped(group, day) > 0
+}
+
+fn Books.work_out(self, group: Text, day: Int) -> Entry? {
+  ration = try latest(@rations, group, day)
+  cows = try latest(@cows, group, day)
+  if cows == 0 { return none }
+
+  last = latest(@entries, group, day - 1)
+  appetite = @appetite(group, day, last?.appetite else 10_000, ration.target)
+    .clamp(10_000 - ration.appetite_limit, 10_000 + ration.appetite_limit)
+
+  var lines = List<Line>()
+  for pile in piles {
+    dry = (ration.per_cow.get(pile) else continue) * cows
+    eaten_share = (10_000 - ration.target) * (10_000 - @moisture(pile, day))
+    wanted = (dry * appetite * 10_000).ceil_div(eaten_share)
+
+    var baseline = (dry * 10_000 * 10_000).ceil_div(eaten_share)
+    if last is some(entry) and entry.lines.first_where(line => line.pile == pile) is some(before) {
+      baseline = (before.grams * dry).ceil_div(before.dry)
+    }
+
+    step = baseline * ration.daily_limit / 10_000
+    lines.push(Line { pile, dry, grams: wanted.clamp(baseline - step, baseline + step) })
+  }
+
+  Entry { cows, appetite, daily_limit: ration.daily_limit, lines }
+}
+
+fn Books.appetite(self, group: Text, day: Int, previous: Int, target: Int) -> Int {
+  for fed in reverse day - 7..day {
+    dropped = @dropped(group, fed)
+    left = @leftovers.get((group, fed)) else continue
+    percent = @percent_eaten(group, fed) else continue
+    if dropped == 0 { continue }
+    if left * 10_000 > dropped * target { return percent }
+    return max(max(percent, previous), if left == 0 { 10_000 } else { 0 })
+  }
+
+  10_000
+}

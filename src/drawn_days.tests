@@ -1,0 +1,281 @@
+// Draws a run of days in the barn, takes each step on both the server and the books, and compares
+// them after each. To see a failed run's requests, add -v.
+import json { Json }
+import random { Rng }
+import time { Date }
+import server/scenarios { Reply }
+import ./barn { admin, body }
+import ./books { Books, Lot, Ration, first_day, groups, ingredient_of, piles }
+import ./units { Kg, Percent }
+
+type Run { rng: Rng, books: Books = Books {}, reports: Int = 0 }
+
+table Step   | weight: F64 {
+  pass_days  | 3
+  issue      | 6
+  test       | 4
+  count_cows | 2
+  set_ration | 2
+  ban        | 1
+  feed       | 4
+  stray      | 2
+  leftovers  | 5
+}
+
+pub fn run(seed: u64, steps: Int) {
+  var drawn = Run { rng: random.new(seed) }
+  drawn.open_barn()
+  for _ in 0..steps {
+    drawn.take_step()
+    for day in drawn.books.today..=drawn.books.today + 1 { _ = drawn.check_sheet(day) }
+  }
+
+  drawn.check_all_sheets()
+}
+
+fn date(day: Int) -> Text {
+  "{Date { year: 2027, month: 3, day: 1 }.plus_days(day) else panic("it's near")}"
+}
+
+fn put(path: Str, fields: Str) { expect admin().put(path, body(fields)).status() == 204 }
+
+fn Run.one_of<T: Copy>(edit self, choices: [T]) -> T {
+  @rng.choice(choices) else panic("there's a choice")
+}
+
+// Returns a day from `back` days ago to `ahead` days on, which is most often today.
+fn Run.recent_day(edit self, back: Int, ahead: Int) -> Int {
+  @books.today + if @rng.chance(0.3) { 0 } else { @rng.between(-back, ahead) }
+}
+
+fn Run.open_barn(edit self) {
+  for pile in piles {
+    expect barn.open_pile(pile, ingredient_of(pile), 100_000, 50).status() == 201
+    @books.moistures[(pile, first_day)] = 5_000
+  }
+
+  for group in groups {
+    expect admin().put("/groups/{group}", "").status() == 204
+    @count_cows(group, first_day)
+    @set_ration(group, first_day)
+  }
+}
+
+// ## Steps
+
+fn Run.take_step(edit self) {
+  step =
+    Step.all[@rng.weighted(Step.all.map(each_step => each_step.weight)) else panic("they weigh")]
+  group = @one_of(groups)
+  pile = @one_of(piles)
+  match step {
+    :pass_days => {
+      days = @one_of([1, 1, 1, 1, 2, 6])
+      barn.pass_days(days)
+      @books.today += days
+    }
+    :issue => @issue(@books.today + @rng.below(2))
+    :test => @test_moisture(pile, @recent_day(back: 4, ahead: 0))
+    :count_cows => @count_cows(group, @recent_day(back: 2, ahead: 1))
+    :set_ration => @set_ration(group, @recent_day(back: 2, ahead: 1))
+    :ban => @change_ban(group, ingredient_of(pile))
+    :feed => @follow_order(group, @recent_day(back: 0, ahead: 1))
+    :stray => @feed_by_hand(group, pile, @recent_day(back: 3, ahead: 1))
+    :leftovers => @weigh_leftovers(group)
+  }
+}
+
+fn Run.issue(edit self, day: Int) {
+  expect admin().put("/sheets/{date(day)}", "").status() == 200
+  @books.issued.add(day)
+  for group in groups { @books.revise(group, from: day) }
+}
+
+fn Run.test_moisture(edit self, pile: Text, day: Int) {
+  percent = @rng.between(0, 9_000)
+  put("/piles/{pile}/moisture/{date(day)}", "'moisture_percent':{Percent.units(percent)}")
+  @books.moistures[(pile, day)] = percent
+}
+
+fn Run.count_cows(edit self, group: Text, day: Int) {
+  cows = @one_of([0, 1, 37, 60, 60, 61, 100, 100])
+  barn.count_cows(group, date(day), cows)
+  @books.cows[(group, day)] = cows
+  @books.revise(group, from: day)
+}
+
+fn Run.set_ration(edit self, group: Text, day: Int) {
+  var per_cow = Map<Text, Int>()
+  for pile in @rng.sample(piles, @one_of([1, 2, 3, 3])) {
+    per_cow[pile] = @one_of([1, 4_000, 4_000, 7_777, 12_000])
+  }
+
+  ration = Ration {
+    per_cow,
+    daily_limit: @one_of([0, 333, 500, 1_000, 2_500, 10_000]),
+    appetite_limit: @one_of([0, 1_500, 5_000, 5_000]),
+    target: @one_of([0, 400, 400, 2_000]),
+  }
+
+  lines = per_cow.map((pile, grams) => body("'pile':'{pile}', 'dry_kg_per_cow':{Kg.units(grams)}"))
+  limits = body("""
+    'daily_limit_percent':{Percent.units(ration.daily_limit)},
+    'appetite_limit_percent':{Percent.units(ration.appetite_limit)},
+    'leftover_target_percent':{Percent.units(ration.target)}
+    """)
+  reply = barn.set_ration(group, date(day), body("'lines':[{lines.join(",")}], 'limits':{limits}"))
+  if per_cow.any((pile, _) => @books.forbids(group, pile)) {
+    expect reply.text_at("code") == "forbidden_ingredient"
+    return
+  }
+
+  expect reply.status() == 204
+  @books.rations[(group, day)] = ration
+  @books.revise(group, from: day)
+}
+
+fn Run.change_ban(edit self, group: Text, ingredient: Text) {
+  path = "/groups/{group}/forbidden/{ingredient}"
+  if @books.bans.has((group, ingredient)) {
+    expect admin().delete(path).status() == 204
+    _ = @books.bans.swap_remove((group, ingredient))
+  } else {
+    expect admin().put(path, "").status() == 204
+    @books.bans.add((group, ingredient))
+  }
+}
+
+// Enters or corrects the leftovers of one of the last three days on which the group was fed.
+fn Run.weigh_leftovers(edit self, group: Text) {
+  fed = @books.given.keys().filter(((name, day)) => name == group and day <= @books.today)
+  (_, day) = @rng.choice(fed.sorted().last_items(3)) else (group, @books.today)
+  grams = @books.dropped(group, day) * @one_of([0, 0, 1, 4, 5, 15, 30, 100]) / 100
+  put("/groups/{group}/leftovers/{date(day)}", "'kg':{Kg.units(grams)}")
+  @books.leftovers[(group, day)] = grams
+}
+
+// ## The robot
+
+fn Run.report(edit self, day: Int, grams: Int, fields: Str) -> Reply {
+  @reports += 1
+  sent = body("{fields}, 'day':'{date(day)}', 'kg':{Kg.units(grams)}")
+  reply = admin().put("/reports/{@reports}", sent)
+  expect reply.status() == 200
+  reply
+}
+
+fn Run.load(edit self, pile: Text, day: Int, grams: Int) {
+  _ = @report(day, grams, "'type':'load', 'pile':'{pile}'")
+  @books.load(Lot { loaded_on: day, pile, grams })
+}
+
+fn Run.drop(edit self, group: Text, day: Int, grams: Int) -> Reply {
+  @books.drop(group, day, grams)
+  @report(day, grams, "'type':'drop', 'group':'{group}'")
+}
+
+// Feeds with no regard for the sheet, and leaves some aboard.
+fn Run.feed_by_hand(edit self, group: Text, pile: Text, day: Int) {
+  grams = @rng.between(1_000, 2_000_000)
+  @load(pile, day, grams)
+  _ = @drop(group, day, grams * @one_of([50, 97]) / 100)
+}
+
+data Order is Json { due_kg: Kg, drop_kg: Kg, load: Load? }
+data Load { discard_first_kg: Kg, carried_kg: Kg, add: List<Added> }
+data Added { pile: Text, kg: Kg }
+
+// A robot that does as it's told never drops a gram that's forbidden, whatever was left aboard.
+fn Run.follow_order(edit self, group: Text, day: Int) {
+  if not @books.issued.has(day) { @issue(day) }
+
+  reply = admin().get("/sheets/{date(day)}/next-load/{group}?max_kg={@one_of([1_500, 20_000])}")
+  if not @books.entries.has((group, day)) {
+    expect reply.text_at("code") == "no_sheet"
+    return
+  }
+
+  order = json.decode<Order>(reply.body)
+  planned = @allowed_lines(group, day).sum(line => line.kg.units)
+  expect order.due_kg.units == max(planned - @books.dropped(group, day), 0)
+
+  load = order.load else return
+  expect (load.discard_first_kg + load.carried_kg).units == @books.grams_aboard()
+  if load.discard_first_kg > 0 {
+    _ = @report(day, load.discard_first_kg.units, "'type':'discard'")
+    _ = @books.take_out(load.discard_first_kg.units)
+  }
+
+  for added in load.add.filter(added => added.kg > 0) { @load(added.pile, day, added.kg.units) }
+  expect @books.aboard.all(lot => lot.grams == 0 or not @books.forbids(group, lot.pile))
+
+  grams = (order.drop_kg.units * @one_of([90, 99, 100])).ceil_div(100)
+  expect @drop(group, day, grams).json_at("forbidden_ingredients") == "[]"
+}
+
+// ## Checks
+
+data Sheet is Json { groups: List<Part> }
+
+data Part {
+  group: Text,
+  cows: Int,
+  appetite_percent: Percent,
+  daily_limit_percent: Percent,
+  lines: List<Line>,
+}
+
+data Line { pile: Text, ration_dry_kg: Kg, kg: Kg }
+
+fn Run.allowed_lines(self, group: Text, day: Int) -> List<Line> {
+  entry = @books.entries.get((group, day)) else return []
+  entry.lines.filter(line => not @books.forbids(group, line.pile)).map(line => Line {
+    pile: line.pile,
+    ration_dry_kg: Kg.units(line.dry),
+    kg: Kg.units(line.grams),
+  })
+}
+
+// Returns the parts of the server's sheet, which are exactly those in the books.
+fn Run.check_sheet(self, day: Int) -> List<Part> {
+  reply = admin().get("/sheets/{date(day)}")
+  if not @books.issued.has(day) {
+    expect reply.status() == 404
+    return []
+  }
+
+  parts = json.decode<Sheet>(reply.body).groups
+  expect parts == groups.filter_map(group => {
+    entry = try @books.entries.get((group, day))
+    Part {
+      group,
+      cows: entry.cows,
+      appetite_percent: Percent.units(entry.appetite),
+      daily_limit_percent: Percent.units(entry.daily_limit),
+      lines: @allowed_lines(group, day),
+    }
+  })
+
+  parts
+}
+
+// No old sheet has changed, and going only by the sheets, no group ever had a sudden change.
+fn Run.check_all_sheets(edit self) {
+  for (group, ingredient) in @books.bans.keys() { @change_ban(group, ingredient) }
+
+  var last = Map<Text, Part>()
+  for day in @books.issued.keys().sorted() {
+    for part in @check_sheet(day) {
+      if last.get(part.group) is some(before) { expect_no_sudden_change(before, part) }
+      last[part.group] = part
+    }
+  }
+}
+
+fn expect_no_sudden_change(before: Part, after: Part) {
+  for line in after.lines {
+    was = before.lines.first_where(other => other.pile == line.pile) else continue
+    scaled = (was.kg.units * line.ration_dry_kg.units).ceil_div(was.ration_dry_kg.units)
+    expect (line.kg.units - scaled).abs() * 10_000 <= scaled * after.daily_limit_percent.units
+  }
+}
