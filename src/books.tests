@@ -20,9 +20,11 @@ pub type ByDay<T> = Map<(Text, Int), T>
 pub data Books {
   today: Int = 0,
   moistures: ByDay<Int> = Map(),
+  stock_counts: ByDay<Int> = Map(),
   cows: ByDay<Int> = Map(),
   rations: ByDay<Ration> = Map(),
   bans: Set<(Text, Text)> = Set(),
+  loads: List<Lot> = [],
   aboard: List<Lot> = [],
   given: ByDay<List<Lot>> = Map(),
   leftovers: ByDay<Int> = Map(),
@@ -73,7 +75,10 @@ fn merged(lots: [Lot]) -> List<Lot> {
 
 pub fn Books.grams_aboard(self) -> Int { @aboard.sum(lot => lot.grams) }
 
-pub fn Books.load(edit self, lot: Lot) { @aboard = merged(@aboard + [lot]) }
+pub fn Books.load(edit self, lot: Lot) {
+  @loads.push(lot)
+  @aboard = merged(@aboard + [lot])
+}
 
 // Each lot gives its share rounded down, and the odd grams come from those that lost the most.
 pub fn Books.take_out(edit self, grams: Int) -> List<Lot> {
@@ -173,4 +178,34 @@ fn Books.appetite(self, group: Text, day: Int, previous: Int, target: Int) -> In
   }
 
   10_000
+}
+
+// ## Piles
+
+pub fn Books.remaining_dry(self, pile: Text) -> Int {
+  var dry = 0
+  for day in first_day..=@today + 1 {
+    if @stock_counts.get((pile, day)) is some(grams) {
+      dry = @dry(Lot { loaded_on: day, pile, grams })
+    }
+
+    loaded = @loads.filter(lot => lot.pile == pile and lot.loaded_on == day).sum(lot => lot.grams)
+    dry -= @dry(Lot { loaded_on: day, pile, grams: loaded })
+  }
+
+  dry
+}
+
+pub fn Books.daily_use(self, pile: Text) -> Int {
+  day = @issued.keys().max() else return 0
+  groups.filter(group => not @forbids(group, pile)).sum(group => {
+    entry = @entries.get((group, day)) else return 0
+    entry.lines.sum(line => if line.pile == pile { line.grams } else { 0 })
+  })
+}
+
+pub fn Books.remaining_days(self, pile: Text) -> Int? {
+  daily = @dry(Lot { loaded_on: @today, pile, grams: @daily_use(pile) })
+  if daily == 0 { return none }
+  max(@remaining_dry(pile), 0) / daily
 }

@@ -14,6 +14,7 @@ table Step   | weight: F64 {
   pass_days  | 3
   issue      | 6
   test       | 4
+  survey     | 2
   count_cows | 2
   set_ration | 2
   ban        | 1
@@ -28,9 +29,12 @@ pub fn run(seed: u64, steps: Int) {
   for _ in 0..steps {
     drawn.take_step()
     for day in drawn.books.today..=drawn.books.today + 1 { _ = drawn.check_sheet(day) }
+    drawn.check_piles()
   }
 
   drawn.check_all_sheets()
+  drawn.check_intakes()
+  drawn.check_traces()
 }
 
 fn date(day: Int) -> Text {
@@ -52,6 +56,7 @@ fn Run.open_barn(edit self) {
   for pile in piles {
     expect barn.open_pile(pile, ingredient_of(pile), 100_000, 50).status() == 201
     @books.moistures[(pile, first_day)] = 5_000
+    @books.stock_counts[(pile, first_day)] = 100_000_000
   }
 
   for group in groups {
@@ -76,6 +81,7 @@ fn Run.take_step(edit self) {
     }
     :issue => @issue(@books.today + @rng.below(2))
     :test => @test_moisture(pile, @recent_day(back: 4, ahead: 0))
+    :survey => @count_stock(pile, @recent_day(back: 4, ahead: 0))
     :count_cows => @count_cows(group, @recent_day(back: 2, ahead: 1))
     :set_ration => @set_ration(group, @recent_day(back: 2, ahead: 1))
     :ban => @change_ban(group, ingredient_of(pile))
@@ -95,6 +101,13 @@ fn Run.test_moisture(edit self, pile: Text, day: Int) {
   percent = @rng.between(0, 9_000)
   put("/piles/{pile}/moisture/{date(day)}", "'moisture_percent':{Percent.units(percent)}")
   @books.moistures[(pile, day)] = percent
+}
+
+// A small count soon has more loaded from it than it found.
+fn Run.count_stock(edit self, pile: Text, day: Int) {
+  grams = @rng.between(0, @one_of([0, 1_000_000, 90_000_000]))
+  put("/piles/{pile}/stock/{date(day)}", "'kg':{Kg.units(grams)}")
+  @books.stock_counts[(pile, day)] = grams
 }
 
 fn Run.count_cows(edit self, group: Text, day: Int) {
@@ -278,4 +291,65 @@ fn expect_no_sudden_change(before: Part, after: Part) {
     scaled = (was.kg.units * line.ration_dry_kg.units).ceil_div(was.ration_dry_kg.units)
     expect (line.kg.units - scaled).abs() * 10_000 <= scaled * after.daily_limit_percent.units
   }
+}
+
+data PileList is Json { items: List<Stock> }
+data Stock { name: Text, remaining_dry_kg: Kg, daily_kg: Kg, remaining_days: Int? }
+
+fn Run.check_piles(self) {
+  expect json.decode<PileList>(admin().get("/piles").body).items == piles.map(pile => Stock {
+    name: pile,
+    remaining_dry_kg: Kg.units(@books.remaining_dry(pile)),
+    daily_kg: Kg.units(@books.daily_use(pile)),
+    remaining_days: @books.remaining_days(pile),
+  })
+}
+
+data Intake is Json { dropped_kg: Kg, eaten_dry_kg: Kg?, percent_of_ration: Percent? }
+
+fn Run.check_intakes(self) {
+  for (group, day) in @books.given.keys() {
+    expect json.decode<Intake>(admin().get("/groups/{group}/intake/{date(day)}").body) == Intake {
+      dropped_kg: Kg.units(@books.dropped(group, day)),
+      eaten_dry_kg: @books.eaten(group, day).map(grams => Kg.units(grams)),
+      percent_of_ration: @books.percent_eaten(group, day).map(share => Percent.units(share)),
+    }
+  }
+}
+
+data Trace is Json { loaded_kg: Kg, dropped: List<Received>, discarded_kg: Kg, aboard_kg: Kg }
+data Received { group: Text, kg: Kg }
+
+fn Run.check_traces(edit self) {
+  for pile in piles {
+    from = @rng.between(-3, @books.today)
+    to = @rng.between(from, @books.today + 1)
+    reply = admin().get("/piles/{pile}/trace?from={date(from)}&to={date(to)}")
+    traced = json.decode<Trace>(reply.body)
+
+    loaded_kg = kg_from(@books.loads, pile, from, to)
+    aboard_kg = kg_from(@books.aboard, pile, from, to)
+    dropped = groups.map(group => {
+      lots = @books.given.filter_map(((name, _), given) => if name == group {
+        some(given)
+      } else {
+        none
+      })
+
+      Received { group, kg: lots.sum(given => kg_from(given, pile, from, to)) }
+    })
+
+    expect traced == Trace {
+      loaded_kg,
+      dropped: dropped.filter(received => received.kg > 0),
+      discarded_kg: loaded_kg - aboard_kg - dropped.sum(received => received.kg),
+      aboard_kg,
+    }
+  }
+}
+
+fn kg_from(lots: [Lot], pile: Text, from: Int, to: Int) -> Kg {
+  Kg.units(
+    lots.filter(lot => lot.pile == pile and from <= lot.loaded_on <= to).sum(lot => lot.grams)
+  )
 }
