@@ -1,5 +1,6 @@
 import sql { Statement }
 import tasks
+import server/access_test { Customer }
 import server/db { Schema }
 import server/scenarios { Reply, anonymous, start }
 import server/test_db
@@ -135,6 +136,37 @@ test "only the nutritionist changes a ration or a ban, and the robot enters no m
       expect entered.status() == if role == "robot" { 403 } else { 204 }
     }
   })
+}
+
+// This finds the routes for itself, so it also covers any that are added.
+test "no route lets a role change what isn't theirs to change" {
+  set_time_limit(5m)
+  access_test.run(with_barn, hire_crew, [:shared("/*")], read_rows: test_db.rows)
+}
+
+fn hire_crew(name: Str) -> Customer {
+  [nutritionist, worker, robot] = ["nutritionist", "worker", "robot"].map(
+    role => hire("{name}-{role}", role)
+  ) else panic("there are three")
+  _ = nutritionist.put("/groups/milkers/rations/{today}", ration([("north", 11), ("soy-bin", 3)]))
+  _ = test_moisture("north", today, 61)
+  after = worker.get("/piles/north/moisture?limit=1").text_at("next")
+  _ = worker.get("/piles/north/moisture?after={after}")
+  _ = issue(today)
+  report([load(today, "north", 100), drop(today, "milkers", 50), discard(today, 10)])
+  _ = leave("milkers", today, 1)
+  Customer {
+    people: [nutritionist, worker, robot],
+    staff: [admin()],
+    staff_only: ["/accounts/*"],
+    never_changes: [
+      ([worker, robot], "select * from ration"),
+      ([worker, robot], "select * from ration_line"),
+      ([worker, robot], "select * from ban"),
+      ([nutritionist, worker], "select * from report"),
+    ],
+    refused: [(robot, "POST PUT DELETE /* except /reports/* /sheets/*")],
+  }
 }
 
 // ## The robot's reports
