@@ -473,6 +473,57 @@ test "leftovers lower the next sheet, for a week" {
   })
 }
 
+test "a short load with little left doesn't undo the appetite on the last sheet" {
+  with_barn(() => {
+    _ = set_ration("heifers", yesterday, ration([("north", 10)], leftover_target: 5))
+    report([load(yesterday, "north", 275), drop(yesterday, "heifers", 275)])
+    _ = leave("heifers", yesterday, 0)
+    expect issue(today).json_at("groups.0.appetite_percent") == "110.00"
+
+    report([load(today, "north", 100), drop(today, "heifers", 100)])
+    for (left_kg, appetite) in [(5, "110.00"), (6, "80.00")] {
+      _ = leave("heifers", today, left_kg)
+      expect issue(tomorrow).json_at("groups.0.appetite_percent") == appetite
+    }
+  })
+}
+
+// NOTES.md asks whether this is wanted.
+test "banned feed still counts in the ration that appetite is measured against" {
+  with_barn(() => {
+    _ = admin().put("/groups/milkers/forbidden/soy", "")
+    _ = issue(today)
+    report([load(today, "north", 3000), drop(today, "milkers", 3000)])
+    _ = leave("milkers", today, 30)
+    expect fields(issue(tomorrow), "appetite_percent total_kg", "groups.1.") == "80.00 2700.000"
+  })
+}
+
+test "when both days' sheets, a drop and a head count race, tomorrow's still rests on today's" {
+  set_time_limit(5m)
+  with_barn(() => {
+    _ = issue(today)
+    report([load(today, "north", 100)])
+    _ = test_moisture("north", today, 80)
+    calls: List<(Text, Text)> = [
+      ("/sheets/{today}", ""),
+      ("/sheets/{tomorrow}", ""),
+      ("/reports/2", drop(today, "milkers", 100)),
+      ("/groups/milkers/cows/{tomorrow}", body("'cows':50")),
+    ]
+
+    statuses = simulate(only: [], () => {
+      tasks.map_index(4, i => admin().put(calls[i].0, calls[i].1).status())
+    })
+
+    expect statuses == [200, 200, 200, 204]
+
+    // Today's takes the new test only if it got in before the drop.
+    weights = [today, tomorrow].map(day => sheet(day).json_at("groups.1.lines.0.kg"))
+    expect weights.join(" ") is "3000.000 1650.000" | "6000.000 3000.000"
+  })
+}
+
 test "moisture and leftovers share one limit" {
   with_barn(() => {
     _ = issue(today)
