@@ -2,6 +2,8 @@
 
 ## Open questions
 - **What does the nutritionist's limit measure?** We take the strict reading: each pile's wet weight for a group, against that group's last sheet, with the corrections for moisture and for leftovers counted together. So a mistyped moisture test can't do much harm, but heavy rain can take a few days to make up.
+- **Should the limit also hold for each pile in a load that has carried feed?** We hold it for the mix as a whole. So with a limit of 10%, carried feed can make a permitted mineral 11% of a load that should have 1%.
+- **Should appetite be measured against the whole ration while part of it is banned?** It is. So cows that lose a quarter of their ration to a ban, and leave a little more than the target, count as eating 75%, and their other feed is cut too, within the limits.
 - **What if the robot's scale shows more dropped than is aboard?** The report is refused, since the kilograms wouldn't add up. A scale that drifts needs the robot to report the difference as a load or a discard.
 - **Are leftovers the same mix as was dropped?** We assume so. Cows do sort their feed, but the spec has no test of the leftovers.
 - **Is there more than one barn or wagon?** We assume one of each.
@@ -29,7 +31,7 @@ Sheets
 - A new ration or head count isn't an adjustment, so it moves a weight in full. A pile that wasn't on the group's last sheet starts from the ration at its present moisture.
 - However many days have passed since the group's last sheet, a weight moves by one limit.
 - A new ration or head count revises today's and tomorrow's sheets by itself. A new test or leftover does so when the sheet is issued again.
-- A group's weights for a day stand once it has had a drop for that day or a later sheet's. A ban still applies at once, and nothing is added in the banned feed's place.
+- A group's weights for a day stand once it has had a drop for that day, or for a later day whose sheet it's on. If today's sheet is first issued once a group is being fed tomorrow's, the group isn't on it. A ban still applies at once, and nothing is added in the banned feed's place.
 - A group with no cows or no ration isn't on the sheet.
 
 The next load
