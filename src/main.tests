@@ -488,14 +488,14 @@ test "a short load with little left doesn't undo the appetite on the last sheet"
   })
 }
 
-// NOTES.md asks whether this is wanted.
-test "banned feed still counts in the ration that appetite is measured against" {
+test "cows that lose their soy to a ban, and eat 99% of the rest, are given 99% of it again" {
   with_barn(() => {
     _ = admin().put("/groups/milkers/forbidden/soy", "")
     _ = issue(today)
     report([load(today, "north", 3000), drop(today, "milkers", 3000)])
     _ = leave("milkers", today, 30)
-    expect fields(issue(tomorrow), "appetite_percent total_kg", "groups.1.") == "80.00 2700.000"
+    expect fields(issue(tomorrow), "appetite_percent total_kg", "groups.1.") == "99.00 2970.000"
+    expect admin().get("/groups/milkers/intake/{today}").json_at("percent_of_ration") == "74.25"
   })
 }
 
