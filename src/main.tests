@@ -1,3 +1,4 @@
+import json
 import sql { Statement }
 import tasks
 import server/access_test { Customer }
@@ -497,6 +498,65 @@ test "cows that lose their soy to a ban, and eat 99% of the rest, are given 99% 
     expect fields(issue(tomorrow), "appetite_percent total_kg", "groups.1.") == "99.00 2970.000"
     expect admin().get("/groups/milkers/intake/{today}").json_at("percent_of_ration") == "74.25"
   })
+}
+
+type PerCow = Int where 1 <= it <= 15
+type LeftPercent = Int where 0 <= it <= 40
+type Banned = corn | soy | hay | corn_and_soy
+
+// Gives the group what's on today's sheet, and has it leave that share.
+fn feed_by_sheet(group: Str, left_percent: Int) {
+  order = next_load(group)
+  for i in 0..order.int_at("load.add.size") {
+    pile = order.text_at("load.add.{i}.pile")
+    kg = order.json_at("load.add.{i}.kg")
+    report([body("'type':'load', 'day':'{today}', 'pile':'{pile}', 'kg':{kg}")])
+  }
+
+  kg = json.decode<Kg>(order.json_at("drop_kg"))
+  report([body("'type':'drop', 'day':'{today}', 'group':'{group}', 'kg':{kg}")])
+  left_kg = Kg.units(kg.units * left_percent / 100)
+  expect admin().put("/groups/{group}/leftovers/{today}", body("'kg':{left_kg}")).status() == 204
+}
+
+// The two groups have the same ration and leave the same share, and only the first has bans.
+test "a ban changes no weight of the feed that's still allowed" (
+  per_cow: [PerCow; 3],
+  banned: Banned,
+  is_banned_before_meal: Bool,
+  left_percent: LeftPercent,
+  has_target: Bool,
+) {
+  set_time_limit(5m)
+  with_server(() => {
+    // These moistures and targets give weights that need no rounding.
+    piles: List<(Str, Int)> = [("corn", 60), ("hay", 50), ("soy", 20)]
+    for (pile, moisture) in piles { _ = open_pile(pile, pile, 100_000, moisture) }
+    lines = List.filled_by(3, i => (piles[i].0, Int(per_cow[i])))
+    for group in ["banned", "free"] {
+      _ = admin().put("/groups/{group}", "")
+      count_cows(group, today, 100)
+      _ = set_ration(group, today, ration(lines, leftover_target: if has_target { 20 } else { 0 }))
+    }
+
+    _ = issue(today)
+    forbidden = banned.name.split_text("_and_").list()
+    if is_banned_before_meal { forbid("banned", forbidden) }
+    for group in ["banned", "free"] { feed_by_sheet(group, left_percent) }
+    forbid("banned", forbidden)
+
+    next = issue(tomorrow)
+    allowed = [0, 1, 2].filter(i => not forbidden.has(piles[i].0))
+    for at, i in allowed {
+      expect next.json_at("groups.0.lines.{at}") == next.json_at("groups.1.lines.{i}")
+    }
+  })
+}
+
+fn forbid(group: Str, ingredients: [Str]) {
+  for ingredient in ingredients {
+    expect admin().put("/groups/{group}/forbidden/{ingredient}", "").status() == 204
+  }
 }
 
 test "when both days' sheets, a drop and a head count race, tomorrow's still rests on today's" {
