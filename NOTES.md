@@ -3,7 +3,6 @@
 ## Open questions
 - **What does the nutritionist's limit measure?** We take the strict reading: each pile's wet weight for a group, against that group's last sheet, with the corrections for moisture and for leftovers counted together. So a mistyped moisture test can't do much harm, but heavy rain can take a few days to make up.
 - **Should the limit also hold for each pile in a load that has carried feed?** We hold it for the mix as a whole. So with a limit of 10%, carried feed can make a permitted mineral 11% of a load that should have 1%.
-- **Should appetite be measured against the whole ration while part of it is banned?** It is. So cows that lose a quarter of their ration to a ban, and leave a little more than the target, count as eating 75%, and their other feed is cut too, within the limits.
 - **What if the robot's scale shows more dropped than is aboard?** The report is refused, since the kilograms wouldn't add up. A scale that drifts needs the robot to report the difference as a load or a discard.
 - **Are leftovers the same mix as was dropped?** We assume so. Cows do sort their feed, but the spec has no test of the leftovers.
 - **Is there more than one barn or wagon?** We assume one of each.
@@ -28,6 +27,7 @@ Reports
 Sheets
 - A wanted weight is the ration's dry feed × cows × appetite ÷ (1 − leftover target) ÷ (1 − moisture), rounded up to the gram.
 - Appetite is the percentage of its ration that the group ate on its latest day with leftovers, among the seven before the sheet's. With no such day it's 100. It doesn't fall if no more than the target was left, and is at least 100 if nothing was.
+- Appetite leaves out the ration's piles that are forbidden when the sheet is worked out, though the intake's percentage doesn't. So once a ban is lifted, the last meal without that feed counts as a short load.
 - A new ration or head count isn't an adjustment, so it moves a weight in full. A pile that wasn't on the group's last sheet starts from the ration at its present moisture.
 - However many days have passed since the group's last sheet, a weight moves by one limit.
 - A new ration or head count revises today's and tomorrow's sheets by itself. A new test or leftover does so when the sheet is issued again.

@@ -106,21 +106,23 @@ pub fn Books.dropped(self, group: Text, day: Int) -> Int {
   @lots_given(group, day).sum(lot => lot.grams)
 }
 
-pub fn Books.eaten(self, group: Text, day: Int) -> Int? {
+pub fn Books.eaten(self, group: Text, day: Int, left_out: [Text] = []) -> Int? {
   left = try @leftovers.get((group, day))
   dropped = @dropped(group, day)
   if dropped == 0 { return 0 }
-  piles.sum(pile => {
+  piles.filter(pile => not left_out.has(pile)).sum(pile => {
     dry = @lots_given(group, day).filter(lot => lot.pile == pile).sum(lot => @dry(lot))
     nearest(dry * (dropped - left), dropped)
   })
 }
 
-pub fn Books.percent_eaten(self, group: Text, day: Int) -> Int? {
+pub fn Books.percent_eaten(self, group: Text, day: Int, skips_banned: Bool = false) -> Int? {
   ration = try latest(@rations, group, day)
-  dry = ration.per_cow.values().sum() * (try latest(@cows, group, day))
+  left_out = ration.per_cow.keys().filter(pile => skips_banned and @forbids(group, pile))
+  per_cow = ration.per_cow.map((pile, grams) => if left_out.has(pile) { 0 } else { grams })
+  dry = per_cow.sum() * (try latest(@cows, group, day))
   if dry == 0 { return none }
-  nearest((try @eaten(group, day)) * 10_000, dry)
+  nearest((try @eaten(group, day, left_out)) * 10_000, dry)
 }
 
 // ## Sheets
@@ -171,7 +173,7 @@ fn Books.appetite(self, group: Text, day: Int, previous: Int, target: Int) -> In
   for fed in reverse day - 7..day {
     dropped = @dropped(group, fed)
     left = @leftovers.get((group, fed)) else continue
-    percent = @percent_eaten(group, fed) else continue
+    percent = @percent_eaten(group, fed, skips_banned: true) else continue
     if dropped == 0 { continue }
     if left * 10_000 > dropped * target { return percent }
     return max(max(percent, previous), if left == 0 { 10_000 } else { 0 })

@@ -121,6 +121,16 @@ pub fn on_day(edit tx: Tx, group: Name, day: Day) -> Intake {
   }
 }
 
+// What percent_of_ration would be if the ration's lines for these piles were left out, both of what
+// was asked for and of what was eaten.
+pub fn Intake.percent_without(self, left_out: [Name]) -> Percent? {
+  lines = @lines.filter(line => line.ration_dry_kg > 0 and left_out.has(line.pile))
+  percent_of(
+    (try @eaten_dry_kg) - lines.sum(line => line.eaten_dry_kg else panic("the leftovers are in")),
+    @ration_dry_kg - lines.sum(line => line.ration_dry_kg),
+  )
+}
+
 // Has a line for each pile that was dropped or is in the ration.
 fn lines_by_pile(plan: groups.Plan, lots: [DroppedLot], moistures: [Moisture]) -> List<IntakeLine> {
   var lines = Map<Name, IntakeLine>()

@@ -500,6 +500,18 @@ test "cows that lose their soy to a ban, and eat 99% of the rest, are given 99% 
   })
 }
 
+test "forbidden feed that was given in the ration's place still shows the appetite" {
+  with_barn(() => {
+    report([load(today, "soy-bin", 125), drop(today, "heifers", 125)])
+    _ = leave("heifers", today, 5)
+    expect issue(tomorrow).json_at("groups.0.appetite_percent") == "96.00"
+
+    // With all of its ration forbidden, a group has shown nothing.
+    forbid("heifers", ["corn"])
+    expect issue(tomorrow).json_at("groups.0.appetite_percent") == "100.00"
+  })
+}
+
 type PerCow = Int where 1 <= it <= 15
 type LeftPercent = Int where 0 <= it <= 40
 type Banned = corn | soy | hay | corn_and_soy

@@ -101,9 +101,12 @@ fn latest_meal(edit tx: Tx, group: Name, day: Day) -> Meal? {
     where group_name = {group} and day < {day} and day >= {day}::date - {leftover_days}::int
     order by day desc
     """)
+
+  // The appetite will only scale the feed that's allowed, so it's measured on that.
+  banned = groups.piles_forbidden_to(edit tx, group)
   for weighed in weighed_days {
     ate = intake.on_day(edit tx, group, weighed)
-    if ate.dropped_kg > 0 and ate.percent_of_ration is some(percent_of_ration) {
+    if ate.dropped_kg > 0 and ate.percent_without(banned) is some(percent_of_ration) {
       leftover_kg = ate.leftover_kg else panic("that day's leftovers were weighed")
       return Meal { dropped_kg: ate.dropped_kg, leftover_kg, percent_of_ration }
     }
