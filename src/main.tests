@@ -747,6 +747,17 @@ test "a pile's days come from the latest sheet, and rain doesn't add to them" {
   })
 }
 
+test "heavy rain adds no days to a pile while the sheets are catching up with it" {
+  with_barn(() => {
+    _ = issue(today)
+    expect stock_of("north") == "40000.000 3250.000 30"
+    _ = test_moisture("north", today, 70)
+    expect stock_of("north") == "40000.000 3250.000 30"
+    _ = issue(tomorrow)
+    expect stock_of("north") == "40000.000 3575.000 30"
+  })
+}
+
 test "a load past the books is recorded, and a new count puts them right" {
   with_barn(() => {
     _ = issue(today)
