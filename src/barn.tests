@@ -3,6 +3,7 @@
 import json
 import keys { FakeKeys }
 import server/scenarios { Reply, TestClient, as_user, kill, start, wait }
+import ./units { Kg }
 
 const admin_token: Str = "the admin's token for tests"
 
@@ -68,11 +69,11 @@ pub fn set_up_barn() {
   expect admin().put("/groups/heifers/forbidden/soy", "").status() == 204
 }
 
-pub fn load(day: Str, pile: Str, kg: Int) -> Text {
+pub fn load(day: Str, pile: Str, kg: Kg) -> Text {
   body("'type':'load', 'day':'{day}', 'pile':'{pile}', 'kg':{kg}")
 }
 
-pub fn drop(day: Str, group: Str, kg: Int) -> Text {
+pub fn drop(day: Str, group: Str, kg: Kg) -> Text {
   body("'type':'drop', 'day':'{day}', 'group':'{group}', 'kg':{kg}")
 }
 
@@ -86,7 +87,7 @@ pub fn report(reports: [Text]) {
   }
 }
 
-pub fn leave(group: Str, day: Str, kg: Int) -> Reply {
+pub fn leave(group: Str, day: Str, kg: Kg) -> Reply {
   admin().put("/groups/{group}/leftovers/{day}", body("'kg':{kg}"))
 }
 
@@ -101,3 +102,5 @@ pub fn pass_days(days: Int) {
 pub fn fields(reply: Reply, names: Str, path: Str = "") -> Text {
   names.words().map(name => reply.json_at("{path}{name}")).join(" ")
 }
+
+pub fn kg_at(reply: Reply, path: Str) -> Kg { json.decode<Kg>(reply.json_at(path)) }

@@ -1,4 +1,4 @@
-import json
+import random
 import sql { Statement }
 import tasks
 import server/access_test { Customer }
@@ -8,8 +8,8 @@ import server/test_db
 import ./drawn_days
 import ./units { Kg }
 import ./barn {
-  admin, body, count_cows, discard, drop, fields, hire, leave, load, open_pile, pass_days, ration,
-  report, set_ration, test_moisture,
+  admin, body, count_cows, discard, drop, fields, hire, kg_at, leave, load, open_pile, pass_days,
+  ration, report, set_ration, test_moisture,
 }
 
 with scenarios, Keys, KeyChecks = barn.test_keys()
@@ -206,7 +206,7 @@ test "a refused report changes nothing, and leaves its number free" {
       expect admin().put("/reports/{number}", sent).text_at("code") == code
     }
 
-    for kg in [-1, 0, 100_001] {
+    for kg in [Kg(-1), 0, 100_001] {
       expect admin().put("/reports/2", load(today, "north", kg)).status() == 400
     }
 
@@ -391,7 +391,7 @@ test "a group ate what was dropped less what it left, which is set beside its ra
       == "3600.000 1800.000 1600.000 null"
 
     expect leave("milkers", today, 3601).text_at("code") == "more_than_dropped"
-    for kg in [3600, 360] { expect leave("milkers", today, kg).status() == 204 }
+    for kg in [Kg(3600), 360] { expect leave("milkers", today, kg).status() == 204 }
     ate = admin().get(path)
     expect fields(ate, "eaten_dry_kg eaten_dry_kg_per_cow percent_of_ration")
       == "1620.000 16.200 101.25"
@@ -482,7 +482,7 @@ test "a short load with little left doesn't undo the appetite on the last sheet"
     expect issue(today).json_at("groups.0.appetite_percent") == "110.00"
 
     report([load(today, "north", 100), drop(today, "heifers", 100)])
-    for (left_kg, appetite) in [(5, "110.00"), (6, "80.00")] {
+    for (left_kg, appetite) in [(Kg(5), "110.00"), (6, "80.00")] {
       _ = leave("heifers", today, left_kg)
       expect issue(tomorrow).json_at("groups.0.appetite_percent") == appetite
     }
@@ -520,15 +520,12 @@ type Banned = corn | soy | hay | corn_and_soy
 fn feed_by_sheet(group: Str, left_percent: Int) {
   order = next_load(group)
   for i in 0..order.int_at("load.add.size") {
-    pile = order.text_at("load.add.{i}.pile")
-    kg = order.json_at("load.add.{i}.kg")
-    report([body("'type':'load', 'day':'{today}', 'pile':'{pile}', 'kg':{kg}")])
+    report([load(today, order.text_at("load.add.{i}.pile"), kg_at(order, "load.add.{i}.kg"))])
   }
 
-  kg = json.decode<Kg>(order.json_at("drop_kg"))
-  report([body("'type':'drop', 'day':'{today}', 'group':'{group}', 'kg':{kg}")])
-  left_kg = Kg.units(kg.units * left_percent / 100)
-  expect admin().put("/groups/{group}/leftovers/{today}", body("'kg':{left_kg}")).status() == 204
+  kg = kg_at(order, "drop_kg")
+  report([drop(today, group, kg)])
+  expect leave(group, today, Kg.units(kg.units * left_percent / 100)).status() == 204
 }
 
 // The two groups have the same ration and leave the same share, and only the first has bans.
@@ -755,6 +752,50 @@ test "heavy rain adds no days to a pile while the sheets are catching up with it
     expect stock_of("north") == "40000.000 3250.000 30"
     _ = issue(tomorrow)
     expect stock_of("north") == "40000.000 3575.000 30"
+  })
+}
+
+// Each pile has about a week's feed when its moisture changes, either way. Each group's weights
+// follow at the pace of its own limit.
+test "a pile lasts for the days that were promised, if the sheets are followed" (seed: u64) {
+  set_time_limit(5m)
+  var rng = random.new(seed)
+  piles = ["a", "b", "c", "d", "e", "f"]
+  with_server(() => {
+    for pile in piles {
+      moisture = rng.between(20, 75)
+      _ = open_pile(pile, "corn", rng.between(1_000_000, 1_500_000) / (100 - moisture), moisture)
+    }
+
+    for group in ["heifers", "milkers"] {
+      _ = admin().put("/groups/{group}", "")
+      count_cows(group, today, 100)
+      lines = piles.map(pile => (pile, 10))
+      _ = set_ration(group, today, ration(lines, rng.between(0, 30), leftover_target: 4))
+    }
+
+    _ = issue(today)
+    pass_days(1)
+    for pile in piles {
+      _ = issue(tomorrow)  // So the sheet has every new test but the last.
+      _ = test_moisture(pile, tomorrow, rng.between(20, 75))
+    }
+
+    promised = piles.map(pile => admin().get("/piles/{pile}").int_at("remaining_days"))
+    for days_fed in 1..=(promised.max() else 0) {
+      day = "2027-03-{(days_fed + 1).zero_pad(2)}"
+      issued = issue(day)
+      for i, pile in piles {
+        if days_fed > promised[i] { continue }
+        kg = [0, 1].sum(group => kg_at(issued, "groups.{group}.lines.{i}.kg"))
+        report([load(day, pile, kg)])
+
+        // Rounding a weight, and then its dry feed, can take 2 grams a day for each group.
+        expect kg_at(admin().get("/piles/{pile}"), "remaining_dry_kg").units >= -4 * days_fed
+      }
+
+      pass_days(1)
+    }
   })
 }
 
