@@ -38,7 +38,7 @@ The next load
 - What's aboard counts toward the load. It's all discarded first if any of it is forbidden, or if the part that has no place in the recipe is more than the daily limit's percentage of the mix.
 
 Piles
-- Remaining days are the dry feed left since the last stock count, divided by the dry feed that the latest sheet takes, rounded down. They're null for a pile that it doesn't use.
+- Remaining days are the dry feed left since the last stock count, divided by the dry feed that the latest sheet takes, rounded down. Where the limit is holding a weight below what's wanted, as after rain, the wanted dry feed counts, even under a limit of 0. The days are null for a pile that it doesn't use.
 
 Sizes
 - A barn has up to 100 groups of 10,000 cows, and a ration up to 40 piles at 100 kg a cow. A report is up to 100,000 kg, a pile 100,000,000 kg, and moisture 99%. The wagon holds up to 1,000 lots, each from one pile on one day.

@@ -11,7 +11,7 @@ pub fn ingredient_of(pile: Str) -> Text {
 
 pub data Ration { per_cow: Map<Text, Int>, daily_limit: Int, appetite_limit: Int, target: Int }
 pub data Lot { loaded_on: Int, pile: Text, grams: Int }
-pub data Line { pile: Text, dry: Int, grams: Int }
+pub data Line { pile: Text, dry: Int, grams: Int, wanted_dry: Int }
 pub data Entry { cows: Int, appetite: Int, daily_limit: Int, lines: List<Line> }
 
 // Each key is a pile or a group, and a day.
@@ -163,7 +163,9 @@ fn Books.work_out(self, group: Text, day: Int) -> Entry? {
     }
 
     step = baseline * ration.daily_limit / 10_000
-    lines.push(Line { pile, dry, grams: wanted.clamp(baseline - step, baseline + step) })
+    grams = wanted.clamp(baseline - step, baseline + step)
+    wanted_dry = @dry(Lot { loaded_on: day, pile, grams: wanted })
+    lines.push(Line { pile, dry, grams, wanted_dry })
   }
 
   Entry { cows, appetite, daily_limit: ration.daily_limit, lines }
@@ -198,16 +200,20 @@ pub fn Books.remaining_dry(self, pile: Text) -> Int {
   dry
 }
 
-pub fn Books.daily_use(self, pile: Text) -> Int {
-  day = @issued.keys().max() else return 0
-  groups.filter(group => not @forbids(group, pile)).sum(group => {
-    entry = @entries.get((group, day)) else return 0
-    entry.lines.sum(line => if line.pile == pile { line.grams } else { 0 })
+fn Books.latest_lines(self, pile: Text) -> List<Line> {
+  day = @issued.keys().max() else return []
+  groups.filter(group => not @forbids(group, pile)).filter_map(group => {
+    copy (try @entries.get((group, day))).lines.first_where(line => line.pile == pile)
   })
 }
 
+pub fn Books.daily_use(self, pile: Text) -> Int { @latest_lines(pile).sum(line => line.grams) }
+
 pub fn Books.remaining_days(self, pile: Text) -> Int? {
-  daily = @dry(Lot { loaded_on: @today, pile, grams: @daily_use(pile) })
+  daily = @latest_lines(pile).sum(line => {
+    max(@dry(Lot { loaded_on: @today, pile, grams: line.grams }), line.wanted_dry)
+  })
+
   if daily == 0 { return none }
   max(@remaining_dry(pile), 0) / daily
 }

@@ -8,6 +8,7 @@ import server/owned
 import server/row
 import server/verbs { Verbs }
 import ./access { Anybody }
+import ./adjustment { Portion }
 import ./calendar
 import ./dry_matter
 import ./piles { Pile }
@@ -25,7 +26,7 @@ data PileView {
   moisture_percent: Moisture,
   remaining_dry_kg: Kg,  // It's negative if more has been loaded than the last count found.
   daily_kg: Weight,      // What the latest sheet takes.
-  daily_dry_kg: Weight,
+  daily_dry_kg: Weight,  // That as dry feed, or more while the limit is holding a weight back.
   remaining_days: Int?,
 }
 
@@ -46,18 +47,27 @@ fn view(edit tx: Tx, pile: Pile) -> PileView {
   day = max(calendar.today(), pile.opened_on)
   moisture_percent = piles.moistures(edit tx, [(pile.name, day)])[0]
   remaining_dry_kg = remaining_dry(edit tx, pile.name)
-  daily_kg = daily_use(edit tx, pile)
-  daily_dry_kg = dry_matter.dry(daily_kg, moisture_percent)
+  portions = latest_portions(edit tx, pile)
+  daily_dry_kg = portions.sum(portion => daily_dry(portion, moisture_percent))
   PileView {
     name: pile.name,
     ingredient: pile.ingredient,
     opened_on: pile.opened_on,
     moisture_percent,
     remaining_dry_kg,
-    daily_kg,
+    daily_kg: portions.sum(portion => portion.kg),
     daily_dry_kg,
     remaining_days: remaining_days(remaining_dry_kg, daily_dry_kg),
   }
+}
+
+// Later sheets move a weight toward the dry feed that's wanted, which rain doesn't change. So no
+// day takes more than the greater of that and what the weight holds now.
+fn daily_dry(portion: Portion, moisture_now: Moisture) -> Weight {
+  max(
+    dry_matter.dry(portion.kg, moisture_now),
+    dry_matter.dry(portion.wanted_kg, portion.need.moisture_percent),
+  )
 }
 
 // Returns none for a pile that isn't being used.
@@ -96,12 +106,13 @@ fn total_dry(edit tx: Tx, pile: Name, weights: [DayWeight]) -> Kg {
   total
 }
 
-fn daily_use(edit tx: Tx, pile: Pile) -> Weight {
-  row.required(tx.one<Weight>("""
-    select coalesce(sum(portion.kg), 0) from {access.sheet_portions()} portion
+// Has one for each group that the latest sheet feeds from the pile.
+fn latest_portions(edit tx: Tx, pile: Pile) -> List<Portion> {
+  tx.all<Portion>("""
+    select portion.* from {access.sheet_portions()} portion
     where portion.pile = {pile.name} and portion.day = (select max(day) from {access.sheets()})
       and not exists (
         select 1 from {access.bans()} ban
         where ban.group_name = portion.group_name and ban.ingredient = {pile.ingredient})
-    """))
+    """)
 }
