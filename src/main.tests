@@ -519,10 +519,7 @@ type Banned = corn | soy | hay | corn_and_soy
 // Gives the group what's on today's sheet, and has it leave that share.
 fn feed_by_sheet(group: Str, left_percent: Int) {
   order = next_load(group)
-  for i in 0..order.int_at("load.add.size") {
-    report([load(today, order.text_at("load.add.{i}.pile"), kg_at(order, "load.add.{i}.kg"))])
-  }
-
+  load_as_ordered(order)
   kg = kg_at(order, "drop_kg")
   report([drop(today, group, kg)])
   expect leave(group, today, Kg.units(kg.units * left_percent / 100)).status() == 204
@@ -693,6 +690,12 @@ fn next_load(group: Str, query: Str = "") -> Reply {
   admin().get("/sheets/{today}/next-load/{group}{query}")
 }
 
+fn load_as_ordered(order: Reply) {
+  for i in 0..order.int_at("load.add.size") {
+    report([load(today, order.text_at("load.add.{i}.pile"), kg_at(order, "load.add.{i}.kg"))])
+  }
+}
+
 test "the next load is the rest of the day's feed, less what's aboard" {
   with_barn(() => {
     expect next_load("milkers").text_at("code") == "no_sheet"
@@ -706,6 +709,20 @@ test "the next load is the rest of the day's feed, less what's aboard" {
 
     report([load(today, "north", 1250), load(today, "soy-bin", 200), drop(today, "milkers", 1500)])
     expect next_load("milkers").body == `{"due_kg":0.000,"drop_kg":0.000,"load":null}`
+  })
+}
+
+test "a mix that was loaded as ordered isn't thrown out between drops, even under a limit of 0" {
+  with_barn(() => {
+    _ = open_pile("barn", "hay", 10_000, 13)
+    lines: List<(Str, Int)> = [("barn", 3), ("north", 12), ("soy-bin", 4)]
+    _ = set_ration("milkers", today, ration(lines, daily_limit: 0))
+    _ = issue(today)
+    load_as_ordered(next_load("milkers"))
+    for _ in 0..10 {
+      report([drop(today, "milkers", 200)])
+      expect next_load("milkers").json_at("load.discard_first_kg") == "0.000"
+    }
   })
 }
 
