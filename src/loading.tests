@@ -1,4 +1,6 @@
+import time { Date }
 import ./units { Kg }
+import ./wagon { Totals, Wagon }
 
 fn feed(pile: Name, kg: Weight) -> Feed { Feed { pile, ingredient: pile, kg } }
 
@@ -88,5 +90,32 @@ test "any recipe, batch and tolerance gets a true mix, and wastes no feed that w
     kept = max(batch_kg, load.discard_first_kg).units
     expect surplus(aboard, kept, recipe) * 10_000 > recipe_grams * kept * tolerance.units - rounding
     expect surplus(mix, total, recipe) * 10_000 < rounding
+  }
+}
+
+type DropPercent = Int where 1 <= it <= 100
+
+// Each turn asks for a batch, loads what it's told, and drops some of what's aboard.
+test "a robot that only follows one recipe's orders is never told to discard" (
+  first: (Source, Stock),
+  others: Mix,
+  turns: List<(Stock, DropPercent)>,
+  tolerance: Limit,
+) {
+  var by_source = Map.of_pairs(others)
+  by_source[first.0] = first.1
+  recipe = by_source.map((source, kg) => feed(source.name, kg))
+
+  var mixer = Wagon.restore([], Totals {}) else panic("an empty wagon adds up")
+  for (batch_kg, percent) in turns {
+    aboard = mixer.lots.map(lot => feed(lot.pile, lot.kg))
+    load = next_load(recipe, [], batch_kg, aboard, tolerance)
+    expect load.discard_first_kg == 0
+
+    for added in load.add.filter(added => added.kg > 0) {
+      mixer.load(added.pile, Date { year: 2027, month: 3, day: 1 }, added.kg)
+    }
+
+    _ = mixer.unload(:drop, Kg.units((mixer.aboard().units * percent).ceil_div(100)))
   }
 }
