@@ -35,7 +35,7 @@ Sheets
 - A group with no cows or no ration isn't on the sheet.
 
 The next load
-- What's aboard counts toward the load. It's all discarded first if any of it is forbidden, or if the part that has no place in the recipe is more than the daily limit's percentage of the mix.
+- What's aboard counts toward the load. It's all discarded first if any of it is forbidden, or if the part that has no place in the recipe is more than the daily limit's percentage of the mix, and more than a kilogram.
 
 Piles
 - Remaining days are the dry feed left since the last stock count, divided by the dry feed that the latest sheet takes, rounded down. Where the limit is holding a weight below what's wanted, as after rain, the wanted dry feed counts, even under a limit of 0. The days are null for a pile that it doesn't use.

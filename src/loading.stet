@@ -5,6 +5,10 @@ import ./dry_matter { whole }
 import ./shares
 import ./units { Limit, Name, Weight }
 
+// Each drop rounds every lot to the gram, so a true mix drifts, by some 700 grams after 500 drops
+// of 40 piles. That's no reason to throw it out, however tight the tolerance.
+const rounding_kg: Weight = 1
+
 pub data Feed is Json, Row { pile: Name, ingredient: Name, kg: Weight }
 
 pub fn has_forbidden(mix: [Feed], forbidden: [Name]) -> Bool {
@@ -20,7 +24,8 @@ pub data NextLoad is Json {
 }
 
 // Plans a mix of at least `batch_kg` in the proportions of `recipe`, counting what's aboard toward
-// it. That's thrown out if it's forbidden, or if it would put the mix off by more than `tolerance`.
+// it. That's thrown out if it's forbidden, or if it would put the mix off by more than `tolerance`
+// and by more than a kilogram.
 pub fn next_load(
   recipe: [Feed],
   forbidden: [Name],
@@ -50,7 +55,7 @@ pub fn next_load(
     every i in 0..recipe.size { is_share(result.add[i].kg, batch_kg, recipe, i) }
   }
 
-  // Allowed feed is thrown out just when more than the tolerance has no place in the recipe.
+  // Allowed feed is thrown out just when more than the tolerance, and a kilogram, has no place.
   spec mix_kg = max(batch_kg, all_aboard)
   spec targets = targets_for(recipe, mix_kg)
   claim if not has_forbidden(aboard, forbidden) {
@@ -61,10 +66,10 @@ pub fn next_load(
     is_topped_up(recipe, targets, aboard, result.add.map(feed => feed.kg))
   }
 
-  // Whatever was carried, the cows' mix lacks no more than the tolerance, over all its piles.
+  // Whatever was carried, the piles together lack no more than the tolerance, or a kilogram.
   claim if result.carried_kg > 0 {
     still_lacking(recipe, targets, aboard, result.add.map(feed => feed.kg)) * 10_000
-      <= mix_kg.units * tolerance.units
+      <= max(mix_kg.units * tolerance.units, 1_000 * 10_000)
   }
 
   aboard_kg = aboard.sum(feed => feed.kg)
@@ -119,7 +124,10 @@ fn top_up(recipe: [Feed], batch_kg: Weight, aboard: [Feed], tolerance: Limit) ->
   proof lack_covers_room(recipe, targets, aboard)
   prove every i in 0..recipe.size { missing[i].units == lack(recipe, targets, aboard, i) }
   prove missing.sum().units == all_lacking(recipe, targets, aboard)
-  if misplaced_kg.units * whole > mix_kg.units * tolerance.units { return none }
+  if misplaced_kg > rounding_kg and misplaced_kg.units * whole > mix_kg.units * tolerance.units {
+    return none
+  }
+
   if room_kg == 0 { return List.filled(recipe.size, Weight(0)) }
   shares.split(room_kg, missing)
 }
@@ -172,6 +180,7 @@ spec fn misplaced(recipe: [Feed], targets: [Weight], aboard: [Feed]) -> Int {
 
 spec fn fits(recipe: [Feed], targets: [Weight], aboard: [Feed], tolerance: Limit) -> Bool {
   misplaced(recipe, targets, aboard) * 10_000 <= targets.sum().units * tolerance.units
+    or misplaced(recipe, targets, aboard) <= 1_000
 }
 
 // No pile is taken past its target, and the room is shared in proportion to what each one lacks.

@@ -5,8 +5,8 @@ import ./wagon { Totals, Wagon }
 fn feed(pile: Name, kg: Weight) -> Feed { Feed { pile, ingredient: pile, kg } }
 
 // Returns what's discarded, and then the corn and the soy that are added, for 1,000 kg of 4 to 1.
-fn plan(aboard: [Feed]) -> List<Kg> {
-  load = next_load([feed("corn", 4000), feed("soy", 1000)], ["urea"], 1000, aboard, 10)
+fn plan(aboard: [Feed], tolerance: Limit = 10) -> List<Kg> {
+  load = next_load([feed("corn", 4000), feed("soy", 1000)], ["urea"], 1000, aboard, tolerance)
   var kgs: List<Kg> = [load.discard_first_kg]
   for added in load.add { kgs.push(added.kg) }
   kgs
@@ -24,6 +24,12 @@ test "feed that has no place is carried up to the tolerance, and discarded past 
   expect plan([feed("soy", 300)]) == [0, 700, 0]
   expect plan([feed("soy", 301)]) == [301, 800, 200]
   expect plan([feed("corn", 1000)]) == [1000, 800, 200]
+}
+
+test "under a tolerance of 0, a kilogram is carried and no more, and never what's forbidden" {
+  expect plan([feed("hay", 1)], 0) == [0, 799.2, 199.8]
+  expect plan([feed("hay", 1.001)], 0) == [1.001, 800, 200]
+  expect plan([feed("urea", 0.001)], 0) == [0.001, 800, 200]
 }
 
 test "a gram of what's forbidden empties the wagon" {
@@ -65,6 +71,9 @@ fn surplus(mix: [Feed], total: Int, recipe: [Feed]) -> i128 {
   )
 }
 
+// How much of a mix may have no place, in ten-thousandths of a gram. A kilogram always may.
+fn allowed(grams: Int, tolerance: Limit) -> Int { max(grams * tolerance.units, 1_000 * 10_000) }
+
 test "any recipe, batch and tolerance gets a true mix, and wastes no feed that would fit" (
   first: (Source, Stock),
   others: Mix,
@@ -84,11 +93,12 @@ test "any recipe, batch and tolerance gets a true mix, and wastes no feed that w
   mix = if load.discard_first_kg == 0 { aboard + load.add } else { copy load.add }
   total = mix.sum(part => part.kg.units)
   expect total >= batch_kg.units
-  expect surplus(mix, total, recipe) * 10_000 < recipe_grams * total * tolerance.units + rounding
+  expect surplus(mix, total, recipe) * 10_000 < recipe_grams * allowed(total, tolerance) + rounding
 
   if load.discard_first_kg > 0 {
     kept = max(batch_kg, load.discard_first_kg).units
-    expect surplus(aboard, kept, recipe) * 10_000 > recipe_grams * kept * tolerance.units - rounding
+    expect surplus(aboard, kept, recipe) * 10_000
+      > recipe_grams * allowed(kept, tolerance) - rounding
     expect surplus(mix, total, recipe) * 10_000 < rounding
   }
 }
