@@ -211,7 +211,10 @@ test "a refused report changes nothing, and leaves its number free" {
     }
 
     for role in ["worker", "nutritionist"] {
-      expect hire(role, role).put("/reports/2", discard(today, 1)).status() == 403
+      client = hire(role, role)
+      for sent in [load(today, "north", 1), drop(today, "milkers", 1), discard(today, 1)] {
+        expect client.put("/reports/2", sent).status() == 403
+      }
     }
 
     expect admin().get("/wagon").body == before
