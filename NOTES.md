@@ -1,9 +1,15 @@
 # Notes
 
 ## Open questions
-- **What does the nutritionist's limit measure?** We take the strict reading: each pile's wet weight for a group, against that group's last sheet, with the corrections for moisture and for leftovers counted together. So a mistyped moisture test can't do much harm, but heavy rain can take a few days to make up.
-- **Should the limit also hold for each pile in a load that has carried feed?** We hold it for the mix as a whole. So with a limit of 10%, carried feed can make a permitted mineral 11% of a load that should have 1%.
-- **What if the robot's scale shows more dropped than is aboard?** The report is refused, since the kilograms wouldn't add up. A scale that drifts needs the robot to report the difference as a load or a discard.
+- **Should each ingredient have a ceiling in a load that has carried feed?** Today the daily limit only holds for the mix as a whole. With a limit of 10%, 300 kg of urea that's aboard is carried into a 3,003 kg load that should have 3 kg, with no warning, unless urea is forbidden to the group. Holding each pile to the limit would instead discard nearly all that's left from another group's load.
+- **Should carried feed have a tolerance of its own?** It borrows the daily limit. So under a limit of 0, a load that's a few kilograms off is all discarded.
+- **Should appetite start again at 100 with a new ration?** It's carried over. Cows that eat 17 kg of a 20 kg ration, which is then lowered to 17, are planned 14.45 kg until their leftovers show otherwise.
+- **How should a pile that's new to a group start?** It starts from the ration at its present moisture, whatever the appetite, and no limit checks that moisture. A first test of 95% for 59% asks for 24,000 kg in place of 2,927. Once that's been fed from, it comes down by just one limit a day, unless the nutritionist raises the limit.
+- **Should a correction reach a day whose feeding has begun?** It doesn't. If 1,000 cows were entered for 100, the robot is still told to bring ten days' feed after the count is put right. Only a ban stops it.
+- **What does the nutritionist's limit measure?** We take the strict reading: each pile's wet weight for a group, against that group's last sheet, with the corrections for moisture and for leftovers counted together. So a mistyped test of a pile that's in use can't do much harm, but heavy rain can take a few days to make up.
+- **What if the robot's scale shows more dropped than is aboard?** The report is refused, even for a gram, since the kilograms wouldn't add up. A scale that drifts needs the robot to report the difference as a load or a discard.
+- **Should a report that's dated long ago be refused, or open to correction?** It's neither. A drop from a robot whose clock says 2002 is recorded there for good, and the group is still due that feed today.
+- **Should an old sheet show the bans of its own day?** It shows today's, since bans have no dates. The intake does show what was really dropped, and whether it was forbidden then.
 - **Are leftovers the same mix as was dropped?** We assume so. Cows do sort their feed, but the spec has no test of the leftovers.
 - **Is there more than one barn or wagon?** We assume one of each.
 
