@@ -2,16 +2,9 @@
 
 ## Open questions
 - **Should each ingredient have a ceiling in a load that has carried feed?** Today the daily limit only holds for the mix as a whole. With a limit of 10%, 300 kg of urea that's aboard is carried into a 3,003 kg load that should have 3 kg, with no warning, unless urea is forbidden to the group. Holding each pile to the limit would instead discard nearly all that's left from another group's load.
-- **Should carried feed have a tolerance of its own?** It borrows the daily limit. So under a limit of 0, a load that's a few kilograms off is all discarded.
 - **Should appetite start again at 100 with a new ration?** It's carried over. Cows that eat 17 kg of a 20 kg ration, which is then lowered to 17, are planned 14.45 kg until their leftovers show otherwise.
 - **How should a pile that's new to a group start?** It starts from the ration at its present moisture, whatever the appetite, and no limit checks that moisture. A first test of 95% for 59% asks for 24,000 kg in place of 2,927. Once that's been fed from, it comes down by just one limit a day, unless the nutritionist raises the limit.
 - **Should a correction reach a day whose feeding has begun?** It doesn't. If 1,000 cows were entered for 100, the robot is still told to bring ten days' feed after the count is put right. Only a ban stops it.
-- **What does the nutritionist's limit measure?** We take the strict reading: each pile's wet weight for a group, against that group's last sheet, with the corrections for moisture and for leftovers counted together. So a mistyped test of a pile that's in use can't do much harm, but heavy rain can take a few days to make up.
-- **What if the robot's scale shows more dropped than is aboard?** The report is refused, even for a gram, since the kilograms wouldn't add up. A scale that drifts needs the robot to report the difference as a load or a discard.
-- **Should a report that's dated long ago be refused, or open to correction?** It's neither. A drop from a robot whose clock says 2002 is recorded there for good, and the group is still due that feed today.
-- **Should an old sheet show the bans of its own day?** It shows today's, since bans have no dates. The intake does show what was really dropped, and whether it was forbidden then.
-- **Are leftovers the same mix as was dropped?** We assume so. Cows do sort their feed, but the spec has no test of the leftovers.
-- **Is there more than one barn or wagon?** We assume one of each.
 
 ## Rules that must always hold
 1. Every kilogram that was loaded has been dropped, has been discarded or is still aboard.
@@ -25,26 +18,32 @@
 ## Other rules
 Reports
 - A report that's sent again unchanged gets the same reply. One that's refused leaves its number free, and one that's accepted can't be changed.
+- A drop or a discard of more than is aboard is refused, even by a gram. If its scale drifts, the robot has to report the difference as a load or a discard.
+- A report that's dated long ago is accepted, and counts for that day for good.
 - A report's `day` is the day that the feed is for. Feed is dried by the pile's latest test on or before its load's `day`.
 - A drop of forbidden feed, or a load of more than the books say a pile has, has already happened, so it's recorded. The reply and the intake flag the first, and the second makes the pile's remaining feed negative.
 - Reports, rations, head counts and sheets may be dated up to tomorrow. Tests, stock counts and leftovers may be dated up to today.
-- Leftovers can't be more than was dropped to the group that day. Until they're entered, what was eaten is null.
+- Leftovers can't be more than was dropped to the group that day. They're taken to be the same mix as was dropped. Until they're entered, what was eaten is null.
 
 Sheets
 - A wanted weight is the ration's dry feed × cows × appetite ÷ (1 − leftover target) ÷ (1 − moisture), rounded up to the gram.
 - Appetite is the percentage of its ration that the group ate on its latest day with leftovers, among the seven before the sheet's. With no such day it's 100. It doesn't fall if no more than the target was left, and is at least 100 if nothing was.
 - Appetite leaves out the ration's piles that are forbidden when the sheet is worked out, though the intake's percentage doesn't. So once a ban is lifted, the last meal without that feed counts as a short load.
+- The daily limit is strict. It measures each pile's wet weight for a group against that group's last sheet, with the corrections for moisture and for leftovers counted together. So heavy rain can take a few days to make up.
 - A new ration or head count isn't an adjustment, so it moves a weight in full. A pile that wasn't on the group's last sheet starts from the ration at its present moisture.
 - However many days have passed since the group's last sheet, a weight moves by one limit.
 - A new ration or head count revises today's and tomorrow's sheets by itself. A new test or leftover does so when the sheet is issued again.
 - A group's weights for a day stand once it has had a drop for that day, or for a later day whose sheet it's on. If today's sheet is first issued once a group is being fed tomorrow's, the group isn't on it. A ban still applies at once, and nothing is added in the banned feed's place.
 - A group with no cows or no ration isn't on the sheet.
+- An old sheet is shown with today's bans. The intake shows what was really dropped, and whether it was forbidden then.
 
 The next load
 - What's aboard counts toward the load. It's all discarded first if any of it is forbidden, or if the part that has no place in the recipe is more than the daily limit's percentage of the mix, and more than a kilogram.
+- Carried feed has no tolerance but that one. So under a daily limit of 0, a load that's a few kilograms off is all discarded.
 
 Piles
 - Remaining days are the dry feed left since the last stock count, divided by the dry feed that the latest sheet takes, rounded down. Where the limit is holding a weight below what's wanted, as after rain, the wanted dry feed counts, even under a limit of 0. The days are null for a pile that it doesn't use.
 
 Sizes
+- There's one barn and one wagon.
 - A barn has up to 100 groups of 10,000 cows, and a ration up to 40 piles at 100 kg a cow. A report is up to 100,000 kg, a pile 100,000,000 kg, and moisture 99%. The wagon holds up to 1,000 lots, each from one pile on one day.
