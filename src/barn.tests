@@ -43,12 +43,7 @@ pub fn count_cows(group: Str, day: Str, cows: Int) {
 }
 
 pub fn ration(lines: [(Str, Int)], daily_limit: Int = 10, leftover_target: Int = 0) -> Text {
-  items = lines.map(((pile, kg)) => body("'pile':'{pile}', 'dry_kg_per_cow':{kg}"))
-  limits = body("""
-    'daily_limit_percent':{daily_limit}, 'appetite_limit_percent':20,
-    'leftover_target_percent':{leftover_target}
-    """)
-  body("'lines':[{items.join(",")}], 'limits':{limits}")
+  exact_ration(lines.map(((pile, kg)) => (pile, Kg(kg))), [daily_limit, 20, leftover_target])
 }
 
 pub fn set_ration(group: Str, day: Str, new: Str) -> Reply {
@@ -69,6 +64,29 @@ pub fn set_up_barn() {
   expect admin().put("/groups/heifers/forbidden/soy", "").status() == 204
 }
 
+// A barn as in the owner's examples, where each pile is named for its ingredient.
+pub fn open_corn_soy_and_urea() {
+  for (pile, moisture) in [("corn", 60), ("soy", 0), ("urea", 0)] {
+    expect open_pile(pile, pile, 1_000_000, moisture).status() == 201
+  }
+}
+
+// The limits are the daily one, the appetite's and the leftover target.
+pub fn exact_ration(lines: [(Str, Kg)], limits: [Int; 3]) -> Text {
+  items = lines.map(((pile, kg)) => body("'pile':'{pile}', 'dry_kg_per_cow':{kg}"))
+  percents = body("""
+    'daily_limit_percent':{limits[0]}, 'appetite_limit_percent':{limits[1]},
+    'leftover_target_percent':{limits[2]}
+    """)
+  body("'lines':[{items.join(",")}], 'limits':{percents}")
+}
+
+pub fn add_group(group: Str, cows: Int, first_ration: Str) {
+  expect admin().put("/groups/{group}", "").status() == 204
+  count_cows(group, "2027-02-01", cows)
+  expect set_ration(group, "2027-02-01", first_ration).status() == 204
+}
+
 pub fn load(day: Str, pile: Str, kg: Kg) -> Text {
   body("'type':'load', 'day':'{day}', 'pile':'{pile}', 'kg':{kg}")
 }
@@ -77,7 +95,7 @@ pub fn drop(day: Str, group: Str, kg: Kg) -> Text {
   body("'type':'drop', 'day':'{day}', 'group':'{group}', 'kg':{kg}")
 }
 
-pub fn discard(day: Str, kg: Int) -> Text { body("'type':'discard', 'day':'{day}', 'kg':{kg}") }
+pub fn discard(day: Str, kg: Kg) -> Text { body("'type':'discard', 'day':'{day}', 'kg':{kg}") }
 
 // Sends these as the robot's next reports.
 pub fn report(reports: [Text]) {

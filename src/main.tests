@@ -8,8 +8,8 @@ import server/test_db
 import ./drawn_days
 import ./units { Kg }
 import ./barn {
-  admin, body, count_cows, discard, drop, fields, hire, kg_at, leave, load, open_pile, pass_days,
-  ration, report, set_ration, test_moisture,
+  add_group, admin, body, count_cows, discard, drop, exact_ration, fields, hire, kg_at, leave, load,
+  open_pile, pass_days, ration, report, set_ration, test_moisture,
 }
 
 with scenarios, Keys, KeyChecks = barn.test_keys()
@@ -738,6 +738,45 @@ test "the wagon is emptied before a group to which some of its mix is forbidden"
 
     _ = admin().put("/groups/heifers/forbidden/corn", "")
     expect next_load("heifers").json_at("load") == "null"
+  })
+}
+
+// Today's sheet has 3,000 kg of corn and 3 kg of urea for the milkers.
+fn with_urea_barn(scene: fn()) {
+  with_server(() => {
+    barn.open_corn_soy_and_urea()
+    add_group("milkers", 100, exact_ration([("corn", 12), ("urea", 0.03)], [10, 15, 0]))
+    expect fields(issue(today), "0.kg 1.kg", "groups.0.lines.") == "3000.000 3.000"
+    scene()
+  })
+}
+
+// Leaves just this aboard. Returns what the group's next load discards, carries and adds, and the
+// ingredients that it names.
+fn load_with(aboard: [(Str, Kg)], group: Str, query: Str = "") -> Text {
+  left_kg = kg_at(admin().get("/wagon"), "aboard_kg")
+  if left_kg > 0 { report([discard(today, left_kg)]) }
+  report(aboard.map(((pile, kg)) => load(today, pile, kg)))
+
+  order = next_load(group, query)
+  added = List.filled_by(order.int_at("load.add.size"), i => "add.{i}.kg")
+  fields(order, "discard_first_kg carried_kg {added.join(" ")} over_ceiling", "load.")
+}
+
+test "urea that's aboard is discarded once it's past twice its share" {
+  with_urea_barn(() => {
+    expect load_with([("urea", 300)], "milkers") == `300.000 0.000 3000.000 3.000 ["urea"]`
+    expect load_with([("urea", 6.101)], "milkers") == `6.101 0.000 3000.000 3.000 ["urea"]`
+    expect load_with([("urea", 6.1)], "milkers") == "0.000 6.100 2996.900 0.000 []"
+  })
+}
+
+test "an ingredient's ceiling comes from whichever group gets it, and is 0 if none does" {
+  with_urea_barn(() => {
+    add_group("heifers", 20, exact_ration([("corn", 12)], [10, 15, 0]))
+    expect load_with([("corn", 100), ("urea", 0.1)], "heifers") == "0.000 100.100 499.900 []"
+    expect load_with([("corn", 100), ("urea", 2)], "heifers") == `102.000 0.000 600.000 ["urea"]`
+    expect load_with([("corn", 100), ("soy", 0.5)], "heifers") == `100.500 0.000 600.000 ["soy"]`
   })
 }
 
