@@ -1,4 +1,5 @@
-import random
+import json { Json }
+import random { Rng }
 import sql { Statement }
 import tasks
 import server/access_test { Customer }
@@ -751,14 +752,17 @@ fn with_urea_barn(scene: fn()) {
   })
 }
 
-// Leaves just this aboard. Returns what the group's next load discards, carries and adds, and the
-// ingredients that it names.
-fn load_with(aboard: [(Str, Kg)], group: Str, query: Str = "") -> Text {
+// Empties the wagon, and loads just this.
+fn leave_aboard(aboard: [(Str, Kg)]) {
   left_kg = kg_at(admin().get("/wagon"), "aboard_kg")
   if left_kg > 0 { report([discard(today, left_kg)]) }
   report(aboard.map(((pile, kg)) => load(today, pile, kg)))
+}
 
-  order = next_load(group, query)
+// Returns what the group's next load discards, carries and adds, and the ingredients that it names.
+fn load_with(aboard: [(Str, Kg)], group: Str) -> Text {
+  leave_aboard(aboard)
+  order = next_load(group)
   added = List.filled_by(order.int_at("load.add.size"), i => "add.{i}.kg")
   fields(order, "discard_first_kg carried_kg {added.join(" ")} over_ceiling", "load.")
 }
@@ -777,6 +781,77 @@ test "an ingredient's ceiling comes from whichever group gets it, and is 0 if no
     expect load_with([("corn", 100), ("urea", 0.1)], "heifers") == "0.000 100.100 499.900 []"
     expect load_with([("corn", 100), ("urea", 2)], "heifers") == `102.000 0.000 600.000 ["urea"]`
     expect load_with([("corn", 100), ("soy", 0.5)], "heifers") == `100.500 0.000 600.000 ["soy"]`
+  })
+}
+
+data Recipes is Json { groups: List<Recipe> }
+data Recipe { group: Text, total_kg: Kg, lines: List<RecipeLine> }
+data RecipeLine { ingredient: Text, kg: Kg }
+
+// The most of the ingredient that a mix may carry, going only by the sheet that the workers see.
+fn most_carried(shown: Recipes, ingredient: Str, mix_kg: Kg) -> Kg {
+  ceilings = shown.groups.filter(recipe => recipe.total_kg > 0).map(recipe => {
+    kg = recipe.lines.filter(line => line.ingredient == ingredient).sum(line => line.kg)
+    2 * kg.units * mix_kg.units / recipe.total_kg.units
+  })
+
+  Kg.units((ceilings.max() else 0) + 100)
+}
+
+const mixed_ingredients: List<Text> = ["corn", "soy", "urea"]
+
+// Each ingredient has two piles. Each group has a ban, and another ration tomorrow.
+fn draw_mixed_barn(edit rng: Rng) {
+  piles = mixed_ingredients.flat_map(ingredient => ["{ingredient}-1", "{ingredient}-2"])
+  for pile in piles {
+    _ = open_pile(pile, pile.cut('-').0, 100_000, rng.between(0, 70))
+  }
+
+  for group in ["dry", "heifers", "milkers"] {
+    rations = List.filled_by(2, _ => {
+      lines = rng.sample(piles, rng.between(1, 5)).map(
+        pile => (
+          pile[..],
+          Kg.units(rng.between(1, if pile.starts_with("corn") { 12_000 } else { 300 })),
+        )
+      )
+      exact_ration(lines, [[0, 10, 100][rng.below(3)], 15, 4])
+    })
+
+    add_group(group, rng.between(1, 100), rations[0])
+    _ = set_ration(group, tomorrow, rations[1])
+    forbid(group, [mixed_ingredients[rng.below(3)]])
+  }
+}
+
+// The wagon holds one ingredient at or just past its ceiling, and often some of another.
+test "no load carries an ingredient that's past its ceiling" (seed: u64) {
+  set_time_limit(5m)
+  var rng = random.new(seed)
+  with_server(() => {
+    draw_mixed_barn(edit rng)
+    _ = issue(tomorrow)
+    shown = json.decode<Recipes>(issue(today).body)
+    for recipe in shown.groups.filter(recipe => recipe.total_kg > 0) {
+      for ingredient in mixed_ingredients {
+        drop_kg = min(recipe.total_kg, Kg.units(rng.between(1, 2_000_000)))
+        kg = most_carried(shown, ingredient, drop_kg) + Kg.units(rng.below(2))
+        var lots: List<(Text, Kg)> = [("{ingredient}-1", kg - 0.05), ("{ingredient}-2", 0.05)]
+        if rng.chance(0.5) {
+          lots.push(("{mixed_ingredients[rng.below(3)]}-1", Kg.units(rng.between(1, 900_000))))
+        }
+
+        leave_aboard(lots.map(((pile, lot_kg)) => (pile[..], lot_kg)))
+        mix_kg = max(drop_kg, lots.sum(lot => lot.1))
+        over = mixed_ingredients.filter(name => {
+          lots.filter(lot => lot.0.starts_with(name)).sum(lot => lot.1)
+            > most_carried(shown, name, mix_kg)
+        })
+
+        order = next_load(recipe.group, "?max_kg={drop_kg}")
+        if not over.is_empty() { expect kg_at(order, "load.carried_kg") == 0 }
+      }
+    }
   })
 }
 
