@@ -1,7 +1,7 @@
 # Notes
 
 ## Open questions
-- **Should each ingredient have a ceiling in a load that has carried feed?** Today the daily limit only holds for the mix as a whole. With a limit of 10%, 300 kg of urea that's aboard is carried into a 3,003 kg load that should have 3 kg, with no warning, unless urea is forbidden to the group. Holding each pile to the limit would instead discard nearly all that's left from another group's load.
+- **Should a ceiling also count what's added?** It measures what's aboard. Feed from a pile that isn't in the recipe doesn't count toward the same ingredient's pile that is. So 6.1 kg of urea from another bin is carried into a load that should have 3 kg, and about 3 kg more is added.
 - **Should appetite start again at 100 with a new ration?** It's carried over. Cows that eat 17 kg of a 20 kg ration, which is then lowered to 17, are planned 14.45 kg until their leftovers show otherwise.
 - **How should a pile that's new to a group start?** It starts from the ration at its present moisture, whatever the appetite, and no limit checks that moisture. A first test of 95% for 59% asks for 24,000 kg in place of 2,927. Once that's been fed from, it comes down by just one limit a day, unless the nutritionist raises the limit.
 - **Should a correction reach a day whose feeding has begun?** It doesn't. If 1,000 cows were entered for 100, the robot is still told to bring ten days' feed after the count is put right. Only a ban stops it.
@@ -14,6 +14,7 @@
 5. A report from the robot counts once, however often it's sent.
 6. What a group ate is what it was given less what it left, dried by the moisture test for the day that it was loaded, even if that test was entered late.
 7. Only the nutritionist (or the manager) changes a ration, a limit or what's forbidden.
+8. No load carries over an ingredient that's more than 0.1 kg past its ceiling.
 
 ## Other rules
 Reports
@@ -38,8 +39,9 @@ Sheets
 - An old sheet is shown with today's bans. The intake shows what was really dropped, and whether it was forbidden then.
 
 The next load
-- What's aboard counts toward the load. It's all discarded first if any of it is forbidden, or if the part that has no place in the recipe is more than the daily limit's percentage of the mix, and more than a kilogram.
-- Carried feed has no tolerance but that one. So under a daily limit of 0, a load that's a few kilograms off is all discarded.
+- What's aboard counts toward the load. It's all discarded first if any of it is forbidden, if an ingredient is more than 0.1 kg past its ceiling, or if the part that has no place in the recipe is more than the daily limit's percentage of the mix, and more than a kilogram.
+- An ingredient's ceiling is twice its largest share, by wet weight and over all its piles, of any group's part of that day's sheet, with bans applied. If no group gets it, that's 0. The mix is the drop's weight, or all that's aboard if that's more.
+- Carried feed has no tolerance of its own. So under a daily limit of 0, a load that's a few kilograms off is all discarded.
 
 Piles
 - Remaining days are the dry feed left since the last stock count, divided by the dry feed that the latest sheet takes, rounded down. Where the limit is holding a weight below what's wanted, as after rain, the wanted dry feed counts, even under a limit of 0. The days are null for a pile that it doesn't use.

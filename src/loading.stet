@@ -9,6 +9,9 @@ import ./units { Limit, Name, Weight }
 // of 40 piles. That's no reason to throw it out, however tight the tolerance.
 const rounding_kg: Weight = 1
 
+// How far an ingredient may be past its ceiling, so that a trace of one doesn't empty the wagon.
+const trace_kg: Weight = 0.1
+
 pub data Feed is Json, Row { pile: Name, ingredient: Name, kg: Weight }
 
 pub fn has_forbidden(mix: [Feed], forbidden: [Name]) -> Bool {
@@ -17,21 +20,55 @@ pub fn has_forbidden(mix: [Feed], forbidden: [Name]) -> Bool {
   mix.any(feed => feed.kg > 0 and forbidden.has(feed.ingredient))
 }
 
+// Returns the ingredients aboard that are past their ceiling in a mix of `mix_kg`. That's twice the
+// largest share that one has in any of the sheet's recipes.
+fn past_ceiling(aboard: [Feed], mix_kg: Weight, sheet: [List<Feed>]) -> List<Name> {
+  claim result.is_sorted()
+  claim every name in result { is_past_ceiling(name, aboard, mix_kg.units, sheet) }
+  claim every feed in aboard {
+    result.has(feed.ingredient) == is_past_ceiling(feed.ingredient, aboard, mix_kg.units, sheet)
+  }
+
+  ingredients = Set.of(aboard.map(feed => feed.ingredient)).keys()
+  ingredients.filter(name => is_too_much(name, aboard, mix_kg, sheet)).sorted()
+}
+
+fn is_too_much(ingredient: Name, aboard: [Feed], mix_kg: Weight, sheet: [List<Feed>]) -> Bool {
+  claim result == is_past_ceiling(ingredient, aboard, mix_kg.units, sheet)
+
+  excess_kg = kg_of(aboard, ingredient) - trace_kg
+  excess_kg > 0 and sheet.all(recipe => {
+    kg = kg_of(recipe, ingredient)
+    kg == 0
+      or i128(excess_kg.units) * recipe.sum(feed => feed.kg).units
+        > 2 * i128(kg.units) * mix_kg.units
+  })
+}
+
+fn kg_of(mix: [Feed], ingredient: Name) -> Weight {
+  claim result.units == grams_in(mix, ingredient)
+
+  mix.sum(feed => if feed.ingredient == ingredient { feed.kg } else { 0 })
+}
+
 pub data NextLoad is Json {
   discard_first_kg: Weight,  // Nothing, or all that's aboard.
   carried_kg: Weight,
   add: List<Feed>,
+  over_ceiling: List<Name>,  // Ingredients that there's too much of aboard.
 }
 
 // Plans a mix of at least `batch_kg` in the proportions of `recipe`, counting what's aboard toward
-// it. That's thrown out if it's forbidden, or if it would put the mix off by more than `tolerance`
-// and by more than a kilogram.
+// it. That's thrown out if it's forbidden, if an ingredient is past its ceiling, or if it would put
+// the mix off by more than `tolerance` and by more than a kilogram. `sheet` has every group's
+// recipe for the day.
 pub fn next_load(
   recipe: [Feed],
   forbidden: [Name],
   batch_kg: Weight,
   aboard: [Feed],
   tolerance: Limit,
+  sheet: [List<Feed>],
 ) -> NextLoad {
   proved require every feed in recipe { not forbidden.has(feed.ingredient) }
   require recipe.sum(feed => feed.kg) > 0 and has_distinct_piles(recipe)
@@ -55,10 +92,19 @@ pub fn next_load(
     every i in 0..recipe.size { is_share(result.add[i].kg, batch_kg, recipe, i) }
   }
 
-  // Allowed feed is thrown out just when more than the tolerance, and a kilogram, has no place.
+  // No load carries an ingredient that's past its ceiling, and just those are named.
   spec mix_kg = max(batch_kg, all_aboard)
+  claim every feed in aboard {
+    if is_past_ceiling(feed.ingredient, aboard, mix_kg.units, sheet) {
+      result.carried_kg == 0 and result.over_ceiling.has(feed.ingredient)
+    }
+  }
+
+  claim every name in result.over_ceiling { is_past_ceiling(name, aboard, mix_kg.units, sheet) }
+
+  // Other feed is thrown out just when more than the tolerance, and a kilogram, has no place.
   spec targets = targets_for(recipe, mix_kg)
-  claim if not has_forbidden(aboard, forbidden) {
+  claim if not has_forbidden(aboard, forbidden) and result.over_ceiling.is_empty() {
     result.carried_kg == if fits(recipe, targets, aboard, tolerance) { all_aboard } else { 0 }
   }
 
@@ -73,14 +119,26 @@ pub fn next_load(
   }
 
   aboard_kg = aboard.sum(feed => feed.kg)
+  over_ceiling = past_ceiling(aboard, max(batch_kg, aboard_kg), sheet)
   if aboard_kg > 0
       and not has_forbidden(aboard, forbidden)
+      and over_ceiling.is_empty()
       and top_up(recipe, batch_kg, aboard, tolerance) is some(kgs) {
-    return NextLoad { discard_first_kg: 0, carried_kg: aboard_kg, add: with_weights(recipe, kgs) }
+    return NextLoad {
+      discard_first_kg: 0,
+      carried_kg: aboard_kg,
+      add: with_weights(recipe, kgs),
+      over_ceiling,
+    }
   }
 
   kgs = targets_for(recipe, batch_kg)
-  NextLoad { discard_first_kg: aboard_kg, carried_kg: 0, add: with_weights(recipe, kgs) }
+  NextLoad {
+    discard_first_kg: aboard_kg,
+    carried_kg: 0,
+    add: with_weights(recipe, kgs),
+    over_ceiling,
+  }
 }
 
 fn has_distinct_piles(recipe: [Feed]) -> Bool {
@@ -158,6 +216,24 @@ spec fn is_share(kg: Weight, mix_kg: Weight, recipe: [Feed], i: Int) -> Bool {
     recipe[i].kg.units,
     recipe.sum(feed => feed.kg).units,
   )
+}
+
+spec fn grams_in(mix: [Feed], ingredient: Name) -> Int {
+  mix.sum(feed => if feed.ingredient == ingredient { feed.kg.units } else { 0 })
+}
+
+// Whether it's more than 100 g past twice its share of the mix, in every recipe that has any.
+pub spec fn is_past_ceiling(
+  ingredient: Name,
+  aboard: [Feed],
+  mix: Int,
+  sheet: [List<Feed>],
+) -> Bool {
+  excess = grams_in(aboard, ingredient) - 100
+  excess > 0 and every recipe in sheet {
+    grams_in(recipe, ingredient) == 0
+      or excess * recipe.sum(feed => feed.kg).units > 2 * grams_in(recipe, ingredient) * mix
+  }
 }
 
 spec fn held(aboard: [Feed], pile: Name) -> Int {

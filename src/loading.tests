@@ -4,9 +4,21 @@ import ./wagon { Totals, Wagon }
 
 fn feed(pile: Name, kg: Weight) -> Feed { Feed { pile, ingredient: pile, kg } }
 
+// A sheet on which some group gets nothing but each source, so that none can pass its ceiling.
+fn loose_sheet() -> List<List<Feed>> {
+  Source.all.map(source => List.filled(1, feed(source.name, 1)))
+}
+
 // Returns what's discarded, and then the corn and the soy that are added, for 1,000 kg of 4 to 1.
 fn plan(aboard: [Feed], tolerance: Limit = 10) -> List<Kg> {
-  load = next_load([feed("corn", 4000), feed("soy", 1000)], ["urea"], 1000, aboard, tolerance)
+  load = next_load(
+    [feed("corn", 4000), feed("soy", 1000)],
+    ["urea"],
+    1000,
+    aboard,
+    tolerance,
+    loose_sheet(),
+  )
   var kgs: List<Kg> = [load.discard_first_kg]
   for added in load.add { kgs.push(added.kg) }
   kgs
@@ -34,6 +46,22 @@ test "under a tolerance of 0, a kilogram is carried and no more, and never what'
 
 test "a gram of what's forbidden empties the wagon" {
   expect plan([feed("corn", 50), feed("urea", 0.001)]) == [50.001, 800, 200]
+}
+
+test "a ceiling counts all of an ingredient's piles, in a mix of all that's aboard" {
+  recipe: List<Feed> = [feed("corn", 990), feed("urea", 10)]
+  for (kg, over) in [(Weight(20.1), ""), (20.101, "urea")] {
+    other_pile = Feed { pile: "bag", ingredient: "urea", kg }
+    aboard = [other_pile, feed("corn", 1980 - kg), feed("urea", 20)]
+    expect next_load(recipe, [], 1000, aboard, 100, [recipe]).over_ceiling.join(" ") == over
+  }
+}
+
+test "each ingredient that's past its ceiling is named once, in order, even if it's forbidden" {
+  recipe: List<Feed> = [feed("corn", 1000)]
+  aboard = [feed("urea", 0.2), feed("hay", 0.101), feed("soy", 0.1), feed("urea", 0.2)]
+  load = next_load(recipe, ["urea"], 1000, aboard, 100, [recipe, []])
+  expect load.discard_first_kg == 0.601 and load.over_ceiling.join(" ") == "hay urea"
 }
 
 type Amount = Kg where 0 <= it <= 2_000
@@ -85,7 +113,7 @@ test "any recipe, batch and tolerance gets a true mix, and wastes no feed that w
   by_source[first.0] = first.1
   recipe = by_source.map((source, kg) => feed(source.name, kg))
   aboard = left.map(((source, kg)) => feed(source.name, kg))
-  load = next_load(recipe, [], batch_kg, aboard, tolerance)
+  load = next_load(recipe, [], batch_kg, aboard, tolerance, loose_sheet())
 
   // Each of the recipe's targets is rounded to the gram.
   recipe_grams = i128(recipe.sum(part => part.kg.units))
@@ -119,7 +147,7 @@ test "a robot that only follows one recipe's orders is never told to discard" (
   var mixer = Wagon.restore([], Totals {}) else panic("an empty wagon adds up")
   for (batch_kg, percent) in turns {
     aboard = mixer.lots.map(lot => feed(lot.pile, lot.kg))
-    load = next_load(recipe, [], batch_kg, aboard, tolerance)
+    load = next_load(recipe, [], batch_kg, aboard, tolerance, [recipe])
     expect load.discard_first_kg == 0
 
     for added in load.add.filter(added => added.kg > 0) {

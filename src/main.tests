@@ -850,6 +850,7 @@ test "no load carries an ingredient that's past its ceiling" (seed: u64) {
 
         order = next_load(recipe.group, "?max_kg={drop_kg}")
         if not over.is_empty() { expect kg_at(order, "load.carried_kg") == 0 }
+        expect order.json_at("load.over_ceiling") == json.encode(over)
       }
     }
   })

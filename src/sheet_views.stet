@@ -142,6 +142,22 @@ fn feed_aboard(edit tx: Tx) -> List<Feed> {
     """)
 }
 
+data GroupFeed is Row { group_name: Name, feed: Feed }
+
+// Each group's part of the day's sheet, without what's forbidden to it.
+fn recipes_on(edit tx: Tx, day: Day) -> List<List<Feed>> {
+  names = groups.names(edit tx)  // The index of portions begins with the group.
+  rows = tx.all<GroupFeed>("""
+    select portion.group_name, portion.pile, pile.ingredient, portion.kg
+    from {access.sheet_portions()} portion join {access.piles()} pile on pile.name = portion.pile
+    where portion.group_name = any({names}) and portion.day = {day}
+      and not exists (
+        select 1 from {access.bans()} ban
+        where ban.group_name = portion.group_name and ban.ingredient = pile.ingredient)
+    """)
+  rows.group_by(row => row.group_name).map((_, part) => part.map(row => row.feed))
+}
+
 // ## The next load
 // The sheet has a whole day's weights. This is what to do now, with the wagon as it is.
 
@@ -165,10 +181,14 @@ fn show_next_load(_: Anybody, edit tx: Tx, day: Day, group: Name, batch: Batch) 
     }
   }
 
+  // Its ceilings are those of the same day's sheet.
+  claim before load_order(_, _, _, _, sheet) { recipes_on(day: day) returned sheet }
+
   entry = sheets.entry_on(edit tx, group, day)
     else fail error.new(404, "That group has no sheet for that day.", code: "no_sheet")
   part = read_group(edit tx, entry)
-  load_order(part, intake.dropped_to(edit tx, group, day), batch.max_kg, feed_aboard(edit tx))
+  dropped_kg = intake.dropped_to(edit tx, group, day)
+  load_order(part, dropped_kg, batch.max_kg, feed_aboard(edit tx), recipes_on(edit tx, day))
 }
 
 fn load_order(
@@ -176,6 +196,7 @@ fn load_order(
   dropped_kg: Weight,
   max_kg: Weighing?,
   aboard: [Feed],
+  sheet: [List<Feed>],
 ) -> LoadOrder {
   proved require part.obeys_bans()
 
@@ -186,7 +207,7 @@ fn load_order(
   claim if result.load is some(load) { is_safe(load, part.forbidden, aboard) }
 
   // The recipe is the group's own sheet, and the tolerance is its daily limit.
-  claim before loading.next_load(recipe, _, _, carried, tolerance) {
+  claim before loading.next_load(recipe, _, _, carried, tolerance, recipes) {
     recipe == part.lines.map(line => Feed {
       pile: line.pile,
       ingredient: line.ingredient,
@@ -194,6 +215,7 @@ fn load_order(
     })
       and carried == aboard
       and tolerance == part.daily_limit_percent
+      and recipes == sheet
   }
 
   claim if result.load is some(load) { loading.next_load(batch_kg: result.drop_kg) returned load }
@@ -203,7 +225,7 @@ fn load_order(
 
   drop_kg = if max_kg is some(most) { min(due_kg, most) } else { due_kg }
   recipe = part.lines.map(line => line.feed())
-  load = loading.next_load(recipe, part.forbidden, drop_kg, aboard, part.daily_limit_percent)
+  load = loading.next_load(recipe, part.forbidden, drop_kg, aboard, part.daily_limit_percent, sheet)
   LoadOrder { due_kg, drop_kg, load }
 }
 
