@@ -516,6 +516,62 @@ test "forbidden feed that was given in the ration's place still shows the appeti
   })
 }
 
+fn march(day: Int) -> Text { "2027-03-{day.zero_pad(2)}" }
+
+// Feeds the milkers that day's sheet, of which they eat up to `eats_kg`.
+fn feed_corn(day: Str, eats_kg: Kg) {
+  kg = kg_at(issue(day), "groups.0.total_kg")
+  report([load(day, "corn", kg), drop(day, "milkers", kg)])
+  expect leave("milkers", day, max(kg - eats_kg, 0)).status() == 204
+}
+
+// The 100 milkers have had 20 kg of corn each for six days, and it's now the seventh of March.
+fn with_settled_cows(eats_kg: Kg, settled: Str, scene: fn()) {
+  with_server(() => {
+    barn.open_corn_soy_and_urea()
+    add_group("milkers", 100, exact_ration([("corn", 20)], [5, 15, 4]))
+    for day in 1..=6 {
+      feed_corn(march(day), eats_kg)
+      pass_days(1)
+    }
+
+    expect appetite_and_total(issue(march(7))) == settled
+    scene()
+  })
+}
+
+fn appetite_and_total(reply: Reply) -> Text {
+  fields(reply, "appetite_percent total_kg", "groups.0.")
+}
+
+fn change_corn(day: Str, dry_kg: Kg) -> Reply {
+  expect set_ration("milkers", day, exact_ration([("corn", dry_kg)], [5, 15, 4])).status() == 204
+  issue(day)
+}
+
+test "cows that eat 17 kg of 20 aren't cut again when their ration is lowered" {
+  with_settled_cows(eats_kg: 4250, settled: "85.00 4427.084", () => {
+    for (dry_kg, expected) in [
+      (Kg(17), "100.00 4427.084"),
+      (18.5, "91.89 4426.993"),
+      (15, "100.00 3906.250"),
+      (22, "85.00 4869.792"),
+    ] {
+      expect appetite_and_total(change_corn(march(7), dry_kg)) == expected
+    }
+
+    _ = test_moisture("corn", march(7), 70)
+    expect fields(change_corn(march(7), 17), "wanted_kg kg", "groups.0.lines.0.")
+      == "5902.778 4648.438"
+  })
+}
+
+test "cows that eat 23 kg for 20 aren't raised again when their ration is" {
+  with_settled_cows(eats_kg: 5750, settled: "115.00 5989.584", () => {
+    expect appetite_and_total(change_corn(march(7), 23)) == "100.00 5989.584"
+  })
+}
+
 type PerCow = Int where 1 <= it <= 15
 type LeftPercent = Int where 0 <= it <= 40
 type Banned = corn | soy | hay | corn_and_soy
