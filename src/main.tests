@@ -572,6 +572,52 @@ test "cows that eat 23 kg for 20 aren't raised again when their ration is" {
   })
 }
 
+// Each group's sheet has settled on the dry feed that it eats, and its ration is then moved that
+// way, under a drawn limit. The ration's soy is forbidden, so it shouldn't count.
+test "a ration that's moved toward what cows eat plans what they eat, until it passes that" (
+  seed: u64,
+) {
+  set_time_limit(5m)
+  var rng = random.new(seed)
+  with_server(() => {
+    barn.open_corn_soy_and_urea()
+    var expected = List<Int>()  // Grams of dry feed for each cow.
+    for group in ["a", "b", "c", "d"] {
+      old_ration = rng.between(5_000, 25_000)
+      eats = old_ration * rng.between(60, 140) / 100
+      moved = rng.between(1, old_ration / 2)
+      new_ration = if eats < old_ration { old_ration - moved } else { old_ration + moved }
+      expected.push(if eats < old_ration { min(eats, new_ration) } else { max(eats, new_ration) })
+
+      add_group(
+        group,
+        100,
+        exact_ration([("corn", Kg.units(old_ration)), ("soy", 5)], [100, 50, 20]),
+      )
+      lines: List<(Str, Kg)> = [("corn", Kg.units(new_ration)), ("soy", Kg(rng.between(1, 9)))]
+      _ = set_ration(group, tomorrow, exact_ration(lines, [rng.between(0, 10), 50, 20]))
+      forbid(group, ["soy"])
+
+      report([load(yesterday, "corn", 10_000), drop(yesterday, group, 10_000)])
+      _ = leave(group, yesterday, 10_000 - Kg.units(eats * 250))
+
+      // After a short load, the appetite comes from the last sheet and not from the meal.
+      if rng.chance(0.5) {
+        report([load(today, "corn", 100), drop(today, group, 100)])
+        _ = leave(group, today, 1)
+      }
+    }
+
+    _ = issue(today)
+    next = issue(tomorrow)
+    for i, grams in expected {
+      // A percentage is rounded twice to a hundredth, which can come to 4 g a cow.
+      planned = kg_at(next, "groups.{i}.total_kg").units * 80 / 100 / 250
+      expect (planned - grams).abs() <= 4
+    }
+  })
+}
+
 type PerCow = Int where 1 <= it <= 15
 type LeftPercent = Int where 0 <= it <= 40
 type Banned = corn | soy | hay | corn_and_soy
