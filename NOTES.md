@@ -1,8 +1,8 @@
 # Notes
 
 ## Open questions
+- **Should restating scale a weight that hasn't yet followed the appetite?** It does. Under a daily limit of 0, cows that eat 17 kg of a 20 kg ration are still loaded 20. When the ration is lowered to 17, appetite goes from 85 to 100 and the weights stay at 20 kg a cow. Under other limits they come down by one limit a day.
 - **Should a ceiling also count what's added?** It measures what's aboard. Feed from a pile that isn't in the recipe doesn't count toward the same ingredient's pile that is. So 6.1 kg of urea from another bin is carried into a load that should have 3 kg, and about 3 kg more is added.
-- **Should appetite start again at 100 with a new ration?** It's carried over. Cows that eat 17 kg of a 20 kg ration, which is then lowered to 17, are planned 14.45 kg until their leftovers show otherwise.
 - **How should a pile that's new to a group start?** It starts from the ration at its present moisture, whatever the appetite, and no limit checks that moisture. A first test of 95% for 59% asks for 24,000 kg in place of 2,927. Once that's been fed from, it comes down by just one limit a day, unless the nutritionist raises the limit.
 - **Should a correction reach a day whose feeding has begun?** It doesn't. If 1,000 cows were entered for 100, the robot is still told to bring ten days' feed after the count is put right. Only a ban stops it.
 
@@ -32,6 +32,8 @@ Sheets
 - Appetite leaves out the ration's piles that are forbidden when the sheet is worked out, though the intake's percentage doesn't. So once a ban is lifted, the last meal without that feed counts as a short load.
 - The daily limit is strict. It measures each pile's wet weight for a group against that group's last sheet, with the corrections for moisture and for leftovers counted together. So heavy rain can take a few days to make up.
 - A new ration or head count isn't an adjustment, so it moves a weight in full. A pile that wasn't on the group's last sheet starts from the ration at its present moisture.
+- When the ration's total dry feed per cow changes, the last sheet's appetite and a meal's percentage of the old ration are restated. Each is multiplied by the old total over the new, to the nearest hundredth, but kept between what it was and 100. Both totals leave out the piles that are forbidden when the sheet is worked out, and if either is 0 nothing is restated.
+- The last sheet's weights are then also scaled by its restated appetite over its old one, as part of the new ration. Moisture and leftovers are held to the limit from there.
 - However many days have passed since the group's last sheet, a weight moves by one limit.
 - A new ration or head count revises today's and tomorrow's sheets by itself. A new test or leftover does so when the sheet is issued again.
 - A group's weights for a day stand once it has had a drop for that day, or for a later day whose sheet it's on. If today's sheet is first issued once a group is being fed tomorrow's, the group isn't on it. A ban still applies at once, and nothing is added in the banned feed's place.

@@ -19,7 +19,8 @@ pub data Limits is Json, Row {
 // The dry feed that a group is expected to eat, as a percentage of its ration.
 pub type Appetite = Percent where 50 <= it <= 150
 
-// A day whose leftovers were weighed. The percentage leaves out the ration's forbidden piles.
+// A day whose leftovers were weighed. The percentage leaves out the ration's forbidden piles, and
+// has been restated if that was another ration.
 pub data Meal { dropped_kg: Weight, leftover_kg: Weight, percent_of_ration: Percent }
 
 fn Meal.left_more_than(self, target: Percent) -> Bool {
@@ -62,6 +63,37 @@ pub fn next_appetite(previous: Appetite, latest: Meal?, limits: Limits) -> Appet
   appetite.clamp(100 - limits.appetite_limit_percent, 100 + limits.appetite_limit_percent)
 }
 
+// ## A new ration
+
+// Turns a percentage of the old ration into one of the new, given each one's dry feed per cow. A
+// ration that moves toward what the cows eat has made their correction for them, and one that moves
+// further, or the other way, is the nutritionist's decision.
+pub fn restate(percent: Percent, old_kg: Weight, new_kg: Weight) -> Percent {
+  require percent >= 0
+  claim min(percent, 100) <= result <= max(percent, 100)
+  claim if old_kg == 0 or new_kg == 0 or old_kg == new_kg { result == percent }
+
+  // It's as near as it may be to the same dry feed, so nothing is cut or raised twice.
+  claim every other: Percent {
+    if old_kg > 0 and min(percent, 100) <= other <= max(percent, 100) {
+      (result.units * new_kg.units - percent.units * old_kg.units).abs()
+        <= (other.units * new_kg.units - percent.units * old_kg.units).abs()
+    }
+  }
+
+  is_toward = if percent < 100 { new_kg < old_kg } else { new_kg > old_kg }
+  if old_kg == 0 or new_kg == 0 or not is_toward { return percent }
+  same_feed = percent.mul_div_decimal(old_kg, new_kg, :half_up)
+    else panic("only a percentage under 100 grows")
+  if percent < 100 { min(same_feed, 100) } else { max(same_feed, 100) }
+}
+
+// The last sheet's appetite, as a percentage of its own ration and of the next sheet's.
+pub data LastAppetite is Row {
+  old_appetite_percent: Appetite = 100,
+  restated_appetite_percent: Appetite = 100,
+}
+
 // ## Weights
 
 pub type Positive = Kg where it > 0
@@ -92,15 +124,22 @@ spec fn is_within(limit: Limit, from: Kg, to: Kg) -> Bool {
 }
 
 // `last` is the same pile's portion on the group's last sheet. A change in the ration or in the
-// number of cows is somebody's decision and not an adjustment, so it moves the baseline in full.
-pub fn next_portion(need: Need, last: Portion?, appetite: Appetite, limits: Limits) -> Portion {
+// number of cows is somebody's decision and not an adjustment, so it moves the baseline in full,
+// together with the restating of the last appetite.
+pub fn next_portion(
+  need: Need,
+  last: Portion?,
+  appetite: Appetite,
+  limits: Limits,
+  last_appetite: LastAppetite,
+) -> Portion {
   claim result.need == need
   claim result.wanted_kg == wet_weight(need, appetite, limits.leftover_target_percent)
   claim match last {
     some(before) => is_rounded_up(
       result.baseline_kg.units,
-      before.kg.units * need.ration_dry_kg.units,
-      before.need.ration_dry_kg.units,
+      before.kg.units * need.ration_dry_kg.units * last_appetite.restated_appetite_percent.units,
+      before.need.ration_dry_kg.units * last_appetite.old_appetite_percent.units,
     )
     none => result.baseline_kg == wet_weight(need, 100, limits.leftover_target_percent)
   }
@@ -116,15 +155,19 @@ pub fn next_portion(need: Need, last: Portion?, appetite: Appetite, limits: Limi
 
   // Whatever the tests and the leftovers say, the same cows on the same ration get no sudden
   // change.
-  claim if last is some(before) and before.need.ration_dry_kg == need.ration_dry_kg {
+  claim if last is some(before)
+      and before.need.ration_dry_kg == need.ration_dry_kg
+      and last_appetite.restated_appetite_percent == last_appetite.old_appetite_percent {
     is_within(limits.daily_limit_percent, before.kg, result.kg)
   }
 
   wanted_kg = wet_weight(need, appetite, limits.leftover_target_percent)
   baseline_kg = match last {
-    some(before) => before.kg.mul_div_decimal(
-      need.ration_dry_kg, before.need.ration_dry_kg, :ceiling,
-    ) else panic("a weight is at most 300 times its ration")
+    some(before) => before.kg.mul_div(
+      need.ration_dry_kg.units * last_appetite.restated_appetite_percent.units,
+      before.need.ration_dry_kg.units * last_appetite.old_appetite_percent.units,
+      :ceiling,
+    ) else panic("a weight stays far below what a Kg holds")
     none => wet_weight(need, 100, limits.leftover_target_percent)
   }
 

@@ -18,22 +18,33 @@ test "plenty left over lowers the appetite, and a short load doesn't" {
   expect next_appetite(105, none, limits) == 100
 }
 
+test "a percentage is restated toward 100, and never past it" {
+  expect restate(85, 20, 17) == 100 and restate(85, 20, 18.5) == 91.89
+  expect restate(85, 20, 15) == 100 and restate(85, 20, 22) == 85
+  expect restate(115, 20, 23) == 100 and restate(115, 20, 22) == 104.55
+  expect restate(115, 20, 30) == 100 and restate(115, 20, 19) == 115
+  expect restate(85, 0, 17) == 85 and restate(85, 20, 0) == 85
+  expect restate(50.01, 3, 2) == 75.02
+}
+
+const unchanged = LastAppetite {}
+
 fn corn(ration_dry_kg: Positive, moisture_percent: Moisture) -> Need {
   Need { pile: "north", ration_dry_kg, moisture_percent }
 }
 
 test "rain is made up for a step at a time" {
-  var portion = next_portion(corn(380, 60), none, 100, limits)
+  var portion = next_portion(corn(380, 60), none, 100, limits, unchanged)
   expect portion.kg == 1000
   for kg in [Kg(1100), 1210, 1250, 1250] {
-    portion = next_portion(corn(380, 68), portion, 100, limits)
+    portion = next_portion(corn(380, 68), portion, 100, limits, unchanged)
     expect portion.kg == kg
   }
 }
 
 test "twice the cows get twice the feed at once" {
-  before = next_portion(corn(380, 60), none, 100, limits)
-  expect next_portion(corn(760, 60), before, 100, limits).kg == 2000
+  before = next_portion(corn(380, 60), none, 100, limits, unchanged)
+  expect next_portion(corn(760, 60), before, 100, limits, unchanged).kg == 2000
 }
 
 type RationDry = Kg where 0 < it <= 1_000_000
@@ -43,7 +54,7 @@ test "no run of days takes a weight past 300 times its ration" (
 ) {
   var last: Portion? = none
   for (dry_kg, moisture, appetite, day_limits) in days {
-    portion = next_portion(corn(dry_kg, moisture), last, appetite, day_limits)
+    portion = next_portion(corn(dry_kg, moisture), last, appetite, day_limits, unchanged)
     expect portion.kg <= dry_kg * 300
     last = portion
   }
@@ -51,13 +62,13 @@ test "no run of days takes a weight past 300 times its ration" (
 
 // These cows eat up to 110% of their ration, and their leftovers are weighed each day.
 test "the feed settles where the cows eat their fill and leave the target" {
-  var appetite: Appetite = 100, portion = next_portion(corn(400, 60), none, 100, limits)
+  var appetite: Appetite = 100, portion = next_portion(corn(400, 60), none, 100, limits, unchanged)
   for _ in 0..10 {
     eaten = min(portion.kg, 1100)
     percent_of_ration = Percent.from_ratio(eaten.units, 10_000, :half_up) else panic("it's small")
     today = Meal { dropped_kg: portion.kg, leftover_kg: portion.kg - eaten, percent_of_ration }
     appetite = next_appetite(appetite, today, limits)
-    portion = next_portion(corn(400, 60), portion, appetite, limits)
+    portion = next_portion(corn(400, 60), portion, appetite, limits, unchanged)
   }
 
   expect appetite == 110 and portion.kg == 1157.895

@@ -12,7 +12,9 @@ pub fn ingredient_of(pile: Str) -> Text {
 pub data Ration { per_cow: Map<Text, Int>, daily_limit: Int, appetite_limit: Int, target: Int }
 pub data Lot { loaded_on: Int, pile: Text, grams: Int }
 pub data Line { pile: Text, dry: Int, grams: Int, wanted_dry: Int }
-pub data Entry { cows: Int, appetite: Int, daily_limit: Int, lines: List<Line> }
+
+// `restated` is the last sheet's appetite, as a percentage of this one's ration.
+pub data Entry { cows: Int, ration: Ration, appetite: Int, restated: Int, lines: List<Line> }
 
 // Each key is a pile or a group, and a day.
 pub type ByDay<T> = Map<(Text, Int), T>
@@ -45,6 +47,11 @@ pub fn latest<T: Copy>(entries: ByDay<T>, name: Text, day: Int) -> T? {
 
 fn nearest(numerator: Int, denominator: Int) -> Int {
   (2 * numerator + denominator) / (2 * denominator)
+}
+
+// Rounds up.
+pub fn scaled(grams: Int, numerator: Int, denominator: Int) -> Int {
+  Int((i128(grams) * numerator + denominator - 1) / denominator)
 }
 
 pub fn Books.forbids(self, group: Text, pile: Str) -> Bool {
@@ -148,7 +155,14 @@ fn Books.work_out(self, group: Text, day: Int) -> Entry? {
   if cows == 0 { return none }
 
   last = latest(@entries, group, day - 1)
-  appetite = @appetite(group, day, last?.appetite else 10_000, ration.target)
+  previous = last?.appetite else 10_000
+  restated = if last is some(entry) {
+    @restate(group, previous, entry.ration, ration)
+  } else {
+    previous
+  }
+
+  appetite = @appetite(group, day, restated, ration)
     .clamp(10_000 - ration.appetite_limit, 10_000 + ration.appetite_limit)
 
   var lines = List<Line>()
@@ -159,7 +173,7 @@ fn Books.work_out(self, group: Text, day: Int) -> Entry? {
 
     var baseline = (dry * 10_000 * 10_000).ceil_div(eaten_share)
     if last is some(entry) and entry.lines.first_where(line => line.pile == pile) is some(before) {
-      baseline = (before.grams * dry).ceil_div(before.dry)
+      baseline = scaled(before.grams, dry * restated, before.dry * previous)
     }
 
     step = baseline * ration.daily_limit / 10_000
@@ -168,16 +182,28 @@ fn Books.work_out(self, group: Text, day: Int) -> Entry? {
     lines.push(Line { pile, dry, grams, wanted_dry })
   }
 
-  Entry { cows, appetite, daily_limit: ration.daily_limit, lines }
+  Entry { cows, ration, appetite, restated, lines }
 }
 
-fn Books.appetite(self, group: Text, day: Int, previous: Int, target: Int) -> Int {
+fn Books.restate(self, group: Text, percent: Int, from: Ration, to: Ration) -> Int {
+  old_total = @allowed_per_cow(group, from)
+  new_total = @allowed_per_cow(group, to)
+  if old_total == 0 or new_total == 0 { return percent }
+  [percent, nearest(percent * old_total, new_total), 10_000].sorted()[1]
+}
+
+fn Books.allowed_per_cow(self, group: Text, ration: Ration) -> Int {
+  ration.per_cow.map((pile, grams) => if @forbids(group, pile) { 0 } else { grams }).sum()
+}
+
+fn Books.appetite(self, group: Text, day: Int, previous: Int, ration: Ration) -> Int {
   for fed in reverse day - 7..day {
     dropped = @dropped(group, fed)
     left = @leftovers.get((group, fed)) else continue
-    percent = @percent_eaten(group, fed, skips_banned: true) else continue
+    eaten = @percent_eaten(group, fed, skips_banned: true) else continue
     if dropped == 0 { continue }
-    if left * 10_000 > dropped * target { return percent }
+    percent = @restate(group, eaten, latest(@rations, group, fed) else panic("it had one"), ration)
+    if left * 10_000 > dropped * ration.target { return percent }
     return max(max(percent, previous), if left == 0 { 10_000 } else { 0 })
   }
 

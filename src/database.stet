@@ -282,5 +282,82 @@ pub Migrations is db.Schema {
     ),
     db_rules.on_update("unloaded_lot_is_final", "unloaded_lot", "false"),
     db_rules.on_delete("unloaded_lot_is_kept", "unloaded_lot", "false"),
+
+    // A new ration may restate the last sheet's appetite, which scales the baselines too, so the
+    // two rules about the limit are replaced. An entry whose two columns are equal scales nothing.
+    db.step(
+      "add_entry_last_appetite",
+      """
+        alter table sheet_entry
+          add column old_appetite_percent numeric(5, 2) not null default 100,
+          add column restated_appetite_percent numeric(5, 2) not null default 100
+        """,
+    ),
+    db_rules.on_insert(
+      "new_portion_keeps_restated_limit",
+      "sheet_portion",
+      """
+        not exists (
+          select 1 from sheet_portion later
+          where later.group_name = new.group_name and later.pile = new.pile and later.day >= new.day
+            and (
+              select abs(later.kg - later.baseline_kg) * 100 > later.baseline_kg * entry.daily_limit_percent
+                or (
+                  select later.baseline_kg * prior.ration_dry_kg * entry.old_appetite_percent
+                      < prior.kg * later.ration_dry_kg * entry.restated_appetite_percent
+                    or (later.baseline_kg - 0.001) * prior.ration_dry_kg * entry.old_appetite_percent
+                      >= prior.kg * later.ration_dry_kg * entry.restated_appetite_percent
+                  from sheet_portion prior
+                  where prior.group_name = later.group_name and prior.pile = later.pile and prior.day = (
+                    select max(earlier.day) from sheet_entry earlier
+                    where earlier.group_name = later.group_name and earlier.day < later.day))
+              from sheet_entry entry where entry.group_name = later.group_name and entry.day = later.day))
+        """,
+    ),
+    db_rules.on_delete(
+      "removed_entry_keeps_restated_limit",
+      "sheet_entry",
+      """
+        not exists (
+          select 1 from sheet_portion later
+          where later.group_name = old.group_name and later.day > old.day
+            and (
+              select abs(later.kg - later.baseline_kg) * 100 > later.baseline_kg * entry.daily_limit_percent
+                or (
+                  select later.baseline_kg * prior.ration_dry_kg * entry.old_appetite_percent
+                      < prior.kg * later.ration_dry_kg * entry.restated_appetite_percent
+                    or (later.baseline_kg - 0.001) * prior.ration_dry_kg * entry.old_appetite_percent
+                      >= prior.kg * later.ration_dry_kg * entry.restated_appetite_percent
+                  from sheet_portion prior
+                  where prior.group_name = later.group_name and prior.pile = later.pile and prior.day = (
+                    select max(earlier.day) from sheet_entry earlier
+                    where earlier.group_name = later.group_name and earlier.day < later.day))
+              from sheet_entry entry where entry.group_name = later.group_name and entry.day = later.day))
+        """,
+    ),
+
+    // So that restating is no way round the limit, it has to be just what the change in the allowed
+    // dry feed per cow calls for.
+    db_rules.on_insert(
+      "entry_restates_by_ration",
+      "sheet_entry",
+      """
+        new.restated_appetite_percent = new.old_appetite_percent or (
+          select new.old_appetite_percent = prior.appetite_percent and new.restated_appetite_percent = (
+            select greatest(least(prior.appetite_percent, 100), least(greatest(prior.appetite_percent, 100), round(
+              prior.appetite_percent * new.cows * sum(portion.ration_dry_kg) filter (where portion.day = prior.day)
+                / (prior.cows * sum(portion.ration_dry_kg) filter (where portion.day = new.day)), 2)))
+            from sheet_portion portion
+            where portion.group_name = new.group_name and portion.day in (prior.day, new.day)
+              and not exists (
+                select 1 from ban where ban.group_name = new.group_name
+                  and ban.ingredient = (select pile.ingredient from pile where pile.name = portion.pile))
+            having count(distinct portion.day) = 2)
+          from sheet_entry prior
+          where prior.group_name = new.group_name and prior.day < new.day order by prior.day desc limit 1)
+        """,
+    ),
+    db_rules.drop("new_portion_keeps_limit"),
+    db_rules.drop("removed_entry_keeps_limit"),
   ]
 }

@@ -264,7 +264,7 @@ fn Run.check_sheet(self, day: Int) -> List<Part> {
       group,
       cows: entry.cows,
       appetite_percent: Percent.units(entry.appetite),
-      daily_limit_percent: Percent.units(entry.daily_limit),
+      daily_limit_percent: Percent.units(entry.ration.daily_limit),
       lines: @allowed_lines(group, day),
     }
   })
@@ -272,23 +272,39 @@ fn Run.check_sheet(self, day: Int) -> List<Part> {
   parts
 }
 
-// No old sheet has changed, and going only by the sheets, no group ever had a sudden change.
+// No old sheet has changed, and no group ever had a sudden change.
 fn Run.check_all_sheets(edit self) {
   for (group, ingredient) in @books.bans.keys() { @change_ban(group, ingredient) }
 
   var last = Map<Text, Part>()
   for day in @books.issued.keys().sorted() {
     for part in @check_sheet(day) {
-      if last.get(part.group) is some(before) { expect_no_sudden_change(before, part) }
+      entry = @books.entries.get((part.group, day)) else panic("the sheet is as in the books")
+      if last.get(part.group) is some(before) {
+        expect_no_sudden_change(before, part, entry.restated)
+      }
+
       last[part.group] = part
     }
   }
 }
 
-fn expect_no_sudden_change(before: Part, after: Part) {
+fn Part.per_cow(self) -> List<(Text, Int)> {
+  @lines.map(line => (line.pile, line.ration_dry_kg.units / @cows))
+}
+
+// With the same ration, this goes only by the sheets. A new one brings the books' restated
+// appetite.
+fn expect_no_sudden_change(before: Part, after: Part, restated: Int) {
+  old_appetite = before.appetite_percent.units
+  new_appetite = if before.per_cow() == after.per_cow() { old_appetite } else { restated }
   for line in after.lines {
     was = before.lines.first_where(other => other.pile == line.pile) else continue
-    scaled = (was.kg.units * line.ration_dry_kg.units).ceil_div(was.ration_dry_kg.units)
+    scaled = books.scaled(
+      was.kg.units,
+      line.ration_dry_kg.units * new_appetite,
+      was.ration_dry_kg.units * old_appetite,
+    )
     expect (line.kg.units - scaled).abs() * 10_000 <= scaled * after.daily_limit_percent.units
   }
 }

@@ -12,7 +12,7 @@ import ./calendar
 import ./ingredients
 import ./piles
 import ./sheets
-import ./units { Cows, Day, Kg, Name }
+import ./units { Cows, Day, Kg, Name, Weight }
 
 pub fn add_routes(edit router: http.Router<Text>) {
   router.query("GET /groups", list_groups)
@@ -75,6 +75,10 @@ type RationLines = List<RationLine>
     "must have 1 to 40 lines, each for a different pile"
 
 pub data Ration is Json { lines: RationLines, limits: Limits }
+
+pub fn Ration.dry_per_cow(self, without: [Name]) -> Weight {
+  @lines.filter(line => not without.has(line.pile)).sum(line => line.dry_kg_per_cow)
+}
 
 // A ration holds from its day until the next ration's. Setting a day again replaces it.
 fn set_ration(nutritionist: Nutritionist, edit tx: Tx, group: Name, day: Day, ration: Ration) {

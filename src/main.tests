@@ -572,6 +572,14 @@ test "cows that eat 23 kg for 20 aren't raised again when their ration is" {
   })
 }
 
+test "a ration that's set after feeding has begun is restated on the next sheet" {
+  with_settled_cows(eats_kg: 4250, settled: "85.00 4427.084", () => {
+    feed_corn(march(7), 4250)
+    expect appetite_and_total(change_corn(march(7), 17)) == "85.00 4427.084"
+    expect appetite_and_total(issue(march(8))) == "100.00 4427.084"
+  })
+}
+
 // Each group's sheet has settled on the dry feed that it eats, and its ration is then moved that
 // way, under a drawn limit. The ration's soy is forbidden, so it shouldn't count.
 test "a ration that's moved toward what cows eat plans what they eat, until it passes that" (
@@ -757,14 +765,16 @@ test "the database refuses a sheet that's past the limit of the one before" {
     for day in [tomorrow, "2027-03-03"] { _ = issue(day) }
     expect milkers_weights(sheet("2027-03-03")) == "3630.000 500.000"
 
-    rule = "new_portion_keeps_limit"
+    rule = "new_portion_keeps_restated_limit"
     for kg in [Kg(2969.999), 3630.001] { expect_broken(rule, rewrite_north(3, 3300, kg)) }
     for baseline in [Kg(3299.999), 3300.001] {
       expect_broken(rule, rewrite_north(3, baseline, 3300))
     }
 
     expect_broken(rule, rewrite_north(2, 3000, 3000))  // The next day's rests on it.
-    expect_broken("removed_entry_keeps_limit", ["delete from sheet_entry where day = '2027-03-02'"])
+    expect_broken("removed_entry_keeps_restated_limit", [
+      "delete from sheet_entry where day = '2027-03-02'",
+    ])
     expect_broken("portion_is_only_replaced", ["update sheet_portion set kg = kg * 2"])
     expect_broken("entry_is_only_replaced", ["update sheet_entry set daily_limit_percent = 50"])
     expect_broken("entry_has_rations_limit", [
@@ -774,6 +784,38 @@ test "the database refuses a sheet that's past the limit of the one before" {
 
     write_directly(rewrite_north(3, 3300, 2970))
     expect milkers_weights(sheet("2027-03-03")) == "2970.000 500.000"
+  })
+}
+
+// Replaces the milkers' part of the sheet for the seventh of March.
+fn rewrite_corn(appetites: (Int, Kg), dry_kg: Kg, baseline_kg: Kg, kg: Kg) -> List<Statement> {
+  [
+    "delete from sheet_entry where day = '2027-03-07'",
+    "insert into sheet_entry values ('milkers', '2027-03-07', 100, 100, 5, {appetites.0}, {appetites.1})",
+    "insert into sheet_portion values ('milkers', '2027-03-07', 'corn', {dry_kg}, 60, {baseline_kg}, 6000, {kg})",
+  ]
+}
+
+test "the database holds a restated sheet to the limit, and only a new ration restates one" {
+  with_settled_cows(eats_kg: 4250, settled: "85.00 4427.084", () => {
+    limit = "new_portion_keeps_restated_limit"
+    for kg in [Kg(4205.729), 4648.439] {
+      expect_broken(limit, rewrite_corn((85, 100), 1700, 4427.084, kg))
+    }
+
+    for baseline in [Kg(4427.083), 4427.085] {
+      expect_broken(limit, rewrite_corn((85, 100), 1700, baseline, baseline))
+    }
+
+    // Each of these baselines follows from its appetites.
+    ration_rule = "entry_restates_by_ration"
+    expect_broken(ration_rule, rewrite_corn((85, 100), 2000, 5208.335, 5208.335))
+    expect_broken(ration_rule, rewrite_corn((85, 100), 1850, 4817.71, 4817.71))
+    expect_broken(ration_rule, rewrite_corn((50, 100), 1700, 7526.043, 7526.043))
+
+    write_directly(rewrite_corn((85, 91.89), 1850, 4426.993, 4426.993))
+    write_directly(rewrite_corn((85, 100), 1700, 4427.084, 4648.438))
+    expect appetite_and_total(sheet(march(7))) == "100.00 4648.438"
   })
 }
 

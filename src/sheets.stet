@@ -4,12 +4,12 @@ import error
 import sql { Row }
 import server/db { Tx }
 import ./access
-import ./adjustment { Appetite, Meal, Need, Portion }
+import ./adjustment { Appetite, LastAppetite, Meal, Need, Portion }
 import ./calendar
 import ./groups
 import ./intake
 import ./piles
-import ./units { Cows, Day, Limit, Name }
+import ./units { Cows, Day, Limit, Name, Weight }
 
 // Older leftovers say too little about tomorrow's appetite.
 const leftover_days = 7
@@ -21,6 +21,7 @@ pub data Entry is Row {
   cows: Cows,
   appetite_percent: Appetite,
   daily_limit_percent: Limit,
+  last_appetite: LastAppetite,  // It's kept so that the database can check the limit.
 }
 
 data PortionRow is Row { group_name: Name, day: Day, portion: Portion }
@@ -63,9 +64,18 @@ fn write_entry(edit tx: Tx, group: Name, day: Day) {
     order by day desc limit 1
     """)
   last_portions = if last is some(entry) { portions_of(edit tx, entry) } else { List<Portion>() }
+
+  // The appetite will only scale the feed that's allowed, so it's measured on that.
+  banned = groups.piles_forbidden_to(edit tx, group)
+  per_cow = ration.dry_per_cow(without: banned)
+  var last_appetite = LastAppetite {}
+  if last is some(entry) {
+    last_appetite = restate_appetite(entry, last_portions, banned, per_cow)
+  }
+
   appetite = adjustment.next_appetite(
-    last?.appetite_percent else 100,
-    latest_meal(edit tx, group, day),
+    last_appetite.restated_appetite_percent,
+    latest_meal(edit tx, group, day, banned, per_cow),
     ration.limits,
   )
 
@@ -79,7 +89,7 @@ fn write_entry(edit tx: Tx, group: Name, day: Day) {
     }
 
     before = last_portions.first_where(portion => portion.need.pile == line.pile)
-    portion = adjustment.next_portion(need, before, appetite, ration.limits)
+    portion = adjustment.next_portion(need, before, appetite, ration.limits, last_appetite)
     rows.push(PortionRow { group_name: group, day, portion })
   }
 
@@ -89,25 +99,43 @@ fn write_entry(edit tx: Tx, group: Name, day: Day) {
     cows: plan.cows,
     appetite_percent: appetite,
     daily_limit_percent: ration.limits.daily_limit_percent,
+    last_appetite,
   })
 
   _ = tx.insert_all(access.sheet_portions(), rows)
 }
 
+// This goes by the sheet's own dry feed, since its day's ration may have been set again since.
+fn restate_appetite(
+  last: Entry,
+  portions: [Portion],
+  banned: [Name],
+  per_cow: Weight,
+) -> LastAppetite {
+  allowed = portions.filter(portion => not banned.has(portion.need.pile))
+  old_per_cow = allowed.sum(portion => portion.need.ration_dry_kg).div(last.cows, :floor)
+  LastAppetite {
+    old_appetite_percent: last.appetite_percent,
+    restated_appetite_percent: adjustment.restate(last.appetite_percent, old_per_cow, per_cow),
+  }
+}
+
 // The last day before `day` on which the group had a ration, was fed and had its leftovers weighed.
-fn latest_meal(edit tx: Tx, group: Name, day: Day) -> Meal? {
+// Its percentage is restated for a ration of `per_cow`.
+fn latest_meal(edit tx: Tx, group: Name, day: Day, banned: [Name], per_cow: Weight) -> Meal? {
   weighed_days = tx.all<Day>("""
     select day from {access.leftovers()}
     where group_name = {group} and day < {day} and day >= {day}::date - {leftover_days}::int
     order by day desc
     """)
 
-  // The appetite will only scale the feed that's allowed, so it's measured on that.
-  banned = groups.piles_forbidden_to(edit tx, group)
   for weighed in weighed_days {
     ate = intake.on_day(edit tx, group, weighed)
-    if ate.dropped_kg > 0 and ate.percent_without(banned) is some(percent_of_ration) {
+    if ate.dropped_kg > 0 and ate.percent_without(banned) is some(percent) {
       leftover_kg = ate.leftover_kg else panic("that day's leftovers were weighed")
+      allowed = ate.lines.filter(line => not banned.has(line.pile))
+      old_per_cow = allowed.sum(line => line.ration_dry_kg).div(ate.cows, :floor)
+      percent_of_ration = adjustment.restate(percent, old_per_cow, per_cow)
       return Meal { dropped_kg: ate.dropped_kg, leftover_kg, percent_of_ration }
     }
   }
