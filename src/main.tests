@@ -749,6 +749,42 @@ test "today's sheet stands once tomorrow's, which rests on it, is being fed" {
   })
 }
 
+// The 100 milkers were entered as 1,000, and have been dropped `dropped_kg` of today's feed.
+fn with_mistyped_count(dropped_kg: Kg, scene: fn()) {
+  with_server(() => {
+    barn.open_corn_soy_and_urea()
+    add_group("milkers", 1000, exact_ration([("corn", 12)], [5, 15, 4]))
+    for day in [today, tomorrow] { _ = issue(day) }
+    expect both_totals() == "31250.000 31250.000"
+    report([load(today, "corn", dropped_kg), drop(today, "milkers", dropped_kg)])
+    scene()
+  })
+}
+
+fn both_totals() -> Text {
+  [today, tomorrow].map(day => sheet(day).json_at("groups.0.total_kg")).join(" ")
+}
+
+test "a head count that's put right reaches a day whose feeding has begun" {
+  with_mistyped_count(dropped_kg: 1000, () => {
+    count_cows("milkers", today, 100)
+    expect both_totals() == "3125.000 3125.000"
+    expect next_load("milkers").json_at("due_kg") == "2125.000"
+
+    // A count that changes nothing doesn't bring the new test in.
+    _ = test_moisture("corn", today, 62)
+    count_cows("milkers", today, 100)
+    expect sheet(today).json_at("groups.0.total_kg") == "3125.000"
+  })
+}
+
+test "nothing more is due to cows that have had more than their true count needs" {
+  with_mistyped_count(dropped_kg: 4000, () => {
+    count_cows("milkers", today, 100)
+    expect next_load("milkers").body == `{"due_kg":0.000,"drop_kg":0.000,"load":null}`
+  })
+}
+
 // Replaces the milkers' weight from north on that day of March.
 fn rewrite_north(day: Int, baseline_kg: Kg, kg: Kg) -> List<Statement> {
   [
