@@ -28,7 +28,10 @@ pub fn run(seed: u64, steps: Int) {
   drawn.open_barn()
   for _ in 0..steps {
     drawn.take_step()
-    for day in drawn.books.today..=drawn.books.today + 1 { _ = drawn.check_sheet(day) }
+    for day in drawn.books.today..=drawn.books.today + 1 {
+      drawn.check_cows(day, drawn.check_sheet(day))
+    }
+
     drawn.check_piles()
   }
 
@@ -270,6 +273,13 @@ fn Run.check_sheet(self, day: Int) -> List<Part> {
   })
 
   parts
+}
+
+// Whatever has been fed, a sheet that's still in use is for the cows that are there.
+fn Run.check_cows(self, day: Int, parts: [Part]) {
+  for part in parts {
+    expect books.latest(@books.cows, part.group, day) == part.cows
+  }
 }
 
 // No old sheet has changed, and no group ever had a sudden change.
