@@ -4,12 +4,11 @@
 - **Should restating scale a weight that hasn't yet followed the appetite?** It does. Under a daily limit of 0, cows that eat 17 kg of a 20 kg ration are still loaded 20. When the ration is lowered to 17, appetite goes from 85 to 100 and the weights stay at 20 kg a cow. Under other limits they come down by one limit a day.
 - **Should a ceiling also count what's added?** It measures what's aboard. Feed from a pile that isn't in the recipe doesn't count toward the same ingredient's pile that is. So 6.1 kg of urea from another bin is carried into a load that should have 3 kg, and about 3 kg more is added.
 - **How should a pile that's new to a group start?** It starts from the ration at its present moisture, whatever the appetite, and no limit checks that moisture. A first test of 95% for 59% asks for 24,000 kg in place of 2,927. Once that's been fed from, it comes down by just one limit a day, unless the nutritionist raises the limit.
-- **Should a correction reach a day whose feeding has begun?** It doesn't. If 1,000 cows were entered for 100, the robot is still told to bring ten days' feed after the count is put right. Only a ban stops it.
 
 ## Rules that must always hold
 1. Every kilogram that was loaded has been dropped, has been discarded or is still aboard.
 2. Feed that stays in the wagon goes into the next load as the mix that it is.
-3. From one sheet to the next, no weight is adjusted by more than the nutritionist's limit.
+3. From one sheet to the next, no weight is adjusted by more than the nutritionist's limit, even after a count is corrected.
 4. A group is never told to be fed an ingredient that's forbidden to it, even one left in the wagon.
 5. A report from the robot counts once, however often it's sent.
 6. What a group ate is what it was given less what it left, dried by the moisture test for the day that it was loaded, even if that test was entered late.
@@ -37,6 +36,7 @@ Sheets
 - However many days have passed since the group's last sheet, a weight moves by one limit.
 - A new ration or head count revises today's and tomorrow's sheets by itself. A new test or leftover does so when the sheet is issued again.
 - A group's weights for a day stand once it has had a drop for that day, or for a later day whose sheet it's on. If today's sheet is first issued once a group is being fed tomorrow's, the group isn't on it. A ban still applies at once, and nothing is added in the banned feed's place.
+- The exception is a count that changes a group's cows for today or tomorrow. Its weights are then worked out again from that day on, with the ration, tests and leftovers as they now are. What's been dropped still counts toward what's due. A count that changes nothing leaves begun weights standing.
 - A group with no cows or no ration isn't on the sheet.
 - An old sheet is shown with today's bans. The intake shows what was really dropped, and whether it was forbidden then.
 

@@ -134,11 +134,22 @@ pub fn Books.percent_eaten(self, group: Text, day: Int, skips_banned: Bool = fal
 
 // ## Sheets
 
-pub fn Books.revise(edit self, group: Text, from: Int) {
-  for day in max(from, @today)..=@today + 1 {
-    if not @issued.has(day) or @is_being_fed(group, day) or @is_being_fed(group, day + 1) {
-      continue
+pub fn Books.count_cows(edit self, group: Text, day: Int, cows: Int) {
+  before = copy @cows
+  @cows[(group, day)] = cows
+  for in_use in @today..=@today + 1 {
+    if (latest(before, group, in_use) else 0) != (latest(@cows, group, in_use) else 0) {
+      return @revise(group, from: in_use, even_if_begun: true)
     }
+  }
+
+  @revise(group, from: day)
+}
+
+pub fn Books.revise(edit self, group: Text, from: Int, even_if_begun: Bool = false) {
+  for day in max(from, @today)..=@today + 1 {
+    stands = not even_if_begun and (@is_being_fed(group, day) or @is_being_fed(group, day + 1))
+    if stands or not @issued.has(day) { continue }
 
     _ = @entries.swap_remove((group, day))
     if @work_out(group, day) is some(entry) { @entries[(group, day)] = entry }

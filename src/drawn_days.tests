@@ -116,8 +116,7 @@ fn Run.count_stock(edit self, pile: Text, day: Int) {
 fn Run.count_cows(edit self, group: Text, day: Int) {
   cows = @one_of([0, 1, 37, 60, 60, 61, 100, 100])
   barn.count_cows(group, date(day), cows)
-  @books.cows[(group, day)] = cows
-  @books.revise(group, from: day)
+  @books.count_cows(group, day, cows)
 }
 
 fn Run.set_ration(edit self, group: Text, day: Int) {

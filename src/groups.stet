@@ -57,12 +57,29 @@ data HeadCount is Json { cows: Cows }
 fn count_cows(worker: Worker, edit tx: Tx, group: Name, day: Day, count: HeadCount) {
   calendar.refuse_after(calendar.tomorrow(), day)
   check_known(edit tx, group)
+
+  // A count can't change a later day's cows without changing this one's.
+  first = max(day, calendar.today())
+  old_cows = cows_on(edit tx, group, first)
   tx.execute("""
     insert into {access.edit_head_counts(worker)} (group_name, day, cows)
     values ({group}, {day}, {count.cows})
     on conflict (group_name, day) do update set cows = excluded.cows
     """)
-  sheets.revise(edit tx, group, from: day)
+  if cows_on(edit tx, group, first) == old_cows {
+    sheets.revise(edit tx, group, from: first)
+  } else {
+    sheets.revise_even_if_begun(edit tx, group, from: first)
+  }
+}
+
+// A group has no cows until they've been counted.
+fn cows_on(edit tx: Tx, group: Name, day: Day) -> Cows {
+  tx.one<Cows>("""
+    select cows from {access.head_counts()} where group_name = {group} and day <= {day}
+    order by day desc limit 1
+    """)
+    else 0
 }
 
 // ## Rations
@@ -154,14 +171,9 @@ fn allow(nutritionist: Nutritionist, edit tx: Tx, group: Name, ingredient: Name)
 pub data Plan { cows: Cows, ration: Ration?, forbidden: List<Name> }
 Plan is Json { writes_null = true }
 
-// A group has no cows until they've been counted.
 pub fn plan_on(edit tx: Tx, group: Name, day: Day) -> Plan {
-  cows = tx.one<Cows>("""
-    select cows from {access.head_counts()} where group_name = {group} and day <= {day}
-    order by day desc limit 1
-    """)
   Plan {
-    cows: cows else 0,
+    cows: cows_on(edit tx, group, day),
     ration: ration_on(edit tx, group, day),
     forbidden: forbidden_to(edit tx, group),
   }

@@ -785,6 +785,50 @@ test "nothing more is due to cows that have had more than their true count needs
   })
 }
 
+test "a count reaches begun weights only from the first day whose cows it changes" {
+  with_mistyped_count(dropped_kg: 1000, () => {
+    report([load(tomorrow, "corn", 10), drop(tomorrow, "milkers", 10)])
+    _ = test_moisture("corn", today, 80)
+    count_cows("milkers", "2027-01-15", 7)  // The count of the first of February still holds.
+    expect both_totals() == "31250.000 31250.000"
+
+    count_cows("milkers", tomorrow, 100)
+    expect both_totals() == "31250.000 3281.250"
+
+    // Tomorrow's cows stay as they are, but its weights rest on today's, which take the new test.
+    count_cows("milkers", yesterday, 100)
+    expect both_totals() == "6250.000 6250.000"
+  })
+}
+
+test "corrected counts that race a drop and a sheet keep each weight within the limit" {
+  set_time_limit(5m)
+  with_barn(() => {
+    _ = issue(today)
+    pass_days(1)
+    for day in [march(2), march(3)] { _ = issue(day) }
+    report([load(march(2), "north", 200), drop(march(2), "milkers", 100)])
+    _ = test_moisture("north", march(2), 80)
+    calls: List<(Text, Text)> = [
+      ("/groups/milkers/cows/{march(2)}", body("'cows':1000")),
+      ("/groups/milkers/cows/{march(2)}", body("'cows':50")),
+      ("/reports/3", drop(march(3), "milkers", 100)),
+      ("/sheets/{march(3)}", ""),
+    ]
+
+    statuses = simulate(only: [], () => {
+      tasks.map_index(4, i => admin().put(calls[i].0, calls[i].1).status())
+    })
+
+    expect statuses == [204, 204, 200, 200]
+
+    // However often the count changes, the rain is made up for by one limit a day.
+    count_cows("milkers", march(2), 100)
+    expect [1, 2, 3].map(day => sheet(march(day)).json_at("groups.1.lines.0.kg"))
+      == ["3000.000", "3300.000", "3630.000"]
+  })
+}
+
 // Replaces the milkers' weight from north on that day of March.
 fn rewrite_north(day: Int, baseline_kg: Kg, kg: Kg) -> List<Statement> {
   [

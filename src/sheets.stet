@@ -42,11 +42,20 @@ pub fn issue(edit tx: Tx, day: Day) {
 // Works out the group's part of each sheet from that day on, in order, since each one rests on the
 // one before. Weights that the robot has begun to feed stand, and so do those that they rest on.
 pub fn revise(edit tx: Tx, group: Name, from: Day) {
-  first = max(from, calendar.today())
-  days = tx.all<Day>("select day from {access.sheets()} where day >= {first} order by day")
+  days = days_in_use(edit tx, from)
   last_begun = days.find_last_where(day => has_begun(edit tx, group, day))
   first_open = if last_begun is some(at) { at + 1 } else { 0 }
   for day in days[first_open..] { write_entry(edit tx, group, day) }
+}
+
+// For a change in the number of cows. What's been dropped still counts toward the new weights.
+pub fn revise_even_if_begun(edit tx: Tx, group: Name, from: Day) {
+  for day in days_in_use(edit tx, from) { write_entry(edit tx, group, day) }
+}
+
+fn days_in_use(edit tx: Tx, from: Day) -> List<Day> {
+  first = max(from, calendar.today())
+  tx.all<Day>("select day from {access.sheets()} where day >= {first} order by day")
 }
 
 fn has_begun(edit tx: Tx, group: Name, day: Day) -> Bool {
