@@ -12,7 +12,7 @@
 4. A group is never told to be fed an ingredient that's forbidden to it, even one left in the wagon.
 5. A report from the robot counts once, however often it's sent.
 6. What a group ate is what it was given less what it left, dried by the moisture test for the day that it was loaded, even if that test was entered late.
-7. Only the nutritionist (or the manager) changes a ration, a limit or what's forbidden.
+7. Only the nutritionist (or the manager) changes a ration, a limit, a moisture range or what's forbidden.
 8. No load carries over an ingredient that's more than 0.1 kg past its ceiling.
 
 ## Other rules

@@ -66,6 +66,14 @@ Ingredients is tables.Shared { name = "ingredient" }
 pub fn ingredients() -> Rows<Ingredients> { Ingredients.rows().read_only() }
 pub fn edit_ingredients(_: Worker) -> Writable<Ingredients, Everyone> { Ingredients.rows() }
 
+pub type MoistureRanges {}
+MoistureRanges is tables.Shared { name = "moisture_range" }
+pub fn moisture_ranges() -> Rows<MoistureRanges> { MoistureRanges.rows().read_only() }
+
+pub fn edit_moisture_ranges(_: Nutritionist) -> Writable<MoistureRanges, Everyone> {
+  MoistureRanges.rows()
+}
+
 pub type Piles {}
 Piles is tables.Shared { name = "pile" }
 pub fn piles() -> Rows<Piles> { Piles.rows().read_only() }

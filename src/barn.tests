@@ -3,7 +3,7 @@
 import json
 import keys { FakeKeys }
 import server/scenarios { Reply, TestClient, as_user, kill, start, wait }
-import ./units { Kg }
+import ./units { Kg, Percent }
 
 const admin_token: Str = "the admin's token for tests"
 
@@ -36,6 +36,10 @@ pub fn open_pile(name: Str, ingredient: Str, kg: Int, moisture: Int) -> Reply {
 
 pub fn test_moisture(pile: Str, day: Str, percent: Int) -> Reply {
   admin().put("/piles/{pile}/moisture/{day}", body("'moisture_percent':{percent}"))
+}
+
+pub fn moisture_range(least: Percent, most: Percent) -> Text {
+  body("'least_percent':{least}, 'most_percent':{most}")
 }
 
 pub fn count_cows(group: Str, day: Str, cows: Int) {

@@ -359,5 +359,15 @@ pub Migrations is db.Schema {
     ),
     db_rules.drop("new_portion_keeps_limit"),
     db_rules.drop("removed_entry_keeps_limit"),
+    db.step(
+      "create_moisture_range",
+      """
+        create table moisture_range (
+          ingredient text primary key references ingredient,
+          least_percent numeric(4, 2) not null,
+          most_percent numeric(4, 2) not null,
+          check (0 <= least_percent and least_percent <= most_percent and most_percent <= 99))
+        """,
+    ),
   ]
 }

@@ -10,7 +10,7 @@ import ./drawn_days
 import ./units { Kg }
 import ./barn {
   add_group, admin, body, count_cows, discard, drop, exact_ration, fields, hire, kg_at, leave, load,
-  open_pile, pass_days, ration, report, set_ration, test_moisture,
+  moisture_range, open_pile, pass_days, ration, report, set_ration, test_moisture,
 }
 
 with scenarios, Keys, KeyChecks = barn.test_keys()
@@ -50,6 +50,32 @@ test "an ingredient is listed once, under one spelling" {
     for _ in 0..2 { expect worker.put("/ingredients/urea", "").status() == 204 }
     expect worker.put("/ingredients/Urea", "").status() == 404
     expect worker.get("/ingredients").json_at("items") == `[{"name":"urea"}]`
+  })
+}
+
+const corn_range: Str = "/ingredients/corn/moisture-range"
+
+test "the nutritionist sets and ends an ingredient's moisture range, and anybody reads it" {
+  with_server(() => {
+    nina = hire("nina", "nutritionist")
+    expect nina.put(corn_range, moisture_range(55, 72)).text_at("code") == "unknown_ingredient"
+    _ = admin().put("/ingredients/corn", "")
+    expect nina.get(corn_range).status() == 404
+    expect admin().put(corn_range, moisture_range(60, 60)).status() == 204
+    expect nina.put(corn_range, moisture_range(55, 72)).status() == 204
+    for bad in [moisture_range(72, 55), moisture_range(-1, 55), body("'least_percent':55")] {
+      expect nina.put(corn_range, bad).status() == 400
+    }
+
+    for role in ["worker", "robot"] {
+      client = hire(role, role)
+      expect client.put(corn_range, moisture_range(0, 99)).status() == 403
+      expect client.delete(corn_range).status() == 403
+      expect client.get(corn_range).body == `{"least_percent":55.00,"most_percent":72.00}`
+    }
+
+    expect nina.delete(corn_range).status() == 204
+    expect nina.get(corn_range).status() == 404
   })
 }
 
@@ -152,6 +178,7 @@ fn hire_crew(name: Str) -> Customer {
   ) else panic("there are three")
   _ = nutritionist.put("/groups/milkers/rations/{today}", ration([("north", 11), ("soy-bin", 3)]))
   _ = test_moisture("north", today, 61)
+  _ = nutritionist.put(corn_range, moisture_range(0, 99))
   after = worker.get("/piles/north/moisture?limit=1").text_at("next")
   _ = worker.get("/piles/north/moisture?after={after}")
   _ = issue(today)
@@ -165,6 +192,7 @@ fn hire_crew(name: Str) -> Customer {
       ([worker, robot], "select * from ration"),
       ([worker, robot], "select * from ration_line"),
       ([worker, robot], "select * from ban"),
+      ([worker, robot], "select * from moisture_range"),
       ([nutritionist, worker], "select * from report"),
     ],
     refused: [(robot, "POST PUT DELETE /* except /reports/* /sheets/*")],
