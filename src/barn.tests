@@ -34,7 +34,7 @@ pub fn open_pile(name: Str, ingredient: Str, kg: Int, moisture: Int) -> Reply {
     """))
 }
 
-pub fn test_moisture(pile: Str, day: Str, percent: Int) -> Reply {
+pub fn test_moisture(pile: Str, day: Str, percent: Percent) -> Reply {
   admin().put("/piles/{pile}/moisture/{day}", body("'moisture_percent':{percent}"))
 }
 

@@ -7,7 +7,7 @@ import server/db { Schema }
 import server/scenarios { Reply, anonymous, start }
 import server/test_db
 import ./drawn_days
-import ./units { Kg }
+import ./units { Kg, Percent }
 import ./barn {
   add_group, admin, body, count_cows, discard, drop, exact_ration, fields, hire, kg_at, leave, load,
   moisture_range, open_pile, pass_days, ration, report, set_ration, test_moisture,
@@ -85,7 +85,7 @@ test "a pile opens with its first moisture test, and a test can be corrected" {
   with_server(() => {
     expect open_pile("north", "corn", 1000, 65).status() == 201
     expect open_pile("north", "grass", 5, 10).text_at("code") == "name_taken"
-    for percent in [7, 70] {
+    for percent in [Percent(7), 70] {
       expect test_moisture("north", "2027-03-01", percent).status() == 204
     }
 
@@ -97,7 +97,7 @@ test "a pile opens with its first moisture test, and a test can be corrected" {
 test "an impossible measurement is refused" {
   with_server(() => {
     _ = open_pile("north", "corn", 1000, 65)
-    for percent in [-1, 100] {
+    for percent in [Percent(-1), 100] {
       expect test_moisture("north", "2027-03-01", percent).status() == 400
     }
 
@@ -106,6 +106,34 @@ test "an impossible measurement is refused" {
     expect test_moisture("south", "2027-03-01", 60).text_at("code") == "unknown_pile"
     expect admin().put("/piles/north/stock/2027-03-01", body("'kg':-1")).status() == 400
     expect admin().put("/piles/north/stock/2027-03-01", body("'kg':1.0001")).status() == 400
+  })
+}
+
+test "a test outside its ingredient's range is refused, even a pile's first" {
+  with_server(() => {
+    _ = open_pile("old", "corn", 1000, 80)
+    expect admin().put(corn_range, moisture_range(55, 72)).status() == 204
+
+    refused = open_pile("north", "corn", 1000, 95)
+    expect refused.status() == 409 and refused.text_at("code") == "outside_moisture_range"
+    expect admin().get("/piles/north").status() == 404
+    expect open_pile("north", "corn", 1000, 59).status() == 201
+    expect open_pile("soy-bin", "soy", 1000, 95).status() == 201
+
+    for percent in [Percent(55), 72] {
+      expect test_moisture("north", today, percent).status() == 204
+    }
+
+    for percent in [Percent(35), 54.99, 72.01] {
+      for day in [yesterday, today] {
+        expect test_moisture("north", day, percent).text_at("code") == "outside_moisture_range"
+      }
+    }
+
+    expect fields(admin().get("/piles"), "0.moisture_percent 1.moisture_percent", "items.")
+      == "72.00 80.00"
+    expect admin().delete(corn_range).status() == 204
+    expect test_moisture("north", today, 35).status() == 204
   })
 }
 
@@ -1165,7 +1193,7 @@ test "a pile lasts for the days that were promised, if the sheets are followed" 
     pass_days(1)
     for pile in piles {
       _ = issue(tomorrow)  // So the sheet has every new test but the last.
-      _ = test_moisture(pile, tomorrow, rng.between(20, 75))
+      _ = test_moisture(pile, tomorrow, Percent(rng.between(20, 75)))
     }
 
     promised = piles.map(pile => admin().get("/piles/{pile}").int_at("remaining_days"))
