@@ -22,6 +22,7 @@ pub type ByDay<T> = Map<(Text, Int), T>
 pub data Books {
   today: Int = 0,
   moistures: ByDay<Int> = Map(),
+  ranges: Map<Text, (Int, Int)> = Map(),
   stock_counts: ByDay<Int> = Map(),
   cows: ByDay<Int> = Map(),
   rations: ByDay<Ration> = Map(),

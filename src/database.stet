@@ -369,5 +369,27 @@ pub Migrations is db.Schema {
           check (0 <= least_percent and least_percent <= most_percent and most_percent <= 99))
         """,
     ),
+
+    // Earlier tests stand when a range is set, so this can't be an `always`.
+    db_rules.on_insert(
+      "new_test_is_in_range",
+      "moisture_test",
+      """
+        not exists (
+          select 1 from moisture_range allowed
+          where allowed.ingredient = (select pile.ingredient from pile where pile.name = new.pile)
+            and new.moisture_percent not between allowed.least_percent and allowed.most_percent)
+        """,
+    ),
+    db_rules.on_update(
+      "corrected_test_is_in_range",
+      "moisture_test",
+      """
+        not exists (
+          select 1 from moisture_range allowed
+          where allowed.ingredient = (select pile.ingredient from pile where pile.name = new.pile)
+            and new.moisture_percent not between allowed.least_percent and allowed.most_percent)
+        """,
+    ),
   ]
 }

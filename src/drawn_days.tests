@@ -14,6 +14,7 @@ table Step   | weight: F64 {
   pass_days  | 3
   issue      | 6
   test       | 4
+  range      | 1
   survey     | 2
   count_cows | 2
   set_ration | 2
@@ -84,6 +85,7 @@ fn Run.take_step(edit self) {
     }
     :issue => @issue(@books.today + @rng.below(2))
     :test => @test_moisture(pile, @recent_day(back: 4, ahead: 0))
+    :range => @change_range(ingredient_of(pile))
     :survey => @count_stock(pile, @recent_day(back: 4, ahead: 0))
     :count_cows => @count_cows(group, @recent_day(back: 2, ahead: 1))
     :set_ration => @set_ration(group, @recent_day(back: 2, ahead: 1))
@@ -102,8 +104,29 @@ fn Run.issue(edit self, day: Int) {
 
 fn Run.test_moisture(edit self, pile: Text, day: Int) {
   percent = @rng.between(0, 9_000)
-  put("/piles/{pile}/moisture/{date(day)}", "'moisture_percent':{Percent.units(percent)}")
+  reply = barn.test_moisture(pile, date(day), Percent.units(percent))
+  if @books.ranges.get(ingredient_of(pile)) is some((least, most))
+      and not (least <= percent <= most) {
+    expect reply.status() == 409 and reply.text_at("code") == "outside_moisture_range"
+    return
+  }
+
+  expect reply.status() == 204
   @books.moistures[(pile, day)] = percent
+}
+
+fn Run.change_range(edit self, ingredient: Text) {
+  path = "/ingredients/{ingredient}/moisture-range"
+  if @books.ranges.swap_remove(ingredient) is not none {
+    expect admin().delete(path).status() == 204
+    return
+  }
+
+  least = @rng.between(0, 6_000)
+  most = least + @rng.between(0, 3_900)
+  range = barn.moisture_range(Percent.units(least), Percent.units(most))
+  expect admin().put(path, range).status() == 204
+  @books.ranges[ingredient] = (least, most)
 }
 
 // A small count soon has more loaded from it than it found.

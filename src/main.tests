@@ -137,6 +137,22 @@ test "a test outside its ingredient's range is refused, even a pile's first" {
   })
 }
 
+test "the database refuses a test outside its range, whichever program writes it" {
+  with_barn(() => {
+    _ = admin().put(corn_range, moisture_range(55, 72))
+    for percent in [Percent(54.99), 72.01] {
+      expect_broken("new_test_is_in_range", [
+        "insert into moisture_test values ('north', '2027-03-01', {percent})",
+      ])
+      expect_broken("corrected_test_is_in_range", [
+        "update moisture_test set moisture_percent = {percent} where pile = 'north'",
+      ])
+    }
+
+    write_directly(["update moisture_test set moisture_percent = 72"])
+  })
+}
+
 test "today is the barn's, and not UTC's" {
   test_db.run(main, database.Migrations.steps, settings: ["BARN_ZONE=Pacific/Honolulu"], () => {
     _ = open_pile("north", "corn", 1000, 65)
