@@ -3,7 +3,6 @@
 ## Open questions
 - **Should restating scale a weight that hasn't yet followed the appetite?** It does. Under a daily limit of 0, cows that eat 17 kg of a 20 kg ration are still loaded 20. When the ration is lowered to 17, appetite goes from 85 to 100 and the weights stay at 20 kg a cow. Under other limits they come down by one limit a day.
 - **Should a ceiling also count what's added?** It measures what's aboard. Feed from a pile that isn't in the recipe doesn't count toward the same ingredient's pile that is. So 6.1 kg of urea from another bin is carried into a load that should have 3 kg, and about 3 kg more is added.
-- **How should a pile that's new to a group start?** It starts from the ration at its present moisture, whatever the appetite, and no limit checks that moisture. A first test of 95% for 59% asks for 24,000 kg in place of 2,927. Once that's been fed from, it comes down by just one limit a day, unless the nutritionist raises the limit.
 
 ## Rules that must always hold
 1. Every kilogram that was loaded has been dropped, has been discarded or is still aboard.
@@ -14,6 +13,7 @@
 6. What a group ate is what it was given less what it left, dried by the moisture test for the day that it was loaded, even if that test was entered late.
 7. Only the nutritionist (or the manager) changes a ration, a limit, a moisture range or what's forbidden.
 8. No load carries over an ingredient that's more than 0.1 kg past its ceiling.
+9. No moisture test outside its ingredient's range is accepted.
 
 ## Other rules
 Reports
@@ -46,6 +46,7 @@ The next load
 - Carried feed has no tolerance of its own. So under a daily limit of 0, a load that's a few kilograms off is all discarded.
 
 Piles
+- A moisture range includes both its ends, which are each 0 to 99%. It holds for any test that's entered or corrected after it's set, whatever the test's day. Earlier tests stand.
 - Remaining days are the dry feed left since the last stock count, divided by the dry feed that the latest sheet takes, rounded down. Where the limit is holding a weight below what's wanted, as after rain, the wanted dry feed counts, even under a limit of 0. The days are null for a pile that it doesn't use.
 
 Sizes

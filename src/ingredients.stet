@@ -68,3 +68,13 @@ fn end_range(nutritionist: Nutritionist, edit tx: Tx, name: Name) {
     "delete from {access.edit_moisture_ranges(nutritionist)} where ingredient = {name}"
   )
 }
+
+pub fn check_moisture(edit tx: Tx, name: Name, percent: Moisture) {
+  range = range_of(edit tx, name) else return
+  if percent < range.least_percent or percent > range.most_percent {
+    fail error.conflict(
+      "That's outside the ingredient's moisture range.",
+      code: "outside_moisture_range",
+    )
+  }
+}

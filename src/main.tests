@@ -137,6 +137,22 @@ test "a test outside its ingredient's range is refused, even a pile's first" {
   })
 }
 
+test "a test that races a new range is saved before it or refused" {
+  with_barn(() => {
+    replies = simulate(only: [], () => {
+      tasks.map_index(2, i => if i == 0 {
+        admin().put(corn_range, moisture_range(55, 72))
+      } else {
+        test_moisture("north", today, 95)
+      })
+    })
+
+    expect replies[0].status() == 204
+    expect "{replies[1].status()} {admin().get("/piles/north").json_at("moisture_percent")}" is "204 95.00"
+      | "409 60.00"
+  })
+}
+
 test "the database refuses a test outside its range, whichever program writes it" {
   with_barn(() => {
     _ = admin().put(corn_range, moisture_range(55, 72))

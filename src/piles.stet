@@ -65,7 +65,8 @@ data NewTest is Json { moisture_percent: Moisture }
 // A test holds from its day until the next test's. Entering a day again corrects it.
 fn enter_test(worker: Worker, edit tx: Tx, pile: Name, day: Day, test: NewTest) {
   calendar.refuse_after(calendar.today(), day)
-  _ = find_open(edit tx, pile, day)
+  ingredient = find_open(edit tx, pile, day).ingredient
+  ingredients.check_moisture(edit tx, ingredient, test.moisture_percent)
   tx.execute("""
     insert into {access.edit_moisture_tests(worker)} (pile, day, moisture_percent)
     values ({pile}, {day}, {test.moisture_percent})
