@@ -592,6 +592,22 @@ test "cows that lose their soy to a ban, and eat 99% of the rest, are given 99% 
   })
 }
 
+test "cows that ate 99% of their corn without soy keep it when the soy comes back" {
+  with_server(() => {
+    barn.open_corn_soy_and_urea()
+    add_group("milkers", 100, exact_ration([("corn", 15), ("soy", 5)], [5, 15, 4]))
+    forbid("milkers", ["soy"])
+    expect issue(today).json_at("groups.0.total_kg") == "3906.250"
+    feed_corn(today, eats_kg: 3712.5)
+
+    pass_days(1)
+    expect admin().delete("/groups/milkers/forbidden/soy").status() == 204
+    expect fields(issue(tomorrow), "appetite_percent lines.0.kg lines.1.kg", "groups.0.")
+      == "99.00 3867.188 515.625"
+    expect admin().get("/groups/milkers/intake/{today}").json_at("percent_of_ration") == "74.25"
+  })
+}
+
 test "forbidden feed that was given in the ration's place still shows the appetite" {
   with_barn(() => {
     report([load(today, "soy-bin", 125), drop(today, "heifers", 125)])
