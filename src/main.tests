@@ -744,10 +744,11 @@ fn feed_by_sheet(group: Str, left_percent: Int) {
 }
 
 // The two groups have the same ration and leave the same share, and only the first has bans.
-test "a ban changes no weight of the feed that's still allowed" (
+test "a ban changes no weight of the feed that's still allowed, and nor does lifting it" (
   per_cow: [PerCow; 3],
   banned: Banned,
   is_banned_before_meal: Bool,
+  is_lifted_next_day: Bool,
   left_percent: LeftPercent,
   has_target: Bool,
 ) {
@@ -774,6 +775,14 @@ test "a ban changes no weight of the feed that's still allowed" (
     for at, i in allowed {
       expect next.json_at("groups.0.lines.{at}") == next.json_at("groups.1.lines.{i}")
     }
+
+    if is_lifted_next_day { pass_days(1) }
+    for ingredient in forbidden {
+      expect admin().delete("/groups/banned/forbidden/{ingredient}").status() == 204
+    }
+
+    lifted = issue(tomorrow)
+    expect lifted.json_at("groups.0.lines") == lifted.json_at("groups.1.lines")
   })
 }
 
