@@ -2,6 +2,7 @@
 
 ## Open questions
 - **Should restating scale a weight that hasn't yet followed the appetite?** It does. Under a daily limit of 0, cows that eat 17 kg of a 20 kg ration are still loaded 20. When the ration is lowered to 17, appetite goes from 85 to 100 and the weights stay at 20 kg a cow. Under other limits they come down by one limit a day.
+- **When a ban is lifted and the ration changes too, do the totals for restating count the lifted feed?** We count it in both, since it's no longer forbidden. So cows that ate 85% of 15 kg of corn without their 5 kg of soy, and are then given 12.75 kg of corn and the soy, get an appetite of 95.77. Leaving the soy out would give 100.
 - **Should a ceiling also count what's added?** It measures what's aboard. Feed from a pile that isn't in the recipe doesn't count toward the same ingredient's pile that is. So 6.1 kg of urea from another bin is carried into a load that should have 3 kg, and about 3 kg more is added.
 
 ## Rules that must always hold
@@ -28,7 +29,7 @@ Reports
 Sheets
 - A wanted weight is the ration's dry feed × cows × appetite ÷ (1 − leftover target) ÷ (1 − moisture), rounded up to the gram.
 - Appetite is the percentage of its ration that the group ate on its latest day with leftovers, among the seven before the sheet's. With no such day it's 100. It doesn't fall if no more than the target was left, and is at least 100 if nothing was.
-- Appetite leaves out the ration's piles that are forbidden when the sheet is worked out, though the intake's percentage doesn't. So once a ban is lifted, the last meal without that feed counts as a short load.
+- Appetite leaves out the ration's piles that are forbidden when the sheet is worked out, though the intake's percentage doesn't. Meals up to and including the day on which a ban was last lifted go on leaving that ingredient's piles out.
 - The daily limit is strict. It measures each pile's wet weight for a group against that group's last sheet, with the corrections for moisture and for leftovers counted together. So heavy rain can take a few days to make up.
 - A new ration or head count isn't an adjustment, so it moves a weight in full. A pile that wasn't on the group's last sheet starts from the ration at its present moisture.
 - When the ration's total dry feed per cow changes, the last sheet's appetite and a meal's percentage of the old ration are restated. Each is multiplied by the old total over the new, to the nearest hundredth, but kept between what it was and 100. Both totals leave out the piles that are forbidden when the sheet is worked out, and if either is 0 nothing is restated.

@@ -114,6 +114,11 @@ Bans is tables.Shared { name = "ban" }
 pub fn bans() -> Rows<Bans> { Bans.rows().read_only() }
 pub fn edit_bans(_: Nutritionist) -> Writable<Bans, Everyone> { Bans.rows() }
 
+pub type LiftedBans {}
+LiftedBans is tables.Shared { name = "lifted_ban" }
+pub fn lifted_bans() -> Rows<LiftedBans> { LiftedBans.rows().read_only() }
+pub fn edit_lifted_bans(_: Nutritionist) -> Writable<LiftedBans, Everyone> { LiftedBans.rows() }
+
 pub type Reports {}
 Reports is tables.Shared { name = "report" }
 pub fn reports() -> Rows<Reports> { Reports.rows().read_only() }

@@ -19,8 +19,8 @@ pub data Limits is Json, Row {
 // The dry feed that a group is expected to eat, as a percentage of its ration.
 pub type Appetite = Percent where 50 <= it <= 150
 
-// A day whose leftovers were weighed. The percentage leaves out the ration's forbidden piles, and
-// has been restated if that was another ration.
+// A day whose leftovers were weighed. The percentage leaves out the ration's piles that are or
+// were forbidden, and has been restated if that was another ration.
 pub data Meal { dropped_kg: Weight, leftover_kg: Weight, percent_of_ration: Percent }
 
 fn Meal.left_more_than(self, target: Percent) -> Bool {

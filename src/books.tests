@@ -27,6 +27,7 @@ pub data Books {
   cows: ByDay<Int> = Map(),
   rations: ByDay<Ration> = Map(),
   bans: Set<(Text, Text)> = Set(),
+  lifted: List<(Text, Text, Int)> = [],  // A group, an ingredient and a day.
   loads: List<Lot> = [],
   aboard: List<Lot> = [],
   given: ByDay<List<Lot>> = Map(),
@@ -57,6 +58,11 @@ pub fn scaled(grams: Int, numerator: Int, denominator: Int) -> Int {
 
 pub fn Books.forbids(self, group: Text, pile: Str) -> Bool {
   @bans.has((group, ingredient_of(pile)))
+}
+
+fn Books.withheld(self, group: Text, pile: Str, day: Int) -> Bool {
+  @forbids(group, pile)
+    or @lifted.any(lift => lift.0 == group and lift.1 == ingredient_of(pile) and day <= lift.2)
 }
 
 fn Books.moisture(self, pile: Text, day: Int) -> Int {
@@ -126,7 +132,7 @@ pub fn Books.eaten(self, group: Text, day: Int, left_out: [Text] = []) -> Int? {
 
 pub fn Books.percent_eaten(self, group: Text, day: Int, skips_banned: Bool = false) -> Int? {
   ration = try latest(@rations, group, day)
-  left_out = ration.per_cow.keys().filter(pile => skips_banned and @forbids(group, pile))
+  left_out = ration.per_cow.keys().filter(pile => skips_banned and @withheld(group, pile, day))
   per_cow = ration.per_cow.map((pile, grams) => if left_out.has(pile) { 0 } else { grams })
   dry = per_cow.sum() * (try latest(@cows, group, day))
   if dry == 0 { return none }

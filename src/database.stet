@@ -391,5 +391,15 @@ pub Migrations is db.Schema {
             and new.moisture_percent not between allowed.least_percent and allowed.most_percent)
         """,
     ),
+    db.step(
+      "create_lifted_ban",
+      """
+        create table lifted_ban (
+          group_name text not null references cow_group,
+          ingredient text not null references ingredient,
+          last_lifted_on date not null,
+          primary key (group_name, ingredient))
+        """,
+    ),
   ]
 }

@@ -177,6 +177,7 @@ fn Run.change_ban(edit self, group: Text, ingredient: Text) {
   if @books.bans.has((group, ingredient)) {
     expect admin().delete(path).status() == 204
     _ = @books.bans.swap_remove((group, ingredient))
+    @books.lifted.push((group, ingredient, @books.today))
   } else {
     expect admin().put(path, "").status() == 204
     @books.bans.add((group, ingredient))

@@ -150,6 +150,14 @@ pub fn piles_forbidden_to(edit tx: Tx, group: Name) -> List<Name> {
     """)
 }
 
+// The piles whose ban was lifted on that day or a later one.
+pub fn piles_lifted_since(edit tx: Tx, group: Name, day: Day) -> List<Name> {
+  tx.all<Name>("""
+    select pile.name from {access.lifted_bans()} lifted join {access.piles()} pile using (ingredient)
+    where lifted.group_name = {group} and lifted.last_lifted_on >= {day}
+    """)
+}
+
 fn forbid(nutritionist: Nutritionist, edit tx: Tx, group: Name, ingredient: Name) {
   check_known(edit tx, group)
   ingredients.check_known(edit tx, ingredient)
@@ -163,6 +171,11 @@ fn allow(nutritionist: Nutritionist, edit tx: Tx, group: Name, ingredient: Name)
   tx.must_change("""
     delete from {access.edit_bans(nutritionist)}
     where group_name = {group} and ingredient = {ingredient}
+    """)
+  tx.execute("""
+    insert into {access.edit_lifted_bans(nutritionist)} (group_name, ingredient, last_lifted_on)
+    values ({group}, {ingredient}, {calendar.today()})
+    on conflict (group_name, ingredient) do update set last_lifted_on = excluded.last_lifted_on
     """)
 }
 

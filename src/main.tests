@@ -239,6 +239,8 @@ fn hire_crew(name: Str) -> Customer {
   _ = nutritionist.put("/groups/milkers/rations/{today}", ration([("north", 11), ("soy-bin", 3)]))
   _ = test_moisture("north", today, 61)
   _ = nutritionist.put(corn_range, moisture_range(0, 99))
+  forbid("milkers", ["soy"])
+  _ = nutritionist.delete("/groups/milkers/forbidden/soy")
   after = worker.get("/piles/north/moisture?limit=1").text_at("next")
   _ = worker.get("/piles/north/moisture?after={after}")
   _ = issue(today)
@@ -252,6 +254,7 @@ fn hire_crew(name: Str) -> Customer {
       ([worker, robot], "select * from ration"),
       ([worker, robot], "select * from ration_line"),
       ([worker, robot], "select * from ban"),
+      ([worker, robot], "select * from lifted_ban"),
       ([worker, robot], "select * from moisture_range"),
       ([nutritionist, worker], "select * from report"),
     ],
@@ -605,6 +608,39 @@ test "cows that ate 99% of their corn without soy keep it when the soy comes bac
     expect fields(issue(tomorrow), "appetite_percent lines.0.kg lines.1.kg", "groups.0.")
       == "99.00 3867.188 515.625"
     expect admin().get("/groups/milkers/intake/{today}").json_at("percent_of_ration") == "74.25"
+  })
+}
+
+test "a meal after the day that a ban was last lifted counts the whole ration again" {
+  with_barn(() => {
+    soy_ban = "/groups/milkers/forbidden/soy"
+    forbid("milkers", ["soy"])
+    expect admin().delete(soy_ban).status() == 204
+    pass_days(1)
+
+    // They eat 99% of their corn, and are given no soy. Lifting no ban changes nothing.
+    report([load(march(2), "north", 3000), drop(march(2), "milkers", 3000)])
+    _ = leave("milkers", march(2), 30)
+    expect admin().delete(soy_ban).status() == 404
+    expect issue(march(3)).json_at("groups.1.appetite_percent") == "80.00"
+
+    forbid("milkers", ["soy"])
+    expect admin().delete(soy_ban).status() == 204
+    expect issue(march(3)).json_at("groups.1.appetite_percent") == "99.00"
+    expect admin().delete("/groups/goats/forbidden/oats").status() == 404
+  })
+}
+
+test "lifting a ban isn't a new ration, so it restates nothing" {
+  with_barn(() => {
+    forbid("milkers", ["soy"])
+    report([load(yesterday, "north", 3300), drop(yesterday, "milkers", 3300)])
+    _ = leave("milkers", yesterday, 0)
+    expect issue(today).json_at("groups.1.appetite_percent") == "110.00"
+
+    _ = admin().delete("/groups/milkers/forbidden/soy")
+    expect fields(issue(tomorrow), "appetite_percent lines.0.baseline_kg total_kg", "groups.1.")
+      == "110.00 3300.000 3850.000"
   })
 }
 

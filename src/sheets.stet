@@ -140,7 +140,10 @@ fn latest_meal(edit tx: Tx, group: Name, day: Day, banned: [Name], per_cow: Weig
 
   for weighed in weighed_days {
     ate = intake.on_day(edit tx, group, weighed)
-    if ate.dropped_kg > 0 and ate.percent_without(banned) is some(percent) {
+
+    // Feed that was kept from the cows isn't feed that they refused, even once it's allowed again.
+    withheld = banned + groups.piles_lifted_since(edit tx, group, weighed)
+    if ate.dropped_kg > 0 and ate.percent_without(withheld) is some(percent) {
       leftover_kg = ate.leftover_kg else panic("that day's leftovers were weighed")
       allowed = ate.lines.filter(line => not banned.has(line.pile))
       old_per_cow = allowed.sum(line => line.ration_dry_kg).div(ate.cows, :floor)
