@@ -239,8 +239,8 @@ fn hire_crew(name: Str) -> Customer {
   _ = nutritionist.put("/groups/milkers/rations/{today}", ration([("north", 11), ("soy-bin", 3)]))
   _ = test_moisture("north", today, 61)
   _ = nutritionist.put(corn_range, moisture_range(0, 99))
-  forbid("milkers", ["soy"])
-  _ = nutritionist.delete("/groups/milkers/forbidden/soy")
+  _ = nutritionist.delete("/groups/heifers/forbidden/soy")
+  forbid("heifers", ["soy"])
   after = worker.get("/piles/north/moisture?limit=1").text_at("next")
   _ = worker.get("/piles/north/moisture?after={after}")
   _ = issue(today)
@@ -1045,6 +1045,27 @@ test "the database holds a restated sheet to the limit, and only a new ration re
     write_directly(rewrite_corn((85, 91.89), 1850, 4426.993, 4426.993))
     write_directly(rewrite_corn((85, 100), 1700, 4427.084, 4648.438))
     expect appetite_and_total(sheet(march(7))) == "100.00 4648.438"
+  })
+}
+
+test "a sheet from before appetites were restated is still the next one's baseline" {
+  test_db.run(main, database.Migrations.steps[..28], autostart: false, () => {
+    write_directly([
+      "insert into ingredient values ('corn')",
+      "insert into pile values ('corn', 'corn', '2027-02-01')",
+      "insert into moisture_test values ('corn', '2027-02-01', 60)",
+      "insert into cow_group values ('milkers')",
+      "insert into head_count values ('milkers', '2027-02-01', 100)",
+      "insert into ration values ('milkers', '2027-02-01', 5, 15, 4)",
+      "insert into ration_line values ('milkers', '2027-02-01', 'corn', 20)",
+      "insert into sheet values ('2027-02-28')",
+      "insert into sheet_entry values ('milkers', '2027-02-28', 100, 85, 5)",
+      "insert into sheet_portion values ('milkers', '2027-02-28', 'corn', 2000, 60, 4427.084, 4427.084, 4427.084)",
+    ])
+    start([])
+    expect scenarios.becomes_true(1m, () => anonymous().get("/healthz").end is :status(200))
+    expect appetite_and_total(sheet(yesterday)) == "85.00 4427.084"
+    expect appetite_and_total(change_corn(today, 17)) == "100.00 4427.084"
   })
 }
 

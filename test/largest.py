@@ -16,9 +16,9 @@ RATION = {
 }
 
 
-def timed(method, path):
+def timed(method, path, body=None):
     start = time.monotonic()
-    reply = call(method, path)
+    reply = call(method, path, body)
     print(f"{time.monotonic() - start:.2f} s for {method} {path}")
     return reply
 
@@ -56,9 +56,25 @@ with running():
 
     order = timed("GET", f"/sheets/{day(1)}/next-load/{GROUPS[0]}")
     assert order["load"]["carried_kg"] == 90_000_000
+    assert order["load"]["over_ceiling"] == []
     assert sum(feed["kg"] for feed in order["load"]["add"]) == order["drop_kg"] - 90_000_000
 
     assert timed("GET", f"/groups/{GROUPS[0]}/intake/{day(-1)}")["eaten_dry_kg"] == 1000
     assert len(timed("GET", "/wagon")["lots"]) == 1000
     assert len(timed("GET", "/piles")["items"]) == 40
     assert len(timed("GET", f"/piles/{PILES[0]}/trace?from={day(-30)}&to={day(0)}")["dropped"]) == 100
+
+    # Each ban is lifted, so the meal has nothing left to show.
+    for pile in PILES:
+        call("PUT", f"/groups/{GROUPS[1]}/forbidden/{pile}")
+        call("DELETE", f"/groups/{GROUPS[1]}/forbidden/{pile}")
+    timed("PUT", f"/groups/{GROUPS[1]}/cows/{day(0)}", {"cows": 9_999})
+
+    # These cows left all their feed, so their appetite is 50 until the ration is halved.
+    call("PUT", f"/groups/{GROUPS[0]}/leftovers/{day(-1)}", {"kg": 100_000})
+    call("PUT", "/reports/1101", {"type": "drop", "day": day(0), "group": GROUPS[0], "kg": 1})
+    timed("PUT", f"/groups/{GROUPS[0]}/cows/{day(0)}", {"cows": 5_000})
+    halved = {**RATION, "lines": [{"pile": pile, "dry_kg_per_cow": 50} for pile in PILES]}
+    timed("PUT", f"/groups/{GROUPS[0]}/rations/{day(1)}", halved)
+    part = call("GET", f"/sheets/{day(1)}")["groups"][0]
+    assert [line["baseline_kg"] for line in part["lines"]] == [50_000_000] * 40, part
