@@ -37,7 +37,7 @@ Sheets
 - However many days have passed since the group's last sheet, a weight moves by one limit.
 - A new ration or head count revises today's and tomorrow's sheets by itself. A new test or leftover does so when the sheet is issued again.
 - A group's weights for a day stand once it has had a drop for that day, or for a later day whose sheet it's on. If today's sheet is first issued once a group is being fed tomorrow's, the group isn't on it. A ban still applies at once, and nothing is added in the banned feed's place.
-- The exception is a count that changes a group's cows for today or tomorrow. Its weights are then worked out again from that day on, with the ration, tests and leftovers as they now are. What's been dropped still counts toward what's due. A count that changes nothing leaves begun weights standing.
+- A count that changes a group's cows for today or tomorrow has its weights worked out again from that day on, even where feeding has begun, with the ration, tests and leftovers as they now are. What's been dropped still counts toward what's due. A count that changes nothing leaves begun weights standing.
 - A group with no cows or no ration isn't on the sheet.
 - An old sheet is shown with today's bans. The intake shows what was really dropped, and whether it was forbidden then.
 

@@ -114,7 +114,7 @@ fn write_entry(edit tx: Tx, group: Name, day: Day) {
   _ = tx.insert_all(access.sheet_portions(), rows)
 }
 
-// This goes by the sheet's own dry feed, since its day's ration may have been set again since.
+// This goes by the sheet's own dry feed, since its day's ration may have been replaced.
 fn restate_appetite(
   last: Entry,
   portions: [Portion],
@@ -145,6 +145,8 @@ fn latest_meal(edit tx: Tx, group: Name, day: Day, banned: [Name], per_cow: Weig
     withheld = banned + groups.piles_lifted_since(edit tx, group, weighed)
     if ate.dropped_kg > 0 and ate.percent_without(withheld) is some(percent) {
       leftover_kg = ate.leftover_kg else panic("that day's leftovers were weighed")
+
+      // Both totals leave out the same piles, so that lifting a ban isn't a change of ration.
       allowed = ate.lines.filter(line => not banned.has(line.pile))
       old_per_cow = allowed.sum(line => line.ration_dry_kg).div(ate.cows, :floor)
       percent_of_ration = adjustment.restate(percent, old_per_cow, per_cow)
