@@ -1,9 +1,8 @@
 # Notes
 
 ## Open questions
-- **Should restating scale a weight that hasn't yet followed the appetite?** It does. Under a daily limit of 0, cows that eat 17 kg of a 20 kg ration are still loaded 20. When the ration is lowered to 17, appetite goes from 85 to 100 and the weights stay at 20 kg a cow. Under other limits they come down by one limit a day.
-- **When a ban is lifted and the ration changes too, do the totals for restating count the lifted feed?** We count it in both, since it's no longer forbidden. So cows that ate 85% of 15 kg of corn without their 5 kg of soy, and are then given 12.75 kg of corn and the soy, get an appetite of 95.77. Leaving the soy out would give 100.
-- **Should a ceiling also count what's added?** It measures what's aboard. Feed from a pile that isn't in the recipe doesn't count toward the same ingredient's pile that is. So 6.1 kg of urea from another bin is carried into a load that should have 3 kg, and about 3 kg more is added.
+- **Should a new pile inherit a wrong test of the old one?** It does, since it starts from the last sheet's weights and moistures. If north is entered at 6% for 60%, the limit holds its 3,000 kg to 2,850, but that reads as 2,679 kg dry. South, at 70%, then starts from 8,930 kg where 4,000 is wanted, and comes down by one limit a day. A moisture range refuses such a test.
+- **If an empty pile is only on a group's sheet for tomorrow, are today's weights worked out again too?** No. As with a head count, the work starts on the first day that it concerns.
 
 ## Rules that must always hold
 1. Every kilogram that was loaded has been dropped, has been discarded or is still aboard.
@@ -12,9 +11,12 @@
 4. A group is never told to be fed an ingredient that's forbidden to it, even one left in the wagon.
 5. A report from the robot counts once, however often it's sent.
 6. What a group ate is what it was given less what it left, dried by the moisture test for the day that it was loaded, even if that test was entered late.
-7. Only the nutritionist (or the manager) changes a ration, a limit, a moisture range or what's forbidden.
+7. Only the nutritionist (or the manager) changes a ration, a limit, a moisture range, a changeover's plan or what's forbidden.
 8. No load carries over an ingredient that's more than 0.1 kg past its ceiling.
 9. No moisture test outside its ingredient's range is accepted.
+10. A changeover never changes the dry feed that a group's ration asks of any ingredient, even by a gram.
+11. While a pile is marked empty, no sheet or next load for today or later asks for it.
+12. A changeover is no way round the daily limit, apart from the moisture at which a new pile starts.
 
 ## Other rules
 Reports
@@ -29,11 +31,12 @@ Reports
 Sheets
 - A wanted weight is the ration's dry feed × cows × appetite ÷ (1 − leftover target) ÷ (1 − moisture), rounded up to the gram.
 - Appetite is the percentage of its ration that the group ate on its latest day with leftovers, among the seven before the sheet's. With no such day it's 100. It doesn't fall if no more than the target was left, and is at least 100 if nothing was.
-- Appetite leaves out the ration's piles that are forbidden when the sheet is worked out, though the intake's percentage doesn't. Meals up to and including the day on which a ban was last lifted go on leaving that ingredient's piles out.
+- Appetite leaves out the ration's piles that are forbidden when the sheet is worked out, though the intake's percentage doesn't. Those are its piles as written, and their successors on the meal's day. Meals up to and including the day on which a ban was last lifted go on leaving that ingredient's piles out.
 - The daily limit is strict. It measures each pile's wet weight for a group against that group's last sheet, with the corrections for moisture and for leftovers counted together. So heavy rain can take a few days to make up.
-- A new ration or head count isn't an adjustment, so it moves a weight in full. A pile that wasn't on the group's last sheet starts from the ration at its present moisture.
-- When the ration's total dry feed per cow changes, the last sheet's appetite and a meal's percentage of the old ration are restated. Each is multiplied by the old total over the new, to the nearest hundredth, but kept between what it was and 100. Both totals leave out the piles that are forbidden when the sheet is worked out, and if either is 0 nothing is restated.
-- The last sheet's weights are then also scaled by its restated appetite over its old one, as part of the new ration. Moisture and leftovers are held to the limit from there.
+- A new ration, head count or split isn't an adjustment, so it moves a weight in full.
+- A pile that wasn't on the group's last sheet starts from its ingredient's dry feed there, by that sheet's weights and moistures, even if it was forbidden. That's multiplied by the pile's ration dry feed over the ingredient's old one, and by any restating, and made wet at the pile's own moisture, rounding up once to the gram. If the ingredient is new too, the pile starts from the ration at its present moisture.
+- When the ration's total dry feed per cow changes, the last sheet's appetite and a meal's percentage of the old ration are restated. Each is multiplied by the old total over the new, to the nearest hundredth, but kept between what it was and 100. Both totals leave out the piles that are forbidden when the sheet is worked out, and if either is 0 nothing is restated. Feed whose ban has been lifted counts in both.
+- The last sheet's weights are then also scaled by its restated appetite over its old one, as part of the new ration, unless that sheet's daily limit was 0. Moisture and leftovers are held to the limit from there.
 - However many days have passed since the group's last sheet, a weight moves by one limit.
 - A new ration or head count revises today's and tomorrow's sheets by itself. A new test or leftover does so when the sheet is issued again.
 - A group's weights for a day stand once it has had a drop for that day, or for a later day whose sheet it's on. If today's sheet is first issued once a group is being fed tomorrow's, the group isn't on it. A ban still applies at once, and nothing is added in the banned feed's place.
@@ -41,15 +44,28 @@ Sheets
 - A group with no cows or no ration isn't on the sheet.
 - An old sheet is shown with today's bans. The intake shows what was really dropped, and whether it was forbidden then.
 
+Changeovers
+- On its kth day, k ÷ `days` of each ration line for the pile comes from `to`, rounded down to the gram per cow, and the old pile gives the rest. Afterward `to` gives it all. A part that reaches a pile with its own changeover is split again, by itself. Parts for one pile are then added up, and 0 gets no line.
+- Rations stay as written. Sheets and the intake's ration use the split.
+- Setting, replacing or ending a changeover holds from today, even if its first day is past. Earlier days keep the split that they ended with.
+- It revises a group's sheets as a new ration does, from the first of today and tomorrow on which any of its ration reaches that pile. Other groups' sheets are left alone.
+- Sending the same plan again changes nothing, even if `to` has since been given a changeover.
+- From the day that a pile is marked empty, `to` gives it all, even before the first day. Replacing the plan keeps the mark, and only deleting it clears it. The pile's stock is left alone, and a load from it is still recorded.
+- The mark has a group's weights worked out again from the first of today and tomorrow whose sheet has that pile, even where feeding has begun, with the ration, tests and leftovers as they now are. Marking it again changes nothing.
+- The same share of the day's feed then stays due. The drops so far count at their weight times the new total over the old, to the nearest gram. Both totals leave out what's forbidden, and if either is 0 nothing is scaled. Those drops go on counting at that weight after a new head count, and another pile's mark scales it again. The intake and the leftovers go by what was really dropped.
+
 The next load
 - What's aboard counts toward the load. It's all discarded first if any of it is forbidden, if an ingredient is more than 0.1 kg past its ceiling, or if the part that has no place in the recipe is more than the daily limit's percentage of the mix, and more than a kilogram.
-- An ingredient's ceiling is twice its largest share, by wet weight and over all its piles, of any group's part of that day's sheet, with bans applied. If no group gets it, that's 0. The mix is the drop's weight, or all that's aboard if that's more.
+- Feed aboard from a pile that isn't in the recipe counts, kilogram for kilogram, toward the first of its successors that is, even before the changeover's first day. It keeps its own pile and moisture in the intake and the trace. With no such successor it has no place, even if the recipe has its ingredient.
+- An ingredient's ceiling is twice its largest share, by wet weight and over all its piles, of any group's part of that day's sheet, with bans applied. If no group gets it, that's 0. The mix is the drop's weight, or all that's aboard if that's more. A ceiling measures what's aboard, and not what's added.
 - Carried feed has no tolerance of its own. So under a daily limit of 0, a load that's a few kilograms off is all discarded.
 
 Piles
 - A moisture range includes both its ends, which are each 0 to 99%. It holds for any test that's entered or corrected after it's set, whatever the test's day. Earlier tests stand.
-- Remaining days are the dry feed left since the last stock count, divided by the dry feed that the latest sheet takes, rounded down. Where the limit is holding a weight below what's wanted, as after rain, the wanted dry feed counts, even under a limit of 0. The days are null for a pile that it doesn't use.
+- Remaining days are the dry feed left since the last stock count, divided by the dry feed that the latest sheet takes, rounded down. Where the limit is holding a weight below what's wanted, as after rain, the wanted dry feed counts, even under a limit of 0. The days are null if that comes to 0.
+- A pile's daily dry feed also counts that of each pile that changes over to it, directly or through others, even before the first day.
+- A sheet's `running_low` names those of its lines' piles that now have fewer than 7 remaining days. A pile whose days are null isn't named.
 
 Sizes
 - There's one barn and one wagon.
-- A barn has up to 100 groups of 10,000 cows, and a ration up to 40 piles at 100 kg a cow. A report is up to 100,000 kg, a pile 100,000,000 kg, and moisture 99%. The wagon holds up to 1,000 lots, each from one pile on one day.
+- A barn has up to 100 groups of 10,000 cows, and a ration up to 40 piles at 100 kg a cow, before it's split. A report is up to 100,000 kg, a pile 100,000,000 kg, and moisture 99%. The wagon holds up to 1,000 lots, each from one pile on one day.
