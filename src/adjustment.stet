@@ -88,7 +88,8 @@ pub fn restate(percent: Percent, old_kg: Weight, new_kg: Weight) -> Percent {
   if percent < 100 { min(same_feed, 100) } else { max(same_feed, 100) }
 }
 
-// The last sheet's appetite, as a percentage of its own ration and of the next sheet's.
+// The last sheet's appetite, as a percentage of its own ration and of the next sheet's. The default
+// scales no weight.
 pub data LastAppetite is Row {
   old_appetite_percent: Appetite = 100,
   restated_appetite_percent: Appetite = 100,

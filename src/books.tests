@@ -13,7 +13,7 @@ pub data Ration { per_cow: Map<Text, Int>, daily_limit: Int, appetite_limit: Int
 pub data Lot { loaded_on: Int, pile: Text, grams: Int }
 pub data Line { pile: Text, dry: Int, grams: Int, wanted_dry: Int }
 
-// `restated` is the last sheet's appetite, as a percentage of this one's ration.
+// The last sheet's weights were scaled by `restated` over that sheet's appetite.
 pub data Entry { cows: Int, ration: Ration, appetite: Int, restated: Int, lines: List<Line> }
 
 // Each key is a pile or a group, and a day.
@@ -183,6 +183,7 @@ fn Books.work_out(self, group: Text, day: Int) -> Entry? {
   appetite = @appetite(group, day, restated, ration)
     .clamp(10_000 - ration.appetite_limit, 10_000 + ration.appetite_limit)
 
+  scaled_to = if last?.ration.daily_limit == 0 { previous } else { restated }
   var lines = List<Line>()
   for pile in piles {
     dry = (ration.per_cow.get(pile) else continue) * cows
@@ -191,7 +192,7 @@ fn Books.work_out(self, group: Text, day: Int) -> Entry? {
 
     var baseline = (dry * 10_000 * 10_000).ceil_div(eaten_share)
     if last is some(entry) and entry.lines.first_where(line => line.pile == pile) is some(before) {
-      baseline = scaled(before.grams, dry * restated, before.dry * previous)
+      baseline = scaled(before.grams, dry * scaled_to, before.dry * previous)
     }
 
     step = baseline * ration.daily_limit / 10_000
@@ -200,7 +201,7 @@ fn Books.work_out(self, group: Text, day: Int) -> Entry? {
     lines.push(Line { pile, dry, grams, wanted_dry })
   }
 
-  Entry { cows, ration, appetite, restated, lines }
+  Entry { cows, ration, appetite, restated: scaled_to, lines }
 }
 
 fn Books.restate(self, group: Text, percent: Int, from: Ration, to: Ration) -> Int {

@@ -401,5 +401,14 @@ pub Migrations is db.Schema {
           primary key (group_name, ingredient))
         """,
     ),
+    db_rules.on_insert(
+      "entry_after_limit_0_scales_nothing",
+      "sheet_entry",
+      """
+        new.restated_appetite_percent = new.old_appetite_percent or (
+          select prior.daily_limit_percent > 0 from sheet_entry prior
+          where prior.group_name = new.group_name and prior.day < new.day order by prior.day desc limit 1)
+        """,
+    ),
   ]
 }

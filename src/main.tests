@@ -720,6 +720,31 @@ test "a ration that's set after feeding has begun is restated on the next sheet"
   })
 }
 
+test "under a daily limit of 0, a lowered ration restates the appetite and scales no weight" {
+  with_server(() => {
+    barn.open_corn_soy_and_urea()
+    add_group("milkers", 100, exact_ration([("corn", 20)], [0, 15, 4]))
+    for day in 1..=2 {
+      feed_corn(march(day), eats_kg: 4250)
+      pass_days(1)
+    }
+
+    expect appetite_and_total(sheet(march(2))) == "85.00 5208.334"
+    _ = set_ration("milkers", march(3), exact_ration([("corn", 17)], [0, 15, 4]))
+    expect appetite_and_total(issue(march(3))) == "100.00 4427.084"
+
+    expect_broken("entry_after_limit_0_scales_nothing", [
+      "delete from sheet_entry where day = '2027-03-03'",
+      "insert into sheet_entry values ('milkers', '2027-03-03', 100, 100, 0, 85, 100)",
+      "insert into sheet_portion values ('milkers', '2027-03-03', 'corn', 1700, 60, 5208.334, 4427.084, 5208.334)",
+    ])
+
+    // It's the last sheet's limit that counts, and not the new one.
+    expect fields(change_corn(march(3), 17), "baseline_kg kg", "groups.0.lines.0.")
+      == "4427.084 4427.084"
+  })
+}
+
 // Each group's sheet has settled on the dry feed that it eats, and its ration is then moved that
 // way, under a drawn limit. The ration's soy is forbidden, so it shouldn't count.
 test "a ration that's moved toward what cows eat plans what they eat, until it passes that" (

@@ -77,13 +77,17 @@ fn write_entry(edit tx: Tx, group: Name, day: Day) {
   // The appetite will only scale the feed that's allowed, so it's measured on that.
   banned = groups.piles_forbidden_to(edit tx, group)
   per_cow = ration.dry_per_cow(without: banned)
-  var last_appetite = LastAppetite {}
+  var previous: Appetite = 100, last_appetite = LastAppetite {}
   if last is some(entry) {
-    last_appetite = restate_appetite(entry, last_portions, banned, per_cow)
+    restated = restate_appetite(entry, last_portions, banned, per_cow)
+    previous = restated.restated_appetite_percent
+
+    // Under a limit of 0 the weights didn't follow the appetite, so there's nothing to scale back.
+    if entry.daily_limit_percent > 0 { last_appetite = restated }
   }
 
   appetite = adjustment.next_appetite(
-    last_appetite.restated_appetite_percent,
+    previous,
     latest_meal(edit tx, group, day, banned, per_cow),
     ration.limits,
   )
