@@ -124,25 +124,62 @@ spec fn is_within(limit: Limit, from: Kg, to: Kg) -> Bool {
     and (from.units - to.units) * 10_000 <= from.units * limit.units
 }
 
-// `last` is the same pile's portion on the group's last sheet. A change in the ration or in the
-// number of cows is somebody's decision and not an adjustment, so it moves the baseline in full,
-// together with the restating of the last appetite.
+// The dry feed that these weights hold at their own moistures, in ten-thousandths of a gram.
+spec fn exact_dry(portions: [Portion]) -> Int {
+  portions.sum(portion => portion.kg.units * (10_000 - portion.need.moisture_percent.units))
+}
+
+spec fn ration_grams(portions: [Portion]) -> Int {
+  portions.sum(portion => portion.need.ration_dry_kg.units)
+}
+
+// Whether `kg` holds as much dry feed for each gram of its ration as `last` did, after restating.
+spec fn is_in_step(kg: Kg, need: Need, last: [Portion], last_appetite: LastAppetite) -> Bool {
+  is_rounded_up(
+    kg.units,
+    exact_dry(last) * need.ration_dry_kg.units * last_appetite.restated_appetite_percent.units,
+    ration_grams(last) * last_appetite.old_appetite_percent.units
+      * (10_000 - need.moisture_percent.units),
+  )
+}
+
+// A pile that's new to a group goes on from where its ingredient had got to.
+fn inherited_baseline(need: Need, last: [Portion], last_appetite: LastAppetite) -> Positive {
+  require not last.is_empty()
+  claim is_in_step(result, need, last, last_appetite)
+
+  dry = last.sum(portion => i128(portion.kg.units) * (whole - portion.need.moisture_percent.units))
+  old_ration = last.sum(portion => i128(portion.need.ration_dry_kg.units))
+  numerator = dry * need.ration_dry_kg.units * last_appetite.restated_appetite_percent.units
+  divisor =
+    old_ration * last_appetite.old_appetite_percent.units * (whole - need.moisture_percent.units)
+  Kg.units(Int((numerator + divisor - 1) / divisor))
+}
+
+// `last` has the same ingredient's portions on the group's last sheet. A change in the ration or in
+// the number of cows is somebody's decision and not an adjustment, so it moves the baseline in
+// full, together with the restating of the last appetite.
 pub fn next_portion(
   need: Need,
-  last: Portion?,
+  last: [Portion],
   appetite: Appetite,
   limits: Limits,
   last_appetite: LastAppetite,
 ) -> Portion {
   claim result.need == need
   claim result.wanted_kg == wet_weight(need, appetite, limits.leftover_target_percent)
-  claim match last {
+  spec same_pile = last.first_where(portion => portion.need.pile == need.pile)
+  claim match same_pile {
     some(before) => is_rounded_up(
       result.baseline_kg.units,
       before.kg.units * need.ration_dry_kg.units * last_appetite.restated_appetite_percent.units,
       before.need.ration_dry_kg.units * last_appetite.old_appetite_percent.units,
     )
-    none => result.baseline_kg == wet_weight(need, 100, limits.leftover_target_percent)
+    none => if last.is_empty() {
+      result.baseline_kg == wet_weight(need, 100, limits.leftover_target_percent)
+    } else {
+      is_in_step(result.baseline_kg, need, last, last_appetite)
+    }
   }
 
   // The weight is the nearest to the wanted one that the limit allows.
@@ -156,20 +193,21 @@ pub fn next_portion(
 
   // Whatever the tests and the leftovers say, the same cows on the same ration get no sudden
   // change.
-  claim if last is some(before)
+  claim if same_pile is some(before)
       and before.need.ration_dry_kg == need.ration_dry_kg
       and last_appetite.restated_appetite_percent == last_appetite.old_appetite_percent {
     is_within(limits.daily_limit_percent, before.kg, result.kg)
   }
 
   wanted_kg = wet_weight(need, appetite, limits.leftover_target_percent)
-  baseline_kg = match last {
+  baseline_kg = match last.first_where(portion => portion.need.pile == need.pile) {
     some(before) => before.kg.mul_div(
       need.ration_dry_kg.units * last_appetite.restated_appetite_percent.units,
       before.need.ration_dry_kg.units * last_appetite.old_appetite_percent.units,
       :ceiling,
     ) else panic("a weight stays far below what a Kg holds")
-    none => wet_weight(need, 100, limits.leftover_target_percent)
+    none if last.is_empty() => wet_weight(need, 100, limits.leftover_target_percent)
+    none => inherited_baseline(need, last, last_appetite)
   }
 
   step = baseline_kg.mul_div(limits.daily_limit_percent.units, whole, :floor)

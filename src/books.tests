@@ -11,7 +11,7 @@ pub fn ingredient_of(pile: Str) -> Text {
 
 pub data Ration { per_cow: Map<Text, Int>, daily_limit: Int, appetite_limit: Int, target: Int }
 pub data Lot { loaded_on: Int, pile: Text, grams: Int }
-pub data Line { pile: Text, dry: Int, grams: Int, wanted_dry: Int }
+pub data Line { pile: Text, dry: Int, moisture: Int, grams: Int, wanted_dry: Int }
 
 // The last sheet's weights were scaled by `restated` over that sheet's appetite.
 pub data Entry { cows: Int, ration: Ration, appetite: Int, restated: Int, lines: List<Line> }
@@ -193,12 +193,21 @@ fn Books.work_out(self, group: Text, day: Int) -> Entry? {
     var baseline = (dry * 10_000 * 10_000).ceil_div(eaten_share)
     if last is some(entry) and entry.lines.first_where(line => line.pile == pile) is some(before) {
       baseline = scaled(before.grams, dry * scaled_to, before.dry * previous)
+    } else if last is some(entry) {
+      kin = entry.lines.filter(line => ingredient_of(line.pile) == ingredient_of(pile))
+      if not kin.is_empty() {
+        baseline = scaled(
+          kin.sum(line => line.grams * (10_000 - line.moisture)),
+          dry * scaled_to,
+          kin.sum(line => line.dry) * previous * (10_000 - @moisture(pile, day)),
+        )
+      }
     }
 
     step = baseline * ration.daily_limit / 10_000
     grams = wanted.clamp(baseline - step, baseline + step)
     wanted_dry = @dry(Lot { loaded_on: day, pile, grams: wanted })
-    lines.push(Line { pile, dry, grams, wanted_dry })
+    lines.push(Line { pile, dry, moisture: @moisture(pile, day), grams, wanted_dry })
   }
 
   Entry { cows, ration, appetite, restated: scaled_to, lines }

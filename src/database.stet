@@ -410,5 +410,34 @@ pub Migrations is db.Schema {
           where prior.group_name = new.group_name and prior.day < new.day order by prior.day desc limit 1)
         """,
     ),
+
+    // A pile that wasn't on the group's sheet before starts from its ingredient's dry feed there.
+    db_rules.on_insert(
+      "new_pile_follows_its_ingredient",
+      "sheet_entry",
+      """
+        not exists (
+          select 1 from sheet_portion later
+          where later.group_name = new.group_name and later.day = new.day
+            and (
+              select case
+                when exists (
+                  select 1 from sheet_portion same
+                  where same.group_name = new.group_name and same.day = entry.day and same.pile = later.pile)
+                then false
+                else (
+                  select sum(prior.kg * (100 - prior.moisture_percent)) * later.ration_dry_kg * new.restated_appetite_percent
+                      > later.baseline_kg * sum(prior.ration_dry_kg) * new.old_appetite_percent * (100 - later.moisture_percent)
+                    or sum(prior.kg * (100 - prior.moisture_percent)) * later.ration_dry_kg * new.restated_appetite_percent
+                      <= (later.baseline_kg - 0.001) * sum(prior.ration_dry_kg) * new.old_appetite_percent * (100 - later.moisture_percent)
+                  from sheet_portion prior
+                  where prior.group_name = new.group_name and prior.day = entry.day
+                    and (select pile.ingredient from pile where pile.name = prior.pile)
+                      = (select pile.ingredient from pile where pile.name = later.pile))
+                end
+              from sheet_entry entry
+              where entry.group_name = new.group_name and entry.day < new.day order by entry.day desc limit 1))
+        """,
+    ),
   ]
 }

@@ -1378,6 +1378,90 @@ test "one day's feed from a pile is followed into later loads and other groups" 
   })
 }
 
+// ## Changeovers
+
+// The owner's barn, with 100 milkers. Today's sheet is issued.
+fn with_corn_piles(lines: [(Str, Kg)], scene: fn()) {
+  with_server(() => {
+    for (pile, moisture) in [("north", 60), ("south", 70), ("west", 50)] {
+      expect open_pile(pile, "corn", 90_000, moisture).status() == 201
+    }
+
+    expect open_pile("soy", "soy", 90_000, 0).status() == 201
+    add_group("milkers", 100, exact_ration(lines, [5, 15, 0]))
+    expect issue(today).status() == 200
+    scene()
+  })
+}
+
+fn with_north_and_soy(scene: fn()) { with_corn_piles([("north", 12), ("soy", 3)], scene) }
+
+// Returns each line's pile and weight, from the list at `path`.
+fn weights(reply: Reply, path: Str = "groups.0.lines", column: Str = "kg") -> Text {
+  List
+    .filled_by(reply.int_at("{path}.size"), i => {
+      kg = kg_at(reply, "{path}.{i}.{column}").text().without_trailing_zeros()
+      "{reply.text_at("{path}.{i}.pile")} {kg}"
+    })
+    .join(", ")
+}
+
+// The milkers eat 1,200 kg of dry feed a day, and it's now the fifth of March, which has been fed.
+fn with_small_appetite(scene: fn()) {
+  with_north_and_soy(() => {
+    for day in 1..=5 {
+      if day > 1 { pass_days(1) }
+      issued = issue(march(day))
+      [north_kg, soy_kg] =
+        [0, 1].map(i => kg_at(issued, "groups.0.lines.{i}.kg")) else panic("there are two")
+      report([load(march(day), "north", north_kg), load(march(day), "soy", soy_kg)])
+      report([drop(march(day), "milkers", north_kg + soy_kg)])
+      expect leave("milkers", march(day), north_kg + soy_kg - 2640).status() == 204
+    }
+
+    expect weights(sheet(march(5))) == "north 2550, soy 255"
+    expect sheet(march(5)).json_at("groups.0.appetite_percent") == "85.00"
+    scene()
+  })
+}
+
+// All of the sixth's corn comes from south.
+fn expect_south_to_follow_north() {
+  expect weights(issue(march(6))) == "south 3400, soy 255"
+  expect weights(sheet(march(6)), column: "baseline_kg") == "south 3400, soy 255"
+
+  _ = leave("milkers", march(5), 0)
+  expect weights(issue(march(6))) == "south 3570, soy 267.75"
+  expect sheet(march(6)).json_at("groups.0.appetite_percent") == "100.00"
+}
+
+test "a pile that's written into the ration by hand starts from its ingredient's last weight" {
+  with_small_appetite(() => {
+    _ = set_ration("milkers", march(6), exact_ration([("south", 12), ("soy", 3)], [5, 15, 0]))
+    expect_south_to_follow_north()
+  })
+}
+
+// Replaces the milkers' part of tomorrow's sheet with one weight from south.
+fn rewrite_south(kg: Kg) -> List<Statement> {
+  [
+    "delete from sheet_entry where day = '2027-03-02'",
+    "insert into sheet_entry values ('milkers', '2027-03-02', 100, 100, 5)",
+    "insert into sheet_portion values ('milkers', '2027-03-02', 'south', 1200, 70, {kg}, 6000, {kg})",
+  ]
+}
+
+test "the database holds a new pile to its ingredient's last weight" {
+  with_north_and_soy(() => {
+    _ = issue(tomorrow)
+    for kg in [Kg(3999.999), 4000.001] {
+      expect_broken("new_pile_follows_its_ingredient", rewrite_south(kg))
+    }
+
+    write_directly(rewrite_south(4000))
+  })
+}
+
 // ## Runs of days
 
 test "the server agrees with plain books, through any run of days" (seed: u64) {

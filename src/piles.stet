@@ -25,6 +25,11 @@ pub fn find(edit tx: Tx, name: Name) -> Pile {
     else fail error.new(404, "There's no such pile.", code: "unknown_pile")
 }
 
+pub fn find_all(edit tx: Tx, names: [Name]) -> Map<Name, Pile> {
+  found = tx.all<Pile>("select * from {access.piles()} where name = any({names})")
+  Map.of(found, pile => (pile.name, pile))
+}
+
 // A pile has a moisture test and a count for every day since it was opened, and for none before.
 pub fn find_open(edit tx: Tx, name: Name, day: Day) -> Pile {
   pile = find(edit tx, name)

@@ -93,6 +93,11 @@ fn write_entry(edit tx: Tx, group: Name, day: Day) {
   )
 
   moistures = piles.moistures(edit tx, ration.lines.map(line => (line.pile, day)))
+  known = piles.find_all(
+    edit tx,
+    ration.lines.map(line => line.pile) + last_portions.map(portion => portion.need.pile),
+  )
+  last_by_ingredient = last_portions.group_by(portion => known[portion.need.pile].ingredient)
   var rows = List<PortionRow>()
   for i, line in ration.lines {
     need = Need {
@@ -101,7 +106,7 @@ fn write_entry(edit tx: Tx, group: Name, day: Day) {
       moisture_percent: moistures[i],
     }
 
-    before = last_portions.first_where(portion => portion.need.pile == line.pile)
+    before = last_by_ingredient.get(known[line.pile].ingredient) else []
     portion = adjustment.next_portion(need, before, appetite, ration.limits, last_appetite)
     rows.push(PortionRow { group_name: group, day, portion })
   }
