@@ -89,6 +89,11 @@ StockCounts is tables.Shared { name = "stock_count" }
 pub fn stock_counts() -> Rows<StockCounts> { StockCounts.rows().read_only() }
 pub fn edit_stock_counts(_: Worker) -> Writable<StockCounts, Everyone> { StockCounts.rows() }
 
+pub type Changeovers {}
+Changeovers is tables.Shared { name = "changeover" }
+pub fn changeovers() -> Rows<Changeovers> { Changeovers.rows().read_only() }
+pub fn edit_changeovers(_: Nutritionist) -> Writable<Changeovers, Everyone> { Changeovers.rows() }
+
 pub type Groups {}
 Groups is tables.Shared { name = "cow_group" }
 pub fn groups() -> Rows<Groups> { Groups.rows().read_only() }

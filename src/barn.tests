@@ -91,6 +91,16 @@ pub fn add_group(group: Str, cows: Int, first_ration: Str) {
   expect set_ration(group, "2027-02-01", first_ration).status() == 204
 }
 
+pub fn changeover(to: Str, first_day: Str, days: Int) -> Text {
+  body("'to':'{to}', 'first_day':'{first_day}', 'days':{days}")
+}
+
+pub fn change_over(pile: Str, to: Str, first_day: Str, days: Int) -> Reply {
+  admin().put("/piles/{pile}/changeover", changeover(to, first_day, days))
+}
+
+pub fn end_changeover(pile: Str) -> Reply { admin().delete("/piles/{pile}/changeover") }
+
 pub fn load(day: Str, pile: Str, kg: Kg) -> Text {
   body("'type':'load', 'day':'{day}', 'pile':'{pile}', 'kg':{kg}")
 }

@@ -439,5 +439,37 @@ pub Migrations is db.Schema {
               where entry.group_name = new.group_name and entry.day < new.day order by entry.day desc limit 1))
         """,
     ),
+
+    // A plan holds from set_on until the day before ended_on.
+    db.step(
+      "create_changeover",
+      """
+        create table changeover (
+          pile text not null references pile,
+          set_on date not null,
+          ended_on date not null default 'infinity' check (ended_on > set_on),
+          successor text not null references pile check (successor <> pile),
+          first_day date not null,
+          days integer not null check (days between 1 and 30),
+          empty_from date,
+          primary key (pile, set_on));
+        create index changeover_by_successor on changeover (successor)
+        """,
+    ),
+    db_rules.always(
+      "changeover_keeps_ingredient",
+      "changeover",
+      """
+        (select ingredient from pile where name = changeover.pile)
+          = (select ingredient from pile where name = changeover.successor)
+        """,
+    ),
+
+    // The plan that closed a circle would have to break this.
+    db_rules.on_insert(
+      "successor_has_no_changeover",
+      "changeover",
+      "not exists (select 1 from changeover other where other.pile = new.successor and other.ended_on > new.set_on)",
+    ),
   ]
 }

@@ -11,6 +11,7 @@ import server/http
 import ./access { Role }
 import ./accounts
 import ./calendar
+import ./changeovers
 import ./database
 import ./ingredients
 import ./tracing
@@ -28,6 +29,7 @@ fn add_routes(edit router: http.Router<Text>) {
   accounts.add_routes(edit router)
   ingredients.add_routes(edit router)
   piles.add_routes(edit router)
+  changeovers.add_routes(edit router)
   groups.add_routes(edit router)
   reports.add_routes(edit router)
   intake.add_routes(edit router)

@@ -9,8 +9,9 @@ import server/test_db
 import ./drawn_days
 import ./units { Kg, Percent }
 import ./barn {
-  add_group, admin, body, count_cows, discard, drop, exact_ration, fields, hire, kg_at, leave, load,
-  moisture_range, open_pile, pass_days, ration, report, set_ration, test_moisture,
+  add_group, admin, body, change_over, changeover, count_cows, discard, drop, end_changeover,
+  exact_ration, fields, hire, kg_at, leave, load, moisture_range, open_pile, pass_days, ration,
+  report, set_ration, test_moisture,
 }
 
 with scenarios, Keys, KeyChecks = barn.test_keys()
@@ -238,7 +239,10 @@ fn hire_crew(name: Str) -> Customer {
   ) else panic("there are three")
   _ = nutritionist.put("/groups/milkers/rations/{today}", ration([("north", 11), ("soy-bin", 3)]))
   _ = test_moisture("north", today, 61)
+  _ = worker.put("/piles/north/stock/{today}", body("'kg':90000"))
   _ = nutritionist.put(corn_range, moisture_range(0, 99))
+  _ = open_pile("{name}-pile", "corn", 100_000, 70)
+  _ = nutritionist.put("/piles/north/changeover", changeover("{name}-pile", tomorrow, 4))
   _ = nutritionist.delete("/groups/heifers/forbidden/soy")
   forbid("heifers", ["soy"])
   after = worker.get("/piles/north/moisture?limit=1").text_at("next")
@@ -256,6 +260,10 @@ fn hire_crew(name: Str) -> Customer {
       ([worker, robot], "select * from ban"),
       ([worker, robot], "select * from lifted_ban"),
       ([worker, robot], "select * from moisture_range"),
+      (
+        [worker, robot],
+        "select pile, set_on, ended_on, successor, first_day, days from changeover",
+      ),
       ([nutritionist, worker], "select * from report"),
     ],
     refused: [(robot, "POST PUT DELETE /* except /reports/* /sheets/*")],
@@ -1404,6 +1412,85 @@ fn weights(reply: Reply, path: Str = "groups.0.lines", column: Str = "kg") -> Te
       "{reply.text_at("{path}.{i}.pile")} {kg}"
     })
     .join(", ")
+}
+
+fn changeover_of(pile: Str) -> Text { admin().get("/piles/{pile}").json_at("changeover") }
+
+test "the nutritionist sets, replaces and ends a changeover, and the pile shows it" {
+  with_north_and_soy(() => {
+    path = "/piles/north/changeover"
+    nina = hire("nina", "nutritionist")
+    expect nina.delete(path).status() == 404 and changeover_of("north") == "null"
+    expect nina.put(path, changeover("south", tomorrow, 4)).status() == 204
+    for role in ["worker", "robot"] {
+      client = hire(role, role)
+      expect client.put(path, changeover("west", today, 1)).status() == 403
+      expect client.delete(path).status() == 403
+    }
+
+    expect changeover_of("north")
+      == `{"to":"south","first_day":"2027-03-02","days":4,"empty":false}`
+    pass_days(1)
+    for first_day in ["2000-01-01", "2999-12-31"] {
+      expect nina.put(path, changeover("west", first_day, 30)).status() == 204
+    }
+
+    expect admin().get("/piles").json_at("items.0.changeover")
+      == `{"to":"west","first_day":"2999-12-31","days":30,"empty":false}`
+    expect nina.delete(path).status() == 204 and changeover_of("north") == "null"
+    expect nina.delete(path).status() == 404
+  })
+}
+
+test "the next pile is another of the same ingredient, with no changeover of its own" {
+  with_north_and_soy(() => {
+    for days in [0, 31] {
+      expect change_over("north", "south", today, days).status() == 400
+    }
+
+    for (pile, to) in [("north", "east"), ("east", "north")] {
+      refused = change_over(pile, to, today, 4)
+      expect refused.status() == 404 and refused.text_at("code") == "unknown_pile"
+    }
+
+    for (pile, to) in [("north", "south"), ("south", "west"), ("north", "south")] {
+      expect change_over(pile, to, today, 4).status() == 204
+    }
+
+    for (pile, to) in [("west", "west"), ("north", "soy"), ("west", "north"), ("north", "south")] {
+      refused = change_over(pile, to, today, 5)
+      expect refused.status() == 409 and refused.text_at("code") == "bad_successor"
+    }
+
+    // A plan that has ended is no longer in the way.
+    pass_days(1)
+    expect end_changeover("north").status() == 204
+    expect change_over("west", "north", today, 4).status() == 204
+  })
+}
+
+test "when two piles race to change over to each other, one is refused" {
+  set_time_limit(5m)
+  with_north_and_soy(() => {
+    piles = ["north", "south"]
+    statuses = simulate(only: [], () => {
+      tasks.map_index(2, i => change_over(piles[i], piles[1 - i], today, 4).status())
+    })
+
+    expect statuses.sorted() == [204, 409]
+  })
+}
+
+fn plan_directly(pile: Str, to: Str) -> Statement {
+  "insert into changeover values ({pile}, '2027-03-01', 'infinity', {to}, '2027-03-01', 4)"
+}
+
+test "the database refuses a changeover to another ingredient, or round in a circle" {
+  with_north_and_soy(() => {
+    expect_broken("changeover_keeps_ingredient", [plan_directly("north", "soy")])
+    write_directly([plan_directly("north", "south")])
+    expect_broken("successor_has_no_changeover", [plan_directly("south", "north")])
+  })
 }
 
 // The milkers eat 1,200 kg of dry feed a day, and it's now the fifth of March, which has been fed.

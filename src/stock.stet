@@ -10,8 +10,10 @@ import server/verbs { Verbs }
 import ./access { Anybody }
 import ./adjustment { Portion }
 import ./calendar
+import ./changeovers
 import ./dry_matter
 import ./piles { Pile }
+import ./succession { Changeover }
 import ./units { Day, Kg, Moisture, Name, Weight }
 
 pub fn add_routes(edit router: http.Router<Text>) {
@@ -28,6 +30,7 @@ data PileView {
   daily_kg: Weight,      // What the latest sheet takes.
   daily_dry_kg: Weight,  // That as dry feed, or more while the limit is holding a weight back.
   remaining_days: Int?,
+  changeover: Changeover?,
 }
 
 PileView is Json { writes_null = true }
@@ -58,6 +61,7 @@ fn view(edit tx: Tx, pile: Pile) -> PileView {
     daily_kg: portions.sum(portion => portion.kg),
     daily_dry_kg,
     remaining_days: remaining_days(remaining_dry_kg, daily_dry_kg),
+    changeover: changeovers.on_day(edit tx, calendar.today()).get(pile.name),
   }
 }
 

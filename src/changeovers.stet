@@ -1,0 +1,82 @@
+// Plans to change over from one pile to the next. A plan that's replaced or ended is kept for the
+// days on which it held.
+import error
+import json { Json }
+import sql { Row }
+import server/db { Tx }
+import server/http
+import server/verbs { Verbs }
+import ./access { Nutritionist }
+import ./calendar
+import ./piles
+import ./succession { Changeover, Changeovers, Days }
+import ./units { Day, Name }
+
+pub fn add_routes(edit router: http.Router<Text>) {
+  router.change("PUT /piles/:pile/changeover", set_changeover)
+  router.change("DELETE /piles/:pile/changeover", end_changeover)
+}
+
+data PileChangeover is Row { pile: Name, changeover: Changeover }
+
+pub fn on_day(edit tx: Tx, day: Day) -> Changeovers {
+  rows = tx.all<PileChangeover>("""
+    select pile, successor as "to", first_day, days, coalesce(empty_from <= {day}, false) as empty
+    from {access.changeovers()} where set_on <= {day} and ended_on > {day}
+    """)
+  Map.of(rows, row => (row.pile, row.changeover))
+}
+
+data Plan is Json { to: Name, first_day: Day, days: Days }
+Plan is Row { to as "successor" }
+
+data PlanRow is Row { pile: Name, set_on: Day, plan: Plan, empty_from: Day? }
+
+fn current(edit tx: Tx, pile: Name, today: Day) -> PlanRow? {
+  tx.one<PlanRow>("""
+    select * from {access.changeovers()} where pile = {pile} and ended_on > {today}
+    order by set_on desc limit 1
+    """)
+}
+
+fn set_changeover(nutritionist: Nutritionist, edit tx: Tx, pile: Name, plan: Plan) {
+  today = calendar.today()
+  ingredient = piles.find(edit tx, pile).ingredient
+  before = current(edit tx, pile, today)
+  if before?.plan == plan { return }
+
+  successor = piles.find_open(edit tx, plan.to, today)
+  if plan.to == pile
+      or successor.ingredient != ingredient
+      or current(edit tx, plan.to, today) is not none {
+    fail error.conflict(
+      "The next pile has to be another of the same ingredient, with no changeover of its own.",
+      code: "bad_successor",
+    )
+  }
+
+  close(nutritionist, edit tx, pile, today)
+  tx.insert(access.edit_changeovers(nutritionist), PlanRow {
+    pile,
+    set_on: today,
+    plan,
+    empty_from: before?.empty_from,
+  })
+}
+
+fn end_changeover(nutritionist: Nutritionist, edit tx: Tx, pile: Name) {
+  today = calendar.today()
+  _ = piles.find(edit tx, pile)
+  if current(edit tx, pile, today) is none {
+    fail error.new(404, "That pile has no changeover.", code: "no_changeover")
+  }
+
+  close(nutritionist, edit tx, pile, today)
+}
+
+// Leaves the pile with no plan from today on.
+fn close(nutritionist: Nutritionist, edit tx: Tx, pile: Name, today: Day) {
+  plans = access.edit_changeovers(nutritionist)
+  tx.execute("delete from {plans} where pile = {pile} and set_on >= {today}")
+  tx.execute("update {plans} set ended_on = {today} where pile = {pile} and ended_on > {today}")
+}
