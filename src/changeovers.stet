@@ -8,7 +8,9 @@ import server/http
 import server/verbs { Verbs }
 import ./access { Nutritionist }
 import ./calendar
+import ./groups
 import ./piles
+import ./sheets
 import ./succession { Changeover, Changeovers, Days }
 import ./units { Day, Name }
 
@@ -62,6 +64,8 @@ fn set_changeover(nutritionist: Nutritionist, edit tx: Tx, pile: Name, plan: Pla
     plan,
     empty_from: before?.empty_from,
   })
+
+  revise_sheets(edit tx, pile, today)
 }
 
 fn end_changeover(nutritionist: Nutritionist, edit tx: Tx, pile: Name) {
@@ -72,6 +76,7 @@ fn end_changeover(nutritionist: Nutritionist, edit tx: Tx, pile: Name) {
   }
 
   close(nutritionist, edit tx, pile, today)
+  revise_sheets(edit tx, pile, today)
 }
 
 // Leaves the pile with no plan from today on.
@@ -79,4 +84,18 @@ fn close(nutritionist: Nutritionist, edit tx: Tx, pile: Name, today: Day) {
   plans = access.edit_changeovers(nutritionist)
   tx.execute("delete from {plans} where pile = {pile} and set_on >= {today}")
   tx.execute("update {plans} set ended_on = {today} where pile = {pile} and ended_on > {today}")
+}
+
+// Revises each group from the first day on which any of its ration reaches the pile.
+fn revise_sheets(edit tx: Tx, pile: Name, today: Day) {
+  others = on_day(edit tx, today).filter((old_pile, _) => old_pile != pile)
+  for group in groups.names(edit tx) {
+    for day in [today, calendar.tomorrow()] {
+      ration = groups.ration_on(edit tx, group, day) else continue
+      if ration.split(others, day).any(part => part.pile == pile) {
+        sheets.revise(edit tx, group, from: day)
+        break
+      }
+    }
+  }
 }

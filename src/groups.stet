@@ -12,6 +12,7 @@ import ./calendar
 import ./ingredients
 import ./piles
 import ./sheets
+import ./succession { Changeovers, Part }
 import ./units { Cows, Day, Kg, Name, Weight }
 
 pub fn add_routes(edit router: http.Router<Text>) {
@@ -97,6 +98,11 @@ pub fn Ration.dry_per_cow(self, without: [Name]) -> Weight {
   @lines.filter(line => not without.has(line.pile)).sum(line => line.dry_kg_per_cow)
 }
 
+pub fn Ration.split(self, changeovers: Changeovers, day: Day) -> List<Part> {
+  lines = @lines.map(line => Part { pile: line.pile, dry_kg_per_cow: line.dry_kg_per_cow })
+  succession.split(lines, changeovers, day)
+}
+
 // A ration holds from its day until the next ration's. Setting a day again replaces it.
 fn set_ration(nutritionist: Nutritionist, edit tx: Tx, group: Name, day: Day, ration: Ration) {
   calendar.refuse_after(calendar.tomorrow(), day)
@@ -121,7 +127,7 @@ fn set_ration(nutritionist: Nutritionist, edit tx: Tx, group: Name, day: Day, ra
 data RationRow is Row { group_name: Name, day: Day, limits: Limits }
 data RationLineRow is Row { group_name: Name, day: Day, line: RationLine }
 
-fn ration_on(edit tx: Tx, group: Name, day: Day) -> Ration? {
+pub fn ration_on(edit tx: Tx, group: Name, day: Day) -> Ration? {
   latest = try tx.one<RationRow>("""
     select * from {access.rations()} where group_name = {group} and day <= {day}
     order by day desc limit 1

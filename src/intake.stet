@@ -9,9 +9,11 @@ import server/row
 import server/verbs { Verbs }
 import ./access { Anybody, Worker }
 import ./calendar
+import ./changeovers
 import ./dry_matter
 import ./groups
 import ./piles
+import ./succession { Changeovers }
 import ./units { Cows, Day, Kg, Moisture, Name, Percent, Weight }
 
 pub fn add_routes(edit router: http.Router<Text>) {
@@ -65,10 +67,15 @@ pub data IntakeLine {
   ration_dry_kg: Weight = 0,
   over_ration_dry_kg: Kg? = none,
   was_forbidden: Bool = false,
+  is_in_ration: Bool = false,  // As written or as a successor, even if the split asks for none.
 }
 
 Intake is Json { writes_null = true }
-IntakeLine is Json { writes_null = true }
+
+IntakeLine is Json {
+  writes_null = true
+  skip is_in_ration
+}
 
 fn show_intake(_: Anybody, edit tx: Tx, group: Name, day: Day) -> Intake {
   groups.check_known(edit tx, group)
@@ -89,7 +96,7 @@ pub fn on_day(edit tx: Tx, group: Name, day: Day) -> Intake {
   moistures = piles.moistures(edit tx, lots.map(lot => (lot.pile, lot.loaded_on)))
   plan = groups.plan_on(edit tx, group, day)
 
-  var lines = lines_by_pile(plan, lots, moistures)
+  var lines = lines_by_pile(plan, changeovers.on_day(edit tx, day), day, lots, moistures)
   dropped_kg = lines.sum(line => line.dropped_kg)
   ration_dry_kg = lines.sum(line => line.ration_dry_kg)
 
@@ -124,18 +131,29 @@ pub fn on_day(edit tx: Tx, group: Name, day: Day) -> Intake {
 // What percent_of_ration would be if the ration's lines for these piles were left out, both of what
 // was asked for and of what was eaten.
 pub fn Intake.percent_without(self, left_out: [Name]) -> Percent? {
-  lines = @lines.filter(line => line.ration_dry_kg > 0 and left_out.has(line.pile))
+  lines = @lines.filter(line => line.is_in_ration and left_out.has(line.pile))
   percent_of(
     (try @eaten_dry_kg) - lines.sum(line => line.eaten_dry_kg else panic("the leftovers are in")),
     @ration_dry_kg - lines.sum(line => line.ration_dry_kg),
   )
 }
 
-// Has a line for each pile that was dropped or is in the ration.
-fn lines_by_pile(plan: groups.Plan, lots: [DroppedLot], moistures: [Moisture]) -> List<IntakeLine> {
-  var lines = Map<Name, IntakeLine>()
+// Has a line for each pile that was dropped or is in that day's split of the ration.
+fn lines_by_pile(
+  plan: groups.Plan,
+  successions: Changeovers,
+  day: Day,
+  lots: [DroppedLot],
+  moistures: [Moisture],
+) -> List<IntakeLine> {
+  var lines = Map<Name, IntakeLine>(), in_ration = Set<Name>()
   if plan.ration is some(ration) {
     for line in ration.lines {
+      in_ration.add(line.pile)
+      in_ration.extend(succession.successors(line.pile, successions))
+    }
+
+    for line in ration.split(successions, day) {
       lines[line.pile] = IntakeLine {
         pile: line.pile,
         ration_dry_kg: line.dry_kg_per_cow * plan.cows,
@@ -150,6 +168,7 @@ fn lines_by_pile(plan: groups.Plan, lots: [DroppedLot], moistures: [Moisture]) -
     if lot.was_forbidden { line.was_forbidden = true }
   }
 
+  for pile, edit line in lines { line.is_in_ration = in_ration.has(pile) }
   lines.values().sorted_by(line => line.pile[..])
 }
 

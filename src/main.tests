@@ -1529,6 +1529,114 @@ test "a pile that's written into the ration by hand starts from its ingredient's
   })
 }
 
+test "a changeover in one day starts the new pile as a ration by hand does" {
+  with_small_appetite(() => {
+    _ = change_over("north", "south", march(6), 1)
+    expect_south_to_follow_north()
+  })
+}
+
+test "a changeover moves the sheet to the next pile a day at a time, and leaves the ration" {
+  with_north_and_soy(() => {
+    _ = issue(tomorrow)
+    _ = change_over("north", "south", tomorrow, 7)
+    expect weights(sheet(tomorrow)) == "north 2571.5, south 571.334, soy 300"
+
+    _ = change_over("north", "south", tomorrow, 4)
+    expect weights(sheet(today)) == "north 3000, soy 300"
+    for i, corn in [
+      "north 2250, south 1000",
+      "north 1500, south 2000",
+      "north 750, south 3000",
+      "south 4000",
+      "south 4000",
+    ] {
+      expect weights(issue(march(i + 2))) == "{corn}, soy 300"
+      pass_days(1)
+    }
+
+    plan = admin().get("/groups/milkers/plan/{march(6)}")
+    expect weights(plan, "ration.lines", "dry_kg_per_cow") == "north 12, soy 3"
+  })
+}
+
+// It's the second of the four days in which north changes over to south.
+fn with_second_day(scene: fn()) {
+  with_north_and_soy(() => {
+    _ = change_over("north", "south", tomorrow, 4)
+    _ = issue(tomorrow)
+    pass_days(2)
+    scene()
+  })
+}
+
+test "a test of the new pile is held to the limit" {
+  with_second_day(() => {
+    _ = test_moisture("south", march(3), 76)
+    expect fields(issue(march(3)), "pile wanted_kg kg", "groups.0.lines.1.")
+      == `"south" 2500.000 2100.000`
+  })
+}
+
+fn intake_on(day: Str, column: Str) -> Text {
+  weights(admin().get("/groups/milkers/intake/{day}"), "lines", column)
+}
+
+test "a changeover that's ended or replaced leaves earlier days their split" {
+  with_second_day(() => {
+    _ = issue(march(3))
+    pass_days(1)
+    expect weights(issue(march(4))) == "north 750, south 3000, soy 300"
+    expect end_changeover("north").status() == 204
+    expect weights(sheet(march(4))) == "north 3000, soy 300"
+    expect intake_on(march(3), "ration_dry_kg") == "north 600, south 600, soy 300"
+
+    // This plan's first day is past, so today is its fourth.
+    _ = change_over("north", "west", today, 5)
+    expect [1, 3, 4].map(day => intake_on(march(day), "ration_dry_kg"))
+      == ["north 1200, soy 300", "north 600, south 600, soy 300", "north 240, soy 300, west 960"]
+  })
+}
+
+test "a part that reaches a pile with its own changeover is split again" {
+  with_corn_piles([("north", 8), ("south", 4), ("soy", 3)], () => {
+    _ = change_over("north", "south", tomorrow, 2)
+    _ = change_over("south", "west", tomorrow, 4)
+    expect weights(issue(tomorrow)) == "north 1000, south 2000, soy 300, west 400"
+    expect change_over("north", "south", tomorrow, 2).status() == 204
+    expect change_over("west", "north", tomorrow, 2).text_at("code") == "bad_successor"
+  })
+}
+
+test "a changeover leaves alone begun weights and other groups, and the same plan revises none" {
+  with_north_and_soy(() => {
+    add_group("steers", 10, exact_ration([("west", 10)], [5, 15, 0]))
+    _ = issue(tomorrow)
+    report([load(today, "north", 100), drop(today, "milkers", 100)])
+    _ = test_moisture("west", today, 60)
+
+    _ = change_over("north", "south", today, 4)
+    expect weights(sheet(today)) == "north 3000, soy 300"
+    expect weights(sheet(today), "groups.1.lines") == "west 200"
+    expect weights(sheet(tomorrow)) == "north 1500, south 2000, soy 300"
+
+    _ = test_moisture("south", today, 76)
+    _ = change_over("north", "south", today, 4)
+    expect weights(sheet(tomorrow)) == "north 1500, south 2000, soy 300"
+  })
+}
+
+test "a ban leaves the old pile out of a meal, even if the split asked for none of it" {
+  with_north_and_soy(() => {
+    report([load(today, "north", 3000), load(today, "soy", 300), drop(today, "milkers", 3300)])
+    _ = leave("milkers", today, 33)
+    _ = change_over("north", "south", today, 1)
+    forbid("milkers", ["corn"])
+    expect fields(issue(tomorrow), "appetite_percent total_kg left_out", "groups.0.")
+      == `99.00 297.000 ["south"]`
+  })
+}
+
 // Replaces the milkers' part of tomorrow's sheet with one weight from south.
 fn rewrite_south(kg: Kg) -> List<Statement> {
   [

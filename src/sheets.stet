@@ -6,6 +6,7 @@ import server/db { Tx }
 import ./access
 import ./adjustment { Appetite, LastAppetite, Meal, Need, Portion }
 import ./calendar
+import ./changeovers
 import ./groups
 import ./intake
 import ./piles
@@ -92,14 +93,15 @@ fn write_entry(edit tx: Tx, group: Name, day: Day) {
     ration.limits,
   )
 
-  moistures = piles.moistures(edit tx, ration.lines.map(line => (line.pile, day)))
+  lines = ration.split(changeovers.on_day(edit tx, day), day)
+  moistures = piles.moistures(edit tx, lines.map(line => (line.pile, day)))
   known = piles.find_all(
     edit tx,
-    ration.lines.map(line => line.pile) + last_portions.map(portion => portion.need.pile),
+    lines.map(line => line.pile) + last_portions.map(portion => portion.need.pile),
   )
   last_by_ingredient = last_portions.group_by(portion => known[portion.need.pile].ingredient)
   var rows = List<PortionRow>()
-  for i, line in ration.lines {
+  for i, line in lines {
     need = Need {
       pile: line.pile,
       ration_dry_kg: line.dry_kg_per_cow * plan.cows,

@@ -1,7 +1,7 @@
 // How a ration moves from one pile to the next.
 import json { Json }
 import sql { Row }
-import ./units { Day, Name }
+import ./units { Day, Name, Weight }
 
 pub type Days = Int where 1 <= it <= 30
 
@@ -9,3 +9,64 @@ pub data Changeover is Json, Row { to: Name, first_day: Day, days: Days, empty: 
 
 // The changeovers that hold on one day, by their old pile. They never go round in a circle.
 pub type Changeovers = Map<Name, Changeover>
+
+// Returns the piles that take over from this one, nearest first.
+pub fn successors(pile: Name, changeovers: Changeovers) -> List<Name> {
+  var found = List<Name>(), last = pile
+  while changeovers.get(last) is some(changeover) {
+    found.push(changeover.to)
+    last = changeover.to
+  }
+
+  found
+}
+
+// ## The split
+
+// How much of `kg` comes from the next pile on that day.
+fn Changeover.passed_on(self, kg: Weight, day: Day) -> Weight {
+  spec k = day.day_number() - @first_day.day_number() + 1
+  claim result <= kg
+  claim if @empty or k >= @days {
+    result == kg
+  } else if k < 1 {
+    result == 0
+  } else {
+    result.units * @days <= kg.units * k < (result.units + 1) * @days
+  }
+
+  if @empty { return kg }
+  days_in = (day.day_number() - @first_day.day_number() + 1).clamp(0, @days)
+  kg.mul_div(days_in, @days, :floor) else panic("a share of a weight fits")
+}
+
+// What a ration asks of one pile.
+pub data Part { pile: Name, dry_kg_per_cow: Weight }
+
+// Divides a ration's lines among the piles that give them on that day.
+pub fn split(lines: [Part], changeovers: Changeovers, day: Day) -> List<Part> {
+  var parts = List<Part>()
+  for line in lines { hand_down(edit parts, line, changeovers, day) }
+  parts
+}
+
+fn hand_down(edit parts: List<Part>, line: Part, changeovers: Changeovers, day: Day) {
+  var pile = line.pile, kg = line.dry_kg_per_cow
+  while kg > 0 and changeovers.get(pile) is some(changeover) {
+    passed_kg = changeover.passed_on(kg, day)
+    add(edit parts, pile, kg - passed_kg)
+    pile = changeover.to
+    kg = passed_kg
+  }
+
+  add(edit parts, pile, kg)
+}
+
+fn add(edit parts: List<Part>, pile: Name, kg: Weight) {
+  if kg == 0 { return }
+  if parts.find_where(part => part.pile == pile) is some(at) {
+    parts[at].dry_kg_per_cow += kg
+  } else {
+    parts.push(Part { pile, dry_kg_per_cow: kg })
+  }
+}
