@@ -90,9 +90,19 @@ pub fn stock_counts() -> Rows<StockCounts> { StockCounts.rows().read_only() }
 pub fn edit_stock_counts(_: Worker) -> Writable<StockCounts, Everyone> { StockCounts.rows() }
 
 pub type Changeovers {}
-Changeovers is tables.Shared { name = "changeover" }
+
+Changeovers is tables.Shared {
+  name = "changeover"
+  fixed = ["pile", "set_on", "successor", "first_day", "days"]
+}
+
 pub fn changeovers() -> Rows<Changeovers> { Changeovers.rows().read_only() }
 pub fn edit_changeovers(_: Nutritionist) -> Writable<Changeovers, Everyone> { Changeovers.rows() }
+
+// A worker may only mark a pile empty.
+pub fn edit_empty_marks(_: Worker) -> Writable<Changeovers, Everyone> {
+  Changeovers.rows().restrict_to("true", after_write: "empty_from is not null")
+}
 
 pub type Groups {}
 Groups is tables.Shared { name = "cow_group" }
@@ -162,3 +172,8 @@ pub fn sheet_entries() -> Writable<SheetEntries, Everyone> { SheetEntries.rows()
 pub type SheetPortions {}
 SheetPortions is tables.Shared { name = "sheet_portion" }
 pub fn sheet_portions() -> Writable<SheetPortions, Everyone> { SheetPortions.rows() }
+
+pub type RescaledDrops {}
+RescaledDrops is tables.Shared { name = "rescaled_drops" }
+pub fn rescaled_drops() -> Rows<RescaledDrops> { RescaledDrops.rows().read_only() }
+pub fn edit_rescaled_drops(_: Worker) -> Writable<RescaledDrops, Everyone> { RescaledDrops.rows() }

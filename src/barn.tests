@@ -101,6 +101,8 @@ pub fn change_over(pile: Str, to: Str, first_day: Str, days: Int) -> Reply {
 
 pub fn end_changeover(pile: Str) -> Reply { admin().delete("/piles/{pile}/changeover") }
 
+pub fn mark_empty(pile: Str) -> Reply { admin().put("/piles/{pile}/empty", "") }
+
 pub fn load(day: Str, pile: Str, kg: Kg) -> Text {
   body("'type':'load', 'day':'{day}', 'pile':'{pile}', 'kg':{kg}")
 }

@@ -6,7 +6,7 @@ import sql { Row }
 import server/db { Tx }
 import server/http
 import server/verbs { Verbs }
-import ./access { Nutritionist }
+import ./access { Nutritionist, Worker }
 import ./calendar
 import ./groups
 import ./piles
@@ -17,6 +17,7 @@ import ./units { Day, Name }
 pub fn add_routes(edit router: http.Router<Text>) {
   router.change("PUT /piles/:pile/changeover", set_changeover)
   router.change("DELETE /piles/:pile/changeover", end_changeover)
+  router.change("PUT /piles/:pile/empty", mark_empty)
 }
 
 data PileChangeover is Row { pile: Name, changeover: Changeover }
@@ -77,6 +78,20 @@ fn end_changeover(nutritionist: Nutritionist, edit tx: Tx, pile: Name) {
 
   close(nutritionist, edit tx, pile, today)
   revise_sheets(edit tx, pile, today)
+}
+
+fn mark_empty(worker: Worker, edit tx: Tx, pile: Name) {
+  today = calendar.today()
+  _ = piles.find(edit tx, pile)
+  row = current(edit tx, pile, today)
+    else fail error.conflict("That pile has no changeover.", code: "no_changeover")
+  if row.empty_from is not none { return }
+
+  tx.must_change("""
+    update {access.edit_empty_marks(worker)} set empty_from = {today}
+    where pile = {pile} and ended_on > {today}
+    """)
+  sheets.revise_for_empty_pile(worker, edit tx, pile, from: today)
 }
 
 // Leaves the pile with no plan from today on.

@@ -471,5 +471,28 @@ pub Migrations is db.Schema {
       "changeover",
       "not exists (select 1 from changeover other where other.pile = new.successor and other.ended_on > new.set_on)",
     ),
+    db_rules.always(
+      "empty_pile_is_on_no_sheet",
+      "changeover",
+      """
+        not exists (
+          select 1 from sheet_portion portion
+          where portion.pile = changeover.pile
+            and portion.day >= changeover.empty_from and portion.day < changeover.ended_on)
+        """,
+    ),
+
+    // The first dropped_kg of a group's day count as counted_kg toward its sheet.
+    db.step(
+      "create_rescaled_drops",
+      """
+        create table rescaled_drops (
+          group_name text not null references cow_group,
+          day date not null,
+          dropped_kg numeric(18, 3) not null check (dropped_kg > 0),
+          counted_kg numeric(18, 3) not null check (counted_kg >= 0),
+          primary key (group_name, day))
+        """,
+    ),
   ]
 }

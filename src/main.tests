@@ -10,8 +10,8 @@ import ./drawn_days
 import ./units { Kg, Percent }
 import ./barn {
   add_group, admin, body, change_over, changeover, count_cows, discard, drop, end_changeover,
-  exact_ration, fields, hire, kg_at, leave, load, moisture_range, open_pile, pass_days, ration,
-  report, set_ration, test_moisture,
+  mark_empty, exact_ration, fields, hire, kg_at, leave, load, moisture_range, open_pile, pass_days,
+  ration, report, set_ration, test_moisture,
 }
 
 with scenarios, Keys, KeyChecks = barn.test_keys()
@@ -250,6 +250,7 @@ fn hire_crew(name: Str) -> Customer {
   _ = issue(today)
   report([load(today, "north", 100), drop(today, "milkers", 50), discard(today, 10)])
   _ = leave("milkers", today, 1)
+  _ = worker.put("/piles/north/empty", "")
   Customer {
     people: [nutritionist, worker, robot],
     staff: [admin()],
@@ -1634,6 +1635,137 @@ test "a ban leaves the old pile out of a meal, even if the split asked for none 
     forbid("milkers", ["corn"])
     expect fields(issue(tomorrow), "appetite_percent total_kg left_out", "groups.0.")
       == `99.00 297.000 ["south"]`
+  })
+}
+
+test "a worker marks a pile empty, which needs a changeover and lasts until that's deleted" {
+  with_north_and_soy(() => {
+    path = "/piles/north/empty"
+    worker = hire("wes", "worker")
+    refused = worker.put(path, "")
+    expect refused.status() == 409 and refused.text_at("code") == "no_changeover"
+    expect mark_empty("east").text_at("code") == "unknown_pile"
+
+    _ = change_over("north", "south", march(8), 4)
+    expect hire("robot", "robot").put(path, "").status() == 403
+    pass_days(1)
+    expect worker.put(path, "").status() == 204
+    expect intake_on(today, "ration_dry_kg") == "north 1200, soy 300"
+    expect weights(sheet(today)) == "north 3000, soy 300"
+    expect weights(issue(tomorrow)) == "south 4000, soy 300"
+
+    // Its stock is left alone, and a load from it has already happened.
+    report([load(tomorrow, "north", 1000)])
+    expect stock_of("north") == "35600.000 0.000 null"
+
+    _ = change_over("north", "west", march(9), 4)
+    expect changeover_of("north") == `{"to":"west","first_day":"2027-03-09","days":4,"empty":true}`
+    expect weights(sheet(tomorrow)) == "soy 300, west 2400"
+
+    _ = end_changeover("north")
+    _ = change_over("north", "west", march(9), 4)
+    expect admin().get("/piles/north").json_at("changeover.empty") == "false"
+    expect weights(sheet(tomorrow)) == "north 3000, soy 300"
+  })
+}
+
+// North is to change over next week, and the milkers have had half of today's feed.
+fn with_half_fed_milkers(scene: fn()) {
+  with_north_and_soy(() => {
+    _ = change_over("north", "south", march(8), 4)
+    _ = issue(tomorrow)
+    report([load(today, "north", 1500), load(today, "soy", 150), drop(today, "milkers", 1650)])
+    scene()
+  })
+}
+
+fn due_on(day: Str) -> Text {
+  admin().get("/sheets/{day}/next-load/milkers").json_at("due_kg")
+}
+
+test "when a pile runs out, the same share of each day's feed stays due" {
+  with_half_fed_milkers(() => {
+    report([load(tomorrow, "north", 3300), drop(tomorrow, "milkers", 3300)])
+    for _ in 0..2 {
+      expect mark_empty("north").status() == 204
+      for day in [today, tomorrow] { expect weights(sheet(day)) == "south 4000, soy 300" }
+      expect due_on(today) == "2150.000" and due_on(tomorrow) == "0.000"
+      _ = test_moisture("south", today, 76)  // Marking it again doesn't bring this in.
+    }
+
+    // Three quarters have been fed when the next pile runs out too.
+    report([load(today, "south", 1075), drop(today, "milkers", 1075)])
+    _ = change_over("south", "west", march(8), 4)
+    _ = mark_empty("south")
+    expect weights(sheet(today)) == "soy 300, west 2400" and due_on(today) == "675.000"
+
+    count_cows("milkers", today, 200)
+    expect due_on(today) == "3375.000"
+    expect leave("milkers", today, 2725.001).text_at("code") == "more_than_dropped"
+  })
+}
+
+test "the share that stays due is of the feed that's allowed" {
+  with_half_fed_milkers(() => {
+    forbid("milkers", ["soy"])
+    expect due_on(today) == "1350.000"
+    _ = mark_empty("north")
+    expect due_on(today) == "1800.000"
+  })
+}
+
+test "an empty pile comes off a begun sheet, even if it's forbidden or has left the ration" {
+  with_half_fed_milkers(() => {
+    _ = set_ration("milkers", today, exact_ration([("west", 12), ("soy", 3)], [5, 15, 0]))
+    forbid("milkers", ["corn"])
+    _ = mark_empty("north")
+    _ = admin().delete("/groups/milkers/forbidden/corn")
+    expect weights(sheet(today)) == "soy 300, west 2400"
+  })
+}
+
+test "an empty pile that's only on tomorrow's sheet leaves today's begun weights standing" {
+  with_half_fed_milkers(() => {
+    _ = set_ration("milkers", tomorrow, exact_ration([("west", 12), ("soy", 3)], [5, 15, 0]))
+    _ = test_moisture("north", today, 70)
+    _ = change_over("west", "south", march(8), 4)
+    _ = mark_empty("west")
+    expect weights(sheet(today)) == "north 3000, soy 300"
+    expect weights(sheet(tomorrow)) == "south 4000, soy 300"
+  })
+}
+
+test "marks that race a drop and a sheet count each drop once, and take the pile off" {
+  set_time_limit(5m)
+  with_half_fed_milkers(() => {
+    report([load(today, "north", 330)])
+    calls: List<(Text, Text)> = [
+      ("/piles/north/empty", ""),
+      ("/piles/north/empty", ""),
+      ("/reports/5", drop(today, "milkers", 330)),
+      ("/sheets/{tomorrow}", ""),
+    ]
+
+    statuses = simulate(only: [], () => {
+      tasks.map_index(4, i => admin().put(calls[i].0, calls[i].1).status())
+    })
+
+    expect statuses == [204, 204, 200, 200]
+    for day in [today, tomorrow] { expect weights(sheet(day)) == "south 4000, soy 300" }
+
+    // The drop counts as 430 kg only if it got in before the mark.
+    expect due_on(today) is "1720.000" | "1820.000"
+  })
+}
+
+test "the database keeps an empty pile off the sheets" {
+  with_half_fed_milkers(() => {
+    rule = "empty_pile_is_on_no_sheet"
+    expect_broken(rule, ["update changeover set empty_from = '2027-03-01'"])
+    _ = mark_empty("north")
+    expect_broken(rule, [
+      "insert into sheet_portion values ('milkers', '2027-03-02', 'north', 1200, 60, 3000, 3000, 3000)",
+    ])
   })
 }
 

@@ -7,7 +7,6 @@ import server/http
 import server/verbs { Verbs }
 import ./access { Anybody }
 import ./groups
-import ./intake
 import ./loading { Feed, NextLoad }
 import ./sheets { Entry }
 import ./units { Cows, Day, Kg, Moisture, Name, Percent, Limit, Weighing, Weight }
@@ -187,7 +186,7 @@ fn show_next_load(_: Anybody, edit tx: Tx, day: Day, group: Name, batch: Batch) 
   entry = sheets.entry_on(edit tx, group, day)
     else fail error.new(404, "That group has no sheet for that day.", code: "no_sheet")
   part = read_group(edit tx, entry)
-  dropped_kg = intake.dropped_to(edit tx, group, day)
+  dropped_kg = sheets.counted_drops(edit tx, group, day)
   load_order(part, dropped_kg, batch.max_kg, feed_aboard(edit tx), recipes_on(edit tx, day))
 }
 

@@ -3,13 +3,14 @@
 import error
 import sql { Row }
 import server/db { Tx }
-import ./access
+import ./access { Worker }
 import ./adjustment { Appetite, LastAppetite, Meal, Need, Portion }
 import ./calendar
 import ./changeovers
 import ./groups
 import ./intake
 import ./piles
+import ./succession
 import ./units { Cows, Day, Limit, Name, Weight }
 
 // Older leftovers say too little about tomorrow's appetite.
@@ -52,6 +53,57 @@ pub fn revise(edit tx: Tx, group: Name, from: Day) {
 // For a change in the number of cows. What's been dropped still counts toward the new weights.
 pub fn revise_even_if_begun(edit tx: Tx, group: Name, from: Day) {
   for day in days_in_use(edit tx, from) { write_entry(edit tx, group, day) }
+}
+
+data GroupDay is Row { group_name: Name, day: Day }
+
+// Works each group out again from its first sheet that has the pile, even if feeding has begun. The
+// same share of each day's feed stays due.
+pub fn revise_for_empty_pile(worker: Worker, edit tx: Tx, pile: Name, from: Day) {
+  firsts = tx.all<GroupDay>("""
+    select distinct on (group_name) group_name, day from {access.sheet_portions()}
+    where pile = {pile} and day >= {from} order by group_name, day
+    """)
+  for first in firsts {
+    for day in days_in_use(edit tx, first.day) {
+      rewrite_keeping_share(worker, edit tx, first.group_name, day)
+    }
+  }
+}
+
+fn rewrite_keeping_share(worker: Worker, edit tx: Tx, group: Name, day: Day) {
+  dropped_kg = intake.dropped_to(edit tx, group, day)
+  if dropped_kg == 0 { return write_entry(edit tx, group, day) }
+
+  old_total = allowed_total(edit tx, group, day)
+  write_entry(edit tx, group, day)
+  new_total = allowed_total(edit tx, group, day)
+  counted_kg = succession.rescale_drops(counted_drops(edit tx, group, day), old_total, new_total)
+  tx.execute("""
+    insert into {access.edit_rescaled_drops(worker)} (group_name, day, dropped_kg, counted_kg)
+    values ({group}, {day}, {dropped_kg}, {counted_kg})
+    on conflict (group_name, day) do update
+    set dropped_kg = excluded.dropped_kg, counted_kg = excluded.counted_kg
+    """)
+}
+
+fn allowed_total(edit tx: Tx, group: Name, day: Day) -> Weight {
+  entry = entry_on(edit tx, group, day) else return 0
+  banned = groups.piles_forbidden_to(edit tx, group)
+  allowed = portions_of(edit tx, entry).filter(portion => not banned.has(portion.need.pile))
+  allowed.sum(portion => portion.kg)
+}
+
+data RescaledDrops is Row { dropped_kg: Weight, counted_kg: Weight }
+
+// What the group's drops count for toward that day's sheet. That's their weight, unless a pile has
+// run out since.
+pub fn counted_drops(edit tx: Tx, group: Name, day: Day) -> Weight {
+  dropped_kg = intake.dropped_to(edit tx, group, day)
+  earlier = tx.one<RescaledDrops>(
+    "select * from {access.rescaled_drops()} where group_name = {group} and day = {day}"
+  ) else return dropped_kg
+  earlier.counted_kg + (dropped_kg - earlier.dropped_kg)
 }
 
 fn days_in_use(edit tx: Tx, from: Day) -> List<Day> {

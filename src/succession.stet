@@ -1,6 +1,7 @@
 // How a ration moves from one pile to the next.
 import json { Json }
 import sql { Row }
+import ./dry_matter
 import ./units { Day, Name, Weight }
 
 pub type Days = Int where 1 <= it <= 30
@@ -69,4 +70,23 @@ fn add(edit parts: List<Part>, pile: Name, kg: Weight) {
   } else {
     parts.push(Part { pile, dry_kg_per_cow: kg })
   }
+}
+
+// ## Running out early
+
+// What the drops so far count for, once the day's total has been worked out again.
+pub fn rescale_drops(counted_kg: Weight, old_total: Weight, new_total: Weight) -> Weight {
+  claim if old_total == 0 or new_total == 0 {
+    result == counted_kg
+  } else {
+    dry_matter.is_nearest(result.units, counted_kg.units * new_total.units, old_total.units)
+  }
+
+  // Cows that have had their day's feed aren't fed again, and others aren't counted as overfed.
+  claim if counted_kg >= old_total and old_total > 0 { result >= new_total }
+  claim if counted_kg <= old_total and new_total > 0 { result <= new_total }
+
+  if old_total == 0 or new_total == 0 { return counted_kg }
+  counted_kg.mul_div_decimal(new_total, old_total, :half_up)
+    else panic("a day's drops stay far below what a Kg holds")
 }

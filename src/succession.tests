@@ -26,3 +26,8 @@ test "each part is split again by itself, before the parts are added up" {
   expect split_on(5, [("a", 3), ("b", 3)], changeovers) == "b 4, c 2"
   expect successors("a", changeovers).join(" ") == "b c" and successors("c", changeovers).is_empty()
 }
+
+test "drops are rescaled to the nearest gram, and not at all by a total of 0" {
+  expect rescale_drops(1, 3, 1) == 0.333 and rescale_drops(2, 3, 1) == 0.667
+  expect rescale_drops(5, 0, 10) == 5 and rescale_drops(5, 10, 0) == 5
+}
