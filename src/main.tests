@@ -1705,6 +1705,41 @@ test "when a pile runs out, the same share of each day's feed stays due" {
   })
 }
 
+test "an empty pile's feed that's aboard counts toward the next pile, and is still its own" {
+  with_half_fed_milkers(() => {
+    report([load(today, "north", 500)])
+    _ = mark_empty("north")
+    order = next_load("milkers")
+    expect fields(order, "due_kg load.discard_first_kg load.carried_kg") == "2150.000 0.000 500.000"
+    expect weights(order, "load.add") == "south 1500, soy 150"
+
+    load_as_ordered(order)
+    report([drop(today, "milkers", 2150)])
+    expect due_on(today) == "0.000"
+    expect intake_on(today, "dropped_dry_kg") == "north 800, south 450, soy 300"
+    traced = admin().get("/piles/north/trace?from={today}&to={today}")
+    expect traced.json_at("dropped.0.kg") == "2000.000"
+  })
+}
+
+test "feed aboard counts toward its own pile, or else its first successor in the recipe" {
+  with_corn_piles([("south", 6), ("west", 6)], () => {
+    expect load_with([("north", 500)], "milkers") == "500.000 0.000 2000.000 1200.000 []"
+    _ = change_over("north", "south", march(8), 4)
+    _ = change_over("south", "west", march(8), 4)
+    for pile in ["north", "south"] {
+      expect load_with([(pile, 500)], "milkers") == "0.000 500.000 1500.000 1200.000 []"
+    }
+
+    _ = mark_empty("south")
+    expect load_with([("north", 500), ("south", 100)], "milkers") == "0.000 600.000 1800.000 []"
+
+    // It has a place only up to the successor's share.
+    _ = set_ration("milkers", today, exact_ration([("west", 6), ("soy", 12)], [5, 15, 0]))
+    expect load_with([("north", 1321)], "milkers") == "1321.000 0.000 1200.000 1200.000 []"
+  })
+}
+
 test "the share that stays due is of the feed that's allowed" {
   with_half_fed_milkers(() => {
     forbid("milkers", ["soy"])

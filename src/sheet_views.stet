@@ -6,9 +6,11 @@ import server/db { Tx }
 import server/http
 import server/verbs { Verbs }
 import ./access { Anybody }
+import ./changeovers
 import ./groups
 import ./loading { Feed, NextLoad }
 import ./sheets { Entry }
+import ./succession { Changeovers }
 import ./units { Cows, Day, Kg, Moisture, Name, Percent, Limit, Weighing, Weight }
 
 pub fn add_routes(edit router: http.Router<Text>) {
@@ -181,13 +183,20 @@ fn show_next_load(_: Anybody, edit tx: Tx, day: Day, group: Name, batch: Batch) 
   }
 
   // Its ceilings are those of the same day's sheet.
-  claim before load_order(_, _, _, _, sheet) { recipes_on(day: day) returned sheet }
+  claim before load_order(_, _, _, _, sheet, _) { recipes_on(day: day) returned sheet }
 
   entry = sheets.entry_on(edit tx, group, day)
     else fail error.new(404, "That group has no sheet for that day.", code: "no_sheet")
   part = read_group(edit tx, entry)
   dropped_kg = sheets.counted_drops(edit tx, group, day)
-  load_order(part, dropped_kg, batch.max_kg, feed_aboard(edit tx), recipes_on(edit tx, day))
+  load_order(
+    part,
+    dropped_kg,
+    batch.max_kg,
+    feed_aboard(edit tx),
+    recipes_on(edit tx, day),
+    changeovers.on_day(edit tx, day),
+  )
 }
 
 fn load_order(
@@ -196,6 +205,7 @@ fn load_order(
   max_kg: Weighing?,
   aboard: [Feed],
   sheet: [List<Feed>],
+  successions: Changeovers,
 ) -> LoadOrder {
   proved require part.obeys_bans()
 
@@ -212,7 +222,7 @@ fn load_order(
       ingredient: line.ingredient,
       kg: line.kg,
     })
-      and carried == aboard
+      and carried == loading.count_toward(recipe, aboard, successions)
       and tolerance == part.daily_limit_percent
       and recipes == sheet
   }
@@ -224,7 +234,9 @@ fn load_order(
 
   drop_kg = if max_kg is some(most) { min(due_kg, most) } else { due_kg }
   recipe = part.lines.map(line => line.feed())
-  load = loading.next_load(recipe, part.forbidden, drop_kg, aboard, part.daily_limit_percent, sheet)
+  counted = loading.count_toward(recipe, aboard, successions)
+  load =
+    loading.next_load(recipe, part.forbidden, drop_kg, counted, part.daily_limit_percent, sheet)
   LoadOrder { due_kg, drop_kg, load }
 }
 

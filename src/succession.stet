@@ -22,6 +22,14 @@ pub fn successors(pile: Name, changeovers: Changeovers) -> List<Name> {
   found
 }
 
+// Returns the first that's wanted of the pile and its successors, or the pile itself if none is.
+pub fn stands_in_for(pile: Name, wanted: [Name], changeovers: Changeovers) -> Name {
+  claim result == pile or (wanted.has(result) and not wanted.has(pile))
+
+  if wanted.has(pile) { return pile }
+  successors(pile, changeovers).first_where(next => wanted.has(next)) else pile
+}
+
 // ## The split
 
 // How much of `kg` comes from the next pile on that day.
