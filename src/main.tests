@@ -1804,6 +1804,31 @@ test "the database keeps an empty pile off the sheets" {
   })
 }
 
+fn use_of(pile: Str) -> Text {
+  fields(admin().get("/piles/{pile}"), "daily_kg daily_dry_kg remaining_days")
+}
+
+fn count_stock(pile: Str, kg: Kg) {
+  expect admin().put("/piles/{pile}/stock/{today}", body("'kg':{kg}")).status() == 204
+}
+
+test "a pile's days count the use of each pile that changes over to it" {
+  with_north_and_soy(() => {
+    count_stock("north", 15_000)
+    expect use_of("north") == "3000.000 1200.000 5" and use_of("south") == "0.000 0.000 null"
+    _ = change_over("north", "south", tomorrow, 4)
+    expect use_of("south") == "0.000 1200.000 22"
+
+    _ = issue(tomorrow)
+    expect use_of("north") == "2250.000 900.000 6" and use_of("south") == "1000.000 1200.000 22"
+
+    _ = change_over("south", "west", march(20), 4)
+    expect use_of("west") == "0.000 1200.000 37"
+    _ = end_changeover("north")
+    expect use_of("west") == "0.000 0.000 null"
+  })
+}
+
 // Replaces the milkers' part of tomorrow's sheet with one weight from south.
 fn rewrite_south(kg: Kg) -> List<Statement> {
   [

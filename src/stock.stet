@@ -5,7 +5,6 @@ import sql { Row }
 import server/db { Page, Tx }
 import server/http
 import server/owned
-import server/row
 import server/verbs { Verbs }
 import ./access { Anybody }
 import ./adjustment { Portion }
@@ -28,7 +27,10 @@ data PileView {
   moisture_percent: Moisture,
   remaining_dry_kg: Kg,  // It's negative if more has been loaded than the last count found.
   daily_kg: Weight,      // What the latest sheet takes.
-  daily_dry_kg: Weight,  // That as dry feed, or more while the limit is holding a weight back.
+
+  // That as dry feed, or more while the limit is holding a weight back. It also counts the piles
+  // that change over to this one.
+  daily_dry_kg: Weight,
   remaining_days: Int?,
   changeover: Changeover?,
 }
@@ -37,32 +39,60 @@ PileView is Json { writes_null = true }
 
 fn list_piles(_: Anybody, edit tx: Tx, paging: owned.Wanted<50>) -> Page<PileView> {
   page = tx.page<Pile>(access.piles(), "name", paging.page())
-  Page { items: page.items.map(pile => view(edit tx, pile)), next: page.next }
+  Page { items: views(edit tx, page.items), next: page.next }
 }
 
 fn show_pile(_: Anybody, edit tx: Tx, pile: Name) -> PileView {
   found = piles.find(edit tx, pile)
-  view(edit tx, found)
+  views(edit tx, [found])[0]
 }
 
-fn view(edit tx: Tx, pile: Pile) -> PileView {
-  // A change of BARN_ZONE can put today before the day that a pile was opened.
-  day = max(calendar.today(), pile.opened_on)
-  moisture_percent = piles.moistures(edit tx, [(pile.name, day)])[0]
-  remaining_dry_kg = remaining_dry(edit tx, pile.name)
-  portions = latest_portions(edit tx, pile)
-  daily_dry_kg = portions.sum(portion => daily_dry(portion, moisture_percent))
-  PileView {
+// This takes the same few statements for any number of piles.
+fn views(edit tx: Tx, listed: [Pile]) -> List<PileView> {
+  today = calendar.today()
+  successions = changeovers.on_day(edit tx, today)
+  names = listed.map(pile => pile.name)
+  uses = own_uses(edit tx, names + succession.predecessors(Set.of(names), successions), today)
+
+  // A pile will have to give what the piles before it give now.
+  var daily = Map.of_pairs(uses.map((pile, use) => (pile, use.dry_kg)))
+  for pile, use in uses {
+    for next in succession.successors(pile, successions) {
+      daily.get_or_insert(next, 0) += use.dry_kg
+    }
+  }
+
+  remaining = remaining_dry(edit tx, names)
+  listed.map(pile => PileView {
     name: pile.name,
     ingredient: pile.ingredient,
     opened_on: pile.opened_on,
-    moisture_percent,
-    remaining_dry_kg,
-    daily_kg: portions.sum(portion => portion.kg),
-    daily_dry_kg,
-    remaining_days: remaining_days(remaining_dry_kg, daily_dry_kg),
-    changeover: changeovers.on_day(edit tx, calendar.today()).get(pile.name),
+    moisture_percent: uses[pile.name].moisture_percent,
+    remaining_dry_kg: remaining[pile.name],
+    daily_kg: uses[pile.name].kg,
+    daily_dry_kg: daily[pile.name],
+    remaining_days: remaining_days(remaining[pile.name], daily[pile.name]),
+    changeover: successions.get(pile.name),
+  })
+}
+
+// A pile's present moisture, and what the latest sheet takes from it.
+data Use { moisture_percent: Moisture, kg: Weight = 0, dry_kg: Weight = 0 }
+
+fn own_uses(edit tx: Tx, names: [Name], today: Day) -> Map<Name, Use> {
+  found = piles.find_all(edit tx, names).values()
+
+  // A change of BARN_ZONE can put today before the day that a pile was opened.
+  moistures = piles.moistures(edit tx, found.map(pile => (pile.name, max(today, pile.opened_on))))
+  var uses = Map<Name, Use>()
+  for i, pile in found { uses[pile.name] = Use { moisture_percent: moistures[i] } }
+  for portion in latest_portions(edit tx, names) {
+    edit use = uses[portion.need.pile]
+    use.kg += portion.kg
+    use.dry_kg += daily_dry(portion, use.moisture_percent)
   }
+
+  uses
 }
 
 // Later sheets move a weight toward the dry feed that's wanted, which rain doesn't change. So no
@@ -88,35 +118,41 @@ fn remaining_days(remaining: Kg, daily: Weight) -> Int? {
 expect remaining_days(99.999, 10) == 9 and remaining_days(100, 10) == 10
 expect remaining_days(-50, 10) == 0 and remaining_days(100, 0) is none
 
-data DayWeight is Row { day: Day, kg: Weight }
+// A stock count, or a day's loads.
+data DayWeight is Row { pile: Name, day: Day, kg: Weight, is_count: Bool }
 
-fn remaining_dry(edit tx: Tx, pile: Name) -> Kg {
-  count = row.required(
-    tx.one<DayWeight>(
-      "select day, kg from {access.stock_counts()} where pile = {pile} order by day desc limit 1"
-    )
-  )
-  loads = tx.all<DayWeight>("""
-    select day, sum(kg) as kg from {access.reports()} where pile = {pile} and day >= {count.day}
-    group by day
+fn remaining_dry(edit tx: Tx, names: [Name]) -> Map<Name, Kg> {
+  weights = tx.all<DayWeight>("""
+    select wanted.pile, weight.day, weight.kg, weight.is_count
+    from unnest({names}::text[]) as wanted (pile),
+      lateral (
+        select day, kg from {access.stock_counts()} where pile = wanted.pile order by day desc limit 1
+      ) counted,
+      lateral (
+        select counted.day, counted.kg, true as is_count
+        union all
+        select day, sum(kg), false from {access.reports()}
+        where pile = wanted.pile and day >= counted.day group by day
+      ) weight
     """)
-  total_dry(edit tx, pile, [count]) - total_dry(edit tx, pile, loads)
+  moistures = piles.moistures(edit tx, weights.map(weight => (weight.pile, weight.day)))
+  var remaining = Map<Name, Kg>()
+  for i, weight in weights {
+    dry_kg: Kg = dry_matter.dry(weight.kg, moistures[i])
+    remaining.get_or_insert(weight.pile, 0) += if weight.is_count { dry_kg } else { -dry_kg }
+  }
+
+  remaining
 }
 
-fn total_dry(edit tx: Tx, pile: Name, weights: [DayWeight]) -> Kg {
-  moistures = piles.moistures(edit tx, weights.map(weight => (pile, weight.day)))
-  var total: Kg = 0
-  for i, weight in weights { total += dry_matter.dry(weight.kg, moistures[i]) }
-  total
-}
-
-// Has one for each group that the latest sheet feeds from the pile.
-fn latest_portions(edit tx: Tx, pile: Pile) -> List<Portion> {
+// Has one for each group that the latest sheet feeds from each of the piles.
+fn latest_portions(edit tx: Tx, names: [Name]) -> List<Portion> {
   tx.all<Portion>("""
-    select portion.* from {access.sheet_portions()} portion
-    where portion.pile = {pile.name} and portion.day = (select max(day) from {access.sheets()})
+    select portion.*
+    from {access.sheet_portions()} portion join {access.piles()} pile on pile.name = portion.pile
+    where portion.pile = any({names}) and portion.day = (select max(day) from {access.sheets()})
       and not exists (
         select 1 from {access.bans()} ban
-        where ban.group_name = portion.group_name and ban.ingredient = {pile.ingredient})
+        where ban.group_name = portion.group_name and ban.ingredient = pile.ingredient)
     """)
 }

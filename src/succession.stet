@@ -22,6 +22,11 @@ pub fn successors(pile: Name, changeovers: Changeovers) -> List<Name> {
   found
 }
 
+// Returns the piles that change over to any of these, directly or through others.
+pub fn predecessors(piles: Set<Name>, changeovers: Changeovers) -> List<Name> {
+  changeovers.keys().filter(pile => successors(pile, changeovers).any(next => piles.has(next)))
+}
+
 // Returns the first that's wanted of the pile and its successors, or the pile itself if none is.
 pub fn stands_in_for(pile: Name, wanted: [Name], changeovers: Changeovers) -> Name {
   claim result == pile or (wanted.has(result) and not wanted.has(pile))
