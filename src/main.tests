@@ -1088,6 +1088,7 @@ test "a sheet from before appetites were restated is still the next one's baseli
       "insert into ingredient values ('corn')",
       "insert into pile values ('corn', 'corn', '2027-02-01')",
       "insert into moisture_test values ('corn', '2027-02-01', 60)",
+      "insert into stock_count values ('corn', '2027-02-01', 90000)",
       "insert into cow_group values ('milkers')",
       "insert into head_count values ('milkers', '2027-02-01', 100)",
       "insert into ration values ('milkers', '2027-02-01', 5, 15, 4)",
@@ -1826,6 +1827,23 @@ test "a pile's days count the use of each pile that changes over to it" {
     expect use_of("west") == "0.000 1200.000 37"
     _ = end_changeover("north")
     expect use_of("west") == "0.000 0.000 null"
+  })
+}
+
+test "a sheet names its piles that now have fewer than 7 days left" {
+  with_north_and_soy(() => {
+    count_stock("west", 0)  // It isn't on the sheet.
+    count_stock("soy", 2100)
+    expect sheet(today).json_at("running_low") == "[]"
+    count_stock("north", 15_000)
+    expect sheet(today).json_at("running_low") == `["north"]`
+    count_stock("soy", 2099.999)
+    expect issue(today).json_at("running_low") == `["north","soy"]`
+
+    forbid("milkers", ["soy"])
+    _ = change_over("north", "west", tomorrow, 4)
+    expect issue(tomorrow).json_at("running_low") == `["north","west"]`
+    expect sheet(today).json_at("running_low") == `["north"]`
   })
 }
 

@@ -10,6 +10,7 @@ import ./changeovers
 import ./groups
 import ./loading { Feed, NextLoad }
 import ./sheets { Entry }
+import ./stock
 import ./succession { Changeovers }
 import ./units { Cows, Day, Kg, Moisture, Name, Percent, Limit, Weighing, Weight }
 
@@ -19,7 +20,7 @@ pub fn add_routes(edit router: http.Router<Text>) {
   router.query("GET /sheets/:day/next-load/:group", show_next_load)
 }
 
-data Sheet is Json { day: Day, groups: List<GroupSheet> }
+data Sheet is Json { day: Day, groups: List<GroupSheet>, running_low: List<Name> }
 
 data GroupSheet {
   group: Name,
@@ -72,7 +73,8 @@ fn show_sheet(_: Anybody, edit tx: Tx, day: Day) -> Sheet {
     tx.all<Entry>("select * from {access.sheet_entries()} where day = {day} order by group_name")
   var parts = entries.map(entry => read_group(edit tx, entry))
   warn_of_carry_over(edit parts, feed_aboard(edit tx))
-  Sheet { day, groups: parts }
+  used = Set.of(parts.flat_map(part => part.lines.map(line => line.pile)))
+  Sheet { day, groups: parts, running_low: stock.running_low(edit tx, used.keys()) }
 }
 
 // Groups may be fed in any order, so any group's feed may be left in the wagon for any other.

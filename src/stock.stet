@@ -47,6 +47,15 @@ fn show_pile(_: Anybody, edit tx: Tx, pile: Name) -> PileView {
   views(edit tx, [found])[0]
 }
 
+const low_days = 7
+
+// Returns, sorted, those of the piles that have fewer than low_days left.
+pub fn running_low(edit tx: Tx, names: [Name]) -> List<Name> {
+  found = piles.find_all(edit tx, names).values()
+  low = views(edit tx, found).filter(view => view.remaining_days is some(days) and days < low_days)
+  low.map(view => view.name).sorted()
+}
+
 // This takes the same few statements for any number of piles.
 fn views(edit tx: Tx, listed: [Pile]) -> List<PileView> {
   today = calendar.today()
