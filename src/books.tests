@@ -2,7 +2,7 @@
 // with. It calls none of the server's code. Weights are in grams, percentages are in hundredths,
 // and days count from the first of March.
 
-pub const piles: List<Text> = ["north", "south", "soy-bin"]
+pub const piles: List<Text> = ["north", "south", "soy-bin", "west"]
 pub const groups: List<Text> = ["heifers", "milkers"]
 
 pub fn ingredient_of(pile: Str) -> Text {
@@ -15,6 +15,8 @@ pub data Line { pile: Text, dry: Int, moisture: Int, grams: Int, wanted_dry: Int
 
 // The last sheet's weights were scaled by `restated` over that sheet's appetite.
 pub data Entry { cows: Int, ration: Ration, appetite: Int, restated: Int, lines: List<Line> }
+
+pub data Changeover { to: Text, first_day: Int, days: Int, is_empty: Bool }
 
 // Each key is a pile or a group, and a day.
 pub type ByDay<T> = Map<(Text, Int), T>
@@ -34,6 +36,8 @@ pub data Books {
   leftovers: ByDay<Int> = Map(),
   issued: Set<Int> = Set(),
   entries: ByDay<Entry> = Map(),
+  changeovers: ByDay<List<Changeover>> = Map(),  // Each list has the pile's plan, or is empty.
+  counted: ByDay<Int> = Map(),                   // What the drops count for toward the sheet.
 }
 
 // Nothing is dated earlier.
@@ -108,6 +112,80 @@ pub fn Books.take_out(edit self, grams: Int) -> List<Lot> {
 pub fn Books.drop(edit self, group: Text, day: Int, grams: Int) {
   taken = @take_out(grams)
   @given[(group, day)] = merged(@lots_given(group, day) + taken)
+  @counted.get_or_insert((group, day), 0) += grams
+}
+
+// ## Changeovers
+
+pub fn Books.changeover(self, pile: Text, day: Int) -> Changeover? {
+  copy (try latest(@changeovers, pile, day)).first()
+}
+
+// Whether it's the pile itself, or one of its successors.
+fn Books.leads_to(self, pile: Text, other: Text, day: Int) -> Bool {
+  pile == other or (@changeover(pile, day) is some(plan) and @leads_to(plan.to, other, day))
+}
+
+fn Books.passed_on(self, pile: Text, grams: Int, day: Int) -> Int {
+  plan = @changeover(pile, day) else return 0
+  k = day - plan.first_day + 1
+  if plan.is_empty or k > plan.days { grams } else if k < 1 { 0 } else { grams * k / plan.days }
+}
+
+// How much of a ration's line for `from` gets as far as `pile`.
+fn Books.reaching(self, from: Text, grams: Int, pile: Text, day: Int) -> Int {
+  if from == pile { return grams }
+  plan = @changeover(from, day) else return 0
+  @reaching(plan.to, @passed_on(from, grams, day), pile, day)
+}
+
+fn Books.asked_of(self, pile: Text, ration: Ration, day: Int) -> Int {
+  ration.per_cow
+    .map((from, grams) => {
+      reached = @reaching(from, grams, pile, day)
+      reached - @passed_on(pile, reached, day)
+    })
+    .sum()
+}
+
+pub fn Books.set_changeover(edit self, pile: Text, take plans: List<Changeover>) {
+  @changeovers[(pile, @today)] = plans
+  for group in groups {
+    for day in @today..=@today + 1 {
+      ration = latest(@rations, group, day) else continue
+      if ration.per_cow.any((from, grams) => @reaching(from, grams, pile, day) > 0) {
+        @revise(group, from: day)
+      }
+    }
+  }
+}
+
+pub fn Books.mark_empty(edit self, pile: Text) {
+  plan = @changeover(pile, @today) else return
+  if plan.is_empty { return }
+  @changeovers[(pile, @today)] = [Changeover { ..plan, is_empty: true }]
+
+  days = [@today, @today + 1]
+  for group in groups {
+    first = days.first_where(day => {
+      @entries.get((group, day)) is some(entry) and entry.lines.any(line => line.pile == pile)
+    }) else continue
+
+    old_totals = days.map(day => @total(group, day))
+    @revise(group, from: first, even_if_begun: true)
+    for i, day in days {
+      counted = @counted.get((group, day)) else continue
+      total = @total(group, day)
+      if old_totals[i] > 0 and total > 0 {
+        @counted[(group, day)] = nearest(counted * total, old_totals[i])
+      }
+    }
+  }
+}
+
+fn Books.total(self, group: Text, day: Int) -> Int {
+  entry = @entries.get((group, day)) else return 0
+  entry.lines.filter(line => not @forbids(group, line.pile)).sum(line => line.grams)
 }
 
 // ## What was eaten
@@ -132,7 +210,11 @@ pub fn Books.eaten(self, group: Text, day: Int, left_out: [Text] = []) -> Int? {
 
 pub fn Books.percent_eaten(self, group: Text, day: Int, skips_banned: Bool = false) -> Int? {
   ration = try latest(@rations, group, day)
-  left_out = ration.per_cow.keys().filter(pile => skips_banned and @withheld(group, pile, day))
+  left_out = piles.filter(
+    pile => skips_banned
+      and @withheld(group, pile, day)
+      and ration.per_cow.any((written, _) => @leads_to(written, pile, day))
+  )
   per_cow = ration.per_cow.map((pile, grams) => if left_out.has(pile) { 0 } else { grams })
   dry = per_cow.sum() * (try latest(@cows, group, day))
   if dry == 0 { return none }
@@ -186,7 +268,8 @@ fn Books.work_out(self, group: Text, day: Int) -> Entry? {
   scaled_to = if last?.ration.daily_limit == 0 { previous } else { restated }
   var lines = List<Line>()
   for pile in piles {
-    dry = (ration.per_cow.get(pile) else continue) * cows
+    dry = @asked_of(pile, ration, day) * cows
+    if dry == 0 { continue }
     eaten_share = (10_000 - ration.target) * (10_000 - @moisture(pile, day))
     wanted = (dry * appetite * 10_000).ceil_div(eaten_share)
 
@@ -264,8 +347,9 @@ fn Books.latest_lines(self, pile: Text) -> List<Line> {
 pub fn Books.daily_use(self, pile: Text) -> Int { @latest_lines(pile).sum(line => line.grams) }
 
 pub fn Books.remaining_days(self, pile: Text) -> Int? {
-  daily = @latest_lines(pile).sum(line => {
-    max(@dry(Lot { loaded_on: @today, pile, grams: line.grams }), line.wanted_dry)
+  lines = piles.filter(from => @leads_to(from, pile, @today)).flat_map(from => @latest_lines(from))
+  daily = lines.sum(line => {
+    max(@dry(Lot { loaded_on: @today, pile: line.pile, grams: line.grams }), line.wanted_dry)
   })
 
   if daily == 0 { return none }

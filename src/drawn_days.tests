@@ -5,10 +5,12 @@ import random { Rng }
 import time { Date }
 import server/scenarios { Reply }
 import ./barn { admin, body }
-import ./books { Books, Lot, Ration, first_day, groups, ingredient_of, piles }
+import ./books { Books, Changeover, Lot, Ration, first_day, groups, ingredient_of, piles }
 import ./units { Kg, Percent }
 
 type Run { rng: Rng, books: Books = Books {}, reports: Int = 0 }
+
+const corn_piles: List<Text> = ["north", "south", "west"]
 
 table Step   | weight: F64 {
   pass_days  | 3
@@ -22,6 +24,9 @@ table Step   | weight: F64 {
   feed       | 4
   stray      | 2
   leftovers  | 5
+  plan       | 4
+  end_plan   | 1
+  run_out    | 3
 }
 
 pub fn run(seed: u64, steps: Int) {
@@ -30,7 +35,10 @@ pub fn run(seed: u64, steps: Int) {
   for _ in 0..steps {
     drawn.take_step()
     for day in drawn.books.today..=drawn.books.today + 1 {
-      drawn.check_cows(day, drawn.check_sheet(day))
+      parts = drawn.check_sheet(day)
+      drawn.check_cows(day, parts)
+      drawn.check_no_empty_pile(parts)
+      for part in parts { drawn.check_due(part, day) }
     }
 
     drawn.check_piles()
@@ -93,6 +101,9 @@ fn Run.take_step(edit self) {
     :feed => @follow_order(group, @recent_day(back: 0, ahead: 1))
     :stray => @feed_by_hand(group, pile, @recent_day(back: 3, ahead: 1))
     :leftovers => @weigh_leftovers(group)
+    :plan => @plan_changeover(@one_of(corn_piles), @one_of(corn_piles))
+    :end_plan => @end_changeover(@one_of(corn_piles))
+    :run_out => @mark_empty(@one_of(corn_piles))
   }
 }
 
@@ -144,7 +155,7 @@ fn Run.count_cows(edit self, group: Text, day: Int) {
 
 fn Run.set_ration(edit self, group: Text, day: Int) {
   var per_cow = Map<Text, Int>()
-  for pile in @rng.sample(piles, @one_of([1, 2, 3, 3])) {
+  for pile in @rng.sample(piles, @one_of([1, 2, 3, 4])) {
     per_cow[pile] = @one_of([1, 4_000, 4_000, 7_777, 12_000])
   }
 
@@ -182,6 +193,37 @@ fn Run.change_ban(edit self, group: Text, ingredient: Text) {
     expect admin().put(path, "").status() == 204
     @books.bans.add((group, ingredient))
   }
+}
+
+fn Run.plan_changeover(edit self, pile: Text, to: Text) {
+  before = @books.changeover(pile, @books.today)
+  plan = Changeover {
+    to,
+    first_day: @recent_day(back: 2, ahead: 3),
+    days: @one_of([1, 3, 7, 30]),
+    is_empty: before?.is_empty else false,
+  }
+
+  reply = barn.change_over(pile, to, date(plan.first_day), plan.days)
+  if before != plan and (to == pile or @books.changeover(to, @books.today) is not none) {
+    expect reply.text_at("code") == "bad_successor"
+    return
+  }
+
+  expect reply.status() == 204
+  if before != plan { @books.set_changeover(pile, [plan]) }
+}
+
+fn Run.end_changeover(edit self, pile: Text) {
+  has_plan = @books.changeover(pile, @books.today) is not none
+  expect barn.end_changeover(pile).status() == if has_plan { 204 } else { 404 }
+  if has_plan { @books.set_changeover(pile, []) }
+}
+
+fn Run.mark_empty(edit self, pile: Text) {
+  has_plan = @books.changeover(pile, @books.today) is not none
+  expect barn.mark_empty(pile).status() == if has_plan { 204 } else { 409 }
+  @books.mark_empty(pile)
 }
 
 // Enters or corrects the leftovers of one of the last three days on which the group was fed.
@@ -236,7 +278,7 @@ fn Run.follow_order(edit self, group: Text, day: Int) {
 
   order = json.decode<Order>(reply.body)
   planned = @allowed_lines(group, day).sum(line => line.kg.units)
-  expect order.due_kg.units == max(planned - @books.dropped(group, day), 0)
+  expect order.due_kg.units == max(planned - (@books.counted.get((group, day)) else 0), 0)
 
   load = order.load else return
   expect (load.discard_first_kg + load.carried_kg).units == @books.grams_aboard()
@@ -254,7 +296,7 @@ fn Run.follow_order(edit self, group: Text, day: Int) {
 
 // ## Checks
 
-data Sheet is Json { groups: List<Part> }
+data Sheet is Json { groups: List<Part>, running_low: List<Text> }
 
 data Part {
   group: Text,
@@ -264,13 +306,14 @@ data Part {
   lines: List<Line>,
 }
 
-data Line { pile: Text, ration_dry_kg: Kg, kg: Kg }
+data Line { pile: Text, ration_dry_kg: Kg, moisture_percent: Percent, kg: Kg }
 
 fn Run.allowed_lines(self, group: Text, day: Int) -> List<Line> {
   entry = @books.entries.get((group, day)) else return []
   entry.lines.filter(line => not @books.forbids(group, line.pile)).map(line => Line {
     pile: line.pile,
     ration_dry_kg: Kg.units(line.dry),
+    moisture_percent: Percent.units(line.moisture),
     kg: Kg.units(line.grams),
   })
 }
@@ -283,7 +326,8 @@ fn Run.check_sheet(self, day: Int) -> List<Part> {
     return []
   }
 
-  parts = json.decode<Sheet>(reply.body).groups
+  shown = json.decode<Sheet>(reply.body)
+  parts = shown.groups
   expect parts == groups.filter_map(group => {
     entry = try @books.entries.get((group, day))
     Part {
@@ -295,7 +339,28 @@ fn Run.check_sheet(self, day: Int) -> List<Part> {
     }
   })
 
+  expect shown.running_low == piles.filter(pile => {
+    parts.any(part => part.lines.any(line => line.pile == pile))
+      and @books.remaining_days(pile) is some(days)
+      and days < 7
+  })
+
   parts
+}
+
+fn Run.is_empty(self, pile: Text) -> Bool {
+  @books.changeover(pile, @books.today)?.is_empty else false
+}
+
+fn Run.check_no_empty_pile(self, parts: [Part]) {
+  for part in parts { expect not part.lines.any(line => @is_empty(line.pile)) }
+}
+
+fn Run.check_due(self, part: Part, day: Int) {
+  counted = @books.counted.get((part.group, day)) else return
+  order = json.decode<Order>(admin().get("/sheets/{date(day)}/next-load/{part.group}").body)
+  expect order.due_kg.units == max(part.lines.sum(line => line.kg.units) - counted, 0)
+  if order.load is some(load) { expect not load.add.any(added => @is_empty(added.pile)) }
 }
 
 // Whatever has been fed, a sheet that's still in use is for the cows that are there.
@@ -305,7 +370,8 @@ fn Run.check_cows(self, day: Int, parts: [Part]) {
   }
 }
 
-// No old sheet has changed, and no group ever had a sudden change.
+// No old sheet has changed, no split changed an ingredient's dry feed, and no group ever had a
+// sudden change.
 fn Run.check_all_sheets(edit self) {
   for (group, ingredient) in @books.bans.keys() { @change_ban(group, ingredient) }
 
@@ -313,6 +379,12 @@ fn Run.check_all_sheets(edit self) {
   for day in @books.issued.keys().sorted() {
     for part in @check_sheet(day) {
       entry = @books.entries.get((part.group, day)) else panic("the sheet is as in the books")
+      for ingredient in ["corn", "soy"] {
+        written = entry.ration.per_cow.filter((pile, _) => ingredient_of(pile) == ingredient)
+        expect part.lines_of(ingredient).sum(line => line.ration_dry_kg.units)
+          == written.values().sum() * part.cows
+      }
+
       if last.get(part.group) is some(before) {
         expect_no_sudden_change(before, part, entry.restated)
       }
@@ -322,8 +394,17 @@ fn Run.check_all_sheets(edit self) {
   }
 }
 
-fn Part.per_cow(self) -> List<(Text, Int)> {
-  @lines.map(line => (line.pile, line.ration_dry_kg.units / @cows))
+fn Part.lines_of(self, ingredient: Str) -> List<Line> {
+  @lines.filter(line => ingredient_of(line.pile) == ingredient)
+}
+
+// No split changes this.
+fn Part.per_cow(self) -> List<Int> {
+  ["corn", "soy"].map(name => @lines_of(name).sum(line => line.ration_dry_kg.units) / @cows)
+}
+
+fn Line.dry_grams(self) -> F64 {
+  F64(@kg.units) * F64(10_000 - @moisture_percent.units) / 10_000.0
 }
 
 // With the same ration, this goes only by the sheets. A new one brings the books' restated
@@ -332,7 +413,19 @@ fn expect_no_sudden_change(before: Part, after: Part, restated: Int) {
   old_appetite = before.appetite_percent.units
   new_appetite = if before.per_cow() == after.per_cow() { old_appetite } else { restated }
   for line in after.lines {
-    was = before.lines.first_where(other => other.pile == line.pile) else continue
+    was = before.lines.first_where(other => other.pile == line.pile) else {
+      // A new pile gives as much dry feed for its ration as its ingredient did, within the limit.
+      kin = before.lines_of(ingredient_of(line.pile))
+      if kin.is_empty() { continue }
+      steady = kin.sum(other => other.dry_grams()) * F64(line.ration_dry_kg.units * new_appetite)
+        / F64(kin.sum(other => other.ration_dry_kg.units) * old_appetite)
+
+      // The baseline is rounded up by under a gram, which the limit may double.
+      allowed = steady * F64(after.daily_limit_percent.units) / 10_000.0 + 2.0
+      expect (line.dry_grams() - steady).abs() <= allowed
+      continue
+    }
+
     scaled = books.scaled(
       was.kg.units,
       line.ration_dry_kg.units * new_appetite,

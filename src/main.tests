@@ -1871,5 +1871,5 @@ test "the database holds a new pile to its ingredient's last weight" {
 
 test "the server agrees with plain books, through any run of days" (seed: u64) {
   set_time_limit(5m)
-  with_server(() => drawn_days.run(seed, steps: 60))
+  with_server(() => drawn_days.run(seed, steps: 75))
 }
