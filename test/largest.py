@@ -2,10 +2,9 @@
 """Runs the largest barn that the limits allow through the built program."""
 import pathlib
 import sys
-import time
 
 sys.path.insert(0, str(pathlib.Path(__file__).parent / "support"))
-from server import call, day, refusal, running
+from server import call, day, refusal, running, timed
 
 PILES = [f"pile-{n:035}" for n in range(40)]
 GROUPS = [f"group-{n:034}" for n in range(100)]
@@ -14,13 +13,6 @@ RATION = {
     "limits": {"daily_limit_percent": 100, "appetite_limit_percent": 50,
                "leftover_target_percent": 50},
 }
-
-
-def timed(method, path, body=None):
-    start = time.monotonic()
-    reply = call(method, path, body)
-    print(f"{time.monotonic() - start:.2f} s for {method} {path}")
-    return reply
 
 
 def load(pile, offset):

@@ -33,6 +33,13 @@ def call(method, path, body=None):
         return json.loads(reply.read() or "null", parse_float=fractions.Fraction)
 
 
+def timed(method, path, body=None):
+    start = time.monotonic()
+    reply = call(method, path, body)
+    print(f"{time.monotonic() - start:.2f} s for {method} {path}")
+    return reply
+
+
 def refusal(method, path, body=None):
     try:
         call(method, path, body)
