@@ -199,6 +199,16 @@ pub fn next_portion(
     is_within(limits.daily_limit_percent, before.kg, result.kg)
   }
 
+  // Nor does a new pile bring one. With the same ration for its ingredient, the dry feed is within
+  // the limit of the last sheet's, apart from two grams of rounding.
+  claim if same_pile is none
+      and ration_grams(last) == need.ration_dry_kg.units
+      and last_appetite.restated_appetite_percent == last_appetite.old_appetite_percent {
+    dry = result.kg.units * (10_000 - need.moisture_percent.units)
+    (dry - exact_dry(last)).abs() * 10_000
+      <= exact_dry(last) * limits.daily_limit_percent.units + 2 * 10_000 * 10_000
+  }
+
   wanted_kg = wet_weight(need, appetite, limits.leftover_target_percent)
   baseline_kg = match last.first_where(portion => portion.need.pile == need.pile) {
     some(before) => before.kg.mul_div(
@@ -212,10 +222,39 @@ pub fn next_portion(
 
   step = baseline_kg.mul_div(limits.daily_limit_percent.units, whole, :floor)
     else panic("a share of a weight fits")
-  Portion {
-    need,
-    baseline_kg,
-    wanted_kg,
-    kg: wanted_kg.clamp(baseline_kg - step, baseline_kg + step),
+  kg = wanted_kg.clamp(baseline_kg - step, baseline_kg + step)
+  proof dry_feed_keeps_limit(
+    kg.units,
+    baseline_kg.units,
+    10_000 - need.moisture_percent.units,
+    exact_dry(last),
+    need.ration_dry_kg.units,
+    last_appetite.old_appetite_percent.units,
+    limits.daily_limit_percent.units,
+  )
+  Portion { need, baseline_kg, wanted_kg, kg }
+}
+
+// A weight that's within the limit of a baseline which holds `dry` has nearly that limit's dry
+// feed.
+proof fn dry_feed_keeps_limit(
+  grams: Int,
+  baseline: Int,
+  dry_share: Int,
+  dry: Int,
+  ration: Int,
+  appetite: Int,
+  limit: Int,
+) {
+  require ration > 0 and appetite > 0 and 0 < dry_share <= 10_000 and 0 <= limit <= 10_000
+  require (grams - baseline).abs() * 10_000 <= baseline * limit
+  claim if is_rounded_up(baseline, dry * ration * appetite, ration * appetite * dry_share) {
+    (grams * dry_share - dry).abs() * 10_000 <= dry * limit + 2 * 10_000 * 10_000
+  }
+
+  if is_rounded_up(baseline, dry * ration * appetite, ration * appetite * dry_share) {
+    prove is_rounded_up(baseline, dry, dry_share)
+    prove (grams * dry_share - baseline * dry_share).abs() * 10_000 <= baseline * dry_share * limit
+    prove baseline * dry_share * limit <= dry * limit + 10_000 * 10_000
   }
 }

@@ -184,8 +184,10 @@ fn show_next_load(_: Anybody, edit tx: Tx, day: Day, group: Name, batch: Batch) 
     }
   }
 
-  // Its ceilings are those of the same day's sheet.
-  claim before load_order(_, _, _, _, sheet, _) { recipes_on(day: day) returned sheet }
+  // Its ceilings are those of the same day's sheet, and its changeovers are that day's.
+  claim before load_order(_, _, _, _, sheet, successions) {
+    recipes_on(day: day) returned sheet and changeovers.on_day(day: day) returned successions
+  }
 
   entry = sheets.entry_on(edit tx, group, day)
     else fail error.new(404, "That group has no sheet for that day.", code: "no_sheet")

@@ -59,14 +59,41 @@ pub data Part { pile: Name, dry_kg_per_cow: Weight }
 
 // Divides a ration's lines among the piles that give them on that day.
 pub fn split(lines: [Part], changeovers: Changeovers, day: Day) -> List<Part> {
+  // No ingredient gains or loses a gram.
+  claim every ingredient: Set<Name> {
+    if is_kept_apart(ingredient, changeovers) {
+      grams_of(result, ingredient) == grams_of(lines, ingredient)
+    }
+  }
+
+  claim is_tidy(result, changeovers)
+
   var parts = List<Part>()
   for line in lines { hand_down(edit parts, line, changeovers, day) }
   parts
 }
 
 fn hand_down(edit parts: List<Part>, line: Part, changeovers: Changeovers, day: Day) {
+  proved require is_tidy(parts, changeovers)
+  claim is_tidy(parts, changeovers)
+  claim every ingredient: Set<Name> {
+    if is_kept_apart(ingredient, changeovers) {
+      grams_of(parts, ingredient)
+        == grams_of(old parts, ingredient) + grams_from(line.pile, line.dry_kg_per_cow, ingredient)
+    }
+  }
+
   var pile = line.pile, kg = line.dry_kg_per_cow
   while kg > 0 and changeovers.get(pile) is some(changeover) {
+    invariant is_tidy(parts, changeovers)
+    invariant every ingredient: Set<Name> {
+      if is_kept_apart(ingredient, changeovers) {
+        grams_of(parts, ingredient) + grams_from(pile, kg, ingredient)
+          == grams_of(old parts, ingredient)
+            + grams_from(line.pile, line.dry_kg_per_cow, ingredient)
+      }
+    }
+
     passed_kg = changeover.passed_on(kg, day)
     add(edit parts, pile, kg - passed_kg)
     pile = changeover.to
@@ -77,11 +104,38 @@ fn hand_down(edit parts: List<Part>, line: Part, changeovers: Changeovers, day: 
 }
 
 fn add(edit parts: List<Part>, pile: Name, kg: Weight) {
+  claim every ingredient: Set<Name> {
+    grams_of(parts, ingredient)
+      == grams_of(old parts, ingredient) + grams_from(pile, kg, ingredient)
+  }
+
   if kg == 0 { return }
   if parts.find_where(part => part.pile == pile) is some(at) {
     parts[at].dry_kg_per_cow += kg
   } else {
     parts.push(Part { pile, dry_kg_per_cow: kg })
+  }
+}
+
+// Whether no changeover leads into these piles or out of them, as with those of one ingredient.
+spec fn is_kept_apart(piles: Set<Name>, changeovers: Changeovers) -> Bool {
+  every pile, changeover in changeovers { piles.has(pile) == piles.has(changeover.to) }
+}
+
+spec fn grams_from(pile: Name, kg: Weight, piles: Set<Name>) -> Int {
+  if piles.has(pile) { kg.units } else { 0 }
+}
+
+spec fn grams_of(parts: [Part], piles: Set<Name>) -> Int {
+  parts.sum(part => grams_from(part.pile, part.dry_kg_per_cow, piles))
+}
+
+// Whether each part is for a different pile, is more than 0, and isn't for a pile that's empty.
+spec fn is_tidy(parts: [Part], changeovers: Changeovers) -> Bool {
+  every i in 0..parts.size {
+    parts[i].dry_kg_per_cow > 0
+      and not (changeovers.get(parts[i].pile) is some(changeover) and changeover.empty)
+      and every j in 0..i { parts[j].pile != parts[i].pile }
   }
 }
 
