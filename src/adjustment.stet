@@ -255,6 +255,5 @@ proof fn dry_feed_keeps_limit(
   if is_rounded_up(baseline, dry * ration * appetite, ration * appetite * dry_share) {
     prove is_rounded_up(baseline, dry, dry_share)
     prove (grams * dry_share - baseline * dry_share).abs() * 10_000 <= baseline * dry_share * limit
-    prove baseline * dry_share * limit <= dry * limit + 10_000 * 10_000
   }
 }
