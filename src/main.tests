@@ -1856,6 +1856,30 @@ fn rewrite_south(kg: Kg) -> List<Statement> {
   ]
 }
 
+test "a sheet whose new pile an older build started from 100% stands until it's revised" {
+  test_db.run(main, database.Migrations.steps[..38], autostart: false, () => {
+    write_directly([
+      "insert into ingredient values ('corn')",
+      "insert into pile values ('north', 'corn', '2027-02-01'), ('south', 'corn', '2027-02-01')",
+      "insert into moisture_test values ('north', '2027-02-01', 60), ('south', '2027-02-01', 70)",
+      "insert into stock_count select name, opened_on, 90000 from pile",
+      "insert into cow_group values ('milkers')",
+      "insert into head_count values ('milkers', '2027-02-01', 100)",
+      "insert into ration values ('milkers', '2027-02-01', 5, 15, 0), ('milkers', '2027-03-01', 5, 15, 0)",
+      "insert into ration_line values ('milkers', '2027-02-01', 'north', 12), ('milkers', '2027-03-01', 'south', 12)",
+      "insert into sheet values ('2027-02-28'), ('2027-03-01')",
+      "insert into sheet_entry select 'milkers', day, 100, 85, 5 from sheet",
+      "insert into sheet_portion values ('milkers', '2027-02-28', 'north', 1200, 60, 2550, 2550, 2550)",
+      "insert into sheet_portion values ('milkers', '2027-03-01', 'south', 1200, 70, 4000, 3400, 3800)",
+    ])
+    start([])
+    expect scenarios.becomes_true(1m, () => anonymous().get("/healthz").end is :status(200))
+    expect weights(sheet(today)) == "south 3800" and changeover_of("north") == "null"
+    expect weights(issue(tomorrow), column: "baseline_kg") == "south 3800"
+    expect weights(issue(today), column: "baseline_kg") == "south 3400"
+  })
+}
+
 test "the database holds a new pile to its ingredient's last weight" {
   with_north_and_soy(() => {
     _ = issue(tomorrow)
