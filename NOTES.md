@@ -2,6 +2,7 @@
 
 ## Open questions
 - **Should a new pile inherit a wrong test of the old one?** It does, since it starts from the last sheet's weights and moistures. If north is entered at 6% for 60%, the limit holds its 3,000 kg to 2,850, but that reads as 2,679 kg dry. South, at 70%, then starts from 8,930 kg where 4,000 is wanted, and comes down by one limit a day. A moisture range refuses such a test.
+- **Should the limit hold an ingredient's dry feed when both piles are already on the sheet?** It holds each pile's weight, and the split moves that in full. So if the limit is keeping south 20% short after rain, all that south takes over from north is 20% short too, at once.
 - **If an empty pile is only on a group's sheet for tomorrow, are today's weights worked out again too?** No. As with a head count, the work starts on the first day that it concerns.
 
 ## Rules that must always hold
