@@ -1,9 +1,8 @@
 # Notes
 
 ## Open questions
-- **Should a new pile inherit a wrong test of the old one?** It does, since it starts from the last sheet's weights and moistures. If north is entered at 6% for 60%, the limit holds its 3,000 kg to 2,850, but that reads as 2,679 kg dry. South, at 70%, then starts from 8,930 kg where 4,000 is wanted, and comes down by one limit a day. A moisture range refuses such a test.
-- **Should the limit hold an ingredient's dry feed when both piles are already on the sheet?** It holds each pile's weight, and the split moves that in full. So if the limit is keeping south 20% short after rain, all that south takes over from north is 20% short too, at once.
-- **If an empty pile is only on a group's sheet for tomorrow, are today's weights worked out again too?** No. As with a head count, the work starts on the first day that it concerns.
+- **May rounding take a weight past the daily limit?** The ticket says to take the nearest multiple, but rule 3 outranks it. From 3,000 kg under a limit of 5, a weight of 3,150 with a step of 20 becomes 3,140 and not 3,160. So a weight isn't always round, and under a limit of 0 a step changes nothing. "Steps" below has the rule.
+- **Should a coarse step stop a weight from being corrected?** It does, as the ticket's rule has it, where the limit allows less than half a step. With a step of 10 and a limit of 5, a weight of 90 kg may go to 94.5, which rounds back to 90 on every sheet, however much more is wanted. A finer step or a wider limit frees it.
 
 ## Rules that must always hold
 1. Every kilogram that was loaded has been dropped, has been discarded or is still aboard.
@@ -12,12 +11,14 @@
 4. A group is never told to be fed an ingredient that's forbidden to it, even one left in the wagon.
 5. A report from the robot counts once, however often it's sent.
 6. What a group ate is what it was given less what it left, dried by the moisture test for the day that it was loaded, even if that test was entered late.
-7. Only the nutritionist (or the manager) changes a ration, a limit, a moisture range, a changeover's plan or what's forbidden.
+7. Only the nutritionist (or the manager) changes a ration, a limit, a moisture range, a changeover's plan, a pile's step or what's forbidden.
 8. No load carries over an ingredient that's more than 0.1 kg past its ceiling.
 9. No moisture test outside its ingredient's range is accepted.
 10. A changeover never changes the dry feed that a group's ration asks of any ingredient, even by a gram.
 11. While a pile is marked empty, no sheet or next load for today or later asks for it.
 12. A changeover is no way round the daily limit, apart from the moisture at which a new pile starts.
+13. Issuing a sheet again, with nothing else changed, gives the same weights.
+14. A step never changes a ration, or a weight that the robot reported.
 
 ## Other rules
 Reports
@@ -34,16 +35,22 @@ Sheets
 - Appetite is the percentage of its ration that the group ate on its latest day with leftovers, among the seven before the sheet's. With no such day it's 100. It doesn't fall if no more than the target was left, and is at least 100 if nothing was.
 - Appetite leaves out the ration's piles that are forbidden when the sheet is worked out, though the intake's percentage doesn't. Those are its piles as written, and their successors on the meal's day. Meals up to and including the day on which a ban was last lifted go on leaving that ingredient's piles out.
 - The daily limit is strict. It measures each pile's wet weight for a group against that group's last sheet, with the corrections for moisture and for leftovers counted together. So heavy rain can take a few days to make up.
-- A new ration, head count or split isn't an adjustment, so it moves a weight in full.
-- A pile that wasn't on the group's last sheet starts from its ingredient's dry feed there, by that sheet's weights and moistures, even if it was forbidden. That's multiplied by the pile's ration dry feed over the ingredient's old one, and by any restating, and made wet at the pile's own moisture, rounding up once to the gram. If the ingredient is new too, the pile starts from the ration at its present moisture.
+- A new ration, head count or split isn't an adjustment, so it moves a weight in full. A split moves each pile's own weight, so if the limit is keeping a pile short, all that it takes over is short too.
+- A pile that wasn't on the group's last sheet starts from its ingredient's dry feed there, by that sheet's weights and moistures, even if it was forbidden. That's multiplied by the pile's ration dry feed over the ingredient's old one, and by any restating, and made wet at the pile's own moisture, rounding up once to the gram. So it inherits a wrong test that nobody has corrected. If the ingredient is new too, the pile starts from the ration at its present moisture.
 - When the ration's total dry feed per cow changes, the last sheet's appetite and a meal's percentage of the old ration are restated. Each is multiplied by the old total over the new, to the nearest hundredth, but kept between what it was and 100. Both totals leave out the piles that are forbidden when the sheet is worked out, and if either is 0 nothing is restated. Feed whose ban has been lifted counts in both.
 - The last sheet's weights are then also scaled by its restated appetite over its old one, as part of the new ration, unless that sheet's daily limit was 0. Moisture and leftovers are held to the limit from there.
 - However many days have passed since the group's last sheet, a weight moves by one limit.
-- A new ration or head count revises today's and tomorrow's sheets by itself. A new test or leftover does so when the sheet is issued again.
+- A new ration or head count revises today's and tomorrow's sheets by itself. A new test or leftover, or setting or ending a step, counts when the weights are next worked out, as when the sheet is issued again.
 - A group's weights for a day stand once it has had a drop for that day, or for a later day whose sheet it's on. If today's sheet is first issued once a group is being fed tomorrow's, the group isn't on it. A ban still applies at once, and nothing is added in the banned feed's place.
 - A count that changes a group's cows for today or tomorrow has its weights worked out again from that day on, even where feeding has begun, with the ration, tests and leftovers as they now are. What's been dropped still counts toward what's due. A count that changes nothing leaves begun weights standing.
 - A group with no cows or no ration isn't on the sheet.
 - An old sheet is shown with today's bans. The intake shows what was really dropped, and whether it was forbidden then.
+
+Steps
+- The weight that a group would get from a pile with a step, after the daily limit, is rounded to the nearest multiple of the step, with a half going up. One that would round to 0 is left as it is. `wanted_kg` and `baseline_kg` stay to the gram.
+- If that multiple is past the daily limit of `baseline_kg`, even on a group's first sheet, the weight is rounded the other way, so long as that's still a move from the baseline toward what's wanted. Otherwise it's left as it is.
+- The total, what's due, the pile's daily use and the next sheet's baseline go by the rounded weight. The next load does no rounding of its own.
+- A step stays with its own pile in a changeover.
 
 Changeovers
 - On its kth day, k ÷ `days` of each ration line for the pile comes from `to`, rounded down to the gram per cow, and the old pile gives the rest. Afterward `to` gives it all. A part that reaches a pile with its own changeover is split again, by itself. Parts for one pile are then added up, and 0 gets no line.
@@ -52,7 +59,7 @@ Changeovers
 - It revises a group's sheets as a new ration does, from the first of today and tomorrow on which any of its ration reaches that pile. Other groups' sheets are left alone.
 - Sending the same plan again changes nothing, even if `to` has since been given a changeover.
 - From the day that a pile is marked empty, `to` gives it all, even before the first day. Replacing the plan keeps the mark, and only deleting it clears it. The pile's stock is left alone, and a load from it is still recorded.
-- The mark has a group's weights worked out again from the first of today and tomorrow whose sheet has that pile, even where feeding has begun, with the ration, tests and leftovers as they now are. Marking it again changes nothing.
+- The mark has a group's weights worked out again from the first of today and tomorrow whose sheet has that pile, even where feeding has begun, with the ration, tests and leftovers as they now are. So a pile that's only on tomorrow's sheet leaves today's alone. Marking it again changes nothing.
 - The same share of the day's feed then stays due. The drops so far count at their weight times the new total over the old, to the nearest gram. Both totals leave out what's forbidden, and if either is 0 nothing is scaled. Those drops go on counting at that weight after a new head count, and another pile's mark scales it again. The intake and the leftovers go by what was really dropped.
 
 The next load
@@ -63,7 +70,7 @@ The next load
 
 Piles
 - A moisture range includes both its ends, which are each 0 to 99%. It holds for any test that's entered or corrected after it's set, whatever the test's day. Earlier tests stand.
-- Remaining days are the dry feed left since the last stock count, divided by the dry feed that the latest sheet takes, rounded down. Where the limit is holding a weight below what's wanted, as after rain, the wanted dry feed counts, even under a limit of 0. The days are null if that comes to 0.
+- Remaining days are the dry feed left since the last stock count, divided by the dry feed that the latest sheet takes, rounded down. Where the limit is holding a weight below what's wanted, as after rain, the wanted dry feed counts, even under a limit of 0. A weight that's just the wanted one rounded to its step isn't being held. The days don't foresee how later sheets will round. They're null if the daily dry feed comes to 0.
 - A pile's daily dry feed also counts that of each pile that changes over to it, directly or through others, even before the first day.
 - A sheet's `running_low` names those of its lines' piles that now have fewer than 7 remaining days. A pile whose days are null isn't named.
 
