@@ -89,6 +89,11 @@ StockCounts is tables.Shared { name = "stock_count" }
 pub fn stock_counts() -> Rows<StockCounts> { StockCounts.rows().read_only() }
 pub fn edit_stock_counts(_: Worker) -> Writable<StockCounts, Everyone> { StockCounts.rows() }
 
+pub type PileSteps {}
+PileSteps is tables.Shared { name = "pile_step" }
+pub fn pile_steps() -> Rows<PileSteps> { PileSteps.rows().read_only() }
+pub fn edit_pile_steps(_: Nutritionist) -> Writable<PileSteps, Everyone> { PileSteps.rows() }
+
 pub type Changeovers {}
 
 Changeovers is tables.Shared {

@@ -103,6 +103,12 @@ pub fn end_changeover(pile: Str) -> Reply { admin().delete("/piles/{pile}/change
 
 pub fn mark_empty(pile: Str) -> Reply { admin().put("/piles/{pile}/empty", "") }
 
+pub fn set_step(pile: Str, kg: Kg) {
+  expect admin().put("/piles/{pile}/step", body("'kg':{kg}")).status() == 204
+}
+
+pub fn end_step(pile: Str) -> Reply { admin().delete("/piles/{pile}/step") }
+
 pub fn load(day: Str, pile: Str, kg: Kg) -> Text {
   body("'type':'load', 'day':'{day}', 'pile':'{pile}', 'kg':{kg}")
 }

@@ -494,5 +494,13 @@ pub Migrations is db.Schema {
           primary key (group_name, day))
         """,
     ),
+    db.step(
+      "create_pile_step",
+      """
+        create table pile_step (
+          pile text primary key references pile,
+          kg numeric(18, 3) not null check (kg > 0 and kg <= 100))
+        """,
+    ),
   ]
 }

@@ -21,6 +21,7 @@ import ./intake
 import ./reports
 import ./groups
 import ./piles
+import ./steps
 
 fn add_routes(edit router: http.Router<Text>) {
   // Each write names the thing that it saves, so a retry needs no key to be safe.
@@ -29,6 +30,7 @@ fn add_routes(edit router: http.Router<Text>) {
   accounts.add_routes(edit router)
   ingredients.add_routes(edit router)
   piles.add_routes(edit router)
+  steps.add_routes(edit router)
   changeovers.add_routes(edit router)
   groups.add_routes(edit router)
   reports.add_routes(edit router)

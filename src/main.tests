@@ -11,7 +11,7 @@ import ./units { Kg, Percent }
 import ./barn {
   add_group, admin, body, change_over, changeover, count_cows, discard, drop, end_changeover,
   mark_empty, exact_ration, fields, hire, kg_at, leave, load, moisture_range, open_pile, pass_days,
-  ration, report, set_ration, test_moisture,
+  ration, report, set_ration, test_moisture, set_step, end_step,
 }
 
 with scenarios, Keys, KeyChecks = barn.test_keys()
@@ -241,6 +241,9 @@ fn hire_crew(name: Str) -> Customer {
   _ = test_moisture("north", today, 61)
   _ = worker.put("/piles/north/stock/{today}", body("'kg':90000"))
   _ = nutritionist.put(corn_range, moisture_range(0, 99))
+  _ = nutritionist.put("/piles/north/step", body("'kg':10"))
+  _ = nutritionist.delete("/piles/north/step")
+  set_step("north", 20)
   _ = open_pile("{name}-pile", "corn", 100_000, 70)
   _ = nutritionist.put("/piles/north/changeover", changeover("{name}-pile", tomorrow, 4))
   _ = nutritionist.delete("/groups/heifers/forbidden/soy")
@@ -261,6 +264,7 @@ fn hire_crew(name: Str) -> Customer {
       ([worker, robot], "select * from ban"),
       ([worker, robot], "select * from lifted_ban"),
       ([worker, robot], "select * from moisture_range"),
+      ([worker, robot], "select * from pile_step"),
       (
         [worker, robot],
         "select pile, set_on, ended_on, successor, first_day, days from changeover",
@@ -1888,6 +1892,40 @@ test "the database holds a new pile to its ingredient's last weight" {
     }
 
     write_directly(rewrite_south(4000))
+  })
+}
+
+// ## Steps
+
+fn step_of(pile: Str) -> Text { admin().get("/piles/{pile}").json_at("step_kg") }
+
+test "the nutritionist sets, replaces and ends a step, and the pile shows it" {
+  with_north_and_soy(() => {
+    path = "/piles/north/step"
+    nina = hire("nina", "nutritionist")
+    expect nina.delete(path).status() == 404 and step_of("north") == "null"
+    expect nina.put(path, body("'kg':0.001")).status() == 204
+    for role in ["worker", "robot"] {
+      client = hire(role, role)
+      expect client.put(path, body("'kg':10")).status() == 403
+      expect client.delete(path).status() == 403
+    }
+
+    for kg in ["0", "-10", "0.0005", "100.001", "null"] {
+      expect nina.put(path, body("'kg':{kg}")).status() == 400
+    }
+
+    for reply in [nina.put("/piles/east/step", body("'kg':10")), end_step("east")] {
+      expect reply.status() == 404 and reply.text_at("code") == "unknown_pile"
+    }
+
+    expect step_of("north") == "0.001"
+    set_step("north", 100)
+    set_step("soy", 1)
+    expect fields(admin().get("/piles"), "0.step_kg 1.step_kg", "items.") == "100.000 null"
+    expect nina.delete(path).status() == 204
+    expect step_of("north") == "null" and step_of("soy") == "1.000"
+    expect nina.delete(path).text_at("code") == "no_step"
   })
 }
 

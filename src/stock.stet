@@ -12,8 +12,9 @@ import ./calendar
 import ./changeovers
 import ./dry_matter
 import ./piles { Pile }
+import ./steps
 import ./succession { Changeover }
-import ./units { Day, Kg, Moisture, Name, Weight }
+import ./units { Day, Kg, Moisture, Name, Step, Weight }
 
 pub fn add_routes(edit router: http.Router<Text>) {
   router.query("GET /piles", list_piles)
@@ -33,6 +34,7 @@ data PileView {
   daily_dry_kg: Weight,
   remaining_days: Int?,
   changeover: Changeover?,
+  step_kg: Step?,
 }
 
 PileView is Json { writes_null = true }
@@ -72,6 +74,7 @@ fn views(edit tx: Tx, listed: [Pile]) -> List<PileView> {
   }
 
   remaining = remaining_dry(edit tx, names)
+  pile_steps = steps.of_piles(edit tx, names)
   listed.map(pile => PileView {
     name: pile.name,
     ingredient: pile.ingredient,
@@ -82,6 +85,7 @@ fn views(edit tx: Tx, listed: [Pile]) -> List<PileView> {
     daily_dry_kg: daily[pile.name],
     remaining_days: remaining_days(remaining[pile.name], daily[pile.name]),
     changeover: successions.get(pile.name),
+    step_kg: pile_steps.get(pile.name),
   })
 }
 

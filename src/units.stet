@@ -17,6 +17,9 @@ pub type Weight = Kg where it >= 0
 // One reading of the wagon's scale.
 pub type Weighing = Kg where 0 < it <= 100_000
 
+// A pile's scale reads in multiples of this.
+pub type Step = Kg where 0 < it <= 100
+
 pub type Percent = Decimal(2)
 
 // The share of a feed's weight that's water.
