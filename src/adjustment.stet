@@ -3,7 +3,7 @@
 import json { Json }
 import sql { Row }
 import ./dry_matter { whole }
-import ./units { Kg, Limit, Moisture, Name, Percent, Weight }
+import ./units { Kg, Limit, Moisture, Name, Percent, Step, Weight }
 
 type LeftoverTarget = Percent where 0 <= it <= 50
 type AppetiteLimit = Percent where 0 <= it <= 50
@@ -99,10 +99,16 @@ pub data LastAppetite is Row {
 
 pub type Positive = Kg where it > 0
 
-// What the ration asks of one pile, for the whole group.
-pub data Need is Row { pile: Name, ration_dry_kg: Positive, moisture_percent: Moisture }
+// What the ration asks of one pile, for the whole group, with that pile's moisture and step.
+pub data Need is Row {
+  pile: Name,
+  ration_dry_kg: Positive,
+  moisture_percent: Moisture,
+  step_kg: Step? = none,
+}
 
-// One weight on a sheet. `kg` is as near to `wanted_kg` as the limit lets it go from `baseline_kg`.
+// One weight on a sheet. `kg` is as near to `wanted_kg` as the limit lets it go from `baseline_kg`,
+// and is then rounded to the step.
 pub data Portion is Row { need: Need, baseline_kg: Positive, wanted_kg: Positive, kg: Positive }
 
 // The wet weight that holds the dry feed for `appetite`, with the target left over.
@@ -122,6 +128,66 @@ spec fn is_rounded_up(value: Int, numerator: Int, denominator: Int) -> Bool {
 spec fn is_within(limit: Limit, from: Kg, to: Kg) -> Bool {
   (to.units - from.units) * 10_000 <= from.units * limit.units
     and (from.units - to.units) * 10_000 <= from.units * limit.units
+}
+
+fn allowance(limit: Limit, baseline_kg: Positive) -> Kg {
+  baseline_kg.mul_div(limit.units, whole, :floor) else panic("a share of a weight fits")
+}
+
+// The nearest weight to the wanted one that the limit allows.
+fn limited_weight(wanted_kg: Positive, baseline_kg: Positive, limit: Limit) -> Positive {
+  claim is_within(limit, baseline_kg, result)
+  claim every other: Positive {
+    if is_within(limit, baseline_kg, other) {
+      (result.units - wanted_kg.units).abs() <= (other.units - wanted_kg.units).abs()
+    }
+  }
+
+  most = allowance(limit, baseline_kg)
+  wanted_kg.clamp(baseline_kg - most, baseline_kg + most)
+}
+
+// The nearest multiple of the step, with a half going up. A weight is never rounded to 0.
+pub fn round_to_step(kg: Positive, step_kg: Step?) -> Positive {
+  claim match step_kg {
+    some(step) if 2 * kg.units >= step.units =>
+      result.units % step.units == 0 and -step.units < 2 * (result.units - kg.units) <= step.units
+    else => result == kg
+  }
+
+  step = step_kg else return kg
+  multiples = (2 * kg.units + step.units) / (2 * step.units)
+  if multiples == 0 { kg } else { step * multiples }
+}
+
+// The daily limit outranks the step. Where the nearest multiple is past it, the one on the other
+// side will do, unless that would undo the move from the baseline.
+fn round_within_limit(
+  kg: Positive,
+  step_kg: Step?,
+  baseline_kg: Positive,
+  limit: Limit,
+) -> Positive {
+  claim if is_within(limit, baseline_kg, kg) { is_within(limit, baseline_kg, result) }
+  claim match step_kg {
+    some(step) => (result.units - kg.units).abs() < step.units
+      and (result.units % step.units == 0 or result == kg)
+    none => result == kg
+  }
+
+  // The limit changes nothing else, and never stops or reverses a correction by rounding it.
+  claim if is_within(limit, baseline_kg, round_to_step(kg, step_kg)) {
+    result == round_to_step(kg, step_kg)
+  } else {
+    result == kg or min(baseline_kg, kg) < result < max(baseline_kg, kg)
+  }
+
+  step = step_kg else return kg
+  nearest = round_to_step(kg, step)
+  if (nearest - baseline_kg).abs() <= allowance(limit, baseline_kg) { return nearest }
+  if baseline_kg < nearest - step < kg < nearest { return nearest - step }
+  if nearest < kg < nearest + step < baseline_kg { return nearest + step }
+  kg
 }
 
 // The dry feed that these weights hold at their own moistures, in ten-thousandths of a gram.
@@ -182,10 +248,17 @@ pub fn next_portion(
     }
   }
 
-  // The weight is the nearest to the wanted one that the limit allows.
+  // The weight is the nearest to the wanted one that the limit allows, rounded to any step.
   claim is_within(limits.daily_limit_percent, result.baseline_kg, result.kg)
+  claim result.kg == round_within_limit(
+    limited_weight(result.wanted_kg, result.baseline_kg, limits.daily_limit_percent),
+    need.step_kg,
+    result.baseline_kg,
+    limits.daily_limit_percent,
+  )
+
   claim every other: Positive {
-    if is_within(limits.daily_limit_percent, result.baseline_kg, other) {
+    if need.step_kg is none and is_within(limits.daily_limit_percent, result.baseline_kg, other) {
       (result.kg.units - result.wanted_kg.units).abs()
         <= (other.units - result.wanted_kg.units).abs()
     }
@@ -220,9 +293,8 @@ pub fn next_portion(
     none => inherited_baseline(need, last, last_appetite)
   }
 
-  step = baseline_kg.mul_div(limits.daily_limit_percent.units, whole, :floor)
-    else panic("a share of a weight fits")
-  kg = wanted_kg.clamp(baseline_kg - step, baseline_kg + step)
+  limited_kg = limited_weight(wanted_kg, baseline_kg, limits.daily_limit_percent)
+  kg = round_within_limit(limited_kg, need.step_kg, baseline_kg, limits.daily_limit_percent)
   proof dry_feed_keeps_limit(
     kg.units,
     baseline_kg.units,

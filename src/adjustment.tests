@@ -63,6 +63,40 @@ test "a new pile starts from all of its ingredient's dry feed, and is rounded on
   expect next_portion(corn(1, 30), gram, 100, limits, unchanged).baseline_kg == 1.715
 }
 
+test "a weight goes to the nearest step, with a half going up, but never to 0" {
+  expect round_to_step(3074.999, 10) == 3070 and round_to_step(3075, 10) == 3080
+  expect round_to_step(0.499, 1) == 0.499 and round_to_step(0.5, 1) == 1
+  expect round_to_step(0.004, 0.003) == 0.003 and round_to_step(0.005, 0.003) == 0.006
+  expect round_to_step(3076.924, 0.001) == 3076.924 and round_to_step(3076.924, none) == 3076.924
+}
+
+test "a multiple that's past the limit gives way to one that's still a move, or to none" {
+  expect round_within_limit(3150, 20, 3000, 5) == 3140
+  expect round_within_limit(2850, 40, 3000, 5) == 2880
+  expect round_within_limit(3145, 10, 3000, 5) == 3150  // It's just at the limit.
+  expect round_within_limit(157.5, 10, 150, 5) == 157.5
+  expect round_within_limit(159.6, 10, 152, 5) == 159.6
+  expect round_within_limit(142.5, 10, 150, 5) == 142.5
+  expect round_within_limit(3030, 20, 3030, 0) == 3030
+}
+
+type SmallWeight = Kg where 100 <= it <= 1000
+
+// A limit of 10 allows these weights at least half a step.
+test "a step doesn't keep a weight from what's wanted, if the limit allows half of it" (
+  first_kg: SmallWeight,
+  wanted_kg: SmallWeight,
+) {
+  need = Need { ..corn(wanted_kg, 0), step_kg: 20 }
+  var portion = fed("north", wanted_kg, 0, first_kg)
+  for _ in 0..60 {
+    no_target = Limits { ..limits, leftover_target_percent: 0 }
+    portion = next_portion(need, [portion], 100, no_target, unchanged)
+  }
+
+  expect (portion.kg - wanted_kg).abs() <= 10 and portion.kg.units % 20_000 == 0
+}
+
 type RationDry = Kg where 0 < it <= 1_000_000
 
 test "no run of days takes a weight past 300 times its ration" (

@@ -502,5 +502,6 @@ pub Migrations is db.Schema {
           kg numeric(18, 3) not null check (kg > 0 and kg <= 100))
         """,
     ),
+    db.step("add_portion_step", "alter table sheet_portion add column step_kg numeric(18, 3)"),
   ]
 }

@@ -1929,6 +1929,151 @@ test "the nutritionist sets, replaces and ends a step, and the pile shows it" {
   })
 }
 
+// North has a step of 10 and has tested at 61%, and only tomorrow's sheet has been issued since.
+fn with_rounded_north(scene: fn()) {
+  with_north_and_soy(() => {
+    set_step("north", 10)
+    _ = test_moisture("north", today, 61)
+    _ = issue(tomorrow)
+    scene()
+  })
+}
+
+fn first_line(reply: Reply) -> Text {
+  fields(reply, "kg wanted_kg baseline_kg", "groups.0.lines.0.")
+}
+
+test "a rounded weight is the total's, the pile's and the next baseline's, however often it's issued" {
+  with_rounded_north(() => {
+    shown = sheet(tomorrow)
+    expect first_line(shown) == "3080.000 3076.924 3000.000"
+    expect shown.json_at("groups.0.total_kg") == "3380.000" and due_on(tomorrow) == "3380.000"
+    expect fields(admin().get("/piles/north"), "step_kg daily_kg") == "10.000 3080.000"
+    expect issue(tomorrow).body == shown.body
+
+    pass_days(1)
+    expect first_line(issue(march(3))) == "3080.000 3076.924 3080.000"
+  })
+}
+
+test "a new head count's weights are rounded, with a half going up" {
+  for (step_kg, kg) in [(Kg(20), 3040), (25, 3025)] {
+    with_north_and_soy(() => {
+      set_step("north", step_kg)
+      count_cows("milkers", today, 101)
+      expect first_line(sheet(today)) == "{kg}.000 3030.000 3030.000"
+      expect weights(sheet(today)) == "north {kg}, soy 303"
+    })
+  }
+}
+
+test "a step counts when the weights are next worked out, and begun weights stand" {
+  with_north_and_soy(() => {
+    count_cows("milkers", today, 101)
+    set_step("north", 20)
+    expect weights(sheet(today)) == "north 3030, soy 303"
+    expect weights(issue(today)) == "north 3040, soy 303"
+    _ = end_step("north")
+    expect weights(sheet(today)) == "north 3040, soy 303"
+    expect weights(issue(today)) == "north 3030, soy 303"
+
+    report([load(today, "north", 100), drop(today, "milkers", 100)])
+    set_step("north", 20)
+    expect weights(issue(today)) == "north 3030, soy 303"
+    expect weights(issue(tomorrow)) == "north 3040, soy 303"
+  })
+}
+
+test "a step stays with its own pile in a changeover" {
+  with_north_and_soy(() => {
+    for pile in ["north", "south"] { set_step(pile, 10) }
+    _ = change_over("north", "south", tomorrow, 7)
+    expect weights(issue(tomorrow)) == "north 2570, south 570, soy 300"
+    _ = end_step("south")
+    expect weights(issue(tomorrow)) == "north 2570, south 571.334, soy 300"
+
+    set_step("south", 10)
+    _ = issue(tomorrow)
+    pass_days(1)
+    expect weights(issue(march(3))) == "north 2140, south 1140, soy 300"
+  })
+}
+
+test "a weight that would round to 0 is left as it is" {
+  with_north_and_soy(() => {
+    set_step("soy", 1)
+    _ = set_ration("milkers", today, exact_ration([("north", 12), ("soy", 0.004)], [5, 15, 0]))
+    expect weights(sheet(today)) == "north 3000, soy 0.4"
+  })
+}
+
+test "a step rounds no load, report or ration" {
+  with_rounded_north(() => {
+    path = "/sheets/{tomorrow}/next-load/milkers"
+    expect weights(admin().get(path), "load.add") == "north 3080, soy 300"
+    expect weights(admin().get("{path}?max_kg=422.5"), "load.add") == "north 385, soy 37.5"
+
+    report([load(tomorrow, "north", 383.2)])
+    expect weights(admin().get("/wagon"), "lots") == "north 383.2"
+    expect weights(sheet(tomorrow), column: "ration_dry_kg") == "north 1200, soy 300"
+    plan = admin().get("/groups/milkers/plan/{tomorrow}")
+    expect weights(plan, "ration.lines", "dry_kg_per_cow") == "north 12, soy 3"
+  })
+}
+
+test "rounding takes no weight past the daily limit" {
+  with_north_and_soy(() => {
+    for pile in ["north", "soy"] { set_step(pile, 20) }
+    _ = test_moisture("north", today, 70)
+    _ = test_moisture("soy", today, 10)
+    expect weights(issue(tomorrow)) == "north 3140, soy 315"
+
+    _ = set_ration("milkers", tomorrow, exact_ration([("north", 12), ("soy", 3)], [0, 15, 0]))
+    count_cows("milkers", tomorrow, 101)
+    expect weights(sheet(tomorrow)) == "north 3030, soy 303"
+  })
+}
+
+test "a pile's dry use goes by the rounded weight, unless the limit is holding that back" {
+  with_north_and_soy(() => {
+    set_step("north", 25)
+    count_cows("milkers", today, 101)
+    expect use_of("north") == "3025.000 1210.000 29"
+    _ = end_step("north")
+    expect use_of("north") == "3025.000 1210.000 29"
+
+    set_step("north", 20)
+    _ = issue(today)
+    _ = test_moisture("north", today, 70)
+    expect use_of("north") == "3040.000 1216.000 29"
+    _ = issue(tomorrow)
+    expect use_of("north") == "3180.000 1212.000 29"
+  })
+}
+
+test "a step that races both days' sheets leaves tomorrow's resting on today's" {
+  set_time_limit(5m)
+  with_north_and_soy(() => {
+    count_cows("milkers", today, 101)
+    calls: List<(Text, Text)> = [
+      ("/piles/north/step", body("'kg':20")),
+      ("/sheets/{today}", ""),
+      ("/sheets/{tomorrow}", ""),
+    ]
+
+    statuses = simulate(only: [], () => {
+      tasks.map_index(3, i => admin().put(calls[i].0, calls[i].1).status())
+    })
+
+    expect statuses == [204, 200, 200]
+    expect weights(sheet(tomorrow), column: "baseline_kg") == weights(sheet(today))
+
+    // Once today's is rounded, so is tomorrow's.
+    expect "{due_on(today)} {due_on(tomorrow)}" is "3333.000 3333.000" | "3333.000 3343.000"
+      | "3343.000 3343.000"
+  })
+}
+
 // ## Runs of days
 
 test "the server agrees with plain books, through any run of days" (seed: u64) {

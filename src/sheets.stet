@@ -10,6 +10,7 @@ import ./changeovers
 import ./groups
 import ./intake
 import ./piles
+import ./steps
 import ./succession
 import ./units { Cows, Day, Limit, Name, Weight }
 
@@ -147,6 +148,7 @@ fn write_entry(edit tx: Tx, group: Name, day: Day) {
 
   lines = ration.split(changeovers.on_day(edit tx, day), day)
   moistures = piles.moistures(edit tx, lines.map(line => (line.pile, day)))
+  pile_steps = steps.of_piles(edit tx, lines.map(line => line.pile))
   known = piles.find_all(
     edit tx,
     lines.map(line => line.pile) + last_portions.map(portion => portion.need.pile),
@@ -158,6 +160,7 @@ fn write_entry(edit tx: Tx, group: Name, day: Day) {
       pile: line.pile,
       ration_dry_kg: line.dry_kg_per_cow * plan.cows,
       moisture_percent: moistures[i],
+      step_kg: pile_steps.get(line.pile),
     }
 
     before = last_by_ingredient.get(known[line.pile].ingredient) else []

@@ -109,11 +109,14 @@ fn own_uses(edit tx: Tx, names: [Name], today: Day) -> Map<Name, Use> {
 }
 
 // Later sheets move a weight toward the dry feed that's wanted, which rain doesn't change. So no
-// day takes more than the greater of that and what the weight holds now.
+// day takes more than the greater of that and what the weight holds now, apart from rounding. A
+// weight that only its step keeps from the wanted one has no further to go.
 fn daily_dry(portion: Portion, moisture_now: Moisture) -> Weight {
+  has_arrived = portion.kg == adjustment.round_to_step(portion.wanted_kg, portion.need.step_kg)
+  goal_kg = if has_arrived { portion.kg } else { portion.wanted_kg }
   max(
     dry_matter.dry(portion.kg, moisture_now),
-    dry_matter.dry(portion.wanted_kg, portion.need.moisture_percent),
+    dry_matter.dry(goal_kg, portion.need.moisture_percent),
   )
 }
 
