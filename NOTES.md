@@ -48,7 +48,7 @@ Sheets
 
 Steps
 - The weight that a group would get from a pile with a step, after the daily limit, is rounded to the nearest multiple of the step, with a half going up. One that would round to 0 is left as it is. `wanted_kg` and `baseline_kg` stay to the gram.
-- If that multiple is past the daily limit of `baseline_kg`, even on a group's first sheet, the weight is rounded the other way, so long as that's still a move from the baseline toward what's wanted. Otherwise it's left as it is.
+- If that multiple is past the daily limit of `baseline_kg`, even on a group's first sheet, the weight is rounded the other way, so long as that's within the limit and still a move from the baseline toward what's wanted. Otherwise it's left as it is.
 - The total, what's due, the pile's daily use and the next sheet's baseline go by the rounded weight. The next load does no rounding of its own.
 - A step stays with its own pile in a changeover.
 

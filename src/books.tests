@@ -11,7 +11,7 @@ pub fn ingredient_of(pile: Str) -> Text {
 
 pub data Ration { per_cow: Map<Text, Int>, daily_limit: Int, appetite_limit: Int, target: Int }
 pub data Lot { loaded_on: Int, pile: Text, grams: Int }
-pub data Line { pile: Text, dry: Int, moisture: Int, grams: Int, wanted_dry: Int }
+pub data Line { pile: Text, dry: Int, moisture: Int, grams: Int, goal_dry: Int }
 
 // The last sheet's weights were scaled by `restated` over that sheet's appetite.
 pub data Entry { cows: Int, ration: Ration, appetite: Int, restated: Int, lines: List<Line> }
@@ -25,6 +25,7 @@ pub data Books {
   today: Int = 0,
   moistures: ByDay<Int> = Map(),
   ranges: Map<Text, (Int, Int)> = Map(),
+  steps: Map<Text, Int> = Map(),
   stock_counts: ByDay<Int> = Map(),
   cows: ByDay<Int> = Map(),
   rations: ByDay<Ration> = Map(),
@@ -287,13 +288,27 @@ fn Books.work_out(self, group: Text, day: Int) -> Entry? {
       }
     }
 
-    step = baseline * ration.daily_limit / 10_000
-    grams = wanted.clamp(baseline - step, baseline + step)
-    wanted_dry = @dry(Lot { loaded_on: day, pile, grams: wanted })
-    lines.push(Line { pile, dry, moisture: @moisture(pile, day), grams, wanted_dry })
+    most = baseline * ration.daily_limit / 10_000
+    limited = wanted.clamp(baseline - most, baseline + most)
+    (near, far) = @multiples(pile, limited)
+    far_will_do =
+      (far - baseline).abs() <= most and min(baseline, wanted) < far < max(baseline, wanted)
+    grams = if (near - baseline).abs() <= most { near } else if far_will_do { far } else { limited }
+
+    is_held = grams != @multiples(pile, wanted).0
+    goal_dry = @dry(Lot { loaded_on: day, pile, grams: if is_held { wanted } else { grams } })
+    lines.push(Line { pile, dry, moisture: @moisture(pile, day), grams, goal_dry })
   }
 
   Entry { cows, ration, appetite, restated: scaled_to, lines }
+}
+
+// Returns the weight as it's rounded to the pile's step, and as it would be the other way.
+fn Books.multiples(self, pile: Text, grams: Int) -> (Int, Int) {
+  step = @steps.get(pile) else 1
+  below = grams - grams % step
+  if 2 * (grams - below) >= step { return (below + step, below) }
+  if below == 0 or below == grams { (grams, grams) } else { (below, below + step) }
 }
 
 fn Books.restate(self, group: Text, percent: Int, from: Ration, to: Ration) -> Int {
@@ -349,7 +364,7 @@ pub fn Books.daily_use(self, pile: Text) -> Int { @latest_lines(pile).sum(line =
 pub fn Books.remaining_days(self, pile: Text) -> Int? {
   lines = piles.filter(from => @leads_to(from, pile, @today)).flat_map(from => @latest_lines(from))
   daily = lines.sum(line => {
-    max(@dry(Lot { loaded_on: @today, pile: line.pile, grams: line.grams }), line.wanted_dry)
+    max(@dry(Lot { loaded_on: @today, pile: line.pile, grams: line.grams }), line.goal_dry)
   })
 
   if daily == 0 { return none }

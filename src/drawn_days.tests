@@ -27,6 +27,7 @@ table Step   | weight: F64 {
   plan       | 4
   end_plan   | 1
   run_out    | 3
+  round      | 3
 }
 
 pub fn run(seed: u64, steps: Int) {
@@ -69,6 +70,7 @@ fn Run.open_barn(edit self) {
     expect barn.open_pile(pile, ingredient_of(pile), 100_000, 50).status() == 201
     @books.moistures[(pile, first_day)] = 5_000
     @books.stock_counts[(pile, first_day)] = 100_000_000
+    if @rng.chance(0.3) { @change_step(pile) }
   }
 
   for group in groups {
@@ -104,11 +106,14 @@ fn Run.take_step(edit self) {
     :plan => @plan_changeover(@one_of(corn_piles), @one_of(corn_piles))
     :end_plan => @end_changeover(@one_of(corn_piles))
     :run_out => @mark_empty(@one_of(corn_piles))
+    :round => @change_step(pile)
   }
 }
 
 fn Run.issue(edit self, day: Int) {
-  expect admin().put("/sheets/{date(day)}", "").status() == 200
+  issued = admin().put("/sheets/{date(day)}", "")
+  expect issued.status() == 200
+  expect admin().put("/sheets/{date(day)}", "").body == issued.body
   @books.issued.add(day)
   for group in groups { @books.revise(group, from: day) }
 }
@@ -138,6 +143,18 @@ fn Run.change_range(edit self, ingredient: Text) {
   range = barn.moisture_range(Percent.units(least), Percent.units(most))
   expect admin().put(path, range).status() == 204
   @books.ranges[ingredient] = (least, most)
+}
+
+fn Run.change_step(edit self, pile: Text) {
+  if @rng.chance(0.25) {
+    had_step = @books.steps.swap_remove(pile) is not none
+    expect barn.end_step(pile).status() == if had_step { 204 } else { 404 }
+    return
+  }
+
+  grams = @one_of([1, 333, 1_000, 10_000, 25_000, 100_000])
+  barn.set_step(pile, Kg.units(grams))
+  @books.steps[pile] = grams
 }
 
 // A small count soon has more loaded from it than it found.
@@ -436,7 +453,7 @@ fn expect_no_sudden_change(before: Part, after: Part, restated: Int) {
 }
 
 data PileList is Json { items: List<Stock> }
-data Stock { name: Text, remaining_dry_kg: Kg, daily_kg: Kg, remaining_days: Int? }
+data Stock { name: Text, remaining_dry_kg: Kg, daily_kg: Kg, remaining_days: Int?, step_kg: Kg? }
 
 fn Run.check_piles(self) {
   expect json.decode<PileList>(admin().get("/piles").body).items == piles.map(pile => Stock {
@@ -444,6 +461,7 @@ fn Run.check_piles(self) {
     remaining_dry_kg: Kg.units(@books.remaining_dry(pile)),
     daily_kg: Kg.units(@books.daily_use(pile)),
     remaining_days: @books.remaining_days(pile),
+    step_kg: @books.steps.get(pile).map(grams => Kg.units(grams)),
   })
 }
 

@@ -2078,5 +2078,5 @@ test "a step that races both days' sheets leaves tomorrow's resting on today's" 
 
 test "the server agrees with plain books, through any run of days" (seed: u64) {
   set_time_limit(5m)
-  with_server(() => drawn_days.run(seed, steps: 75))
+  with_server(() => drawn_days.run(seed, steps: 80))
 }
