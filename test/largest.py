@@ -70,3 +70,14 @@ with running():
     timed("PUT", f"/groups/{GROUPS[0]}/rations/{day(1)}", halved)
     part = call("GET", f"/sheets/{day(1)}")["groups"][0]
     assert [line["baseline_kg"] for line in part["lines"]] == [50_000_000] * 40, part
+
+    # With the coarsest step on every pile, a weight of 199,978,000.2 kg loses its last 200 g.
+    for pile in PILES:
+        call("PUT", f"/piles/{pile}/step", {"kg": 100})
+    odd = {**RATION, "lines": [{"pile": pile, "dry_kg_per_cow": 99.999} for pile in PILES]}
+    call("PUT", f"/groups/{GROUPS[1]}/rations/{day(0)}", odd)
+    timed("PUT", f"/sheets/{day(0)}")
+    lines = call("GET", f"/sheets/{day(1)}")["groups"][1]["lines"]
+    assert [line["kg"] for line in lines] == [199_978_000] * 40, lines
+    assert [pile["step_kg"] for pile in timed("GET", "/piles")["items"]] == [100] * 40
+    timed("DELETE", f"/piles/{PILES[0]}/step")
