@@ -168,7 +168,8 @@ fn round_within_limit(
   baseline_kg: Positive,
   limit: Limit,
 ) -> Positive {
-  claim if is_within(limit, baseline_kg, kg) { is_within(limit, baseline_kg, result) }
+  proved require is_within(limit, baseline_kg, kg)
+  claim is_within(limit, baseline_kg, result)
   claim match step_kg {
     some(step) => (result.units - kg.units).abs() < step.units
       and (result.units % step.units == 0 or result == kg)
@@ -180,6 +181,15 @@ fn round_within_limit(
     result == round_to_step(kg, step_kg)
   } else {
     result == kg or min(baseline_kg, kg) < result < max(baseline_kg, kg)
+  }
+
+  // A weight is left between two multiples only if none lies on its way from the baseline.
+  claim every multiples: Int {
+    if step_kg is some(step)
+        and 2 * kg.units >= step.units
+        and min(baseline_kg, kg).units < multiples * step.units < max(baseline_kg, kg).units {
+      result.units % step.units == 0
+    }
   }
 
   step = step_kg else return kg
