@@ -29,6 +29,24 @@ fn with_barn(scene: fn()) {
   })
 }
 
+// A barn with two piles of corn, two bins of soy and one of urea, and no sheet yet.
+fn with_milkers(cows: Int, lines: [(Str, Kg)], limits: [Int; 3], scene: fn()) {
+  with_server(() => {
+    for (pile, ingredient, moisture) in [
+      ("north", "corn", 60),
+      ("south", "corn", 70),
+      ("soy-1", "soy", 0),
+      ("soy-2", "soy", 0),
+      ("urea", "urea", 0),
+    ] {
+      expect open_pile(pile, ingredient, 900_000, moisture).status() == 201
+    }
+
+    add_group("milkers", cows, exact_ration(lines, limits))
+    scene()
+  })
+}
+
 // ## Accounts and ingredients
 
 test "only the manager hands out tokens, and can end them" {
@@ -2032,6 +2050,53 @@ test "rounding takes no weight past the daily limit" {
     count_cows("milkers", tomorrow, 101)
     expect weights(sheet(tomorrow)) == "north 3030, soy 303"
   })
+}
+
+test "a weight with a step follows a group that shrinks by a cow a day" {
+  with_milkers(50, [("north", 12), ("urea", 0.1)], [5, 15, 0], () => {
+    set_step("urea", 1)
+    var urea = Map<Int, Kg>()
+    for day in 1..=31 {
+      count_cows("milkers", march(day), 51 - day)
+      urea[51 - day] = kg_at(issue(march(day)), "groups.0.lines.1.kg")
+      pass_days(1)
+    }
+
+    expect [45, 44, 41, 20].map(cows => urea[cows]) == [5, 4.645, 4, 2]
+    count_cows("milkers", "2027-04-01", 50)
+    expect weights(issue("2027-04-01")) == "north 1500, urea 5"
+  })
+}
+
+test "a slow changeover between piles with steps loses no feed" {
+  with_milkers(30, [("soy-1", 2)], [5, 15, 0], () => {
+    for pile in ["soy-1", "soy-2"] { set_step(pile, 10) }
+    _ = change_over("soy-1", "soy-2", tomorrow, 30)
+    for day in 1..=30 {
+      _ = issue(march(day))
+      pass_days(1)
+    }
+
+    for day in [march(31), "2027-04-01"] { expect weights(issue(day)) == "soy-2 60" }
+  })
+}
+
+test "a step doesn't stop a correction, and rounds it where that's still a move" {
+  cases: List<(Int, Kg, Percent, List<Kg>)> = [
+    (3, 10, 70, [90, 94.5, 99.225, 100, 105, 110, 115.5, 120, 120]),
+    (100, 20, 64, [3000, 3140, 3280, 3340]),
+  ]
+
+  for (cows, step_kg, moisture, expected) in cases {
+    with_milkers(cows, [("north", 12)], [5, 15, 0], () => {
+      set_step("north", step_kg)
+      for i, kg in expected {
+        if i == 1 { _ = test_moisture("north", tomorrow, moisture) }
+        expect kg_at(issue(march(i + 1)), "groups.0.total_kg") == kg
+        pass_days(1)
+      }
+    })
+  }
 }
 
 test "a pile's dry use goes by the rounded weight, unless the limit is holding that back" {
