@@ -130,6 +130,10 @@ spec fn is_within(limit: Limit, from: Kg, to: Kg) -> Bool {
     and (from.units - to.units) * 10_000 <= from.units * limit.units
 }
 
+spec fn is_nearer(kg: Kg, other: Kg, goal: Kg) -> Bool {
+  (kg.units - goal.units).abs() < (other.units - goal.units).abs()
+}
+
 fn allowance(limit: Limit, baseline_kg: Positive) -> Kg {
   baseline_kg.mul_div(limit.units, whole, :floor) else panic("a share of a weight fits")
 }
@@ -273,6 +277,13 @@ pub fn next_portion(
         <= (other.units - result.wanted_kg.units).abs()
     }
   }
+
+  // While the limit allows a gram's move, a weight that hasn't arrived gets nearer on every sheet.
+  claim result.kg == result.wanted_kg
+    or result.kg == round_to_step(result.wanted_kg, need.step_kg)
+    or is_nearer(result.kg, result.baseline_kg, result.wanted_kg)
+    or (result.kg == result.baseline_kg
+      and result.baseline_kg.units * limits.daily_limit_percent.units < 10_000)
 
   // Whatever the tests and the leftovers say, the same cows on the same ration get no sudden
   // change.

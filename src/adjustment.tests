@@ -97,6 +97,30 @@ test "a step doesn't keep a weight from what's wanted, if the limit allows half 
   expect (portion.kg - wanted_kg).abs() <= 10 and portion.kg.units % 20_000 == 0
 }
 
+type TightLimit = Percent where 1 <= it <= 10
+
+// The ration drifts for 30 days, as with a slow change of count or split, and then holds. A limit
+// of 1 makes up for any moisture in the days that are left.
+test "no step keeps a weight from the wanted one or its nearest multiple" (
+  first_kg: SmallWeight,
+  last_kg: SmallWeight,
+  moisture: Moisture,
+  step_kg: Step,
+  daily_limit_percent: TightLimit,
+) {
+  tight = Limits { ..limits, daily_limit_percent }
+  var portion = next_portion(corn(first_kg, 60), [], 100, tight, unchanged)
+  for day in 1..=600 {
+    dry_kg = first_kg + (last_kg - first_kg).div(30, :down) * min(day, 30)
+    need = Need { ..corn(dry_kg, moisture), step_kg }
+    portion = next_portion(need, [portion], 100, tight, unchanged)
+  }
+
+  expect portion.kg == portion.wanted_kg
+    or (portion.kg.units % step_kg.units == 0
+      and (portion.kg - portion.wanted_kg).abs() * 2 <= step_kg)
+}
+
 type RationDry = Kg where 0 < it <= 1_000_000
 
 test "no run of days takes a weight past 300 times its ration" (
