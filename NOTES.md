@@ -1,8 +1,7 @@
 # Notes
 
 ## Open questions
-- **May rounding take a weight past the daily limit?** The ticket says to take the nearest multiple, but rule 3 outranks it. From 3,000 kg under a limit of 5, a weight of 3,150 with a step of 20 becomes 3,140 and not 3,160. So a weight isn't always round, and under a limit of 0 a step changes nothing. "Steps" below has the rule.
-- **Should a coarse step stop a weight from being corrected?** It does, as the ticket's rule has it, where the limit allows less than half a step. With a step of 10 and a limit of 5, a weight of 90 kg may go to 94.5, which rounds back to 90 on every sheet, however much more is wanted. A finer step or a wider limit frees it.
+- **Should a baseline carry the last sheet's rounding into a much larger group?** It does. Urea with a step of 1 rightly stays at 1 kg while a group shrinks to 5 cows that want 0.5. Back at 50 cows its baseline is 10 kg for 5, and it comes down by the daily limit.
 
 ## Rules that must always hold
 1. Every kilogram that was loaded has been dropped, has been discarded or is still aboard.
@@ -19,6 +18,7 @@
 12. A changeover is no way round the daily limit, apart from the moisture at which a new pile starts.
 13. Issuing a sheet again, with nothing else changed, gives the same weights.
 14. A step never changes a ration, or a weight that the robot reported.
+15. While the limit allows a gram's move, a step never keeps a weight from reaching its wanted weight or the multiple nearest to it.
 
 ## Other rules
 Reports
@@ -48,7 +48,8 @@ Sheets
 
 Steps
 - The weight that a group would get from a pile with a step, after the daily limit, is rounded to the nearest multiple of the step, with a half going up. One that would round to 0 is left as it is. `wanted_kg` and `baseline_kg` stay to the gram.
-- If that multiple is past the daily limit of `baseline_kg`, even on a group's first sheet, the weight is rounded the other way, so long as that's within the limit and still a move from the baseline toward what's wanted. Otherwise it's left as it is.
+- The daily limit outranks the step. If that multiple is past the daily limit of `baseline_kg`, even on a group's first sheet, the weight is rounded the other way, so long as that's within the limit and still a move from the baseline toward what's wanted. Otherwise it's left as it is.
+- The rounded weight is kept only if it's the wanted weight's own nearest multiple, with a half going up, or is nearer to the wanted weight than `baseline_kg` is. Otherwise the weight is left to the gram.
 - The total, what's due, the pile's daily use and the next sheet's baseline go by the rounded weight. The next load does no rounding of its own.
 - A step stays with its own pile in a changeover.
 

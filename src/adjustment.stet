@@ -108,7 +108,7 @@ pub data Need is Row {
 }
 
 // One weight on a sheet. `kg` is as near to `wanted_kg` as the limit lets it go from `baseline_kg`,
-// and is then rounded to the step.
+// and may then be rounded to the step.
 pub data Portion is Row { need: Need, baseline_kg: Positive, wanted_kg: Positive, kg: Positive }
 
 // The wet weight that holds the dry feed for `appetite`, with the target left over.
@@ -204,6 +204,30 @@ fn round_within_limit(
   kg
 }
 
+// The next sheet starts from this weight, so rounding that undid the day's move would undo it on
+// every day. The weight is then left to the gram.
+fn next_weight(
+  wanted_kg: Positive,
+  baseline_kg: Positive,
+  step_kg: Step?,
+  limit: Limit,
+) -> Positive {
+  spec limited = limited_weight(wanted_kg, baseline_kg, limit)
+  spec rounded = round_within_limit(limited, step_kg, baseline_kg, limit)
+  claim if rounded == round_to_step(wanted_kg, step_kg)
+      or is_nearer(rounded, baseline_kg, wanted_kg) {
+    result == rounded
+  } else {
+    result == limited
+  }
+
+  limited_kg = limited_weight(wanted_kg, baseline_kg, limit)
+  rounded_kg = round_within_limit(limited_kg, step_kg, baseline_kg, limit)
+  has_arrived = rounded_kg == round_to_step(wanted_kg, step_kg)
+  is_headway = (rounded_kg - wanted_kg).abs() < (baseline_kg - wanted_kg).abs()
+  if has_arrived or is_headway { rounded_kg } else { limited_kg }
+}
+
 // The dry feed that these weights hold at their own moistures, in ten-thousandths of a gram.
 spec fn exact_dry(portions: [Portion]) -> Int {
   portions.sum(portion => portion.kg.units * (10_000 - portion.need.moisture_percent.units))
@@ -262,14 +286,10 @@ pub fn next_portion(
     }
   }
 
-  // The weight is the nearest to the wanted one that the limit allows, rounded to any step.
+  // The weight is the nearest to the wanted one that the limit allows, apart from any step.
   claim is_within(limits.daily_limit_percent, result.baseline_kg, result.kg)
-  claim result.kg == round_within_limit(
-    limited_weight(result.wanted_kg, result.baseline_kg, limits.daily_limit_percent),
-    need.step_kg,
-    result.baseline_kg,
-    limits.daily_limit_percent,
-  )
+  claim result.kg
+    == next_weight(result.wanted_kg, result.baseline_kg, need.step_kg, limits.daily_limit_percent)
 
   claim every other: Positive {
     if need.step_kg is none and is_within(limits.daily_limit_percent, result.baseline_kg, other) {
@@ -314,8 +334,7 @@ pub fn next_portion(
     none => inherited_baseline(need, last, last_appetite)
   }
 
-  limited_kg = limited_weight(wanted_kg, baseline_kg, limits.daily_limit_percent)
-  kg = round_within_limit(limited_kg, need.step_kg, baseline_kg, limits.daily_limit_percent)
+  kg = next_weight(wanted_kg, baseline_kg, need.step_kg, limits.daily_limit_percent)
   proof dry_feed_keeps_limit(
     kg.units,
     baseline_kg.units,

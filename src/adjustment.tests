@@ -80,6 +80,13 @@ test "a multiple that's past the limit gives way to one that's still a move, or 
   expect round_within_limit(3030, 20, 3030, 0) == 3030
 }
 
+test "a rounded weight that's no nearer than its baseline is kept only once it has arrived" {
+  expect next_weight(120, 90, 10, 5) == 94.5 and next_weight(85, 100, 10, 5) == 95
+  expect next_weight(4.5, 4.9, 1, 5) == 5 and next_weight(4.499, 4.9, 1, 5) == 4.655
+  expect next_weight(4.5, 4, 1, 5) == 4.2  // A half goes up, so 4 isn't its nearest multiple.
+  expect next_weight(0.4, 1, 1, 5) == 0.95
+}
+
 type SmallWeight = Kg where 100 <= it <= 1000
 
 // A limit of 10 allows these weights at least half a step.

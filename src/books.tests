@@ -293,7 +293,17 @@ fn Books.work_out(self, group: Text, day: Int) -> Entry? {
     (near, far) = @multiples(pile, limited)
     far_will_do =
       (far - baseline).abs() <= most and min(baseline, wanted) < far < max(baseline, wanted)
-    grams = if (near - baseline).abs() <= most { near } else if far_will_do { far } else { limited }
+    rounded = if (near - baseline).abs() <= most {
+      near
+    } else if far_will_do {
+      far
+    } else {
+      limited
+    }
+
+    is_kept =
+      rounded == @multiples(pile, wanted).0 or (rounded - wanted).abs() < (baseline - wanted).abs()
+    grams = if is_kept { rounded } else { limited }
 
     is_held = grams != @multiples(pile, wanted).0
     goal_dry = @dry(Lot { loaded_on: day, pile, grams: if is_held { wanted } else { grams } })
