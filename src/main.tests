@@ -776,6 +776,86 @@ test "under a daily limit of 0, a lowered ration restates the appetite and scale
   })
 }
 
+// Issues that day's sheet, and gives the milkers all of it.
+fn feed_milkers(day: Str) {
+  issued = issue(day)
+  loads = List.filled_by(issued.int_at("groups.0.lines.size"), i => {
+    load(day, issued.text_at("groups.0.lines.{i}.pile"), kg_at(issued, "groups.0.lines.{i}.kg"))
+  })
+
+  report(loads + [drop(day, "milkers", kg_at(issued, "groups.0.total_kg"))])
+}
+
+fn change_ration(day: Str, lines: [(Str, Kg)], limits: [Int; 3]) {
+  expect set_ration("milkers", day, exact_ration(lines, limits)).status() == 204
+}
+
+// Issues that day's sheet, and returns the milkers' appetite, baselines and weights.
+fn outcome(day: Str) -> Text {
+  issued = issue(day)
+  appetite = issued.json_at("groups.0.appetite_percent")
+  "{appetite}: from {weights(issued, column: "baseline_kg")} to {weights(issued)}"
+}
+
+test "cutting the corn of cows that leave feed doesn't raise their urea past the ration" {
+  cases: List<([Int; 3], [Kg; 2], Kg, Str)> = [
+    (
+      [2, 30, 0],
+      [900, 839.7],
+      8.4,
+      "99.69: from north 2100, urea 15 to north 2093.49, urea 14.954",
+    ),
+    ([5, 15, 0], [600, 449.25], 10, "95.88: from north 2500, urea 15 to north 2397, urea 14.382"),
+  ]
+
+  for (limits, leftovers, north_kg, expected) in cases {
+    with_milkers(100, [("north", 12), ("urea", 0.15)], limits, () => {
+      for i, left_kg in leftovers {
+        feed_milkers(march(i + 1))
+        _ = leave("milkers", march(i + 1), left_kg)
+        pass_days(1)
+      }
+
+      change_ration(march(3), [("north", north_kg), ("urea", 0.15)], limits)
+      expect outcome(march(3)) == expected
+    })
+  }
+}
+
+test "raising the corn of hungry cows doesn't cut their feed below the ration" {
+  with_milkers(100, [("north", 12), ("urea", 0.15)], [2, 15, 0], () => {
+    _ = issue(today)
+    report([
+      load(today, "north", 3450),
+      load(today, "urea", 17.25),
+      drop(today, "milkers", 3467.25),
+    ])
+    _ = leave("milkers", today, 0)
+    pass_days(1)
+    expect weights(issue(march(2))) == "north 3060, urea 15.3"
+
+    pass_days(1)
+    change_ration(march(3), [("north", 14), ("urea", 0.15)], [2, 15, 0])
+    expect outcome(march(3)) == "100.00: from north 3500, urea 15 to north 3500, urea 15"
+  })
+}
+
+test "weights that have caught up with the appetite are restated in full" {
+  with_milkers(100, [("north", 12)], [5, 15, 0], () => {
+    feed_milkers(today)
+    _ = leave("milkers", today, 450)
+    for day in 2..=5 {
+      pass_days(1)
+      _ = issue(march(day))
+    }
+
+    expect weights(sheet(march(5))) == "north 2550"
+    pass_days(1)
+    change_ration(march(6), [("north", 10.2)], [5, 15, 0])
+    expect outcome(march(6)) == "100.00: from north 2550 to north 2550"
+  })
+}
+
 // Each group's sheet has settled on the dry feed that it eats, and its ration is then moved that
 // way, under a drawn limit. The ration's soy is forbidden, so it shouldn't count.
 test "a ration that's moved toward what cows eat plans what they eat, until it passes that" (
