@@ -260,9 +260,43 @@ fn inherited_baseline(need: Need, last: [Portion], last_appetite: LastAppetite) 
   Kg.units(Int((numerator + divisor - 1) / divisor))
 }
 
-// `last` has the same ingredient's portions on the group's last sheet. A change in the ration or in
-// the number of cows is somebody's decision and not an adjustment, so it moves the baseline in
-// full, together with the restating of the last appetite.
+// A change in the ration or in the number of cows is somebody's decision and not an adjustment, so
+// it moves the last weight in full. This also scales it by all of the restating.
+fn scaled_baseline(
+  need: Need,
+  last: [Portion],
+  target: LeftoverTarget,
+  last_appetite: LastAppetite,
+) -> Positive {
+  claim match last.first_where(portion => portion.need.pile == need.pile) {
+    some(before) => is_rounded_up(
+      result.units,
+      before.kg.units * need.ration_dry_kg.units * last_appetite.restated_appetite_percent.units,
+      before.need.ration_dry_kg.units * last_appetite.old_appetite_percent.units,
+    )
+    none => if last.is_empty() {
+      result == wet_weight(need, 100, target)
+    } else {
+      is_in_step(result, need, last, last_appetite)
+    }
+  }
+
+  match last.first_where(portion => portion.need.pile == need.pile) {
+    some(before) => before.kg.mul_div(
+      need.ration_dry_kg.units * last_appetite.restated_appetite_percent.units,
+      before.need.ration_dry_kg.units * last_appetite.old_appetite_percent.units,
+      :ceiling,
+    ) else panic("a weight stays far below what a Kg holds")
+    none if last.is_empty() => wet_weight(need, 100, target)
+    none => inherited_baseline(need, last, last_appetite)
+  }
+}
+
+spec fn is_between(one_end: Kg, kg: Kg, other_end: Kg) -> Bool {
+  min(one_end, other_end) <= kg <= max(one_end, other_end)
+}
+
+// `last` has the same ingredient's portions on the group's last sheet.
 pub fn next_portion(
   need: Need,
   last: [Portion],
@@ -273,18 +307,21 @@ pub fn next_portion(
   claim result.need == need
   claim result.wanted_kg == wet_weight(need, appetite, limits.leftover_target_percent)
   spec same_pile = last.first_where(portion => portion.need.pile == need.pile)
-  claim match same_pile {
-    some(before) => is_rounded_up(
-      result.baseline_kg.units,
-      before.kg.units * need.ration_dry_kg.units * last_appetite.restated_appetite_percent.units,
-      before.need.ration_dry_kg.units * last_appetite.old_appetite_percent.units,
-    )
-    none => if last.is_empty() {
-      result.baseline_kg == wet_weight(need, 100, limits.leftover_target_percent)
-    } else {
-      is_in_step(result.baseline_kg, need, last, last_appetite)
-    }
-  }
+  claim result.baseline_kg
+    == scaled_baseline(need, last, limits.leftover_target_percent, last_appetite)
+
+  // Restating never takes a baseline past the new ration's own weight, or away from it.
+  spec last_moisture = same_pile?.need.moisture_percent else need.moisture_percent
+  spec own_kg = wet_weight(
+    Need { ..need, moisture_percent: last_moisture },
+    100,
+    limits.leftover_target_percent,
+  )
+  claim is_between(
+    scaled_baseline(need, last, limits.leftover_target_percent, LastAppetite {}),
+    result.baseline_kg,
+    own_kg,
+  )
 
   // The weight is the nearest to the wanted one that the limit allows, apart from any step.
   claim is_within(limits.daily_limit_percent, result.baseline_kg, result.kg)
@@ -324,16 +361,7 @@ pub fn next_portion(
   }
 
   wanted_kg = wet_weight(need, appetite, limits.leftover_target_percent)
-  baseline_kg = match last.first_where(portion => portion.need.pile == need.pile) {
-    some(before) => before.kg.mul_div(
-      need.ration_dry_kg.units * last_appetite.restated_appetite_percent.units,
-      before.need.ration_dry_kg.units * last_appetite.old_appetite_percent.units,
-      :ceiling,
-    ) else panic("a weight stays far below what a Kg holds")
-    none if last.is_empty() => wet_weight(need, 100, limits.leftover_target_percent)
-    none => inherited_baseline(need, last, last_appetite)
-  }
-
+  baseline_kg = scaled_baseline(need, last, limits.leftover_target_percent, last_appetite)
   kg = next_weight(wanted_kg, baseline_kg, need.step_kg, limits.daily_limit_percent)
   proof dry_feed_keeps_limit(
     kg.units,
