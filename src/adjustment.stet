@@ -95,6 +95,12 @@ pub data LastAppetite is Row {
   restated_appetite_percent: Appetite = 100,
 }
 
+fn LastAppetite.unrestated(self) -> LastAppetite {
+  claim result.restated_appetite_percent == result.old_appetite_percent
+
+  LastAppetite { ..self, restated_appetite_percent: @old_appetite_percent }
+}
+
 // ## Weights
 
 pub type Positive = Kg where it > 0
@@ -296,6 +302,40 @@ spec fn is_between(one_end: Kg, kg: Kg, other_end: Kg) -> Bool {
   min(one_end, other_end) <= kg <= max(one_end, other_end)
 }
 
+// The daily limit may have kept the last weight from following its appetite, so restating only
+// scales back as much as there is to undo.
+fn restated_baseline(
+  need: Need,
+  last: [Portion],
+  target: LeftoverTarget,
+  last_appetite: LastAppetite,
+) -> Positive {
+  spec unrestated = scaled_baseline(need, last, target, last_appetite.unrestated())
+  spec in_full = scaled_baseline(need, last, target, last_appetite)
+  spec same_pile = last.first_where(portion => portion.need.pile == need.pile)
+  spec last_moisture = same_pile?.need.moisture_percent else need.moisture_percent
+  spec own = wet_weight(Need { ..need, moisture_percent: last_moisture }, 100, target)
+
+  // Restating never takes a baseline past the new ration's own weight, or away from it.
+  claim is_between(unrestated, result, own)
+
+  // Short of that, it counts as fully as it can.
+  claim if last_appetite.restated_appetite_percent == last_appetite.old_appetite_percent {
+    result == in_full
+  }
+
+  claim every other: Positive {
+    if is_between(unrestated, other, own) { not is_nearer(other, result, in_full) }
+  }
+
+  before = last.first_where(portion => portion.need.pile == need.pile)
+  moisture_percent = before?.need.moisture_percent else need.moisture_percent
+  own_kg = wet_weight(Need { ..need, moisture_percent }, 100, target)
+  unrestated_kg = scaled_baseline(need, last, target, last_appetite.unrestated())
+  scaled_baseline(need, last, target, last_appetite)
+    .clamp(min(unrestated_kg, own_kg), max(unrestated_kg, own_kg))
+}
+
 // `last` has the same ingredient's portions on the group's last sheet.
 pub fn next_portion(
   need: Need,
@@ -308,20 +348,7 @@ pub fn next_portion(
   claim result.wanted_kg == wet_weight(need, appetite, limits.leftover_target_percent)
   spec same_pile = last.first_where(portion => portion.need.pile == need.pile)
   claim result.baseline_kg
-    == scaled_baseline(need, last, limits.leftover_target_percent, last_appetite)
-
-  // Restating never takes a baseline past the new ration's own weight, or away from it.
-  spec last_moisture = same_pile?.need.moisture_percent else need.moisture_percent
-  spec own_kg = wet_weight(
-    Need { ..need, moisture_percent: last_moisture },
-    100,
-    limits.leftover_target_percent,
-  )
-  claim is_between(
-    scaled_baseline(need, last, limits.leftover_target_percent, LastAppetite {}),
-    result.baseline_kg,
-    own_kg,
-  )
+    == restated_baseline(need, last, limits.leftover_target_percent, last_appetite)
 
   // The weight is the nearest to the wanted one that the limit allows, apart from any step.
   claim is_within(limits.daily_limit_percent, result.baseline_kg, result.kg)
@@ -361,7 +388,7 @@ pub fn next_portion(
   }
 
   wanted_kg = wet_weight(need, appetite, limits.leftover_target_percent)
-  baseline_kg = scaled_baseline(need, last, limits.leftover_target_percent, last_appetite)
+  baseline_kg = restated_baseline(need, last, limits.leftover_target_percent, last_appetite)
   kg = next_weight(wanted_kg, baseline_kg, need.step_kg, limits.daily_limit_percent)
   proof dry_feed_keeps_limit(
     kg.units,

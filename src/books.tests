@@ -13,7 +13,7 @@ pub data Ration { per_cow: Map<Text, Int>, daily_limit: Int, appetite_limit: Int
 pub data Lot { loaded_on: Int, pile: Text, grams: Int }
 pub data Line { pile: Text, dry: Int, moisture: Int, grams: Int, goal_dry: Int }
 
-// The last sheet's weights were scaled by `restated` over that sheet's appetite.
+// The last sheet's weights were scaled by up to `restated` over that sheet's appetite.
 pub data Entry { cows: Int, ration: Ration, appetite: Int, restated: Int, lines: List<Line> }
 
 pub data Changeover { to: Text, first_day: Int, days: Int, is_empty: Bool }
@@ -57,7 +57,7 @@ fn nearest(numerator: Int, denominator: Int) -> Int {
 }
 
 // Rounds up.
-pub fn scaled(grams: Int, numerator: Int, denominator: Int) -> Int {
+fn scaled(grams: Int, numerator: Int, denominator: Int) -> Int {
   Int((i128(grams) * numerator + denominator - 1) / denominator)
 }
 
@@ -274,16 +274,19 @@ fn Books.work_out(self, group: Text, day: Int) -> Entry? {
     eaten_share = (10_000 - ration.target) * (10_000 - @moisture(pile, day))
     wanted = (dry * appetite * 10_000).ceil_div(eaten_share)
 
-    var baseline = (dry * 10_000 * 10_000).ceil_div(eaten_share)
+    var baseline = own_weight(dry, @moisture(pile, day), ration)
     if last is some(entry) and entry.lines.first_where(line => line.pile == pile) is some(before) {
-      baseline = scaled(before.grams, dry * scaled_to, before.dry * previous)
+      own = own_weight(dry, before.moisture, ration)
+      baseline = restated_toward(own, before.grams, dry, before.dry, (previous, scaled_to))
     } else if last is some(entry) {
       kin = entry.lines.filter(line => ingredient_of(line.pile) == ingredient_of(pile))
       if not kin.is_empty() {
-        baseline = scaled(
+        baseline = restated_toward(
+          baseline,
           kin.sum(line => line.grams * (10_000 - line.moisture)),
-          dry * scaled_to,
-          kin.sum(line => line.dry) * previous * (10_000 - @moisture(pile, day)),
+          dry,
+          kin.sum(line => line.dry) * (10_000 - @moisture(pile, day)),
+          (previous, scaled_to),
         )
       }
     }
@@ -311,6 +314,24 @@ fn Books.work_out(self, group: Text, day: Int) -> Entry? {
   }
 
   Entry { cows, ration, appetite, restated: scaled_to, lines }
+}
+
+// What's wanted at an appetite of 100.
+pub fn own_weight(dry: Int, moisture: Int, ration: Ration) -> Int {
+  scaled(dry, 10_000 * 10_000, (10_000 - ration.target) * (10_000 - moisture))
+}
+
+// Scales a weight by the fraction, and then by the second appetite over the first, but only toward
+// `own` and no further.
+pub fn restated_toward(
+  own: Int,
+  grams: Int,
+  numerator: Int,
+  denominator: Int,
+  appetites: (Int, Int),
+) -> Int {
+  plain = scaled(grams, numerator, denominator)
+  [plain, scaled(grams, numerator * appetites.1, denominator * appetites.0), own].sorted()[1]
 }
 
 // Returns the weight as it's rounded to the pile's step, and as it would be the other way.

@@ -503,5 +503,109 @@ pub Migrations is db.Schema {
         """,
     ),
     db.step("add_portion_step", "alter table sheet_portion add column step_kg numeric(18, 3)"),
+
+    // Restating stops at the new ration's own weight, so the three rules about baselines are
+    // replaced. A baseline is the middle one of three weights, each rounded up to the gram: the
+    // last one scaled without restating, the same with it, and the ration's own.
+    db_rules.on_insert(
+      "new_portion_keeps_baseline",
+      "sheet_portion",
+      """
+        not exists (
+          select 1 from sheet_portion later
+          where later.group_name = new.group_name and later.pile = new.pile and later.day >= new.day
+            and (
+              select abs(later.kg - later.baseline_kg) * 100 > later.baseline_kg * entry.daily_limit_percent
+                or (
+                  select later.baseline_kg * 1000 <> (
+                    select div(1000 * weight.dividend, weight.divisor) + sign(mod(1000 * weight.dividend, weight.divisor))
+                    from (values
+                      (prior.kg * later.ration_dry_kg, prior.ration_dry_kg),
+                      (prior.kg * later.ration_dry_kg * entry.restated_appetite_percent,
+                        prior.ration_dry_kg * entry.old_appetite_percent),
+                      (later.ration_dry_kg * 10000, (100 - prior.moisture_percent) * (
+                        select 100 - ration.leftover_target_percent from ration
+                        where ration.group_name = later.group_name and ration.day <= later.day
+                        order by ration.day desc limit 1))
+                    ) as weight (dividend, divisor)
+                    order by 1 offset 1 limit 1)
+                  from sheet_portion prior
+                  where prior.group_name = later.group_name and prior.pile = later.pile and prior.day = (
+                    select max(earlier.day) from sheet_entry earlier
+                    where earlier.group_name = later.group_name and earlier.day < later.day))
+              from sheet_entry entry where entry.group_name = later.group_name and entry.day = later.day))
+        """,
+    ),
+    db_rules.on_delete(
+      "removed_entry_keeps_baselines",
+      "sheet_entry",
+      """
+        not exists (
+          select 1 from sheet_portion later
+          where later.group_name = old.group_name and later.day > old.day
+            and (
+              select abs(later.kg - later.baseline_kg) * 100 > later.baseline_kg * entry.daily_limit_percent
+                or (
+                  select later.baseline_kg * 1000 <> (
+                    select div(1000 * weight.dividend, weight.divisor) + sign(mod(1000 * weight.dividend, weight.divisor))
+                    from (values
+                      (prior.kg * later.ration_dry_kg, prior.ration_dry_kg),
+                      (prior.kg * later.ration_dry_kg * entry.restated_appetite_percent,
+                        prior.ration_dry_kg * entry.old_appetite_percent),
+                      (later.ration_dry_kg * 10000, (100 - prior.moisture_percent) * (
+                        select 100 - ration.leftover_target_percent from ration
+                        where ration.group_name = later.group_name and ration.day <= later.day
+                        order by ration.day desc limit 1))
+                    ) as weight (dividend, divisor)
+                    order by 1 offset 1 limit 1)
+                  from sheet_portion prior
+                  where prior.group_name = later.group_name and prior.pile = later.pile and prior.day = (
+                    select max(earlier.day) from sheet_entry earlier
+                    where earlier.group_name = later.group_name and earlier.day < later.day))
+              from sheet_entry entry where entry.group_name = later.group_name and entry.day = later.day))
+        """,
+    ),
+    db_rules.on_insert(
+      "new_pile_inherits_baseline",
+      "sheet_entry",
+      """
+        not exists (
+          select 1 from sheet_portion later
+          where later.group_name = new.group_name and later.day = new.day
+            and (
+              select case
+                when exists (
+                  select 1 from sheet_portion same
+                  where same.group_name = new.group_name and same.day = entry.day and same.pile = later.pile)
+                then false
+                else later.baseline_kg * 1000 <> (
+                  select (
+                    select div(1000 * weight.dividend, weight.divisor) + sign(mod(1000 * weight.dividend, weight.divisor))
+                    from (values
+                      (kin.dry * later.ration_dry_kg, kin.ration_dry_kg * (100 - later.moisture_percent)),
+                      (kin.dry * later.ration_dry_kg * new.restated_appetite_percent,
+                        kin.ration_dry_kg * (100 - later.moisture_percent) * new.old_appetite_percent),
+                      (later.ration_dry_kg * 10000, (100 - later.moisture_percent) * (
+                        select 100 - ration.leftover_target_percent from ration
+                        where ration.group_name = new.group_name and ration.day <= new.day
+                        order by ration.day desc limit 1))
+                    ) as weight (dividend, divisor)
+                    order by 1 offset 1 limit 1)
+                  from (
+                    select sum(prior.kg * (100 - prior.moisture_percent)) as dry,
+                      sum(prior.ration_dry_kg) as ration_dry_kg
+                    from sheet_portion prior
+                    where prior.group_name = new.group_name and prior.day = entry.day
+                      and (select pile.ingredient from pile where pile.name = prior.pile)
+                        = (select pile.ingredient from pile where pile.name = later.pile)
+                    having count(*) > 0) kin)
+                end
+              from sheet_entry entry
+              where entry.group_name = new.group_name and entry.day < new.day order by entry.day desc limit 1))
+        """,
+    ),
+    db_rules.drop("new_portion_keeps_restated_limit"),
+    db_rules.drop("removed_entry_keeps_restated_limit"),
+    db_rules.drop("new_pile_follows_its_ingredient"),
   ]
 }

@@ -402,9 +402,7 @@ fn Run.check_all_sheets(edit self) {
           == written.values().sum() * part.cows
       }
 
-      if last.get(part.group) is some(before) {
-        expect_no_sudden_change(before, part, entry.restated)
-      }
+      if last.get(part.group) is some(before) { expect_no_sudden_change(before, part, entry) }
 
       last[part.group] = part
     }
@@ -426,16 +424,19 @@ fn Line.dry_grams(self) -> F64 {
 
 // With the same ration, this goes only by the sheets. A new one brings the books' restated
 // appetite.
-fn expect_no_sudden_change(before: Part, after: Part, restated: Int) {
+fn expect_no_sudden_change(before: Part, after: Part, entry: books.Entry) {
   old_appetite = before.appetite_percent.units
-  new_appetite = if before.per_cow() == after.per_cow() { old_appetite } else { restated }
+  new_appetite = if before.per_cow() == after.per_cow() { old_appetite } else { entry.restated }
   for line in after.lines {
     was = before.lines.first_where(other => other.pile == line.pile) else {
       // A new pile gives as much dry feed for its ration as its ingredient did, within the limit.
       kin = before.lines_of(ingredient_of(line.pile))
       if kin.is_empty() { continue }
-      steady = kin.sum(other => other.dry_grams()) * F64(line.ration_dry_kg.units * new_appetite)
-        / F64(kin.sum(other => other.ration_dry_kg.units) * old_appetite)
+      plain = kin.sum(other => other.dry_grams()) * F64(line.ration_dry_kg.units)
+        / F64(kin.sum(other => other.ration_dry_kg.units))
+      own = F64(line.ration_dry_kg.units * 10_000) / F64(10_000 - entry.ration.target)
+      steady =
+        (plain * F64(new_appetite) / F64(old_appetite)).clamp(min(plain, own), max(plain, own))
 
       // The baseline is rounded up by under a gram, which the limit may double.
       allowed = steady * F64(after.daily_limit_percent.units) / 10_000.0 + 2.0
@@ -443,10 +444,12 @@ fn expect_no_sudden_change(before: Part, after: Part, restated: Int) {
       continue
     }
 
-    scaled = books.scaled(
+    scaled = books.restated_toward(
+      books.own_weight(line.ration_dry_kg.units, was.moisture_percent.units, entry.ration),
       was.kg.units,
-      line.ration_dry_kg.units * new_appetite,
-      was.ration_dry_kg.units * old_appetite,
+      line.ration_dry_kg.units,
+      was.ration_dry_kg.units,
+      (old_appetite, new_appetite),
     )
     expect (line.kg.units - scaled).abs() * 10_000 <= scaled * after.daily_limit_percent.units
   }

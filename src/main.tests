@@ -1130,14 +1130,14 @@ test "the database refuses a sheet that's past the limit of the one before" {
     for day in [tomorrow, "2027-03-03"] { _ = issue(day) }
     expect milkers_weights(sheet("2027-03-03")) == "3630.000 500.000"
 
-    rule = "new_portion_keeps_restated_limit"
+    rule = "new_portion_keeps_baseline"
     for kg in [Kg(2969.999), 3630.001] { expect_broken(rule, rewrite_north(3, 3300, kg)) }
     for baseline in [Kg(3299.999), 3300.001] {
       expect_broken(rule, rewrite_north(3, baseline, 3300))
     }
 
     expect_broken(rule, rewrite_north(2, 3000, 3000))  // The next day's rests on it.
-    expect_broken("removed_entry_keeps_restated_limit", [
+    expect_broken("removed_entry_keeps_baselines", [
       "delete from sheet_entry where day = '2027-03-02'",
     ])
     expect_broken("portion_is_only_replaced", ["update sheet_portion set kg = kg * 2"])
@@ -1163,7 +1163,7 @@ fn rewrite_corn(appetites: (Int, Kg), dry_kg: Kg, baseline_kg: Kg, kg: Kg) -> Li
 
 test "the database holds a restated sheet to the limit, and only a new ration restates one" {
   with_settled_cows(eats_kg: 4250, settled: "85.00 4427.084", () => {
-    limit = "new_portion_keeps_restated_limit"
+    limit = "new_portion_keeps_baseline"
     for kg in [Kg(4205.729), 4648.439] {
       expect_broken(limit, rewrite_corn((85, 100), 1700, 4427.084, kg))
     }
@@ -1181,6 +1181,40 @@ test "the database holds a restated sheet to the limit, and only a new ration re
     write_directly(rewrite_corn((85, 91.89), 1850, 4426.993, 4426.993))
     write_directly(rewrite_corn((85, 100), 1700, 4427.084, 4648.438))
     expect appetite_and_total(sheet(march(7))) == "100.00 4648.438"
+  })
+}
+
+// Replaces the milkers' part of the third's sheet with one weight, for 10.2 kg a cow.
+fn rewrite_third(pile: Str, moisture: Int, kg: Kg) -> List<Statement> {
+  [
+    "delete from sheet_entry where day = '2027-03-03'",
+    "insert into sheet_entry values ('milkers', '2027-03-03', 100, 100, 5, 85, 100)",
+    "insert into sheet_portion values ('milkers', '2027-03-03', {pile}, 1020, {moisture}::int, {kg}, 6000, {kg})",
+  ]
+}
+
+test "restating stops at the ration's own weight, with its new target, and the database checks that" {
+  with_milkers(100, [("north", 12)], [5, 15, 0], () => {
+    feed_milkers(today)
+    _ = leave("milkers", today, 450)
+    pass_days(1)
+    expect outcome(march(2)) == "85.00: from north 3000 to north 2850"
+
+    // The old pile's own weight is at the last sheet's moisture, and the new pile's is at its own.
+    pass_days(1)
+    _ = test_moisture("north", march(3), 70)
+    for (pile, moisture, own_kg, in_full_kg, rule) in [
+      ("north", 60, Kg(2656.25), Kg(2850), "new_portion_keeps_baseline"),
+      ("south", 70, 3541.667, 3800, "new_pile_inherits_baseline"),
+    ] {
+      change_ration(march(3), [(pile, 10.2)], [5, 15, 4])
+      expect kg_at(issue(march(3)), "groups.0.lines.0.baseline_kg") == own_kg
+      for kg in [own_kg - 0.001, own_kg + 0.001, in_full_kg] {
+        expect_broken(rule, rewrite_third(pile, moisture, kg))
+      }
+
+      write_directly(rewrite_third(pile, moisture, own_kg))
+    }
   })
 }
 
@@ -1986,7 +2020,7 @@ test "the database holds a new pile to its ingredient's last weight" {
   with_north_and_soy(() => {
     _ = issue(tomorrow)
     for kg in [Kg(3999.999), 4000.001] {
-      expect_broken("new_pile_follows_its_ingredient", rewrite_south(kg))
+      expect_broken("new_pile_inherits_baseline", rewrite_south(kg))
     }
 
     write_directly(rewrite_south(4000))
