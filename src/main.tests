@@ -856,6 +856,22 @@ test "weights that have caught up with the appetite are restated in full" {
   })
 }
 
+test "a ration that's changed after the day's feeding isn't what the meal is measured against" {
+  for (left_kg, north_kg, expected, percent) in [
+    (Kg(0), Kg(10), "100.00 2500.000", "120.00"),
+    (30, 14, "99.00 3465.000", "84.86"),
+  ] {
+    with_milkers(100, [("north", 12)], [5, 15, 0], () => {
+      feed_milkers(today)
+      _ = leave("milkers", today, left_kg)
+      change_ration(today, [("north", north_kg)], [5, 15, 0])
+      pass_days(1)
+      expect appetite_and_total(issue(march(2))) == expected
+      expect admin().get("/groups/milkers/intake/{today}").json_at("percent_of_ration") == percent
+    })
+  }
+}
+
 // Each group's sheet has settled on the dry feed that it eats, and its ration is then moved that
 // way, under a drawn limit. The ration's soy is forbidden, so it shouldn't count.
 test "a ration that's moved toward what cows eat plans what they eat, until it passes that" (
