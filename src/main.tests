@@ -974,6 +974,48 @@ test "a ban changes no weight of the feed that's still allowed, and nor does lif
   })
 }
 
+const all_piles: List<Text> = ["north", "south", "soy-1", "soy-2", "urea"]
+
+fn draw_ration(edit rng: Rng) -> Text {
+  piles = rng.sample(all_piles, rng.between(1, 4))
+  lines = piles.map(pile => (pile[..], Kg.units(rng.between(3_000, 6_000))))
+  exact_ration(lines, [rng.between(0, 20), 50, rng.between(0, 5)])
+}
+
+// The twins are fed alike, with some feed that nobody ordered, and are then given the same new
+// ration. Only its date differs.
+test "once cows are fed, a new ration gives the same next sheet whatever its date" (seed: u64) {
+  set_time_limit(5m)
+  var rng = random.new(seed)
+  twins = ["twin-a", "twin-b"]
+  with_milkers(0, [("north", 12)], [5, 15, 0], () => {
+    first = draw_ration(edit rng)
+    for group in twins { add_group(group, 100, first) }
+    if rng.chance(0.5) { _ = change_over("north", "south", today, rng.between(1, 3)) }
+    _ = issue(today)
+
+    stray = all_piles[rng.below(all_piles.size)]
+    left_percent = rng.between(0, 2) * rng.between(1, 10)
+    for group in twins {
+      report([load(today, stray, 50), drop(today, group, 50)])
+      feed_by_sheet(group, left_percent)
+    }
+
+    next = draw_ration(edit rng)
+    expect set_ration(twins[0], [yesterday, today][rng.below(2)], next).status() == 204
+    expect set_ration(twins[1], tomorrow, next).status() == 204
+    for banned in ["", "corn", "soy"] {
+      if not banned.is_empty() {
+        for group in twins { forbid(group, [banned]) }
+      }
+
+      issued = issue(tomorrow)
+      expect fields(issued, "appetite_percent lines", "groups.0.")
+        == fields(issued, "appetite_percent lines", "groups.1.")
+    }
+  })
+}
+
 fn forbid(group: Str, ingredients: [Str]) {
   for ingredient in ingredients {
     expect admin().put("/groups/{group}/forbidden/{ingredient}", "").status() == 204
