@@ -34,7 +34,8 @@ Reports
 Sheets
 - A wanted weight is the ration's dry feed × cows × appetite ÷ (1 − leftover target) ÷ (1 − moisture), rounded up to the gram.
 - Appetite is the percentage of its ration that the group ate on its latest day with leftovers, among the seven before the sheet's. With no such day it's 100. It doesn't fall if no more than the target was left, and is at least 100 if nothing was.
-- Appetite leaves out the ration's piles that are forbidden when the sheet is worked out, though the intake's percentage doesn't. Those are its piles as written, and their successors on the meal's day. Meals up to and including the day on which a ban was last lifted go on leaving that ingredient's piles out.
+- For appetite, a meal is measured against the ration per cow that the group's sheet for that day was worked out with, and is restated from that ration. If the group wasn't on that sheet, the dated ration is used. The head count is that day's as it now stands. The intake always compares with the dated ration.
+- Appetite leaves out the ration's piles that are forbidden when the sheet is worked out, though the intake's percentage doesn't. Those are its piles as written and as that day's sheet split them, and their successors on the meal's day. Meals up to and including the day on which a ban was last lifted go on leaving that ingredient's piles out.
 - The daily limit is strict. It measures each pile's wet weight for a group against that group's last sheet, with the corrections for moisture and for leftovers counted together. So heavy rain can take a few days to make up.
 - A new ration, head count or split isn't an adjustment, so it moves a weight in full. A split moves each pile's own weight, so if the limit is keeping a pile short, all that it takes over is short too.
 - A pile that wasn't on the group's last sheet starts from its ingredient's dry feed there, by that sheet's weights and moistures, even if it was forbidden. That's multiplied by the pile's ration dry feed over the ingredient's old one, and by any restating that's allowed, and made wet at the pile's own moisture, rounding up once to the gram. So it inherits a wrong test that nobody has corrected. If the ingredient is new too, the pile starts from the ration at its present moisture.

@@ -209,13 +209,23 @@ pub fn Books.eaten(self, group: Text, day: Int, left_out: [Text] = []) -> Int? {
   })
 }
 
-pub fn Books.percent_eaten(self, group: Text, day: Int, skips_banned: Bool = false) -> Int? {
-  ration = try latest(@rations, group, day)
+pub fn Books.percent_eaten(self, group: Text, day: Int) -> Int? {
+  @percent_of(try latest(@rations, group, day), group, day, left_out: [])
+}
+
+// Returns the ration that a meal is measured against for appetite, and the percentage eaten.
+fn Books.meal(self, group: Text, day: Int) -> (Ration, Int)? {
+  entry = @entries.get((group, day))
+  ration = try (entry?.ration else latest(@rations, group, day))
+  var named = ration.per_cow.keys()
+  if entry is some(fed) { named.extend(fed.lines.map(line => line.pile)) }
   left_out = piles.filter(
-    pile => skips_banned
-      and @withheld(group, pile, day)
-      and ration.per_cow.any((written, _) => @leads_to(written, pile, day))
+    pile => @withheld(group, pile, day) and named.any(from => @leads_to(from, pile, day))
   )
+  (ration, try @percent_of(ration, group, day, left_out))
+}
+
+fn Books.percent_of(self, ration: Ration, group: Text, day: Int, left_out: [Text]) -> Int? {
   per_cow = ration.per_cow.map((pile, grams) => if left_out.has(pile) { 0 } else { grams })
   dry = per_cow.sum() * (try latest(@cows, group, day))
   if dry == 0 { return none }
@@ -357,9 +367,9 @@ fn Books.appetite(self, group: Text, day: Int, previous: Int, ration: Ration) ->
   for fed in reverse day - 7..day {
     dropped = @dropped(group, fed)
     left = @leftovers.get((group, fed)) else continue
-    eaten = @percent_eaten(group, fed, skips_banned: true) else continue
+    (fed_ration, eaten) = @meal(group, fed) else continue
     if dropped == 0 { continue }
-    percent = @restate(group, eaten, latest(@rations, group, fed) else panic("it had one"), ration)
+    percent = @restate(group, eaten, fed_ration, ration)
     if left * 10_000 > dropped * ration.target { return percent }
     return max(max(percent, previous), if left == 0 { 10_000 } else { 0 })
   }

@@ -607,5 +607,9 @@ pub Migrations is db.Schema {
     db_rules.drop("new_portion_keeps_restated_limit"),
     db_rules.drop("removed_entry_keeps_restated_limit"),
     db_rules.drop("new_pile_follows_its_ingredient"),
+    db.step(
+      "add_entry_ration_piles",
+      "alter table sheet_entry add column ration_piles text[] not null default array[]::text[]",
+    ),
   ]
 }

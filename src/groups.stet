@@ -75,7 +75,7 @@ fn count_cows(worker: Worker, edit tx: Tx, group: Name, day: Day, count: HeadCou
 }
 
 // A group has no cows until they've been counted.
-fn cows_on(edit tx: Tx, group: Name, day: Day) -> Cows {
+pub fn cows_on(edit tx: Tx, group: Name, day: Day) -> Cows {
   tx.one<Cows>("""
     select cows from {access.head_counts()} where group_name = {group} and day <= {day}
     order by day desc limit 1

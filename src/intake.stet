@@ -13,7 +13,7 @@ import ./changeovers
 import ./dry_matter
 import ./groups
 import ./piles
-import ./succession { Changeovers }
+import ./succession { Changeovers, Part }
 import ./units { Cows, Day, Kg, Moisture, Name, Percent, Weight }
 
 pub fn add_routes(edit router: http.Router<Text>) {
@@ -84,7 +84,16 @@ fn show_intake(_: Anybody, edit tx: Tx, group: Name, day: Day) -> Intake {
 
 data DroppedLot is Row { pile: Name, loaded_on: Day, kg: Weight, was_forbidden: Bool }
 
-pub fn on_day(edit tx: Tx, group: Name, day: Day) -> Intake {
+// A ration on one day, with the piles that it names and what its split asks of each pile.
+pub data DayRation { piles: List<Name> = [], parts: List<Part> = [] }
+
+fn dated_ration(edit tx: Tx, group: Name, day: Day, successions: Changeovers) -> DayRation {
+  ration = groups.ration_on(edit tx, group, day) else return DayRation {}
+  DayRation { piles: ration.lines.map(line => line.pile), parts: ration.split(successions, day) }
+}
+
+// Compares with the ration that's dated for that day, unless it's given another.
+pub fn on_day(edit tx: Tx, group: Name, day: Day, against: DayRation? = none) -> Intake {
   lots = tx.all<DroppedLot>("""
     select lot.pile, lot.loaded_on, sum(lot.kg) as kg, bool_or(lot.was_forbidden) as was_forbidden
     from {access.reports()} report join {access.unloaded_lots()} lot on lot.report = report.number
@@ -94,9 +103,11 @@ pub fn on_day(edit tx: Tx, group: Name, day: Day) -> Intake {
   leftover_kg =
     tx.one<Weight>("select kg from {access.leftovers()} where group_name = {group} and day = {day}")
   moistures = piles.moistures(edit tx, lots.map(lot => (lot.pile, lot.loaded_on)))
-  plan = groups.plan_on(edit tx, group, day)
+  cows = groups.cows_on(edit tx, group, day)
+  successions = changeovers.on_day(edit tx, day)
+  ration = against else dated_ration(edit tx, group, day, successions)
 
-  var lines = lines_by_pile(plan, changeovers.on_day(edit tx, day), day, lots, moistures)
+  var lines = lines_by_pile(ration, cows, successions, lots, moistures)
   dropped_kg = lines.sum(line => line.dropped_kg)
   ration_dry_kg = lines.sum(line => line.ration_dry_kg)
 
@@ -116,12 +127,12 @@ pub fn on_day(edit tx: Tx, group: Name, day: Day) -> Intake {
   Intake {
     group,
     day,
-    cows: plan.cows,
+    cows,
     dropped_kg,
     leftover_kg,
     dropped_dry_kg: lines.sum(line => line.dropped_dry_kg),
     eaten_dry_kg,
-    eaten_dry_kg_per_cow: per_cow(eaten_dry_kg, plan.cows),
+    eaten_dry_kg_per_cow: per_cow(eaten_dry_kg, cows),
     ration_dry_kg,
     percent_of_ration: percent_of(eaten_dry_kg, ration_dry_kg),
     lines,
@@ -140,25 +151,20 @@ pub fn Intake.percent_without(self, left_out: [Name]) -> Percent? {
 
 // Has a line for each pile that was dropped or is in that day's split of the ration.
 fn lines_by_pile(
-  plan: groups.Plan,
+  ration: DayRation,
+  cows: Cows,
   successions: Changeovers,
-  day: Day,
   lots: [DroppedLot],
   moistures: [Moisture],
 ) -> List<IntakeLine> {
   var lines = Map<Name, IntakeLine>(), in_ration = Set<Name>()
-  if plan.ration is some(ration) {
-    for line in ration.lines {
-      in_ration.add(line.pile)
-      in_ration.extend(succession.successors(line.pile, successions))
-    }
+  for pile in ration.piles {
+    in_ration.add(pile)
+    in_ration.extend(succession.successors(pile, successions))
+  }
 
-    for line in ration.split(successions, day) {
-      lines[line.pile] = IntakeLine {
-        pile: line.pile,
-        ration_dry_kg: line.dry_kg_per_cow * plan.cows,
-      }
-    }
+  for part in ration.parts {
+    lines[part.pile] = IntakeLine { pile: part.pile, ration_dry_kg: part.dry_kg_per_cow * cows }
   }
 
   for i, lot in lots {

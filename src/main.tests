@@ -872,6 +872,22 @@ test "a ration that's changed after the day's feeding isn't what the meal is mea
   }
 }
 
+test "a meal goes by the day's count as it now is, and by the ration of a sheet that's worked out again" {
+  with_milkers(100, [("north", 12)], [5, 50, 0], () => {
+    feed_milkers(today)
+    _ = leave("milkers", today, 30)
+    change_ration(today, [("north", 10)], [5, 50, 0])
+    expect issue(tomorrow).json_at("groups.0.appetite_percent") == "100.00"
+    count_cows("milkers", today, 99)
+    expect issue(tomorrow).json_at("groups.0.appetite_percent") == "120.00"
+
+    // The first's sheet is over, so it stays as it was for 99 cows.
+    pass_days(1)
+    count_cows("milkers", today, 90)
+    expect issue(tomorrow).json_at("groups.0.appetite_percent") == "132.00"
+  })
+}
+
 // Each group's sheet has settled on the dry feed that it eats, and its ration is then moved that
 // way, under a drawn limit. The ration's soy is forbidden, so it shouldn't count.
 test "a ration that's moved toward what cows eat plans what they eat, until it passes that" (
@@ -1830,6 +1846,19 @@ test "a ban leaves the old pile out of a meal, even if the split asked for none 
     forbid("milkers", ["corn"])
     expect fields(issue(tomorrow), "appetite_percent total_kg left_out", "groups.0.")
       == `99.00 297.000 ["south"]`
+  })
+}
+
+test "a ban leaves out of a meal the piles that its sheet's ration named or was split to" {
+  with_north_and_soy(() => {
+    _ = change_over("north", "south", today, 1)
+    report([load(today, "north", 1500), load(today, "south", 2000), load(today, "soy", 300)])
+    report([drop(today, "milkers", 3800)])
+    _ = leave("milkers", today, 38)
+    _ = end_changeover("north")
+    change_ration(today, [("west", 12), ("soy", 3)], [5, 15, 0])
+    forbid("milkers", ["corn"])
+    expect appetite_and_total(issue(tomorrow)) == "99.00 297.000"
   })
 }
 

@@ -8,10 +8,10 @@ import ./adjustment { Appetite, LastAppetite, Meal, Need, Portion }
 import ./calendar
 import ./changeovers
 import ./groups
-import ./intake
+import ./intake { DayRation }
 import ./piles
 import ./steps
-import ./succession
+import ./succession { Part }
 import ./units { Cows, Day, Limit, Name, Weight }
 
 // Older leftovers say too little about tomorrow's appetite.
@@ -25,6 +25,7 @@ pub data Entry is Row {
   appetite_percent: Appetite,
   daily_limit_percent: Limit,
   last_appetite: LastAppetite,  // It's kept so that the database can check the limit.
+  ration_piles: List<Name>,     // As written, before any split. An older build's sheet has none.
 }
 
 data PortionRow is Row { group_name: Name, day: Day, portion: Portion }
@@ -175,6 +176,7 @@ fn write_entry(edit tx: Tx, group: Name, day: Day) {
     appetite_percent: appetite,
     daily_limit_percent: ration.limits.daily_limit_percent,
     last_appetite,
+    ration_piles: ration.lines.map(line => line.pile),
   })
 
   _ = tx.insert_all(access.sheet_portions(), rows)
@@ -205,7 +207,7 @@ fn latest_meal(edit tx: Tx, group: Name, day: Day, banned: [Name], per_cow: Weig
     """)
 
   for weighed in weighed_days {
-    ate = intake.on_day(edit tx, group, weighed)
+    ate = intake.on_day(edit tx, group, weighed, against: sheet_ration(edit tx, group, weighed))
 
     // Feed that was kept from the cows isn't feed that they refused, even once it's allowed again.
     withheld = banned + groups.piles_lifted_since(edit tx, group, weighed)
@@ -221,6 +223,18 @@ fn latest_meal(edit tx: Tx, group: Name, day: Day, banned: [Name], per_cow: Weig
   }
 
   none
+}
+
+// The ration that the group's part of that day's sheet was worked out with. The dated one may have
+// been replaced since the cows were fed.
+fn sheet_ration(edit tx: Tx, group: Name, day: Day) -> DayRation? {
+  entry = try entry_on(edit tx, group, day)
+  parts = portions_of(edit tx, entry).map(portion => Part {
+    pile: portion.need.pile,
+    dry_kg_per_cow: portion.need.ration_dry_kg.div(entry.cows, :floor),
+  })
+
+  DayRation { piles: entry.ration_piles + parts.map(part => part.pile), parts }
 }
 
 pub fn entry_on(edit tx: Tx, group: Name, day: Day) -> Entry? {
