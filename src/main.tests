@@ -1790,6 +1790,30 @@ test "a test of the new pile is held to the limit" {
   })
 }
 
+test "a new pile doesn't inherit a test that has been corrected, or a late one that's further off" {
+  cases: List<(Percent, Percent, Kg, Str)> = [
+    (6, 60, 2850, "100.00: from south 3800, soy-1 300 to south 3990, soy-1 300"),
+    (60, 68, 3000, "100.00: from south 4000, soy-1 300 to south 4000, soy-1 300"),
+  ]
+
+  for (before_feeding, after_feeding, north_kg, expected) in cases {
+    with_milkers(100, [("north", 12), ("soy-1", 3)], [5, 15, 0], () => {
+      _ = issue(today)
+      pass_days(1)
+      if before_feeding != 60 { _ = test_moisture("north", march(2), before_feeding) }
+      feed_milkers(march(2))
+      expect kg_at(sheet(march(2)), "groups.0.lines.0.kg") == north_kg
+
+      _ = test_moisture("north", march(2), after_feeding)
+      _ = change_over("north", "south", march(3), 1)
+      pass_days(1)
+      expect outcome(march(3)) == expected
+      pass_days(1)
+      expect weights(issue(march(4))) == "south 4000, soy-1 300"
+    })
+  }
+}
+
 fn intake_on(day: Str, column: Str) -> Text {
   weights(admin().get("/groups/milkers/intake/{day}"), "lines", column)
 }
