@@ -1814,6 +1814,40 @@ test "a new pile doesn't inherit a test that has been corrected, or a late one t
   }
 }
 
+// Both corn piles may be tested wrongly or late. What the cows really had comes from the intake.
+test "a new pile starts no further from what's wanted than the feed that was planned or given" (
+  seed: u64,
+) {
+  set_time_limit(5m)
+  var rng = random.new(seed)
+  old_piles = ["north", "south"]
+  with_milkers(100, [("north", 8), ("south", 4)], [rng.between(0, 30), 15, 0], () => {
+    _ = open_pile("west", "corn", 900_000, 50)
+    _ = issue(today)
+    pass_days(1)
+    for pile in old_piles {
+      _ = test_moisture(pile, march(2), Percent(rng.between(0, 90)))
+    }
+
+    feed_milkers(march(2))
+    path = "/groups/milkers/intake/{march(2)}"
+    planned_kg = kg_at(admin().get(path), "dropped_dry_kg")
+
+    pass_days(1)
+    for pile in old_piles {
+      _ = test_moisture(pile, march(rng.between(1, 3)), Percent(rng.between(50, 75)))
+      _ = change_over(pile, "west", march(3), 1)
+    }
+
+    // West is half water. The intake's rounding and the baseline's can come to 3 g.
+    given_kg = kg_at(admin().get(path), "dropped_dry_kg")
+    baseline_kg = kg_at(issue(march(3)), "groups.0.lines.0.baseline_kg")
+    starts = [planned_kg * 2, given_kg * 2]
+    expect starts.any(kg => (baseline_kg - kg).abs() <= 0.003)
+    expect starts.all(kg => (baseline_kg - 2400).abs() <= (kg - 2400).abs() + 0.003)
+  })
+}
+
 fn intake_on(day: Str, column: Str) -> Text {
   weights(admin().get("/groups/milkers/intake/{day}"), "lines", column)
 }
