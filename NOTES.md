@@ -15,7 +15,7 @@
 9. No moisture test outside its ingredient's range is accepted.
 10. A changeover never changes the dry feed that a group's ration asks of any ingredient, even by a gram.
 11. While a pile is marked empty, no sheet or next load for today or later asks for it.
-12. A changeover is no way round the daily limit, apart from the moisture at which a new pile starts.
+12. A changeover is no way round the daily limit, apart from the moistures from which a new pile starts.
 13. Issuing a sheet again, with nothing else changed, gives the same weights.
 14. A step never changes a ration, or a weight that the robot reported.
 15. While the limit allows a gram's move, a step never keeps a weight from reaching its wanted weight or the multiple nearest to it.
@@ -38,7 +38,7 @@ Sheets
 - Appetite leaves out the ration's piles that are forbidden when the sheet is worked out, though the intake's percentage doesn't. Those are its piles as written and as that day's sheet split them, and their successors on the meal's day. Meals up to and including the day on which a ban was last lifted go on leaving that ingredient's piles out.
 - The daily limit is strict. It measures each pile's wet weight for a group against that group's last sheet, with the corrections for moisture and for leftovers counted together. So heavy rain can take a few days to make up.
 - A new ration, head count or split isn't an adjustment, so it moves a weight in full. A split moves each pile's own weight, so if the limit is keeping a pile short, all that it takes over is short too.
-- A pile that wasn't on the group's last sheet starts from its ingredient's dry feed there, by that sheet's weights and moistures, even if it was forbidden. That's multiplied by the pile's ration dry feed over the ingredient's old one, and by any restating that's allowed, and made wet at the pile's own moisture, rounding up once to the gram. So it inherits a wrong test that nobody has corrected. If the ingredient is new too, the pile starts from the ration at its present moisture.
+- A pile that wasn't on the group's last sheet starts from its ingredient's dry feed there, by that sheet's weights, even if it was forbidden. That's multiplied by the pile's ration dry feed over the ingredient's old one, and by any restating that's allowed, and made wet at the pile's own moisture, rounding up once to the gram. The dry feed is taken by the moistures that the sheet used, or by the tests for its day as they now stand, for all of the ingredient's piles together. It's whichever puts the finished baseline nearer to the wanted weight, and the sheet's on a tie. So it inherits a wrong test that nobody has corrected. If the ingredient is new too, the pile starts from the ration at its present moisture.
 - When the ration's total dry feed per cow changes, the last sheet's appetite and a meal's percentage of the old ration are restated. Each is multiplied by the old total over the new, to the nearest hundredth, but kept between what it was and 100. Both totals leave out the piles that are forbidden when the sheet is worked out, and if either is 0 nothing is restated. Feed whose ban has been lifted counts in both.
 - The last sheet's weights are then also scaled by its restated appetite over its old one, as part of the new ration, unless that sheet's daily limit was 0. That may move a baseline toward the new ration's own weight, but never past it or away from it. That weight is what would be wanted at an appetite of 100, with the new ration's leftover target, at the pile's moisture on the last sheet, or at its present one if it wasn't on it. Moisture and leftovers are held to the limit from there.
 - However many days have passed since the group's last sheet, a weight moves by one limit.

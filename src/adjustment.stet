@@ -336,19 +336,50 @@ fn restated_baseline(
     .clamp(min(unrestated_kg, own_kg), max(unrestated_kg, own_kg))
 }
 
-// `last` has the same ingredient's portions on the group's last sheet.
+fn retested(portions: [Portion], tests: Map<Name, Moisture>) -> List<Portion> {
+  claim result.size == portions.size and every i in 0..portions.size {
+    result[i].kg == portions[i].kg
+      and result[i].need.ration_dry_kg == portions[i].need.ration_dry_kg
+      and if tests.get(portions[i].need.pile) is some(tested) {
+        result[i].need.moisture_percent == tested
+      }
+  }
+
+  portions.map(portion => {
+    moisture_percent = tests.get(portion.need.pile) else portion.need.moisture_percent
+    Portion { ..portion, need: Need { ..portion.need, moisture_percent } }
+  })
+}
+
+// Whether the portion's dry feed is within the limit of `last`'s, apart from two grams of rounding.
+spec fn Portion.keeps_dry_feed(self, last: [Portion], limit: Limit) -> Bool {
+  dry = @kg.units * (10_000 - @need.moisture_percent.units)
+  (dry - exact_dry(last)).abs() * 10_000 <= exact_dry(last) * limit.units + 2 * 10_000 * 10_000
+}
+
+// `last` has the same ingredient's portions on the group's last sheet, and `last_tests` has their
+// moistures for that day as the tests now stand, which may not be what the sheet used.
 pub fn next_portion(
   need: Need,
   last: [Portion],
   appetite: Appetite,
   limits: Limits,
   last_appetite: LastAppetite,
+  last_tests: Map<Name, Moisture> = Map(),
 ) -> Portion {
   claim result.need == need
   claim result.wanted_kg == wet_weight(need, appetite, limits.leftover_target_percent)
+
+  // A new pile goes by the tests just when that starts it nearer to what's wanted.
   spec same_pile = last.first_where(portion => portion.need.pile == need.pile)
-  claim result.baseline_kg
-    == restated_baseline(need, last, limits.leftover_target_percent, last_appetite)
+  spec as_tested = retested(last, last_tests)
+  spec by_sheet = restated_baseline(need, last, limits.leftover_target_percent, last_appetite)
+  spec by_tests = restated_baseline(need, as_tested, limits.leftover_target_percent, last_appetite)
+  claim if same_pile is none and is_nearer(by_tests, by_sheet, result.wanted_kg) {
+    result.baseline_kg == by_tests
+  } else {
+    result.baseline_kg == by_sheet
+  }
 
   // The weight is the nearest to the wanted one that the limit allows, apart from any step.
   claim is_within(limits.daily_limit_percent, result.baseline_kg, result.kg)
@@ -378,23 +409,28 @@ pub fn next_portion(
   }
 
   // Nor does a new pile bring one. With the same ration for its ingredient, the dry feed is within
-  // the limit of the last sheet's, apart from two grams of rounding.
+  // the limit of the last sheet's, by that sheet's moistures or by the tests.
   claim if same_pile is none
       and ration_grams(last) == need.ration_dry_kg.units
       and last_appetite.restated_appetite_percent == last_appetite.old_appetite_percent {
-    dry = result.kg.units * (10_000 - need.moisture_percent.units)
-    (dry - exact_dry(last)).abs() * 10_000
-      <= exact_dry(last) * limits.daily_limit_percent.units + 2 * 10_000 * 10_000
+    result.keeps_dry_feed(last, limits.daily_limit_percent)
+      or result.keeps_dry_feed(as_tested, limits.daily_limit_percent)
   }
 
-  wanted_kg = wet_weight(need, appetite, limits.leftover_target_percent)
-  baseline_kg = restated_baseline(need, last, limits.leftover_target_percent, last_appetite)
+  target = limits.leftover_target_percent
+  wanted_kg = wet_weight(need, appetite, target)
+  var baseline_kg = restated_baseline(need, last, target, last_appetite)
+  if not last.any(portion => portion.need.pile == need.pile) {
+    tested_kg = restated_baseline(need, retested(last, last_tests), target, last_appetite)
+    if (tested_kg - wanted_kg).abs() < (baseline_kg - wanted_kg).abs() { baseline_kg = tested_kg }
+  }
+
   kg = next_weight(wanted_kg, baseline_kg, need.step_kg, limits.daily_limit_percent)
   proof dry_feed_keeps_limit(
     kg.units,
     baseline_kg.units,
     10_000 - need.moisture_percent.units,
-    exact_dry(last),
+    exact_dry(if baseline_kg == by_sheet { last } else { as_tested }),
     need.ration_dry_kg.units,
     last_appetite.old_appetite_percent.units,
     limits.daily_limit_percent.units,

@@ -63,6 +63,23 @@ test "a new pile starts from all of its ingredient's dry feed, and is rounded on
   expect next_portion(corn(1, 30), gram, 100, limits, unchanged).baseline_kg == 1.715
 }
 
+test "a new pile goes by the tests only if that's nearer, once restated, and an old pile never does" {
+  no_target = Limits { ..limits, leftover_target_percent: 0 }
+  last = [fed("south", 1200, 50, 2200)]  // 1,100 kg dry
+  for (tested, baseline_kg) in [(Moisture(45), Kg(1210)), (40.91, 1299.98), (55, 1100)] {
+    tests: Map<Name, Moisture> = Map.of_pairs([("south", tested)])
+    expect next_portion(corn(1200, 0), last, 100, no_target, unchanged, tests).baseline_kg
+      == baseline_kg
+    expect next_portion(last[0].need, last, 100, no_target, unchanged, tests).baseline_kg == 2200
+  }
+
+  // 1,100 and 1,210 tie for 1,155. Restating takes the first to the ration's own 1,200.
+  tests: Map<Name, Moisture> = Map.of_pairs([("south", 45)])
+  expect next_portion(corn(1200, 0), last, 96.25, no_target, unchanged, tests).baseline_kg == 1100
+  restated = LastAppetite { old_appetite_percent: 85, restated_appetite_percent: 100 }
+  expect next_portion(corn(1200, 0), last, 100, no_target, restated, tests).baseline_kg == 1200
+}
+
 test "a weight goes to the nearest step, with a half going up, but never to 0" {
   expect round_to_step(3074.999, 10) == 3070 and round_to_step(3075, 10) == 3080
   expect round_to_step(0.499, 1) == 0.499 and round_to_step(0.5, 1) == 1

@@ -13,8 +13,18 @@ pub data Ration { per_cow: Map<Text, Int>, daily_limit: Int, appetite_limit: Int
 pub data Lot { loaded_on: Int, pile: Text, grams: Int }
 pub data Line { pile: Text, dry: Int, moisture: Int, grams: Int, goal_dry: Int }
 
-// The last sheet's weights were scaled by up to `restated` over that sheet's appetite.
-pub data Entry { cows: Int, ration: Ration, appetite: Int, restated: Int, lines: List<Line> }
+pub data Entry {
+  day: Int,
+  cows: Int,
+  ration: Ration,
+  appetite: Int,
+  restated: Int,  // The last sheet's weights were scaled by up to this over that sheet's appetite.
+
+  // The new piles that went by the tests, with the last sheet's dry feed by those, in
+  // ten-thousandths of a gram.
+  retested: Map<Text, Int>,
+  lines: List<Line>,
+}
 
 pub data Changeover { to: Text, first_day: Int, days: Int, is_empty: Bool }
 
@@ -277,7 +287,7 @@ fn Books.work_out(self, group: Text, day: Int) -> Entry? {
     .clamp(10_000 - ration.appetite_limit, 10_000 + ration.appetite_limit)
 
   scaled_to = if last?.ration.daily_limit == 0 { previous } else { restated }
-  var lines = List<Line>()
+  var lines = List<Line>(), retested = Map<Text, Int>()
   for pile in piles {
     dry = @asked_of(pile, ration, day) * cows
     if dry == 0 { continue }
@@ -291,13 +301,16 @@ fn Books.work_out(self, group: Text, day: Int) -> Entry? {
     } else if last is some(entry) {
       kin = entry.lines.filter(line => ingredient_of(line.pile) == ingredient_of(pile))
       if not kin.is_empty() {
-        baseline = restated_toward(
-          baseline,
-          kin.sum(line => line.grams * (10_000 - line.moisture)),
-          dry,
-          kin.sum(line => line.dry) * (10_000 - @moisture(pile, day)),
-          (previous, scaled_to),
+        own = baseline
+        by_sheet = kin.sum(line => line.grams * (10_000 - line.moisture))
+        by_tests = kin.sum(line => line.grams * (10_000 - @moisture(line.pile, entry.day)))
+        divisor = kin.sum(line => line.dry) * (10_000 - @moisture(pile, day))
+        starts = [by_sheet, by_tests].map(
+          fed => restated_toward(own, fed, dry, divisor, (previous, scaled_to))
         )
+        is_retested = (starts[1] - wanted).abs() < (starts[0] - wanted).abs()
+        baseline = starts[if is_retested { 1 } else { 0 }]
+        if is_retested { retested[pile] = by_tests }
       }
     }
 
@@ -323,7 +336,7 @@ fn Books.work_out(self, group: Text, day: Int) -> Entry? {
     lines.push(Line { pile, dry, moisture: @moisture(pile, day), grams, goal_dry })
   }
 
-  Entry { cows, ration, appetite, restated: scaled_to, lines }
+  Entry { day, cows, ration, appetite, restated: scaled_to, retested, lines }
 }
 
 // What's wanted at an appetite of 100.

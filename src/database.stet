@@ -565,6 +565,9 @@ pub Migrations is db.Schema {
               from sheet_entry entry where entry.group_name = later.group_name and entry.day = later.day))
         """,
     ),
+
+    // A new pile has one such baseline by the last sheet's moistures, and one by the tests for its
+    // day. It takes the nearer to its wanted weight, or the first if they tie.
     db_rules.on_insert(
       "new_pile_inherits_baseline",
       "sheet_entry",
@@ -579,8 +582,20 @@ pub Migrations is db.Schema {
                   where same.group_name = new.group_name and same.day = entry.day and same.pile = later.pile)
                 then false
                 else later.baseline_kg * 1000 <> (
-                  select (
-                    select div(1000 * weight.dividend, weight.divisor) + sign(mod(1000 * weight.dividend, weight.divisor))
+                  select baseline.grams
+                  from (
+                    select source.is_retested, sum(prior.ration_dry_kg) as ration_dry_kg,
+                      sum(prior.kg * (100 - case when source.is_retested then (
+                        select test.moisture_percent from moisture_test test
+                        where test.pile = prior.pile and test.day <= prior.day order by test.day desc limit 1
+                      ) else prior.moisture_percent end)) as dry
+                    from sheet_portion prior, (values (false), (true)) as source (is_retested)
+                    where prior.group_name = new.group_name and prior.day = entry.day
+                      and (select pile.ingredient from pile where pile.name = prior.pile)
+                        = (select pile.ingredient from pile where pile.name = later.pile)
+                    group by source.is_retested
+                  ) kin, lateral (
+                    select div(1000 * weight.dividend, weight.divisor) + sign(mod(1000 * weight.dividend, weight.divisor)) as grams
                     from (values
                       (kin.dry * later.ration_dry_kg, kin.ration_dry_kg * (100 - later.moisture_percent)),
                       (kin.dry * later.ration_dry_kg * new.restated_appetite_percent,
@@ -590,15 +605,9 @@ pub Migrations is db.Schema {
                         where ration.group_name = new.group_name and ration.day <= new.day
                         order by ration.day desc limit 1))
                     ) as weight (dividend, divisor)
-                    order by 1 offset 1 limit 1)
-                  from (
-                    select sum(prior.kg * (100 - prior.moisture_percent)) as dry,
-                      sum(prior.ration_dry_kg) as ration_dry_kg
-                    from sheet_portion prior
-                    where prior.group_name = new.group_name and prior.day = entry.day
-                      and (select pile.ingredient from pile where pile.name = prior.pile)
-                        = (select pile.ingredient from pile where pile.name = later.pile)
-                    having count(*) > 0) kin)
+                    order by 1 offset 1 limit 1
+                  ) baseline
+                  order by abs(baseline.grams - later.wanted_kg * 1000), kin.is_retested limit 1)
                 end
               from sheet_entry entry
               where entry.group_name = new.group_name and entry.day < new.day order by entry.day desc limit 1))

@@ -423,7 +423,7 @@ fn Line.dry_grams(self) -> F64 {
 }
 
 // With the same ration, this goes only by the sheets. A new one brings the books' restated
-// appetite.
+// appetite, and a new pile may bring their later tests.
 fn expect_no_sudden_change(before: Part, after: Part, entry: books.Entry) {
   old_appetite = before.appetite_percent.units
   new_appetite = if before.per_cow() == after.per_cow() { old_appetite } else { entry.restated }
@@ -432,8 +432,9 @@ fn expect_no_sudden_change(before: Part, after: Part, entry: books.Entry) {
       // A new pile gives as much dry feed for its ration as its ingredient did, within the limit.
       kin = before.lines_of(ingredient_of(line.pile))
       if kin.is_empty() { continue }
-      plain = kin.sum(other => other.dry_grams()) * F64(line.ration_dry_kg.units)
-        / F64(kin.sum(other => other.ration_dry_kg.units))
+      fed = entry.retested.get(line.pile).map(dry => F64(dry) / 10_000.0)
+        else kin.sum(other => other.dry_grams())
+      plain = fed * F64(line.ration_dry_kg.units) / F64(kin.sum(other => other.ration_dry_kg.units))
       own = F64(line.ration_dry_kg.units * 10_000) / F64(10_000 - entry.ration.target)
       steady =
         (plain * F64(new_appetite) / F64(old_appetite)).clamp(min(plain, own), max(plain, own))

@@ -2169,6 +2169,18 @@ test "the database holds a new pile to its ingredient's last weight" {
     }
 
     write_directly(rewrite_south(4000))
+
+    // These weights want 6,000 kg, to which the tests give a baseline that's further, and then
+    // nearer.
+    _ = test_moisture("north", today, 70)
+    expect_broken("new_pile_inherits_baseline", rewrite_south(3000))
+    _ = test_moisture("north", today, 50)
+    expect_broken("new_pile_inherits_baseline", rewrite_south(4000))
+    write_directly(rewrite_south(5000))
+
+    _ = test_moisture("north", today, 20)  // 8,000 kg ties with 4,000.
+    expect_broken("new_pile_inherits_baseline", rewrite_south(8000))
+    write_directly(rewrite_south(4000))
   })
 }
 

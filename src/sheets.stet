@@ -12,7 +12,7 @@ import ./intake { DayRation }
 import ./piles
 import ./steps
 import ./succession { Part }
-import ./units { Cows, Day, Limit, Name, Weight }
+import ./units { Cows, Day, Limit, Moisture, Name, Weight }
 
 // Older leftovers say too little about tomorrow's appetite.
 const leftover_days = 7
@@ -155,6 +155,12 @@ fn write_entry(edit tx: Tx, group: Name, day: Day) {
     lines.map(line => line.pile) + last_portions.map(portion => portion.need.pile),
   )
   last_by_ingredient = last_portions.group_by(portion => known[portion.need.pile].ingredient)
+  last_tests = if last is some(entry) {
+    tests_for(edit tx, entry.day, last_portions)
+  } else {
+    Map()
+  }
+
   var rows = List<PortionRow>()
   for i, line in lines {
     need = Need {
@@ -165,7 +171,8 @@ fn write_entry(edit tx: Tx, group: Name, day: Day) {
     }
 
     before = last_by_ingredient.get(known[line.pile].ingredient) else []
-    portion = adjustment.next_portion(need, before, appetite, ration.limits, last_appetite)
+    portion =
+      adjustment.next_portion(need, before, appetite, ration.limits, last_appetite, last_tests)
     rows.push(PortionRow { group_name: group, day, portion })
   }
 
@@ -180,6 +187,11 @@ fn write_entry(edit tx: Tx, group: Name, day: Day) {
   })
 
   _ = tx.insert_all(access.sheet_portions(), rows)
+}
+
+fn tests_for(edit tx: Tx, day: Day, portions: [Portion]) -> Map<Name, Moisture> {
+  moistures = piles.moistures(edit tx, portions.map(portion => (portion.need.pile, day)))
+  Map.of_pairs(List.filled_by(portions.size, i => (portions[i].need.pile, moistures[i])))
 }
 
 // This goes by the sheet's own dry feed, since its day's ration may have been replaced.
