@@ -357,6 +357,55 @@ test "a drop of forbidden feed is recorded, and the robot is told each time that
   })
 }
 
+const urea_groups: List<Text> = ["first", "second", "third"]
+
+fn with_urea_groups(scene: fn()) {
+  with_milkers(100, [("north", 12)], [5, 15, 0], () => {
+    for group in urea_groups { expect admin().put("/groups/{group}", "").status() == 204 }
+    scene()
+  })
+}
+
+fn allow_urea(group: Str) {
+  expect admin().delete("/groups/{group}/forbidden/urea").status() == 204
+}
+
+// Reports a load and a drop of urea, and returns whether the reply and the intake flag it.
+fn is_urea_flagged(group: Str, day: Str) -> Bool {
+  report([load(day, "urea", 15)])
+  number = admin().get("/wagon").int_at("next_report")
+  named = admin().put("/reports/{number}", drop(day, group, 15)).json_at("forbidden_ingredients")
+  is_flagged =
+    admin().get("/groups/{group}/intake/{day}").json_at("lines.0.was_forbidden") == "true"
+  expect named == if is_flagged { `["urea"]` } else { "[]" }
+  is_flagged
+}
+
+test "a late drop is judged by its own day's bans, and keeps its flag" {
+  with_urea_groups(() => {
+    forbid("first", ["urea"])
+    pass_days(1)
+    allow_urea("first")
+    forbid("second", ["urea"])
+    pass_days(1)
+
+    flags = [[true, false, false], [true, true, false], [false, true, false]]
+    for i, expected in flags {
+      expect [0, 1, 2].map(at => is_urea_flagged(urea_groups[at], march(i + 1))) == expected
+    }
+
+    allow_urea("second")
+    for group in ["first", "third"] { forbid(group, ["urea"]) }
+    for i, expected in flags {
+      for at, group in urea_groups {
+        again = admin().put("/reports/{6 * i + 2 * at + 2}", drop(march(i + 1), group, 15))
+        expect again.json_at("forbidden_ingredients")
+          == if expected[at] { `["urea"]` } else { "[]" }
+      }
+    }
+  })
+}
+
 test "when reports race for one number, one counts" {
   with_barn(() => {
     report([load(today, "north", 100)])
