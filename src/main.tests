@@ -406,6 +406,38 @@ test "a late drop is judged by its own day's bans, and keeps its flag" {
   })
 }
 
+// A ban may be set, set again and lifted, several times in a day. There are none on the first of
+// March.
+test "a drop is flagged just if it was forbidden on its past day, or else is now" (seed: u64) {
+  set_time_limit(5m)
+  var rng = random.new(seed)
+  with_urea_groups(() => {
+    var standing = Set<Text>(), ever = Set<(Text, Int)>()
+    for day in 2..=6 {
+      pass_days(1)
+      for group in standing { ever.add((group, day)) }
+      for _ in 0..rng.below(6) {
+        group = urea_groups[rng.below(3)]
+        if standing.has(group) and rng.chance(0.8) {
+          allow_urea(group)
+          _ = standing.swap_remove(group)
+        } else {
+          forbid(group, ["urea"])
+          standing.add(group)
+          ever.add((group, day))
+        }
+      }
+    }
+
+    for group in urea_groups {
+      for day in 1..=7 {
+        expected = if day < 6 { ever.has((group, day)) } else { standing.has(group) }
+        expect is_urea_flagged(group, march(day)) == expected
+      }
+    }
+  })
+}
+
 test "when reports race for one number, one counts" {
   with_barn(() => {
     report([load(today, "north", 100)])
