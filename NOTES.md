@@ -2,6 +2,7 @@
 
 ## Open questions
 - **Should a baseline carry the last sheet's rounding into a much larger group?** It does. Urea with a step of 1 rightly stays at 1 kg while a group shrinks to 5 cows that want 0.5. Back at 50 cows its baseline is 10 kg for 5, and it comes down by the daily limit.
+- **Should a ban with no known start flag late drops once it's been lifted?** It doesn't, since the ticket says to judge such a ban as before, by whether it stands. That goes even for the day that it was lifted, when it's known to have held.
 
 ## Rules that must always hold
 1. Every kilogram that was loaded has been dropped, has been discarded or is still aboard.
@@ -28,6 +29,7 @@ Reports
 - A report that's dated long ago is accepted, and counts for that day for good.
 - A report's `day` is the day that the feed is for. Feed is dried by the pile's latest test on or before its load's `day`.
 - A drop of forbidden feed, or a load of more than the books say a pile has, has already happened, so it's recorded. The reply and the intake flag the first, and the second makes the pile's remaining feed negative.
+- A drop that's dated before today is flagged if its ingredient was forbidden to the group at any time on that day, so the days on which a ban was set and lifted both count. Other drops go by the bans as they stand. An accepted report keeps its flags.
 - Reports, rations, head counts and sheets may be dated up to tomorrow. Tests, stock counts and leftovers may be dated up to today.
 - Leftovers can't be more than was dropped to the group that day. They're taken to be the same mix as was dropped. Until they're entered, what was eaten is null.
 

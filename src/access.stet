@@ -139,6 +139,11 @@ LiftedBans is tables.Shared { name = "lifted_ban" }
 pub fn lifted_bans() -> Rows<LiftedBans> { LiftedBans.rows().read_only() }
 pub fn edit_lifted_bans(_: Nutritionist) -> Writable<LiftedBans, Everyone> { LiftedBans.rows() }
 
+pub type PastBans {}
+PastBans is tables.Shared { name = "past_ban" }
+pub fn past_bans() -> Rows<PastBans> { PastBans.rows().read_only() }
+pub fn edit_past_bans(_: Nutritionist) -> Writable<PastBans, Everyone> { PastBans.rows() }
+
 pub type Reports {}
 Reports is tables.Shared { name = "report" }
 pub fn reports() -> Rows<Reports> { Reports.rows().read_only() }

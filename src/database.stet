@@ -620,5 +620,19 @@ pub Migrations is db.Schema {
       "add_entry_ration_piles",
       "alter table sheet_entry add column ration_piles text[] not null default array[]::text[]",
     ),
+
+    // A ban from before this step has no set_on, and leaves no past_ban when it's lifted.
+    db.step("add_ban_set_on", "alter table ban add column set_on date"),
+    db.step(
+      "create_past_ban",
+      """
+        create table past_ban (
+          group_name text not null references cow_group,
+          ingredient text not null references ingredient,
+          set_on date not null,
+          lifted_on date not null,
+          primary key (group_name, lifted_on, set_on, ingredient))
+        """,
+    ),
   ]
 }

@@ -140,8 +140,8 @@ pub fn ration_on(edit tx: Tx, group: Name, day: Day) -> Ration? {
 }
 
 // ## Forbidden ingredients
-// A ban has no date and isn't part of a ration, so it takes hold at once, and no ration can lift
-// it.
+// A ban isn't part of a ration, so it takes hold at once, and no ration can lift it. The days on
+// which it held are kept, for drops that are reported late.
 
 pub fn forbidden_to(edit tx: Tx, group: Name) -> List<Name> {
   tx.all<Name>(
@@ -153,6 +153,21 @@ pub fn piles_forbidden_to(edit tx: Tx, group: Name) -> List<Name> {
   tx.all<Name>("""
     select pile.name from {access.bans()} ban join {access.piles()} pile using (ingredient)
     where ban.group_name = {group}
+    """)
+}
+
+// For a day that's over, these are the piles that were forbidden at any time on it. A ban with no
+// known start counts for every day, for as long as it stands.
+pub fn piles_forbidden_on(edit tx: Tx, group: Name, day: Day) -> List<Name> {
+  if day >= calendar.today() { return piles_forbidden_to(edit tx, group) }
+
+  tx.all<Name>("""
+    select name from {access.piles()} where ingredient in (
+      select ingredient from {access.bans()}
+      where group_name = {group} and (set_on is null or set_on <= {day})
+      union
+      select ingredient from {access.past_bans()}
+      where group_name = {group} and set_on <= {day} and lifted_on >= {day})
     """)
 }
 
@@ -168,19 +183,26 @@ fn forbid(nutritionist: Nutritionist, edit tx: Tx, group: Name, ingredient: Name
   check_known(edit tx, group)
   ingredients.check_known(edit tx, ingredient)
   tx.execute("""
-    insert into {access.edit_bans(nutritionist)} (group_name, ingredient)
-    values ({group}, {ingredient}) on conflict (group_name, ingredient) do nothing
+    insert into {access.edit_bans(nutritionist)} (group_name, ingredient, set_on)
+    values ({group}, {ingredient}, {calendar.today()}) on conflict (group_name, ingredient) do nothing
     """)
 }
 
 fn allow(nutritionist: Nutritionist, edit tx: Tx, group: Name, ingredient: Name) {
+  today = calendar.today()
+  tx.execute("""
+    insert into {access.edit_past_bans(nutritionist)} (group_name, ingredient, set_on, lifted_on)
+    select group_name, ingredient, set_on, {today}::date from {access.bans()}
+    where group_name = {group} and ingredient = {ingredient} and set_on is not null
+    on conflict (group_name, lifted_on, set_on, ingredient) do nothing
+    """)
   tx.must_change("""
     delete from {access.edit_bans(nutritionist)}
     where group_name = {group} and ingredient = {ingredient}
     """)
   tx.execute("""
     insert into {access.edit_lifted_bans(nutritionist)} (group_name, ingredient, last_lifted_on)
-    values ({group}, {ingredient}, {calendar.today()})
+    values ({group}, {ingredient}, {today})
     on conflict (group_name, ingredient) do update set last_lifted_on = excluded.last_lifted_on
     """)
 }

@@ -281,6 +281,7 @@ fn hire_crew(name: Str) -> Customer {
       ([worker, robot], "select * from ration_line"),
       ([worker, robot], "select * from ban"),
       ([worker, robot], "select * from lifted_ban"),
+      ([worker, robot], "select * from past_ban"),
       ([worker, robot], "select * from moisture_range"),
       ([worker, robot], "select * from pile_step"),
       (
@@ -435,6 +436,43 @@ test "a drop is flagged just if it was forbidden on its past day, or else is now
         expect is_urea_flagged(group, march(day)) == expected
       }
     }
+  })
+}
+
+test "a ban with no known start flags late drops just while it stands" {
+  test_db.run(main, database.Migrations.steps[..46], autostart: false, () => {
+    write_directly([
+      "insert into ingredient values ('urea')",
+      "insert into pile values ('urea', 'urea', '2027-02-01')",
+      "insert into moisture_test values ('urea', '2027-02-01', 0)",
+      "insert into cow_group values ('first'), ('second')",
+      "insert into ban values ('first', 'urea')",
+      "insert into lifted_ban values ('second', 'urea', '2027-02-28')",
+    ])
+    start([])
+    expect scenarios.becomes_true(1m, () => anonymous().get("/healthz").end is :status(200))
+    forbid("first", ["urea"])  // It's already forbidden, so this gives it no start.
+    expect is_urea_flagged("first", "2027-02-10") and not is_urea_flagged("second", "2027-02-10")
+    allow_urea("first")
+    expect not is_urea_flagged("first", "2027-02-11")
+  })
+}
+
+test "a late drop that races the lifting of its ban is flagged either way" {
+  set_time_limit(5m)
+  with_urea_groups(() => {
+    forbid("first", ["urea"])
+    pass_days(1)
+    report([load(march(1), "urea", 15)])
+    replies = simulate(only: [], () => {
+      tasks.map_index(2, i => if i == 0 {
+        admin().put("/reports/2", drop(march(1), "first", 15))
+      } else {
+        admin().delete("/groups/first/forbidden/urea")
+      })
+    })
+
+    expect replies[0].json_at("forbidden_ingredients") == `["urea"]` and replies[1].status() == 204
   })
 }
 

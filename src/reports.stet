@@ -79,7 +79,7 @@ fn take_report(robot: Robot, edit tx: Tx, number: Int, report: Report) -> Receip
     }
     :drop(drop) => {
       groups.check_known(edit tx, drop.group)
-      forbidden = groups.piles_forbidden_to(edit tx, drop.group)
+      forbidden = groups.piles_forbidden_on(edit tx, drop.group, drop.day)
       unloaded = unload(edit mixer, :drop, drop.kg)
     }
     :discard(discard) => unloaded = unload(edit mixer, :discard, discard.kg)
