@@ -1433,6 +1433,36 @@ test "a sheet from before appetites were restated is still the next one's baseli
   })
 }
 
+test "a sheet that an older build restated past its ration stands, and its meal is measured by it" {
+  test_db.run(main, database.Migrations.steps[..46], autostart: false, () => {
+    write_directly([
+      "insert into ingredient values ('corn')",
+      "insert into pile values ('corn', 'corn', '2027-02-01')",
+      "insert into moisture_test values ('corn', '2027-02-01', 60)",
+      "insert into stock_count values ('corn', '2027-02-01', 90000)",
+      "insert into cow_group values ('milkers')",
+      "insert into head_count values ('milkers', '2027-02-01', 100)",
+      "insert into ration values ('milkers', '2027-02-01', 5, 15, 0), ('milkers', '2027-03-01', 5, 15, 0)",
+      "insert into ration_line values ('milkers', '2027-02-01', 'corn', 12), ('milkers', '2027-03-01', 'corn', 10.2)",
+      "insert into sheet values ('2027-02-28'), ('2027-03-01')",
+      "insert into sheet_entry values ('milkers', '2027-02-28', 100, 85, 5, 100, 100), ('milkers', '2027-03-01', 100, 100, 5, 85, 100)",
+      "insert into sheet_portion values ('milkers', '2027-02-28', 'corn', 1200, 60, 3000, 2550, 2850)",
+      "insert into sheet_portion values ('milkers', '2027-03-01', 'corn', 1020, 60, 2850, 2550, 2707.5)",
+    ])
+    start([])
+    expect scenarios.becomes_true(1m, () => anonymous().get("/healthz").end is :status(200))
+    report([load(today, "corn", 2707.5), drop(today, "milkers", 2707.5)])
+    _ = leave("milkers", today, 157.5)
+    change_ration(today, [("corn", 5.1)], [5, 15, 0])
+    expect outcome(today) == "100.00: from corn 2850 to corn 2707.5"
+    expect outcome(tomorrow) == "100.00: from corn 1353.75 to corn 1286.063"
+
+    // A new count works it out again, by the new rules.
+    count_cows("milkers", today, 200)
+    expect outcome(today) == "100.00: from corn 2550 to corn 2550"
+  })
+}
+
 test "a ban takes an ingredient off a sheet that's been issued" {
   with_barn(() => {
     expect fields(issue(today), "groups.0.empty_wagon_first groups.1.empty_wagon_first")

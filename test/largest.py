@@ -81,3 +81,9 @@ with running():
     assert [line["kg"] for line in lines] == [199_978_000] * 40, lines
     assert [pile["step_kg"] for pile in timed("GET", "/piles")["items"]] == [100] * 40
     timed("DELETE", f"/piles/{PILES[0]}/step")
+
+    # A late drop of all 1,000 lots is from before any of those bans.
+    late = {"type": "drop", "day": day(-2), "group": GROUPS[1], "kg": 100_000}
+    call("PUT", f"/groups/{GROUPS[1]}/forbidden/{PILES[0]}")
+    assert timed("PUT", "/reports/1102", late)["forbidden_ingredients"] == []
+    timed("DELETE", f"/groups/{GROUPS[1]}/forbidden/{PILES[0]}")

@@ -53,3 +53,10 @@ with running():
 
     assert timed("GET", f"/groups/{GROUPS[0]}/intake/{day(1)}")["ration_dry_kg"] == 40 * 1_000_000
     timed("DELETE", f"/piles/{PILES[0]}/changeover")
+
+    # Every old pile's test is corrected, and no new pile starts from that, since it's further off.
+    for pile in PILES:
+        call("PUT", f"/piles/{pile}/moisture/{day(0)}", {"moisture_percent": 0})
+    lines = timed("PUT", f"/sheets/{day(1)}")["groups"][0]["lines"]
+    new = [line for line in lines if line["pile"].startswith("next-")]
+    assert len(new) == 39 and all(line["baseline_kg"] == line["wanted_kg"] for line in new), new
