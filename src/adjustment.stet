@@ -345,6 +345,8 @@ fn retested(portions: [Portion], tests: Map<Name, Moisture>) -> List<Portion> {
       }
   }
 
+  claim ration_grams(result) == ration_grams(portions)
+
   portions.map(portion => {
     moisture_percent = tests.get(portion.need.pile) else portion.need.moisture_percent
     Portion { ..portion, need: Need { ..portion.need, moisture_percent } }
@@ -426,11 +428,19 @@ pub fn next_portion(
   }
 
   kg = next_weight(wanted_kg, baseline_kg, need.step_kg, limits.daily_limit_percent)
+  spec source = if baseline_kg == by_sheet { last } else { as_tested }
+  prove if same_pile is none
+      and ration_grams(last) == need.ration_dry_kg.units
+      and last_appetite.restated_appetite_percent == last_appetite.old_appetite_percent {
+    ration_grams(source) == need.ration_dry_kg.units
+      and is_in_step(baseline_kg, need, source, last_appetite)
+  }
+
   proof dry_feed_keeps_limit(
     kg.units,
     baseline_kg.units,
     10_000 - need.moisture_percent.units,
-    exact_dry(if baseline_kg == by_sheet { last } else { as_tested }),
+    exact_dry(source),
     need.ration_dry_kg.units,
     last_appetite.old_appetite_percent.units,
     limits.daily_limit_percent.units,
