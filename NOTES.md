@@ -1,9 +1,5 @@
 # Notes
 
-## Open questions
-- **Should a weight's rounding be multiplied by a sudden rise in head count or ration?** It is, since the baseline is the last rounded weight. Urea with a step of 1 rightly stays at 1 kg while a group shrinks, a cow a day, from 200 cows that want 1 kg to 100 that want 0.5. If it's back at 200 the next day, it gets 1.9 kg for 1 under a limit of 5, and comes down by that limit each day. A finer step keeps this small.
-- **Should a ban with no known start flag late drops once it's been lifted?** It doesn't, since the ticket says to judge such a ban as before, by whether it stands. That goes even for the day that it was lifted, when it's known to have held.
-
 ## Rules that must always hold
 1. Every kilogram that was loaded has been dropped, has been discarded or is still aboard.
 2. Feed that stays in the wagon goes into the next load as the mix that it is.
