@@ -47,7 +47,8 @@ pub fn count_cows(group: Str, day: Str, cows: Int) {
 }
 
 pub fn ration(lines: [(Str, Int)], daily_limit: Int = 10, leftover_target: Int = 0) -> Text {
-  exact_ration(lines.map(((pile, kg)) => (pile, Kg(kg))), [daily_limit, 20, leftover_target])
+  limits = Limits { daily: daily_limit, appetite: 20, leftover_target }
+  exact_ration(lines.map(((pile, kg)) => (pile, Kg(kg))), limits)
 }
 
 pub fn set_ration(group: Str, day: Str, new: Str) -> Reply {
@@ -75,12 +76,14 @@ pub fn open_corn_soy_and_urea() {
   }
 }
 
-// The limits are the daily one, the appetite's and the leftover target.
-pub fn exact_ration(lines: [(Str, Kg)], limits: [Int; 3]) -> Text {
+// A ration's three limits, in percent. The defaults are those of the owner's examples.
+pub data Limits { daily: Int = 5, appetite: Int = 15, leftover_target: Int = 0 }
+
+pub fn exact_ration(lines: [(Str, Kg)], limits: Limits = Limits {}) -> Text {
   items = lines.map(((pile, kg)) => body("'pile':'{pile}', 'dry_kg_per_cow':{kg}"))
   percents = body("""
-    'daily_limit_percent':{limits[0]}, 'appetite_limit_percent':{limits[1]},
-    'leftover_target_percent':{limits[2]}
+    'daily_limit_percent':{limits.daily}, 'appetite_limit_percent':{limits.appetite},
+    'leftover_target_percent':{limits.leftover_target}
     """)
   body("'lines':[{items.join(",")}], 'limits':{percents}")
 }

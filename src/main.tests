@@ -9,9 +9,9 @@ import server/test_db
 import ./drawn_days
 import ./units { Kg, Percent }
 import ./barn {
-  add_group, admin, body, change_over, changeover, count_cows, discard, drop, end_changeover,
-  mark_empty, exact_ration, fields, hire, kg_at, leave, load, moisture_range, open_pile, pass_days,
-  ration, report, set_ration, test_moisture, set_step, end_step,
+  Limits, add_group, admin, body, change_over, changeover, count_cows, discard, drop,
+  end_changeover, mark_empty, exact_ration, fields, hire, kg_at, leave, load, moisture_range,
+  open_pile, pass_days, ration, report, set_ration, test_moisture, set_step, end_step,
 }
 
 with scenarios, Keys, KeyChecks = barn.test_keys()
@@ -30,7 +30,7 @@ fn with_barn(scene: fn()) {
 }
 
 // A barn with two piles of corn, two bins of soy and one of urea, and no sheet yet.
-fn with_milkers(cows: Int, lines: [(Str, Kg)], limits: [Int; 3], scene: fn()) {
+fn with_milkers(lines: [(Str, Kg)], cows: Int = 100, limits: Limits = Limits {}, scene: fn()) {
   with_server(() => {
     for (pile, ingredient, moisture) in [
       ("north", "corn", 60),
@@ -361,7 +361,7 @@ test "a drop of forbidden feed is recorded, and the robot is told each time that
 const urea_groups: List<Text> = ["first", "second", "third"]
 
 fn with_urea_groups(scene: fn()) {
-  with_milkers(100, [("north", 12)], [5, 15, 0], () => {
+  with_milkers([("north", 12)], () => {
     for group in urea_groups { expect admin().put("/groups/{group}", "").status() == 204 }
     scene()
   })
@@ -748,7 +748,10 @@ test "cows that lose their soy to a ban, and eat 99% of the rest, are given 99% 
 test "cows that ate 99% of their corn without soy keep it when the soy comes back" {
   with_server(() => {
     barn.open_corn_soy_and_urea()
-    add_group("milkers", 100, exact_ration([("corn", 15), ("soy", 5)], [5, 15, 4]))
+    add_group("milkers", 100, exact_ration([("corn", 15), ("soy", 5)], Limits {
+      leftover_target: 4,
+    }))
+
     forbid("milkers", ["soy"])
     expect issue(today).json_at("groups.0.total_kg") == "3906.250"
     feed_corn(today, eats_kg: 3712.5)
@@ -819,7 +822,7 @@ fn feed_corn(day: Str, eats_kg: Kg) {
 fn with_settled_cows(eats_kg: Kg, settled: Str, scene: fn()) {
   with_server(() => {
     barn.open_corn_soy_and_urea()
-    add_group("milkers", 100, exact_ration([("corn", 20)], [5, 15, 4]))
+    add_group("milkers", 100, exact_ration([("corn", 20)], Limits { leftover_target: 4 }))
     for day in 1..=6 {
       feed_corn(march(day), eats_kg)
       pass_days(1)
@@ -835,7 +838,9 @@ fn appetite_and_total(reply: Reply) -> Text {
 }
 
 fn change_corn(day: Str, dry_kg: Kg) -> Reply {
-  expect set_ration("milkers", day, exact_ration([("corn", dry_kg)], [5, 15, 4])).status() == 204
+  expect set_ration("milkers", day, exact_ration([("corn", dry_kg)], Limits { leftover_target: 4 }))
+      .status()
+    == 204
   issue(day)
 }
 
@@ -873,14 +878,18 @@ test "a ration that's set after feeding has begun is restated on the next sheet"
 test "under a daily limit of 0, a lowered ration restates the appetite and scales no weight" {
   with_server(() => {
     barn.open_corn_soy_and_urea()
-    add_group("milkers", 100, exact_ration([("corn", 20)], [0, 15, 4]))
+    add_group("milkers", 100, exact_ration([("corn", 20)], Limits { daily: 0, leftover_target: 4 }))
     for day in 1..=2 {
       feed_corn(march(day), eats_kg: 4250)
       pass_days(1)
     }
 
     expect appetite_and_total(sheet(march(2))) == "85.00 5208.334"
-    _ = set_ration("milkers", march(3), exact_ration([("corn", 17)], [0, 15, 4]))
+    _ = set_ration(
+      "milkers",
+      march(3),
+      exact_ration([("corn", 17)], Limits { daily: 0, leftover_target: 4 }),
+    )
     expect appetite_and_total(issue(march(3))) == "100.00 4427.084"
 
     expect_broken("entry_after_limit_0_scales_nothing", [
@@ -905,7 +914,7 @@ fn feed_milkers(day: Str) {
   report(loads + [drop(day, "milkers", kg_at(issued, "groups.0.total_kg"))])
 }
 
-fn change_ration(day: Str, lines: [(Str, Kg)], limits: [Int; 3]) {
+fn change_ration(day: Str, lines: [(Str, Kg)], limits: Limits = Limits {}) {
   expect set_ration("milkers", day, exact_ration(lines, limits)).status() == 204
 }
 
@@ -917,18 +926,18 @@ fn outcome(day: Str) -> Text {
 }
 
 test "cutting the corn of cows that leave feed doesn't raise their urea past the ration" {
-  cases: List<([Int; 3], [Kg; 2], Kg, Str)> = [
+  cases: List<(Limits, [Kg; 2], Kg, Str)> = [
     (
-      [2, 30, 0],
+      Limits { daily: 2, appetite: 30 },
       [900, 839.7],
       8.4,
       "99.69: from north 2100, urea 15 to north 2093.49, urea 14.954",
     ),
-    ([5, 15, 0], [600, 449.25], 10, "95.88: from north 2500, urea 15 to north 2397, urea 14.382"),
+    (Limits {}, [600, 449.25], 10, "95.88: from north 2500, urea 15 to north 2397, urea 14.382"),
   ]
 
   for (limits, leftovers, north_kg, expected) in cases {
-    with_milkers(100, [("north", 12), ("urea", 0.15)], limits, () => {
+    with_milkers([("north", 12), ("urea", 0.15)], limits: limits, () => {
       for i, left_kg in leftovers {
         feed_milkers(march(i + 1))
         _ = leave("milkers", march(i + 1), left_kg)
@@ -942,7 +951,7 @@ test "cutting the corn of cows that leave feed doesn't raise their urea past the
 }
 
 test "raising the corn of hungry cows doesn't cut their feed below the ration" {
-  with_milkers(100, [("north", 12), ("urea", 0.15)], [2, 15, 0], () => {
+  with_milkers([("north", 12), ("urea", 0.15)], limits: Limits { daily: 2 }, () => {
     _ = issue(today)
     report([
       load(today, "north", 3450),
@@ -954,13 +963,13 @@ test "raising the corn of hungry cows doesn't cut their feed below the ration" {
     expect weights(issue(march(2))) == "north 3060, urea 15.3"
 
     pass_days(1)
-    change_ration(march(3), [("north", 14), ("urea", 0.15)], [2, 15, 0])
+    change_ration(march(3), [("north", 14), ("urea", 0.15)], Limits { daily: 2 })
     expect outcome(march(3)) == "100.00: from north 3500, urea 15 to north 3500, urea 15"
   })
 }
 
 test "weights that have caught up with the appetite are restated in full" {
-  with_milkers(100, [("north", 12)], [5, 15, 0], () => {
+  with_milkers([("north", 12)], () => {
     feed_milkers(today)
     _ = leave("milkers", today, 450)
     for day in 2..=5 {
@@ -970,7 +979,7 @@ test "weights that have caught up with the appetite are restated in full" {
 
     expect weights(sheet(march(5))) == "north 2550"
     pass_days(1)
-    change_ration(march(6), [("north", 10.2)], [5, 15, 0])
+    change_ration(march(6), [("north", 10.2)])
     expect outcome(march(6)) == "100.00: from north 2550 to north 2550"
   })
 }
@@ -980,10 +989,10 @@ test "a ration that's changed after the day's feeding isn't what the meal is mea
     (Kg(0), Kg(10), "100.00 2500.000", "120.00"),
     (30, 14, "99.00 3465.000", "84.86"),
   ] {
-    with_milkers(100, [("north", 12)], [5, 15, 0], () => {
+    with_milkers([("north", 12)], () => {
       feed_milkers(today)
       _ = leave("milkers", today, left_kg)
-      change_ration(today, [("north", north_kg)], [5, 15, 0])
+      change_ration(today, [("north", north_kg)])
       pass_days(1)
       expect appetite_and_total(issue(march(2))) == expected
       expect admin().get("/groups/milkers/intake/{today}").json_at("percent_of_ration") == percent
@@ -992,10 +1001,10 @@ test "a ration that's changed after the day's feeding isn't what the meal is mea
 }
 
 test "a meal goes by the day's count as it now is, and by the ration of a sheet that's worked out again" {
-  with_milkers(100, [("north", 12)], [5, 50, 0], () => {
+  with_milkers([("north", 12)], limits: Limits { appetite: 50 }, () => {
     feed_milkers(today)
     _ = leave("milkers", today, 30)
-    change_ration(today, [("north", 10)], [5, 50, 0])
+    change_ration(today, [("north", 10)], Limits { appetite: 50 })
     expect issue(tomorrow).json_at("groups.0.appetite_percent") == "100.00"
     count_cows("milkers", today, 99)
     expect issue(tomorrow).json_at("groups.0.appetite_percent") == "120.00"
@@ -1024,13 +1033,19 @@ test "a ration that's moved toward what cows eat plans what they eat, until it p
       new_ration = if eats < old_ration { old_ration - moved } else { old_ration + moved }
       expected.push(if eats < old_ration { min(eats, new_ration) } else { max(eats, new_ration) })
 
-      add_group(
-        group,
-        100,
-        exact_ration([("corn", Kg.units(old_ration)), ("soy", 5)], [100, 50, 20]),
-      )
+      add_group(group, 100, exact_ration([("corn", Kg.units(old_ration)), ("soy", 5)], Limits {
+        daily: 100,
+        appetite: 50,
+        leftover_target: 20,
+      }))
+
       lines: List<(Str, Kg)> = [("corn", Kg.units(new_ration)), ("soy", Kg(rng.between(1, 9)))]
-      _ = set_ration(group, tomorrow, exact_ration(lines, [rng.between(0, 10), 50, 20]))
+      _ = set_ration(group, tomorrow, exact_ration(lines, Limits {
+        daily: rng.between(0, 10),
+        appetite: 50,
+        leftover_target: 20,
+      }))
+
       forbid(group, ["soy"])
 
       report([load(yesterday, "corn", 10_000), drop(yesterday, group, 10_000)])
@@ -1114,7 +1129,11 @@ const all_piles: List<Text> = ["north", "south", "soy-1", "soy-2", "urea"]
 fn draw_ration(edit rng: Rng) -> Text {
   piles = rng.sample(all_piles, rng.between(1, 4))
   lines = piles.map(pile => (pile[..], Kg.units(rng.between(3_000, 6_000))))
-  exact_ration(lines, [rng.between(0, 20), 50, rng.between(0, 5)])
+  exact_ration(lines, Limits {
+    daily: rng.between(0, 20),
+    appetite: 50,
+    leftover_target: rng.between(0, 5),
+  })
 }
 
 // The twins are fed alike, with some feed that nobody ordered, and are then given the same new
@@ -1123,7 +1142,7 @@ test "once cows are fed, a new ration gives the same next sheet whatever its dat
   set_time_limit(5m)
   var rng = random.new(seed)
   twins = ["twin-a", "twin-b"]
-  with_milkers(0, [("north", 12)], [5, 15, 0], () => {
+  with_milkers([("north", 12)], cows: 0, () => {
     first = draw_ration(edit rng)
     for group in twins { add_group(group, 100, first) }
     if rng.chance(0.5) { _ = change_over("north", "south", today, rng.between(1, 3)) }
@@ -1231,7 +1250,7 @@ test "today's sheet stands once tomorrow's, which rests on it, is being fed" {
 fn with_mistyped_count(dropped_kg: Kg, scene: fn()) {
   with_server(() => {
     barn.open_corn_soy_and_urea()
-    add_group("milkers", 1000, exact_ration([("corn", 12)], [5, 15, 4]))
+    add_group("milkers", 1000, exact_ration([("corn", 12)], Limits { leftover_target: 4 }))
     for day in [today, tomorrow] { _ = issue(day) }
     expect both_totals() == "31250.000 31250.000"
     report([load(today, "corn", dropped_kg), drop(today, "milkers", dropped_kg)])
@@ -1387,7 +1406,7 @@ fn rewrite_third(pile: Str, moisture: Int, kg: Kg) -> List<Statement> {
 }
 
 test "restating stops at the ration's own weight, with its new target, and the database checks that" {
-  with_milkers(100, [("north", 12)], [5, 15, 0], () => {
+  with_milkers([("north", 12)], () => {
     feed_milkers(today)
     _ = leave("milkers", today, 450)
     pass_days(1)
@@ -1400,7 +1419,7 @@ test "restating stops at the ration's own weight, with its new target, and the d
       ("north", 60, Kg(2656.25), Kg(2850), "new_portion_keeps_baseline"),
       ("south", 70, 3541.667, 3800, "new_pile_inherits_baseline"),
     ] {
-      change_ration(march(3), [(pile, 10.2)], [5, 15, 4])
+      change_ration(march(3), [(pile, 10.2)], Limits { leftover_target: 4 })
       expect kg_at(issue(march(3)), "groups.0.lines.0.baseline_kg") == own_kg
       for kg in [own_kg - 0.001, own_kg + 0.001, in_full_kg] {
         expect_broken(rule, rewrite_third(pile, moisture, kg))
@@ -1453,7 +1472,7 @@ test "a sheet that an older build restated past its ration stands, and its meal 
     expect scenarios.becomes_true(1m, () => anonymous().get("/healthz").end is :status(200))
     report([load(today, "corn", 2707.5), drop(today, "milkers", 2707.5)])
     _ = leave("milkers", today, 157.5)
-    change_ration(today, [("corn", 5.1)], [5, 15, 0])
+    change_ration(today, [("corn", 5.1)])
     expect outcome(today) == "100.00: from corn 2850 to corn 2707.5"
     expect outcome(tomorrow) == "100.00: from corn 1353.75 to corn 1286.063"
 
@@ -1534,7 +1553,7 @@ test "the wagon is emptied before a group to which some of its mix is forbidden"
 fn with_urea_barn(scene: fn()) {
   with_server(() => {
     barn.open_corn_soy_and_urea()
-    add_group("milkers", 100, exact_ration([("corn", 12), ("urea", 0.03)], [10, 15, 0]))
+    add_group("milkers", 100, exact_ration([("corn", 12), ("urea", 0.03)], Limits { daily: 10 }))
     expect fields(issue(today), "0.kg 1.kg", "groups.0.lines.") == "3000.000 3.000"
     scene()
   })
@@ -1565,7 +1584,7 @@ test "urea that's aboard is discarded once it's past twice its share" {
 
 test "an ingredient's ceiling comes from whichever group gets it, and is 0 if none does" {
   with_urea_barn(() => {
-    add_group("heifers", 20, exact_ration([("corn", 12)], [10, 15, 0]))
+    add_group("heifers", 20, exact_ration([("corn", 12)], Limits { daily: 10 }))
     expect load_with([("corn", 100), ("urea", 0.1)], "heifers") == "0.000 100.100 499.900 []"
     expect load_with([("corn", 100), ("urea", 2)], "heifers") == `102.000 0.000 600.000 ["urea"]`
     expect load_with([("corn", 100), ("soy", 0.5)], "heifers") == `100.500 0.000 600.000 ["soy"]`
@@ -1603,7 +1622,7 @@ fn draw_mixed_barn(edit rng: Rng) {
           Kg.units(rng.between(1, if pile.starts_with("corn") { 12_000 } else { 300 })),
         )
       )
-      exact_ration(lines, [[0, 10, 100][rng.below(3)], 15, 4])
+      exact_ration(lines, Limits { daily: [0, 10, 100][rng.below(3)], leftover_target: 4 })
     })
 
     add_group(group, rng.between(1, 100), rations[0])
@@ -1757,7 +1776,7 @@ fn with_corn_piles(lines: [(Str, Kg)], scene: fn()) {
     }
 
     expect open_pile("soy", "soy", 90_000, 0).status() == 201
-    add_group("milkers", 100, exact_ration(lines, [5, 15, 0]))
+    add_group("milkers", 100, exact_ration(lines))
     expect issue(today).status() == 200
     scene()
   })
@@ -1885,7 +1904,7 @@ fn expect_south_to_follow_north() {
 
 test "a pile that's written into the ration by hand starts from its ingredient's last weight" {
   with_small_appetite(() => {
-    _ = set_ration("milkers", march(6), exact_ration([("south", 12), ("soy", 3)], [5, 15, 0]))
+    _ = set_ration("milkers", march(6), exact_ration([("south", 12), ("soy", 3)]))
     expect_south_to_follow_north()
   })
 }
@@ -1946,7 +1965,7 @@ test "a new pile doesn't inherit a test that has been corrected, or a late one t
   ]
 
   for (before_feeding, after_feeding, north_kg, expected) in cases {
-    with_milkers(100, [("north", 12), ("soy-1", 3)], [5, 15, 0], () => {
+    with_milkers([("north", 12), ("soy-1", 3)], () => {
       _ = issue(today)
       pass_days(1)
       if before_feeding != 60 { _ = test_moisture("north", march(2), before_feeding) }
@@ -1970,7 +1989,7 @@ test "a new pile starts no further from what's wanted than the feed that was pla
   set_time_limit(5m)
   var rng = random.new(seed)
   old_piles = ["north", "south"]
-  with_milkers(100, [("north", 8), ("south", 4)], [rng.between(0, 30), 15, 0], () => {
+  with_milkers([("north", 8), ("south", 4)], limits: Limits { daily: rng.between(0, 30) }, () => {
     _ = open_pile("west", "corn", 900_000, 50)
     _ = issue(today)
     pass_days(1)
@@ -2029,7 +2048,7 @@ test "a part that reaches a pile with its own changeover is split again" {
 
 test "a changeover leaves alone begun weights and other groups, and the same plan revises none" {
   with_north_and_soy(() => {
-    add_group("steers", 10, exact_ration([("west", 10)], [5, 15, 0]))
+    add_group("steers", 10, exact_ration([("west", 10)]))
     _ = issue(tomorrow)
     report([load(today, "north", 100), drop(today, "milkers", 100)])
     _ = test_moisture("west", today, 60)
@@ -2063,7 +2082,7 @@ test "a ban leaves out of a meal the piles that its sheet's ration named or was 
     report([drop(today, "milkers", 3800)])
     _ = leave("milkers", today, 38)
     _ = end_changeover("north")
-    change_ration(today, [("west", 12), ("soy", 3)], [5, 15, 0])
+    change_ration(today, [("west", 12), ("soy", 3)])
     forbid("milkers", ["corn"])
     expect appetite_and_total(issue(tomorrow)) == "99.00 297.000"
   })
@@ -2166,7 +2185,7 @@ test "feed aboard counts toward its own pile, or else its first successor in the
     expect load_with([("north", 500), ("south", 100)], "milkers") == "0.000 600.000 1800.000 []"
 
     // It has a place only up to the successor's share.
-    _ = set_ration("milkers", today, exact_ration([("west", 6), ("soy", 12)], [5, 15, 0]))
+    _ = set_ration("milkers", today, exact_ration([("west", 6), ("soy", 12)]))
     expect load_with([("north", 1321)], "milkers") == "1321.000 0.000 1200.000 1200.000 []"
   })
 }
@@ -2182,7 +2201,7 @@ test "the share that stays due is of the feed that's allowed" {
 
 test "an empty pile comes off a begun sheet, even if it's forbidden or has left the ration" {
   with_half_fed_milkers(() => {
-    _ = set_ration("milkers", today, exact_ration([("west", 12), ("soy", 3)], [5, 15, 0]))
+    _ = set_ration("milkers", today, exact_ration([("west", 12), ("soy", 3)]))
     forbid("milkers", ["corn"])
     _ = mark_empty("north")
     _ = admin().delete("/groups/milkers/forbidden/corn")
@@ -2192,7 +2211,7 @@ test "an empty pile comes off a begun sheet, even if it's forbidden or has left 
 
 test "an empty pile that's only on tomorrow's sheet leaves today's begun weights standing" {
   with_half_fed_milkers(() => {
-    _ = set_ration("milkers", tomorrow, exact_ration([("west", 12), ("soy", 3)], [5, 15, 0]))
+    _ = set_ration("milkers", tomorrow, exact_ration([("west", 12), ("soy", 3)]))
     _ = test_moisture("north", today, 70)
     _ = change_over("west", "south", march(8), 4)
     _ = mark_empty("west")
@@ -2440,7 +2459,7 @@ test "a step stays with its own pile in a changeover" {
 test "a weight that would round to 0 is left as it is" {
   with_north_and_soy(() => {
     set_step("soy", 1)
-    _ = set_ration("milkers", today, exact_ration([("north", 12), ("soy", 0.004)], [5, 15, 0]))
+    _ = set_ration("milkers", today, exact_ration([("north", 12), ("soy", 0.004)]))
     expect weights(sheet(today)) == "north 3000, soy 0.4"
   })
 }
@@ -2466,14 +2485,17 @@ test "rounding takes no weight past the daily limit" {
     _ = test_moisture("soy", today, 10)
     expect weights(issue(tomorrow)) == "north 3140, soy 315"
 
-    _ = set_ration("milkers", tomorrow, exact_ration([("north", 12), ("soy", 3)], [0, 15, 0]))
+    _ = set_ration("milkers", tomorrow, exact_ration([("north", 12), ("soy", 3)], Limits {
+      daily: 0,
+    }))
+
     count_cows("milkers", tomorrow, 101)
     expect weights(sheet(tomorrow)) == "north 3030, soy 303"
   })
 }
 
 test "a weight with a step follows a group that shrinks by a cow a day" {
-  with_milkers(50, [("north", 12), ("urea", 0.1)], [5, 15, 0], () => {
+  with_milkers([("north", 12), ("urea", 0.1)], cows: 50, () => {
     set_step("urea", 1)
     var urea = Map<Int, Kg>()
     for day in 1..=31 {
@@ -2489,7 +2511,7 @@ test "a weight with a step follows a group that shrinks by a cow a day" {
 }
 
 test "a slow changeover between piles with steps loses no feed" {
-  with_milkers(30, [("soy-1", 2)], [5, 15, 0], () => {
+  with_milkers([("soy-1", 2)], cows: 30, () => {
     for pile in ["soy-1", "soy-2"] { set_step(pile, 10) }
     _ = change_over("soy-1", "soy-2", tomorrow, 30)
     for day in 1..=30 {
@@ -2508,7 +2530,7 @@ test "a step doesn't stop a correction, and rounds it where that's still a move"
   ]
 
   for (cows, step_kg, moisture, expected) in cases {
-    with_milkers(cows, [("north", 12)], [5, 15, 0], () => {
+    with_milkers([("north", 12)], cows: cows, () => {
       set_step("north", step_kg)
       for i, kg in expected {
         if i == 1 { _ = test_moisture("north", tomorrow, moisture) }
