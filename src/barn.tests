@@ -69,13 +69,6 @@ pub fn set_up_barn() {
   expect admin().put("/groups/heifers/forbidden/soy", "").status() == 204
 }
 
-// A barn as in the owner's examples, where each pile is named for its ingredient.
-pub fn open_corn_soy_and_urea() {
-  for (pile, moisture) in [("corn", 60), ("soy", 0), ("urea", 0)] {
-    expect open_pile(pile, pile, 1_000_000, moisture).status() == 201
-  }
-}
-
 // A ration's three limits, in percent. The defaults are those of the owner's examples.
 pub data Limits { daily: Int = 5, appetite: Int = 15, leftover_target: Int = 0 }
 

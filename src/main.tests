@@ -29,19 +29,33 @@ fn with_barn(scene: fn()) {
   })
 }
 
-// A barn with two piles of corn, two bins of soy and one of urea, and no sheet yet.
-fn with_milkers(lines: [(Str, Kg)], cows: Int = 100, limits: Limits = Limits {}, scene: fn()) {
+// The owner's barn has three piles of corn, two bins of soy and one of urea.
+fn with_piles(pile_kg: Int = 900_000, scene: fn()) {
   with_server(() => {
     for (pile, ingredient, moisture) in [
       ("north", "corn", 60),
       ("south", "corn", 70),
-      ("soy-1", "soy", 0),
+      ("west", "corn", 50),
+      ("soy", "soy", 0),
       ("soy-2", "soy", 0),
       ("urea", "urea", 0),
     ] {
-      expect open_pile(pile, ingredient, 900_000, moisture).status() == 201
+      expect open_pile(pile, ingredient, pile_kg, moisture).status() == 201
     }
 
+    scene()
+  })
+}
+
+// The owner's barn with one group, and no sheet yet.
+fn with_milkers(
+  lines: [(Str, Kg)],
+  cows: Int = 100,
+  limits: Limits = Limits {},
+  pile_kg: Int = 900_000,
+  scene: fn(),
+) {
+  with_piles(pile_kg, () => {
     add_group("milkers", cows, exact_ration(lines, limits))
     scene()
   })
@@ -746,15 +760,10 @@ test "cows that lose their soy to a ban, and eat 99% of the rest, are given 99% 
 }
 
 test "cows that ate 99% of their corn without soy keep it when the soy comes back" {
-  with_server(() => {
-    barn.open_corn_soy_and_urea()
-    add_group("milkers", 100, exact_ration([("corn", 15), ("soy", 5)], Limits {
-      leftover_target: 4,
-    }))
-
+  with_milkers([("north", 15), ("soy", 5)], limits: Limits { leftover_target: 4 }, () => {
     forbid("milkers", ["soy"])
     expect issue(today).json_at("groups.0.total_kg") == "3906.250"
-    feed_corn(today, eats_kg: 3712.5)
+    feed_milkers(today, eats_kg: 3712.5)
 
     pass_days(1)
     expect admin().delete("/groups/milkers/forbidden/soy").status() == 204
@@ -811,20 +820,11 @@ test "forbidden feed that was given in the ration's place still shows the appeti
 
 fn march(day: Int) -> Text { "2027-03-{day.zero_pad(2)}" }
 
-// Feeds the milkers that day's sheet, of which they eat up to `eats_kg`.
-fn feed_corn(day: Str, eats_kg: Kg) {
-  kg = kg_at(issue(day), "groups.0.total_kg")
-  report([load(day, "corn", kg), drop(day, "milkers", kg)])
-  expect leave("milkers", day, max(kg - eats_kg, 0)).status() == 204
-}
-
 // The 100 milkers have had 20 kg of corn each for six days, and it's now the seventh of March.
 fn with_settled_cows(eats_kg: Kg, settled: Str, scene: fn()) {
-  with_server(() => {
-    barn.open_corn_soy_and_urea()
-    add_group("milkers", 100, exact_ration([("corn", 20)], Limits { leftover_target: 4 }))
+  with_milkers([("north", 20)], limits: Limits { leftover_target: 4 }, () => {
     for day in 1..=6 {
-      feed_corn(march(day), eats_kg)
+      feed_milkers(march(day), eats_kg)
       pass_days(1)
     }
 
@@ -838,9 +838,7 @@ fn appetite_and_total(reply: Reply) -> Text {
 }
 
 fn change_corn(day: Str, dry_kg: Kg) -> Reply {
-  expect set_ration("milkers", day, exact_ration([("corn", dry_kg)], Limits { leftover_target: 4 }))
-      .status()
-    == 204
+  change_ration(day, [("north", dry_kg)], Limits { leftover_target: 4 })
   issue(day)
 }
 
@@ -855,7 +853,7 @@ test "cows that eat 17 kg of 20 aren't cut again when their ration is lowered" {
       expect appetite_and_total(change_corn(march(7), dry_kg)) == expected
     }
 
-    _ = test_moisture("corn", march(7), 70)
+    _ = test_moisture("north", march(7), 70)
     expect fields(change_corn(march(7), 17), "wanted_kg kg", "groups.0.lines.0.")
       == "5902.778 4648.438"
   })
@@ -869,33 +867,27 @@ test "cows that eat 23 kg for 20 aren't raised again when their ration is" {
 
 test "a ration that's set after feeding has begun is restated on the next sheet" {
   with_settled_cows(eats_kg: 4250, settled: "85.00 4427.084", () => {
-    feed_corn(march(7), 4250)
+    feed_milkers(march(7), eats_kg: 4250)
     expect appetite_and_total(change_corn(march(7), 17)) == "85.00 4427.084"
     expect appetite_and_total(issue(march(8))) == "100.00 4427.084"
   })
 }
 
 test "under a daily limit of 0, a lowered ration restates the appetite and scales no weight" {
-  with_server(() => {
-    barn.open_corn_soy_and_urea()
-    add_group("milkers", 100, exact_ration([("corn", 20)], Limits { daily: 0, leftover_target: 4 }))
+  with_milkers([("north", 20)], limits: Limits { daily: 0, leftover_target: 4 }, () => {
     for day in 1..=2 {
-      feed_corn(march(day), eats_kg: 4250)
+      feed_milkers(march(day), eats_kg: 4250)
       pass_days(1)
     }
 
     expect appetite_and_total(sheet(march(2))) == "85.00 5208.334"
-    _ = set_ration(
-      "milkers",
-      march(3),
-      exact_ration([("corn", 17)], Limits { daily: 0, leftover_target: 4 }),
-    )
+    change_ration(march(3), [("north", 17)], Limits { daily: 0, leftover_target: 4 })
     expect appetite_and_total(issue(march(3))) == "100.00 4427.084"
 
     expect_broken("entry_after_limit_0_scales_nothing", [
       "delete from sheet_entry where day = '2027-03-03'",
       "insert into sheet_entry values ('milkers', '2027-03-03', 100, 100, 0, 85, 100)",
-      "insert into sheet_portion values ('milkers', '2027-03-03', 'corn', 1700, 60, 5208.334, 4427.084, 5208.334)",
+      "insert into sheet_portion values ('milkers', '2027-03-03', 'north', 1700, 60, 5208.334, 4427.084, 5208.334)",
     ])
 
     // It's the last sheet's limit that counts, and not the new one.
@@ -904,14 +896,19 @@ test "under a daily limit of 0, a lowered ration restates the appetite and scale
   })
 }
 
-// Issues that day's sheet, and gives the milkers all of it.
-fn feed_milkers(day: Str) {
+// Issues that day's sheet, and gives the milkers all of it. With `eats_kg`, the rest is entered as
+// their leftovers.
+fn feed_milkers(day: Str, eats_kg: Kg? = none) {
   issued = issue(day)
   loads = List.filled_by(issued.int_at("groups.0.lines.size"), i => {
     load(day, issued.text_at("groups.0.lines.{i}.pile"), kg_at(issued, "groups.0.lines.{i}.kg"))
   })
 
-  report(loads + [drop(day, "milkers", kg_at(issued, "groups.0.total_kg"))])
+  total_kg = kg_at(issued, "groups.0.total_kg")
+  report(loads + [drop(day, "milkers", total_kg)])
+  if eats_kg is some(kg) {
+    expect leave("milkers", day, max(total_kg - kg, 0)).status() == 204
+  }
 }
 
 fn change_ration(day: Str, lines: [(Str, Kg)], limits: Limits = Limits {}) {
@@ -1023,8 +1020,7 @@ test "a ration that's moved toward what cows eat plans what they eat, until it p
 ) {
   set_time_limit(5m)
   var rng = random.new(seed)
-  with_server(() => {
-    barn.open_corn_soy_and_urea()
+  with_piles(() => {
     var expected = List<Int>()  // Grams of dry feed for each cow.
     for group in ["a", "b", "c", "d"] {
       old_ration = rng.between(5_000, 25_000)
@@ -1033,13 +1029,13 @@ test "a ration that's moved toward what cows eat plans what they eat, until it p
       new_ration = if eats < old_ration { old_ration - moved } else { old_ration + moved }
       expected.push(if eats < old_ration { min(eats, new_ration) } else { max(eats, new_ration) })
 
-      add_group(group, 100, exact_ration([("corn", Kg.units(old_ration)), ("soy", 5)], Limits {
+      add_group(group, 100, exact_ration([("north", Kg.units(old_ration)), ("soy", 5)], Limits {
         daily: 100,
         appetite: 50,
         leftover_target: 20,
       }))
 
-      lines: List<(Str, Kg)> = [("corn", Kg.units(new_ration)), ("soy", Kg(rng.between(1, 9)))]
+      lines: List<(Str, Kg)> = [("north", Kg.units(new_ration)), ("soy", Kg(rng.between(1, 9)))]
       _ = set_ration(group, tomorrow, exact_ration(lines, Limits {
         daily: rng.between(0, 10),
         appetite: 50,
@@ -1048,12 +1044,12 @@ test "a ration that's moved toward what cows eat plans what they eat, until it p
 
       forbid(group, ["soy"])
 
-      report([load(yesterday, "corn", 10_000), drop(yesterday, group, 10_000)])
+      report([load(yesterday, "north", 10_000), drop(yesterday, group, 10_000)])
       _ = leave(group, yesterday, 10_000 - Kg.units(eats * 250))
 
       // After a short load, the appetite comes from the last sheet and not from the meal.
       if rng.chance(0.5) {
-        report([load(today, "corn", 100), drop(today, group, 100)])
+        report([load(today, "north", 100), drop(today, group, 100)])
         _ = leave(group, today, 1)
       }
     }
@@ -1124,7 +1120,7 @@ test "a ban changes no weight of the feed that's still allowed, and nor does lif
   })
 }
 
-const all_piles: List<Text> = ["north", "south", "soy-1", "soy-2", "urea"]
+const all_piles: List<Text> = ["north", "south", "soy", "soy-2", "urea"]
 
 fn draw_ration(edit rng: Rng) -> Text {
   piles = rng.sample(all_piles, rng.between(1, 4))
@@ -1248,12 +1244,10 @@ test "today's sheet stands once tomorrow's, which rests on it, is being fed" {
 
 // The 100 milkers were entered as 1,000, and have been dropped `dropped_kg` of today's feed.
 fn with_mistyped_count(dropped_kg: Kg, scene: fn()) {
-  with_server(() => {
-    barn.open_corn_soy_and_urea()
-    add_group("milkers", 1000, exact_ration([("corn", 12)], Limits { leftover_target: 4 }))
+  with_milkers([("north", 12)], cows: 1000, limits: Limits { leftover_target: 4 }, () => {
     for day in [today, tomorrow] { _ = issue(day) }
     expect both_totals() == "31250.000 31250.000"
-    report([load(today, "corn", dropped_kg), drop(today, "milkers", dropped_kg)])
+    report([load(today, "north", dropped_kg), drop(today, "milkers", dropped_kg)])
     scene()
   })
 }
@@ -1269,7 +1263,7 @@ test "a head count that's put right reaches a day whose feeding has begun" {
     expect next_load("milkers").json_at("due_kg") == "2125.000"
 
     // A count that changes nothing doesn't bring the new test in.
-    _ = test_moisture("corn", today, 62)
+    _ = test_moisture("north", today, 62)
     count_cows("milkers", today, 100)
     expect sheet(today).json_at("groups.0.total_kg") == "3125.000"
   })
@@ -1284,8 +1278,8 @@ test "nothing more is due to cows that have had more than their true count needs
 
 test "a count reaches begun weights only from the first day whose cows it changes" {
   with_mistyped_count(dropped_kg: 1000, () => {
-    report([load(tomorrow, "corn", 10), drop(tomorrow, "milkers", 10)])
-    _ = test_moisture("corn", today, 80)
+    report([load(tomorrow, "north", 10), drop(tomorrow, "milkers", 10)])
+    _ = test_moisture("north", today, 80)
     count_cows("milkers", "2027-01-15", 7)  // The count of the first of February still holds.
     expect both_totals() == "31250.000 31250.000"
 
@@ -1369,7 +1363,7 @@ fn rewrite_corn(appetites: (Int, Kg), dry_kg: Kg, baseline_kg: Kg, kg: Kg) -> Li
   [
     "delete from sheet_entry where day = '2027-03-07'",
     "insert into sheet_entry values ('milkers', '2027-03-07', 100, 100, 5, {appetites.0}, {appetites.1})",
-    "insert into sheet_portion values ('milkers', '2027-03-07', 'corn', {dry_kg}, 60, {baseline_kg}, 6000, {kg})",
+    "insert into sheet_portion values ('milkers', '2027-03-07', 'north', {dry_kg}, 60, {baseline_kg}, 6000, {kg})",
   ]
 }
 
@@ -1434,16 +1428,16 @@ test "a sheet from before appetites were restated is still the next one's baseli
   test_db.run(main, database.Migrations.steps[..28], autostart: false, () => {
     write_directly([
       "insert into ingredient values ('corn')",
-      "insert into pile values ('corn', 'corn', '2027-02-01')",
-      "insert into moisture_test values ('corn', '2027-02-01', 60)",
-      "insert into stock_count values ('corn', '2027-02-01', 90000)",
+      "insert into pile values ('north', 'corn', '2027-02-01')",
+      "insert into moisture_test values ('north', '2027-02-01', 60)",
+      "insert into stock_count values ('north', '2027-02-01', 90000)",
       "insert into cow_group values ('milkers')",
       "insert into head_count values ('milkers', '2027-02-01', 100)",
       "insert into ration values ('milkers', '2027-02-01', 5, 15, 4)",
-      "insert into ration_line values ('milkers', '2027-02-01', 'corn', 20)",
+      "insert into ration_line values ('milkers', '2027-02-01', 'north', 20)",
       "insert into sheet values ('2027-02-28')",
       "insert into sheet_entry values ('milkers', '2027-02-28', 100, 85, 5)",
-      "insert into sheet_portion values ('milkers', '2027-02-28', 'corn', 2000, 60, 4427.084, 4427.084, 4427.084)",
+      "insert into sheet_portion values ('milkers', '2027-02-28', 'north', 2000, 60, 4427.084, 4427.084, 4427.084)",
     ])
     start([])
     expect scenarios.becomes_true(1m, () => anonymous().get("/healthz").end is :status(200))
@@ -1456,29 +1450,29 @@ test "a sheet that an older build restated past its ration stands, and its meal 
   test_db.run(main, database.Migrations.steps[..46], autostart: false, () => {
     write_directly([
       "insert into ingredient values ('corn')",
-      "insert into pile values ('corn', 'corn', '2027-02-01')",
-      "insert into moisture_test values ('corn', '2027-02-01', 60)",
-      "insert into stock_count values ('corn', '2027-02-01', 90000)",
+      "insert into pile values ('north', 'corn', '2027-02-01')",
+      "insert into moisture_test values ('north', '2027-02-01', 60)",
+      "insert into stock_count values ('north', '2027-02-01', 90000)",
       "insert into cow_group values ('milkers')",
       "insert into head_count values ('milkers', '2027-02-01', 100)",
       "insert into ration values ('milkers', '2027-02-01', 5, 15, 0), ('milkers', '2027-03-01', 5, 15, 0)",
-      "insert into ration_line values ('milkers', '2027-02-01', 'corn', 12), ('milkers', '2027-03-01', 'corn', 10.2)",
+      "insert into ration_line values ('milkers', '2027-02-01', 'north', 12), ('milkers', '2027-03-01', 'north', 10.2)",
       "insert into sheet values ('2027-02-28'), ('2027-03-01')",
       "insert into sheet_entry values ('milkers', '2027-02-28', 100, 85, 5, 100, 100), ('milkers', '2027-03-01', 100, 100, 5, 85, 100)",
-      "insert into sheet_portion values ('milkers', '2027-02-28', 'corn', 1200, 60, 3000, 2550, 2850)",
-      "insert into sheet_portion values ('milkers', '2027-03-01', 'corn', 1020, 60, 2850, 2550, 2707.5)",
+      "insert into sheet_portion values ('milkers', '2027-02-28', 'north', 1200, 60, 3000, 2550, 2850)",
+      "insert into sheet_portion values ('milkers', '2027-03-01', 'north', 1020, 60, 2850, 2550, 2707.5)",
     ])
     start([])
     expect scenarios.becomes_true(1m, () => anonymous().get("/healthz").end is :status(200))
-    report([load(today, "corn", 2707.5), drop(today, "milkers", 2707.5)])
+    report([load(today, "north", 2707.5), drop(today, "milkers", 2707.5)])
     _ = leave("milkers", today, 157.5)
-    change_ration(today, [("corn", 5.1)])
-    expect outcome(today) == "100.00: from corn 2850 to corn 2707.5"
-    expect outcome(tomorrow) == "100.00: from corn 1353.75 to corn 1286.063"
+    change_ration(today, [("north", 5.1)])
+    expect outcome(today) == "100.00: from north 2850 to north 2707.5"
+    expect outcome(tomorrow) == "100.00: from north 1353.75 to north 1286.063"
 
     // A new count works it out again, by the new rules.
     count_cows("milkers", today, 200)
-    expect outcome(today) == "100.00: from corn 2550 to corn 2550"
+    expect outcome(today) == "100.00: from north 2550 to north 2550"
   })
 }
 
@@ -1551,9 +1545,7 @@ test "the wagon is emptied before a group to which some of its mix is forbidden"
 
 // Today's sheet has 3,000 kg of corn and 3 kg of urea for the milkers.
 fn with_urea_barn(scene: fn()) {
-  with_server(() => {
-    barn.open_corn_soy_and_urea()
-    add_group("milkers", 100, exact_ration([("corn", 12), ("urea", 0.03)], Limits { daily: 10 }))
+  with_milkers([("north", 12), ("urea", 0.03)], limits: Limits { daily: 10 }, () => {
     expect fields(issue(today), "0.kg 1.kg", "groups.0.lines.") == "3000.000 3.000"
     scene()
   })
@@ -1584,10 +1576,10 @@ test "urea that's aboard is discarded once it's past twice its share" {
 
 test "an ingredient's ceiling comes from whichever group gets it, and is 0 if none does" {
   with_urea_barn(() => {
-    add_group("heifers", 20, exact_ration([("corn", 12)], Limits { daily: 10 }))
-    expect load_with([("corn", 100), ("urea", 0.1)], "heifers") == "0.000 100.100 499.900 []"
-    expect load_with([("corn", 100), ("urea", 2)], "heifers") == `102.000 0.000 600.000 ["urea"]`
-    expect load_with([("corn", 100), ("soy", 0.5)], "heifers") == `100.500 0.000 600.000 ["soy"]`
+    add_group("heifers", 20, exact_ration([("north", 12)], Limits { daily: 10 }))
+    expect load_with([("north", 100), ("urea", 0.1)], "heifers") == "0.000 100.100 499.900 []"
+    expect load_with([("north", 100), ("urea", 2)], "heifers") == `102.000 0.000 600.000 ["urea"]`
+    expect load_with([("north", 100), ("soy", 0.5)], "heifers") == `100.500 0.000 600.000 ["soy"]`
   })
 }
 
@@ -1725,7 +1717,7 @@ test "a pile lasts for the days that were promised, if the sheets are followed" 
 
     promised = piles.map(pile => admin().get("/piles/{pile}").int_at("remaining_days"))
     for days_fed in 1..=(promised.max() else 0) {
-      day = "2027-03-{(days_fed + 1).zero_pad(2)}"
+      day = march(days_fed + 1)
       issued = issue(day)
       for i, pile in piles {
         if days_fed > promised[i] { continue }
@@ -1768,21 +1760,13 @@ test "one day's feed from a pile is followed into later loads and other groups" 
 
 // ## Changeovers
 
-// The owner's barn, with 100 milkers. Today's sheet is issued.
-fn with_corn_piles(lines: [(Str, Kg)], scene: fn()) {
-  with_server(() => {
-    for (pile, moisture) in [("north", 60), ("south", 70), ("west", 50)] {
-      expect open_pile(pile, "corn", 90_000, moisture).status() == 201
-    }
-
-    expect open_pile("soy", "soy", 90_000, 0).status() == 201
-    add_group("milkers", 100, exact_ration(lines))
+// The milkers have 3,000 kg from north and 300 kg of soy on today's sheet. Each pile has 90,000 kg.
+fn with_north_and_soy(scene: fn()) {
+  with_milkers([("north", 12), ("soy", 3)], pile_kg: 90_000, () => {
     expect issue(today).status() == 200
     scene()
   })
 }
-
-fn with_north_and_soy(scene: fn()) { with_corn_piles([("north", 12), ("soy", 3)], scene) }
 
 // Returns each line's pile and weight, from the list at `path`.
 fn weights(reply: Reply, path: Str = "groups.0.lines", column: Str = "kg") -> Text {
@@ -1878,12 +1862,7 @@ fn with_small_appetite(scene: fn()) {
   with_north_and_soy(() => {
     for day in 1..=5 {
       if day > 1 { pass_days(1) }
-      issued = issue(march(day))
-      [north_kg, soy_kg] =
-        [0, 1].map(i => kg_at(issued, "groups.0.lines.{i}.kg")) else panic("there are two")
-      report([load(march(day), "north", north_kg), load(march(day), "soy", soy_kg)])
-      report([drop(march(day), "milkers", north_kg + soy_kg)])
-      expect leave("milkers", march(day), north_kg + soy_kg - 2640).status() == 204
+      feed_milkers(march(day), eats_kg: 2640)
     }
 
     expect weights(sheet(march(5))) == "north 2550, soy 255"
@@ -1904,7 +1883,7 @@ fn expect_south_to_follow_north() {
 
 test "a pile that's written into the ration by hand starts from its ingredient's last weight" {
   with_small_appetite(() => {
-    _ = set_ration("milkers", march(6), exact_ration([("south", 12), ("soy", 3)]))
+    change_ration(march(6), [("south", 12), ("soy", 3)])
     expect_south_to_follow_north()
   })
 }
@@ -1960,12 +1939,12 @@ test "a test of the new pile is held to the limit" {
 
 test "a new pile doesn't inherit a test that has been corrected, or a late one that's further off" {
   cases: List<(Percent, Percent, Kg, Str)> = [
-    (6, 60, 2850, "100.00: from south 3800, soy-1 300 to south 3990, soy-1 300"),
-    (60, 68, 3000, "100.00: from south 4000, soy-1 300 to south 4000, soy-1 300"),
+    (6, 60, 2850, "100.00: from south 3800, soy 300 to south 3990, soy 300"),
+    (60, 68, 3000, "100.00: from south 4000, soy 300 to south 4000, soy 300"),
   ]
 
   for (before_feeding, after_feeding, north_kg, expected) in cases {
-    with_milkers([("north", 12), ("soy-1", 3)], () => {
+    with_milkers([("north", 12), ("soy", 3)], () => {
       _ = issue(today)
       pass_days(1)
       if before_feeding != 60 { _ = test_moisture("north", march(2), before_feeding) }
@@ -1977,7 +1956,7 @@ test "a new pile doesn't inherit a test that has been corrected, or a late one t
       pass_days(1)
       expect outcome(march(3)) == expected
       pass_days(1)
-      expect weights(issue(march(4))) == "south 4000, soy-1 300"
+      expect weights(issue(march(4))) == "south 4000, soy 300"
     })
   }
 }
@@ -1990,7 +1969,6 @@ test "a new pile starts no further from what's wanted than the feed that was pla
   var rng = random.new(seed)
   old_piles = ["north", "south"]
   with_milkers([("north", 8), ("south", 4)], limits: Limits { daily: rng.between(0, 30) }, () => {
-    _ = open_pile("west", "corn", 900_000, 50)
     _ = issue(today)
     pass_days(1)
     for pile in old_piles {
@@ -2037,7 +2015,8 @@ test "a changeover that's ended or replaced leaves earlier days their split" {
 }
 
 test "a part that reaches a pile with its own changeover is split again" {
-  with_corn_piles([("north", 8), ("south", 4), ("soy", 3)], () => {
+  with_milkers([("north", 8), ("south", 4), ("soy", 3)], () => {
+    expect issue(today).status() == 200
     _ = change_over("north", "south", tomorrow, 2)
     _ = change_over("south", "west", tomorrow, 4)
     expect weights(issue(tomorrow)) == "north 1000, south 2000, soy 300, west 400"
@@ -2173,7 +2152,8 @@ test "an empty pile's feed that's aboard counts toward the next pile, and is sti
 }
 
 test "feed aboard counts toward its own pile, or else its first successor in the recipe" {
-  with_corn_piles([("south", 6), ("west", 6)], () => {
+  with_milkers([("south", 6), ("west", 6)], () => {
+    expect issue(today).status() == 200
     expect load_with([("north", 500)], "milkers") == "500.000 0.000 2000.000 1200.000 []"
     _ = change_over("north", "south", march(8), 4)
     _ = change_over("south", "west", march(8), 4)
@@ -2185,7 +2165,7 @@ test "feed aboard counts toward its own pile, or else its first successor in the
     expect load_with([("north", 500), ("south", 100)], "milkers") == "0.000 600.000 1800.000 []"
 
     // It has a place only up to the successor's share.
-    _ = set_ration("milkers", today, exact_ration([("west", 6), ("soy", 12)]))
+    change_ration(today, [("west", 6), ("soy", 12)])
     expect load_with([("north", 1321)], "milkers") == "1321.000 0.000 1200.000 1200.000 []"
   })
 }
@@ -2201,7 +2181,7 @@ test "the share that stays due is of the feed that's allowed" {
 
 test "an empty pile comes off a begun sheet, even if it's forbidden or has left the ration" {
   with_half_fed_milkers(() => {
-    _ = set_ration("milkers", today, exact_ration([("west", 12), ("soy", 3)]))
+    change_ration(today, [("west", 12), ("soy", 3)])
     forbid("milkers", ["corn"])
     _ = mark_empty("north")
     _ = admin().delete("/groups/milkers/forbidden/corn")
@@ -2211,7 +2191,7 @@ test "an empty pile comes off a begun sheet, even if it's forbidden or has left 
 
 test "an empty pile that's only on tomorrow's sheet leaves today's begun weights standing" {
   with_half_fed_milkers(() => {
-    _ = set_ration("milkers", tomorrow, exact_ration([("west", 12), ("soy", 3)]))
+    change_ration(tomorrow, [("west", 12), ("soy", 3)])
     _ = test_moisture("north", today, 70)
     _ = change_over("west", "south", march(8), 4)
     _ = mark_empty("west")
@@ -2459,7 +2439,7 @@ test "a step stays with its own pile in a changeover" {
 test "a weight that would round to 0 is left as it is" {
   with_north_and_soy(() => {
     set_step("soy", 1)
-    _ = set_ration("milkers", today, exact_ration([("north", 12), ("soy", 0.004)]))
+    change_ration(today, [("north", 12), ("soy", 0.004)])
     expect weights(sheet(today)) == "north 3000, soy 0.4"
   })
 }
@@ -2485,10 +2465,7 @@ test "rounding takes no weight past the daily limit" {
     _ = test_moisture("soy", today, 10)
     expect weights(issue(tomorrow)) == "north 3140, soy 315"
 
-    _ = set_ration("milkers", tomorrow, exact_ration([("north", 12), ("soy", 3)], Limits {
-      daily: 0,
-    }))
-
+    change_ration(tomorrow, [("north", 12), ("soy", 3)], Limits { daily: 0 })
     count_cows("milkers", tomorrow, 101)
     expect weights(sheet(tomorrow)) == "north 3030, soy 303"
   })
@@ -2511,9 +2488,9 @@ test "a weight with a step follows a group that shrinks by a cow a day" {
 }
 
 test "a slow changeover between piles with steps loses no feed" {
-  with_milkers([("soy-1", 2)], cows: 30, () => {
-    for pile in ["soy-1", "soy-2"] { set_step(pile, 10) }
-    _ = change_over("soy-1", "soy-2", tomorrow, 30)
+  with_milkers([("soy", 2)], cows: 30, () => {
+    for pile in ["soy", "soy-2"] { set_step(pile, 10) }
+    _ = change_over("soy", "soy-2", tomorrow, 30)
     for day in 1..=30 {
       _ = issue(march(day))
       pass_days(1)
