@@ -6,6 +6,10 @@ import server/access_test { Customer }
 import server/db { Schema }
 import server/scenarios { Reply, anonymous, start }
 import server/test_db
+import ./direct_sql {
+  StoredEntry, StoredPortion, expect_broken, insert_barn, insert_ration, rewrite_portion,
+  rewrite_sheet, write_directly,
+}
 import ./drawn_days
 import ./units { Kg, Percent }
 import ./barn {
@@ -21,6 +25,28 @@ const today: Str = "2027-03-01"
 const tomorrow: Str = "2027-03-02"
 
 fn with_server(scene: fn()) { test_db.run(main, database.Migrations.steps, scene) }
+
+// Each of these builds had run the migrations up to the one that it's named for.
+table OldBuild                              | migrations_run: Size {
+  before_add_wagon_last_report              | 17
+  before_add_entry_last_appetite            | 28
+  before_entry_after_limit_0_scales_nothing | 38
+  before_add_portion_step                   | 46
+}
+
+// The database is as that build left it, with `insert_barn`'s rows. The server hasn't started.
+fn with_old_database(build: OldBuild, scene: fn()) {
+  test_db.run(main, database.Migrations.steps[..build.migrations_run], autostart: false, () => {
+    write_directly(insert_barn())
+    scene()
+  })
+}
+
+// Starts this build, which runs the rest of the migrations.
+fn upgrade() {
+  start([])
+  expect scenarios.becomes_true(1m, () => anonymous().get("/healthz").end is :status(200))
+}
 
 fn with_barn(scene: fn()) {
   with_server(() => {
@@ -454,17 +480,13 @@ test "a drop is flagged just if it was forbidden on its past day, or else is now
 }
 
 test "a ban with no known start flags late drops just while it stands" {
-  test_db.run(main, database.Migrations.steps[..46], autostart: false, () => {
+  with_old_database(:before_add_portion_step, () => {
     write_directly([
-      "insert into ingredient values ('urea')",
-      "insert into pile values ('urea', 'urea', '2027-02-01')",
-      "insert into moisture_test values ('urea', '2027-02-01', 0)",
       "insert into cow_group values ('first'), ('second')",
       "insert into ban values ('first', 'urea')",
       "insert into lifted_ban values ('second', 'urea', '2027-02-28')",
     ])
-    start([])
-    expect scenarios.becomes_true(1m, () => anonymous().get("/healthz").end is :status(200))
+    upgrade()
     forbid("first", ["urea"])  // It's already forbidden, so this gives it no start.
     expect is_urea_flagged("first", "2027-02-10") and not is_urea_flagged("second", "2027-02-10")
     allow_urea("first")
@@ -512,24 +534,6 @@ test "a report that's sent again after any failure counts once" {
     expect admin().put("/reports/2", sent).status() == 200
     expect admin().get("/wagon").json_at("aboard_kg") == "70.000"
   })
-}
-
-// Sends these in one transaction, as another program might, and expects `rule` to refuse them.
-fn expect_broken(rule: Str, statements: [Statement]) {
-  write_directly(statements) catch e {
-    expect "{e.detail()}".contains(rule)
-    return
-  }
-
-  panic("{rule} let the write through")
-}
-
-fn write_directly(statements: [Statement]) {
-  with db.Pool = db.new_pool(), db.Db = test_db.of_scene() {
-    db.transaction(tx => {
-      for statement in statements { tx.execute(statement) }
-    })
-  }
 }
 
 test "the database refuses a write that loses feed" {
@@ -608,12 +612,10 @@ test "the database keeps each report as it was accepted" {
   })
 }
 
-// The server hasn't started, and the database is as it was before the step add_wagon_last_report.
-fn upgrade(dropped_kg: Kg, scene: fn()) {
-  test_db.run(main, database.Migrations.steps[..17], autostart: false, () => {
+// An old build has taken a load of 50 kg and a discard of 20, and counts some of that as dropped.
+fn with_old_reports(dropped_kg: Kg, scene: fn()) {
+  with_old_database(:before_add_wagon_last_report, () => {
     write_directly([
-      "insert into ingredient values ('corn')",
-      "insert into pile values ('north', 'corn', '2027-02-01')",
       "insert into report values (1, 'load', '2027-02-28', 50, 'north', null)",
       "insert into report values (2, 'discard', '2027-02-28', 20, null, null)",
       "insert into unloaded_lot values (2, 'north', '2027-02-28', 20, false)",
@@ -625,16 +627,15 @@ fn upgrade(dropped_kg: Kg, scene: fn()) {
 }
 
 test "a database that already has reports goes on from the last one" {
-  upgrade(dropped_kg: 0, () => {
-    start([])
-    expect scenarios.becomes_true(1m, () => anonymous().get("/healthz").end is :status(200))
+  with_old_reports(dropped_kg: 0, () => {
+    upgrade()
     report([discard(today, 10)])
     expect fields(admin().get("/wagon"), "next_report discarded_kg aboard_kg") == "4 30.000 20.000"
   })
 }
 
 test "the server won't start on totals that already differ from the reports" {
-  upgrade(dropped_kg: 1, () => {
+  with_old_reports(dropped_kg: 1, () => {
     started = scenarios.run_command("")
     expect started.exit_code == 2 and started.stderr.contains("add_wagon_last_report")
   })
@@ -884,11 +885,15 @@ test "under a daily limit of 0, a lowered ration restates the appetite and scale
     change_ration(march(3), [("north", 17)], Limits { daily: 0, leftover_target: 4 })
     expect appetite_and_total(issue(march(3))) == "100.00 4427.084"
 
-    expect_broken("entry_after_limit_0_scales_nothing", [
-      "delete from sheet_entry where day = '2027-03-03'",
-      "insert into sheet_entry values ('milkers', '2027-03-03', 100, 100, 0, 85, 100)",
-      "insert into sheet_portion values ('milkers', '2027-03-03', 'north', 1700, 60, 5208.334, 4427.084, 5208.334)",
-    ])
+    entry = StoredEntry { daily_limit: 0, restated: (85, 100) }
+    scaled = StoredPortion {
+      dry_kg: 1700,
+      baseline_kg: 5208.334,
+      wanted_kg: 4427.084,
+      kg: 5208.334,
+    }
+
+    expect_broken("entry_after_limit_0_scales_nothing", rewrite_sheet(march(3), entry, [scaled]))
 
     // It's the last sheet's limit that counts, and not the new one.
     expect fields(change_corn(march(3), 17), "baseline_kg kg", "groups.0.lines.0.")
@@ -1320,14 +1325,6 @@ test "corrected counts that race a drop and a sheet keep each weight within the 
   })
 }
 
-// Replaces the milkers' weight from north on that day of March.
-fn rewrite_north(day: Int, baseline_kg: Kg, kg: Kg) -> List<Statement> {
-  [
-    "delete from sheet_portion where (group_name, day, pile) = ('milkers', make_date(2027, 3, {day}::int), 'north')",
-    "insert into sheet_portion values ('milkers', make_date(2027, 3, {day}::int), 'north', 1200, 80, {baseline_kg}, 6000, {kg})",
-  ]
-}
-
 test "the database refuses a sheet that's past the limit of the one before" {
   with_barn(() => {
     for day in [today, tomorrow] { _ = issue(day) }
@@ -1337,66 +1334,63 @@ test "the database refuses a sheet that's past the limit of the one before" {
     expect milkers_weights(sheet("2027-03-03")) == "3630.000 500.000"
 
     rule = "new_portion_keeps_baseline"
-    for kg in [Kg(2969.999), 3630.001] { expect_broken(rule, rewrite_north(3, 3300, kg)) }
-    for baseline in [Kg(3299.999), 3300.001] {
-      expect_broken(rule, rewrite_north(3, baseline, 3300))
+    steady = StoredPortion { moisture: 80, baseline_kg: 3300, kg: 3300 }
+    for kg in [Kg(2969.999), 3630.001] {
+      expect_broken(rule, rewrite_portion(march(3), StoredPortion { ..steady, kg }))
     }
 
-    expect_broken(rule, rewrite_north(2, 3000, 3000))  // The next day's rests on it.
+    for baseline_kg in [Kg(3299.999), 3300.001] {
+      expect_broken(rule, rewrite_portion(march(3), StoredPortion { ..steady, baseline_kg }))
+    }
+
+    // The next day's rests on this one.
+    unmoved = StoredPortion { ..steady, baseline_kg: 3000, kg: 3000 }
+    expect_broken(rule, rewrite_portion(march(2), unmoved))
     expect_broken("removed_entry_keeps_baselines", [
       "delete from sheet_entry where day = '2027-03-02'",
     ])
     expect_broken("portion_is_only_replaced", ["update sheet_portion set kg = kg * 2"])
     expect_broken("entry_is_only_replaced", ["update sheet_entry set daily_limit_percent = 50"])
-    expect_broken("entry_has_rations_limit", [
-      "delete from sheet_entry where day = '2027-03-03'",
-      "insert into sheet_entry values ('milkers', '2027-03-03', 100, 100, 50)",
-    ])
+    expect_broken(
+      "entry_has_rations_limit",
+      rewrite_sheet(march(3), StoredEntry { daily_limit: 50 }, []),
+    )
 
-    write_directly(rewrite_north(3, 3300, 2970))
+    write_directly(rewrite_portion(march(3), StoredPortion { ..steady, kg: 2970 }))
     expect milkers_weights(sheet("2027-03-03")) == "2970.000 500.000"
   })
 }
 
-// Replaces the milkers' part of the sheet for the seventh of March.
-fn rewrite_corn(appetites: (Int, Kg), dry_kg: Kg, baseline_kg: Kg, kg: Kg) -> List<Statement> {
-  [
-    "delete from sheet_entry where day = '2027-03-07'",
-    "insert into sheet_entry values ('milkers', '2027-03-07', 100, 100, 5, {appetites.0}, {appetites.1})",
-    "insert into sheet_portion values ('milkers', '2027-03-07', 'north', {dry_kg}, 60, {baseline_kg}, 6000, {kg})",
-  ]
-}
-
 test "the database holds a restated sheet to the limit, and only a new ration restates one" {
   with_settled_cows(eats_kg: 4250, settled: "85.00 4427.084", () => {
-    limit = "new_portion_keeps_baseline"
-    for kg in [Kg(4205.729), 4648.439] {
-      expect_broken(limit, rewrite_corn((85, 100), 1700, 4427.084, kg))
-    }
-
-    for baseline in [Kg(4427.083), 4427.085] {
-      expect_broken(limit, rewrite_corn((85, 100), 1700, baseline, baseline))
+    restated = StoredEntry { restated: (85, 100) }
+    for (baseline_kg, kg) in [
+      (Kg(4427.084), Kg(4205.729)),
+      (4427.084, 4648.439),
+      (4427.083, 4427.083),
+      (4427.085, 4427.085),
+    ] {
+      portion = StoredPortion { dry_kg: 1700, baseline_kg, kg }
+      expect_broken("new_portion_keeps_baseline", rewrite_sheet(march(7), restated, [portion]))
     }
 
     // Each of these baselines follows from its appetites.
-    ration_rule = "entry_restates_by_ration"
-    expect_broken(ration_rule, rewrite_corn((85, 100), 2000, 5208.335, 5208.335))
-    expect_broken(ration_rule, rewrite_corn((85, 100), 1850, 4817.71, 4817.71))
-    expect_broken(ration_rule, rewrite_corn((50, 100), 1700, 7526.043, 7526.043))
+    for (before, dry_kg, kg) in [
+      (Percent(85), Kg(2000), Kg(5208.335)),
+      (85, 1850, 4817.71),
+      (50, 1700, 7526.043),
+    ] {
+      entry = StoredEntry { restated: (before, 100) }
+      portion = StoredPortion { dry_kg, baseline_kg: kg, kg }
+      expect_broken("entry_restates_by_ration", rewrite_sheet(march(7), entry, [portion]))
+    }
 
-    write_directly(rewrite_corn((85, 91.89), 1850, 4426.993, 4426.993))
-    write_directly(rewrite_corn((85, 100), 1700, 4427.084, 4648.438))
+    partly = StoredPortion { dry_kg: 1850, baseline_kg: 4426.993, kg: 4426.993 }
+    write_directly(rewrite_sheet(march(7), StoredEntry { restated: (85, 91.89) }, [partly]))
+    at_limit = StoredPortion { dry_kg: 1700, baseline_kg: 4427.084, kg: 4648.438 }
+    write_directly(rewrite_sheet(march(7), restated, [at_limit]))
     expect appetite_and_total(sheet(march(7))) == "100.00 4648.438"
   })
-}
-
-// Replaces the milkers' part of the third's sheet with one weight, for 10.2 kg a cow.
-fn rewrite_third(pile: Str, moisture: Int, kg: Kg) -> List<Statement> {
-  [
-    "delete from sheet_entry where day = '2027-03-03'",
-    "insert into sheet_entry values ('milkers', '2027-03-03', 100, 100, 5, 85, 100)",
-    "insert into sheet_portion values ('milkers', '2027-03-03', {pile}, 1020, {moisture}::int, {kg}, 6000, {kg})",
-  ]
 }
 
 test "restating stops at the ration's own weight, with its new target, and the database checks that" {
@@ -1415,55 +1409,38 @@ test "restating stops at the ration's own weight, with its new target, and the d
     ] {
       change_ration(march(3), [(pile, 10.2)], Limits { leftover_target: 4 })
       expect kg_at(issue(march(3)), "groups.0.lines.0.baseline_kg") == own_kg
+      entry = StoredEntry { restated: (85, 100) }
+      own = StoredPortion { pile, dry_kg: 1020, moisture, baseline_kg: own_kg, kg: own_kg }
       for kg in [own_kg - 0.001, own_kg + 0.001, in_full_kg] {
-        expect_broken(rule, rewrite_third(pile, moisture, kg))
+        wrong = StoredPortion { ..own, baseline_kg: kg, kg }
+        expect_broken(rule, rewrite_sheet(march(3), entry, [wrong]))
       }
 
-      write_directly(rewrite_third(pile, moisture, own_kg))
+      write_directly(rewrite_sheet(march(3), entry, [own]))
     }
   })
 }
 
 test "a sheet from before appetites were restated is still the next one's baseline" {
-  test_db.run(main, database.Migrations.steps[..28], autostart: false, () => {
-    write_directly([
-      "insert into ingredient values ('corn')",
-      "insert into pile values ('north', 'corn', '2027-02-01')",
-      "insert into moisture_test values ('north', '2027-02-01', 60)",
-      "insert into stock_count values ('north', '2027-02-01', 90000)",
-      "insert into cow_group values ('milkers')",
-      "insert into head_count values ('milkers', '2027-02-01', 100)",
-      "insert into ration values ('milkers', '2027-02-01', 5, 15, 4)",
-      "insert into ration_line values ('milkers', '2027-02-01', 'north', 20)",
-      "insert into sheet values ('2027-02-28')",
-      "insert into sheet_entry values ('milkers', '2027-02-28', 100, 85, 5)",
-      "insert into sheet_portion values ('milkers', '2027-02-28', 'north', 2000, 60, 4427.084, 4427.084, 4427.084)",
-    ])
-    start([])
-    expect scenarios.becomes_true(1m, () => anonymous().get("/healthz").end is :status(200))
+  with_old_database(:before_add_entry_last_appetite, () => {
+    kg: Kg = 4427.084
+    write_directly(insert_ration("2027-02-01", "north", 20, leftover_target: 4))
+    portion = StoredPortion { dry_kg: 2000, baseline_kg: kg, wanted_kg: kg, kg }
+    write_directly(rewrite_sheet(yesterday, StoredEntry { appetite: 85 }, [portion]))
+    upgrade()
     expect appetite_and_total(sheet(yesterday)) == "85.00 4427.084"
     expect appetite_and_total(change_corn(today, 17)) == "100.00 4427.084"
   })
 }
 
 test "a sheet that an older build restated past its ration stands, and its meal is measured by it" {
-  test_db.run(main, database.Migrations.steps[..46], autostart: false, () => {
-    write_directly([
-      "insert into ingredient values ('corn')",
-      "insert into pile values ('north', 'corn', '2027-02-01')",
-      "insert into moisture_test values ('north', '2027-02-01', 60)",
-      "insert into stock_count values ('north', '2027-02-01', 90000)",
-      "insert into cow_group values ('milkers')",
-      "insert into head_count values ('milkers', '2027-02-01', 100)",
-      "insert into ration values ('milkers', '2027-02-01', 5, 15, 0), ('milkers', '2027-03-01', 5, 15, 0)",
-      "insert into ration_line values ('milkers', '2027-02-01', 'north', 12), ('milkers', '2027-03-01', 'north', 10.2)",
-      "insert into sheet values ('2027-02-28'), ('2027-03-01')",
-      "insert into sheet_entry values ('milkers', '2027-02-28', 100, 85, 5, 100, 100), ('milkers', '2027-03-01', 100, 100, 5, 85, 100)",
-      "insert into sheet_portion values ('milkers', '2027-02-28', 'north', 1200, 60, 3000, 2550, 2850)",
-      "insert into sheet_portion values ('milkers', '2027-03-01', 'north', 1020, 60, 2850, 2550, 2707.5)",
-    ])
-    start([])
-    expect scenarios.becomes_true(1m, () => anonymous().get("/healthz").end is :status(200))
+  with_old_database(:before_add_portion_step, () => {
+    write_directly(insert_ration("2027-02-01", "north", 12) + insert_ration(today, "north", 10.2))
+    first = StoredPortion { baseline_kg: 3000, wanted_kg: 2550, kg: 2850 }
+    write_directly(rewrite_sheet(yesterday, StoredEntry { appetite: 85 }, [first]))
+    next = StoredPortion { dry_kg: 1020, baseline_kg: 2850, wanted_kg: 2550, kg: 2707.5 }
+    write_directly(rewrite_sheet(today, StoredEntry { restated: (85, 100) }, [next]))
+    upgrade()
     report([load(today, "north", 2707.5), drop(today, "milkers", 2707.5)])
     _ = leave("milkers", today, 157.5)
     change_ration(today, [("north", 5.1)])
@@ -2228,9 +2205,8 @@ test "the database keeps an empty pile off the sheets" {
     rule = "empty_pile_is_on_no_sheet"
     expect_broken(rule, ["update changeover set empty_from = '2027-03-01'"])
     _ = mark_empty("north")
-    expect_broken(rule, [
-      "insert into sheet_portion values ('milkers', '2027-03-02', 'north', 1200, 60, 3000, 3000, 3000)",
-    ])
+    north = StoredPortion { baseline_kg: 3000, wanted_kg: 3000, kg: 3000 }
+    expect_broken(rule, rewrite_portion(tomorrow, north))
   })
 }
 
@@ -2276,33 +2252,21 @@ test "a sheet names its piles that now have fewer than 7 days left" {
   })
 }
 
-// Replaces the milkers' part of tomorrow's sheet with one weight from south.
-fn rewrite_south(kg: Kg) -> List<Statement> {
-  [
-    "delete from sheet_entry where day = '2027-03-02'",
-    "insert into sheet_entry values ('milkers', '2027-03-02', 100, 100, 5)",
-    "insert into sheet_portion values ('milkers', '2027-03-02', 'south', 1200, 70, {kg}, 6000, {kg})",
-  ]
-}
-
 test "a sheet whose new pile an older build started from 100% stands until it's revised" {
-  test_db.run(main, database.Migrations.steps[..38], autostart: false, () => {
-    write_directly([
-      "insert into ingredient values ('corn')",
-      "insert into pile values ('north', 'corn', '2027-02-01'), ('south', 'corn', '2027-02-01')",
-      "insert into moisture_test values ('north', '2027-02-01', 60), ('south', '2027-02-01', 70)",
-      "insert into stock_count select name, opened_on, 90000 from pile",
-      "insert into cow_group values ('milkers')",
-      "insert into head_count values ('milkers', '2027-02-01', 100)",
-      "insert into ration values ('milkers', '2027-02-01', 5, 15, 0), ('milkers', '2027-03-01', 5, 15, 0)",
-      "insert into ration_line values ('milkers', '2027-02-01', 'north', 12), ('milkers', '2027-03-01', 'south', 12)",
-      "insert into sheet values ('2027-02-28'), ('2027-03-01')",
-      "insert into sheet_entry select 'milkers', day, 100, 85, 5 from sheet",
-      "insert into sheet_portion values ('milkers', '2027-02-28', 'north', 1200, 60, 2550, 2550, 2550)",
-      "insert into sheet_portion values ('milkers', '2027-03-01', 'south', 1200, 70, 4000, 3400, 3800)",
-    ])
-    start([])
-    expect scenarios.becomes_true(1m, () => anonymous().get("/healthz").end is :status(200))
+  with_old_database(:before_entry_after_limit_0_scales_nothing, () => {
+    write_directly(insert_ration("2027-02-01", "north", 12) + insert_ration(today, "south", 12))
+    north = StoredPortion { baseline_kg: 2550, wanted_kg: 2550, kg: 2550 }
+    write_directly(rewrite_sheet(yesterday, StoredEntry { appetite: 85 }, [north]))
+    south = StoredPortion {
+      pile: "south",
+      moisture: 70,
+      baseline_kg: 4000,
+      wanted_kg: 3400,
+      kg: 3800,
+    }
+
+    write_directly(rewrite_sheet(today, StoredEntry { appetite: 85 }, [south]))
+    upgrade()
     expect weights(sheet(today)) == "south 3800" and changeover_of("north") == "null"
     expect weights(issue(tomorrow), column: "baseline_kg") == "south 3800"
     expect weights(issue(today), column: "baseline_kg") == "south 3400"
@@ -2310,25 +2274,29 @@ test "a sheet whose new pile an older build started from 100% stands until it's 
 }
 
 test "the database holds a new pile to its ingredient's last weight" {
+  // These weights want 6,000 kg, to which the tests give the sheet's own baseline, one that's
+  // further, one that's nearer, and one of 8,000 kg, which ties with 4,000.
+  cases: List<(Percent, List<Kg>, Kg)> = [
+    (60, [3999.999, 4000.001], 4000),
+    (70, [3000], 4000),
+    (50, [4000], 5000),
+    (20, [8000], 4000),
+  ]
+
   with_north_and_soy(() => {
     _ = issue(tomorrow)
-    for kg in [Kg(3999.999), 4000.001] {
-      expect_broken("new_pile_inherits_baseline", rewrite_south(kg))
+    for (tested, wrong_weights, right_kg) in cases {
+      _ = test_moisture("north", today, tested)
+      right = StoredPortion { pile: "south", moisture: 70, baseline_kg: right_kg, kg: right_kg }
+      for kg in wrong_weights {
+        wrong = StoredPortion { ..right, baseline_kg: kg, kg }
+        expect_broken("new_pile_inherits_baseline", rewrite_sheet(tomorrow, StoredEntry {}, [
+          wrong,
+        ]))
+      }
+
+      write_directly(rewrite_sheet(tomorrow, StoredEntry {}, [right]))
     }
-
-    write_directly(rewrite_south(4000))
-
-    // These weights want 6,000 kg, to which the tests give a baseline that's further, and then
-    // nearer.
-    _ = test_moisture("north", today, 70)
-    expect_broken("new_pile_inherits_baseline", rewrite_south(3000))
-    _ = test_moisture("north", today, 50)
-    expect_broken("new_pile_inherits_baseline", rewrite_south(4000))
-    write_directly(rewrite_south(5000))
-
-    _ = test_moisture("north", today, 20)  // 8,000 kg ties with 4,000.
-    expect_broken("new_pile_inherits_baseline", rewrite_south(8000))
-    write_directly(rewrite_south(4000))
   })
 }
 
