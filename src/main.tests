@@ -6,25 +6,28 @@ import server/access_test { Customer }
 import server/db { Schema }
 import server/scenarios { Reply, anonymous, start }
 import server/test_db
+import ./barn {
+  Limits, add_group, admin, allow, body, change_over, changeover, changeover_of, corn_range,
+  count_cows, discard, drop, end_changeover, end_step, exact_ration, feed_by_sheet, fields, forbid,
+  hire, is_urea_flagged, issue, kg_at, leave, load, load_as_ordered, march, mark_empty,
+  moisture_range, next_load, open_pile, pass_days, ration, report, set_ration, set_step, sheet,
+  stock_of, test_moisture, today, tomorrow, use_of, weights, yesterday,
+}
 import ./direct_sql {
   StoredEntry, StoredPortion, expect_broken, insert_barn, insert_ration, rewrite_portion,
   rewrite_sheet, write_directly,
 }
 import ./drawn_days
-import ./units { Kg, Percent }
-import ./barn {
-  Limits, add_group, admin, body, change_over, changeover, count_cows, discard, drop,
-  end_changeover, mark_empty, exact_ration, fields, hire, kg_at, leave, load, moisture_range,
-  open_pile, pass_days, ration, report, set_ration, test_moisture, set_step, end_step,
+import ./scenes {
+  appetite_and_total, change_corn, change_ration, due_on, feed_milkers, intake_on, milkers_weights,
+  outcome, urea_groups, with_barn, with_half_fed_milkers, with_milkers, with_north_and_soy,
+  with_piles, with_second_day, with_settled_cows, with_urea_groups,
 }
+import ./units { Kg, Percent }
 
 with scenarios, Keys, KeyChecks = barn.test_keys()
 
-const yesterday: Str = "2027-02-28"
-const today: Str = "2027-03-01"
-const tomorrow: Str = "2027-03-02"
-
-fn with_server(scene: fn()) { test_db.run(main, database.Migrations.steps, scene) }
+pub fn with_server(scene: fn()) { test_db.run(main, database.Migrations.steps, scene) }
 
 // Each of these builds had run the migrations up to the one that it's named for.
 table OldBuild                              | migrations_run: Size {
@@ -46,45 +49,6 @@ fn with_old_database(build: OldBuild, scene: fn()) {
 fn upgrade() {
   start([])
   expect scenarios.becomes_true(1m, () => anonymous().get("/healthz").end is :status(200))
-}
-
-fn with_barn(scene: fn()) {
-  with_server(() => {
-    barn.set_up_barn()
-    scene()
-  })
-}
-
-// The owner's barn has three piles of corn, two bins of soy and one of urea.
-fn with_piles(pile_kg: Int = 900_000, scene: fn()) {
-  with_server(() => {
-    for (pile, ingredient, moisture) in [
-      ("north", "corn", 60),
-      ("south", "corn", 70),
-      ("west", "corn", 50),
-      ("soy", "soy", 0),
-      ("soy-2", "soy", 0),
-      ("urea", "urea", 0),
-    ] {
-      expect open_pile(pile, ingredient, pile_kg, moisture).status() == 201
-    }
-
-    scene()
-  })
-}
-
-// The owner's barn with one group, and no sheet yet.
-fn with_milkers(
-  lines: [(Str, Kg)],
-  cows: Int = 100,
-  limits: Limits = Limits {},
-  pile_kg: Int = 900_000,
-  scene: fn(),
-) {
-  with_piles(pile_kg, () => {
-    add_group("milkers", cows, exact_ration(lines, limits))
-    scene()
-  })
 }
 
 // ## Accounts and ingredients
@@ -111,8 +75,6 @@ test "an ingredient is listed once, under one spelling" {
     expect worker.get("/ingredients").json_at("items") == `[{"name":"urea"}]`
   })
 }
-
-const corn_range: Str = "/ingredients/corn/moisture-range"
 
 test "the nutritionist sets and ends an ingredient's moisture range, and anybody reads it" {
   with_server(() => {
@@ -264,7 +226,7 @@ test "a ration can't be empty, name a pile twice or hold what's forbidden" {
     soy = ration([("soy-bin", 1)])
     expect set_ration("heifers", "2027-03-01", soy).text_at("code") == "forbidden_ingredient"
     expect admin().put("/groups/heifers/forbidden/soya", "").text_at("code") == "unknown_ingredient"
-    expect admin().delete("/groups/heifers/forbidden/soy").status() == 204
+    allow("heifers", "soy")
     expect set_ration("heifers", "2027-03-03", soy).text_at("code") == "future_day"
     expect set_ration("heifers", "2027-03-02", soy).status() == 204
   })
@@ -398,35 +360,11 @@ test "a drop of forbidden feed is recorded, and the robot is told each time that
   })
 }
 
-const urea_groups: List<Text> = ["first", "second", "third"]
-
-fn with_urea_groups(scene: fn()) {
-  with_milkers([("north", 12)], () => {
-    for group in urea_groups { expect admin().put("/groups/{group}", "").status() == 204 }
-    scene()
-  })
-}
-
-fn allow_urea(group: Str) {
-  expect admin().delete("/groups/{group}/forbidden/urea").status() == 204
-}
-
-// Reports a load and a drop of urea, and returns whether the reply and the intake flag it.
-fn is_urea_flagged(group: Str, day: Str) -> Bool {
-  report([load(day, "urea", 15)])
-  number = admin().get("/wagon").int_at("next_report")
-  named = admin().put("/reports/{number}", drop(day, group, 15)).json_at("forbidden_ingredients")
-  is_flagged =
-    admin().get("/groups/{group}/intake/{day}").json_at("lines.0.was_forbidden") == "true"
-  expect named == if is_flagged { `["urea"]` } else { "[]" }
-  is_flagged
-}
-
 test "a late drop is judged by its own day's bans, and keeps its flag" {
   with_urea_groups(() => {
     forbid("first", ["urea"])
     pass_days(1)
-    allow_urea("first")
+    allow("first", "urea")
     forbid("second", ["urea"])
     pass_days(1)
 
@@ -435,7 +373,7 @@ test "a late drop is judged by its own day's bans, and keeps its flag" {
       expect [0, 1, 2].map(at => is_urea_flagged(urea_groups[at], march(i + 1))) == expected
     }
 
-    allow_urea("second")
+    allow("second", "urea")
     for group in ["first", "third"] { forbid(group, ["urea"]) }
     for i, expected in flags {
       for at, group in urea_groups {
@@ -460,7 +398,7 @@ test "a drop is flagged just if it was forbidden on its past day, or else is now
       for _ in 0..rng.below(6) {
         group = urea_groups[rng.below(3)]
         if standing.has(group) and rng.chance(0.8) {
-          allow_urea(group)
+          allow(group, "urea")
           _ = standing.swap_remove(group)
         } else {
           forbid(group, ["urea"])
@@ -489,7 +427,7 @@ test "a ban with no known start flags late drops just while it stands" {
     upgrade()
     forbid("first", ["urea"])  // It's already forbidden, so this gives it no start.
     expect is_urea_flagged("first", "2027-02-10") and not is_urea_flagged("second", "2027-02-10")
-    allow_urea("first")
+    allow("first", "urea")
     expect not is_urea_flagged("first", "2027-02-11")
   })
 }
@@ -695,13 +633,6 @@ test "a day with no cows, ration or feed has nothing to compare" {
   })
 }
 
-// ## Sheets
-// Groups are listed by name, so the heifers are the first and the milkers the second.
-
-fn issue(day: Str) -> Reply { admin().put("/sheets/{day}", "") }
-fn sheet(day: Str) -> Reply { admin().get("/sheets/{day}") }
-fn milkers_weights(reply: Reply) -> Text { fields(reply, "0.kg 1.kg", "groups.1.lines.") }
-
 test "after rain the silage's weight rises by the limit each day, however often a sheet is issued" {
   with_barn(() => {
     expect sheet(today).text_at("code") == "no_sheet"
@@ -751,7 +682,7 @@ test "a short load with little left doesn't undo the appetite on the last sheet"
 
 test "cows that lose their soy to a ban, and eat 99% of the rest, are given 99% of it again" {
   with_barn(() => {
-    _ = admin().put("/groups/milkers/forbidden/soy", "")
+    forbid("milkers", ["soy"])
     _ = issue(today)
     report([load(today, "north", 3000), drop(today, "milkers", 3000)])
     _ = leave("milkers", today, 30)
@@ -767,7 +698,7 @@ test "cows that ate 99% of their corn without soy keep it when the soy comes bac
     feed_milkers(today, eats_kg: 3712.5)
 
     pass_days(1)
-    expect admin().delete("/groups/milkers/forbidden/soy").status() == 204
+    allow("milkers", "soy")
     expect fields(issue(tomorrow), "appetite_percent lines.0.kg lines.1.kg", "groups.0.")
       == "99.00 3867.188 515.625"
     expect admin().get("/groups/milkers/intake/{today}").json_at("percent_of_ration") == "74.25"
@@ -801,7 +732,7 @@ test "lifting a ban isn't a new ration, so it restates nothing" {
     _ = leave("milkers", yesterday, 0)
     expect issue(today).json_at("groups.1.appetite_percent") == "110.00"
 
-    _ = admin().delete("/groups/milkers/forbidden/soy")
+    allow("milkers", "soy")
     expect fields(issue(tomorrow), "appetite_percent lines.0.baseline_kg total_kg", "groups.1.")
       == "110.00 3300.000 3850.000"
   })
@@ -817,30 +748,6 @@ test "forbidden feed that was given in the ration's place still shows the appeti
     forbid("heifers", ["corn"])
     expect issue(tomorrow).json_at("groups.0.appetite_percent") == "100.00"
   })
-}
-
-fn march(day: Int) -> Text { "2027-03-{day.zero_pad(2)}" }
-
-// The 100 milkers have had 20 kg of corn each for six days, and it's now the seventh of March.
-fn with_settled_cows(eats_kg: Kg, settled: Str, scene: fn()) {
-  with_milkers([("north", 20)], limits: Limits { leftover_target: 4 }, () => {
-    for day in 1..=6 {
-      feed_milkers(march(day), eats_kg)
-      pass_days(1)
-    }
-
-    expect appetite_and_total(issue(march(7))) == settled
-    scene()
-  })
-}
-
-fn appetite_and_total(reply: Reply) -> Text {
-  fields(reply, "appetite_percent total_kg", "groups.0.")
-}
-
-fn change_corn(day: Str, dry_kg: Kg) -> Reply {
-  change_ration(day, [("north", dry_kg)], Limits { leftover_target: 4 })
-  issue(day)
 }
 
 test "cows that eat 17 kg of 20 aren't cut again when their ration is lowered" {
@@ -899,32 +806,6 @@ test "under a daily limit of 0, a lowered ration restates the appetite and scale
     expect fields(change_corn(march(3), 17), "baseline_kg kg", "groups.0.lines.0.")
       == "4427.084 4427.084"
   })
-}
-
-// Issues that day's sheet, and gives the milkers all of it. With `eats_kg`, the rest is entered as
-// their leftovers.
-fn feed_milkers(day: Str, eats_kg: Kg? = none) {
-  issued = issue(day)
-  loads = List.filled_by(issued.int_at("groups.0.lines.size"), i => {
-    load(day, issued.text_at("groups.0.lines.{i}.pile"), kg_at(issued, "groups.0.lines.{i}.kg"))
-  })
-
-  total_kg = kg_at(issued, "groups.0.total_kg")
-  report(loads + [drop(day, "milkers", total_kg)])
-  if eats_kg is some(kg) {
-    expect leave("milkers", day, max(total_kg - kg, 0)).status() == 204
-  }
-}
-
-fn change_ration(day: Str, lines: [(Str, Kg)], limits: Limits = Limits {}) {
-  expect set_ration("milkers", day, exact_ration(lines, limits)).status() == 204
-}
-
-// Issues that day's sheet, and returns the milkers' appetite, baselines and weights.
-fn outcome(day: Str) -> Text {
-  issued = issue(day)
-  appetite = issued.json_at("groups.0.appetite_percent")
-  "{appetite}: from {weights(issued, column: "baseline_kg")} to {weights(issued)}"
 }
 
 test "cutting the corn of cows that leave feed doesn't raise their urea past the ration" {
@@ -1070,17 +951,10 @@ test "a ration that's moved toward what cows eat plans what they eat, until it p
 }
 
 type PerCow = Int where 1 <= it <= 15
-type LeftPercent = Int where 0 <= it <= 40
-type Banned = corn | soy | hay | corn_and_soy
 
-// Gives the group what's on today's sheet, and has it leave that share.
-fn feed_by_sheet(group: Str, left_percent: Int) {
-  order = next_load(group)
-  load_as_ordered(order)
-  kg = kg_at(order, "drop_kg")
-  report([drop(today, group, kg)])
-  expect leave(group, today, Kg.units(kg.units * left_percent / 100)).status() == 204
-}
+type LeftPercent = Int where 0 <= it <= 40
+
+type Banned = corn | soy | hay | corn_and_soy
 
 // The two groups have the same ration and leave the same share, and only the first has bans.
 test "a ban changes no weight of the feed that's still allowed, and nor does lifting it" (
@@ -1169,12 +1043,6 @@ test "once cows are fed, a new ration gives the same next sheet whatever its dat
         == fields(issued, "appetite_percent lines", "groups.1.")
     }
   })
-}
-
-fn forbid(group: Str, ingredients: [Str]) {
-  for ingredient in ingredients {
-    expect admin().put("/groups/{group}/forbidden/{ingredient}", "").status() == 204
-  }
 }
 
 test "when both days' sheets, a drop and a head count race, tomorrow's still rests on today's" {
@@ -1457,25 +1325,13 @@ test "a ban takes an ingredient off a sheet that's been issued" {
   with_barn(() => {
     expect fields(issue(today), "groups.0.empty_wagon_first groups.1.empty_wagon_first")
       == "true false"
-    _ = admin().put("/groups/milkers/forbidden/soy", "")
+    forbid("milkers", ["soy"])
     expect fields(sheet(today), "total_kg left_out empty_wagon_first", "groups.1.")
       == `3000.000 ["soy-bin"] false`
 
     report([load(today, "soy-bin", 1)])
     expect sheet(today).json_at("groups.1.empty_wagon_first") == "true"
   })
-}
-
-// ## The next load
-
-fn next_load(group: Str, query: Str = "") -> Reply {
-  admin().get("/sheets/{today}/next-load/{group}{query}")
-}
-
-fn load_as_ordered(order: Reply) {
-  for i in 0..order.int_at("load.add.size") {
-    report([load(today, order.text_at("load.add.{i}.pile"), kg_at(order, "load.add.{i}.kg"))])
-  }
 }
 
 test "the next load is the rest of the day's feed, less what's aboard" {
@@ -1515,7 +1371,7 @@ test "the wagon is emptied before a group to which some of its mix is forbidden"
     expect fields(next_load("heifers"), "discard_first_kg carried_kg add", "load.")
       == `7.000 0.000 [{"pile":"north","ingredient":"corn","kg":250.000}]`
 
-    _ = admin().put("/groups/heifers/forbidden/corn", "")
+    forbid("heifers", ["corn"])
     expect next_load("heifers").json_at("load") == "null"
   })
 }
@@ -1561,7 +1417,9 @@ test "an ingredient's ceiling comes from whichever group gets it, and is 0 if no
 }
 
 data Recipes is Json { groups: List<Recipe> }
+
 data Recipe { group: Text, total_kg: Kg, lines: List<RecipeLine> }
+
 data RecipeLine { ingredient: Text, kg: Kg }
 
 // The most of the ingredient that a mix may carry, going only by the sheet that the workers see.
@@ -1632,12 +1490,6 @@ test "no load carries an ingredient that's past its ceiling" (seed: u64) {
   })
 }
 
-// ## What's left in the piles
-
-fn stock_of(pile: Str) -> Text {
-  fields(admin().get("/piles/{pile}"), "remaining_dry_kg daily_kg remaining_days")
-}
-
 test "a pile's days come from the latest sheet, and rain doesn't add to them" {
   with_barn(() => {
     expect stock_of("north") == "40000.000 0.000 null"
@@ -1650,7 +1502,7 @@ test "a pile's days come from the latest sheet, and rain doesn't add to them" {
     expect stock_of("north") == "38000.000 3421.053 29"
     expect fields(admin().get("/piles"), "0.remaining_days 1.remaining_days", "items.") == "29 20"
 
-    _ = admin().put("/groups/milkers/forbidden/soy", "")
+    forbid("milkers", ["soy"])
     expect stock_of("soy-bin") == "8000.000 0.000 null"
   })
 }
@@ -1734,28 +1586,6 @@ test "one day's feed from a pile is followed into later loads and other groups" 
     expect admin().get("/piles/north/trace?from={today}&to={yesterday}").status() == 400
   })
 }
-
-// ## Changeovers
-
-// The milkers have 3,000 kg from north and 300 kg of soy on today's sheet. Each pile has 90,000 kg.
-fn with_north_and_soy(scene: fn()) {
-  with_milkers([("north", 12), ("soy", 3)], pile_kg: 90_000, () => {
-    expect issue(today).status() == 200
-    scene()
-  })
-}
-
-// Returns each line's pile and weight, from the list at `path`.
-fn weights(reply: Reply, path: Str = "groups.0.lines", column: Str = "kg") -> Text {
-  List
-    .filled_by(reply.int_at("{path}.size"), i => {
-      kg = kg_at(reply, "{path}.{i}.{column}").text().without_trailing_zeros()
-      "{reply.text_at("{path}.{i}.pile")} {kg}"
-    })
-    .join(", ")
-}
-
-fn changeover_of(pile: Str) -> Text { admin().get("/piles/{pile}").json_at("changeover") }
 
 test "the nutritionist sets, replaces and ends a changeover, and the pile shows it" {
   with_north_and_soy(() => {
@@ -1896,16 +1726,6 @@ test "a changeover moves the sheet to the next pile a day at a time, and leaves 
   })
 }
 
-// It's the second of the four days in which north changes over to south.
-fn with_second_day(scene: fn()) {
-  with_north_and_soy(() => {
-    _ = change_over("north", "south", tomorrow, 4)
-    _ = issue(tomorrow)
-    pass_days(2)
-    scene()
-  })
-}
-
 test "a test of the new pile is held to the limit" {
   with_second_day(() => {
     _ = test_moisture("south", march(3), 76)
@@ -1969,10 +1789,6 @@ test "a new pile starts no further from what's wanted than the feed that was pla
     expect starts.any(kg => (baseline_kg - kg).abs() <= 0.003)
     expect starts.all(kg => (baseline_kg - 2400).abs() <= (kg - 2400).abs() + 0.003)
   })
-}
-
-fn intake_on(day: Str, column: Str) -> Text {
-  weights(admin().get("/groups/milkers/intake/{day}"), "lines", column)
 }
 
 test "a changeover that's ended or replaced leaves earlier days their split" {
@@ -2075,20 +1891,6 @@ test "a worker marks a pile empty, which needs a changeover and lasts until that
   })
 }
 
-// North is to change over next week, and the milkers have had half of today's feed.
-fn with_half_fed_milkers(scene: fn()) {
-  with_north_and_soy(() => {
-    _ = change_over("north", "south", march(8), 4)
-    _ = issue(tomorrow)
-    report([load(today, "north", 1500), load(today, "soy", 150), drop(today, "milkers", 1650)])
-    scene()
-  })
-}
-
-fn due_on(day: Str) -> Text {
-  admin().get("/sheets/{day}/next-load/milkers").json_at("due_kg")
-}
-
 test "when a pile runs out, the same share of each day's feed stays due" {
   with_half_fed_milkers(() => {
     report([load(tomorrow, "north", 3300), drop(tomorrow, "milkers", 3300)])
@@ -2161,7 +1963,7 @@ test "an empty pile comes off a begun sheet, even if it's forbidden or has left 
     change_ration(today, [("west", 12), ("soy", 3)])
     forbid("milkers", ["corn"])
     _ = mark_empty("north")
-    _ = admin().delete("/groups/milkers/forbidden/corn")
+    allow("milkers", "corn")
     expect weights(sheet(today)) == "soy 300, west 2400"
   })
 }
@@ -2208,10 +2010,6 @@ test "the database keeps an empty pile off the sheets" {
     north = StoredPortion { baseline_kg: 3000, wanted_kg: 3000, kg: 3000 }
     expect_broken(rule, rewrite_portion(tomorrow, north))
   })
-}
-
-fn use_of(pile: Str) -> Text {
-  fields(admin().get("/piles/{pile}"), "daily_kg daily_dry_kg remaining_days")
 }
 
 fn count_stock(pile: Str, kg: Kg) {
@@ -2299,8 +2097,6 @@ test "the database holds a new pile to its ingredient's last weight" {
     }
   })
 }
-
-// ## Steps
 
 fn step_of(pile: Str) -> Text { admin().get("/piles/{pile}").json_at("step_kg") }
 
