@@ -1,10 +1,9 @@
 import json { Json }
 import random { Rng }
-import sql { Statement }
 import tasks
 import server/access_test { Customer }
 import server/db { Schema }
-import server/scenarios { Reply, anonymous, start }
+import server/scenarios { Reply, anonymous }
 import server/test_db
 import ./barn {
   Limits, add_group, admin, allow, body, change_over, changeover, changeover_of, corn_range,
@@ -14,8 +13,7 @@ import ./barn {
   stock_of, test_moisture, today, tomorrow, use_of, weights, yesterday,
 }
 import ./direct_sql {
-  StoredEntry, StoredPortion, expect_broken, insert_barn, insert_ration, rewrite_portion,
-  rewrite_sheet, write_directly,
+  StoredEntry, StoredPortion, expect_broken, insert_barn, rewrite_sheet, write_directly,
 }
 import ./drawn_days
 import ./scenes {
@@ -30,7 +28,7 @@ with scenarios, Keys, KeyChecks = barn.test_keys()
 pub fn with_server(scene: fn()) { test_db.run(main, database.Migrations.steps, scene) }
 
 // Each of these builds had run the migrations up to the one that it's named for.
-table OldBuild                              | migrations_run: Size {
+pub table OldBuild                          | migrations_run: Size {
   before_add_wagon_last_report              | 17
   before_add_entry_last_appetite            | 28
   before_entry_after_limit_0_scales_nothing | 38
@@ -38,20 +36,12 @@ table OldBuild                              | migrations_run: Size {
 }
 
 // The database is as that build left it, with `insert_barn`'s rows. The server hasn't started.
-fn with_old_database(build: OldBuild, scene: fn()) {
+pub fn with_old_database(build: OldBuild, scene: fn()) {
   test_db.run(main, database.Migrations.steps[..build.migrations_run], autostart: false, () => {
     write_directly(insert_barn())
     scene()
   })
 }
-
-// Starts this build, which runs the rest of the migrations.
-fn upgrade() {
-  start([])
-  expect scenarios.becomes_true(1m, () => anonymous().get("/healthz").end is :status(200))
-}
-
-// ## Accounts and ingredients
 
 test "only the manager hands out tokens, and can end them" {
   with_server(() => {
@@ -99,8 +89,6 @@ test "the nutritionist sets and ends an ingredient's moisture range, and anybody
     expect nina.get(corn_range).status() == 404
   })
 }
-
-// ## Piles
 
 test "a pile opens with its first moisture test, and a test can be corrected" {
   with_server(() => {
@@ -158,38 +146,6 @@ test "a test outside its ingredient's range is refused, even a pile's first" {
   })
 }
 
-test "a test that races a new range is saved before it or refused" {
-  with_barn(() => {
-    replies = simulate(only: [], () => {
-      tasks.map_index(2, i => if i == 0 {
-        admin().put(corn_range, moisture_range(55, 72))
-      } else {
-        test_moisture("north", today, 95)
-      })
-    })
-
-    expect replies[0].status() == 204
-    expect "{replies[1].status()} {admin().get("/piles/north").json_at("moisture_percent")}" is "204 95.00"
-      | "409 60.00"
-  })
-}
-
-test "the database refuses a test outside its range, whichever program writes it" {
-  with_barn(() => {
-    _ = admin().put(corn_range, moisture_range(55, 72))
-    for percent in [Percent(54.99), 72.01] {
-      expect_broken("new_test_is_in_range", [
-        "insert into moisture_test values ('north', '2027-03-01', {percent})",
-      ])
-      expect_broken("corrected_test_is_in_range", [
-        "update moisture_test set moisture_percent = {percent} where pile = 'north'",
-      ])
-    }
-
-    write_directly(["update moisture_test set moisture_percent = 72"])
-  })
-}
-
 test "today is the barn's, and not UTC's" {
   test_db.run(main, database.Migrations.steps, settings: ["BARN_ZONE=Pacific/Honolulu"], () => {
     _ = open_pile("north", "corn", 1000, 65)
@@ -197,8 +153,6 @@ test "today is the barn's, and not UTC's" {
     expect test_moisture("north", "2027-03-01", 60).text_at("code") == "future_day"
   })
 }
-
-// ## Groups
 
 test "a head count and a ration hold until the next" {
   with_barn(() => {
@@ -295,8 +249,6 @@ fn hire_crew(name: Str) -> Customer {
     refused: [(robot, "POST PUT DELETE /* except /reports/* /sheets/*")],
   }
 }
-
-// ## The robot's reports
 
 test "the wagon accounts for every kilogram, and carries its mix overnight" {
   with_barn(() => {
@@ -417,52 +369,6 @@ test "a drop is flagged just if it was forbidden on its past day, or else is now
   })
 }
 
-test "a ban with no known start flags late drops just while it stands" {
-  with_old_database(:before_add_portion_step, () => {
-    write_directly([
-      "insert into cow_group values ('first'), ('second')",
-      "insert into ban values ('first', 'urea')",
-      "insert into lifted_ban values ('second', 'urea', '2027-02-28')",
-    ])
-    upgrade()
-    forbid("first", ["urea"])  // It's already forbidden, so this gives it no start.
-    expect is_urea_flagged("first", "2027-02-10") and not is_urea_flagged("second", "2027-02-10")
-    allow("first", "urea")
-    expect not is_urea_flagged("first", "2027-02-11")
-  })
-}
-
-test "a late drop that races the lifting of its ban is flagged either way" {
-  set_time_limit(5m)
-  with_urea_groups(() => {
-    forbid("first", ["urea"])
-    pass_days(1)
-    report([load(march(1), "urea", 15)])
-    replies = simulate(only: [], () => {
-      tasks.map_index(2, i => if i == 0 {
-        admin().put("/reports/2", drop(march(1), "first", 15))
-      } else {
-        admin().delete("/groups/first/forbidden/urea")
-      })
-    })
-
-    expect replies[0].json_at("forbidden_ingredients") == `["urea"]` and replies[1].status() == 204
-  })
-}
-
-test "when reports race for one number, one counts" {
-  with_barn(() => {
-    report([load(today, "north", 100)])
-    sent = [drop(today, "milkers", 60), drop(today, "heifers", 60), discard(today, 60)]
-    statuses = tasks.map_index(3, i => admin().put("/reports/2", sent[i]).status())
-    expect statuses.sorted() == [200, 409, 409]
-
-    twins = tasks.map_index(3, _ => admin().put("/reports/3", discard(today, 10)).status())
-    expect twins == [200, 200, 200]
-    expect admin().get("/wagon").json_at("aboard_kg") == "30.000"
-  })
-}
-
 test "a report that's sent again after any failure counts once" {
   set_time_limit(5m)
   with_barn(() => {
@@ -473,113 +379,6 @@ test "a report that's sent again after any failure counts once" {
     expect admin().get("/wagon").json_at("aboard_kg") == "70.000"
   })
 }
-
-test "the database refuses a write that loses feed" {
-  with_barn(() => {
-    report([load(today, "north", 100)])
-    expect_broken("wagon_adds_up", ["update wagon_lot set kg = 99"])
-    expect_broken("report_adds_up", [
-      "insert into report (number, kind, day, kg) values (2, 'discard', '2027-03-01', 1)",
-    ])
-
-    write_directly(["update wagon_lot set kg = 100"])
-  })
-}
-
-// Leaves 90 kg from north and 45 kg from soy-bin aboard, after three reports.
-fn with_fed_barn(scene: fn()) {
-  with_barn(() => {
-    report([load(today, "north", 100), load(today, "soy-bin", 50), drop(today, "milkers", 15)])
-    scene()
-  })
-}
-
-test "the database refuses totals that add up but aren't the reports'" {
-  with_fed_barn(() => {
-    expect_broken("wagon_moves_by_reports", ["update wagon set dropped_kg = 0, discarded_kg = 15"])
-    expect_broken("wagon_moves_by_reports", ["update wagon set dropped_kg = 20, loaded_kg = 155"])
-    expect_broken("wagon_moves_by_reports", [
-      "update wagon set last_report = 2",
-      "update wagon set last_report = 3",
-    ])
-    expect_broken("wagon_has_every_report", [
-      "insert into report values (4, 'load', '2027-02-28', 5, 'north', null)",
-    ])
-    expect_broken("wagon_is_kept", ["delete from wagon"])
-
-    expect_broken("report_is_next", load_directly(number: 5))
-    write_directly(load_directly(number: 4))
-    expect fields(admin().get("/wagon"), "next_report aboard_kg") == "5 140.000"
-  })
-}
-
-fn load_directly(number: Int) -> List<Statement> {
-  [
-    "insert into report values ({number}, 'load', '2027-02-28', 5, 'north', null)",
-    "insert into wagon_lot values ('north', '2027-02-28', 5)",
-    "update wagon set loaded_kg = loaded_kg + 5, last_report = {number}",
-  ]
-}
-
-test "the database refuses lots that add up but aren't the reports'" {
-  with_fed_barn(() => {
-    expect_broken("lot_aboard_adds_up", ["update wagon_lot set kg = 135 - kg"])
-    expect_broken("lot_aboard_adds_up", ["update wagon_lot set loaded_on = '2027-02-28'"])
-
-    // The soy leaves the wagon, but the discard names feed that was never loaded.
-    expect_broken("unloaded_lots_add_up", [
-      "insert into report values (4, 'discard', '2027-03-01', 45, null, null)",
-      "insert into unloaded_lot values (4, 'soy-bin', '2027-02-28', 45, false)",
-      "delete from wagon_lot where pile = 'soy-bin'",
-      "update wagon set discarded_kg = 45, last_report = 4",
-    ])
-    expect_broken("unloaded_lots_add_up", [
-      "insert into unloaded_lot values (3, 'north', '2027-02-28', 1, false)",
-    ])
-  })
-}
-
-test "the database keeps each report as it was accepted" {
-  with_fed_barn(() => {
-    expect_broken("report_is_final", ["update report set group_name = 'heifers' where number = 3"])
-    expect_broken("unloaded_lot_is_final", ["update unloaded_lot set was_forbidden = true"])
-
-    report([discard(today, 135), load(today, "north", 1)])
-    expect_broken("unloaded_lot_is_kept", ["delete from unloaded_lot where pile = 'soy-bin'"])
-    expect_broken("report_is_kept", ["delete from report where number = 2"])
-  })
-}
-
-// An old build has taken a load of 50 kg and a discard of 20, and counts some of that as dropped.
-fn with_old_reports(dropped_kg: Kg, scene: fn()) {
-  with_old_database(:before_add_wagon_last_report, () => {
-    write_directly([
-      "insert into report values (1, 'load', '2027-02-28', 50, 'north', null)",
-      "insert into report values (2, 'discard', '2027-02-28', 20, null, null)",
-      "insert into unloaded_lot values (2, 'north', '2027-02-28', 20, false)",
-      "insert into wagon_lot values ('north', '2027-02-28', 30)",
-      "update wagon set loaded_kg = 50, dropped_kg = {dropped_kg}, discarded_kg = {20 - dropped_kg}",
-    ])
-    scene()
-  })
-}
-
-test "a database that already has reports goes on from the last one" {
-  with_old_reports(dropped_kg: 0, () => {
-    upgrade()
-    report([discard(today, 10)])
-    expect fields(admin().get("/wagon"), "next_report discarded_kg aboard_kg") == "4 30.000 20.000"
-  })
-}
-
-test "the server won't start on totals that already differ from the reports" {
-  with_old_reports(dropped_kg: 1, () => {
-    started = scenarios.run_command("")
-    expect started.exit_code == 2 and started.stderr.contains("add_wagon_last_report")
-  })
-}
-
-// ## What was eaten
 
 test "a group ate what was dropped less what it left, which is set beside its ration" {
   with_barn(() => {
@@ -1045,31 +844,6 @@ test "once cows are fed, a new ration gives the same next sheet whatever its dat
   })
 }
 
-test "when both days' sheets, a drop and a head count race, tomorrow's still rests on today's" {
-  set_time_limit(5m)
-  with_barn(() => {
-    _ = issue(today)
-    report([load(today, "north", 100)])
-    _ = test_moisture("north", today, 80)
-    calls: List<(Text, Text)> = [
-      ("/sheets/{today}", ""),
-      ("/sheets/{tomorrow}", ""),
-      ("/reports/2", drop(today, "milkers", 100)),
-      ("/groups/milkers/cows/{tomorrow}", body("'cows':50")),
-    ]
-
-    statuses = simulate(only: [], () => {
-      tasks.map_index(4, i => admin().put(calls[i].0, calls[i].1).status())
-    })
-
-    expect statuses == [200, 200, 200, 204]
-
-    // Today's takes the new test only if it got in before the drop.
-    weights = [today, tomorrow].map(day => sheet(day).json_at("groups.1.lines.0.kg"))
-    expect weights.join(" ") is "3000.000 1650.000" | "6000.000 3000.000"
-  })
-}
-
 test "moisture and leftovers share one limit" {
   with_barn(() => {
     _ = issue(today)
@@ -1162,162 +936,6 @@ test "a count reaches begun weights only from the first day whose cows it change
     // Tomorrow's cows stay as they are, but its weights rest on today's, which take the new test.
     count_cows("milkers", yesterday, 100)
     expect both_totals() == "6250.000 6250.000"
-  })
-}
-
-test "corrected counts that race a drop and a sheet keep each weight within the limit" {
-  set_time_limit(5m)
-  with_barn(() => {
-    _ = issue(today)
-    pass_days(1)
-    for day in [march(2), march(3)] { _ = issue(day) }
-    report([load(march(2), "north", 200), drop(march(2), "milkers", 100)])
-    _ = test_moisture("north", march(2), 80)
-    calls: List<(Text, Text)> = [
-      ("/groups/milkers/cows/{march(2)}", body("'cows':1000")),
-      ("/groups/milkers/cows/{march(2)}", body("'cows':50")),
-      ("/reports/3", drop(march(3), "milkers", 100)),
-      ("/sheets/{march(3)}", ""),
-    ]
-
-    statuses = simulate(only: [], () => {
-      tasks.map_index(4, i => admin().put(calls[i].0, calls[i].1).status())
-    })
-
-    expect statuses == [204, 204, 200, 200]
-
-    // However often the count changes, the rain is made up for by one limit a day.
-    count_cows("milkers", march(2), 100)
-    expect [1, 2, 3].map(day => sheet(march(day)).json_at("groups.1.lines.0.kg"))
-      == ["3000.000", "3300.000", "3630.000"]
-  })
-}
-
-test "the database refuses a sheet that's past the limit of the one before" {
-  with_barn(() => {
-    for day in [today, tomorrow] { _ = issue(day) }
-    pass_days(1)
-    _ = test_moisture("north", tomorrow, 80)
-    for day in [tomorrow, "2027-03-03"] { _ = issue(day) }
-    expect milkers_weights(sheet("2027-03-03")) == "3630.000 500.000"
-
-    rule = "new_portion_keeps_baseline"
-    steady = StoredPortion { moisture: 80, baseline_kg: 3300, kg: 3300 }
-    for kg in [Kg(2969.999), 3630.001] {
-      expect_broken(rule, rewrite_portion(march(3), StoredPortion { ..steady, kg }))
-    }
-
-    for baseline_kg in [Kg(3299.999), 3300.001] {
-      expect_broken(rule, rewrite_portion(march(3), StoredPortion { ..steady, baseline_kg }))
-    }
-
-    // The next day's rests on this one.
-    unmoved = StoredPortion { ..steady, baseline_kg: 3000, kg: 3000 }
-    expect_broken(rule, rewrite_portion(march(2), unmoved))
-    expect_broken("removed_entry_keeps_baselines", [
-      "delete from sheet_entry where day = '2027-03-02'",
-    ])
-    expect_broken("portion_is_only_replaced", ["update sheet_portion set kg = kg * 2"])
-    expect_broken("entry_is_only_replaced", ["update sheet_entry set daily_limit_percent = 50"])
-    expect_broken(
-      "entry_has_rations_limit",
-      rewrite_sheet(march(3), StoredEntry { daily_limit: 50 }, []),
-    )
-
-    write_directly(rewrite_portion(march(3), StoredPortion { ..steady, kg: 2970 }))
-    expect milkers_weights(sheet("2027-03-03")) == "2970.000 500.000"
-  })
-}
-
-test "the database holds a restated sheet to the limit, and only a new ration restates one" {
-  with_settled_cows(eats_kg: 4250, settled: "85.00 4427.084", () => {
-    restated = StoredEntry { restated: (85, 100) }
-    for (baseline_kg, kg) in [
-      (Kg(4427.084), Kg(4205.729)),
-      (4427.084, 4648.439),
-      (4427.083, 4427.083),
-      (4427.085, 4427.085),
-    ] {
-      portion = StoredPortion { dry_kg: 1700, baseline_kg, kg }
-      expect_broken("new_portion_keeps_baseline", rewrite_sheet(march(7), restated, [portion]))
-    }
-
-    // Each of these baselines follows from its appetites.
-    for (before, dry_kg, kg) in [
-      (Percent(85), Kg(2000), Kg(5208.335)),
-      (85, 1850, 4817.71),
-      (50, 1700, 7526.043),
-    ] {
-      entry = StoredEntry { restated: (before, 100) }
-      portion = StoredPortion { dry_kg, baseline_kg: kg, kg }
-      expect_broken("entry_restates_by_ration", rewrite_sheet(march(7), entry, [portion]))
-    }
-
-    partly = StoredPortion { dry_kg: 1850, baseline_kg: 4426.993, kg: 4426.993 }
-    write_directly(rewrite_sheet(march(7), StoredEntry { restated: (85, 91.89) }, [partly]))
-    at_limit = StoredPortion { dry_kg: 1700, baseline_kg: 4427.084, kg: 4648.438 }
-    write_directly(rewrite_sheet(march(7), restated, [at_limit]))
-    expect appetite_and_total(sheet(march(7))) == "100.00 4648.438"
-  })
-}
-
-test "restating stops at the ration's own weight, with its new target, and the database checks that" {
-  with_milkers([("north", 12)], () => {
-    feed_milkers(today)
-    _ = leave("milkers", today, 450)
-    pass_days(1)
-    expect outcome(march(2)) == "85.00: from north 3000 to north 2850"
-
-    // The old pile's own weight is at the last sheet's moisture, and the new pile's is at its own.
-    pass_days(1)
-    _ = test_moisture("north", march(3), 70)
-    for (pile, moisture, own_kg, in_full_kg, rule) in [
-      ("north", 60, Kg(2656.25), Kg(2850), "new_portion_keeps_baseline"),
-      ("south", 70, 3541.667, 3800, "new_pile_inherits_baseline"),
-    ] {
-      change_ration(march(3), [(pile, 10.2)], Limits { leftover_target: 4 })
-      expect kg_at(issue(march(3)), "groups.0.lines.0.baseline_kg") == own_kg
-      entry = StoredEntry { restated: (85, 100) }
-      own = StoredPortion { pile, dry_kg: 1020, moisture, baseline_kg: own_kg, kg: own_kg }
-      for kg in [own_kg - 0.001, own_kg + 0.001, in_full_kg] {
-        wrong = StoredPortion { ..own, baseline_kg: kg, kg }
-        expect_broken(rule, rewrite_sheet(march(3), entry, [wrong]))
-      }
-
-      write_directly(rewrite_sheet(march(3), entry, [own]))
-    }
-  })
-}
-
-test "a sheet from before appetites were restated is still the next one's baseline" {
-  with_old_database(:before_add_entry_last_appetite, () => {
-    kg: Kg = 4427.084
-    write_directly(insert_ration("2027-02-01", "north", 20, leftover_target: 4))
-    portion = StoredPortion { dry_kg: 2000, baseline_kg: kg, wanted_kg: kg, kg }
-    write_directly(rewrite_sheet(yesterday, StoredEntry { appetite: 85 }, [portion]))
-    upgrade()
-    expect appetite_and_total(sheet(yesterday)) == "85.00 4427.084"
-    expect appetite_and_total(change_corn(today, 17)) == "100.00 4427.084"
-  })
-}
-
-test "a sheet that an older build restated past its ration stands, and its meal is measured by it" {
-  with_old_database(:before_add_portion_step, () => {
-    write_directly(insert_ration("2027-02-01", "north", 12) + insert_ration(today, "north", 10.2))
-    first = StoredPortion { baseline_kg: 3000, wanted_kg: 2550, kg: 2850 }
-    write_directly(rewrite_sheet(yesterday, StoredEntry { appetite: 85 }, [first]))
-    next = StoredPortion { dry_kg: 1020, baseline_kg: 2850, wanted_kg: 2550, kg: 2707.5 }
-    write_directly(rewrite_sheet(today, StoredEntry { restated: (85, 100) }, [next]))
-    upgrade()
-    report([load(today, "north", 2707.5), drop(today, "milkers", 2707.5)])
-    _ = leave("milkers", today, 157.5)
-    change_ration(today, [("north", 5.1)])
-    expect outcome(today) == "100.00: from north 2850 to north 2707.5"
-    expect outcome(tomorrow) == "100.00: from north 1353.75 to north 1286.063"
-
-    // A new count works it out again, by the new rules.
-    count_cows("milkers", today, 200)
-    expect outcome(today) == "100.00: from north 2550 to north 2550"
   })
 }
 
@@ -1572,8 +1190,6 @@ test "a load past the books is recorded, and a new count puts them right" {
   })
 }
 
-// ## Tracing
-
 test "one day's feed from a pile is followed into later loads and other groups" {
   with_barn(() => {
     report([load(yesterday, "north", 1000), drop(yesterday, "milkers", 900)])
@@ -1637,30 +1253,6 @@ test "the next pile is another of the same ingredient, with no changeover of its
     pass_days(1)
     expect end_changeover("north").status() == 204
     expect change_over("west", "north", today, 4).status() == 204
-  })
-}
-
-test "when two piles race to change over to each other, one is refused" {
-  set_time_limit(5m)
-  with_north_and_soy(() => {
-    piles = ["north", "south"]
-    statuses = simulate(only: [], () => {
-      tasks.map_index(2, i => change_over(piles[i], piles[1 - i], today, 4).status())
-    })
-
-    expect statuses.sorted() == [204, 409]
-  })
-}
-
-fn plan_directly(pile: Str, to: Str) -> Statement {
-  "insert into changeover values ({pile}, '2027-03-01', 'infinity', {to}, '2027-03-01', 4)"
-}
-
-test "the database refuses a changeover to another ingredient, or round in a circle" {
-  with_north_and_soy(() => {
-    expect_broken("changeover_keeps_ingredient", [plan_directly("north", "soy")])
-    write_directly([plan_directly("north", "south")])
-    expect_broken("successor_has_no_changeover", [plan_directly("south", "north")])
   })
 }
 
@@ -1979,39 +1571,6 @@ test "an empty pile that's only on tomorrow's sheet leaves today's begun weights
   })
 }
 
-test "marks that race a drop and a sheet count each drop once, and take the pile off" {
-  set_time_limit(5m)
-  with_half_fed_milkers(() => {
-    report([load(today, "north", 330)])
-    calls: List<(Text, Text)> = [
-      ("/piles/north/empty", ""),
-      ("/piles/north/empty", ""),
-      ("/reports/5", drop(today, "milkers", 330)),
-      ("/sheets/{tomorrow}", ""),
-    ]
-
-    statuses = simulate(only: [], () => {
-      tasks.map_index(4, i => admin().put(calls[i].0, calls[i].1).status())
-    })
-
-    expect statuses == [204, 204, 200, 200]
-    for day in [today, tomorrow] { expect weights(sheet(day)) == "south 4000, soy 300" }
-
-    // The drop counts as 430 kg only if it got in before the mark.
-    expect due_on(today) is "1720.000" | "1820.000"
-  })
-}
-
-test "the database keeps an empty pile off the sheets" {
-  with_half_fed_milkers(() => {
-    rule = "empty_pile_is_on_no_sheet"
-    expect_broken(rule, ["update changeover set empty_from = '2027-03-01'"])
-    _ = mark_empty("north")
-    north = StoredPortion { baseline_kg: 3000, wanted_kg: 3000, kg: 3000 }
-    expect_broken(rule, rewrite_portion(tomorrow, north))
-  })
-}
-
 fn count_stock(pile: Str, kg: Kg) {
   expect admin().put("/piles/{pile}/stock/{today}", body("'kg':{kg}")).status() == 204
 }
@@ -2047,54 +1606,6 @@ test "a sheet names its piles that now have fewer than 7 days left" {
     _ = change_over("north", "west", tomorrow, 4)
     expect issue(tomorrow).json_at("running_low") == `["north","west"]`
     expect sheet(today).json_at("running_low") == `["north"]`
-  })
-}
-
-test "a sheet whose new pile an older build started from 100% stands until it's revised" {
-  with_old_database(:before_entry_after_limit_0_scales_nothing, () => {
-    write_directly(insert_ration("2027-02-01", "north", 12) + insert_ration(today, "south", 12))
-    north = StoredPortion { baseline_kg: 2550, wanted_kg: 2550, kg: 2550 }
-    write_directly(rewrite_sheet(yesterday, StoredEntry { appetite: 85 }, [north]))
-    south = StoredPortion {
-      pile: "south",
-      moisture: 70,
-      baseline_kg: 4000,
-      wanted_kg: 3400,
-      kg: 3800,
-    }
-
-    write_directly(rewrite_sheet(today, StoredEntry { appetite: 85 }, [south]))
-    upgrade()
-    expect weights(sheet(today)) == "south 3800" and changeover_of("north") == "null"
-    expect weights(issue(tomorrow), column: "baseline_kg") == "south 3800"
-    expect weights(issue(today), column: "baseline_kg") == "south 3400"
-  })
-}
-
-test "the database holds a new pile to its ingredient's last weight" {
-  // These weights want 6,000 kg, to which the tests give the sheet's own baseline, one that's
-  // further, one that's nearer, and one of 8,000 kg, which ties with 4,000.
-  cases: List<(Percent, List<Kg>, Kg)> = [
-    (60, [3999.999, 4000.001], 4000),
-    (70, [3000], 4000),
-    (50, [4000], 5000),
-    (20, [8000], 4000),
-  ]
-
-  with_north_and_soy(() => {
-    _ = issue(tomorrow)
-    for (tested, wrong_weights, right_kg) in cases {
-      _ = test_moisture("north", today, tested)
-      right = StoredPortion { pile: "south", moisture: 70, baseline_kg: right_kg, kg: right_kg }
-      for kg in wrong_weights {
-        wrong = StoredPortion { ..right, baseline_kg: kg, kg }
-        expect_broken("new_pile_inherits_baseline", rewrite_sheet(tomorrow, StoredEntry {}, [
-          wrong,
-        ]))
-      }
-
-      write_directly(rewrite_sheet(tomorrow, StoredEntry {}, [right]))
-    }
   })
 }
 
@@ -2298,31 +1809,6 @@ test "a pile's dry use goes by the rounded weight, unless the limit is holding t
     expect use_of("north") == "3180.000 1212.000 29"
   })
 }
-
-test "a step that races both days' sheets leaves tomorrow's resting on today's" {
-  set_time_limit(5m)
-  with_north_and_soy(() => {
-    count_cows("milkers", today, 101)
-    calls: List<(Text, Text)> = [
-      ("/piles/north/step", body("'kg':20")),
-      ("/sheets/{today}", ""),
-      ("/sheets/{tomorrow}", ""),
-    ]
-
-    statuses = simulate(only: [], () => {
-      tasks.map_index(3, i => admin().put(calls[i].0, calls[i].1).status())
-    })
-
-    expect statuses == [204, 200, 200]
-    expect weights(sheet(tomorrow), column: "baseline_kg") == weights(sheet(today))
-
-    // Once today's is rounded, so is tomorrow's.
-    expect "{due_on(today)} {due_on(tomorrow)}" is "3333.000 3333.000" | "3333.000 3343.000"
-      | "3343.000 3343.000"
-  })
-}
-
-// ## Runs of days
 
 test "the server agrees with plain books, through any run of days" (seed: u64) {
   set_time_limit(5m)
