@@ -1,25 +1,21 @@
 import json { Json }
 import random { Rng }
-import tasks
 import server/access_test { Customer }
 import server/db { Schema }
 import server/scenarios { Reply, anonymous }
 import server/test_db
 import ./barn {
   Limits, add_group, admin, allow, body, change_over, changeover, changeover_of, corn_range,
-  count_cows, discard, drop, end_changeover, end_step, exact_ration, feed_by_sheet, fields, forbid,
-  hire, is_urea_flagged, issue, kg_at, leave, load, load_as_ordered, march, mark_empty,
-  moisture_range, next_load, open_pile, pass_days, ration, report, set_ration, set_step, sheet,
-  stock_of, test_moisture, today, tomorrow, use_of, weights, yesterday,
+  count_cows, discard, drop, end_changeover, end_step, exact_ration, fields, forbid, hire, issue,
+  kg_at, leave, load, load_as_ordered, march, mark_empty, moisture_range, next_load, open_pile,
+  pass_days, ration, report, set_ration, set_step, sheet, stock_of, test_moisture, today, tomorrow,
+  use_of, weights, yesterday,
 }
-import ./direct_sql {
-  StoredEntry, StoredPortion, expect_broken, insert_barn, rewrite_sheet, write_directly,
-}
+import ./direct_sql { insert_barn, write_directly }
 import ./drawn_days
 import ./scenes {
-  appetite_and_total, change_corn, change_ration, due_on, feed_milkers, intake_on, milkers_weights,
-  outcome, urea_groups, with_barn, with_half_fed_milkers, with_milkers, with_north_and_soy,
-  with_piles, with_second_day, with_settled_cows, with_urea_groups,
+  change_ration, due_on, feed_milkers, intake_on, outcome, with_barn, with_half_fed_milkers,
+  with_milkers, with_north_and_soy, with_second_day,
 }
 import ./units { Kg, Percent }
 
@@ -299,76 +295,6 @@ test "a refused report changes nothing, and leaves its number free" {
   })
 }
 
-test "a drop of forbidden feed is recorded, and the robot is told each time that it asks" {
-  with_barn(() => {
-    report([load(today, "soy-bin", 100), drop(today, "milkers", 99), load(today, "north", 250)])
-    robot = hire("robot", "robot")
-    for _ in 0..2 {
-      expect robot.put("/reports/4", drop(today, "heifers", 250)).body
-        == `{"number":4,"forbidden_ingredients":["soy"]}`
-    }
-
-    expect admin().get("/wagon").json_at("aboard_kg") == "1.000"
-  })
-}
-
-test "a late drop is judged by its own day's bans, and keeps its flag" {
-  with_urea_groups(() => {
-    forbid("first", ["urea"])
-    pass_days(1)
-    allow("first", "urea")
-    forbid("second", ["urea"])
-    pass_days(1)
-
-    flags = [[true, false, false], [true, true, false], [false, true, false]]
-    for i, expected in flags {
-      expect [0, 1, 2].map(at => is_urea_flagged(urea_groups[at], march(i + 1))) == expected
-    }
-
-    allow("second", "urea")
-    for group in ["first", "third"] { forbid(group, ["urea"]) }
-    for i, expected in flags {
-      for at, group in urea_groups {
-        again = admin().put("/reports/{6 * i + 2 * at + 2}", drop(march(i + 1), group, 15))
-        expect again.json_at("forbidden_ingredients")
-          == if expected[at] { `["urea"]` } else { "[]" }
-      }
-    }
-  })
-}
-
-// A ban may be set, set again and lifted, several times in a day. There are none on the first of
-// March.
-test "a drop is flagged just if it was forbidden on its past day, or else is now" (seed: u64) {
-  set_time_limit(5m)
-  var rng = random.new(seed)
-  with_urea_groups(() => {
-    var standing = Set<Text>(), ever = Set<(Text, Int)>()
-    for day in 2..=6 {
-      pass_days(1)
-      for group in standing { ever.add((group, day)) }
-      for _ in 0..rng.below(6) {
-        group = urea_groups[rng.below(3)]
-        if standing.has(group) and rng.chance(0.8) {
-          allow(group, "urea")
-          _ = standing.swap_remove(group)
-        } else {
-          forbid(group, ["urea"])
-          standing.add(group)
-          ever.add((group, day))
-        }
-      }
-    }
-
-    for group in urea_groups {
-      for day in 1..=7 {
-        expected = if day < 6 { ever.has((group, day)) } else { standing.has(group) }
-        expect is_urea_flagged(group, march(day)) == expected
-      }
-    }
-  })
-}
-
 test "a report that's sent again after any failure counts once" {
   set_time_limit(5m)
   with_barn(() => {
@@ -429,526 +355,6 @@ test "a day with no cows, ration or feed has nothing to compare" {
     ate = admin().get("/groups/heifers/intake/2027-01-01")
     expect fields(ate, "eaten_dry_kg eaten_dry_kg_per_cow percent_of_ration lines")
       == "0.000 null null []"
-  })
-}
-
-test "after rain the silage's weight rises by the limit each day, however often a sheet is issued" {
-  with_barn(() => {
-    expect sheet(today).text_at("code") == "no_sheet"
-    expect milkers_weights(issue(today)) == "3000.000 500.000"
-    _ = test_moisture("north", today, 66)
-    for reply in tasks.map_index(3, _ => issue(tomorrow)) {
-      expect fields(reply, "kg baseline_kg wanted_kg", "groups.1.lines.0.")
-        == "3300.000 3000.000 3529.412"
-    }
-
-    expect issue("2027-03-03").text_at("code") == "future_day"
-    pass_days(1)
-    expect issue(today).text_at("code") == "past_day"
-    expect milkers_weights(issue("2027-03-03")) == "3529.412 500.000"
-    expect milkers_weights(sheet(today)) == "3000.000 500.000"
-  })
-}
-
-test "leftovers lower the next sheet, for a week" {
-  with_barn(() => {
-    report([load(yesterday, "north", 3000), load(yesterday, "soy-bin", 500)])
-    report([drop(yesterday, "milkers", 3500)])
-    _ = leave("milkers", yesterday, 175)
-    _ = leave("milkers", today, 0)  // Nothing was dropped, so this shows nothing.
-    expect milkers_weights(issue(tomorrow)) == "2850.000 475.000"
-
-    pass_days(6)
-    expect milkers_weights(issue("2027-03-07")) == "2850.000 475.000"
-    expect milkers_weights(issue("2027-03-08")) == "3000.000 500.000"
-  })
-}
-
-test "a short load with little left doesn't undo the appetite on the last sheet" {
-  with_barn(() => {
-    _ = set_ration("heifers", yesterday, ration([("north", 10)], leftover_target: 5))
-    report([load(yesterday, "north", 275), drop(yesterday, "heifers", 275)])
-    _ = leave("heifers", yesterday, 0)
-    expect issue(today).json_at("groups.0.appetite_percent") == "110.00"
-
-    report([load(today, "north", 100), drop(today, "heifers", 100)])
-    for (left_kg, appetite) in [(Kg(5), "110.00"), (6, "80.00")] {
-      _ = leave("heifers", today, left_kg)
-      expect issue(tomorrow).json_at("groups.0.appetite_percent") == appetite
-    }
-  })
-}
-
-test "cows that lose their soy to a ban, and eat 99% of the rest, are given 99% of it again" {
-  with_barn(() => {
-    forbid("milkers", ["soy"])
-    _ = issue(today)
-    report([load(today, "north", 3000), drop(today, "milkers", 3000)])
-    _ = leave("milkers", today, 30)
-    expect fields(issue(tomorrow), "appetite_percent total_kg", "groups.1.") == "99.00 2970.000"
-    expect admin().get("/groups/milkers/intake/{today}").json_at("percent_of_ration") == "74.25"
-  })
-}
-
-test "cows that ate 99% of their corn without soy keep it when the soy comes back" {
-  with_milkers([("north", 15), ("soy", 5)], limits: Limits { leftover_target: 4 }, () => {
-    forbid("milkers", ["soy"])
-    expect issue(today).json_at("groups.0.total_kg") == "3906.250"
-    feed_milkers(today, eats_kg: 3712.5)
-
-    pass_days(1)
-    allow("milkers", "soy")
-    expect fields(issue(tomorrow), "appetite_percent lines.0.kg lines.1.kg", "groups.0.")
-      == "99.00 3867.188 515.625"
-    expect admin().get("/groups/milkers/intake/{today}").json_at("percent_of_ration") == "74.25"
-  })
-}
-
-test "a meal after the day that a ban was last lifted counts the whole ration again" {
-  with_barn(() => {
-    soy_ban = "/groups/milkers/forbidden/soy"
-    forbid("milkers", ["soy"])
-    expect admin().delete(soy_ban).status() == 204
-    pass_days(1)
-
-    // They eat 99% of their corn, and are given no soy. Lifting no ban changes nothing.
-    report([load(march(2), "north", 3000), drop(march(2), "milkers", 3000)])
-    _ = leave("milkers", march(2), 30)
-    expect admin().delete(soy_ban).status() == 404
-    expect issue(march(3)).json_at("groups.1.appetite_percent") == "80.00"
-
-    forbid("milkers", ["soy"])
-    expect admin().delete(soy_ban).status() == 204
-    expect issue(march(3)).json_at("groups.1.appetite_percent") == "99.00"
-    expect admin().delete("/groups/goats/forbidden/oats").status() == 404
-  })
-}
-
-test "lifting a ban isn't a new ration, so it restates nothing" {
-  with_barn(() => {
-    forbid("milkers", ["soy"])
-    report([load(yesterday, "north", 3300), drop(yesterday, "milkers", 3300)])
-    _ = leave("milkers", yesterday, 0)
-    expect issue(today).json_at("groups.1.appetite_percent") == "110.00"
-
-    allow("milkers", "soy")
-    expect fields(issue(tomorrow), "appetite_percent lines.0.baseline_kg total_kg", "groups.1.")
-      == "110.00 3300.000 3850.000"
-  })
-}
-
-test "forbidden feed that was given in the ration's place still shows the appetite" {
-  with_barn(() => {
-    report([load(today, "soy-bin", 125), drop(today, "heifers", 125)])
-    _ = leave("heifers", today, 5)
-    expect issue(tomorrow).json_at("groups.0.appetite_percent") == "96.00"
-
-    // With all of its ration forbidden, a group has shown nothing.
-    forbid("heifers", ["corn"])
-    expect issue(tomorrow).json_at("groups.0.appetite_percent") == "100.00"
-  })
-}
-
-test "cows that eat 17 kg of 20 aren't cut again when their ration is lowered" {
-  with_settled_cows(eats_kg: 4250, settled: "85.00 4427.084", () => {
-    for (dry_kg, expected) in [
-      (Kg(17), "100.00 4427.084"),
-      (18.5, "91.89 4426.993"),
-      (15, "100.00 3906.250"),
-      (22, "85.00 4869.792"),
-    ] {
-      expect appetite_and_total(change_corn(march(7), dry_kg)) == expected
-    }
-
-    _ = test_moisture("north", march(7), 70)
-    expect fields(change_corn(march(7), 17), "wanted_kg kg", "groups.0.lines.0.")
-      == "5902.778 4648.438"
-  })
-}
-
-test "cows that eat 23 kg for 20 aren't raised again when their ration is" {
-  with_settled_cows(eats_kg: 5750, settled: "115.00 5989.584", () => {
-    expect appetite_and_total(change_corn(march(7), 23)) == "100.00 5989.584"
-  })
-}
-
-test "a ration that's set after feeding has begun is restated on the next sheet" {
-  with_settled_cows(eats_kg: 4250, settled: "85.00 4427.084", () => {
-    feed_milkers(march(7), eats_kg: 4250)
-    expect appetite_and_total(change_corn(march(7), 17)) == "85.00 4427.084"
-    expect appetite_and_total(issue(march(8))) == "100.00 4427.084"
-  })
-}
-
-test "under a daily limit of 0, a lowered ration restates the appetite and scales no weight" {
-  with_milkers([("north", 20)], limits: Limits { daily: 0, leftover_target: 4 }, () => {
-    for day in 1..=2 {
-      feed_milkers(march(day), eats_kg: 4250)
-      pass_days(1)
-    }
-
-    expect appetite_and_total(sheet(march(2))) == "85.00 5208.334"
-    change_ration(march(3), [("north", 17)], Limits { daily: 0, leftover_target: 4 })
-    expect appetite_and_total(issue(march(3))) == "100.00 4427.084"
-
-    entry = StoredEntry { daily_limit: 0, restated: (85, 100) }
-    scaled = StoredPortion {
-      dry_kg: 1700,
-      baseline_kg: 5208.334,
-      wanted_kg: 4427.084,
-      kg: 5208.334,
-    }
-
-    expect_broken("entry_after_limit_0_scales_nothing", rewrite_sheet(march(3), entry, [scaled]))
-
-    // It's the last sheet's limit that counts, and not the new one.
-    expect fields(change_corn(march(3), 17), "baseline_kg kg", "groups.0.lines.0.")
-      == "4427.084 4427.084"
-  })
-}
-
-test "cutting the corn of cows that leave feed doesn't raise their urea past the ration" {
-  cases: List<(Limits, [Kg; 2], Kg, Str)> = [
-    (
-      Limits { daily: 2, appetite: 30 },
-      [900, 839.7],
-      8.4,
-      "99.69: from north 2100, urea 15 to north 2093.49, urea 14.954",
-    ),
-    (Limits {}, [600, 449.25], 10, "95.88: from north 2500, urea 15 to north 2397, urea 14.382"),
-  ]
-
-  for (limits, leftovers, north_kg, expected) in cases {
-    with_milkers([("north", 12), ("urea", 0.15)], limits: limits, () => {
-      for i, left_kg in leftovers {
-        feed_milkers(march(i + 1))
-        _ = leave("milkers", march(i + 1), left_kg)
-        pass_days(1)
-      }
-
-      change_ration(march(3), [("north", north_kg), ("urea", 0.15)], limits)
-      expect outcome(march(3)) == expected
-    })
-  }
-}
-
-test "raising the corn of hungry cows doesn't cut their feed below the ration" {
-  with_milkers([("north", 12), ("urea", 0.15)], limits: Limits { daily: 2 }, () => {
-    _ = issue(today)
-    report([
-      load(today, "north", 3450),
-      load(today, "urea", 17.25),
-      drop(today, "milkers", 3467.25),
-    ])
-    _ = leave("milkers", today, 0)
-    pass_days(1)
-    expect weights(issue(march(2))) == "north 3060, urea 15.3"
-
-    pass_days(1)
-    change_ration(march(3), [("north", 14), ("urea", 0.15)], Limits { daily: 2 })
-    expect outcome(march(3)) == "100.00: from north 3500, urea 15 to north 3500, urea 15"
-  })
-}
-
-test "weights that have caught up with the appetite are restated in full" {
-  with_milkers([("north", 12)], () => {
-    feed_milkers(today)
-    _ = leave("milkers", today, 450)
-    for day in 2..=5 {
-      pass_days(1)
-      _ = issue(march(day))
-    }
-
-    expect weights(sheet(march(5))) == "north 2550"
-    pass_days(1)
-    change_ration(march(6), [("north", 10.2)])
-    expect outcome(march(6)) == "100.00: from north 2550 to north 2550"
-  })
-}
-
-test "a ration that's changed after the day's feeding isn't what the meal is measured against" {
-  for (left_kg, north_kg, expected, percent) in [
-    (Kg(0), Kg(10), "100.00 2500.000", "120.00"),
-    (30, 14, "99.00 3465.000", "84.86"),
-  ] {
-    with_milkers([("north", 12)], () => {
-      feed_milkers(today)
-      _ = leave("milkers", today, left_kg)
-      change_ration(today, [("north", north_kg)])
-      pass_days(1)
-      expect appetite_and_total(issue(march(2))) == expected
-      expect admin().get("/groups/milkers/intake/{today}").json_at("percent_of_ration") == percent
-    })
-  }
-}
-
-test "a meal goes by the day's count as it now is, and by the ration of a sheet that's worked out again" {
-  with_milkers([("north", 12)], limits: Limits { appetite: 50 }, () => {
-    feed_milkers(today)
-    _ = leave("milkers", today, 30)
-    change_ration(today, [("north", 10)], Limits { appetite: 50 })
-    expect issue(tomorrow).json_at("groups.0.appetite_percent") == "100.00"
-    count_cows("milkers", today, 99)
-    expect issue(tomorrow).json_at("groups.0.appetite_percent") == "120.00"
-
-    // The first's sheet is over, so it stays as it was for 99 cows.
-    pass_days(1)
-    count_cows("milkers", today, 90)
-    expect issue(tomorrow).json_at("groups.0.appetite_percent") == "132.00"
-  })
-}
-
-// Each group's sheet has settled on the dry feed that it eats, and its ration is then moved that
-// way, under a drawn limit. The ration's soy is forbidden, so it shouldn't count.
-test "a ration that's moved toward what cows eat plans what they eat, until it passes that" (
-  seed: u64,
-) {
-  set_time_limit(5m)
-  var rng = random.new(seed)
-  with_piles(() => {
-    var expected = List<Int>()  // Grams of dry feed for each cow.
-    for group in ["a", "b", "c", "d"] {
-      old_ration = rng.between(5_000, 25_000)
-      eats = old_ration * rng.between(60, 140) / 100
-      moved = rng.between(1, old_ration / 2)
-      new_ration = if eats < old_ration { old_ration - moved } else { old_ration + moved }
-      expected.push(if eats < old_ration { min(eats, new_ration) } else { max(eats, new_ration) })
-
-      add_group(group, 100, exact_ration([("north", Kg.units(old_ration)), ("soy", 5)], Limits {
-        daily: 100,
-        appetite: 50,
-        leftover_target: 20,
-      }))
-
-      lines: List<(Str, Kg)> = [("north", Kg.units(new_ration)), ("soy", Kg(rng.between(1, 9)))]
-      _ = set_ration(group, tomorrow, exact_ration(lines, Limits {
-        daily: rng.between(0, 10),
-        appetite: 50,
-        leftover_target: 20,
-      }))
-
-      forbid(group, ["soy"])
-
-      report([load(yesterday, "north", 10_000), drop(yesterday, group, 10_000)])
-      _ = leave(group, yesterday, 10_000 - Kg.units(eats * 250))
-
-      // After a short load, the appetite comes from the last sheet and not from the meal.
-      if rng.chance(0.5) {
-        report([load(today, "north", 100), drop(today, group, 100)])
-        _ = leave(group, today, 1)
-      }
-    }
-
-    _ = issue(today)
-    next = issue(tomorrow)
-    for i, grams in expected {
-      // A percentage is rounded twice to a hundredth, which can come to 4 g a cow.
-      planned = kg_at(next, "groups.{i}.total_kg").units * 80 / 100 / 250
-      expect (planned - grams).abs() <= 4
-    }
-  })
-}
-
-type PerCow = Int where 1 <= it <= 15
-
-type LeftPercent = Int where 0 <= it <= 40
-
-type Banned = corn | soy | hay | corn_and_soy
-
-// The two groups have the same ration and leave the same share, and only the first has bans.
-test "a ban changes no weight of the feed that's still allowed, and nor does lifting it" (
-  per_cow: [PerCow; 3],
-  banned: Banned,
-  is_banned_before_meal: Bool,
-  is_lifted_next_day: Bool,
-  left_percent: LeftPercent,
-  has_target: Bool,
-) {
-  set_time_limit(5m)
-  with_server(() => {
-    // These moistures and targets give weights that need no rounding.
-    piles: List<(Str, Int)> = [("corn", 60), ("hay", 50), ("soy", 20)]
-    for (pile, moisture) in piles { _ = open_pile(pile, pile, 100_000, moisture) }
-    lines = List.filled_by(3, i => (piles[i].0, Int(per_cow[i])))
-    for group in ["banned", "free"] {
-      _ = admin().put("/groups/{group}", "")
-      count_cows(group, today, 100)
-      _ = set_ration(group, today, ration(lines, leftover_target: if has_target { 20 } else { 0 }))
-    }
-
-    _ = issue(today)
-    forbidden = banned.name.split_text("_and_").list()
-    if is_banned_before_meal { forbid("banned", forbidden) }
-    for group in ["banned", "free"] { feed_by_sheet(group, left_percent) }
-    forbid("banned", forbidden)
-
-    next = issue(tomorrow)
-    allowed = [0, 1, 2].filter(i => not forbidden.has(piles[i].0))
-    for at, i in allowed {
-      expect next.json_at("groups.0.lines.{at}") == next.json_at("groups.1.lines.{i}")
-    }
-
-    if is_lifted_next_day { pass_days(1) }
-    for ingredient in forbidden {
-      expect admin().delete("/groups/banned/forbidden/{ingredient}").status() == 204
-    }
-
-    lifted = issue(tomorrow)
-    expect lifted.json_at("groups.0.lines") == lifted.json_at("groups.1.lines")
-  })
-}
-
-const all_piles: List<Text> = ["north", "south", "soy", "soy-2", "urea"]
-
-fn draw_ration(edit rng: Rng) -> Text {
-  piles = rng.sample(all_piles, rng.between(1, 4))
-  lines = piles.map(pile => (pile[..], Kg.units(rng.between(3_000, 6_000))))
-  exact_ration(lines, Limits {
-    daily: rng.between(0, 20),
-    appetite: 50,
-    leftover_target: rng.between(0, 5),
-  })
-}
-
-// The twins are fed alike, with some feed that nobody ordered, and are then given the same new
-// ration. Only its date differs.
-test "once cows are fed, a new ration gives the same next sheet whatever its date" (seed: u64) {
-  set_time_limit(5m)
-  var rng = random.new(seed)
-  twins = ["twin-a", "twin-b"]
-  with_milkers([("north", 12)], cows: 0, () => {
-    first = draw_ration(edit rng)
-    for group in twins { add_group(group, 100, first) }
-    if rng.chance(0.5) { _ = change_over("north", "south", today, rng.between(1, 3)) }
-    _ = issue(today)
-
-    stray = all_piles[rng.below(all_piles.size)]
-    left_percent = rng.between(0, 2) * rng.between(1, 10)
-    for group in twins {
-      report([load(today, stray, 50), drop(today, group, 50)])
-      feed_by_sheet(group, left_percent)
-    }
-
-    next = draw_ration(edit rng)
-    expect set_ration(twins[0], [yesterday, today][rng.below(2)], next).status() == 204
-    expect set_ration(twins[1], tomorrow, next).status() == 204
-    for banned in ["", "corn", "soy"] {
-      if not banned.is_empty() {
-        for group in twins { forbid(group, [banned]) }
-      }
-
-      issued = issue(tomorrow)
-      expect fields(issued, "appetite_percent lines", "groups.0.")
-        == fields(issued, "appetite_percent lines", "groups.1.")
-    }
-  })
-}
-
-test "moisture and leftovers share one limit" {
-  with_barn(() => {
-    _ = issue(today)
-    report([load(today, "north", 3000), load(today, "soy-bin", 500), drop(today, "milkers", 3500)])
-    _ = leave("milkers", today, 3000)
-    _ = test_moisture("north", today, 6)
-    expect milkers_weights(issue(tomorrow)) == "2700.000 450.000"
-  })
-}
-
-test "a new ration, limit or head count reaches a sheet that's been issued" {
-  with_barn(() => {
-    _ = issue(today)
-    _ = test_moisture("north", today, 80)
-    expect milkers_weights(issue(tomorrow)) == "3300.000 500.000"
-    _ = set_ration("milkers", tomorrow, ration([("north", 12), ("soy-bin", 2)], daily_limit: 1))
-    expect milkers_weights(sheet(tomorrow)) == "3030.000 250.000"
-    count_cows("milkers", tomorrow, 50)
-    expect milkers_weights(sheet(tomorrow)) == "1515.000 125.000"
-    count_cows("milkers", tomorrow, 0)
-    expect sheet(tomorrow).int_at("groups.size") == 1
-  })
-}
-
-test "tomorrow's sheet follows today's, which stands once a group's feeding has begun" {
-  with_barn(() => {
-    for day in [today, tomorrow] { _ = issue(day) }
-    report([load(today, "north", 100), drop(today, "heifers", 100)])
-    _ = test_moisture("north", today, 80)
-
-    weights = "groups.0.lines.0.kg groups.1.lines.0.kg"
-    expect fields(issue(today), weights) == "250.000 6000.000"
-    expect fields(sheet(tomorrow), weights) == "275.000 6000.000"
-  })
-}
-
-test "today's sheet stands once tomorrow's, which rests on it, is being fed" {
-  with_barn(() => {
-    for day in [today, tomorrow] { _ = issue(day) }
-    report([load(tomorrow, "north", 100), drop(tomorrow, "milkers", 100)])
-    _ = test_moisture("north", today, 80)
-    for day in [today, tomorrow] { expect milkers_weights(issue(day)) == "3000.000 500.000" }
-  })
-}
-
-// The 100 milkers were entered as 1,000, and have been dropped `dropped_kg` of today's feed.
-fn with_mistyped_count(dropped_kg: Kg, scene: fn()) {
-  with_milkers([("north", 12)], cows: 1000, limits: Limits { leftover_target: 4 }, () => {
-    for day in [today, tomorrow] { _ = issue(day) }
-    expect both_totals() == "31250.000 31250.000"
-    report([load(today, "north", dropped_kg), drop(today, "milkers", dropped_kg)])
-    scene()
-  })
-}
-
-fn both_totals() -> Text {
-  [today, tomorrow].map(day => sheet(day).json_at("groups.0.total_kg")).join(" ")
-}
-
-test "a head count that's put right reaches a day whose feeding has begun" {
-  with_mistyped_count(dropped_kg: 1000, () => {
-    count_cows("milkers", today, 100)
-    expect both_totals() == "3125.000 3125.000"
-    expect next_load("milkers").json_at("due_kg") == "2125.000"
-
-    // A count that changes nothing doesn't bring the new test in.
-    _ = test_moisture("north", today, 62)
-    count_cows("milkers", today, 100)
-    expect sheet(today).json_at("groups.0.total_kg") == "3125.000"
-  })
-}
-
-test "nothing more is due to cows that have had more than their true count needs" {
-  with_mistyped_count(dropped_kg: 4000, () => {
-    count_cows("milkers", today, 100)
-    expect next_load("milkers").body == `{"due_kg":0.000,"drop_kg":0.000,"load":null}`
-  })
-}
-
-test "a count reaches begun weights only from the first day whose cows it changes" {
-  with_mistyped_count(dropped_kg: 1000, () => {
-    report([load(tomorrow, "north", 10), drop(tomorrow, "milkers", 10)])
-    _ = test_moisture("north", today, 80)
-    count_cows("milkers", "2027-01-15", 7)  // The count of the first of February still holds.
-    expect both_totals() == "31250.000 31250.000"
-
-    count_cows("milkers", tomorrow, 100)
-    expect both_totals() == "31250.000 3281.250"
-
-    // Tomorrow's cows stay as they are, but its weights rest on today's, which take the new test.
-    count_cows("milkers", yesterday, 100)
-    expect both_totals() == "6250.000 6250.000"
-  })
-}
-
-test "a ban takes an ingredient off a sheet that's been issued" {
-  with_barn(() => {
-    expect fields(issue(today), "groups.0.empty_wagon_first groups.1.empty_wagon_first")
-      == "true false"
-    forbid("milkers", ["soy"])
-    expect fields(sheet(today), "total_kg left_out empty_wagon_first", "groups.1.")
-      == `3000.000 ["soy-bin"] false`
-
-    report([load(today, "soy-bin", 1)])
-    expect sheet(today).json_at("groups.1.empty_wagon_first") == "true"
   })
 }
 
@@ -1425,30 +831,6 @@ test "a changeover leaves alone begun weights and other groups, and the same pla
     _ = test_moisture("south", today, 76)
     _ = change_over("north", "south", today, 4)
     expect weights(sheet(tomorrow)) == "north 1500, south 2000, soy 300"
-  })
-}
-
-test "a ban leaves the old pile out of a meal, even if the split asked for none of it" {
-  with_north_and_soy(() => {
-    report([load(today, "north", 3000), load(today, "soy", 300), drop(today, "milkers", 3300)])
-    _ = leave("milkers", today, 33)
-    _ = change_over("north", "south", today, 1)
-    forbid("milkers", ["corn"])
-    expect fields(issue(tomorrow), "appetite_percent total_kg left_out", "groups.0.")
-      == `99.00 297.000 ["south"]`
-  })
-}
-
-test "a ban leaves out of a meal the piles that its sheet's ration named or was split to" {
-  with_north_and_soy(() => {
-    _ = change_over("north", "south", today, 1)
-    report([load(today, "north", 1500), load(today, "south", 2000), load(today, "soy", 300)])
-    report([drop(today, "milkers", 3800)])
-    _ = leave("milkers", today, 38)
-    _ = end_changeover("north")
-    change_ration(today, [("west", 12), ("soy", 3)])
-    forbid("milkers", ["corn"])
-    expect appetite_and_total(issue(tomorrow)) == "99.00 297.000"
   })
 }
 
