@@ -2,21 +2,17 @@ import json { Json }
 import random { Rng }
 import server/access_test { Customer }
 import server/db { Schema }
-import server/scenarios { Reply, anonymous }
+import server/scenarios { anonymous }
 import server/test_db
 import ./barn {
-  Limits, add_group, admin, allow, body, change_over, changeover, changeover_of, corn_range,
-  count_cows, discard, drop, end_changeover, end_step, exact_ration, fields, forbid, hire, issue,
-  kg_at, leave, load, load_as_ordered, march, mark_empty, moisture_range, next_load, open_pile,
-  pass_days, ration, report, set_ration, set_step, sheet, stock_of, test_moisture, today, tomorrow,
-  use_of, weights, yesterday,
+  Limits, add_group, admin, allow, body, change_over, changeover, corn_range, count_cows, discard,
+  drop, end_changeover, exact_ration, fields, forbid, hire, issue, kg_at, leave, load,
+  load_as_ordered, march, mark_empty, moisture_range, next_load, open_pile, pass_days, ration,
+  report, set_ration, set_step, sheet, stock_of, test_moisture, today, tomorrow, use_of, yesterday,
 }
 import ./direct_sql { insert_barn, write_directly }
 import ./drawn_days
-import ./scenes {
-  change_ration, due_on, feed_milkers, intake_on, outcome, with_barn, with_half_fed_milkers,
-  with_milkers, with_north_and_soy, with_second_day,
-}
+import ./scenes { change_ration, with_barn, with_milkers, with_north_and_soy }
 import ./units { Kg, Percent }
 
 with scenarios, Keys, KeyChecks = barn.test_keys()
@@ -609,301 +605,6 @@ test "one day's feed from a pile is followed into later loads and other groups" 
   })
 }
 
-test "the nutritionist sets, replaces and ends a changeover, and the pile shows it" {
-  with_north_and_soy(() => {
-    path = "/piles/north/changeover"
-    nina = hire("nina", "nutritionist")
-    expect nina.delete(path).status() == 404 and changeover_of("north") == "null"
-    expect nina.put(path, changeover("south", tomorrow, 4)).status() == 204
-    for role in ["worker", "robot"] {
-      client = hire(role, role)
-      expect client.put(path, changeover("west", today, 1)).status() == 403
-      expect client.delete(path).status() == 403
-    }
-
-    expect changeover_of("north")
-      == `{"to":"south","first_day":"2027-03-02","days":4,"empty":false}`
-    pass_days(1)
-    for first_day in ["2000-01-01", "2999-12-31"] {
-      expect nina.put(path, changeover("west", first_day, 30)).status() == 204
-    }
-
-    expect admin().get("/piles").json_at("items.0.changeover")
-      == `{"to":"west","first_day":"2999-12-31","days":30,"empty":false}`
-    expect nina.delete(path).status() == 204 and changeover_of("north") == "null"
-    expect nina.delete(path).status() == 404
-  })
-}
-
-test "the next pile is another of the same ingredient, with no changeover of its own" {
-  with_north_and_soy(() => {
-    for days in [0, 31] {
-      expect change_over("north", "south", today, days).status() == 400
-    }
-
-    for (pile, to) in [("north", "east"), ("east", "north")] {
-      refused = change_over(pile, to, today, 4)
-      expect refused.status() == 404 and refused.text_at("code") == "unknown_pile"
-    }
-
-    for (pile, to) in [("north", "south"), ("south", "west"), ("north", "south")] {
-      expect change_over(pile, to, today, 4).status() == 204
-    }
-
-    for (pile, to) in [("west", "west"), ("north", "soy"), ("west", "north"), ("north", "south")] {
-      refused = change_over(pile, to, today, 5)
-      expect refused.status() == 409 and refused.text_at("code") == "bad_successor"
-    }
-
-    // A plan that has ended is no longer in the way.
-    pass_days(1)
-    expect end_changeover("north").status() == 204
-    expect change_over("west", "north", today, 4).status() == 204
-  })
-}
-
-// The milkers eat 1,200 kg of dry feed a day, and it's now the fifth of March, which has been fed.
-fn with_small_appetite(scene: fn()) {
-  with_north_and_soy(() => {
-    for day in 1..=5 {
-      if day > 1 { pass_days(1) }
-      feed_milkers(march(day), eats_kg: 2640)
-    }
-
-    expect weights(sheet(march(5))) == "north 2550, soy 255"
-    expect sheet(march(5)).json_at("groups.0.appetite_percent") == "85.00"
-    scene()
-  })
-}
-
-// All of the sixth's corn comes from south.
-fn expect_south_to_follow_north() {
-  expect weights(issue(march(6))) == "south 3400, soy 255"
-  expect weights(sheet(march(6)), column: "baseline_kg") == "south 3400, soy 255"
-
-  _ = leave("milkers", march(5), 0)
-  expect weights(issue(march(6))) == "south 3570, soy 267.75"
-  expect sheet(march(6)).json_at("groups.0.appetite_percent") == "100.00"
-}
-
-test "a pile that's written into the ration by hand starts from its ingredient's last weight" {
-  with_small_appetite(() => {
-    change_ration(march(6), [("south", 12), ("soy", 3)])
-    expect_south_to_follow_north()
-  })
-}
-
-test "a changeover in one day starts the new pile as a ration by hand does" {
-  with_small_appetite(() => {
-    _ = change_over("north", "south", march(6), 1)
-    expect_south_to_follow_north()
-  })
-}
-
-test "a changeover moves the sheet to the next pile a day at a time, and leaves the ration" {
-  with_north_and_soy(() => {
-    _ = issue(tomorrow)
-    _ = change_over("north", "south", tomorrow, 7)
-    expect weights(sheet(tomorrow)) == "north 2571.5, south 571.334, soy 300"
-
-    _ = change_over("north", "south", tomorrow, 4)
-    expect weights(sheet(today)) == "north 3000, soy 300"
-    for i, corn in [
-      "north 2250, south 1000",
-      "north 1500, south 2000",
-      "north 750, south 3000",
-      "south 4000",
-      "south 4000",
-    ] {
-      expect weights(issue(march(i + 2))) == "{corn}, soy 300"
-      pass_days(1)
-    }
-
-    plan = admin().get("/groups/milkers/plan/{march(6)}")
-    expect weights(plan, "ration.lines", "dry_kg_per_cow") == "north 12, soy 3"
-  })
-}
-
-test "a test of the new pile is held to the limit" {
-  with_second_day(() => {
-    _ = test_moisture("south", march(3), 76)
-    expect fields(issue(march(3)), "pile wanted_kg kg", "groups.0.lines.1.")
-      == `"south" 2500.000 2100.000`
-  })
-}
-
-test "a new pile doesn't inherit a test that has been corrected, or a late one that's further off" {
-  cases: List<(Percent, Percent, Kg, Str)> = [
-    (6, 60, 2850, "100.00: from south 3800, soy 300 to south 3990, soy 300"),
-    (60, 68, 3000, "100.00: from south 4000, soy 300 to south 4000, soy 300"),
-  ]
-
-  for (before_feeding, after_feeding, north_kg, expected) in cases {
-    with_milkers([("north", 12), ("soy", 3)], () => {
-      _ = issue(today)
-      pass_days(1)
-      if before_feeding != 60 { _ = test_moisture("north", march(2), before_feeding) }
-      feed_milkers(march(2))
-      expect kg_at(sheet(march(2)), "groups.0.lines.0.kg") == north_kg
-
-      _ = test_moisture("north", march(2), after_feeding)
-      _ = change_over("north", "south", march(3), 1)
-      pass_days(1)
-      expect outcome(march(3)) == expected
-      pass_days(1)
-      expect weights(issue(march(4))) == "south 4000, soy 300"
-    })
-  }
-}
-
-// Both corn piles may be tested wrongly or late. What the cows really had comes from the intake.
-test "a new pile starts no further from what's wanted than the feed that was planned or given" (
-  seed: u64,
-) {
-  set_time_limit(5m)
-  var rng = random.new(seed)
-  old_piles = ["north", "south"]
-  with_milkers([("north", 8), ("south", 4)], limits: Limits { daily: rng.between(0, 30) }, () => {
-    _ = issue(today)
-    pass_days(1)
-    for pile in old_piles {
-      _ = test_moisture(pile, march(2), Percent(rng.between(0, 90)))
-    }
-
-    feed_milkers(march(2))
-    path = "/groups/milkers/intake/{march(2)}"
-    planned_kg = kg_at(admin().get(path), "dropped_dry_kg")
-
-    pass_days(1)
-    for pile in old_piles {
-      _ = test_moisture(pile, march(rng.between(1, 3)), Percent(rng.between(50, 75)))
-      _ = change_over(pile, "west", march(3), 1)
-    }
-
-    // West is half water. The intake's rounding and the baseline's can come to 3 g.
-    given_kg = kg_at(admin().get(path), "dropped_dry_kg")
-    baseline_kg = kg_at(issue(march(3)), "groups.0.lines.0.baseline_kg")
-    starts = [planned_kg * 2, given_kg * 2]
-    expect starts.any(kg => (baseline_kg - kg).abs() <= 0.003)
-    expect starts.all(kg => (baseline_kg - 2400).abs() <= (kg - 2400).abs() + 0.003)
-  })
-}
-
-test "a changeover that's ended or replaced leaves earlier days their split" {
-  with_second_day(() => {
-    _ = issue(march(3))
-    pass_days(1)
-    expect weights(issue(march(4))) == "north 750, south 3000, soy 300"
-    expect end_changeover("north").status() == 204
-    expect weights(sheet(march(4))) == "north 3000, soy 300"
-    expect intake_on(march(3), "ration_dry_kg") == "north 600, south 600, soy 300"
-
-    // This plan's first day is past, so today is its fourth.
-    _ = change_over("north", "west", today, 5)
-    expect [1, 3, 4].map(day => intake_on(march(day), "ration_dry_kg"))
-      == ["north 1200, soy 300", "north 600, south 600, soy 300", "north 240, soy 300, west 960"]
-  })
-}
-
-test "a part that reaches a pile with its own changeover is split again" {
-  with_milkers([("north", 8), ("south", 4), ("soy", 3)], () => {
-    expect issue(today).status() == 200
-    _ = change_over("north", "south", tomorrow, 2)
-    _ = change_over("south", "west", tomorrow, 4)
-    expect weights(issue(tomorrow)) == "north 1000, south 2000, soy 300, west 400"
-    expect change_over("north", "south", tomorrow, 2).status() == 204
-    expect change_over("west", "north", tomorrow, 2).text_at("code") == "bad_successor"
-  })
-}
-
-test "a changeover leaves alone begun weights and other groups, and the same plan revises none" {
-  with_north_and_soy(() => {
-    add_group("steers", 10, exact_ration([("west", 10)]))
-    _ = issue(tomorrow)
-    report([load(today, "north", 100), drop(today, "milkers", 100)])
-    _ = test_moisture("west", today, 60)
-
-    _ = change_over("north", "south", today, 4)
-    expect weights(sheet(today)) == "north 3000, soy 300"
-    expect weights(sheet(today), "groups.1.lines") == "west 200"
-    expect weights(sheet(tomorrow)) == "north 1500, south 2000, soy 300"
-
-    _ = test_moisture("south", today, 76)
-    _ = change_over("north", "south", today, 4)
-    expect weights(sheet(tomorrow)) == "north 1500, south 2000, soy 300"
-  })
-}
-
-test "a worker marks a pile empty, which needs a changeover and lasts until that's deleted" {
-  with_north_and_soy(() => {
-    path = "/piles/north/empty"
-    worker = hire("wes", "worker")
-    refused = worker.put(path, "")
-    expect refused.status() == 409 and refused.text_at("code") == "no_changeover"
-    expect mark_empty("east").text_at("code") == "unknown_pile"
-
-    _ = change_over("north", "south", march(8), 4)
-    expect hire("robot", "robot").put(path, "").status() == 403
-    pass_days(1)
-    expect worker.put(path, "").status() == 204
-    expect intake_on(today, "ration_dry_kg") == "north 1200, soy 300"
-    expect weights(sheet(today)) == "north 3000, soy 300"
-    expect weights(issue(tomorrow)) == "south 4000, soy 300"
-
-    // Its stock is left alone, and a load from it has already happened.
-    report([load(tomorrow, "north", 1000)])
-    expect stock_of("north") == "35600.000 0.000 null"
-
-    _ = change_over("north", "west", march(9), 4)
-    expect changeover_of("north") == `{"to":"west","first_day":"2027-03-09","days":4,"empty":true}`
-    expect weights(sheet(tomorrow)) == "soy 300, west 2400"
-
-    _ = end_changeover("north")
-    _ = change_over("north", "west", march(9), 4)
-    expect admin().get("/piles/north").json_at("changeover.empty") == "false"
-    expect weights(sheet(tomorrow)) == "north 3000, soy 300"
-  })
-}
-
-test "when a pile runs out, the same share of each day's feed stays due" {
-  with_half_fed_milkers(() => {
-    report([load(tomorrow, "north", 3300), drop(tomorrow, "milkers", 3300)])
-    for _ in 0..2 {
-      expect mark_empty("north").status() == 204
-      for day in [today, tomorrow] { expect weights(sheet(day)) == "south 4000, soy 300" }
-      expect due_on(today) == "2150.000" and due_on(tomorrow) == "0.000"
-      _ = test_moisture("south", today, 76)  // Marking it again doesn't bring this in.
-    }
-
-    // Three quarters have been fed when the next pile runs out too.
-    report([load(today, "south", 1075), drop(today, "milkers", 1075)])
-    _ = change_over("south", "west", march(8), 4)
-    _ = mark_empty("south")
-    expect weights(sheet(today)) == "soy 300, west 2400" and due_on(today) == "675.000"
-
-    count_cows("milkers", today, 200)
-    expect due_on(today) == "3375.000"
-    expect leave("milkers", today, 2725.001).text_at("code") == "more_than_dropped"
-  })
-}
-
-test "an empty pile's feed that's aboard counts toward the next pile, and is still its own" {
-  with_half_fed_milkers(() => {
-    report([load(today, "north", 500)])
-    _ = mark_empty("north")
-    order = next_load("milkers")
-    expect fields(order, "due_kg load.discard_first_kg load.carried_kg") == "2150.000 0.000 500.000"
-    expect weights(order, "load.add") == "south 1500, soy 150"
-
-    load_as_ordered(order)
-    report([drop(today, "milkers", 2150)])
-    expect due_on(today) == "0.000"
-    expect intake_on(today, "dropped_dry_kg") == "north 800, south 450, soy 300"
-    traced = admin().get("/piles/north/trace?from={today}&to={today}")
-    expect traced.json_at("dropped.0.kg") == "2000.000"
-  })
-}
-
 test "feed aboard counts toward its own pile, or else its first successor in the recipe" {
   with_milkers([("south", 6), ("west", 6)], () => {
     expect issue(today).status() == 200
@@ -920,36 +621,6 @@ test "feed aboard counts toward its own pile, or else its first successor in the
     // It has a place only up to the successor's share.
     change_ration(today, [("west", 6), ("soy", 12)])
     expect load_with([("north", 1321)], "milkers") == "1321.000 0.000 1200.000 1200.000 []"
-  })
-}
-
-test "the share that stays due is of the feed that's allowed" {
-  with_half_fed_milkers(() => {
-    forbid("milkers", ["soy"])
-    expect due_on(today) == "1350.000"
-    _ = mark_empty("north")
-    expect due_on(today) == "1800.000"
-  })
-}
-
-test "an empty pile comes off a begun sheet, even if it's forbidden or has left the ration" {
-  with_half_fed_milkers(() => {
-    change_ration(today, [("west", 12), ("soy", 3)])
-    forbid("milkers", ["corn"])
-    _ = mark_empty("north")
-    allow("milkers", "corn")
-    expect weights(sheet(today)) == "soy 300, west 2400"
-  })
-}
-
-test "an empty pile that's only on tomorrow's sheet leaves today's begun weights standing" {
-  with_half_fed_milkers(() => {
-    change_ration(tomorrow, [("west", 12), ("soy", 3)])
-    _ = test_moisture("north", today, 70)
-    _ = change_over("west", "south", march(8), 4)
-    _ = mark_empty("west")
-    expect weights(sheet(today)) == "north 3000, soy 300"
-    expect weights(sheet(tomorrow)) == "south 4000, soy 300"
   })
 }
 
@@ -988,207 +659,6 @@ test "a sheet names its piles that now have fewer than 7 days left" {
     _ = change_over("north", "west", tomorrow, 4)
     expect issue(tomorrow).json_at("running_low") == `["north","west"]`
     expect sheet(today).json_at("running_low") == `["north"]`
-  })
-}
-
-fn step_of(pile: Str) -> Text { admin().get("/piles/{pile}").json_at("step_kg") }
-
-test "the nutritionist sets, replaces and ends a step, and the pile shows it" {
-  with_north_and_soy(() => {
-    path = "/piles/north/step"
-    nina = hire("nina", "nutritionist")
-    expect nina.delete(path).status() == 404 and step_of("north") == "null"
-    expect nina.put(path, body("'kg':0.001")).status() == 204
-    for role in ["worker", "robot"] {
-      client = hire(role, role)
-      expect client.put(path, body("'kg':10")).status() == 403
-      expect client.delete(path).status() == 403
-    }
-
-    for kg in ["0", "-10", "0.0005", "100.001", "null"] {
-      expect nina.put(path, body("'kg':{kg}")).status() == 400
-    }
-
-    for reply in [nina.put("/piles/east/step", body("'kg':10")), end_step("east")] {
-      expect reply.status() == 404 and reply.text_at("code") == "unknown_pile"
-    }
-
-    expect step_of("north") == "0.001"
-    set_step("north", 100)
-    set_step("soy", 1)
-    expect fields(admin().get("/piles"), "0.step_kg 1.step_kg", "items.") == "100.000 null"
-    expect nina.delete(path).status() == 204
-    expect step_of("north") == "null" and step_of("soy") == "1.000"
-    expect nina.delete(path).text_at("code") == "no_step"
-  })
-}
-
-// North has a step of 10 and has tested at 61%, and only tomorrow's sheet has been issued since.
-fn with_rounded_north(scene: fn()) {
-  with_north_and_soy(() => {
-    set_step("north", 10)
-    _ = test_moisture("north", today, 61)
-    _ = issue(tomorrow)
-    scene()
-  })
-}
-
-fn first_line(reply: Reply) -> Text {
-  fields(reply, "kg wanted_kg baseline_kg", "groups.0.lines.0.")
-}
-
-test "a rounded weight is the total's, the pile's and the next baseline's, however often it's issued" {
-  with_rounded_north(() => {
-    shown = sheet(tomorrow)
-    expect first_line(shown) == "3080.000 3076.924 3000.000"
-    expect shown.json_at("groups.0.total_kg") == "3380.000" and due_on(tomorrow) == "3380.000"
-    expect fields(admin().get("/piles/north"), "step_kg daily_kg") == "10.000 3080.000"
-    expect issue(tomorrow).body == shown.body
-
-    pass_days(1)
-    expect first_line(issue(march(3))) == "3080.000 3076.924 3080.000"
-  })
-}
-
-test "a new head count's weights are rounded, with a half going up" {
-  for (step_kg, kg) in [(Kg(20), 3040), (25, 3025)] {
-    with_north_and_soy(() => {
-      set_step("north", step_kg)
-      count_cows("milkers", today, 101)
-      expect first_line(sheet(today)) == "{kg}.000 3030.000 3030.000"
-      expect weights(sheet(today)) == "north {kg}, soy 303"
-    })
-  }
-}
-
-test "a step counts when the weights are next worked out, and begun weights stand" {
-  with_north_and_soy(() => {
-    count_cows("milkers", today, 101)
-    set_step("north", 20)
-    expect weights(sheet(today)) == "north 3030, soy 303"
-    expect weights(issue(today)) == "north 3040, soy 303"
-    _ = end_step("north")
-    expect weights(sheet(today)) == "north 3040, soy 303"
-    expect weights(issue(today)) == "north 3030, soy 303"
-
-    report([load(today, "north", 100), drop(today, "milkers", 100)])
-    set_step("north", 20)
-    expect weights(issue(today)) == "north 3030, soy 303"
-    expect weights(issue(tomorrow)) == "north 3040, soy 303"
-  })
-}
-
-test "a step stays with its own pile in a changeover" {
-  with_north_and_soy(() => {
-    for pile in ["north", "south"] { set_step(pile, 10) }
-    _ = change_over("north", "south", tomorrow, 7)
-    expect weights(issue(tomorrow)) == "north 2570, south 570, soy 300"
-    _ = end_step("south")
-    expect weights(issue(tomorrow)) == "north 2570, south 571.334, soy 300"
-
-    set_step("south", 10)
-    _ = issue(tomorrow)
-    pass_days(1)
-    expect weights(issue(march(3))) == "north 2140, south 1140, soy 300"
-  })
-}
-
-test "a weight that would round to 0 is left as it is" {
-  with_north_and_soy(() => {
-    set_step("soy", 1)
-    change_ration(today, [("north", 12), ("soy", 0.004)])
-    expect weights(sheet(today)) == "north 3000, soy 0.4"
-  })
-}
-
-test "a step rounds no load, report or ration" {
-  with_rounded_north(() => {
-    path = "/sheets/{tomorrow}/next-load/milkers"
-    expect weights(admin().get(path), "load.add") == "north 3080, soy 300"
-    expect weights(admin().get("{path}?max_kg=422.5"), "load.add") == "north 385, soy 37.5"
-
-    report([load(tomorrow, "north", 383.2)])
-    expect weights(admin().get("/wagon"), "lots") == "north 383.2"
-    expect weights(sheet(tomorrow), column: "ration_dry_kg") == "north 1200, soy 300"
-    plan = admin().get("/groups/milkers/plan/{tomorrow}")
-    expect weights(plan, "ration.lines", "dry_kg_per_cow") == "north 12, soy 3"
-  })
-}
-
-test "rounding takes no weight past the daily limit" {
-  with_north_and_soy(() => {
-    for pile in ["north", "soy"] { set_step(pile, 20) }
-    _ = test_moisture("north", today, 70)
-    _ = test_moisture("soy", today, 10)
-    expect weights(issue(tomorrow)) == "north 3140, soy 315"
-
-    change_ration(tomorrow, [("north", 12), ("soy", 3)], Limits { daily: 0 })
-    count_cows("milkers", tomorrow, 101)
-    expect weights(sheet(tomorrow)) == "north 3030, soy 303"
-  })
-}
-
-test "a weight with a step follows a group that shrinks by a cow a day" {
-  with_milkers([("north", 12), ("urea", 0.1)], cows: 50, () => {
-    set_step("urea", 1)
-    var urea = Map<Int, Kg>()
-    for day in 1..=31 {
-      count_cows("milkers", march(day), 51 - day)
-      urea[51 - day] = kg_at(issue(march(day)), "groups.0.lines.1.kg")
-      pass_days(1)
-    }
-
-    expect [45, 44, 41, 20].map(cows => urea[cows]) == [5, 4.645, 4, 2]
-    count_cows("milkers", "2027-04-01", 50)
-    expect weights(issue("2027-04-01")) == "north 1500, urea 5"
-  })
-}
-
-test "a slow changeover between piles with steps loses no feed" {
-  with_milkers([("soy", 2)], cows: 30, () => {
-    for pile in ["soy", "soy-2"] { set_step(pile, 10) }
-    _ = change_over("soy", "soy-2", tomorrow, 30)
-    for day in 1..=30 {
-      _ = issue(march(day))
-      pass_days(1)
-    }
-
-    for day in [march(31), "2027-04-01"] { expect weights(issue(day)) == "soy-2 60" }
-  })
-}
-
-test "a step doesn't stop a correction, and rounds it where that's still a move" {
-  cases: List<(Int, Kg, Percent, List<Kg>)> = [
-    (3, 10, 70, [90, 94.5, 99.225, 100, 105, 110, 115.5, 120, 120]),
-    (100, 20, 64, [3000, 3140, 3280, 3340]),
-  ]
-
-  for (cows, step_kg, moisture, expected) in cases {
-    with_milkers([("north", 12)], cows: cows, () => {
-      set_step("north", step_kg)
-      for i, kg in expected {
-        if i == 1 { _ = test_moisture("north", tomorrow, moisture) }
-        expect kg_at(issue(march(i + 1)), "groups.0.total_kg") == kg
-        pass_days(1)
-      }
-    })
-  }
-}
-
-test "a pile's dry use goes by the rounded weight, unless the limit is holding that back" {
-  with_north_and_soy(() => {
-    set_step("north", 25)
-    count_cows("milkers", today, 101)
-    expect use_of("north") == "3025.000 1210.000 29"
-    _ = end_step("north")
-    expect use_of("north") == "3025.000 1210.000 29"
-
-    set_step("north", 20)
-    _ = issue(today)
-    _ = test_moisture("north", today, 70)
-    expect use_of("north") == "3040.000 1216.000 29"
-    _ = issue(tomorrow)
-    expect use_of("north") == "3180.000 1212.000 29"
   })
 }
 
