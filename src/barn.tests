@@ -200,13 +200,16 @@ pub fn feed_by_sheet(group: Str, left_percent: Int) {
   expect leave(group, today, Kg.units(kg.units * left_percent / 100)).status() == 204
 }
 
-// Reports a load and a drop of urea, and returns whether the reply and the intake flag it.
-pub fn is_urea_flagged(group: Str, day: Str) -> Bool {
-  report([load(day, "urea", 15)])
+// Reports a load and a drop of 15 kg from the pile that's named for the ingredient, and returns
+// whether the reply and the intake flag it.
+pub fn is_drop_flagged(group: Str, day: Str, ingredient: Str = "urea") -> Bool {
+  report([load(day, ingredient, 15)])
   number = admin().get("/wagon").int_at("next_report")
   named = admin().put("/reports/{number}", drop(day, group, 15)).json_at("forbidden_ingredients")
-  is_flagged =
-    admin().get("/groups/{group}/intake/{day}").json_at("lines.0.was_forbidden") == "true"
-  expect named == if is_flagged { `["urea"]` } else { "[]" }
+  ate = admin().get("/groups/{group}/intake/{day}")
+  last_line = "lines.{ate.int_at("lines.size") - 1}"
+  expect ate.text_at("{last_line}.pile") == ingredient
+  is_flagged = ate.json_at("{last_line}.was_forbidden") == "true"
+  expect named == if is_flagged { "[\"{ingredient}\"]" } else { "[]" }
   is_flagged
 }

@@ -1,3 +1,4 @@
+import keys { FakeKeys }
 import server/db { Schema }
 import server/scenarios
 import server/test_db
@@ -23,6 +24,28 @@ pub fn with_old_database(build: OldBuild, scene: fn()) {
     write_directly(insert_barn())
     scene()
   })
+}
+
+fn expect_refused_start(setting: Str, variables: Str = "") {
+  test_db.run(main, database.Migrations.steps, autostart: false, () => {
+    started = scenarios.run_command(variables)
+    expect started.exit_code == 2 and started.stderr.contains(setting)
+  })
+}
+
+test "the server won't start with no ADMIN_TOKEN"
+    with Keys, KeyChecks = FakeKeys.with_keys([("DATABASE_URL", "".bytes)]) {
+  expect_refused_start("ADMIN_TOKEN")
+}
+
+test "the server won't start with an ADMIN_TOKEN of 15 bytes"
+    with Keys, KeyChecks =
+      FakeKeys.with_keys([("DATABASE_URL", "".bytes), ("ADMIN_TOKEN", "123456789012345".bytes)]) {
+  expect_refused_start("ADMIN_TOKEN")
+}
+
+test "the server won't start in an unknown BARN_ZONE" {
+  expect_refused_start("BARN_ZONE", variables: "BARN_ZONE=Nowhere/Land")
 }
 
 test "today is the barn's, and not UTC's" {

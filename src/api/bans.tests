@@ -3,9 +3,10 @@ import keys
 import server/scenarios
 import ../barn {
   Limits, admin, allow, change_over, count_cows, drop, end_changeover, feed_by_sheet, fields,
-  forbid, issue, leave, load, march, open_pile, pass_days, ration, report, set_ration, sheet, today,
-  tomorrow, yesterday,
+  forbid, is_drop_flagged, issue, leave, load, march, open_pile, pass_days, ration, report,
+  set_ration, sheet, today, tomorrow, yesterday,
 }
+import ../direct_sql { write_directly }
 import ../main { with_server }
 import ../scenes {
   appetite_and_total, change_ration, feed_milkers, with_barn, with_milkers, with_north_and_soy,
@@ -23,6 +24,20 @@ test "a ban takes an ingredient off a sheet that's been issued" {
 
     report([load(today, "soy-bin", 1)])
     expect sheet(today).json_at("groups.1.empty_wagon_first") == "true"
+  })
+}
+
+test "an old sheet is shown with today's bans, and its intake as it was" {
+  with_milkers([("north", 12), ("soy", 3)], () => {
+    feed_milkers(today)
+    pass_days(1)
+    forbid("milkers", ["soy"])
+    expect fields(sheet(march(1)), "total_kg left_out", "groups.0.") == `3000.000 ["soy"]`
+    ate = admin().get("/groups/milkers/intake/{march(1)}")
+    expect fields(ate, "pile dropped_kg was_forbidden", "lines.1.") == `"soy" 300.000 false`
+
+    allow("milkers", "soy")
+    expect fields(sheet(march(1)), "total_kg left_out", "groups.0.") == "3300.000 []"
   })
 }
 
@@ -69,6 +84,31 @@ test "a meal after the day that a ban was last lifted counts the whole ration ag
     expect issue(march(3)).json_at("groups.1.appetite_percent") == "99.00"
     expect admin().delete("/groups/goats/forbidden/oats").status() == 404
   })
+}
+
+test "a lifted ban counts for earlier meals, and flags its own days' drops if its start is known" {
+  for has_known_start in [true, false] {
+    with_milkers([("north", 12), ("soy", 3)], () => {
+      _ = issue(today)
+      report([load(today, "north", 3000), drop(today, "milkers", 3000)])
+      expect leave("milkers", today, 30).status() == 204
+      pass_days(1)
+      expect issue(march(2)).json_at("groups.0.appetite_percent") == "85.00"
+
+      if has_known_start {
+        forbid("milkers", ["soy"])
+      } else {
+        write_directly(["insert into ban (group_name, ingredient) values ('milkers', 'soy')"])
+      }
+
+      allow("milkers", "soy")
+      expect issue(march(2)).json_at("groups.0.appetite_percent") == "99.00"
+
+      pass_days(1)
+      expect [1, 2, 3].map(day => is_drop_flagged("milkers", march(day), "soy"))
+        == [false, has_known_start, false]
+    })
+  }
 }
 
 test "lifting a ban isn't a new ration, so it restates nothing" {

@@ -3,7 +3,7 @@ import keys
 import random
 import server/scenarios
 import ../barn {
-  admin, allow, drop, forbid, hire, is_urea_flagged, load, march, pass_days, report, today,
+  admin, allow, drop, forbid, hire, is_drop_flagged, load, march, pass_days, report, today,
 }
 import ../scenes { urea_groups, with_barn, with_urea_groups }
 
@@ -32,7 +32,7 @@ test "a late drop is judged by its own day's bans, and keeps its flag" {
 
     flags = [[true, false, false], [true, true, false], [false, true, false]]
     for i, expected in flags {
-      expect [0, 1, 2].map(at => is_urea_flagged(urea_groups[at], march(i + 1))) == expected
+      expect [0, 1, 2].map(at => is_drop_flagged(urea_groups[at], march(i + 1))) == expected
     }
 
     allow("second", "urea")
@@ -73,7 +73,7 @@ test "a drop is flagged just if it was forbidden on its past day, or else is now
     for group in urea_groups {
       for day in 1..=7 {
         expected = if day < 6 { ever.has((group, day)) } else { standing.has(group) }
-        expect is_urea_flagged(group, march(day)) == expected
+        expect is_drop_flagged(group, march(day)) == expected
       }
     }
   })

@@ -2,9 +2,10 @@
 import keys
 import server/scenarios
 import ../barn {
-  admin, discard, drop, fields, leave, load, report, test_moisture, today, yesterday,
+  admin, discard, drop, fields, leave, load, march, pass_days, report, test_moisture, today,
+  yesterday,
 }
-import ../scenes { with_barn }
+import ../scenes { with_barn, with_milkers }
 import ../units { Kg }
 
 with scenarios, Keys, keys.KeyChecks = barn.test_keys()
@@ -71,5 +72,21 @@ test "one day's feed from a pile is followed into later loads and other groups" 
     expect fields(traced, "0.group 0.kg 0.first_day 1.group 1.kg", "dropped.")
       == `"heifers" 60.000 "2027-03-01" "milkers" 900.000`
     expect admin().get("/piles/north/trace?from={today}&to={yesterday}").status() == 400
+  })
+}
+
+test "a trace gives the first and last days on which a group had the feed" {
+  with_milkers([("north", 12)], () => {
+    report([load(today, "north", 1000), drop(today, "milkers", 600)])
+    pass_days(2)
+    report([drop(march(3), "milkers", 300), discard(march(3), 60)])
+
+    traced = admin().get("/piles/north/trace?from={march(1)}&to={march(1)}")
+    expect traced.json_at("dropped")
+      == `[{"group":"milkers","kg":900.000,"first_day":"2027-03-01","last_day":"2027-03-03"}]`
+    expect fields(traced, "discarded_kg aboard_kg") == "60.000 40.000"
+
+    refused = admin().get("/piles/north/trace?from={march(2)}&to={march(1)}")
+    expect refused.status() == 400 and refused.text_at("code") == "bad_period"
   })
 }

@@ -115,3 +115,16 @@ test "a new pile starts no further from what's wanted than the feed that was pla
     expect starts.all(kg => (baseline_kg - 2400).abs() <= (kg - 2400).abs() + 0.003)
   })
 }
+
+test "a new ingredient starts from the ration, and follows the appetite within the limit" {
+  with_milkers([("north", 12)], () => {
+    feed_milkers(today, eats_kg: 2550)
+    pass_days(1)
+    _ = issue(march(2))
+
+    pass_days(1)
+    change_ration(march(3), [("north", 12), ("soy", 3)])
+    expect outcome(march(3)) == "85.00: from north 2850, soy 300 to north 2707.5, soy 285"
+    expect weights(sheet(march(3)), column: "wanted_kg") == "north 2550, soy 255"
+  })
+}

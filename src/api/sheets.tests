@@ -3,10 +3,10 @@ import keys
 import tasks
 import server/scenarios
 import ../barn {
-  Limits, count_cows, drop, fields, issue, leave, load, next_load, pass_days, ration, report,
-  set_ration, sheet, test_moisture, today, tomorrow, yesterday,
+  Limits, admin, count_cows, drop, fields, issue, leave, load, march, next_load, pass_days, ration,
+  report, set_ration, sheet, test_moisture, today, tomorrow, yesterday,
 }
-import ../scenes { milkers_weights, with_barn, with_milkers }
+import ../scenes { due_on, milkers_weights, with_barn, with_milkers }
 import ../units { Kg }
 
 with scenarios, Keys, keys.KeyChecks = barn.test_keys()
@@ -36,6 +36,26 @@ test "moisture and leftovers share one limit" {
     _ = leave("milkers", today, 3000)
     _ = test_moisture("north", today, 6)
     expect milkers_weights(issue(tomorrow)) == "2700.000 450.000"
+  })
+}
+
+test "a weight moves by one limit from the group's last sheet, however long ago that was" {
+  with_milkers([("north", 12)], () => {
+    _ = issue(today)
+    pass_days(1)
+    _ = test_moisture("north", march(2), 70)
+
+    columns = "baseline_kg wanted_kg kg"
+    pass_days(8)
+    expect fields(issue(march(10)), columns, "groups.0.lines.0.") == "3000.000 4000.000 3150.000"
+
+    pass_days(1)
+    count_cows("milkers", march(11), 0)
+    expect issue(march(11)).json_at("groups") == "[]"
+
+    pass_days(1)
+    count_cows("milkers", march(12), 50)
+    expect fields(issue(march(12)), columns, "groups.0.lines.0.") == "1575.000 2000.000 1653.750"
   })
 }
 
@@ -71,6 +91,23 @@ test "today's sheet stands once tomorrow's, which rests on it, is being fed" {
     report([load(tomorrow, "north", 100), drop(tomorrow, "milkers", 100)])
     _ = test_moisture("north", today, 80)
     for day in [today, tomorrow] { expect milkers_weights(issue(day)) == "3000.000 500.000" }
+  })
+}
+
+test "a sheet leaves out a group with no ration, and one that's being fed the next day's" {
+  with_milkers([("north", 12)], () => {
+    for _ in 0..2 { expect admin().put("/groups/calves", "").status() == 204 }
+    count_cows("calves", today, 10)
+    expect admin().get("/groups").json_at("items") == `["calves","milkers"]`
+    issued = issue(tomorrow)
+    expect issued.int_at("groups.size") == 1
+    expect fields(issued, "group cows", "groups.0.") == `"milkers" 100`
+
+    report([load(tomorrow, "north", 100), drop(tomorrow, "milkers", 100)])
+    expect issue(today).json_at("groups") == "[]"
+    refused = next_load("milkers")
+    expect refused.status() == 404 and refused.text_at("code") == "no_sheet"
+    expect due_on(tomorrow) == "2900.000"
   })
 }
 

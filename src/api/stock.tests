@@ -3,12 +3,12 @@ import keys
 import random
 import server/scenarios
 import ../barn {
-  admin, body, change_over, count_cows, end_changeover, fields, forbid, issue, kg_at, load, march,
-  open_pile, pass_days, ration, report, set_ration, sheet, stock_of, test_moisture, today, tomorrow,
-  use_of, yesterday,
+  Limits, admin, body, change_over, count_cows, end_changeover, fields, forbid, issue, kg_at, load,
+  march, open_pile, pass_days, ration, report, set_ration, sheet, stock_of, test_moisture, today,
+  tomorrow, use_of, yesterday,
 }
 import ../main { with_server }
-import ../scenes { with_barn, with_north_and_soy }
+import ../scenes { with_barn, with_milkers, with_north_and_soy }
 import ../units { Kg, Percent }
 
 with scenarios, Keys, keys.KeyChecks = barn.test_keys()
@@ -38,6 +38,16 @@ test "heavy rain adds no days to a pile while the sheets are catching up with it
     expect stock_of("north") == "40000.000 3250.000 30"
     _ = issue(tomorrow)
     expect stock_of("north") == "40000.000 3575.000 30"
+  })
+}
+
+test "a pile's days count the wanted dry feed, even under a daily limit of 0" {
+  with_milkers([("north", 12)], limits: Limits { daily: 0 }, () => {
+    _ = issue(today)
+    pass_days(1)
+    _ = test_moisture("north", march(2), 70)
+    expect fields(issue(march(2)), "kg wanted_kg", "groups.0.lines.0.") == "3000.000 4000.000"
+    expect use_of("north") == "3000.000 1200.000 300"
   })
 }
 

@@ -2,7 +2,7 @@
 import keys
 import server/scenarios { anonymous, start }
 import ../barn {
-  admin, allow, changeover_of, count_cows, discard, drop, fields, forbid, is_urea_flagged, issue,
+  admin, allow, changeover_of, count_cows, discard, drop, fields, forbid, is_drop_flagged, issue,
   leave, load, report, sheet, today, tomorrow, weights, yesterday,
 }
 import ../direct_sql { StoredEntry, StoredPortion, insert_ration, rewrite_sheet, write_directly }
@@ -109,8 +109,8 @@ test "a ban with no known start flags late drops just while it stands" {
     ])
     upgrade()
     forbid("first", ["urea"])  // It's already forbidden, so this gives it no start.
-    expect is_urea_flagged("first", "2027-02-10") and not is_urea_flagged("second", "2027-02-10")
+    expect is_drop_flagged("first", "2027-02-10") and not is_drop_flagged("second", "2027-02-10")
     allow("first", "urea")
-    expect not is_urea_flagged("first", "2027-02-11")
+    expect not is_drop_flagged("first", "2027-02-11")
   })
 }
