@@ -10,7 +10,7 @@ type AppetiteLimit = Percent where 0 <= it <= 50
 
 pub data Limits is Json, Row {
   daily_limit_percent: Limit,               // How far a weight may move from one sheet to the next.
-  appetite_limit_percent: AppetiteLimit,    // How far leftovers may move the plan from the ration.
+  appetite_limit_percent: AppetiteLimit,    // How far leftovers may move the feed from the ration.
   leftover_target_percent: LeftoverTarget,  // How much of the feed should be left uneaten.
 }
 
@@ -244,7 +244,7 @@ spec fn ration_grams(portions: [Portion]) -> Int {
 }
 
 // Whether `kg` holds as much dry feed for each gram of its ration as `last` did, after restating.
-spec fn is_in_step(kg: Kg, need: Need, last: [Portion], last_appetite: LastAppetite) -> Bool {
+spec fn is_inherited(kg: Kg, need: Need, last: [Portion], last_appetite: LastAppetite) -> Bool {
   is_rounded_up(
     kg.units,
     exact_dry(last) * need.ration_dry_kg.units * last_appetite.restated_appetite_percent.units,
@@ -256,7 +256,7 @@ spec fn is_in_step(kg: Kg, need: Need, last: [Portion], last_appetite: LastAppet
 // A pile that's new to a group goes on from where its ingredient had got to.
 fn inherited_baseline(need: Need, last: [Portion], last_appetite: LastAppetite) -> Positive {
   require not last.is_empty()
-  claim is_in_step(result, need, last, last_appetite)
+  claim is_inherited(result, need, last, last_appetite)
 
   dry = last.sum(portion => i128(portion.kg.units) * (whole - portion.need.moisture_percent.units))
   old_ration = last.sum(portion => i128(portion.need.ration_dry_kg.units))
@@ -283,7 +283,7 @@ fn scaled_baseline(
     none => if last.is_empty() {
       result == wet_weight(need, 100, target)
     } else {
-      is_in_step(result, need, last, last_appetite)
+      is_inherited(result, need, last, last_appetite)
     }
   }
 
@@ -433,7 +433,7 @@ pub fn next_portion(
       and ration_grams(last) == need.ration_dry_kg.units
       and last_appetite.restated_appetite_percent == last_appetite.old_appetite_percent {
     ration_grams(source) == need.ration_dry_kg.units
-      and is_in_step(baseline_kg, need, source, last_appetite)
+      and is_inherited(baseline_kg, need, source, last_appetite)
   }
 
   proof dry_feed_keeps_limit(

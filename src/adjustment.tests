@@ -33,7 +33,7 @@ fn corn(ration_dry_kg: Positive, moisture_percent: Moisture) -> Need {
   Need { pile: "north", ration_dry_kg, moisture_percent }
 }
 
-test "rain is made up for a step at a time" {
+test "rain is made up for by one daily limit on each sheet" {
   var portion = next_portion(corn(380, 60), [], 100, limits, unchanged)
   expect portion.kg == 1000
   for kg in [Kg(1100), 1210, 1250, 1250] {

@@ -47,7 +47,7 @@ pub data Books {
   leftovers: ByDay<Int> = Map(),
   issued: Set<Int> = Set(),
   entries: ByDay<Entry> = Map(),
-  changeovers: ByDay<List<Changeover>> = Map(),  // Each list has the pile's plan, or is empty.
+  changeovers: ByDay<List<Changeover>> = Map(),  // Each list has one changeover, or none.
   counted: ByDay<Int> = Map(),                   // What the drops count for toward the sheet.
 }
 
@@ -134,20 +134,27 @@ pub fn Books.changeover(self, pile: Text, day: Int) -> Changeover? {
 
 // Whether it's the pile itself, or one of its successors.
 fn Books.leads_to(self, pile: Text, other: Text, day: Int) -> Bool {
-  pile == other or (@changeover(pile, day) is some(plan) and @leads_to(plan.to, other, day))
+  pile == other
+    or (@changeover(pile, day) is some(changeover) and @leads_to(changeover.to, other, day))
 }
 
 fn Books.passed_on(self, pile: Text, grams: Int, day: Int) -> Int {
-  plan = @changeover(pile, day) else return 0
-  k = day - plan.first_day + 1
-  if plan.is_empty or k > plan.days { grams } else if k < 1 { 0 } else { grams * k / plan.days }
+  changeover = @changeover(pile, day) else return 0
+  k = day - changeover.first_day + 1
+  if changeover.is_empty or k > changeover.days {
+    grams
+  } else if k < 1 {
+    0
+  } else {
+    grams * k / changeover.days
+  }
 }
 
 // How much of a ration's line for `from` gets as far as `pile`.
 fn Books.reaching(self, from: Text, grams: Int, pile: Text, day: Int) -> Int {
   if from == pile { return grams }
-  plan = @changeover(from, day) else return 0
-  @reaching(plan.to, @passed_on(from, grams, day), pile, day)
+  changeover = @changeover(from, day) else return 0
+  @reaching(changeover.to, @passed_on(from, grams, day), pile, day)
 }
 
 fn Books.asked_of(self, pile: Text, ration: Ration, day: Int) -> Int {
@@ -159,8 +166,8 @@ fn Books.asked_of(self, pile: Text, ration: Ration, day: Int) -> Int {
     .sum()
 }
 
-pub fn Books.set_changeover(edit self, pile: Text, take plans: List<Changeover>) {
-  @changeovers[(pile, @today)] = plans
+pub fn Books.set_changeover(edit self, pile: Text, take new: List<Changeover>) {
+  @changeovers[(pile, @today)] = new
   for group in groups {
     for day in @today..=@today + 1 {
       ration = latest(@rations, group, day) else continue
@@ -172,9 +179,9 @@ pub fn Books.set_changeover(edit self, pile: Text, take plans: List<Changeover>)
 }
 
 pub fn Books.mark_empty(edit self, pile: Text) {
-  plan = @changeover(pile, @today) else return
-  if plan.is_empty { return }
-  @changeovers[(pile, @today)] = [Changeover { ..plan, is_empty: true }]
+  changeover = @changeover(pile, @today) else return
+  if changeover.is_empty { return }
+  @changeovers[(pile, @today)] = [Changeover { ..changeover, is_empty: true }]
 
   days = [@today, @today + 1]
   for group in groups {

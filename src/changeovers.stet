@@ -1,5 +1,5 @@
-// Plans to change over from one pile to the next. A plan that's replaced or ended is kept for the
-// days on which it held.
+// Changeovers from one pile to the next. One that's replaced or ended is kept for the days on which
+// it held.
 import error
 import json { Json }
 import sql { Row }
@@ -11,7 +11,7 @@ import ./calendar
 import ./groups
 import ./piles
 import ./sheets
-import ./succession { Changeover, Changeovers, Days }
+import ./succession { Changeover, Successions, Days }
 import ./units { Day, Name }
 
 pub fn add_routes(edit router: http.Router<Text>) {
@@ -22,7 +22,7 @@ pub fn add_routes(edit router: http.Router<Text>) {
 
 data PileChangeover is Row { pile: Name, changeover: Changeover }
 
-pub fn on_day(edit tx: Tx, day: Day) -> Changeovers {
+pub fn on_day(edit tx: Tx, day: Day) -> Successions {
   rows = tx.all<PileChangeover>("""
     select pile, successor as "to", first_day, days, coalesce(empty_from <= {day}, false) as empty
     from {access.changeovers()} where set_on <= {day} and ended_on > {day}
@@ -30,28 +30,29 @@ pub fn on_day(edit tx: Tx, day: Day) -> Changeovers {
   Map.of(rows, row => (row.pile, row.changeover))
 }
 
-data Plan is Json { to: Name, first_day: Day, days: Days }
-Plan is Row { to as "successor" }
+// What the nutritionist sets of a changeover.
+data Schedule is Json { to: Name, first_day: Day, days: Days }
+Schedule is Row { to as "successor" }
 
-data PlanRow is Row { pile: Name, set_on: Day, plan: Plan, empty_from: Day? }
+data ScheduleRow is Row { pile: Name, set_on: Day, schedule: Schedule, empty_from: Day? }
 
-fn current(edit tx: Tx, pile: Name, today: Day) -> PlanRow? {
-  tx.one<PlanRow>("""
+fn current(edit tx: Tx, pile: Name, today: Day) -> ScheduleRow? {
+  tx.one<ScheduleRow>("""
     select * from {access.changeovers()} where pile = {pile} and ended_on > {today}
     order by set_on desc limit 1
     """)
 }
 
-fn set_changeover(nutritionist: Nutritionist, edit tx: Tx, pile: Name, plan: Plan) {
+fn set_changeover(nutritionist: Nutritionist, edit tx: Tx, pile: Name, schedule: Schedule) {
   today = calendar.today()
   ingredient = piles.find(edit tx, pile).ingredient
   before = current(edit tx, pile, today)
-  if before?.plan == plan { return }
+  if before?.schedule == schedule { return }
 
-  successor = piles.find_open(edit tx, plan.to, today)
-  if plan.to == pile
+  successor = piles.find_open(edit tx, schedule.to, today)
+  if schedule.to == pile
       or successor.ingredient != ingredient
-      or current(edit tx, plan.to, today) is not none {
+      or current(edit tx, schedule.to, today) is not none {
     fail error.conflict(
       "The next pile has to be another of the same ingredient, with no changeover of its own.",
       code: "bad_successor",
@@ -59,10 +60,10 @@ fn set_changeover(nutritionist: Nutritionist, edit tx: Tx, pile: Name, plan: Pla
   }
 
   close(nutritionist, edit tx, pile, today)
-  tx.insert(access.edit_changeovers(nutritionist), PlanRow {
+  tx.insert(access.edit_changeovers(nutritionist), ScheduleRow {
     pile,
     set_on: today,
-    plan,
+    schedule,
     empty_from: before?.empty_from,
   })
 
@@ -94,11 +95,11 @@ fn mark_empty(worker: Worker, edit tx: Tx, pile: Name) {
   sheets.revise_for_empty_pile(worker, edit tx, pile, from: today)
 }
 
-// Leaves the pile with no plan from today on.
+// Leaves the pile with no changeover from today on.
 fn close(nutritionist: Nutritionist, edit tx: Tx, pile: Name, today: Day) {
-  plans = access.edit_changeovers(nutritionist)
-  tx.execute("delete from {plans} where pile = {pile} and set_on >= {today}")
-  tx.execute("update {plans} set ended_on = {today} where pile = {pile} and ended_on > {today}")
+  rows = access.edit_changeovers(nutritionist)
+  tx.execute("delete from {rows} where pile = {pile} and set_on >= {today}")
+  tx.execute("update {rows} set ended_on = {today} where pile = {pile} and ended_on > {today}")
 }
 
 // Revises each group from the first day on which any of its ration reaches the pile.

@@ -440,7 +440,7 @@ pub Migrations is db.Schema {
         """,
     ),
 
-    // A plan holds from set_on until the day before ended_on.
+    // A changeover holds from set_on until the day before ended_on.
     db.step(
       "create_changeover",
       """
@@ -465,7 +465,7 @@ pub Migrations is db.Schema {
         """,
     ),
 
-    // The plan that closed a circle would have to break this.
+    // The changeover that closed a circle would have to break this.
     db_rules.on_insert(
       "successor_has_no_changeover",
       "changeover",

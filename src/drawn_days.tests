@@ -1,4 +1,4 @@
-// Draws a run of days in the barn, takes each step on both the server and the books, and compares
+// Draws a run of days in the barn, takes each action on both the server and the books, and compares
 // them after each. To see a failed run's requests, add -v.
 import json { Json }
 import random { Rng }
@@ -12,34 +12,34 @@ type Run { rng: Rng, books: Books = Books {}, reports: Int = 0 }
 
 const corn_piles: List<Text> = ["north", "south", "west"]
 
-table Step   | weight: F64 {
-  pass_days  | 3
-  issue      | 6
-  test       | 4
-  range      | 1
-  survey     | 2
-  count_cows | 2
-  set_ration | 2
-  ban        | 1
-  feed       | 4
-  stray      | 2
-  leftovers  | 5
-  plan       | 4
-  end_plan   | 1
-  run_out    | 3
-  round      | 3
+table Action     | weight: F64 {
+  pass_days      | 3
+  issue          | 6
+  test           | 4
+  range          | 1
+  survey         | 2
+  count_cows     | 2
+  set_ration     | 2
+  ban            | 1
+  feed           | 4
+  stray          | 2
+  leftovers      | 5
+  changeover     | 4
+  end_changeover | 1
+  run_out        | 3
+  round          | 3
 }
 
-pub fn run(seed: u64, steps: Int) {
+pub fn run(seed: u64, actions: Int) {
   var drawn = Run { rng: random.new(seed) }
   drawn.open_barn()
-  for _ in 0..steps {
-    drawn.take_step()
+  for _ in 0..actions {
+    drawn.act()
     for day in drawn.books.today..=drawn.books.today + 1 {
-      parts = drawn.check_sheet(day)
-      drawn.check_cows(day, parts)
-      drawn.check_no_empty_pile(parts)
-      for part in parts { drawn.check_due(part, day) }
+      group_sheets = drawn.check_sheet(day)
+      drawn.check_cows(day, group_sheets)
+      drawn.check_no_empty_pile(group_sheets)
+      for group_sheet in group_sheets { drawn.check_due(group_sheet, day) }
     }
 
     drawn.check_piles()
@@ -80,14 +80,15 @@ fn Run.open_barn(edit self) {
   }
 }
 
-// ## Steps
+// ## Actions
 
-fn Run.take_step(edit self) {
-  step =
-    Step.all[@rng.weighted(Step.all.map(each_step => each_step.weight)) else panic("they weigh")]
+fn Run.act(edit self) {
+  action = Action.all[
+    @rng.weighted(Action.all.map(each_action => each_action.weight)) else panic("they weigh")
+  ]
   group = @one_of(groups)
   pile = @one_of(piles)
-  match step {
+  match action {
     :pass_days => {
       days = @one_of([1, 1, 1, 1, 2, 6])
       barn.pass_days(days)
@@ -103,8 +104,8 @@ fn Run.take_step(edit self) {
     :feed => @follow_order(group, @recent_day(back: 0, ahead: 1))
     :stray => @feed_by_hand(group, pile, @recent_day(back: 3, ahead: 1))
     :leftovers => @weigh_leftovers(group)
-    :plan => @plan_changeover(@one_of(corn_piles), @one_of(corn_piles))
-    :end_plan => @end_changeover(@one_of(corn_piles))
+    :changeover => @set_changeover(@one_of(corn_piles), @one_of(corn_piles))
+    :end_changeover => @end_changeover(@one_of(corn_piles))
     :run_out => @mark_empty(@one_of(corn_piles))
     :round => @change_step(pile)
   }
@@ -212,34 +213,34 @@ fn Run.change_ban(edit self, group: Text, ingredient: Text) {
   }
 }
 
-fn Run.plan_changeover(edit self, pile: Text, to: Text) {
+fn Run.set_changeover(edit self, pile: Text, to: Text) {
   before = @books.changeover(pile, @books.today)
-  plan = Changeover {
+  changeover = Changeover {
     to,
     first_day: @recent_day(back: 2, ahead: 3),
     days: @one_of([1, 3, 7, 30]),
     is_empty: before?.is_empty else false,
   }
 
-  reply = barn.change_over(pile, to, date(plan.first_day), plan.days)
-  if before != plan and (to == pile or @books.changeover(to, @books.today) is not none) {
+  reply = barn.change_over(pile, to, date(changeover.first_day), changeover.days)
+  if before != changeover and (to == pile or @books.changeover(to, @books.today) is not none) {
     expect reply.text_at("code") == "bad_successor"
     return
   }
 
   expect reply.status() == 204
-  if before != plan { @books.set_changeover(pile, [plan]) }
+  if before != changeover { @books.set_changeover(pile, [changeover]) }
 }
 
 fn Run.end_changeover(edit self, pile: Text) {
-  has_plan = @books.changeover(pile, @books.today) is not none
-  expect barn.end_changeover(pile).status() == if has_plan { 204 } else { 404 }
-  if has_plan { @books.set_changeover(pile, []) }
+  has_changeover = @books.changeover(pile, @books.today) is not none
+  expect barn.end_changeover(pile).status() == if has_changeover { 204 } else { 404 }
+  if has_changeover { @books.set_changeover(pile, []) }
 }
 
 fn Run.mark_empty(edit self, pile: Text) {
-  has_plan = @books.changeover(pile, @books.today) is not none
-  expect barn.mark_empty(pile).status() == if has_plan { 204 } else { 409 }
+  has_changeover = @books.changeover(pile, @books.today) is not none
+  expect barn.mark_empty(pile).status() == if has_changeover { 204 } else { 409 }
   @books.mark_empty(pile)
 }
 
@@ -313,9 +314,9 @@ fn Run.follow_order(edit self, group: Text, day: Int) {
 
 // ## Checks
 
-data Sheet is Json { groups: List<Part>, running_low: List<Text> }
+data Sheet is Json { groups: List<GroupSheet>, running_low: List<Text> }
 
-data Part {
+data GroupSheet {
   group: Text,
   cows: Int,
   appetite_percent: Percent,
@@ -335,8 +336,8 @@ fn Run.allowed_lines(self, group: Text, day: Int) -> List<Line> {
   })
 }
 
-// Returns the parts of the server's sheet, which are exactly those in the books.
-fn Run.check_sheet(self, day: Int) -> List<Part> {
+// Returns the groups' sheets on the server, which are exactly those in the books.
+fn Run.check_sheet(self, day: Int) -> List<GroupSheet> {
   reply = admin().get("/sheets/{date(day)}")
   if not @books.issued.has(day) {
     expect reply.status() == 404
@@ -344,10 +345,10 @@ fn Run.check_sheet(self, day: Int) -> List<Part> {
   }
 
   shown = json.decode<Sheet>(reply.body)
-  parts = shown.groups
-  expect parts == groups.filter_map(group => {
+  group_sheets = shown.groups
+  expect group_sheets == groups.filter_map(group => {
     entry = try @books.entries.get((group, day))
-    Part {
+    GroupSheet {
       group,
       cows: entry.cows,
       appetite_percent: Percent.units(entry.appetite),
@@ -357,33 +358,35 @@ fn Run.check_sheet(self, day: Int) -> List<Part> {
   })
 
   expect shown.running_low == piles.filter(pile => {
-    parts.any(part => part.lines.any(line => line.pile == pile))
+    group_sheets.any(group_sheet => group_sheet.lines.any(line => line.pile == pile))
       and @books.remaining_days(pile) is some(days)
       and days < 7
   })
 
-  parts
+  group_sheets
 }
 
 fn Run.is_empty(self, pile: Text) -> Bool {
   @books.changeover(pile, @books.today)?.is_empty else false
 }
 
-fn Run.check_no_empty_pile(self, parts: [Part]) {
-  for part in parts { expect not part.lines.any(line => @is_empty(line.pile)) }
+fn Run.check_no_empty_pile(self, group_sheets: [GroupSheet]) {
+  for group_sheet in group_sheets {
+    expect not group_sheet.lines.any(line => @is_empty(line.pile))
+  }
 }
 
-fn Run.check_due(self, part: Part, day: Int) {
-  counted = @books.counted.get((part.group, day)) else return
-  order = json.decode<Order>(admin().get("/sheets/{date(day)}/next-load/{part.group}").body)
-  expect order.due_kg.units == max(part.lines.sum(line => line.kg.units) - counted, 0)
+fn Run.check_due(self, group_sheet: GroupSheet, day: Int) {
+  counted = @books.counted.get((group_sheet.group, day)) else return
+  order = json.decode<Order>(admin().get("/sheets/{date(day)}/next-load/{group_sheet.group}").body)
+  expect order.due_kg.units == max(group_sheet.lines.sum(line => line.kg.units) - counted, 0)
   if order.load is some(load) { expect not load.add.any(added => @is_empty(added.pile)) }
 }
 
 // Whatever has been fed, a sheet that's still in use is for the cows that are there.
-fn Run.check_cows(self, day: Int, parts: [Part]) {
-  for part in parts {
-    expect books.latest(@books.cows, part.group, day) == part.cows
+fn Run.check_cows(self, day: Int, group_sheets: [GroupSheet]) {
+  for group_sheet in group_sheets {
+    expect books.latest(@books.cows, group_sheet.group, day) == group_sheet.cows
   }
 }
 
@@ -392,29 +395,32 @@ fn Run.check_cows(self, day: Int, parts: [Part]) {
 fn Run.check_all_sheets(edit self) {
   for (group, ingredient) in @books.bans.keys() { @change_ban(group, ingredient) }
 
-  var last = Map<Text, Part>()
+  var last = Map<Text, GroupSheet>()
   for day in @books.issued.keys().sorted() {
-    for part in @check_sheet(day) {
-      entry = @books.entries.get((part.group, day)) else panic("the sheet is as in the books")
+    for group_sheet in @check_sheet(day) {
+      entry =
+        @books.entries.get((group_sheet.group, day)) else panic("the sheet is as in the books")
       for ingredient in ["corn", "soy"] {
         written = entry.ration.per_cow.filter((pile, _) => ingredient_of(pile) == ingredient)
-        expect part.lines_of(ingredient).sum(line => line.ration_dry_kg.units)
-          == written.values().sum() * part.cows
+        expect group_sheet.lines_of(ingredient).sum(line => line.ration_dry_kg.units)
+          == written.values().sum() * group_sheet.cows
       }
 
-      if last.get(part.group) is some(before) { expect_no_sudden_change(before, part, entry) }
+      if last.get(group_sheet.group) is some(before) {
+        expect_no_sudden_change(before, group_sheet, entry)
+      }
 
-      last[part.group] = part
+      last[group_sheet.group] = group_sheet
     }
   }
 }
 
-fn Part.lines_of(self, ingredient: Str) -> List<Line> {
+fn GroupSheet.lines_of(self, ingredient: Str) -> List<Line> {
   @lines.filter(line => ingredient_of(line.pile) == ingredient)
 }
 
 // No split changes this.
-fn Part.per_cow(self) -> List<Int> {
+fn GroupSheet.per_cow(self) -> List<Int> {
   ["corn", "soy"].map(name => @lines_of(name).sum(line => line.ration_dry_kg.units) / @cows)
 }
 
@@ -424,7 +430,7 @@ fn Line.dry_grams(self) -> F64 {
 
 // With the same ration, this goes only by the sheets. A new one brings the books' restated
 // appetite, and a new pile may bring their later tests.
-fn expect_no_sudden_change(before: Part, after: Part, entry: books.Entry) {
+fn expect_no_sudden_change(before: GroupSheet, after: GroupSheet, entry: books.Entry) {
   old_appetite = before.appetite_percent.units
   new_appetite = if before.per_cow() == after.per_cow() { old_appetite } else { entry.restated }
   for line in after.lines {

@@ -12,7 +12,7 @@ import ./calendar
 import ./ingredients
 import ./piles
 import ./sheets
-import ./succession { Changeovers, Part }
+import ./succession { Successions, Part }
 import ./units { Cows, Day, Kg, Name, Weight }
 
 pub fn add_routes(edit router: http.Router<Text>) {
@@ -98,9 +98,9 @@ pub fn Ration.dry_per_cow(self, without: [Name]) -> Weight {
   @lines.filter(line => not without.has(line.pile)).sum(line => line.dry_kg_per_cow)
 }
 
-pub fn Ration.split(self, changeovers: Changeovers, day: Day) -> List<Part> {
+pub fn Ration.split(self, successions: Successions, day: Day) -> List<Part> {
   lines = @lines.map(line => Part { pile: line.pile, dry_kg_per_cow: line.dry_kg_per_cow })
-  succession.split(lines, changeovers, day)
+  succession.split(lines, successions, day)
 }
 
 // A ration holds from its day until the next ration's. Setting a day again replaces it.

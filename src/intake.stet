@@ -13,7 +13,7 @@ import ./changeovers
 import ./dry_matter
 import ./groups
 import ./piles
-import ./succession { Changeovers, Part }
+import ./succession { Successions, Part }
 import ./units { Cows, Day, Kg, Moisture, Name, Percent, Weight }
 
 pub fn add_routes(edit router: http.Router<Text>) {
@@ -87,7 +87,7 @@ data DroppedLot is Row { pile: Name, loaded_on: Day, kg: Weight, was_forbidden: 
 // A ration on one day, with the piles that it names and what its split asks of each pile.
 pub data DayRation { piles: List<Name> = [], parts: List<Part> = [] }
 
-fn dated_ration(edit tx: Tx, group: Name, day: Day, successions: Changeovers) -> DayRation {
+fn dated_ration(edit tx: Tx, group: Name, day: Day, successions: Successions) -> DayRation {
   ration = groups.ration_on(edit tx, group, day) else return DayRation {}
   DayRation { piles: ration.lines.map(line => line.pile), parts: ration.split(successions, day) }
 }
@@ -153,7 +153,7 @@ pub fn Intake.percent_without(self, left_out: [Name]) -> Percent? {
 fn lines_by_pile(
   ration: DayRation,
   cows: Cows,
-  successions: Changeovers,
+  successions: Successions,
   lots: [DroppedLot],
   moistures: [Moisture],
 ) -> List<IntakeLine> {

@@ -3,7 +3,7 @@ import json { Json }
 import sql { Row }
 import ./dry_matter { whole }
 import ./shares
-import ./succession { Changeovers }
+import ./succession { Successions }
 import ./units { Limit, Name, Weight }
 
 // Each drop rounds every lot to the gram, so a true mix drifts, by some 700 grams after 500 drops
@@ -54,12 +54,12 @@ fn kg_of(mix: [Feed], ingredient: Name) -> Weight {
 
 // Returns what's aboard, with each feed under the pile that it counts toward. That's its own, or
 // else the first of its successors that's in the recipe.
-pub fn count_toward(recipe: [Feed], aboard: [Feed], changeovers: Changeovers) -> List<Feed> {
+pub fn count_toward(recipe: [Feed], aboard: [Feed], successions: Successions) -> List<Feed> {
   claim result.size == aboard.size
     and every i in 0..aboard.size { result[i] == Feed { ..aboard[i], pile: result[i].pile } }
 
   piles = recipe.map(feed => feed.pile)
-  aboard.map(feed => Feed { ..feed, pile: succession.stands_in_for(feed.pile, piles, changeovers) })
+  aboard.map(feed => Feed { ..feed, pile: succession.stands_in_for(feed.pile, piles, successions) })
 }
 
 pub data NextLoad is Json {

@@ -10,7 +10,7 @@ fn loose_sheet() -> List<List<Feed>> {
 }
 
 // Returns what's discarded, and then the corn and the soy that are added, for 1,000 kg of 4 to 1.
-fn plan(aboard: [Feed], tolerance: Limit = 10) -> List<Kg> {
+fn order_with(aboard: [Feed], tolerance: Limit = 10) -> List<Kg> {
   load = next_load(
     [feed("corn", 4000), feed("soy", 1000)],
     ["urea"],
@@ -25,27 +25,27 @@ fn plan(aboard: [Feed], tolerance: Limit = 10) -> List<Kg> {
 }
 
 test "each pile that's aboard counts toward its own weight" {
-  expect plan([]) == [0, 800, 200]
-  expect plan([feed("corn", 30), feed("soy", 70)]) == [0, 770, 130]
-  expect plan([feed("corn", 1600), feed("soy", 400)]) == [0, 0, 0]
+  expect order_with([]) == [0, 800, 200]
+  expect order_with([feed("corn", 30), feed("soy", 70)]) == [0, 770, 130]
+  expect order_with([feed("corn", 1600), feed("soy", 400)]) == [0, 0, 0]
 }
 
 test "feed that has no place is carried up to the tolerance, and discarded past it" {
-  expect plan([feed("hay", 100)]) == [0, 720, 180]
-  expect plan([feed("hay", 100.001)]) == [100.001, 800, 200]
-  expect plan([feed("soy", 300)]) == [0, 700, 0]
-  expect plan([feed("soy", 301)]) == [301, 800, 200]
-  expect plan([feed("corn", 1000)]) == [1000, 800, 200]
+  expect order_with([feed("hay", 100)]) == [0, 720, 180]
+  expect order_with([feed("hay", 100.001)]) == [100.001, 800, 200]
+  expect order_with([feed("soy", 300)]) == [0, 700, 0]
+  expect order_with([feed("soy", 301)]) == [301, 800, 200]
+  expect order_with([feed("corn", 1000)]) == [1000, 800, 200]
 }
 
 test "under a tolerance of 0, a kilogram is carried and no more, and never what's forbidden" {
-  expect plan([feed("hay", 1)], 0) == [0, 799.2, 199.8]
-  expect plan([feed("hay", 1.001)], 0) == [1.001, 800, 200]
-  expect plan([feed("urea", 0.001)], 0) == [0.001, 800, 200]
+  expect order_with([feed("hay", 1)], 0) == [0, 799.2, 199.8]
+  expect order_with([feed("hay", 1.001)], 0) == [1.001, 800, 200]
+  expect order_with([feed("urea", 0.001)], 0) == [0.001, 800, 200]
 }
 
 test "a gram of what's forbidden empties the wagon" {
-  expect plan([feed("corn", 50), feed("urea", 0.001)]) == [50.001, 800, 200]
+  expect order_with([feed("corn", 50), feed("urea", 0.001)]) == [50.001, 800, 200]
 }
 
 test "a ceiling counts all of an ingredient's piles, in a mix of all that's aboard" {
@@ -71,8 +71,11 @@ test "the mix that results is within the tolerance of the recipe" (
   soy: Amount,
   hay: Amount,
 ) {
-  [discarded, more_corn, more_soy] = plan([feed("corn", corn), feed("soy", soy), feed("hay", hay)])
-    else panic("the recipe has two piles")
+  [discarded, more_corn, more_soy] = order_with([
+    feed("corn", corn),
+    feed("soy", soy),
+    feed("hay", hay),
+  ]) else panic("the recipe has two piles")
   var mix = [more_corn.units, more_soy.units, 0]
   if discarded == 0 { mix = [mix[0] + corn.units, mix[1] + soy.units, hay.units] }
 
@@ -87,13 +90,13 @@ type Stock = Kg where 0 < it <= 5_000
 type Mix = List<(Source, Stock)> where it.size <= 6
 
 fn grams_of(mix: [Feed], source: Source) -> i128 {
-  mix.sum(part => if part.pile == source.name { part.kg.units } else { 0 })
+  mix.sum(feed => if feed.pile == source.name { feed.kg.units } else { 0 })
 }
 
 // How far `mix` is from the recipe, in grams times the recipe's weight. It has `total` grams once
 // it's full, and feed from any pile counts only as far as it's over that pile's exact share.
 fn surplus(mix: [Feed], total: Int, recipe: [Feed]) -> i128 {
-  recipe_grams = recipe.sum(part => part.kg.units)
+  recipe_grams = recipe.sum(feed => feed.kg.units)
   Source.all.sum(
     source => max(grams_of(mix, source) * recipe_grams - grams_of(recipe, source) * total, 0)
   )
@@ -116,10 +119,10 @@ test "any recipe, batch and tolerance gets a true mix, and wastes no feed that w
   load = next_load(recipe, [], batch_kg, aboard, tolerance, loose_sheet())
 
   // Each of the recipe's targets is rounded to the gram.
-  recipe_grams = i128(recipe.sum(part => part.kg.units))
+  recipe_grams = i128(recipe.sum(feed => feed.kg.units))
   rounding = recipe_grams * recipe.size * 10_000
   mix = if load.discard_first_kg == 0 { aboard + load.add } else { copy load.add }
-  total = mix.sum(part => part.kg.units)
+  total = mix.sum(feed => feed.kg.units)
   expect total >= batch_kg.units
   expect surplus(mix, total, recipe) * 10_000 < recipe_grams * allowed(total, tolerance) + rounding
 

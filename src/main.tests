@@ -58,5 +58,5 @@ test "today is the barn's, and not UTC's" {
 
 test "the server agrees with plain books, through any run of days" (seed: u64) {
   set_time_limit(5m)
-  with_server(() => drawn_days.run(seed, steps: 80))
+  with_server(() => drawn_days.run(seed, actions: 80))
 }

@@ -11,7 +11,7 @@ import ./groups
 import ./loading { Feed, NextLoad }
 import ./sheets { Entry }
 import ./stock
-import ./succession { Changeovers }
+import ./succession { Successions }
 import ./units { Cows, Day, Kg, Moisture, Name, Percent, Limit, Weighing, Weight }
 
 pub fn add_routes(edit router: http.Router<Text>) {
@@ -58,10 +58,11 @@ fn issue_sheet(caller: Anybody, edit tx: Tx, day: Day) -> Sheet {
 }
 
 fn show_sheet(_: Anybody, edit tx: Tx, day: Day) -> Sheet {
-  // Each part obeys the bans that this request read for its own group.
+  // Each group's sheet obeys the bans that this request read for that group.
   claim if succeeds {
-    every part in result.groups {
-      part.obeys_bans() and groups.forbidden_to(group: part.group) returned part.forbidden
+    every group_sheet in result.groups {
+      group_sheet.obeys_bans()
+        and groups.forbidden_to(group: group_sheet.group) returned group_sheet.forbidden
     }
   }
 
@@ -71,31 +72,33 @@ fn show_sheet(_: Anybody, edit tx: Tx, day: Day) -> Sheet {
 
   entries =
     tx.all<Entry>("select * from {access.sheet_entries()} where day = {day} order by group_name")
-  var parts = entries.map(entry => read_group(edit tx, entry))
-  warn_of_carry_over(edit parts, feed_aboard(edit tx))
-  used = Set.of(parts.flat_map(part => part.lines.map(line => line.pile)))
-  Sheet { day, groups: parts, running_low: stock.running_low(edit tx, used.keys()) }
+  var group_sheets = entries.map(entry => read_group(edit tx, entry))
+  warn_of_carry_over(edit group_sheets, feed_aboard(edit tx))
+  used = Set.of(group_sheets.flat_map(group_sheet => group_sheet.lines.map(line => line.pile)))
+  Sheet { day, groups: group_sheets, running_low: stock.running_low(edit tx, used.keys()) }
 }
 
 // Groups may be fed in any order, so any group's feed may be left in the wagon for any other.
-fn warn_of_carry_over(edit parts: List<GroupSheet>, aboard: [Feed]) {
-  claim parts.size == (old parts).size and every i in 0..parts.size {
-    parts[i] == GroupSheet {
-      ..(old parts)[i],
-      empty_wagon_first: may_meet_forbidden(parts[i].forbidden, old parts, aboard),
+fn warn_of_carry_over(edit group_sheets: List<GroupSheet>, aboard: [Feed]) {
+  claim group_sheets.size == (old group_sheets).size and every i in 0..group_sheets.size {
+    group_sheets[i] == GroupSheet {
+      ..(old group_sheets)[i],
+      empty_wagon_first: may_meet_forbidden(group_sheets[i].forbidden, old group_sheets, aboard),
     }
   }
 
-  in_wagon = aboard + parts.flat_map(part => part.lines.map(line => line.feed()))
-  for edit part in parts {
-    part.empty_wagon_first = loading.has_forbidden(in_wagon, part.forbidden)
+  in_wagon =
+    aboard + group_sheets.flat_map(group_sheet => group_sheet.lines.map(line => line.feed()))
+  for edit group_sheet in group_sheets {
+    group_sheet.empty_wagon_first = loading.has_forbidden(in_wagon, group_sheet.forbidden)
   }
 }
 
-spec fn may_meet_forbidden(forbidden: [Name], parts: [GroupSheet], aboard: [Feed]) -> Bool {
-  (any feed in aboard { feed.kg > 0 and forbidden.has(feed.ingredient) }) or any part in parts {
-    any line in part.lines { line.kg > 0 and forbidden.has(line.ingredient) }
-  }
+spec fn may_meet_forbidden(forbidden: [Name], group_sheets: [GroupSheet], aboard: [Feed]) -> Bool {
+  (any feed in aboard { feed.kg > 0 and forbidden.has(feed.ingredient) })
+    or any group_sheet in group_sheets {
+      any line in group_sheet.lines { line.kg > 0 and forbidden.has(line.ingredient) }
+    }
 }
 
 fn read_group(edit tx: Tx, entry: Entry) -> GroupSheet {
@@ -110,10 +113,10 @@ fn read_group(edit tx: Tx, entry: Entry) -> GroupSheet {
     from {access.sheet_portions()} portion join {access.piles()} pile on pile.name = portion.pile
     where portion.group_name = {entry.group_name} and portion.day = {entry.day} order by portion.pile
     """)
-  group_sheet(entry, lines, groups.forbidden_to(edit tx, entry.group_name))
+  apply_bans(entry, lines, groups.forbidden_to(edit tx, entry.group_name))
 }
 
-fn group_sheet(entry: Entry, lines: [Line], forbidden: [Name]) -> GroupSheet {
+fn apply_bans(entry: Entry, lines: [Line], forbidden: [Name]) -> GroupSheet {
   claim result.group == entry.group_name and result.forbidden == forbidden
   claim result.daily_limit_percent == entry.daily_limit_percent
   claim every line in result.lines { not forbidden.has(line.ingredient) and lines.has(line) }
@@ -147,7 +150,7 @@ fn feed_aboard(edit tx: Tx) -> List<Feed> {
 
 data GroupFeed is Row { group_name: Name, feed: Feed }
 
-// Each group's part of the day's sheet, without what's forbidden to it.
+// Each group's weights on that day's sheet, without what's forbidden to it.
 fn recipes_on(edit tx: Tx, day: Day) -> List<List<Feed>> {
   names = groups.names(edit tx)  // The index of portions begins with the group.
   rows = tx.all<GroupFeed>("""
@@ -158,7 +161,7 @@ fn recipes_on(edit tx: Tx, day: Day) -> List<List<Feed>> {
         select 1 from {access.bans()} ban
         where ban.group_name = portion.group_name and ban.ingredient = pile.ingredient)
     """)
-  rows.group_by(row => row.group_name).map((_, part) => part.map(row => row.feed))
+  rows.group_by(row => row.group_name).map((_, of_group) => of_group.map(row => row.feed))
 }
 
 // ## The next load
@@ -191,10 +194,10 @@ fn show_next_load(_: Anybody, edit tx: Tx, day: Day, group: Name, batch: Batch) 
 
   entry = sheets.entry_on(edit tx, group, day)
     else fail error.new(404, "That group has no sheet for that day.", code: "no_sheet")
-  part = read_group(edit tx, entry)
+  group_sheet = read_group(edit tx, entry)
   dropped_kg = sheets.counted_drops(edit tx, group, day)
   load_order(
-    part,
+    group_sheet,
     dropped_kg,
     batch.max_kg,
     feed_aboard(edit tx),
@@ -204,43 +207,44 @@ fn show_next_load(_: Anybody, edit tx: Tx, day: Day, group: Name, batch: Batch) 
 }
 
 fn load_order(
-  part: GroupSheet,
+  group_sheet: GroupSheet,
   dropped_kg: Weight,
   max_kg: Weighing?,
   aboard: [Feed],
   sheet: [List<Feed>],
-  successions: Changeovers,
+  successions: Successions,
 ) -> LoadOrder {
-  proved require part.obeys_bans()
+  proved require group_sheet.obeys_bans()
 
   // The group gets the rest of its day's feed and no more, and nothing that's forbidden to it.
-  claim result.due_kg == max(part.total_kg - dropped_kg, 0)
+  claim result.due_kg == max(group_sheet.total_kg - dropped_kg, 0)
   claim result.drop_kg == min(result.due_kg, max_kg else result.due_kg)
   claim (result.load is none) == (result.due_kg == 0)
-  claim if result.load is some(load) { is_safe(load, part.forbidden, aboard) }
+  claim if result.load is some(load) { is_safe(load, group_sheet.forbidden, aboard) }
 
   // The recipe is the group's own sheet, and the tolerance is its daily limit.
   claim before loading.next_load(recipe, _, _, carried, tolerance, recipes) {
-    recipe == part.lines.map(line => Feed {
+    recipe == group_sheet.lines.map(line => Feed {
       pile: line.pile,
       ingredient: line.ingredient,
       kg: line.kg,
     })
       and carried == loading.count_toward(recipe, aboard, successions)
-      and tolerance == part.daily_limit_percent
+      and tolerance == group_sheet.daily_limit_percent
       and recipes == sheet
   }
 
   claim if result.load is some(load) { loading.next_load(batch_kg: result.drop_kg) returned load }
 
-  due_kg = max(part.total_kg - dropped_kg, 0)
+  due_kg = max(group_sheet.total_kg - dropped_kg, 0)
   if due_kg == 0 { return LoadOrder { due_kg, drop_kg: 0, load: none } }
 
   drop_kg = if max_kg is some(most) { min(due_kg, most) } else { due_kg }
-  recipe = part.lines.map(line => line.feed())
+  recipe = group_sheet.lines.map(line => line.feed())
   counted = loading.count_toward(recipe, aboard, successions)
-  load =
-    loading.next_load(recipe, part.forbidden, drop_kg, counted, part.daily_limit_percent, sheet)
+  load = loading.next_load(
+    recipe, group_sheet.forbidden, drop_kg, counted, group_sheet.daily_limit_percent, sheet,
+  )
   LoadOrder { due_kg, drop_kg, load }
 }
 

@@ -17,7 +17,7 @@ import ./units { Cows, Day, Limit, Moisture, Name, Weight }
 // Older leftovers say too little about tomorrow's appetite.
 const leftover_days = 7
 
-// One group's part of a sheet.
+// One group's sheet for a day, apart from its portions.
 pub data Entry is Row {
   group_name: Name,
   day: Day,
@@ -43,7 +43,7 @@ pub fn issue(edit tx: Tx, day: Day) {
   for group in groups.names(edit tx) { revise(edit tx, group, from: day) }
 }
 
-// Works out the group's part of each sheet from that day on, in order, since each one rests on the
+// Works out the group's entry on each sheet from that day on, in order, since each one rests on the
 // one before. Weights that the robot has begun to feed stand, and so do those that they rest on.
 pub fn revise(edit tx: Tx, group: Name, from: Day) {
   days = days_in_use(edit tx, from)
@@ -237,7 +237,7 @@ fn latest_meal(edit tx: Tx, group: Name, day: Day, banned: [Name], per_cow: Weig
   none
 }
 
-// The ration that the group's part of that day's sheet was worked out with. The dated one may have
+// The ration that the group's sheet for that day was worked out with. The dated one may have
 // been replaced since the cows were fed.
 fn sheet_ration(edit tx: Tx, group: Name, day: Day) -> DayRation? {
   entry = try entry_on(edit tx, group, day)

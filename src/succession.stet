@@ -9,12 +9,12 @@ pub type Days = Int where 1 <= it <= 30
 pub data Changeover is Json, Row { to: Name, first_day: Day, days: Days, empty: Bool }
 
 // The changeovers that hold on one day, by their old pile. They never go round in a circle.
-pub type Changeovers = Map<Name, Changeover>
+pub type Successions = Map<Name, Changeover>
 
 // Returns the piles that take over from this one, nearest first.
-pub fn successors(pile: Name, changeovers: Changeovers) -> List<Name> {
+pub fn successors(pile: Name, successions: Successions) -> List<Name> {
   var found = List<Name>(), last = pile
-  while changeovers.get(last) is some(changeover) {
+  while successions.get(last) is some(changeover) {
     found.push(changeover.to)
     last = changeover.to
   }
@@ -23,16 +23,16 @@ pub fn successors(pile: Name, changeovers: Changeovers) -> List<Name> {
 }
 
 // Returns the piles that change over to any of these, directly or through others.
-pub fn predecessors(piles: Set<Name>, changeovers: Changeovers) -> List<Name> {
-  changeovers.keys().filter(pile => successors(pile, changeovers).any(next => piles.has(next)))
+pub fn predecessors(piles: Set<Name>, successions: Successions) -> List<Name> {
+  successions.keys().filter(pile => successors(pile, successions).any(next => piles.has(next)))
 }
 
 // Returns the first that's wanted of the pile and its successors, or the pile itself if none is.
-pub fn stands_in_for(pile: Name, wanted: [Name], changeovers: Changeovers) -> Name {
+pub fn stands_in_for(pile: Name, wanted: [Name], successions: Successions) -> Name {
   claim result == pile or (wanted.has(result) and not wanted.has(pile))
 
   if wanted.has(pile) { return pile }
-  successors(pile, changeovers).first_where(next => wanted.has(next)) else pile
+  successors(pile, successions).first_where(next => wanted.has(next)) else pile
 }
 
 // ## The split
@@ -54,40 +54,40 @@ fn Changeover.passed_on(self, kg: Weight, day: Day) -> Weight {
   kg.mul_div(days_in, @days, :floor) else panic("a share of a weight fits")
 }
 
-// What a ration asks of one pile.
+// What a ration asks of one pile, before or after it's split.
 pub data Part { pile: Name, dry_kg_per_cow: Weight }
 
 // Divides a ration's lines among the piles that give them on that day.
-pub fn split(lines: [Part], changeovers: Changeovers, day: Day) -> List<Part> {
+pub fn split(lines: [Part], successions: Successions, day: Day) -> List<Part> {
   // No ingredient gains or loses a gram.
   claim every ingredient: Set<Name> {
-    if is_kept_apart(ingredient, changeovers) {
+    if is_kept_apart(ingredient, successions) {
       grams_of(result, ingredient) == grams_of(lines, ingredient)
     }
   }
 
-  claim is_tidy(result, changeovers)
+  claim is_tidy(result, successions)
 
   var parts = List<Part>()
-  for line in lines { hand_down(edit parts, line, changeovers, day) }
+  for line in lines { hand_down(edit parts, line, successions, day) }
   parts
 }
 
-fn hand_down(edit parts: List<Part>, line: Part, changeovers: Changeovers, day: Day) {
-  proved require is_tidy(parts, changeovers)
-  claim is_tidy(parts, changeovers)
+fn hand_down(edit parts: List<Part>, line: Part, successions: Successions, day: Day) {
+  proved require is_tidy(parts, successions)
+  claim is_tidy(parts, successions)
   claim every ingredient: Set<Name> {
-    if is_kept_apart(ingredient, changeovers) {
+    if is_kept_apart(ingredient, successions) {
       grams_of(parts, ingredient)
         == grams_of(old parts, ingredient) + grams_from(line.pile, line.dry_kg_per_cow, ingredient)
     }
   }
 
   var pile = line.pile, kg = line.dry_kg_per_cow
-  while kg > 0 and changeovers.get(pile) is some(changeover) {
-    invariant is_tidy(parts, changeovers)
+  while kg > 0 and successions.get(pile) is some(changeover) {
+    invariant is_tidy(parts, successions)
     invariant every ingredient: Set<Name> {
-      if is_kept_apart(ingredient, changeovers) {
+      if is_kept_apart(ingredient, successions) {
         grams_of(parts, ingredient) + grams_from(pile, kg, ingredient)
           == grams_of(old parts, ingredient)
             + grams_from(line.pile, line.dry_kg_per_cow, ingredient)
@@ -118,8 +118,8 @@ fn add(edit parts: List<Part>, pile: Name, kg: Weight) {
 }
 
 // Whether no changeover leads into these piles or out of them, as with those of one ingredient.
-spec fn is_kept_apart(piles: Set<Name>, changeovers: Changeovers) -> Bool {
-  every pile, changeover in changeovers { piles.has(pile) == piles.has(changeover.to) }
+spec fn is_kept_apart(piles: Set<Name>, successions: Successions) -> Bool {
+  every pile, changeover in successions { piles.has(pile) == piles.has(changeover.to) }
 }
 
 spec fn grams_from(pile: Name, kg: Weight, piles: Set<Name>) -> Int {
@@ -131,10 +131,10 @@ spec fn grams_of(parts: [Part], piles: Set<Name>) -> Int {
 }
 
 // Whether each part is for a different pile, is more than 0, and isn't for a pile that's empty.
-spec fn is_tidy(parts: [Part], changeovers: Changeovers) -> Bool {
+spec fn is_tidy(parts: [Part], successions: Successions) -> Bool {
   every i in 0..parts.size {
     parts[i].dry_kg_per_cow > 0
-      and not (changeovers.get(parts[i].pile) is some(changeover) and changeover.empty)
+      and not (successions.get(parts[i].pile) is some(changeover) and changeover.empty)
       and every j in 0..i { parts[j].pile != parts[i].pile }
   }
 }

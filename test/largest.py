@@ -44,7 +44,7 @@ with running():
     timed("PUT", f"/sheets/{day(1)}")
     timed("PUT", f"/sheets/{day(0)}")
     sheet = timed("GET", f"/sheets/{day(1)}")
-    assert [part["total_kg"] for part in sheet["groups"]] == [40 * 200_000_000] * 100
+    assert [group_sheet["total_kg"] for group_sheet in sheet["groups"]] == [40 * 200_000_000] * 100
 
     order = timed("GET", f"/sheets/{day(1)}/next-load/{GROUPS[0]}")
     assert order["load"]["carried_kg"] == 90_000_000
@@ -68,8 +68,8 @@ with running():
     timed("PUT", f"/groups/{GROUPS[0]}/cows/{day(0)}", {"cows": 5_000})
     halved = {**RATION, "lines": [{"pile": pile, "dry_kg_per_cow": 50} for pile in PILES]}
     timed("PUT", f"/groups/{GROUPS[0]}/rations/{day(1)}", halved)
-    part = call("GET", f"/sheets/{day(1)}")["groups"][0]
-    assert [line["baseline_kg"] for line in part["lines"]] == [50_000_000] * 40, part
+    group_sheet = call("GET", f"/sheets/{day(1)}")["groups"][0]
+    assert [line["baseline_kg"] for line in group_sheet["lines"]] == [50_000_000] * 40, group_sheet
 
     # With the coarsest step on every pile, a weight of 199,978,000.2 kg loses its last 200 g.
     for pile in PILES:

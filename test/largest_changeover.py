@@ -15,7 +15,7 @@ RATION = {
 }
 
 
-def plan(pile, days):
+def schedule(pile, days):
     return {"to": f"next-{pile}", "first_day": day(1), "days": days}
 
 
@@ -25,7 +25,7 @@ with running():
         for name, moisture in [(pile, 98), (f"next-{pile}", 99)]:
             call("POST", "/piles", {"name": name, "ingredient": pile, "opened_on": day(0),
                                     "kg": 100_000_000, "moisture_percent": moisture})
-        call("PUT", f"/piles/{pile}/changeover", plan(pile, 30))
+        call("PUT", f"/piles/{pile}/changeover", schedule(pile, 30))
 
     call("PUT", "/reports/1", {"type": "load", "day": day(0), "pile": PILES[0], "kg": 100_000})
     for number, group in enumerate(GROUPS, 2):
@@ -36,15 +36,15 @@ with running():
 
     timed("PUT", f"/sheets/{day(0)}")
     sheet = timed("PUT", f"/sheets/{day(1)}")
-    assert [len(part["lines"]) for part in sheet["groups"]] == [80] * 100
+    assert [len(group_sheet["lines"]) for group_sheet in sheet["groups"]] == [80] * 100
     assert len(sheet["running_low"]) == 80
     assert len(timed("GET", "/piles")["items"]) == 50
-    timed("PUT", f"/piles/{PILES[1]}/changeover", plan(PILES[1], 1))
+    timed("PUT", f"/piles/{PILES[1]}/changeover", schedule(PILES[1], 1))
 
     # Every group has begun, and the new pile's weight is twice the old one's.
     timed("PUT", f"/piles/{PILES[0]}/empty")
     sheet = timed("GET", f"/sheets/{day(1)}")
-    assert [len(part["lines"]) for part in sheet["groups"]] == [78] * 100
+    assert [len(group_sheet["lines"]) for group_sheet in sheet["groups"]] == [78] * 100
     order = timed("GET", f"/sheets/{day(0)}/next-load/{GROUPS[0]}")
     assert order["due_kg"] == 41 * 100_000_000 - 410
     assert order["load"]["carried_kg"] == 60_000

@@ -55,7 +55,7 @@ test "the next pile is another of the same ingredient, with no changeover of its
       expect refused.status() == 409 and refused.text_at("code") == "bad_successor"
     }
 
-    // A plan that has ended is no longer in the way.
+    // A changeover that has ended is no longer in the way.
     pass_days(1)
     expect end_changeover("north").status() == 204
     expect change_over("west", "north", today, 4).status() == 204
@@ -95,7 +95,7 @@ test "a changeover that's ended or replaced leaves earlier days their split" {
     expect weights(sheet(march(4))) == "north 3000, soy 300"
     expect intake_on(march(3), "ration_dry_kg") == "north 600, south 600, soy 300"
 
-    // This plan's first day is past, so today is its fourth.
+    // This one's first day is past, so today is its fourth.
     _ = change_over("north", "west", today, 5)
     expect [1, 3, 4].map(day => intake_on(march(day), "ration_dry_kg"))
       == ["north 1200, soy 300", "north 600, south 600, soy 300", "north 240, soy 300, west 960"]
@@ -113,7 +113,7 @@ test "a part that reaches a pile with its own changeover is split again" {
   })
 }
 
-test "a changeover leaves alone begun weights and other groups, and the same plan revises none" {
+test "a changeover leaves alone begun weights and other groups, and the same one revises none" {
   with_north_and_soy(() => {
     add_group("steers", 10, exact_ration([("west", 10)]))
     _ = issue(tomorrow)

@@ -232,15 +232,15 @@ test "the database holds a new pile to its ingredient's last weight" {
   })
 }
 
-fn plan_directly(pile: Str, to: Str) -> Statement {
+fn insert_changeover(pile: Str, to: Str) -> Statement {
   "insert into changeover values ({pile}, '2027-03-01', 'infinity', {to}, '2027-03-01', 4)"
 }
 
 test "the database refuses a changeover to another ingredient, or round in a circle" {
   with_north_and_soy(() => {
-    expect_broken("changeover_keeps_ingredient", [plan_directly("north", "soy")])
-    write_directly([plan_directly("north", "south")])
-    expect_broken("successor_has_no_changeover", [plan_directly("south", "north")])
+    expect_broken("changeover_keeps_ingredient", [insert_changeover("north", "soy")])
+    write_directly([insert_changeover("north", "south")])
+    expect_broken("successor_has_no_changeover", [insert_changeover("south", "north")])
   })
 }
 
