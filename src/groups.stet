@@ -1,4 +1,4 @@
-// Groups of cows: how many there are, what they should eat, and what they must not.
+// Groups of cows: how many there are, and what they should eat.
 import error
 import json { Json }
 import sql { Row }
@@ -8,8 +8,8 @@ import server/row
 import server/verbs { Verbs }
 import ./access { Anybody, Nutritionist, Worker }
 import ./adjustment { Limits }
+import ./bans
 import ./calendar
-import ./ingredients
 import ./piles
 import ./sheets
 import ./succession { Successions, Part }
@@ -21,8 +21,6 @@ pub fn add_routes(edit router: http.Router<Text>) {
   router.query("GET /groups/:group/plan/:day", show_plan)
   router.change("PUT /groups/:group/cows/:day", count_cows)
   router.change("PUT /groups/:group/rations/:day", set_ration)
-  router.change("PUT /groups/:group/forbidden/:ingredient", forbid)
-  router.change("DELETE /groups/:group/forbidden/:ingredient", allow)
 }
 
 // These keep a sheet small enough to work out in one request.
@@ -107,9 +105,9 @@ pub fn Ration.split(self, successions: Successions, day: Day) -> List<Part> {
 fn set_ration(nutritionist: Nutritionist, edit tx: Tx, group: Name, day: Day, ration: Ration) {
   calendar.refuse_after(calendar.tomorrow(), day)
   check_known(edit tx, group)
-  bans = forbidden_to(edit tx, group)
+  forbidden = bans.forbidden_ingredients(edit tx, group)
   for line in ration.lines {
-    if bans.has(piles.find_open(edit tx, line.pile, day).ingredient) {
+    if forbidden.has(piles.find_open(edit tx, line.pile, day).ingredient) {
       fail error.conflict("An ingredient is forbidden to this group.", code: "forbidden_ingredient")
     }
   }
@@ -139,74 +137,6 @@ pub fn ration_on(edit tx: Tx, group: Name, day: Day) -> Ration? {
   Ration { lines, limits: latest.limits }  // allow(slow-guard): a ration has only a few lines.
 }
 
-// ## Forbidden ingredients
-// A ban isn't part of a ration, so it takes hold at once, and no ration can lift it. The days on
-// which it held are kept, for drops that are reported late.
-
-pub fn forbidden_to(edit tx: Tx, group: Name) -> List<Name> {
-  tx.all<Name>(
-    "select ingredient from {access.bans()} where group_name = {group} order by ingredient"
-  )
-}
-
-pub fn piles_forbidden_to(edit tx: Tx, group: Name) -> List<Name> {
-  tx.all<Name>("""
-    select pile.name from {access.bans()} ban join {access.piles()} pile using (ingredient)
-    where ban.group_name = {group}
-    """)
-}
-
-// For a day that's over, these are the piles that were forbidden at any time on it. A ban with no
-// known start counts for every day, for as long as it stands.
-pub fn piles_forbidden_on(edit tx: Tx, group: Name, day: Day) -> List<Name> {
-  if day >= calendar.today() { return piles_forbidden_to(edit tx, group) }
-
-  tx.all<Name>("""
-    select name from {access.piles()} where ingredient in (
-      select ingredient from {access.bans()}
-      where group_name = {group} and (set_on is null or set_on <= {day})
-      union
-      select ingredient from {access.past_bans()}
-      where group_name = {group} and set_on <= {day} and lifted_on >= {day})
-    """)
-}
-
-// The piles whose ban was lifted on that day or a later one.
-pub fn piles_lifted_since(edit tx: Tx, group: Name, day: Day) -> List<Name> {
-  tx.all<Name>("""
-    select pile.name from {access.lifted_bans()} lifted join {access.piles()} pile using (ingredient)
-    where lifted.group_name = {group} and lifted.last_lifted_on >= {day}
-    """)
-}
-
-fn forbid(nutritionist: Nutritionist, edit tx: Tx, group: Name, ingredient: Name) {
-  check_known(edit tx, group)
-  ingredients.check_known(edit tx, ingredient)
-  tx.execute("""
-    insert into {access.edit_bans(nutritionist)} (group_name, ingredient, set_on)
-    values ({group}, {ingredient}, {calendar.today()}) on conflict (group_name, ingredient) do nothing
-    """)
-}
-
-fn allow(nutritionist: Nutritionist, edit tx: Tx, group: Name, ingredient: Name) {
-  today = calendar.today()
-  tx.execute("""
-    insert into {access.edit_past_bans(nutritionist)} (group_name, ingredient, set_on, lifted_on)
-    select group_name, ingredient, set_on, {today}::date from {access.bans()}
-    where group_name = {group} and ingredient = {ingredient} and set_on is not null
-    on conflict (group_name, lifted_on, set_on, ingredient) do nothing
-    """)
-  tx.must_change("""
-    delete from {access.edit_bans(nutritionist)}
-    where group_name = {group} and ingredient = {ingredient}
-    """)
-  tx.execute("""
-    insert into {access.edit_lifted_bans(nutritionist)} (group_name, ingredient, last_lifted_on)
-    values ({group}, {ingredient}, {today})
-    on conflict (group_name, ingredient) do update set last_lifted_on = excluded.last_lifted_on
-    """)
-}
-
 // ## What holds on a day
 
 pub data Plan { cows: Cows, ration: Ration?, forbidden: List<Name> }
@@ -216,7 +146,7 @@ pub fn plan_on(edit tx: Tx, group: Name, day: Day) -> Plan {
   Plan {
     cows: cows_on(edit tx, group, day),
     ration: ration_on(edit tx, group, day),
-    forbidden: forbidden_to(edit tx, group),
+    forbidden: bans.forbidden_ingredients(edit tx, group),
   }
 }
 

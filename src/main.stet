@@ -10,6 +10,7 @@ import server/db { Db }
 import server/http
 import ./access { Role }
 import ./accounts
+import ./bans
 import ./calendar
 import ./changeovers
 import ./database
@@ -33,6 +34,7 @@ fn add_routes(edit router: http.Router<Text>) {
   steps.add_routes(edit router)
   changeovers.add_routes(edit router)
   groups.add_routes(edit router)
+  bans.add_routes(edit router)
   reports.add_routes(edit router)
   intake.add_routes(edit router)
   sheet_views.add_routes(edit router)

@@ -8,6 +8,7 @@ import server/http
 import server/row
 import server/verbs { Verbs }
 import ./access { Anybody, Robot }
+import ./bans
 import ./calendar
 import ./groups
 import ./piles
@@ -71,7 +72,7 @@ fn take_report(robot: Robot, edit tx: Tx, number: Int, report: Report) -> Receip
 
   before = read_wagon(edit tx)
   var mixer = copy before
-  var unloaded = List<Lot>(), forbidden = List<Name>()
+  var unloaded = List<Lot>(), flagged_piles = List<Name>()
   match report {
     :load(load) => {
       _ = piles.find_open(edit tx, load.pile, load.day)
@@ -79,7 +80,7 @@ fn take_report(robot: Robot, edit tx: Tx, number: Int, report: Report) -> Receip
     }
     :drop(drop) => {
       groups.check_known(edit tx, drop.group)
-      forbidden = groups.piles_forbidden_on(edit tx, drop.group, drop.day)
+      flagged_piles = bans.piles_flagged_in_drop(edit tx, drop.group, drop.day)
       unloaded = unload(edit mixer, :drop, drop.kg)
     }
     :discard(discard) => unloaded = unload(edit mixer, :discard, discard.kg)
@@ -91,7 +92,7 @@ fn take_report(robot: Robot, edit tx: Tx, number: Int, report: Report) -> Receip
     unloaded.map(lot => UnloadedLot {
       report: number,
       lot,
-      was_forbidden: forbidden.has(lot.pile),
+      was_forbidden: flagged_piles.has(lot.pile),
     }),
   )
   save_wagon(robot, edit tx, before, mixer, last_report: number)

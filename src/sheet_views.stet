@@ -6,6 +6,7 @@ import server/db { Tx }
 import server/http
 import server/verbs { Verbs }
 import ./access { Anybody }
+import ./bans
 import ./changeovers
 import ./groups
 import ./loading { Feed, NextLoad }
@@ -62,7 +63,7 @@ fn show_sheet(_: Anybody, edit tx: Tx, day: Day) -> Sheet {
   claim if succeeds {
     every group_sheet in result.groups {
       group_sheet.obeys_bans()
-        and groups.forbidden_to(group: group_sheet.group) returned group_sheet.forbidden
+        and bans.forbidden_ingredients(group: group_sheet.group) returned group_sheet.forbidden
     }
   }
 
@@ -105,7 +106,7 @@ fn read_group(edit tx: Tx, entry: Entry) -> GroupSheet {
   claim if succeeds {
     result.group == entry.group_name
       and result.obeys_bans()
-      and groups.forbidden_to(group: entry.group_name) returned result.forbidden
+      and bans.forbidden_ingredients(group: entry.group_name) returned result.forbidden
   }
 
   lines = tx.all<Line>("""
@@ -113,7 +114,7 @@ fn read_group(edit tx: Tx, entry: Entry) -> GroupSheet {
     from {access.sheet_portions()} portion join {access.piles()} pile on pile.name = portion.pile
     where portion.group_name = {entry.group_name} and portion.day = {entry.day} order by portion.pile
     """)
-  apply_bans(entry, lines, groups.forbidden_to(edit tx, entry.group_name))
+  apply_bans(entry, lines, bans.forbidden_ingredients(edit tx, entry.group_name))
 }
 
 fn apply_bans(entry: Entry, lines: [Line], forbidden: [Name]) -> GroupSheet {
@@ -154,12 +155,8 @@ data GroupFeed is Row { group_name: Name, feed: Feed }
 fn recipes_on(edit tx: Tx, day: Day) -> List<List<Feed>> {
   names = groups.names(edit tx)  // The index of portions begins with the group.
   rows = tx.all<GroupFeed>("""
-    select portion.group_name, portion.pile, pile.ingredient, portion.kg
-    from {access.sheet_portions()} portion join {access.piles()} pile on pile.name = portion.pile
-    where portion.group_name = any({names}) and portion.day = {day}
-      and not exists (
-        select 1 from {access.bans()} ban
-        where ban.group_name = portion.group_name and ban.ingredient = pile.ingredient)
+    select group_name, pile, ingredient, kg from {bans.allowed_portions()} portion
+    where group_name = any({names}) and day = {day}
     """)
   rows.group_by(row => row.group_name).map((_, of_group) => of_group.map(row => row.feed))
 }
@@ -175,14 +172,14 @@ LoadOrder is Json { writes_null = true }
 
 fn show_next_load(_: Anybody, edit tx: Tx, day: Day, group: Name, batch: Batch) -> LoadOrder {
   // The load is safe by the bans of this group's entry, and the wagon as this request found it.
-  claim before groups.forbidden_to(_, banned) {
+  claim before bans.forbidden_ingredients(_, read_for) {
     any sheets.entry_on(_, asked, _) returned found {
-      asked == group and found is some(entry) and entry.group_name == banned
+      asked == group and found is some(entry) and entry.group_name == read_for
     }
   }
 
   claim if succeeds and result.load is some(load) {
-    any groups.forbidden_to(_, _) returned forbidden {
+    any bans.forbidden_ingredients(_, _) returned forbidden {
       any feed_aboard(_) returned aboard { is_safe(load, forbidden, aboard) }
     }
   }

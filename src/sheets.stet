@@ -5,6 +5,7 @@ import sql { Row }
 import server/db { Tx }
 import ./access { Worker }
 import ./adjustment { Appetite, LastAppetite, Meal, Need, Portion }
+import ./bans
 import ./calendar
 import ./changeovers
 import ./groups
@@ -91,8 +92,9 @@ fn rewrite_keeping_share(worker: Worker, edit tx: Tx, group: Name, day: Day) {
 
 fn allowed_total(edit tx: Tx, group: Name, day: Day) -> Weight {
   entry = entry_on(edit tx, group, day) else return 0
-  banned = groups.piles_forbidden_to(edit tx, group)
-  allowed = portions_of(edit tx, entry).filter(portion => not banned.has(portion.need.pile))
+  forbidden_piles = bans.forbidden_piles(edit tx, group)
+  allowed =
+    portions_of(edit tx, entry).filter(portion => not forbidden_piles.has(portion.need.pile))
   allowed.sum(portion => portion.kg)
 }
 
@@ -130,11 +132,11 @@ fn write_entry(edit tx: Tx, group: Name, day: Day) {
   last_portions = if last is some(entry) { portions_of(edit tx, entry) } else { List<Portion>() }
 
   // The appetite will only scale the feed that's allowed, so it's measured on that.
-  banned = groups.piles_forbidden_to(edit tx, group)
-  per_cow = ration.dry_per_cow(without: banned)
+  forbidden_piles = bans.forbidden_piles(edit tx, group)
+  per_cow = ration.dry_per_cow(without: forbidden_piles)
   var previous: Appetite = 100, last_appetite = LastAppetite {}
   if last is some(entry) {
-    restated = restate_appetite(entry, last_portions, banned, per_cow)
+    restated = restate_appetite(entry, last_portions, forbidden_piles, per_cow)
     previous = restated.restated_appetite_percent
 
     // Under a limit of 0 the weights didn't follow the appetite, so there's nothing to scale back.
@@ -143,7 +145,7 @@ fn write_entry(edit tx: Tx, group: Name, day: Day) {
 
   appetite = adjustment.next_appetite(
     previous,
-    latest_meal(edit tx, group, day, banned, per_cow),
+    latest_meal(edit tx, group, day, forbidden_piles, per_cow),
     ration.limits,
   )
 
@@ -198,10 +200,10 @@ fn tests_for(edit tx: Tx, day: Day, portions: [Portion]) -> Map<Name, Moisture> 
 fn restate_appetite(
   last: Entry,
   portions: [Portion],
-  banned: [Name],
+  forbidden_piles: [Name],
   per_cow: Weight,
 ) -> LastAppetite {
-  allowed = portions.filter(portion => not banned.has(portion.need.pile))
+  allowed = portions.filter(portion => not forbidden_piles.has(portion.need.pile))
   old_per_cow = allowed.sum(portion => portion.need.ration_dry_kg).div(last.cows, :floor)
   LastAppetite {
     old_appetite_percent: last.appetite_percent,
@@ -211,7 +213,13 @@ fn restate_appetite(
 
 // The last day before `day` on which the group had a ration, was fed and had its leftovers weighed.
 // Its percentage is restated for a ration of `per_cow`.
-fn latest_meal(edit tx: Tx, group: Name, day: Day, banned: [Name], per_cow: Weight) -> Meal? {
+fn latest_meal(
+  edit tx: Tx,
+  group: Name,
+  day: Day,
+  forbidden_piles: [Name],
+  per_cow: Weight,
+) -> Meal? {
   weighed_days = tx.all<Day>("""
     select day from {access.leftovers()}
     where group_name = {group} and day < {day} and day >= {day}::date - {leftover_days}::int
@@ -221,13 +229,12 @@ fn latest_meal(edit tx: Tx, group: Name, day: Day, banned: [Name], per_cow: Weig
   for weighed in weighed_days {
     ate = intake.on_day(edit tx, group, weighed, against: sheet_ration(edit tx, group, weighed))
 
-    // Feed that was kept from the cows isn't feed that they refused, even once it's allowed again.
-    withheld = banned + groups.piles_lifted_since(edit tx, group, weighed)
-    if ate.dropped_kg > 0 and ate.percent_without(withheld) is some(percent) {
+    withheld_piles = bans.piles_withheld_from_meal(edit tx, group, weighed)
+    if ate.dropped_kg > 0 and ate.percent_without(withheld_piles) is some(percent) {
       leftover_kg = ate.leftover_kg else panic("that day's leftovers were weighed")
 
       // Both totals leave out the same piles, so that lifting a ban isn't a change of ration.
-      allowed = ate.lines.filter(line => not banned.has(line.pile))
+      allowed = ate.lines.filter(line => not forbidden_piles.has(line.pile))
       old_per_cow = allowed.sum(line => line.ration_dry_kg).div(ate.cows, :floor)
       percent_of_ration = adjustment.restate(percent, old_per_cow, per_cow)
       return Meal { dropped_kg: ate.dropped_kg, leftover_kg, percent_of_ration }

@@ -8,6 +8,7 @@ import server/owned
 import server/verbs { Verbs }
 import ./access { Anybody }
 import ./adjustment { Portion }
+import ./bans
 import ./calendar
 import ./changeovers
 import ./dry_matter
@@ -164,11 +165,7 @@ fn remaining_dry(edit tx: Tx, names: [Name]) -> Map<Name, Kg> {
 // Has one for each group that the latest sheet feeds from each of the piles.
 fn latest_portions(edit tx: Tx, names: [Name]) -> List<Portion> {
   tx.all<Portion>("""
-    select portion.*
-    from {access.sheet_portions()} portion join {access.piles()} pile on pile.name = portion.pile
-    where portion.pile = any({names}) and portion.day = (select max(day) from {access.sheets()})
-      and not exists (
-        select 1 from {access.bans()} ban
-        where ban.group_name = portion.group_name and ban.ingredient = pile.ingredient)
+    select * from {bans.allowed_portions()} portion
+    where pile = any({names}) and day = (select max(day) from {access.sheets()})
     """)
 }
