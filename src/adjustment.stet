@@ -1,11 +1,12 @@
 // How a group's loading weights are corrected for leftovers and moisture, within the nutritionist's
-// limits.
+// limits. baselines.stet says where each weight starts from.
 import json { Json }
 import sql { Row }
+import ./baselines { AppetiteScale, LastPortion, exact_dry, ration_grams }
 import ./dry_matter { whole }
 import ./units { Kg, Limit, Moisture, Name, Percent, Step, Weight }
 
-type LeftoverTarget = Percent where 0 <= it <= 50
+pub type LeftoverTarget = Percent where 0 <= it <= 50
 type AppetiteLimit = Percent where 0 <= it <= 50
 
 pub data Limits is Json, Row {
@@ -88,19 +89,6 @@ pub fn restate(percent: Percent, old_kg: Weight, new_kg: Weight) -> Percent {
   if percent < 100 { min(same_feed, 100) } else { max(same_feed, 100) }
 }
 
-// The last sheet's appetite, as a percentage of its own ration and of the next sheet's. The default
-// scales no weight.
-pub data LastAppetite is Row {
-  old_appetite_percent: Appetite = 100,
-  restated_appetite_percent: Appetite = 100,
-}
-
-fn LastAppetite.unrestated(self) -> LastAppetite {
-  claim result.restated_appetite_percent == result.old_appetite_percent
-
-  LastAppetite { ..self, restated_appetite_percent: @old_appetite_percent }
-}
-
 // ## Weights
 
 pub type Positive = Kg where it > 0
@@ -118,7 +106,7 @@ pub data Need is Row {
 pub data Portion is Row { need: Need, baseline_kg: Positive, wanted_kg: Positive, kg: Positive }
 
 // The wet weight that holds the dry feed for `appetite`, with the target left over.
-fn wet_weight(need: Need, appetite: Appetite, target: LeftoverTarget) -> Positive {
+pub fn wet_weight(need: Need, appetite: Appetite, target: LeftoverTarget) -> Positive {
   spec eaten_share = (10_000 - need.moisture_percent.units) * (10_000 - target.units)
   claim is_rounded_up(result.units, need.ration_dry_kg.units * appetite.units * 10_000, eaten_share)
 
@@ -127,7 +115,7 @@ fn wet_weight(need: Need, appetite: Appetite, target: LeftoverTarget) -> Positiv
     else panic("a weight is at most 300 times its ration")
 }
 
-spec fn is_rounded_up(value: Int, numerator: Int, denominator: Int) -> Bool {
+pub spec fn is_rounded_up(value: Int, numerator: Int, denominator: Int) -> Bool {
   (value - 1) * denominator < numerator <= value * denominator
 }
 
@@ -136,7 +124,7 @@ spec fn is_within(limit: Limit, from: Kg, to: Kg) -> Bool {
     and (from.units - to.units) * 10_000 <= from.units * limit.units
 }
 
-spec fn is_nearer(kg: Kg, other: Kg, goal: Kg) -> Bool {
+pub spec fn is_nearer(kg: Kg, other: Kg, goal: Kg) -> Bool {
   (kg.units - goal.units).abs() < (other.units - goal.units).abs()
 }
 
@@ -234,154 +222,25 @@ fn next_weight(
   if has_arrived or is_headway { rounded_kg } else { limited_kg }
 }
 
-// The dry feed that these weights hold at their own moistures, in ten-thousandths of a gram.
-spec fn exact_dry(portions: [Portion]) -> Int {
-  portions.sum(portion => portion.kg.units * (10_000 - portion.need.moisture_percent.units))
-}
-
-spec fn ration_grams(portions: [Portion]) -> Int {
-  portions.sum(portion => portion.need.ration_dry_kg.units)
-}
-
-// Whether `kg` holds as much dry feed for each gram of its ration as `last` did, after restating.
-spec fn is_inherited(kg: Kg, need: Need, last: [Portion], last_appetite: LastAppetite) -> Bool {
-  is_rounded_up(
-    kg.units,
-    exact_dry(last) * need.ration_dry_kg.units * last_appetite.restated_appetite_percent.units,
-    ration_grams(last) * last_appetite.old_appetite_percent.units
-      * (10_000 - need.moisture_percent.units),
-  )
-}
-
-// A pile that's new to a group goes on from where its ingredient had got to.
-fn inherited_baseline(need: Need, last: [Portion], last_appetite: LastAppetite) -> Positive {
-  require not last.is_empty()
-  claim is_inherited(result, need, last, last_appetite)
-
-  dry = last.sum(portion => i128(portion.kg.units) * (whole - portion.need.moisture_percent.units))
-  old_ration = last.sum(portion => i128(portion.need.ration_dry_kg.units))
-  numerator = dry * need.ration_dry_kg.units * last_appetite.restated_appetite_percent.units
-  divisor =
-    old_ration * last_appetite.old_appetite_percent.units * (whole - need.moisture_percent.units)
-  Kg.units(Int((numerator + divisor - 1) / divisor))
-}
-
-// A change in the ration or in the number of cows is somebody's decision and not an adjustment, so
-// it moves the last weight in full. This also scales it by all of the restating.
-fn scaled_baseline(
-  need: Need,
-  last: [Portion],
-  target: LeftoverTarget,
-  last_appetite: LastAppetite,
-) -> Positive {
-  claim match last.first_where(portion => portion.need.pile == need.pile) {
-    some(before) => is_rounded_up(
-      result.units,
-      before.kg.units * need.ration_dry_kg.units * last_appetite.restated_appetite_percent.units,
-      before.need.ration_dry_kg.units * last_appetite.old_appetite_percent.units,
-    )
-    none => if last.is_empty() {
-      result == wet_weight(need, 100, target)
-    } else {
-      is_inherited(result, need, last, last_appetite)
-    }
-  }
-
-  match last.first_where(portion => portion.need.pile == need.pile) {
-    some(before) => before.kg.mul_div(
-      need.ration_dry_kg.units * last_appetite.restated_appetite_percent.units,
-      before.need.ration_dry_kg.units * last_appetite.old_appetite_percent.units,
-      :ceiling,
-    ) else panic("a weight stays far below what a Kg holds")
-    none if last.is_empty() => wet_weight(need, 100, target)
-    none => inherited_baseline(need, last, last_appetite)
-  }
-}
-
-spec fn is_between(one_end: Kg, kg: Kg, other_end: Kg) -> Bool {
-  min(one_end, other_end) <= kg <= max(one_end, other_end)
-}
-
-// The daily limit may have kept the last weight from following its appetite, so restating only
-// scales back as much as there is to undo.
-fn restated_baseline(
-  need: Need,
-  last: [Portion],
-  target: LeftoverTarget,
-  last_appetite: LastAppetite,
-) -> Positive {
-  spec unrestated = scaled_baseline(need, last, target, last_appetite.unrestated())
-  spec in_full = scaled_baseline(need, last, target, last_appetite)
-  spec same_pile = last.first_where(portion => portion.need.pile == need.pile)
-  spec last_moisture = same_pile?.need.moisture_percent else need.moisture_percent
-  spec own = wet_weight(Need { ..need, moisture_percent: last_moisture }, 100, target)
-
-  // Restating never takes a baseline past the new ration's own weight, or away from it.
-  claim is_between(unrestated, result, own)
-
-  // Short of that, it counts as fully as it can.
-  claim if last_appetite.restated_appetite_percent == last_appetite.old_appetite_percent {
-    result == in_full
-  }
-
-  claim every other: Positive {
-    if is_between(unrestated, other, own) { not is_nearer(other, result, in_full) }
-  }
-
-  before = last.first_where(portion => portion.need.pile == need.pile)
-  moisture_percent = before?.need.moisture_percent else need.moisture_percent
-  own_kg = wet_weight(Need { ..need, moisture_percent }, 100, target)
-  unrestated_kg = scaled_baseline(need, last, target, last_appetite.unrestated())
-  scaled_baseline(need, last, target, last_appetite)
-    .clamp(min(unrestated_kg, own_kg), max(unrestated_kg, own_kg))
-}
-
-fn retested(portions: [Portion], tests: Map<Name, Moisture>) -> List<Portion> {
-  claim result.size == portions.size and every i in 0..portions.size {
-    result[i].kg == portions[i].kg
-      and result[i].need.ration_dry_kg == portions[i].need.ration_dry_kg
-      and if tests.get(portions[i].need.pile) is some(tested) {
-        result[i].need.moisture_percent == tested
-      }
-  }
-
-  claim ration_grams(result) == ration_grams(portions)
-
-  portions.map(portion => {
-    moisture_percent = tests.get(portion.need.pile) else portion.need.moisture_percent
-    Portion { ..portion, need: Need { ..portion.need, moisture_percent } }
-  })
-}
-
-// Whether the portion's dry feed is within the limit of `last`'s, apart from two grams of rounding.
-spec fn Portion.keeps_dry_feed(self, last: [Portion], limit: Limit) -> Bool {
+// Whether the portion's dry feed is within the limit of `last_dry`, which is in ten-thousandths of
+// a gram, apart from two grams of rounding.
+spec fn Portion.keeps_dry_feed(self, last_dry: Int, limit: Limit) -> Bool {
   dry = @kg.units * (10_000 - @need.moisture_percent.units)
-  (dry - exact_dry(last)).abs() * 10_000 <= exact_dry(last) * limit.units + 2 * 10_000 * 10_000
+  (dry - last_dry).abs() * 10_000 <= last_dry * limit.units + 2 * 10_000 * 10_000
 }
 
-// `last` has the same ingredient's portions on the group's last sheet, and `last_tests` has their
-// moistures for that day as the tests now stand, which may not be what the sheet used.
+// `last` has the same ingredient's portions on the group's last sheet.
 pub fn next_portion(
   need: Need,
-  last: [Portion],
+  last: [LastPortion],
   appetite: Appetite,
   limits: Limits,
-  last_appetite: LastAppetite,
-  last_tests: Map<Name, Moisture> = Map(),
+  scale: AppetiteScale,
 ) -> Portion {
   claim result.need == need
   claim result.wanted_kg == wet_weight(need, appetite, limits.leftover_target_percent)
-
-  // A new pile goes by the tests just when that starts it nearer to what's wanted.
-  spec same_pile = last.first_where(portion => portion.need.pile == need.pile)
-  spec as_tested = retested(last, last_tests)
-  spec by_sheet = restated_baseline(need, last, limits.leftover_target_percent, last_appetite)
-  spec by_tests = restated_baseline(need, as_tested, limits.leftover_target_percent, last_appetite)
-  claim if same_pile is none and is_nearer(by_tests, by_sheet, result.wanted_kg) {
-    result.baseline_kg == by_tests
-  } else {
-    result.baseline_kg == by_sheet
-  }
+  claim result.baseline_kg
+    == baselines.baseline(need, last, scale, limits.leftover_target_percent, result.wanted_kg)
 
   // The weight is the nearest to the wanted one that the limit allows, apart from any step.
   claim is_within(limits.daily_limit_percent, result.baseline_kg, result.kg)
@@ -404,69 +263,41 @@ pub fn next_portion(
 
   // Whatever the tests and the leftovers say, the same cows on the same ration get no sudden
   // change.
+  spec same_pile = last.first_where(before => before.portion.need.pile == need.pile)
   claim if same_pile is some(before)
-      and before.need.ration_dry_kg == need.ration_dry_kg
-      and last_appetite.restated_appetite_percent == last_appetite.old_appetite_percent {
-    is_within(limits.daily_limit_percent, before.kg, result.kg)
+      and before.portion.need.ration_dry_kg == need.ration_dry_kg
+      and scale.to == scale.from {
+    is_within(limits.daily_limit_percent, before.portion.kg, result.kg)
   }
 
   // Nor does a new pile bring one. With the same ration for its ingredient, the dry feed is within
   // the limit of the last sheet's, by that sheet's moistures or by the tests.
   claim if same_pile is none
       and ration_grams(last) == need.ration_dry_kg.units
-      and last_appetite.restated_appetite_percent == last_appetite.old_appetite_percent {
-    result.keeps_dry_feed(last, limits.daily_limit_percent)
-      or result.keeps_dry_feed(as_tested, limits.daily_limit_percent)
+      and scale.to == scale.from {
+    result.keeps_dry_feed(exact_dry(last, :sheet), limits.daily_limit_percent)
+      or result.keeps_dry_feed(exact_dry(last, :tests), limits.daily_limit_percent)
   }
 
-  target = limits.leftover_target_percent
-  wanted_kg = wet_weight(need, appetite, target)
-  var baseline_kg = restated_baseline(need, last, target, last_appetite)
-  if not last.any(portion => portion.need.pile == need.pile) {
-    tested_kg = restated_baseline(need, retested(last, last_tests), target, last_appetite)
-    if (tested_kg - wanted_kg).abs() < (baseline_kg - wanted_kg).abs() { baseline_kg = tested_kg }
-  }
-
+  wanted_kg = wet_weight(need, appetite, limits.leftover_target_percent)
+  baseline_kg = baselines.baseline(need, last, scale, limits.leftover_target_percent, wanted_kg)
   kg = next_weight(wanted_kg, baseline_kg, need.step_kg, limits.daily_limit_percent)
-  spec source = if baseline_kg == by_sheet { last } else { as_tested }
-  prove if same_pile is none
-      and ration_grams(last) == need.ration_dry_kg.units
-      and last_appetite.restated_appetite_percent == last_appetite.old_appetite_percent {
-    ration_grams(source) == need.ration_dry_kg.units
-      and is_inherited(baseline_kg, need, source, last_appetite)
-  }
-
-  proof dry_feed_keeps_limit(
-    kg.units,
-    baseline_kg.units,
-    10_000 - need.moisture_percent.units,
-    exact_dry(source),
-    need.ration_dry_kg.units,
-    last_appetite.old_appetite_percent.units,
-    limits.daily_limit_percent.units,
-  )
-  Portion { need, baseline_kg, wanted_kg, kg }
+  portion = Portion { need, baseline_kg, wanted_kg, kg }
+  proof dry_feed_keeps_limit(portion, exact_dry(last, :sheet), limits.daily_limit_percent)
+  proof dry_feed_keeps_limit(portion, exact_dry(last, :tests), limits.daily_limit_percent)
+  portion
 }
 
 // A weight that's within the limit of a baseline which holds `dry` has nearly that limit's dry
 // feed.
-proof fn dry_feed_keeps_limit(
-  grams: Int,
-  baseline: Int,
-  dry_share: Int,
-  dry: Int,
-  ration: Int,
-  appetite: Int,
-  limit: Int,
-) {
-  require ration > 0 and appetite > 0 and 0 < dry_share <= 10_000 and 0 <= limit <= 10_000
-  require (grams - baseline).abs() * 10_000 <= baseline * limit
-  claim if is_rounded_up(baseline, dry * ration * appetite, ration * appetite * dry_share) {
-    (grams * dry_share - dry).abs() * 10_000 <= dry * limit + 2 * 10_000 * 10_000
+proof fn dry_feed_keeps_limit(portion: Portion, dry: Int, limit: Limit) {
+  require is_within(limit, portion.baseline_kg, portion.kg)
+
+  spec dry_share = 10_000 - portion.need.moisture_percent.units
+  claim if is_rounded_up(portion.baseline_kg.units, dry, dry_share) {
+    portion.keeps_dry_feed(dry, limit)
   }
 
-  if is_rounded_up(baseline, dry * ration * appetite, ration * appetite * dry_share) {
-    prove is_rounded_up(baseline, dry, dry_share)
-    prove (grams * dry_share - baseline * dry_share).abs() * 10_000 <= baseline * dry_share * limit
-  }
+  prove (portion.kg.units * dry_share - portion.baseline_kg.units * dry_share).abs() * 10_000
+    <= portion.baseline_kg.units * dry_share * limit.units
 }

@@ -1,3 +1,5 @@
+import ./baselines { unscaled }
+
 const limits = Limits {
   daily_limit_percent: 10,
   appetite_limit_percent: 20,
@@ -27,24 +29,27 @@ test "a percentage is restated toward 100, and never past it" {
   expect restate(50.01, 3, 2) == 75.02
 }
 
-const unchanged = LastAppetite {}
+// The test for the portion's day is still the one that it used.
+fn as_last(portion: Portion) -> LastPortion {
+  LastPortion { portion, tested_percent: portion.need.moisture_percent }
+}
 
 fn corn(ration_dry_kg: Positive, moisture_percent: Moisture) -> Need {
   Need { pile: "north", ration_dry_kg, moisture_percent }
 }
 
 test "rain is made up for by one daily limit on each sheet" {
-  var portion = next_portion(corn(380, 60), [], 100, limits, unchanged)
+  var portion = next_portion(corn(380, 60), [], 100, limits, unscaled)
   expect portion.kg == 1000
   for kg in [Kg(1100), 1210, 1250, 1250] {
-    portion = next_portion(corn(380, 68), [portion], 100, limits, unchanged)
+    portion = next_portion(corn(380, 68), [as_last(portion)], 100, limits, unscaled)
     expect portion.kg == kg
   }
 }
 
 test "twice the cows get twice the feed at once" {
-  before = next_portion(corn(380, 60), [], 100, limits, unchanged)
-  expect next_portion(corn(760, 60), [before], 100, limits, unchanged).kg == 2000
+  before = next_portion(corn(380, 60), [], 100, limits, unscaled)
+  expect next_portion(corn(760, 60), [as_last(before)], 100, limits, unscaled).kg == 2000
 }
 
 fn fed(pile: Name, ration_dry_kg: Positive, moisture_percent: Moisture, kg: Positive) -> Portion {
@@ -53,31 +58,31 @@ fn fed(pile: Name, ration_dry_kg: Positive, moisture_percent: Moisture, kg: Posi
 }
 
 test "a new pile starts from all of its ingredient's dry feed, and is rounded once" {
-  last = [fed("south", 800, 70, 2000), fed("west", 400, 50, 840)]  // 1,020 kg dry, for 1,200.
-  expect next_portion(corn(600, 60), last, 85, limits, unchanged).baseline_kg == 1275
+  // This is 1,020 kg of dry feed, for a ration of 1,200.
+  last = [as_last(fed("south", 800, 70, 2000)), as_last(fed("west", 400, 50, 840))]
+  expect next_portion(corn(600, 60), last, 85, limits, unscaled).baseline_kg == 1275
 
-  restated = LastAppetite { old_appetite_percent: 85, restated_appetite_percent: 100 }
+  restated = AppetiteScale { from: 85, to: 100 }
   expect next_portion(corn(600, 60), last, 100, limits, restated).baseline_kg == 1500
 
-  gram = [fed("south", 0.001, 70, 0.004)]  // 1.2 g dry
-  expect next_portion(corn(1, 30), gram, 100, limits, unchanged).baseline_kg == 1.715
+  gram = [as_last(fed("south", 0.001, 70, 0.004))]  // 1.2 g dry
+  expect next_portion(corn(1, 30), gram, 100, limits, unscaled).baseline_kg == 1.715
 }
 
 test "a new pile goes by the tests only if that's nearer, once restated, and an old pile never does" {
   no_target = Limits { ..limits, leftover_target_percent: 0 }
-  last = [fed("south", 1200, 50, 2200)]  // 1,100 kg dry
+  south = fed("south", 1200, 50, 2200)  // 1,100 kg dry
   for (tested, baseline_kg) in [(Moisture(45), Kg(1210)), (40.91, 1299.98), (55, 1100)] {
-    tests: Map<Name, Moisture> = Map.of_pairs([("south", tested)])
-    expect next_portion(corn(1200, 0), last, 100, no_target, unchanged, tests).baseline_kg
-      == baseline_kg
-    expect next_portion(last[0].need, last, 100, no_target, unchanged, tests).baseline_kg == 2200
+    last = [LastPortion { portion: south, tested_percent: tested }]
+    expect next_portion(corn(1200, 0), last, 100, no_target, unscaled).baseline_kg == baseline_kg
+    expect next_portion(south.need, last, 100, no_target, unscaled).baseline_kg == 2200
   }
 
   // 1,100 and 1,210 tie for 1,155. Restating takes the first to the ration's own 1,200.
-  tests: Map<Name, Moisture> = Map.of_pairs([("south", 45)])
-  expect next_portion(corn(1200, 0), last, 96.25, no_target, unchanged, tests).baseline_kg == 1100
-  restated = LastAppetite { old_appetite_percent: 85, restated_appetite_percent: 100 }
-  expect next_portion(corn(1200, 0), last, 100, no_target, restated, tests).baseline_kg == 1200
+  last = [LastPortion { portion: south, tested_percent: 45 }]
+  expect next_portion(corn(1200, 0), last, 96.25, no_target, unscaled).baseline_kg == 1100
+  restated = AppetiteScale { from: 85, to: 100 }
+  expect next_portion(corn(1200, 0), last, 100, no_target, restated).baseline_kg == 1200
 }
 
 test "a weight goes to the nearest step, with a half going up, but never to 0" {
@@ -115,7 +120,7 @@ test "a step doesn't keep a weight from what's wanted, if the limit allows half 
   var portion = fed("north", wanted_kg, 0, first_kg)
   for _ in 0..60 {
     no_target = Limits { ..limits, leftover_target_percent: 0 }
-    portion = next_portion(need, [portion], 100, no_target, unchanged)
+    portion = next_portion(need, [as_last(portion)], 100, no_target, unscaled)
   }
 
   expect (portion.kg - wanted_kg).abs() <= 10 and portion.kg.units % 20_000 == 0
@@ -133,11 +138,11 @@ test "no step keeps a weight from the wanted one or its nearest multiple" (
   daily_limit_percent: TightLimit,
 ) {
   tight = Limits { ..limits, daily_limit_percent }
-  var portion = next_portion(corn(first_kg, 60), [], 100, tight, unchanged)
+  var portion = next_portion(corn(first_kg, 60), [], 100, tight, unscaled)
   for day in 1..=600 {
     dry_kg = first_kg + (last_kg - first_kg).div(30, :down) * min(day, 30)
     need = Need { ..corn(dry_kg, moisture), step_kg }
-    portion = next_portion(need, [portion], 100, tight, unchanged)
+    portion = next_portion(need, [as_last(portion)], 100, tight, unscaled)
   }
 
   expect portion.kg == portion.wanted_kg
@@ -150,23 +155,23 @@ type RationDry = Kg where 0 < it <= 1_000_000
 test "no run of days takes a weight past 300 times its ration" (
   days: List<(RationDry, Moisture, Appetite, Limits)>,
 ) {
-  var last = List<Portion>()
+  var last = List<LastPortion>()
   for (dry_kg, moisture, appetite, day_limits) in days {
-    portion = next_portion(corn(dry_kg, moisture), last, appetite, day_limits, unchanged)
+    portion = next_portion(corn(dry_kg, moisture), last, appetite, day_limits, unscaled)
     expect portion.kg <= dry_kg * 300
-    last = [portion]
+    last = [as_last(portion)]
   }
 }
 
 // These cows eat up to 110% of their ration, and their leftovers are weighed each day.
 test "the feed settles where the cows eat their fill and leave the target" {
-  var appetite: Appetite = 100, portion = next_portion(corn(400, 60), [], 100, limits, unchanged)
+  var appetite: Appetite = 100, portion = next_portion(corn(400, 60), [], 100, limits, unscaled)
   for _ in 0..10 {
     eaten = min(portion.kg, 1100)
     percent_of_ration = Percent.from_ratio(eaten.units, 10_000, :half_up) else panic("it's small")
     today = Meal { dropped_kg: portion.kg, leftover_kg: portion.kg - eaten, percent_of_ration }
     appetite = next_appetite(appetite, today, limits)
-    portion = next_portion(corn(400, 60), [portion], appetite, limits, unchanged)
+    portion = next_portion(corn(400, 60), [as_last(portion)], appetite, limits, unscaled)
   }
 
   expect appetite == 110 and portion.kg == 1157.895

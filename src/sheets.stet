@@ -4,8 +4,9 @@ import error
 import sql { Row }
 import server/db { Tx }
 import ./access { Worker }
-import ./adjustment { Appetite, LastAppetite, Meal, Need, Portion }
+import ./adjustment { Appetite, Meal, Need, Portion }
 import ./bans
+import ./baselines { AppetiteScale, LastPortion, unscaled }
 import ./calendar
 import ./changeovers
 import ./groups
@@ -25,8 +26,8 @@ pub data Entry is Row {
   cows: Cows,
   appetite_percent: Appetite,
   daily_limit_percent: Limit,
-  last_appetite: LastAppetite,  // It's kept so that the database can check the limit.
-  ration_piles: List<Name>,     // As written, before any split. An older build's sheet has none.
+  scale: AppetiteScale,      // It's kept so that the database can check the limit.
+  ration_piles: List<Name>,  // As written, before any split. An older build's sheet has none.
 }
 
 data PortionRow is Row { group_name: Name, day: Day, portion: Portion }
@@ -134,13 +135,13 @@ fn write_entry(edit tx: Tx, group: Name, day: Day) {
   // The appetite will only scale the feed that's allowed, so it's measured on that.
   forbidden_piles = bans.forbidden_piles(edit tx, group)
   per_cow = ration.dry_per_cow(without: forbidden_piles)
-  var previous: Appetite = 100, last_appetite = LastAppetite {}
+  var previous: Appetite = 100, scale = unscaled
   if last is some(entry) {
     restated = restate_appetite(entry, last_portions, forbidden_piles, per_cow)
-    previous = restated.restated_appetite_percent
+    previous = restated.to
 
     // Under a limit of 0 the weights didn't follow the appetite, so there's nothing to scale back.
-    if entry.daily_limit_percent > 0 { last_appetite = restated }
+    if entry.daily_limit_percent > 0 { scale = restated }
   }
 
   appetite = adjustment.next_appetite(
@@ -156,12 +157,13 @@ fn write_entry(edit tx: Tx, group: Name, day: Day) {
     edit tx,
     lines.map(line => line.pile) + last_portions.map(portion => portion.need.pile),
   )
-  last_by_ingredient = last_portions.group_by(portion => known[portion.need.pile].ingredient)
-  last_tests = if last is some(entry) {
-    tests_for(edit tx, entry.day, last_portions)
+  tested = if last is some(entry) {
+    with_tests(edit tx, entry.day, last_portions)
   } else {
-    Map()
+    List<LastPortion>()
   }
+
+  last_by_ingredient = tested.group_by(before => known[before.portion.need.pile].ingredient)
 
   var rows = List<PortionRow>()
   for i, line in lines {
@@ -173,8 +175,7 @@ fn write_entry(edit tx: Tx, group: Name, day: Day) {
     }
 
     before = last_by_ingredient.get(known[line.pile].ingredient) else []
-    portion =
-      adjustment.next_portion(need, before, appetite, ration.limits, last_appetite, last_tests)
+    portion = adjustment.next_portion(need, before, appetite, ration.limits, scale)
     rows.push(PortionRow { group_name: group, day, portion })
   }
 
@@ -184,16 +185,19 @@ fn write_entry(edit tx: Tx, group: Name, day: Day) {
     cows: plan.cows,
     appetite_percent: appetite,
     daily_limit_percent: ration.limits.daily_limit_percent,
-    last_appetite,
+    scale,
     ration_piles: ration.lines.map(line => line.pile),
   })
 
   _ = tx.insert_all(access.sheet_portions(), rows)
 }
 
-fn tests_for(edit tx: Tx, day: Day, portions: [Portion]) -> Map<Name, Moisture> {
+fn with_tests(edit tx: Tx, day: Day, portions: [Portion]) -> List<LastPortion> {
   moistures = piles.moistures(edit tx, portions.map(portion => (portion.need.pile, day)))
-  Map.of_pairs(List.filled_by(portions.size, i => (portions[i].need.pile, moistures[i])))
+  List.filled_by(portions.size, i => LastPortion {
+    portion: portions[i],
+    tested_percent: moistures[i],
+  })
 }
 
 // This goes by the sheet's own dry feed, since its day's ration may have been replaced.
@@ -202,12 +206,12 @@ fn restate_appetite(
   portions: [Portion],
   forbidden_piles: [Name],
   per_cow: Weight,
-) -> LastAppetite {
+) -> AppetiteScale {
   allowed = portions.filter(portion => not forbidden_piles.has(portion.need.pile))
   old_per_cow = allowed.sum(portion => portion.need.ration_dry_kg).div(last.cows, :floor)
-  LastAppetite {
-    old_appetite_percent: last.appetite_percent,
-    restated_appetite_percent: adjustment.restate(last.appetite_percent, old_per_cow, per_cow),
+  AppetiteScale {
+    from: last.appetite_percent,
+    to: adjustment.restate(last.appetite_percent, old_per_cow, per_cow),
   }
 }
 
