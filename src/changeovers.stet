@@ -108,7 +108,7 @@ fn revise_sheets(edit tx: Tx, pile: Name, today: Day) {
   for group in groups.names(edit tx) {
     for day in [today, calendar.tomorrow()] {
       ration = groups.ration_on(edit tx, group, day) else continue
-      if ration.split(others, day).any(part => part.pile == pile) {
+      if ration.split(others, day).parts.any(part => part.pile == pile) {
         sheets.revise(edit tx, group, from: day)
         break
       }

@@ -12,8 +12,8 @@ import ./bans
 import ./calendar
 import ./piles
 import ./sheets
-import ./succession { Successions, Part }
-import ./units { Cows, Day, Kg, Name, Weight }
+import ./succession { Part, SplitRation, Successions }
+import ./units { Cows, Day, Kg, Name }
 
 pub fn add_routes(edit router: http.Router<Text>) {
   router.query("GET /groups", list_groups)
@@ -92,13 +92,12 @@ type RationLines = List<RationLine>
 
 pub data Ration is Json { lines: RationLines, limits: Limits }
 
-pub fn Ration.dry_per_cow(self, without: [Name]) -> Weight {
-  @lines.filter(line => not without.has(line.pile)).sum(line => line.dry_kg_per_cow)
-}
-
-pub fn Ration.split(self, successions: Successions, day: Day) -> List<Part> {
+pub fn Ration.split(self, successions: Successions, day: Day) -> SplitRation {
   lines = @lines.map(line => Part { pile: line.pile, dry_kg_per_cow: line.dry_kg_per_cow })
-  succession.split(lines, successions, day)
+  SplitRation {
+    written_piles: lines.map(line => line.pile),
+    parts: succession.split(lines, successions, day),
+  }
 }
 
 // A ration holds from its day until the next ration's. Setting a day again replaces it.
@@ -135,6 +134,17 @@ pub fn ration_on(edit tx: Tx, group: Name, day: Day) -> Ration? {
     order by pile
     """)
   Ration { lines, limits: latest.limits }  // allow(slow-guard): a ration has only a few lines.
+}
+
+// A group with no ration is asked to eat nothing.
+pub fn split_ration_on(
+  edit tx: Tx,
+  group: Name,
+  day: Day,
+  successions: Successions,
+) -> SplitRation {
+  ration = ration_on(edit tx, group, day) else return SplitRation {}
+  ration.split(successions, day)
 }
 
 // ## What holds on a day

@@ -12,9 +12,10 @@ import ./calendar
 import ./changeovers
 import ./dry_matter
 import ./groups
+import ./meals { Feeding, Given }
 import ./piles
-import ./succession { Successions, Part }
-import ./units { Cows, Day, Kg, Moisture, Name, Percent, Weight }
+import ./succession { SplitRation }
+import ./units { Cows, Day, Kg, Name, Percent, Weight }
 
 pub fn add_routes(edit router: http.Router<Text>) {
   router.change("PUT /groups/:group/leftovers/:day", enter_leftover)
@@ -44,8 +45,39 @@ fn enter_leftover(worker: Worker, edit tx: Tx, group: Name, day: Day, leftover: 
     """)
 }
 
+data DroppedLot is Row { pile: Name, loaded_on: Day, kg: Weight, was_forbidden: Bool }
+
+// Each lot is dried by the test for the day that it was loaded.
+pub fn feeding_on(edit tx: Tx, group: Name, day: Day) -> Feeding {
+  lots = tx.all<DroppedLot>("""
+    select lot.pile, lot.loaded_on, sum(lot.kg) as kg, bool_or(lot.was_forbidden) as was_forbidden
+    from {access.reports()} report join {access.unloaded_lots()} lot on lot.report = report.number
+    where report.group_name = {group} and report.day = {day}
+    group by lot.pile, lot.loaded_on
+    """)
+  moistures = piles.moistures(edit tx, lots.map(lot => (lot.pile, lot.loaded_on)))
+  var by_pile = Map<Name, Given>()
+  for i, lot in lots {
+    edit given = by_pile.get_or_insert(lot.pile, Given { pile: lot.pile })
+    given.kg += lot.kg
+    given.dry_kg += dry_matter.dry(lot.kg, moistures[i])
+    if lot.was_forbidden { given.was_forbidden = true }
+  }
+
+  leftover_kg =
+    tx.one<Weight>("select kg from {access.leftovers()} where group_name = {group} and day = {day}")
+  Feeding {
+    cows: groups.cows_on(edit tx, group, day),
+    given: by_pile.values(),
+    dropped_kg: lots.sum(lot => lot.kg),
+    leftover_kg,
+  }
+}
+
+// ## The reply
+
 // What was eaten is none until the leftovers have been entered.
-pub data Intake {
+data Intake {
   group: Name,
   day: Day,
   cows: Cows,
@@ -59,128 +91,62 @@ pub data Intake {
   lines: List<IntakeLine>,
 }
 
-pub data IntakeLine {
+data IntakeLine {
   pile: Name,
-  dropped_kg: Weight = 0,
-  dropped_dry_kg: Weight = 0,
-  eaten_dry_kg: Weight? = none,
-  ration_dry_kg: Weight = 0,
-  over_ration_dry_kg: Kg? = none,
-  was_forbidden: Bool = false,
-  is_in_ration: Bool = false,  // As written or as a successor, even if the split asks for none.
+  dropped_kg: Weight,
+  dropped_dry_kg: Weight,
+  eaten_dry_kg: Weight?,
+  ration_dry_kg: Weight,
+  over_ration_dry_kg: Kg?,
+  was_forbidden: Bool,
 }
 
 Intake is Json { writes_null = true }
+IntakeLine is Json { writes_null = true }
 
-IntakeLine is Json {
-  writes_null = true
-  skip is_in_ration
-}
-
+// This compares with the ration that's dated for that day, whatever its sheet was worked out with.
 fn show_intake(_: Anybody, edit tx: Tx, group: Name, day: Day) -> Intake {
   groups.check_known(edit tx, group)
-  on_day(edit tx, group, day)
-}
+  feeding = feeding_on(edit tx, group, day)
+  ration = groups.split_ration_on(edit tx, group, day, changeovers.on_day(edit tx, day))
 
-data DroppedLot is Row { pile: Name, loaded_on: Day, kg: Weight, was_forbidden: Bool }
-
-// A ration on one day, with the piles that it names and what its split asks of each pile.
-pub data DayRation { piles: List<Name> = [], parts: List<Part> = [] }
-
-fn dated_ration(edit tx: Tx, group: Name, day: Day, successions: Successions) -> DayRation {
-  ration = groups.ration_on(edit tx, group, day) else return DayRation {}
-  DayRation { piles: ration.lines.map(line => line.pile), parts: ration.split(successions, day) }
-}
-
-// Compares with the ration that's dated for that day, unless it's given another.
-pub fn on_day(edit tx: Tx, group: Name, day: Day, against: DayRation? = none) -> Intake {
-  lots = tx.all<DroppedLot>("""
-    select lot.pile, lot.loaded_on, sum(lot.kg) as kg, bool_or(lot.was_forbidden) as was_forbidden
-    from {access.reports()} report join {access.unloaded_lots()} lot on lot.report = report.number
-    where report.group_name = {group} and report.day = {day}
-    group by lot.pile, lot.loaded_on
-    """)
-  leftover_kg =
-    tx.one<Weight>("select kg from {access.leftovers()} where group_name = {group} and day = {day}")
-  moistures = piles.moistures(edit tx, lots.map(lot => (lot.pile, lot.loaded_on)))
-  cows = groups.cows_on(edit tx, group, day)
-  successions = changeovers.on_day(edit tx, day)
-  ration = against else dated_ration(edit tx, group, day, successions)
-
-  var lines = lines_by_pile(ration, cows, successions, lots, moistures)
-  dropped_kg = lines.sum(line => line.dropped_kg)
+  lines = lines_by_pile(feeding, ration)
+  eaten_dry_kg = feeding.eaten_dry_kg()
   ration_dry_kg = lines.sum(line => line.ration_dry_kg)
-
-  var eaten_dry_kg: Weight? = none
-  if leftover_kg is some(left) {
-    var total: Weight = 0
-    for edit line in lines {
-      eaten = dry_matter.eaten(line.dropped_dry_kg, dropped_kg, left)
-      line.eaten_dry_kg = eaten
-      line.over_ration_dry_kg = eaten - line.ration_dry_kg
-      total += eaten
-    }
-
-    eaten_dry_kg = total
-  }
-
   Intake {
     group,
     day,
-    cows,
-    dropped_kg,
-    leftover_kg,
+    cows: feeding.cows,
+    dropped_kg: feeding.dropped_kg,
+    leftover_kg: feeding.leftover_kg,
     dropped_dry_kg: lines.sum(line => line.dropped_dry_kg),
     eaten_dry_kg,
-    eaten_dry_kg_per_cow: per_cow(eaten_dry_kg, cows),
+    eaten_dry_kg_per_cow: per_cow(eaten_dry_kg, feeding.cows),
     ration_dry_kg,
-    percent_of_ration: percent_of(eaten_dry_kg, ration_dry_kg),
+    percent_of_ration: meals.percent_of(eaten_dry_kg, ration_dry_kg),
     lines,
   }
 }
 
-// What percent_of_ration would be if the ration's lines for these piles were left out, both of what
-// was asked for and of what was eaten.
-pub fn Intake.percent_without(self, left_out: [Name]) -> Percent? {
-  lines = @lines.filter(line => line.is_in_ration and left_out.has(line.pile))
-  percent_of(
-    (try @eaten_dry_kg) - lines.sum(line => line.eaten_dry_kg else panic("the leftovers are in")),
-    @ration_dry_kg - lines.sum(line => line.ration_dry_kg),
-  )
-}
-
 // Has a line for each pile that was dropped or is in that day's split of the ration.
-fn lines_by_pile(
-  ration: DayRation,
-  cows: Cows,
-  successions: Successions,
-  lots: [DroppedLot],
-  moistures: [Moisture],
-) -> List<IntakeLine> {
-  var lines = Map<Name, IntakeLine>(), in_ration = Set<Name>()
-  for pile in ration.piles {
-    in_ration.add(pile)
-    in_ration.extend(succession.successors(pile, successions))
-  }
-
-  for part in ration.parts {
-    lines[part.pile] = IntakeLine { pile: part.pile, ration_dry_kg: part.dry_kg_per_cow * cows }
-  }
-
-  for i, lot in lots {
-    edit line = lines.get_or_insert(lot.pile, IntakeLine { pile: lot.pile })
-    line.dropped_kg += lot.kg
-    line.dropped_dry_kg += dry_matter.dry(lot.kg, moistures[i])
-    if lot.was_forbidden { line.was_forbidden = true }
-  }
-
-  for pile, edit line in lines { line.is_in_ration = in_ration.has(pile) }
-  lines.values().sorted_by(line => line.pile[..])
+fn lines_by_pile(feeding: Feeding, ration: SplitRation) -> List<IntakeLine> {
+  asked = Map.of(ration.parts, part => (part.pile, part.dry_kg_per_cow * feeding.cows))
+  dropped = Map.of(feeding.given, given => (given.pile, given))
+  Set.of(asked.keys() + dropped.keys()).keys().sorted().map(pile => {
+    given = dropped.get(pile) else Given { pile }
+    ration_dry_kg = asked.get(pile) else 0
+    eaten_dry_kg = feeding.eaten_of(given)
+    IntakeLine {
+      pile,
+      dropped_kg: given.kg,
+      dropped_dry_kg: given.dry_kg,
+      eaten_dry_kg,
+      ration_dry_kg,
+      over_ration_dry_kg: eaten_dry_kg.map(eaten => eaten - ration_dry_kg),
+      was_forbidden: given.was_forbidden,
+    }
+  })
 }
 
-// Each of these is none if there's nothing to divide by.
+// Returns none if there are no cows.
 fn per_cow(kg: Kg?, cows: Cows) -> Kg? { (try kg).mul_div(1, cows, :half_up) }
-
-fn percent_of(kg: Kg?, base: Kg) -> Percent? {
-  Percent.from_ratio((try kg).units * 100, base.units, :half_up)
-}

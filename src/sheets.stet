@@ -10,10 +10,10 @@ import ./baselines { AppetiteScale, LastPortion, unscaled }
 import ./calendar
 import ./changeovers
 import ./groups
-import ./intake { DayRation }
+import ./intake
 import ./piles
 import ./steps
-import ./succession { Part }
+import ./succession { Part, SplitRation }
 import ./units { Cows, Day, Limit, Moisture, Name, Weight }
 
 // Older leftovers say too little about tomorrow's appetite.
@@ -134,7 +134,8 @@ fn write_entry(edit tx: Tx, group: Name, day: Day) {
 
   // The appetite will only scale the feed that's allowed, so it's measured on that.
   forbidden_piles = bans.forbidden_piles(edit tx, group)
-  per_cow = ration.dry_per_cow(without: forbidden_piles)
+  split = ration.split(changeovers.on_day(edit tx, day), day)
+  per_cow = split.dry_per_cow(without: forbidden_piles)
   var previous: Appetite = 100, scale = unscaled
   if last is some(entry) {
     restated = restate_appetite(entry, last_portions, forbidden_piles, per_cow)
@@ -150,7 +151,7 @@ fn write_entry(edit tx: Tx, group: Name, day: Day) {
     ration.limits,
   )
 
-  lines = ration.split(changeovers.on_day(edit tx, day), day)
+  lines = split.parts
   moistures = piles.moistures(edit tx, lines.map(line => (line.pile, day)))
   pile_steps = steps.of_piles(edit tx, lines.map(line => line.pile))
   known = piles.find_all(
@@ -186,7 +187,7 @@ fn write_entry(edit tx: Tx, group: Name, day: Day) {
     appetite_percent: appetite,
     daily_limit_percent: ration.limits.daily_limit_percent,
     scale,
-    ration_piles: ration.lines.map(line => line.pile),
+    ration_piles: split.written_piles,
   })
 
   _ = tx.insert_all(access.sheet_portions(), rows)
@@ -200,15 +201,13 @@ fn with_tests(edit tx: Tx, day: Day, portions: [Portion]) -> List<LastPortion> {
   })
 }
 
-// This goes by the sheet's own dry feed, since its day's ration may have been replaced.
 fn restate_appetite(
   last: Entry,
   portions: [Portion],
   forbidden_piles: [Name],
   per_cow: Weight,
 ) -> AppetiteScale {
-  allowed = portions.filter(portion => not forbidden_piles.has(portion.need.pile))
-  old_per_cow = allowed.sum(portion => portion.need.ration_dry_kg).div(last.cows, :floor)
+  old_per_cow = last.ration(portions).dry_per_cow(without: forbidden_piles)
   AppetiteScale {
     from: last.appetite_percent,
     to: adjustment.restate(last.appetite_percent, old_per_cow, per_cow),
@@ -231,33 +230,34 @@ fn latest_meal(
     """)
 
   for weighed in weighed_days {
-    ate = intake.on_day(edit tx, group, weighed, against: sheet_ration(edit tx, group, weighed))
+    feeding = intake.feeding_on(edit tx, group, weighed)
+    successions = changeovers.on_day(edit tx, weighed)
+    ration = if entry_on(edit tx, group, weighed) is some(entry) {
+      entry.ration(portions_of(edit tx, entry))
+    } else {
+      groups.split_ration_on(edit tx, group, weighed, successions)
+    }
 
     withheld_piles = bans.piles_withheld_from_meal(edit tx, group, weighed)
-    if ate.dropped_kg > 0 and ate.percent_without(withheld_piles) is some(percent) {
-      leftover_kg = ate.leftover_kg else panic("that day's leftovers were weighed")
+    meal = feeding.as_meal(ration, successions, withheld_piles) else continue
 
-      // Both totals leave out the same piles, so that lifting a ban isn't a change of ration.
-      allowed = ate.lines.filter(line => not forbidden_piles.has(line.pile))
-      old_per_cow = allowed.sum(line => line.ration_dry_kg).div(ate.cows, :floor)
-      percent_of_ration = adjustment.restate(percent, old_per_cow, per_cow)
-      return Meal { dropped_kg: ate.dropped_kg, leftover_kg, percent_of_ration }
-    }
+    // Both totals leave out the same piles, so that lifting a ban isn't a change of ration.
+    old_per_cow = ration.dry_per_cow(without: forbidden_piles)
+    percent_of_ration = adjustment.restate(meal.percent_of_ration, old_per_cow, per_cow)
+    return Meal { ..meal, percent_of_ration }
   }
 
   none
 }
 
-// The ration that the group's sheet for that day was worked out with. The dated one may have
-// been replaced since the cows were fed.
-fn sheet_ration(edit tx: Tx, group: Name, day: Day) -> DayRation? {
-  entry = try entry_on(edit tx, group, day)
-  parts = portions_of(edit tx, entry).map(portion => Part {
+// The ration that the entry was worked out with. The dated one may have been replaced since.
+fn Entry.ration(self, portions: [Portion]) -> SplitRation {
+  parts = portions.map(portion => Part {
     pile: portion.need.pile,
-    dry_kg_per_cow: portion.need.ration_dry_kg.div(entry.cows, :floor),
+    dry_kg_per_cow: portion.need.ration_dry_kg.div(@cows, :floor),
   })
 
-  DayRation { piles: entry.ration_piles + parts.map(part => part.pile), parts }
+  SplitRation { written_piles: @ration_piles, parts }
 }
 
 pub fn entry_on(edit tx: Tx, group: Name, day: Day) -> Entry? {

@@ -57,6 +57,24 @@ fn Changeover.passed_on(self, kg: Weight, day: Day) -> Weight {
 // What a ration asks of one pile, before or after it's split.
 pub data Part { pile: Name, dry_kg_per_cow: Weight }
 
+// A ration on one day: the piles that it names, and what its split asks of each pile.
+pub data SplitRation { written_piles: List<Name> = [], parts: List<Part> = [] }
+
+pub fn SplitRation.dry_per_cow(self, without: [Name]) -> Weight {
+  @parts.filter(part => not without.has(part.pile)).sum(part => part.dry_kg_per_cow)
+}
+
+// The piles whose feed belongs to the ration, even if the split asks for none of it.
+pub fn SplitRation.piles_and_successors(self, successions: Successions) -> Set<Name> {
+  var found = Set<Name>()
+  for pile in @written_piles + @parts.map(part => part.pile) {
+    found.add(pile)
+    found.extend(successors(pile, successions))
+  }
+
+  found
+}
+
 // Divides a ration's lines among the piles that give them on that day.
 pub fn split(lines: [Part], successions: Successions, day: Day) -> List<Part> {
   // No ingredient gains or loses a gram.
