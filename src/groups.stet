@@ -149,18 +149,14 @@ pub fn split_ration_on(
 
 // ## What holds on a day
 
-pub data Plan { cows: Cows, ration: Ration?, forbidden: List<Name> }
+data Plan { cows: Cows, ration: Ration?, forbidden: List<Name> }
 Plan is Json { writes_null = true }
 
-pub fn plan_on(edit tx: Tx, group: Name, day: Day) -> Plan {
+fn show_plan(_: Anybody, edit tx: Tx, group: Name, day: Day) -> Plan {
+  check_known(edit tx, group)
   Plan {
     cows: cows_on(edit tx, group, day),
     ration: ration_on(edit tx, group, day),
     forbidden: bans.forbidden_ingredients(edit tx, group),
   }
-}
-
-fn show_plan(_: Anybody, edit tx: Tx, group: Name, day: Day) -> Plan {
-  check_known(edit tx, group)
-  plan_on(edit tx, group, day)
 }

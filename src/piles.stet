@@ -92,6 +92,11 @@ pub fn moistures(edit tx: Tx, wanted: [(Name, Day)]) -> List<Moisture> {
     """)
 }
 
+pub fn moistures_on(edit tx: Tx, names: [Name], day: Day) -> Map<Name, Moisture> {
+  found = moistures(edit tx, names.map(name => (name, day)))
+  Map.of_pairs(List.filled_by(names.size, i => (names[i], found[i])))
+}
+
 data MoistureTest is Json, Row { day: Day, moisture_percent: Moisture }
 
 fn list_tests(

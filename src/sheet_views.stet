@@ -8,9 +8,10 @@ import server/verbs { Verbs }
 import ./access { Anybody }
 import ./bans
 import ./changeovers
+import ./entries { Entry }
 import ./groups
 import ./loading { Feed, NextLoad }
-import ./sheets { Entry }
+import ./sheets
 import ./stock
 import ./succession { Successions }
 import ./units { Cows, Day, Kg, Moisture, Name, Percent, Limit, Weighing, Weight }
@@ -71,9 +72,9 @@ fn show_sheet(_: Anybody, edit tx: Tx, day: Day) -> Sheet {
     fail error.new(404, "That day's sheet hasn't been issued.", code: "no_sheet")
   }
 
-  entries =
+  stored =
     tx.all<Entry>("select * from {access.sheet_entries()} where day = {day} order by group_name")
-  var group_sheets = entries.map(entry => read_group(edit tx, entry))
+  var group_sheets = stored.map(entry => read_group(edit tx, entry))
   warn_of_carry_over(edit group_sheets, feed_aboard(edit tx))
   used = Set.of(group_sheets.flat_map(group_sheet => group_sheet.lines.map(line => line.pile)))
   Sheet { day, groups: group_sheets, running_low: stock.running_low(edit tx, used.keys()) }

@@ -1,36 +1,24 @@
 // Issuing a day's loading sheet. Its weights are stored, since the next sheet is measured against
-// them. sheet_views.stet shows them, with the bans that hold at that moment.
+// them. entries.stet works them out, and sheet_views.stet shows them, with the bans that hold at
+// that moment.
 import error
 import sql { Row }
 import server/db { Tx }
 import ./access { Worker }
-import ./adjustment { Appetite, Meal, Need, Portion }
+import ./adjustment { Portion }
 import ./bans
-import ./baselines { AppetiteScale, LastPortion, unscaled }
 import ./calendar
 import ./changeovers
+import ./entries { Entry, Facts, LastMeal, LastSheet }
 import ./groups
 import ./intake
 import ./piles
 import ./steps
-import ./succession { Part, SplitRation }
-import ./units { Cows, Day, Limit, Moisture, Name, Weight }
+import ./succession
+import ./units { Day, Name, Weight }
 
 // Older leftovers say too little about tomorrow's appetite.
 const leftover_days = 7
-
-// One group's sheet for a day, apart from its portions.
-pub data Entry is Row {
-  group_name: Name,
-  day: Day,
-  cows: Cows,
-  appetite_percent: Appetite,
-  daily_limit_percent: Limit,
-  scale: AppetiteScale,      // It's kept so that the database can check the limit.
-  ration_piles: List<Name>,  // As written, before any split. An older build's sheet has none.
-}
-
-data PortionRow is Row { group_name: Name, day: Day, portion: Portion }
 
 pub fn is_issued(edit tx: Tx, day: Day) -> Bool {
   tx.one<Day>("select day from {access.sheets()} where day = {day}") is not none
@@ -58,6 +46,17 @@ pub fn revise(edit tx: Tx, group: Name, from: Day) {
 pub fn revise_even_if_begun(edit tx: Tx, group: Name, from: Day) {
   for day in days_in_use(edit tx, from) { write_entry(edit tx, group, day) }
 }
+
+fn days_in_use(edit tx: Tx, from: Day) -> List<Day> {
+  first = max(from, calendar.today())
+  tx.all<Day>("select day from {access.sheets()} where day >= {first} order by day")
+}
+
+fn has_begun(edit tx: Tx, group: Name, day: Day) -> Bool {
+  entry_on(edit tx, group, day) is not none and intake.dropped_to(edit tx, group, day) > 0
+}
+
+// ## When a pile runs out
 
 data GroupDay is Row { group_name: Name, day: Day }
 
@@ -111,153 +110,19 @@ pub fn counted_drops(edit tx: Tx, group: Name, day: Day) -> Weight {
   earlier.counted_kg + (dropped_kg - earlier.dropped_kg)
 }
 
-fn days_in_use(edit tx: Tx, from: Day) -> List<Day> {
-  first = max(from, calendar.today())
-  tx.all<Day>("select day from {access.sheets()} where day >= {first} order by day")
-}
+// ## Stored entries
 
-fn has_begun(edit tx: Tx, group: Name, day: Day) -> Bool {
-  entry_on(edit tx, group, day) is not none and intake.dropped_to(edit tx, group, day) > 0
-}
+data PortionRow is Row { group_name: Name, day: Day, portion: Portion }
 
 fn write_entry(edit tx: Tx, group: Name, day: Day) {
   tx.execute("delete from {access.sheet_entries()} where group_name = {group} and day = {day}")
-  plan = groups.plan_on(edit tx, group, day)
-  ration = plan.ration else return
-  if plan.cows == 0 { return }
-
-  last = tx.one<Entry>("""
-    select * from {access.sheet_entries()} where group_name = {group} and day < {day}
-    order by day desc limit 1
-    """)
-  last_portions = if last is some(entry) { portions_of(edit tx, entry) } else { List<Portion>() }
-
-  // The appetite will only scale the feed that's allowed, so it's measured on that.
-  forbidden_piles = bans.forbidden_piles(edit tx, group)
-  split = ration.split(changeovers.on_day(edit tx, day), day)
-  per_cow = split.dry_per_cow(without: forbidden_piles)
-  var previous: Appetite = 100, scale = unscaled
-  if last is some(entry) {
-    restated = restate_appetite(entry, last_portions, forbidden_piles, per_cow)
-    previous = restated.to
-
-    // Under a limit of 0 the weights didn't follow the appetite, so there's nothing to scale back.
-    if entry.daily_limit_percent > 0 { scale = restated }
-  }
-
-  appetite = adjustment.next_appetite(
-    previous,
-    latest_meal(edit tx, group, day, forbidden_piles, per_cow),
-    ration.limits,
+  facts = read_facts(edit tx, group, day) else return
+  (entry, portions) = entries.work_out(facts)
+  tx.insert(access.sheet_entries(), entry)
+  _ = tx.insert_all(
+    access.sheet_portions(),
+    portions.map(portion => PortionRow { group_name: group, day, portion }),
   )
-
-  lines = split.parts
-  moistures = piles.moistures(edit tx, lines.map(line => (line.pile, day)))
-  pile_steps = steps.of_piles(edit tx, lines.map(line => line.pile))
-  known = piles.find_all(
-    edit tx,
-    lines.map(line => line.pile) + last_portions.map(portion => portion.need.pile),
-  )
-  tested = if last is some(entry) {
-    with_tests(edit tx, entry.day, last_portions)
-  } else {
-    List<LastPortion>()
-  }
-
-  last_by_ingredient = tested.group_by(before => known[before.portion.need.pile].ingredient)
-
-  var rows = List<PortionRow>()
-  for i, line in lines {
-    need = Need {
-      pile: line.pile,
-      ration_dry_kg: line.dry_kg_per_cow * plan.cows,
-      moisture_percent: moistures[i],
-      step_kg: pile_steps.get(line.pile),
-    }
-
-    before = last_by_ingredient.get(known[line.pile].ingredient) else []
-    portion = adjustment.next_portion(need, before, appetite, ration.limits, scale)
-    rows.push(PortionRow { group_name: group, day, portion })
-  }
-
-  tx.insert(access.sheet_entries(), Entry {
-    group_name: group,
-    day,
-    cows: plan.cows,
-    appetite_percent: appetite,
-    daily_limit_percent: ration.limits.daily_limit_percent,
-    scale,
-    ration_piles: split.written_piles,
-  })
-
-  _ = tx.insert_all(access.sheet_portions(), rows)
-}
-
-fn with_tests(edit tx: Tx, day: Day, portions: [Portion]) -> List<LastPortion> {
-  moistures = piles.moistures(edit tx, portions.map(portion => (portion.need.pile, day)))
-  List.filled_by(portions.size, i => LastPortion {
-    portion: portions[i],
-    tested_percent: moistures[i],
-  })
-}
-
-fn restate_appetite(
-  last: Entry,
-  portions: [Portion],
-  forbidden_piles: [Name],
-  per_cow: Weight,
-) -> AppetiteScale {
-  old_per_cow = last.ration(portions).dry_per_cow(without: forbidden_piles)
-  AppetiteScale {
-    from: last.appetite_percent,
-    to: adjustment.restate(last.appetite_percent, old_per_cow, per_cow),
-  }
-}
-
-// The last day before `day` on which the group had a ration, was fed and had its leftovers weighed.
-// Its percentage is restated for a ration of `per_cow`.
-fn latest_meal(
-  edit tx: Tx,
-  group: Name,
-  day: Day,
-  forbidden_piles: [Name],
-  per_cow: Weight,
-) -> Meal? {
-  weighed_days = tx.all<Day>("""
-    select day from {access.leftovers()}
-    where group_name = {group} and day < {day} and day >= {day}::date - {leftover_days}::int
-    order by day desc
-    """)
-
-  for weighed in weighed_days {
-    feeding = intake.feeding_on(edit tx, group, weighed)
-    successions = changeovers.on_day(edit tx, weighed)
-    ration = if entry_on(edit tx, group, weighed) is some(entry) {
-      entry.ration(portions_of(edit tx, entry))
-    } else {
-      groups.split_ration_on(edit tx, group, weighed, successions)
-    }
-
-    withheld_piles = bans.piles_withheld_from_meal(edit tx, group, weighed)
-    meal = feeding.as_meal(ration, successions, withheld_piles) else continue
-
-    // Both totals leave out the same piles, so that lifting a ban isn't a change of ration.
-    old_per_cow = ration.dry_per_cow(without: forbidden_piles)
-    percent_of_ration = adjustment.restate(meal.percent_of_ration, old_per_cow, per_cow)
-    return Meal { ..meal, percent_of_ration }
-  }
-
-  none
-}
-
-// The ration that the entry was worked out with. The dated one may have been replaced since.
-fn Entry.ration(self, portions: [Portion]) -> SplitRation {
-  parts = portions.map(portion => Part {
-    pile: portion.need.pile,
-    dry_kg_per_cow: portion.need.ration_dry_kg.div(@cows, :floor),
-  })
-
-  SplitRation { written_piles: @ration_piles, parts }
 }
 
 pub fn entry_on(edit tx: Tx, group: Name, day: Day) -> Entry? {
@@ -269,4 +134,68 @@ fn portions_of(edit tx: Tx, entry: Entry) -> List<Portion> {
     select * from {access.sheet_portions()}
     where group_name = {entry.group_name} and day = {entry.day} order by pile
     """)
+}
+
+// ## What an entry is worked out from
+
+// Returns none for a group with no ration or no cows, which isn't on the sheet.
+fn read_facts(edit tx: Tx, group: Name, day: Day) -> Facts? {
+  written = try groups.ration_on(edit tx, group, day)
+  cows = groups.cows_on(edit tx, group, day)
+  if cows == 0 { return none }
+
+  ration = written.split(changeovers.on_day(edit tx, day), day)
+  last_sheet = read_last_sheet(edit tx, group, day)
+  ration_piles = ration.parts.map(part => part.pile)
+  last_piles = if last_sheet is some(last) { last.tests.keys() } else { List<Name>() }
+  known = piles.find_all(edit tx, ration_piles + last_piles)
+  Facts {
+    group,
+    day,
+    cows,
+    ration,
+    limits: written.limits,
+    forbidden_piles: bans.forbidden_piles(edit tx, group),
+    last_sheet,
+    last_meal: read_last_meal(edit tx, group, day),
+    moistures: piles.moistures_on(edit tx, ration_piles, day),
+    steps: steps.of_piles(edit tx, ration_piles),
+    ingredients: Map.of(known.values(), pile => (pile.name, pile.ingredient)),
+  }
+}
+
+fn read_last_sheet(edit tx: Tx, group: Name, day: Day) -> LastSheet? {
+  entry = try tx.one<Entry>("""
+    select * from {access.sheet_entries()} where group_name = {group} and day < {day}
+    order by day desc limit 1
+    """)
+  portions = portions_of(edit tx, entry)
+  tests = piles.moistures_on(edit tx, portions.map(portion => portion.need.pile), entry.day)
+  LastSheet { entry, portions, tests }
+}
+
+// The last day before `day` on which the group had a ration, was fed and had its leftovers weighed.
+fn read_last_meal(edit tx: Tx, group: Name, day: Day) -> LastMeal? {
+  weighed_days = tx.all<Day>("""
+    select day from {access.leftovers()}
+    where group_name = {group} and day < {day} and day >= {day}::date - {leftover_days}::int
+    order by day desc
+    """)
+
+  for weighed in weighed_days {
+    successions = changeovers.on_day(edit tx, weighed)
+    ration = if entry_on(edit tx, group, weighed) is some(entry) {
+      entry.ration(portions_of(edit tx, entry))
+    } else {
+      groups.split_ration_on(edit tx, group, weighed, successions)
+    }
+
+    feeding = intake.feeding_on(edit tx, group, weighed)
+    withheld_piles = bans.piles_withheld_from_meal(edit tx, group, weighed)
+    if feeding.as_meal(ration, successions, withheld_piles) is some(meal) {
+      return LastMeal { meal, ration }
+    }
+  }
+
+  none
 }
