@@ -202,7 +202,8 @@ pub const new_portion_keeps_baseline = db_rules.on_insert(
 
 // This is the rule above again, for the later sheets that lose the one they rested on. Only its
 // third line, which picks out the portions, differs. The two can't share their text, since a rule's
-// condition has to be one literal and can only call Postgres's own functions. So replace them together.
+// condition has to be one literal and can only call Postgres's own functions. So replace them
+// together.
 pub const removed_entry_keeps_baselines = db_rules.on_delete(
   "removed_entry_keeps_baselines",
   "sheet_entry",
