@@ -283,7 +283,11 @@ pub fn next_portion(
   baseline_kg = baselines.baseline(need, last, scale, limits.leftover_target_percent, wanted_kg)
   kg = next_weight(wanted_kg, baseline_kg, need.step_kg, limits.daily_limit_percent)
   portion = Portion { need, baseline_kg, wanted_kg, kg }
+
+  // A new pile's baseline holds the last dry feed by the sheet's moistures,
   proof dry_feed_keeps_limit(portion, exact_dry(last, :sheet), limits.daily_limit_percent)
+
+  // or else by the tests.
   proof dry_feed_keeps_limit(portion, exact_dry(last, :tests), limits.daily_limit_percent)
   portion
 }
